@@ -1,0 +1,35 @@
+// The owner's description of the cabin. README.md explains each setting.
+import json { Json }
+import ./units { Period, WattHours }
+
+// The most important comes first. The owner sets this, so no appliance can claim the reserve for
+// itself.
+pub type Priority = freeze_protection | essential | optional
+
+pub fn Priority.outranks(self, other: Priority) -> Bool { Int(self) < Int(other) }
+
+pub data Config {
+  appliances: Map<Text, Priority>,
+  reserve_wh: WattHours,
+  timing: Timing = Timing {},
+}
+
+pub data Timing {
+  // How long a battery reading, or the generator's word that it's running, can be relied on.
+  report_lifetime: Period = 60s,
+  // How long an appliance has to answer an order.
+  answer: Period = 10s,
+  // How long a surge is still counted after the appliance has said that it's running.
+  surge: Period = 5s,
+  // How long an appliance may run past the time that it asked for.
+  overrun: Period = 2m,
+}
+
+pub Config is Json
+
+pub Timing is Json {
+  report_lifetime as "report_lifetime_seconds"
+  answer as "answer_seconds"
+  surge as "surge_seconds"
+  overrun as "overrun_seconds"
+}
