@@ -1,0 +1,199 @@
+// One appliance's way from a request, through a turn, to being off again. Whether it may have a
+// turn is the switchboard's business.
+//
+// Times are counted from the worker's start.
+import ./config { Priority, Timing }
+import ./events { About, Delay, Event, Finished, Postponed, StopCause, Stopped }
+import ./units { Watts }
+
+// Freeze protection is tried for as long as it takes, and anything else this many times.
+const max_attempts = 3
+
+pub data Job {
+  surge_watts: Watts,  // the whole draw as it starts
+  steady_watts: Watts,
+  remaining: Duration,  // the running time that it still needs, as of the start of its turn
+  deadline: Duration,
+  can_pause: Bool,
+  failures: Int = 0,
+  retry_at: Duration = 0s,
+  logged_delays: List<Delay> = [],
+} where steady_watts <= surge_watts
+
+// An appliance is `starting` until it says that it's running, and then `surging` for a short while.
+pub type Stage = starting | surging | steady
+
+// `since` is when the turn was granted, and then when the appliance said that it was running.
+pub data Turn { job: Job, stage: Stage, since: Duration }
+
+// An order to stop, which the appliance hasn't confirmed. It may still be drawing `watts`.
+pub data Stop { watts: Watts, ordered_at: Duration, next: Job? }
+
+pub type State = idle | waiting(Job) | granted(Turn) | stopping(Stop)
+
+pub data Appliance { name: Text, priority: Priority, state: State = :idle }
+
+pub type Report = running | off | done | failed
+
+pub fn Turn.watts(self) -> Watts {
+  if @stage is :steady { @job.steady_watts } else { @job.surge_watts }
+}
+
+pub fn Turn.remaining(self, now: Duration) -> Duration {
+  if @stage is :starting { @job.remaining } else { max(@job.remaining - (now - @since), 0s) }
+}
+
+pub fn Appliance.has_turn(self) -> Bool { @state is :granted(_) }
+
+pub fn Appliance.is_unbreakable(self) -> Bool {
+  @state is :granted(turn) and not turn.job.can_pause
+}
+
+pub fn Appliance.is_surging(self) -> Bool { @state is :granted(turn) and turn.stage is not :steady }
+
+pub fn Appliance.granted_watts(self) -> Watts {
+  if @state is :granted(turn) { turn.watts() } else { 0 }
+}
+
+// The most that it may be drawing, with a turn or without one.
+pub fn Appliance.draw(self) -> Watts {
+  if @state is :stopping(stop) { stop.watts } else { @granted_watts() }
+}
+
+// Appliances repeat a request until it's granted. So one that comes during a turn is an echo, and
+// repeating one can't push its deadline back.
+pub fn Appliance.request(edit self, take job: Job) {
+  match edit @state {
+    :idle => @state = :waiting(job)
+    :waiting(earlier) => earlier = repeated(earlier, job)
+    :granted(_) => {}
+    :stopping(stop) => stop.next = if stop.next is some(earlier) {
+      repeated(earlier, job)
+    } else {
+      job
+    }
+  }
+}
+
+fn repeated(earlier: Job, take job: Job) -> Job {
+  Job {
+    ..job,
+    deadline: min(earlier.deadline, job.deadline),
+    failures: earlier.failures,
+    retry_at: earlier.retry_at,
+    logged_delays: earlier.logged_delays,
+  }
+}
+
+// Logs each reason once for each wait.
+pub fn Appliance.postpone(edit self, reason: Delay, edit log: List<Event>) {
+  var job = match @state {
+    :waiting(waiting) => waiting
+    :stopping(stop) => stop.next else return
+    :idle | :granted(_) => return
+  }
+
+  if job.logged_delays.has(reason) { return }
+  job.logged_delays.push(reason)
+  log.push(:postponed(Postponed { appliance: @name, reason }))
+  if edit @state is :stopping(stop) { stop.next = job } else { @state = :waiting(job) }
+}
+
+pub fn Appliance.start(edit self, now: Duration, edit log: List<Event>) {
+  :waiting(job) = @state else panic("only a waiting job is granted a turn")
+  @state = :granted(Turn { job: Job { ..job, logged_delays: [] }, stage: :starting, since: now })
+  log.push(:granted(About { appliance: @name }))
+}
+
+// Ends the turn, and keeps the job for a later one.
+pub fn Appliance.interrupt(edit self, cause: StopCause, now: Duration, edit log: List<Event>) {
+  :granted(turn) = @state else panic("only a turn can be interrupted")
+  @order_stop(turn.watts(), unfinished(turn, now), cause, now, edit log)
+}
+
+// A cycle that can't pause has to begin again.
+fn unfinished(turn: Turn, now: Duration) -> Job {
+  if turn.job.can_pause { Job { ..turn.job, remaining: turn.remaining(now) } } else { turn.job }
+}
+
+fn Appliance.order_stop(
+  edit self,
+  watts: Watts,
+  take next: Job?,
+  cause: StopCause,
+  now: Duration,
+  edit log: List<Event>,
+) {
+  @state = :stopping(Stop { watts, ordered_at: now, next })
+  log.push(:stopped(Stopped { appliance: @name, reason: cause }))
+}
+
+pub fn Appliance.hear(edit self, report: Report, now: Duration, edit log: List<Event>) {
+  match @state {
+    :idle => {}
+    :waiting(job) => if report is :done { @finish(job, now, edit log) }
+    :granted(turn) => match report {
+      :running => if turn.stage is :starting {
+        @state = :granted(Turn { ..turn, stage: :surging, since: now })
+      }
+      // Until it has started, an "off" may be a late answer to an earlier stop. After that,
+      // somebody has switched it off, and wouldn't expect it to start again.
+      :off => if turn.stage is not :starting { @finish(turn.job, now, edit log) }
+      :done => @finish(turn.job, now, edit log)
+      :failed => {
+        log.push(:stopped(Stopped { appliance: @name, reason: :failed }))
+        @wait_with(@retry(unfinished(turn, now), now, edit log))
+      }
+    }
+    :stopping(stop) => match report {
+      :running => {}
+      :off | :failed => @wait_with(stop.next)
+      :done => if stop.next is some(job) { @finish(job, now, edit log) } else { @state = :idle }
+    }
+  }
+}
+
+fn Appliance.finish(edit self, job: Job, now: Duration, edit log: List<Event>) {
+  seconds_late = max(now - job.deadline, 0s).seconds()
+  log.push(:finished(Finished { appliance: @name, seconds_late }))
+  @state = :idle
+}
+
+fn Appliance.wait_with(edit self, take next: Job?) {
+  @state = if take next is some(job) { :waiting(job) } else { :idle }
+}
+
+// Returns the job that has just failed, if it's to be tried again.
+fn Appliance.retry(self, take job: Job, now: Duration, edit log: List<Event>) -> Job? {
+  failures = job.failures + 1
+  if failures >= max_attempts and @priority is not :freeze_protection {
+    log.push(:gave_up(About { appliance: @name }))
+    return none
+  }
+
+  Job { ..job, failures, retry_at: now + retry_delay(failures) }
+}
+
+pub table retry_delay(failures: Int) -> Duration {
+  1    => 30s
+  2    => 2m
+  else => 10m
+}
+
+pub fn Appliance.pass_time(edit self, timing: Timing, now: Duration, edit log: List<Event>) {
+  match copy @state {
+    :idle | :waiting(_) => {}
+    :granted(turn) => {
+      if turn.stage is :starting and now - turn.since >= timing.answer {
+        // It may have started all the same, so its watts are held until it says that it's off.
+        @order_stop(turn.watts(), none, :no_answer, now, edit log)
+        if @retry(turn.job, now, edit log) is some(job) { @request(job) }
+      } else if turn.stage is :surging and now - turn.since >= timing.surge {
+        @state = :granted(Turn { ..turn, stage: :steady })
+      }
+    }
+    :stopping(stop) => if now - stop.ordered_at >= timing.answer {
+      @state = :stopping(Stop { ..stop, ordered_at: now })
+    }
+  }
+}

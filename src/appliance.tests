@@ -1,0 +1,87 @@
+// An appliance and its log, with the default timing.
+type Bench { unit: Appliance, log: List<Event> = [] }
+
+fn wash(can_pause: Bool = true) -> Job {
+  Job { surge_watts: 1500, steady_watts: 500, remaining: 30m, deadline: 1h, can_pause }
+}
+
+// Returns an appliance that was granted a turn at time 0.
+fn granted(job: Job = wash(), priority: Priority = :optional) -> Bench {
+  var bench = Bench { unit: Appliance { name: "washer", priority } }
+  bench.unit.request(job)
+  bench.unit.start(0s, edit bench.log)
+  bench
+}
+
+fn Bench.hear(edit self, report: Report, now: Duration) { @unit.hear(report, now, edit @log) }
+
+fn Bench.pass_time(edit self, now: Duration) { @unit.pass_time(Timing {}, now, edit @log) }
+
+fn Bench.waiting_job(self) -> Job {
+  :waiting(job) = @unit.state else panic("it isn't waiting")
+  job
+}
+
+test "the surge is counted until five seconds after the appliance says that it's running" {
+  var bench = granted()
+  bench.pass_time(8s)
+  bench.hear(:running, 8s)
+  bench.pass_time(12s)
+  expect bench.unit.draw() == 1500
+  bench.pass_time(13s)
+  expect bench.unit.draw() == 500
+  bench.hear(:done, 61m)
+  expect bench.unit.state == :idle
+  expect bench.log.last() == :finished(Finished { appliance: "washer", seconds_late: 60 })
+}
+
+test "a paused job resumes where it was, and an unbreakable one begins again" {
+  can_pause = each(true, false)
+  var bench = granted(wash(can_pause))
+  bench.hear(:running, 0s)
+  bench.pass_time(10m)
+  bench.unit.interrupt(:supply_fell, 10m, edit bench.log)
+  expect bench.unit.granted_watts() == 0 and bench.unit.draw() == 500
+  bench.hear(:off, 11m)
+  expect bench.waiting_job().remaining == if can_pause { 20m } else { 30m }
+}
+
+test "a start with no answer keeps its watts until the appliance is off, and is tried again" {
+  var bench = granted()
+  bench.pass_time(10s)
+  expect not bench.unit.has_turn() and bench.unit.draw() == 1500
+  bench.hear(:off, 11s)
+  expect bench.waiting_job().retry_at == 40s
+}
+
+test "only freeze protection is tried more than three times" {
+  priority = each(Priority.all)
+  var bench = granted(Job { ..wash(), failures: 2 }, priority)
+  bench.hear(:failed, 1s)
+  if priority is :freeze_protection {
+    expect bench.waiting_job().retry_at == 601s
+  } else {
+    expect bench.unit.state == :idle and bench.log.last() == :gave_up(About { appliance: "washer" })
+  }
+}
+
+test "a late off doesn't free a new turn's watts, but switching off ends the job" {
+  var bench = granted()
+  bench.hear(:off, 1s)
+  expect bench.unit.draw() == 1500
+  bench.hear(:running, 2s)
+  bench.hear(:off, 3s)
+  expect bench.unit.state == :idle
+}
+
+test "repeating a request doesn't move its deadline back, skip its retry delay or fill the log" {
+  var bench = granted()
+  bench.hear(:failed, 1s)
+  for _ in 0..2 {
+    bench.unit.request(Job { ..wash(), deadline: 2h, remaining: 20m })
+    bench.unit.postpone(:retry_delay, edit bench.log)
+  }
+
+  expect bench.waiting_job() is Job { deadline: 1h, remaining: 20m, retry_at: 31s, .. }
+  expect bench.log.count(event => event is :postponed(_)) == 1
+}

@@ -1,0 +1,28 @@
+// What the log records.
+import json { Json }
+
+pub type Event =
+  | granted(About)
+  | finished(Finished)
+  | postponed(Postponed)
+  | stopped(Stopped)
+  | gave_up(About)
+
+pub Event is Json { tag = :member("event") }
+
+pub data About { appliance: Text }
+pub data Finished { appliance: Text, seconds_late: Int }
+pub data Postponed { appliance: Text, reason: Delay }
+pub data Stopped { appliance: Text, reason: StopCause }
+
+// Why a request has to wait.
+pub type Delay =
+  | retry_delay     // It failed a short while ago.
+  | still_stopping  // The appliance hasn't said that it's off.
+  | no_reading      // There's no fresh battery reading.
+  | reserve         // The battery is down to the reserve.
+  | no_room         // Its surge doesn't fit in the supply.
+  | staggered       // Another motor is starting.
+
+// Why an appliance lost its turn, or was told to stop.
+pub type StopCause = failed | no_answer | making_room | supply_fell | reserve
