@@ -26,14 +26,25 @@ pub type Stage = starting | surging | steady
 // `since` is when the turn was granted, and then when the appliance said that it was running.
 pub data Turn { job: Job, stage: Stage, since: Duration }
 
-// An order to stop, which the appliance hasn't confirmed. It may still be drawing `watts`.
-pub data Stop { watts: Watts, ordered_at: Duration, next: Job? }
+// An order to stop, which the appliance hasn't confirmed.
+pub data Stop {
+  watts: Watts,         // what it may still be drawing
+  steady_watts: Watts,  // the same, once any surge is over
+  ordered_at: Duration,
+  heard_at: Duration,
+  is_ignored: Bool = false,  // whether the time to answer has passed
+  next: Job?,
+}
+
+fn Stop.new(watts: Watts, steady_watts: Watts, now: Duration, take next: Job?) -> Stop {
+  Stop { watts, steady_watts, ordered_at: now, heard_at: now, next }
+}
 
 pub type State = idle | waiting(Job) | granted(Turn) | stopping(Stop)
 
 pub data Appliance { name: Text, priority: Priority, state: State = :idle }
 
-pub type Report = running | off | done | failed
+pub type Report = running(Watts) | off | done | failed
 
 pub fn Turn.watts(self) -> Watts {
   if @stage is :steady { @job.steady_watts } else { @job.surge_watts }
@@ -58,6 +69,11 @@ pub fn Appliance.granted_watts(self) -> Watts {
 // The most that it may be drawing, with a turn or without one.
 pub fn Appliance.draw(self) -> Watts {
   if @state is :stopping(stop) { stop.watts } else { @granted_watts() }
+}
+
+// What it may be drawing although it has had time to stop.
+pub fn Appliance.stuck_watts(self) -> Watts {
+  if @state is :stopping(stop) and stop.is_ignored { stop.watts } else { 0 }
 }
 
 // Appliances repeat a request until it's granted. So one that comes during a turn is an echo, and
@@ -108,7 +124,7 @@ pub fn Appliance.start(edit self, now: Duration, edit log: List<Event>) {
 // Ends the turn, and keeps the job for a later one.
 pub fn Appliance.interrupt(edit self, cause: StopCause, now: Duration, edit log: List<Event>) {
   :granted(turn) = @state else panic("only a turn can be interrupted")
-  @order_stop(turn.watts(), unfinished(turn, now), cause, now, edit log)
+  @end_turn(turn, unfinished(turn, now), cause, now, edit log)
 }
 
 // A cycle that can't pause has to begin again.
@@ -116,26 +132,53 @@ fn unfinished(turn: Turn, now: Duration) -> Job {
   if turn.job.can_pause { Job { ..turn.job, remaining: turn.remaining(now) } } else { turn.job }
 }
 
-fn Appliance.order_stop(
+fn Appliance.end_turn(
   edit self,
-  watts: Watts,
+  turn: Turn,
   take next: Job?,
   cause: StopCause,
   now: Duration,
   edit log: List<Event>,
 ) {
-  @state = :stopping(Stop { watts, ordered_at: now, next })
+  @order_stop(Stop.new(turn.watts(), turn.job.steady_watts, now, next), cause, edit log)
+}
+
+// Ends a turn that went wrong, and keeps the job if it has attempts left.
+fn Appliance.fail_turn(
+  edit self,
+  turn: Turn,
+  cause: StopCause,
+  now: Duration,
+  edit log: List<Event>,
+) {
+  @end_turn(turn, none, cause, now, edit log)
+  if @retry(unfinished(turn, now), now, edit log) is some(job) { @request(job) }
+}
+
+fn Appliance.order_stop(edit self, take stop: Stop, cause: StopCause, edit log: List<Event>) {
+  @state = :stopping(stop)
   log.push(:stopped(Stopped { appliance: @name, reason: cause }))
 }
 
-pub fn Appliance.hear(edit self, report: Report, now: Duration, edit log: List<Event>) {
-  match @state {
-    :idle => {}
-    :waiting(job) => if report is :done { @finish(job, now, edit log) }
+// `free_watts` is the part of the supply that nothing may be drawing.
+pub fn Appliance.hear(
+  edit self,
+  report: Report,
+  free_watts: Int,
+  now: Duration,
+  edit log: List<Event>,
+) {
+  match copy @state {
+    :idle => if report is :running(watts) {
+      @order_stop(Stop.new(watts, watts, now, none), :no_turn, edit log)
+    }
+    :waiting(job) => match report {
+      :running(watts) => @order_stop(Stop.new(watts, watts, now, job), :no_turn, edit log)
+      :done => @finish(job, now, edit log)
+      :off | :failed => {}
+    }
     :granted(turn) => match report {
-      :running => if turn.stage is :starting {
-        @state = :granted(Turn { ..turn, stage: :surging, since: now })
-      }
+      :running(watts) => @hear_running(turn, watts, free_watts, now, edit log)
       // Until it has started, an "off" may be a late answer to an earlier stop. After that,
       // somebody has switched it off, and wouldn't expect it to start again.
       :off => if turn.stage is not :starting { @finish(turn.job, now, edit log) }
@@ -146,10 +189,63 @@ pub fn Appliance.hear(edit self, report: Report, now: Duration, edit log: List<E
       }
     }
     :stopping(stop) => match report {
-      :running => {}
+      :running(watts) => @state = :stopping(Stop {
+        ..stop,
+        watts: max(stop.watts, watts),
+        steady_watts: max(stop.steady_watts, watts),
+        heard_at: now,
+      })
       :off | :failed => @wait_with(stop.next)
       :done => if stop.next is some(job) { @finish(job, now, edit log) } else { @state = :idle }
     }
+  }
+}
+
+// An appliance that draws more than it asked for keeps its turn only if the rest is free, so that
+// no other has to stop for it.
+fn Appliance.hear_running(
+  edit self,
+  before: Turn,
+  watts: Watts,
+  free_watts: Int,
+  now: Duration,
+  edit log: List<Event>,
+) {
+  turn = Turn {
+    job: Job {
+      ..before.job,
+      surge_watts: max(before.job.surge_watts, watts),
+      steady_watts: if before.stage is :steady {
+        max(before.job.steady_watts, watts)
+      } else {
+        before.job.steady_watts
+      },
+    },
+    stage: if before.stage is :starting { :surging } else { before.stage },
+    since: if before.stage is :starting { now } else { before.since },
+  }
+
+  if turn.watts() - before.watts() <= max(free_watts, 0) {
+    @state = :granted(turn)
+  } else {
+    @fail_turn(turn, :overdraw, now, edit log)
+  }
+}
+
+// An appliance that has been unplugged never says that it's off, and would hold its watts for ever.
+// So a silent one counts as off once the whole cabin draws no more than half of what it would.
+pub fn Appliance.check_meter(
+  edit self,
+  load_watts: Watts,
+  timing: Timing,
+  now: Duration,
+  edit log: List<Event>,
+) {
+  :stopping(stop) = copy @state else return
+  is_silent = stop.is_ignored and now - stop.heard_at >= timing.report_lifetime
+  if is_silent and load_watts * 2 <= stop.steady_watts {
+    log.push(:presumed_off(About { appliance: @name }))
+    @wait_with(stop.next)
   }
 }
 
@@ -183,17 +279,18 @@ pub table retry_delay(failures: Int) -> Duration {
 pub fn Appliance.pass_time(edit self, timing: Timing, now: Duration, edit log: List<Event>) {
   match copy @state {
     :idle | :waiting(_) => {}
-    :granted(turn) => {
-      if turn.stage is :starting and now - turn.since >= timing.answer {
-        // It may have started all the same, so its watts are held until it says that it's off.
-        @order_stop(turn.watts(), none, :no_answer, now, edit log)
-        if @retry(turn.job, now, edit log) is some(job) { @request(job) }
-      } else if turn.stage is :surging and now - turn.since >= timing.surge {
-        @state = :granted(Turn { ..turn, stage: :steady })
-      }
+    :granted(turn) => if turn.stage is :starting {
+      // It may have started all the same, so it has to be told to stop.
+      if now - turn.since >= timing.answer { @fail_turn(turn, :no_answer, now, edit log) }
+    } else if now - turn.since >= turn.job.remaining + timing.overrun {
+      @end_turn(turn, none, :overrun, now, edit log)
+    } else if now - turn.since >= timing.surge {
+      @state = :granted(Turn { ..turn, stage: :steady })
     }
     :stopping(stop) => if now - stop.ordered_at >= timing.answer {
-      @state = :stopping(Stop { ..stop, ordered_at: now })
+      if not stop.is_ignored { log.push(:not_stopping(About { appliance: @name })) }
+      @state =
+        :stopping(Stop { ..stop, watts: stop.steady_watts, ordered_at: now, is_ignored: true })
     }
   }
 }

@@ -13,7 +13,8 @@ fn granted(job: Job = wash(), priority: Priority = :optional) -> Bench {
   bench
 }
 
-fn Bench.hear(edit self, report: Report, now: Duration) { @unit.hear(report, now, edit @log) }
+// The supply has 200 W free.
+fn Bench.hear(edit self, report: Report, now: Duration) { @unit.hear(report, 200, now, edit @log) }
 
 fn Bench.pass_time(edit self, now: Duration) { @unit.pass_time(Timing {}, now, edit @log) }
 
@@ -25,7 +26,7 @@ fn Bench.waiting_job(self) -> Job {
 test "the surge is counted until five seconds after the appliance says that it's running" {
   var bench = granted()
   bench.pass_time(8s)
-  bench.hear(:running, 8s)
+  bench.hear(:running(500), 8s)
   bench.pass_time(12s)
   expect bench.unit.draw() == 1500
   bench.pass_time(13s)
@@ -38,7 +39,7 @@ test "the surge is counted until five seconds after the appliance says that it's
 test "a paused job resumes where it was, and an unbreakable one begins again" {
   can_pause = each(true, false)
   var bench = granted(wash(can_pause))
-  bench.hear(:running, 0s)
+  bench.hear(:running(500), 0s)
   bench.pass_time(10m)
   bench.unit.interrupt(:supply_fell, 10m, edit bench.log)
   expect bench.unit.granted_watts() == 0 and bench.unit.draw() == 500
@@ -69,7 +70,7 @@ test "a late off doesn't free a new turn's watts, but switching off ends the job
   var bench = granted()
   bench.hear(:off, 1s)
   expect bench.unit.draw() == 1500
-  bench.hear(:running, 2s)
+  bench.hear(:running(500), 2s)
   bench.hear(:off, 3s)
   expect bench.unit.state == :idle
 }
@@ -84,4 +85,51 @@ test "repeating a request doesn't move its deadline back, skip its retry delay o
 
   expect bench.waiting_job() is Job { deadline: 1h, remaining: 20m, retry_at: 31s, .. }
   expect bench.log.count(event => event is :postponed(_)) == 1
+}
+
+fn Bench.was_stopped_for(self, reason: StopCause) -> Bool {
+  @unit.state is :stopping(_) and @log.has(:stopped(Stopped { appliance: "washer", reason }))
+}
+
+test "an appliance that overruns is stopped after two minutes, and isn't run again" {
+  var bench = granted()
+  bench.hear(:running(500), 0s)
+  bench.pass_time(32m - 1s)
+  expect bench.unit.has_turn()
+  bench.pass_time(32m)
+  expect bench.was_stopped_for(:overrun) and bench.unit.draw() == 500
+  bench.hear(:off, 33m)
+  expect bench.unit.state == :idle
+}
+
+test "an appliance may draw more than it asked for, as long as that's free" {
+  var bench = granted()
+  bench.hear(:running(1400), 0s)
+  bench.pass_time(1m)
+  expect bench.unit.granted_watts() == 500
+  bench.hear(:running(700), 1m)
+  expect bench.unit.granted_watts() == 700
+  bench.hear(:running(901), 2m)
+  expect bench.was_stopped_for(:overdraw) and bench.unit.draw() == 901
+  bench.hear(:off, 2m)
+  expect bench.waiting_job().steady_watts == 901
+}
+
+test "an appliance that runs without a turn is counted, and told to stop" {
+  var bench = Bench { unit: Appliance { name: "washer", priority: :optional } }
+  bench.hear(:running(800), 0s)
+  expect bench.was_stopped_for(:no_turn) and bench.unit.draw() == 800
+  for now in [10s, 20s] { bench.pass_time(now) }
+  expect bench.unit.stuck_watts() == 800
+  expect bench.log.count(event => event is :not_stopping(_)) == 1
+}
+
+test "a silent appliance keeps its watts until the meter shows that it's off" {
+  var bench = granted()
+  for now in [10s, 20s] { bench.pass_time(now) }
+  bench.unit.check_meter(0, Timing {}, 69s, edit bench.log)
+  bench.unit.check_meter(251, Timing {}, 70s, edit bench.log)
+  expect bench.unit.draw() == 500
+  bench.unit.check_meter(250, Timing {}, 70s, edit bench.log)
+  expect bench.unit.draw() == 0 and bench.waiting_job().failures == 1
 }

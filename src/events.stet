@@ -7,6 +7,8 @@ pub type Event =
   | postponed(Postponed)
   | stopped(Stopped)
   | gave_up(About)
+  | not_stopping(About)
+  | presumed_off(About)
 
 pub Event is Json { tag = :member("event") }
 
@@ -25,4 +27,12 @@ pub type Delay =
   | staggered       // Another motor is starting.
 
 // Why an appliance lost its turn, or was told to stop.
-pub type StopCause = failed | no_answer | making_room | supply_fell | reserve
+pub type StopCause =
+  | failed
+  | no_answer
+  | overrun
+  | overdraw
+  | no_turn
+  | making_room
+  | supply_fell
+  | reserve
