@@ -60,7 +60,14 @@ pub fn Appliance.is_unbreakable(self) -> Bool {
   @state is :granted(turn) and not turn.job.can_pause
 }
 
-pub fn Appliance.is_surging(self) -> Bool { @state is :granted(turn) and turn.stage is not :steady }
+// A motor that was told to stop as it started may be surging too.
+pub fn Appliance.is_surging(self) -> Bool {
+  match @state {
+    :idle | :waiting(_) => false
+    :granted(turn) => turn.stage is not :steady
+    :stopping(stop) => stop.watts > stop.steady_watts
+  }
+}
 
 pub fn Appliance.granted_watts(self) -> Watts {
   if @state is :granted(turn) { turn.watts() } else { 0 }
@@ -97,7 +104,7 @@ fn repeated(earlier: Job, take job: Job) -> Job {
     deadline: min(earlier.deadline, job.deadline),
     failures: earlier.failures,
     retry_at: earlier.retry_at,
-    logged_delays: earlier.logged_delays,
+    logged_delays: copy earlier.logged_delays,
   }
 }
 

@@ -35,4 +35,5 @@ pub type StopCause =
   | no_turn
   | making_room
   | supply_fell
+  | no_reading
   | reserve

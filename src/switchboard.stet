@@ -1,0 +1,205 @@
+// The safety rules. Every turn begins and ends here, so they hold whatever a planner asks for.
+import ./appliance { Appliance, Job, Report }
+import ./config { Config, Timing }
+import ./events { Delay, Event, StopCause }
+import ./supply { Supply }
+import ./units { Watts }
+
+pub type Switchboard {
+  pub readonly appliances: List<Appliance>,
+  pub readonly supply: Supply = Supply {},
+  // What the meter last showed beyond the appliances' draw, such as the lights.
+  pub readonly unmanaged_watts: Watts = 0,
+}
+  // Granted loads, with their surges, never exceed the confirmed supply.
+  claim @appliances.sum(unit => unit.granted_watts()) <= @supply.watts()
+  // Only freeze protection has a turn, unless the reserve is known to be safe.
+  claim every unit in @appliances {
+    if unit.has_turn() {
+      unit.priority is :freeze_protection or @supply.is_reserve_safe()
+    }
+  }
+  // No two motors start at once.
+  claim @appliances.count(unit => unit.is_surging()) <= 1
+  // Nothing that's done for another appliance ends an unbreakable cycle. The three exceptions each
+  // claim when they may.
+  claim every method except [hear, pass_time, set_supply] {
+    keeps_cycles((old self).appliances, @appliances)
+  }
+
+spec fn keeps_cycles(before: [Appliance], after: [Appliance]) -> Bool {
+  after.size == before.size and every i in 0..before.size {
+    if before[i].is_unbreakable() { after[i].is_unbreakable() }
+  }
+}
+
+spec fn cycle_load(appliances: [Appliance]) -> Int {
+  appliances.sum(unit => if unit.is_unbreakable() { unit.granted_watts() } else { 0 })
+}
+
+pub fn Switchboard.new(config: Config) -> Switchboard {
+  Switchboard {
+    appliances: config.appliances.map((name, priority) => Appliance { name, priority }),
+  }
+}
+
+// The most that the cabin may be drawing.
+pub fn Switchboard.draw(self) -> Int { @appliances.sum(unit => unit.draw()) + @unmanaged_watts }
+
+pub fn Switchboard.request(edit self, index: Size, take job: Job) {
+  @appliances[index].request(job)
+}
+
+pub fn Switchboard.postpone(edit self, index: Size, reason: Delay, edit log: List<Event>) {
+  @appliances[index].postpone(reason, edit log)
+}
+
+// Grants a waiting appliance its turn if that's safe, or else returns why it isn't.
+pub fn Switchboard.grant(edit self, index: Size, now: Duration, edit log: List<Event>) -> Delay? {
+  // A new turn also leaves room for the appliances that haven't yet said that they're off.
+  claim if result is none {
+    @appliances[index].has_turn()
+      and @appliances.sum(unit => unit.draw()) + @unmanaged_watts <= @supply.watts()
+  }
+
+  claim if result is not none { identical(self, old self) }
+
+  :waiting(job) = @appliances[index].state else panic("only a waiting job is offered a turn")
+  if @appliances[index].priority is not :freeze_protection and not @supply.is_reserve_safe() {
+    return if @supply.spare_wh is none { :no_reading } else { :reserve }
+  }
+
+  if @appliances.any(unit => unit.is_surging()) { return :staggered }
+  if @draw() + job.surge_watts > @supply.watts() { return :no_room }
+  @appliances[index].start(now, edit log)
+  none
+}
+
+// Pauses an appliance to make room for another, if it has a turn that can pause.
+pub fn Switchboard.pause(edit self, index: Size, now: Duration, edit log: List<Event>) {
+  if @appliances[index].has_turn() and not @appliances[index].is_unbreakable() {
+    @appliances[index].interrupt(:making_room, now, edit log)
+  }
+}
+
+pub fn Switchboard.hear(
+  edit self,
+  index: Size,
+  report: Report,
+  now: Duration,
+  edit log: List<Event>,
+) {
+  // What one appliance says can't end another's turn.
+  claim @appliances.size == (old @appliances).size
+  claim every i in 0..@appliances.size {
+    if i != index { identical(@appliances[i], (old @appliances)[i]) }
+  }
+
+  free_watts = @supply.watts() - @draw()
+  @appliances[index].hear(report, free_watts, now, edit log)
+}
+
+pub fn Switchboard.pass_time(edit self, timing: Timing, now: Duration, edit log: List<Event>) {
+  // Time ends a turn only if the appliance has failed to start, or has overrun.
+  claim @appliances.size == (old @appliances).size
+  claim every i, unit in old @appliances {
+    if unit.state is :granted(turn) and not @appliances[i].has_turn() {
+      now - turn.since
+        >= if turn.stage is :starting { timing.answer } else { turn.job.remaining + timing.overrun }
+    }
+  }
+
+  for edit unit in @appliances { unit.pass_time(timing, now, edit log) }
+}
+
+pub fn Switchboard.read_meter(
+  edit self,
+  load_watts: Watts,
+  timing: Timing,
+  now: Duration,
+  edit log: List<Event>,
+) {
+  for edit unit in @appliances { unit.check_meter(load_watts, timing, now, edit log) }
+  @unmanaged_watts = max(load_watts - @appliances.sum(unit => unit.draw()), 0)
+}
+
+// Ends the turns that this supply can't carry.
+pub fn Switchboard.set_supply(edit self, supply: Supply, now: Duration, edit log: List<Event>) {
+  claim @supply == supply
+
+  // A cycle is broken only if the cycles alone are more than the supply, or to save the reserve.
+  claim @appliances.size == (old @appliances).size
+  claim every i, unit in old @appliances {
+    if unit.is_unbreakable() and not @appliances[i].is_unbreakable() {
+      cycle_load(old @appliances) > supply.watts()
+        or (unit.priority is not :freeze_protection and not supply.is_reserve_safe())
+    }
+  }
+
+  @supply = supply
+  if not supply.is_reserve_safe() {
+    cause: StopCause = if supply.spare_wh is none { :no_reading } else { :reserve }
+    for index in 0..@appliances.size {
+      invariant cycle_load(@appliances) <= cycle_load(old @appliances)
+      invariant every i in 0..index {
+        if @appliances[i].has_turn() { @appliances[i].priority is :freeze_protection }
+      }
+
+      if @appliances[index].has_turn() and @appliances[index].priority is not :freeze_protection {
+        @appliances[index].interrupt(cause, now, edit log)
+      }
+    }
+  }
+
+  spec after_reserve = @appliances
+  while unbreakable_watts(@appliances) > supply.watts() {
+    invariant cycle_load(after_reserve) > supply.watts() or identical(@appliances, after_reserve)
+
+    index = next_to_shed(@appliances, true, supply.watts()) else panic("a cycle is drawing power")
+    @appliances[index].interrupt(:supply_fell, now, edit log)
+  }
+
+  spec after_cycles = @appliances
+
+  // Work that can pause also gives way to appliances that won't stop.
+  while @appliances.sum(unit => unit.granted_watts()) + @appliances.sum(unit => unit.stuck_watts())
+      > supply.watts() {
+    invariant keeps_cycles(after_cycles, @appliances)
+    invariant cycle_load(@appliances) <= supply.watts()
+
+    room = supply.watts() - unbreakable_watts(@appliances)
+    index = next_to_shed(@appliances, false, room) else break
+    @appliances[index].interrupt(:supply_fell, now, edit log)
+  }
+}
+
+fn unbreakable_watts(appliances: [Appliance]) -> Int {
+  appliances.sum(unit => if unit.is_unbreakable() { unit.granted_watts() } else { 0 })
+}
+
+// Chooses among the unbreakable turns, or among the others. One that wouldn't fit in the room even
+// by itself goes first, then the least important, and then the newest.
+fn next_to_shed(appliances: [Appliance], is_unbreakable: Bool, room: Int) -> Size? {
+  claim if result is none {
+    every unit in appliances {
+      not unit.has_turn() or unit.is_unbreakable() != is_unbreakable
+    }
+  }
+
+  claim if result is some(index) {
+    index < appliances.size
+      and appliances[index].has_turn()
+      and appliances[index].is_unbreakable() == is_unbreakable
+  }
+
+  var chosen: Size? = none, chosen_rank = (false, 0, 0s)
+  for index, unit in appliances {
+    :granted(turn) = unit.state else continue
+    rank = (turn.watts() > room, Int(unit.priority), turn.since)
+    if unit.is_unbreakable() == is_unbreakable and (chosen is none or rank > chosen_rank) {
+      (chosen, chosen_rank) = (index, rank)
+    }
+  }
+
+  chosen
+}

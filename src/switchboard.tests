@@ -1,0 +1,116 @@
+const heat_trace = 0
+const pump = 1
+const washer = 2
+const saw = 3
+
+type Bench { board: Switchboard, log: List<Event> = [], now: Duration = 0s }
+
+fn bench_with(battery_watts: Watts) -> Bench {
+  config = Config {
+    appliances: Map.of_pairs([
+      ("heat_trace", :freeze_protection),
+      ("pump", :essential),
+      ("washer", :optional),
+      ("saw", :optional),
+    ]),
+    reserve_wh: 0,
+  }
+
+  var bench = Bench { board: Switchboard.new(config) }
+  bench.set_supply(battery_watts)
+  bench
+}
+
+fn Bench.set_supply(edit self, battery_watts: Watts, spare_wh: Int? = 1000) {
+  @board.set_supply(Supply { battery_watts, spare_wh }, @now, edit @log)
+}
+
+// Asks for a turn with a surge of 500 W above the steady draw.
+fn Bench.ask(edit self, index: Size, steady_watts: Watts, can_pause: Bool = true) -> Delay? {
+  surge_watts = steady_watts + 500
+  @board.request(index, Job { surge_watts, steady_watts, remaining: 1h, deadline: 2h, can_pause })
+  @board.grant(index, @now, edit @log)
+}
+
+fn Bench.run(edit self, index: Size, steady_watts: Watts, can_pause: Bool = true) {
+  expect @ask(index, steady_watts, can_pause) is none
+  @board.hear(index, :running(steady_watts), @now, edit @log)
+  @wait(5s)
+}
+
+fn Bench.wait(edit self, time: Duration) {
+  @now += time
+  @board.pass_time(Timing {}, @now, edit @log)
+}
+
+fn Bench.turns(self) -> Text {
+  @board.appliances.filter(unit => unit.has_turn()).map(unit => unit.name).join(" ")
+}
+
+test "a surge has to fit beside what's running, and beside the lights" {
+  var bench = bench_with(2000)
+  bench.run(pump, 700)
+  bench.board.read_meter(800, Timing {}, bench.now, edit bench.log)
+  expect bench.ask(saw, 701) == :no_room
+  expect bench.ask(saw, 700) is none
+}
+
+test "motors start one at a time, however much power there is" {
+  var bench = bench_with(9000)
+  expect bench.ask(pump, 700) is none
+  expect bench.ask(saw, 700) == :staggered
+}
+
+test "a paused appliance's watts aren't handed on until it's off" {
+  var bench = bench_with(2000)
+  bench.run(saw, 1200)
+  bench.board.pause(saw, bench.now, edit bench.log)
+  expect bench.ask(pump, 700) == :no_room
+  bench.board.hear(saw, :off, bench.now, edit bench.log)
+  expect bench.ask(pump, 700) is none
+}
+
+test "only freeze protection runs on the reserve" {
+  var bench = bench_with(9000)
+  bench.run(heat_trace, 200)
+  bench.run(washer, 500, can_pause: false)
+  bench.set_supply(9000, spare_wh: -1)
+  expect bench.turns() == "heat_trace" and bench.ask(pump, 700) == :reserve
+}
+
+test "as the supply falls, the least important work goes first, and an unbreakable cycle last" {
+  var bench = bench_with(9000)
+  bench.run(washer, 500, can_pause: false)
+  bench.run(saw, 300)
+  bench.run(pump, 300)
+  bench.run(heat_trace, 200)
+  bench.board.pause(washer, bench.now, edit bench.log)
+  for (watts, turns) in [
+    (1300, "heat_trace pump washer saw"),
+    (1299, "heat_trace pump washer"),
+    (999, "heat_trace washer"),
+    (500, "washer"),
+    (499, ""),
+  ] {
+    bench.set_supply(watts)
+    expect bench.turns() == turns
+  }
+}
+
+test "a small job isn't shed for one that can't go on anyway" {
+  var bench = bench_with(9000)
+  bench.run(washer, 500, can_pause: false)
+  bench.run(pump, 2000, can_pause: false)
+  bench.set_supply(1000)
+  expect bench.turns() == "washer"
+}
+
+test "an appliance that won't stop displaces only work that can pause" {
+  var bench = bench_with(2000)
+  bench.run(washer, 500, can_pause: false)
+  bench.run(pump, 700)
+  bench.board.hear(saw, :running(1800), bench.now, edit bench.log)
+  bench.wait(10s)
+  bench.set_supply(2000)
+  expect bench.turns() == "washer"
+}
