@@ -56,6 +56,15 @@ pub fn Turn.remaining(self, now: Duration) -> Duration {
 
 pub fn Appliance.has_turn(self) -> Bool { @state is :granted(_) }
 
+// The job that's waiting for a turn.
+pub fn Appliance.next_job(self) -> Job? {
+  match @state {
+    :waiting(job) => job
+    :stopping(stop) => stop.next
+    :idle | :granted(_) => none
+  }
+}
+
 pub fn Appliance.is_unbreakable(self) -> Bool {
   @state is :granted(turn) and not turn.job.can_pause
 }
@@ -110,12 +119,7 @@ fn repeated(earlier: Job, take job: Job) -> Job {
 
 // Logs each reason once for each wait.
 pub fn Appliance.postpone(edit self, reason: Delay, edit log: List<Event>) {
-  var job = match @state {
-    :waiting(waiting) => waiting
-    :stopping(stop) => stop.next else return
-    :idle | :granted(_) => return
-  }
-
+  var job = @next_job() else return
   if job.logged_delays.has(reason) { return }
   job.logged_delays.push(reason)
   log.push(:postponed(Postponed { appliance: @name, reason }))

@@ -9,16 +9,20 @@ pub type Event =
   | gave_up(About)
   | not_stopping(About)
   | presumed_off(About)
+  | dropped(About)
+  | ignored(Ignored)
 
 pub Event is Json { tag = :member("event") }
 
 pub data About { appliance: Text }
+pub data Ignored { problem: Text }
 pub data Finished { appliance: Text, seconds_late: Int }
 pub data Postponed { appliance: Text, reason: Delay }
 pub data Stopped { appliance: Text, reason: StopCause }
 
 // Why a request has to wait.
 pub type Delay =
+  | starting_up     // The worker has only just told everything to stop.
   | retry_delay     // It failed a short while ago.
   | still_stopping  // The appliance hasn't said that it's off.
   | no_reading      // There's no fresh battery reading.

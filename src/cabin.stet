@@ -1,0 +1,123 @@
+// The worker's whole state, and the step that changes it. It uses no ports: a message and the time
+// go in, and orders and log events come out.
+import ./appliance { Appliance, Job, Report }
+import ./config { Config }
+import ./events { About, Delay, Event, Ignored }
+import ./messages { Message, Named, Order, Start }
+import ./supply { Battery, confirmed }
+import ./switchboard { Switchboard }
+
+pub type Cabin { config: Config, board: Switchboard, battery: Battery? = none }
+
+pub data Outcome { orders: List<Order> = [], log: List<Event> = [] }
+
+pub fn Cabin.new(config: Config) -> Cabin { Cabin { config, board: Switchboard.new(config) } }
+
+// An earlier worker may have left appliances running, so each run begins by stopping them all.
+pub fn Cabin.stop_appliances(self) -> List<Order> {
+  @board.appliances.map(unit => :stop(Named { appliance: unit.name }))
+}
+
+// Call this for each message, and with none when a tick passes without one. `now` is the time since
+// the worker started.
+pub fn Cabin.step(edit self, message: Message?, now: Duration) -> Outcome {
+  before = copy @board.appliances
+  var log = List<Event>()
+  if message is some(news) { @hear(news, now, edit log) }
+  @board.pass_time(@config.timing, now, edit log)
+  @board.set_supply(confirmed(@config, @battery, 0, now), now, edit log)
+  @offer_turns(now, edit log)
+  Outcome { orders: orders_between(before, @board.appliances), log }
+}
+
+// Nobody will be watching the supply, so everything stops.
+pub fn Cabin.shut_down(take self) -> Outcome {
+  unfinished = @board.appliances.filter(unit => unit.has_turn() or unit.next_job() is not none)
+  Outcome {
+    orders: @stop_appliances(),
+    log: unfinished.map(unit => :dropped(About { appliance: unit.name })),
+  }
+}
+
+fn Cabin.hear(edit self, message: Message, now: Duration, edit log: List<Event>) {
+  match message {
+    :battery(reading) => {
+      @battery = Battery { reading, read_at: now }
+      @board.read_meter(reading.load_watts, @config.timing, now, edit log)
+    }
+    :request(request) => if @find(request.appliance, edit log) is some(index) {
+      @board.request(index, Job {
+        surge_watts: request.surge_watts,
+        steady_watts: request.steady_watts,
+        remaining: request.run,
+        deadline: now + request.deadline,
+        can_pause: request.can_pause,
+      })
+    }
+    :running(from) => @hear_report(from.appliance, :running(from.watts), now, edit log)
+    :off(from) => @hear_report(from.appliance, :off, now, edit log)
+    :done(from) => @hear_report(from.appliance, :done, now, edit log)
+    :failed(from) => @hear_report(from.appliance, :failed, now, edit log)
+  }
+}
+
+fn Cabin.hear_report(edit self, name: Str, report: Report, now: Duration, edit log: List<Event>) {
+  if @find(name, edit log) is some(index) { @board.hear(index, report, now, edit log) }
+}
+
+fn Cabin.find(self, name: Str, edit log: List<Event>) -> Size? {
+  index = @board.appliances.find_where(unit => unit.name == name)
+  if index is none {
+    log.push(:ignored(Ignored { problem: "{name} isn't in the config" }))
+  }
+
+  index
+}
+
+fn Cabin.offer_turns(edit self, now: Duration, edit log: List<Event>) {
+  for index in 0..@board.appliances.size {
+    unit = @board.appliances[index]
+    job = unit.next_job() else continue
+    delay: Delay? = if now < @config.timing.answer {
+      :starting_up
+    } else if unit.state is :stopping(_) {
+      :still_stopping
+    } else if now < job.retry_at {
+      :retry_delay
+    } else {
+      @board.grant(index, now, edit log)
+    }
+
+    if delay is some(reason) { @board.postpone(index, reason, edit log) }
+  }
+}
+
+// Orders are worked out from the switchboard's change, so they can't disagree with it. The stops
+// come first.
+fn orders_between(before: [Appliance], after: [Appliance]) -> List<Order> {
+  var orders = List<Order>()
+  for index, unit in after {
+    if order_for(before[index], unit) is some(order) { orders.push(order) }
+  }
+
+  orders.sort_by(order => order is :start(_))
+  orders
+}
+
+fn order_for(before: Appliance, after: Appliance) -> Order? {
+  // An appliance is told to start just when it gets a turn, and to stop when one is taken from it.
+  claim (result is some(:start(_))) == (after.has_turn() and not before.has_turn())
+  claim if before.has_turn() and after.state is :stopping(_) { result is some(:stop(_)) }
+  claim if result is some(:stop(_)) { not after.has_turn() }
+
+  match after.state {
+    :granted(turn) if not before.has_turn() => :start(Start {
+      appliance: after.name,
+      run_seconds: turn.job.remaining.round_up(1s).seconds(),
+    })
+    :stopping(stop)
+      if not (before.state is :stopping(earlier) and earlier.ordered_at == stop.ordered_at) =>
+        :stop(Named { appliance: after.name })
+    else => none
+  }
+}
