@@ -1,12 +1,50 @@
 // These tests run the real main on a simulated machine.
-import server/scenarios { run_command, write_file }
+import tasks
+import server/scenarios { HostProcess, run_command, start_command, wait, write_file }
 
-const cabin_json = """
-  \{
-    "appliances": \{"heat_trace": "freeze_protection", "pump": "essential", "saw": "optional"},
+const cabin_json = `
+  {
+    "appliances": {"heat_trace": "freeze_protection", "pump": "essential", "saw": "optional"},
     "reserve_wh": 2000
   }
-  """
+  `
+
+const reading = `{"type":"battery","charge_wh":6000,"max_watts":3000,"load_watts":0}`
+
+fn request(name: Str) -> Text {
+  `{"type":"request","appliance":"NAME","surge_watts":2000,"steady_watts":700,`.replace(
+    "NAME",
+    name,
+  ) + `"run_seconds":300,"deadline_seconds":900,"can_pause":true}`
+}
+
+fn start(name: Str) -> Text {
+  `{"type":"start","appliance":"NAME","run_seconds":300}`.replace("NAME", name)
+}
+
+fn stop(name: Str) -> Text { `{"type":"stop","appliance":"NAME"}`.replace("NAME", name) }
+
+fn stop_all() -> List<Text> { [stop("heat_trace"), stop("pump"), stop("saw")] }
+
+fn send(process: HostProcess, line: Str) {
+  process.type_text("{line}\n")
+  wait(100ms)
+}
+
+// The orders after the opening stops.
+fn orders(process: HostProcess) -> List<Text> {
+  lines = process.stdout().lines().map(line => "{line}")
+  expect lines[..3] == stop_all()
+  copy lines[3..]
+}
+
+// Returns a worker that has a fresh reading, and is ready to grant turns.
+fn ready_worker() -> HostProcess {
+  process = start_command("cabin.json")
+  wait(11s)
+  send(process, reading)
+  process
+}
 
 fn with_cabin(scene: fn()) {
   scenarios.run(main, autostart: false, files: [("cabin.json", cabin_json)], scene)
@@ -28,5 +66,52 @@ test "a mistake in the config is named, and nothing runs" with scenarios {
     expect config_error("optional", "urgent")
       .contains("must be freeze_protection, essential or optional")
     expect config_error("2000", `2000, "timing": {"answer_seconds": 0}`).contains("above 0 seconds")
+  })
+}
+
+test "the timers run while the input is silent" with scenarios {
+  with_cabin(() => {
+    process = ready_worker()
+    send(process, request("pump"))
+    expect orders(process) == [start("pump")]
+    wait(11s)
+    expect orders(process) == [start("pump"), stop("pump")]
+  })
+}
+
+test "appliances that ask at the same time start one at a time" with scenarios {
+  with_cabin(() => {
+    process = ready_worker()
+    _ = tasks.map(["saw", "pump", "heat_trace"], name => send(process, request(name)))
+    expect orders(process).size == 1
+  })
+}
+
+test "a line that can't be read is skipped" with scenarios {
+  with_cabin(() => {
+    process = ready_worker()
+    for line in ["", "][", `{"type":"battery"}`, request("pump")] { send(process, line) }
+    expect orders(process) == [start("pump")]
+  })
+}
+
+test "everything is stopped when the input ends, or at a signal" with scenarios {
+  is_signal = each(false, true)
+  with_cabin(() => {
+    process = ready_worker()
+    send(process, request("pump"))
+    if is_signal { process.signal(:term) } else { process.close_input() }
+    expect process.wait_for_exit(1s) == if is_signal { 143 } else { 0 }
+    expect orders(process) == [start("pump")] + stop_all()
+  })
+}
+
+test "the worker ends if its orders can't be sent" with scenarios {
+  with_cabin(() => {
+    process = ready_worker()
+    process.close_output()
+    send(process, request("pump"))
+    expect process.wait_for_exit(1s) == 3
+    expect process.stderr().contains("lost the link to the devices")
   })
 }

@@ -1,0 +1,86 @@
+// The running worker. One task listens to the devices, while another owns the cabin's state and
+// keeps its timers going.
+import io
+import json
+import queue
+import tasks
+import ./cabin { Cabin, Outcome }
+import ./config { Config }
+import ./events { Ignored }
+import ./messages { Message }
+import ./supply { tick }
+
+type Input = message(Message) | unreadable(Text) | broken(Text)
+
+shared port Inbox = queue.Queue<Input> { handle }
+
+fn inbox(take request: queue.Request<Input>) -> queue.Response<Input> { Inbox.handle(request) }
+
+// The worker can no longer hear the devices, or no longer reach them.
+pub data LinkLost { reason: Text }
+
+// Works until the input ends or the task is canceled, and then stops everything.
+pub fn run(config: Config) {
+  with Inbox = queue.Queue<Input>.new(64) {
+    tasks.cancel_when(
+      () => control(config),
+      () => {
+        listen()
+        queue.close(inbox)
+        _ = tasks.sleep(forever)  // What's in the inbox is still to be handled.
+      },
+    )
+  }
+}
+
+fn listen() {
+  io.each_stdin_line(line => {
+    if line.trim().is_empty() { return }
+    input: Input = Input.message(json.decode<Message>(line)) catch e { :unreadable("{e}") }
+    _ = queue.put(inbox, input)
+  }) catch e {
+    _ = queue.put(inbox, :broken("{e}"))
+  }
+}
+
+fn control(config: Config) {
+  started = Clock.monotonic()
+  var cabin = Cabin.new(config), failure: LinkLost? = none
+  _ = serve(edit cabin, started, config.timing.answer) catch e { failure = e }
+  _ = carry_out(cabin.shut_down(), config.timing.answer) catch e { failure = failure else e }
+  if failure is some(lost) { fail lost }
+}
+
+fn serve(edit cabin: Cabin, started: MonotonicTime, time_limit: Duration) {
+  carry_out(Outcome { orders: cabin.stop_appliances() }, time_limit)
+  while not tasks.is_canceled() {
+    input = tasks.limit_waits(tick, () => queue.pop(inbox))
+    now = Clock.monotonic() - started
+    outcome = match input {
+      :not_yet => cabin.step(none, now)
+      :ok(:message(message)) => cabin.step(message, now)
+      :ok(:unreadable(problem)) => {
+        // A stream of garbage mustn't hold up the timers.
+        var noted = cabin.step(none, now)
+        noted.log.push(:ignored(Ignored { problem }))
+        noted
+      }
+      :ok(:broken(reason)) => fail LinkLost { reason }
+      :done => return
+    }
+
+    carry_out(outcome, time_limit)
+  }
+}
+
+// Orders that can't be sent in time end the worker. Otherwise it would go on to take the readings
+// that had piled up meanwhile for fresh ones.
+fn carry_out(outcome: Outcome, time_limit: Duration) {
+  for event in outcome.log { io.print_error(json.encode(event)) }
+  if outcome.orders.is_empty() { return }
+
+  lines = outcome.orders.map(order => json.encode(order) + "\n").join("")
+  tasks.uncanceled(time_limit, () => io.write_stdout(lines)) catch e {
+    fail LinkLost { reason: "{e}" }
+  }
+}
