@@ -1,4 +1,4 @@
-// cabin-power CONFIG
+// cabin-power CONFIG FOLDER
 //
 // Reads the devices' messages from standard input, and writes their orders to standard output.
 import cli
@@ -7,24 +7,37 @@ import settings
 import sockets
 import system
 import ./config { Config }
+import ./logbook
 import ./worker
 
 // Grants appliances their turns at an off-grid cabin's power.
 data Options {
   config: cli.File,  // the JSON file that describes the cabin
+  folder: cli.File,  // where to keep log.jsonl
 }
 
-Options is cli.Cli { config as "CONFIG" }
+Options is cli.Cli {
+  config as "CONFIG"
+  folder as "FOLDER"
+}
 
-fn work(config: Config) -> u8 {
-  worker.run(config) catch e {
-    return io.report(
-      3,
-      "cabin-power: lost the link to the devices: {system.unquoted_line(e.reason)}",
-    )
+fn work(config: Config, folder: Path) -> u8 {
+  // Two workers would each hand out the whole supply.
+  io.make_folders(folder)
+  _lock = io.lock("{folder}/", 0s) catch io.Error { reason: :busy, .. } {
+    return io.report(2, "cabin-power: another worker is using {folder.display()}")
   }
 
-  0
+  (exit_code, is_log_complete) = logbook.keep("{folder}/log.jsonl", record => {
+    worker.run(config, record) catch e {
+      reason = system.unquoted_line(e.reason)
+      return io.report(3, "cabin-power: lost the link to the devices: {reason}")
+    }
+
+    0
+  })
+
+  if exit_code == 0 and not is_log_complete { 1 } else { exit_code }
 }
 
 fn main() -> u8 {
@@ -33,9 +46,13 @@ fn main() -> u8 {
     return io.report(2, "cabin-power: {e}")
   }
 
-  // After a signal, there may be orders on their way, and then the last ones to send.
-  grace = config.timing.answer * 2 + 1s
-  (exit_code, received) = sockets.until_signal([:int, :term, :hup], grace, () => work(config))
+  // After a signal, there may be orders on their way, and then the last ones to send. The same goes
+  // for the log.
+  grace = (config.timing.answer + logbook.time_limit) * 2 + 1s
+  (exit_code, received) = sockets.until_signal([:int, :term, :hup], grace, () => {
+    work(config, options.folder.path()) catch e { io.report(2, "cabin-power: {e}") }
+  })
+
   if received is some(signal) { Signals.exit_with_signal(signal) }
   exit_code
 }

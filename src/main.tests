@@ -1,6 +1,9 @@
 // These tests run the real main on a simulated machine.
+import json
 import tasks
-import server/scenarios { HostProcess, run_command, start_command, wait, write_file }
+import server/scenarios {
+  HostProcess, read_file, run_command, set_disk_fault, start_command, wait, write_file,
+}
 
 const cabin_json = `
   {
@@ -38,9 +41,15 @@ fn orders(process: HostProcess) -> List<Text> {
   copy lines[3..]
 }
 
+// The kind of each event in the log.
+fn logged() -> List<Text> {
+  log = read_file("state/log.jsonl") else panic("there's no log")
+  log.lines().map(line => "{json.parse(line).at("event").text()}")
+}
+
 // Returns a worker that has a fresh reading, and is ready to grant turns.
 fn ready_worker() -> HostProcess {
-  process = start_command("cabin.json")
+  process = start_command("cabin.json state")
   wait(11s)
   send(process, reading)
   process
@@ -53,14 +62,14 @@ fn with_cabin(scene: fn()) {
 // Runs the worker with one piece of its config replaced, and returns its complaint.
 fn config_error(from: Str, to: Str) -> Text {
   write_file("bad.json", cabin_json.replace(from, to))
-  outcome = run_command("bad.json")
+  outcome = run_command("bad.json state")
   expect outcome.exit_code == 2 and outcome.stdout == ""
   outcome.stderr
 }
 
 test "a mistake in the config is named, and nothing runs" with scenarios {
   with_cabin(() => {
-    expect run_command("cabin.json").exit_code == 0
+    expect run_command("cabin.json state").exit_code == 0
     expect config_error("reserve_wh", "reserve").contains("reserve_wh")
     expect config_error("2000", "-1").contains("reserve_wh")
     expect config_error("optional", "urgent")
@@ -84,6 +93,7 @@ test "appliances that ask at the same time start one at a time" with scenarios {
     process = ready_worker()
     _ = tasks.map(["saw", "pump", "heat_trace"], name => send(process, request(name)))
     expect orders(process).size == 1
+    expect logged() == ["granted", "postponed", "postponed"]
   })
 }
 
@@ -92,6 +102,7 @@ test "a line that can't be read is skipped" with scenarios {
     process = ready_worker()
     for line in ["", "][", `{"type":"battery"}`, request("pump")] { send(process, line) }
     expect orders(process) == [start("pump")]
+    expect logged() == ["ignored", "ignored", "granted"]
   })
 }
 
@@ -103,6 +114,7 @@ test "everything is stopped when the input ends, or at a signal" with scenarios 
     if is_signal { process.signal(:term) } else { process.close_input() }
     expect process.wait_for_exit(1s) == if is_signal { 143 } else { 0 }
     expect orders(process) == [start("pump")] + stop_all()
+    expect logged() == ["granted", "dropped"]
   })
 }
 
@@ -113,5 +125,45 @@ test "the worker ends if its orders can't be sent" with scenarios {
     send(process, request("pump"))
     expect process.wait_for_exit(1s) == 3
     expect process.stderr().contains("lost the link to the devices")
+  })
+}
+
+test "a postponed request is logged with the time and the reason, after earlier runs' lines"
+    with scenarios {
+  with_cabin(() => {
+    for _ in 0..2 {
+      expect run_command("cabin.json state", input: request("saw")).exit_code == 0
+    }
+
+    expect logged() == ["postponed", "dropped", "postponed", "dropped"]
+    line = (read_file("state/log.jsonl") else "").lines()[0]
+    expect line.starts_with(`{"event":"postponed","at":"20`)
+    expect line.ends_with(`Z","appliance":"saw","reason":"starting_up"}`)
+  })
+}
+
+test "a full or hung disk holds up no order, and its lines go to standard error" with scenarios {
+  is_hung = each(false, true)
+  with_cabin(() => {
+    process = ready_worker()
+    set_disk_fault(if is_hung { :stalled("state") } else { :full })
+    for line in [request("pump"), `{"type":"done","appliance":"pump"}`, request("saw")] {
+      send(process, line)
+    }
+
+    expect orders(process) == [start("pump"), start("saw")]
+    process.close_input()
+    expect process.wait_for_exit(30s) == 1
+    expect process.stderr().count(`"event":`) == 4
+  })
+}
+
+test "a second worker refuses to start, and sends nothing" with scenarios {
+  with_cabin(() => {
+    _ = ready_worker()
+    second = run_command("cabin.json state")
+    expect second.exit_code == 2
+      and second.stdout == ""
+      and second.stderr.contains("another worker")
   })
 }

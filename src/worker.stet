@@ -6,7 +6,7 @@ import queue
 import tasks
 import ./cabin { Cabin, Outcome }
 import ./config { Config }
-import ./events { Ignored }
+import ./events { Event, Ignored }
 import ./messages { Message }
 import ./supply { tick }
 
@@ -20,10 +20,10 @@ fn inbox(take request: queue.Request<Input>) -> queue.Response<Input> { Inbox.ha
 pub data LinkLost { reason: Text }
 
 // Works until the input ends or the task is canceled, and then stops everything.
-pub fn run(config: Config) {
+pub fn run(config: Config, record: fn([Event])) {
   with Inbox = queue.Queue<Input>.new(64) {
     tasks.cancel_when(
-      () => control(config),
+      () => control(config, record),
       () => {
         listen()
         queue.close(inbox)
@@ -43,16 +43,19 @@ fn listen() {
   }
 }
 
-fn control(config: Config) {
+fn control(config: Config, record: fn([Event])) {
   started = Clock.monotonic()
   var cabin = Cabin.new(config), failure: LinkLost? = none
-  _ = serve(edit cabin, started, config.timing.answer) catch e { failure = e }
-  _ = carry_out(cabin.shut_down(), config.timing.answer) catch e { failure = failure else e }
+  _ = serve(edit cabin, started, config.timing.answer, record) catch e { failure = e }
+  _ = carry_out(cabin.shut_down(), config.timing.answer, record) catch e {
+    failure = failure else e
+  }
+
   if failure is some(lost) { fail lost }
 }
 
-fn serve(edit cabin: Cabin, started: MonotonicTime, time_limit: Duration) {
-  carry_out(Outcome { orders: cabin.stop_appliances() }, time_limit)
+fn serve(edit cabin: Cabin, started: MonotonicTime, time_limit: Duration, record: fn([Event])) {
+  carry_out(Outcome { orders: cabin.stop_appliances() }, time_limit, record)
   while not tasks.is_canceled() {
     input = tasks.limit_waits(tick, () => queue.pop(inbox))
     now = Clock.monotonic() - started
@@ -69,14 +72,14 @@ fn serve(edit cabin: Cabin, started: MonotonicTime, time_limit: Duration) {
       :done => return
     }
 
-    carry_out(outcome, time_limit)
+    carry_out(outcome, time_limit, record)
   }
 }
 
 // Orders that can't be sent in time end the worker. Otherwise it would go on to take the readings
 // that had piled up meanwhile for fresh ones.
-fn carry_out(outcome: Outcome, time_limit: Duration) {
-  for event in outcome.log { io.print_error(json.encode(event)) }
+fn carry_out(outcome: Outcome, time_limit: Duration, record: fn([Event])) {
+  record(outcome.log)
   if outcome.orders.is_empty() { return }
 
   lines = outcome.orders.map(order => json.encode(order) + "\n").join("")
