@@ -1,6 +1,6 @@
 // The owner's description of the cabin. README.md explains each setting.
 import json { Json }
-import ./units { Period, WattHours }
+import ./units { Period, WattHours, Watts }
 
 // The most important comes first. The owner sets this, so no appliance can claim the reserve for
 // itself.
@@ -14,6 +14,15 @@ pub data Config {
   timing: Timing = Timing {},
 }
 
+pub data Engine {
+  watts: Watts,
+  fuel_ml_per_hour: FuelRate,
+  // How long it has to say that it's running.
+  start: Period = 60s,
+}
+
+pub type FuelRate = Int where 0 <= it <= 1_000_000
+
 pub data Timing {
   // How long a battery reading, or the generator's word that it's running, can be relied on.
   report_lifetime: Period = 60s,
@@ -26,6 +35,8 @@ pub data Timing {
 }
 
 pub Config is Json
+
+pub Engine is Json { start as "start_seconds" }
 
 pub Timing is Json {
   report_lifetime as "report_lifetime_seconds"

@@ -11,6 +11,11 @@ pub type Event =
   | presumed_off(About)
   | dropped(About)
   | ignored(Ignored)
+  | generator_starting(GeneratorStarting)
+  | generator_running
+  | generator_failed(GeneratorFailed)
+  | generator_off
+  | fuel(Fuel)
 
 pub Event is Json { tag = :member("event") }
 
@@ -19,6 +24,12 @@ pub data Ignored { problem: Text }
 pub data Finished { appliance: Text, seconds_late: Int }
 pub data Postponed { appliance: Text, reason: Delay }
 pub data Stopped { appliance: Text, reason: StopCause }
+pub data GeneratorStarting { reason: Need }
+pub data GeneratorFailed { reason: Fault, failures_in_a_row: Int }
+pub data Fuel { seconds: Int, ml: Int }
+
+pub type Need = reserve_threatened | deadline
+pub type Fault = failed_to_start | stalled | no_answer
 
 // Why a request has to wait.
 pub type Delay =
