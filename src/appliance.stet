@@ -56,6 +56,10 @@ pub fn Turn.remaining(self, now: Duration) -> Duration {
 
 pub fn Appliance.has_turn(self) -> Bool { @state is :granted(_) }
 
+pub fn Appliance.turn(self) -> Turn? {
+  if @state is :granted(turn) { turn } else { none }
+}
+
 // The job that's waiting for a turn.
 pub fn Appliance.next_job(self) -> Job? {
   match @state {

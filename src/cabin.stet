@@ -2,8 +2,9 @@
 // go in, and orders and log events come out.
 import ./appliance { Appliance, Job, Report }
 import ./config { Config }
-import ./events { About, Delay, Event, Ignored }
+import ./events { About, Event, Ignored }
 import ./messages { Message, Named, Order, Start }
+import ./planner { Outlook }
 import ./supply { Battery, confirmed }
 import ./switchboard { Switchboard }
 
@@ -74,21 +75,23 @@ fn Cabin.find(self, name: Str, edit log: List<Event>) -> Size? {
   index
 }
 
-fn Cabin.offer_turns(edit self, now: Duration, edit log: List<Event>) {
-  for index in 0..@board.appliances.size {
-    unit = @board.appliances[index]
-    job = unit.next_job() else continue
-    delay: Delay? = if now < @config.timing.answer {
-      :starting_up
-    } else if unit.state is :stopping(_) {
-      :still_stopping
-    } else if now < job.retry_at {
-      :retry_delay
-    } else {
-      @board.grant(index, now, edit log)
-    }
+fn Cabin.outlook(self, now: Duration) -> Outlook { Outlook { config: @config, board: @board, now } }
 
-    if delay is some(reason) { @board.postpone(index, reason, edit log) }
+fn Cabin.offer_turns(edit self, now: Duration, edit log: List<Event>) {
+  var is_line_held = false
+  for (index, proposal) in @outlook(now).proposals() {
+    match proposal {
+      :hold(reason) => @board.postpone(index, reason, edit log)
+      :offer(_) if is_line_held => @board.postpone(index, :urgent_job_first, edit log)
+      :offer(offer) => {
+        reason = @board.grant(index, now, edit log) else continue
+        @board.postpone(index, reason, edit log)
+        if reason is :no_room {
+          for other in offer.pause { @board.pause(other, now, edit log) }
+          is_line_held = offer.holds_line
+        }
+      }
+    }
   }
 }
 

@@ -1,4 +1,5 @@
 import json
+import ./events { Delay }
 import ./messages { Request, Running }
 import ./supply { Reading }
 
@@ -127,4 +128,50 @@ test "an appliance that isn't in the config gets nothing" {
   var bench = ready_bench()
   expect bench.ask("sauna", 700, 5m) == ""
   expect bench.log == [:ignored(Ignored { problem: "sauna isn't in the config" })]
+}
+
+test "the more important job goes first, and then the one with less time to spare" {
+  var bench = new_bench()
+  _ = bench.ask("saw", 100, 5m, deadline: 2h)
+  _ = bench.ask("washer", 100, 70m, deadline: 3h)
+  _ = bench.ask("pump", 100, 5m, deadline: 9h)
+  expect bench.wait(10s) == "start pump"
+  expect bench.run("pump") == "start washer" and bench.run("washer") == "start saw"
+}
+
+test "the pump pauses the saw once it's due, and the saw resumes after the pump's surge" {
+  var bench = ready_bench()
+  expect bench.ask("saw", 900, 20m) == "start saw" and bench.run("saw") == ""
+  expect bench.ask("pump", 1100, 5m, deadline: 10m) == "" and bench.wait(3m) == ""
+  while bench.wait(5s) != "stop saw" { expect bench.now < 6m }
+  expect bench.off("saw") == "start pump" and bench.run("pump") == "start saw"
+}
+
+test "even freeze protection waits for an unbreakable cycle, and nothing jumps ahead of it" {
+  var bench = ready_bench()
+  expect bench.ask("washer", 900, 20m, can_pause: false) == "start washer"
+  expect bench.run("washer") == ""
+  expect bench.ask("heat_trace", 1100, 1h, deadline: 2h) == ""
+  expect bench.ask("saw", 100, 5m, deadline: 1h) == "" and bench.wait(15m) == ""
+  expect bench.delays("saw") == [:urgent_job_first]
+  expect bench.done("washer") == "start heat_trace"
+}
+
+test "nothing is paused if that wouldn't make enough room" {
+  var bench = ready_bench()
+  _ = bench.ask("washer", 900, 20m, can_pause: false) + bench.run("washer")
+  expect bench.ask("saw", 100, 5m) == "start saw" and bench.run("saw") == ""
+  expect bench.ask("heat_trace", 1100, 1h, deadline: 2h) == ""
+}
+
+test "a job starts only if the charge above the reserve will see it and the cycles through" {
+  // That leaves 440 Wh to spare, and the washer takes 400.
+  var bench = new_bench()
+  bench.reading = Reading { charge_wh: 2500, max_watts: 3000, load_watts: 0 }
+  _ = bench.wait(10s)
+  expect bench.ask("washer", 400, 1h, can_pause: false) == "start washer"
+  _ = bench.run("washer")
+  _ = bench.ask("saw", 600, 5m, deadline: 9h)
+  expect bench.delays("saw") == [:low_charge]
+  expect bench.ask("pump", 360, 5m) == "start pump"
 }

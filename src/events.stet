@@ -33,13 +33,15 @@ pub type Fault = failed_to_start | stalled | no_answer
 
 // Why a request has to wait.
 pub type Delay =
-  | starting_up     // The worker has only just told everything to stop.
-  | retry_delay     // It failed a short while ago.
-  | still_stopping  // The appliance hasn't said that it's off.
-  | no_reading      // There's no fresh battery reading.
-  | reserve         // The battery is down to the reserve.
-  | no_room         // Its surge doesn't fit in the supply.
-  | staggered       // Another motor is starting.
+  | starting_up       // The worker has only just told everything to stop.
+  | retry_delay       // It failed a short while ago.
+  | still_stopping    // The appliance hasn't said that it's off.
+  | no_reading        // There's no fresh battery reading.
+  | reserve           // The battery is down to the reserve.
+  | low_charge        // The charge above the reserve wouldn't see it through.
+  | urgent_job_first  // An urgent job is waiting for room.
+  | no_room           // Its surge doesn't fit in the supply.
+  | staggered         // Another motor is starting.
 
 // Why an appliance lost its turn, or was told to stop.
 pub type StopCause =

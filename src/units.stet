@@ -8,7 +8,7 @@ pub type Period = time.Seconds where 0s < it <= 8760h, "must be above 0 seconds,
 
 // Returns the watt-hours that a draw uses in this time, rounded up. A negative time counts as none.
 pub fn energy(watts: Int, duration: Duration) -> Int {
-  (watts * max(duration, 0s).ms()).ceil_div(1h.ms())
+  (watts * max(duration, 0s).round_up(1s).seconds()).ceil_div(3600)
 }
 
 expect energy(1500, 20m) == 500
