@@ -3,16 +3,28 @@
 import ./appliance { Appliance, Job, Report }
 import ./config { Config }
 import ./events { About, Event, Ignored }
+import ./generator { Generator }
 import ./messages { Message, Named, Order, Start }
 import ./planner { Outlook }
 import ./supply { Battery, confirmed }
 import ./switchboard { Switchboard }
 
-pub type Cabin { config: Config, board: Switchboard, battery: Battery? = none }
+pub type Cabin {
+  config: Config,
+  board: Switchboard,
+  generator: Generator,
+  battery: Battery? = none,
+}
 
 pub data Outcome { orders: List<Order> = [], log: List<Event> = [] }
 
-pub fn Cabin.new(config: Config) -> Cabin { Cabin { config, board: Switchboard.new(config) } }
+pub fn Cabin.new(config: Config) -> Cabin {
+  Cabin {
+    config,
+    board: Switchboard.new(config),
+    generator: Generator.new(config.generator, config.timing),
+  }
+}
 
 // An earlier worker may have left appliances running, so each run begins by stopping them all.
 pub fn Cabin.stop_appliances(self) -> List<Order> {
@@ -22,22 +34,29 @@ pub fn Cabin.stop_appliances(self) -> List<Order> {
 // Call this for each message, and with none when a tick passes without one. `now` is the time since
 // the worker started.
 pub fn Cabin.step(edit self, message: Message?, now: Duration) -> Outcome {
-  before = copy @board.appliances
+  // The switchboard's rules are about the supply that's confirmed at this moment.
+  claim @board.supply == confirmed(@config, @battery, @generator.confirmed_watts(now), now)
+
+  (appliances_before, generator_before) = (copy @board.appliances, @generator.state)
   var log = List<Event>()
   if message is some(news) { @hear(news, now, edit log) }
   @board.pass_time(@config.timing, now, edit log)
-  @board.set_supply(confirmed(@config, @battery, 0, now), now, edit log)
+  @generator.pass_time(now, edit log)
+  @update_supply(now, edit log)
   @offer_turns(now, edit log)
-  Outcome { orders: orders_between(before, @board.appliances), log }
+  @switch_generator(now, edit log)
+
+  var orders = orders_between(appliances_before, @board.appliances)
+  if generator_order(generator_before, @generator.state) is some(order) { orders.push(order) }
+  Outcome { orders, log }
 }
 
 // Nobody will be watching the supply, so everything stops.
-pub fn Cabin.shut_down(take self) -> Outcome {
+pub fn Cabin.shut_down(take self, now: Duration) -> Outcome {
   unfinished = @board.appliances.filter(unit => unit.has_turn() or unit.next_job() is not none)
-  Outcome {
-    orders: @stop_appliances(),
-    log: unfinished.map(unit => :dropped(About { appliance: unit.name })),
-  }
+  var log: List<Event> = unfinished.map(unit => :dropped(About { appliance: unit.name }))
+  @generator.log_fuel(now, edit log)
+  Outcome { orders: @stop_appliances() + [:stop_generator], log }
 }
 
 fn Cabin.hear(edit self, message: Message, now: Duration, edit log: List<Event>) {
@@ -59,6 +78,7 @@ fn Cabin.hear(edit self, message: Message, now: Duration, edit log: List<Event>)
     :off(from) => @hear_report(from.appliance, :off, now, edit log)
     :done(from) => @hear_report(from.appliance, :done, now, edit log)
     :failed(from) => @hear_report(from.appliance, :failed, now, edit log)
+    :generator(report) => @generator.hear(report.state, now, edit log)
   }
 }
 
@@ -73,6 +93,11 @@ fn Cabin.find(self, name: Str, edit log: List<Event>) -> Size? {
   }
 
   index
+}
+
+fn Cabin.update_supply(edit self, now: Duration, edit log: List<Event>) {
+  supply = confirmed(@config, @battery, @generator.confirmed_watts(now), now)
+  @board.set_supply(supply, now, edit log)
 }
 
 fn Cabin.outlook(self, now: Duration) -> Outlook { Outlook { config: @config, board: @board, now } }
@@ -92,6 +117,34 @@ fn Cabin.offer_turns(edit self, now: Duration, edit log: List<Event>) {
         }
       }
     }
+  }
+}
+
+fn Cabin.switch_generator(edit self, now: Duration, edit log: List<Event>) {
+  // The generator is never turned off under a load that the battery can't carry.
+  claim if (old @generator).state is :running(_) and @generator.state is not :running(_) {
+    (old @board).appliances.sum(unit => unit.draw()) + (old @board).unmanaged_watts
+      <= (old @board).supply.battery_watts
+  }
+
+  if @generator.state is :running(run) {
+    if @board.draw() <= @board.supply.battery_watts
+        and @outlook(now).is_generator_done(now - run.since) {
+      @generator.stop(now)
+      @update_supply(now, edit log)
+    }
+  } else if @outlook(now).generator_need() is some(reason) {
+    @generator.start(reason, now, edit log)
+  }
+}
+
+fn generator_order(before: generator.State, after: generator.State) -> Order? {
+  match after {
+    :starting(_) if after != before => :start_generator
+    :stopping(stop)
+      if not (before is :stopping(earlier) and earlier.ordered_at == stop.ordered_at) =>
+        :stop_generator
+    else => none
   }
 }
 

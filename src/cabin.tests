@@ -1,13 +1,15 @@
 import json
-import ./events { Delay }
-import ./messages { Request, Running }
+import ./events { Delay, Need }
+import ./messages { GeneratorReport, Request, Running }
 import ./supply { Reading }
 
-// A cabin whose devices say only what a test has them say, apart from a steady battery reading.
+// A cabin whose devices say only what a test has them say, apart from a steady battery reading and
+// a running generator's reports.
 type Bench {
   cabin: Cabin,
   now: Duration = 0s,
   reading: Reading? = Reading { charge_wh: 6000, max_watts: 3000, load_watts: 0 },
+  is_generating: Bool = false,
   orders: List<Text> = [],
   log: List<Event> = [],
 }
@@ -20,7 +22,9 @@ const config_json = `
       "pump": "essential",
       "heat_trace": "freeze_protection"
     },
-    "reserve_wh": 2000
+    "reserve_wh": 2000,
+    "charged_wh": 8000,
+    "generator": {"watts": 3000, "fuel_ml_per_hour": 1200}
   }
   `
 
@@ -42,6 +46,8 @@ fn Bench.step(edit self, message: Message?) {
     @orders.push(match order {
       :start(start) => "start {start.appliance}"
       :stop(stop) => "stop {stop.appliance}"
+      :start_generator => "start generator"
+      :stop_generator => "stop generator"
     })
   }
 }
@@ -56,6 +62,7 @@ fn Bench.wait(edit self, time: Duration) -> Text {
   end = @now + time
   while @now < end {
     @now = min(@now + 5s, end)
+    if @is_generating { @step(:generator(GeneratorReport { state: :running })) }
     @step(if @reading is some(reading) { :battery(reading) } else { none })
   }
 
@@ -90,6 +97,31 @@ fn Bench.run(edit self, name: Str) -> Text {
 fn Bench.off(edit self, name: Str) -> Text { @send(:off(Named { appliance: name })) }
 
 fn Bench.done(edit self, name: Str) -> Text { @send(:done(Named { appliance: name })) }
+
+// Waits for the next orders, but no longer than this.
+fn Bench.next_orders(edit self, limit: Duration) -> Text {
+  end = @now + limit
+  while @now < end {
+    orders = @wait(5s)
+    if orders != "" { return orders }
+  }
+
+  ""
+}
+
+fn Bench.engine(edit self, state: generator.Report) -> Text {
+  @is_generating = state is :running
+  @send(:generator(GeneratorReport { state }))
+}
+
+fn Bench.charge(edit self, charge_wh: Int) -> Text {
+  @reading = Reading { charge_wh, max_watts: 3000, load_watts: 0 }
+  @wait(5s)
+}
+
+fn Bench.needs(self) -> List<Need> {
+  @log.filter_map(event => if event is :generator_starting(entry) { entry.reason } else { none })
+}
 
 fn Bench.delays(self, name: Str) -> List<Delay> {
   @log.filter_map(event => if event is :postponed(entry) and entry.appliance == name {
@@ -143,7 +175,7 @@ test "the pump pauses the saw once it's due, and the saw resumes after the pump'
   var bench = ready_bench()
   expect bench.ask("saw", 900, 20m) == "start saw" and bench.run("saw") == ""
   expect bench.ask("pump", 1100, 5m, deadline: 10m) == "" and bench.wait(3m) == ""
-  while bench.wait(5s) != "stop saw" { expect bench.now < 6m }
+  expect bench.next_orders(1m) == "stop saw"
   expect bench.off("saw") == "start pump" and bench.run("pump") == "start saw"
 }
 
@@ -174,4 +206,60 @@ test "a job starts only if the charge above the reserve will see it and the cycl
   _ = bench.ask("saw", 600, 5m, deadline: 9h)
   expect bench.delays("saw") == [:low_charge]
   expect bench.ask("pump", 360, 5m) == "start pump"
+}
+
+test "a threat to the reserve starts the generator, which runs until the battery is charged" {
+  var bench = ready_bench()
+  expect bench.charge(2060) == "" and bench.charge(2059) == "start generator"
+  expect bench.needs() == [:reserve_threatened]
+  _ = bench.engine(:running)
+  expect bench.charge(7999) == "" and bench.wait(1h) == ""
+  expect bench.charge(8000) == "stop generator"
+}
+
+test "a run lasts at least 15 minutes, and gives up on filling the battery after 4 hours" {
+  (charge_wh, run_time) = each((8000, 15m), (3000, 4h))
+  var bench = ready_bench()
+  _ = bench.engine(:running) + bench.charge(charge_wh)
+  expect bench.next_orders(5h) == "stop generator" and bench.now == 10s + run_time
+}
+
+test "a job that's too much for the battery waits until the generator says that it's running" {
+  var bench = ready_bench()
+  expect bench.ask("saw", 2000, 1h) == "start generator" and bench.needs() == [:deadline]
+  expect bench.engine(:failed) == "" and bench.next_orders(30s) == "start generator"
+  expect bench.engine(:running) == "start saw"
+}
+
+test "the generator stays on under a load that the battery can't carry" {
+  var bench = ready_bench()
+  bench.reading = Reading { charge_wh: 20_000, max_watts: 1500, load_watts: 0 }
+  _ = bench.engine(:running) + bench.wait(5s)
+  expect bench.ask("saw", 2000, 1h) == "start saw" and bench.run("saw") == ""
+  expect bench.wait(50m) == "" and bench.done("saw") == "stop generator"
+}
+
+test "when the generator stalls, the saw stops at once, and the wash goes on" {
+  var bench = ready_bench()
+  _ = bench.engine(:running)
+  _ = bench.ask("washer", 1200, 1h, can_pause: false) + bench.run("washer")
+  expect bench.ask("saw", 2000, 1h) == "start saw" and bench.run("saw") == ""
+  expect bench.engine(:failed) == "stop saw"
+}
+
+test "no fuel is burned for a job that could never run" {
+  (watts, run) = each((3001, 5m), (2900, 100h))
+  var bench = new_bench()
+  bench.reading = Reading { charge_wh: 6000, max_watts: 3000, load_watts: 200 }
+  _ = bench.wait(10s)
+  expect bench.ask("saw", watts, run) == "" and bench.wait(1h) == ""
+  expect bench.delays("saw") == [:too_big]
+}
+
+test "with no battery readings, freeze protection alone runs on the generator" {
+  var bench = Bench { ..new_bench(), reading: none }
+  _ = bench.wait(10s)
+  expect bench.ask("pump", 700, 5m) == "" and bench.ask("heat_trace", 200, 1h) == "start generator"
+  expect bench.engine(:running) == "start heat_trace" and bench.run("heat_trace") == ""
+  expect bench.wait(30m) == "" and bench.done("heat_trace") == "stop generator"
 }

@@ -11,14 +11,19 @@ pub fn Priority.outranks(self, other: Priority) -> Bool { Int(self) < Int(other)
 pub data Config {
   appliances: Map<Text, Priority>,
   reserve_wh: WattHours,
+  charged_wh: WattHours,  // how full the generator should leave the battery
+  generator: Engine,
   timing: Timing = Timing {},
-}
+} where reserve_wh < charged_wh, "charged_wh has to be above reserve_wh"
 
 pub data Engine {
   watts: Watts,
   fuel_ml_per_hour: FuelRate,
   // How long it has to say that it's running.
   start: Period = 60s,
+  min_run: Period = 15m,
+  // It isn't kept running longer than this just to fill the battery, which may refuse a charge.
+  max_charge: Period = 4h,
 }
 
 pub type FuelRate = Int where 0 <= it <= 1_000_000
@@ -36,7 +41,11 @@ pub data Timing {
 
 pub Config is Json
 
-pub Engine is Json { start as "start_seconds" }
+pub Engine is Json {
+  start as "start_seconds"
+  min_run as "min_run_seconds"
+  max_charge as "max_charge_seconds"
+}
 
 pub Timing is Json {
   report_lifetime as "report_lifetime_seconds"

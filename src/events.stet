@@ -38,6 +38,7 @@ pub type Delay =
   | still_stopping    // The appliance hasn't said that it's off.
   | no_reading        // There's no fresh battery reading.
   | reserve           // The battery is down to the reserve.
+  | too_big           // It's more than the battery and the generator together can carry.
   | low_charge        // The charge above the reserve wouldn't see it through.
   | urgent_job_first  // An urgent job is waiting for room.
   | no_room           // Its surge doesn't fit in the supply.

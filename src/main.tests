@@ -8,7 +8,9 @@ import server/scenarios {
 const cabin_json = `
   {
     "appliances": {"heat_trace": "freeze_protection", "pump": "essential", "saw": "optional"},
-    "reserve_wh": 2000
+    "reserve_wh": 2000,
+    "charged_wh": 8000,
+    "generator": {"watts": 3000, "fuel_ml_per_hour": 1200}
   }
   `
 
@@ -71,6 +73,7 @@ test "a mistake in the config is named, and nothing runs" with scenarios {
   with_cabin(() => {
     expect run_command("cabin.json state").exit_code == 0
     expect config_error("reserve_wh", "reserve").contains("reserve_wh")
+    expect config_error("8000", "2000").contains("charged_wh has to be above reserve_wh")
     expect config_error("2000", "-1").contains("reserve_wh")
     expect config_error("optional", "urgent")
       .contains("must be freeze_protection, essential or optional")
@@ -113,7 +116,7 @@ test "everything is stopped when the input ends, or at a signal" with scenarios 
     send(process, request("pump"))
     if is_signal { process.signal(:term) } else { process.close_input() }
     expect process.wait_for_exit(1s) == if is_signal { 143 } else { 0 }
-    expect orders(process) == [start("pump")] + stop_all()
+    expect orders(process) == [start("pump")] + stop_all() + [`{"type":"stop_generator"}`]
     expect logged() == ["granted", "dropped"]
   })
 }

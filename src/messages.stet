@@ -1,6 +1,7 @@
 // What the worker and the devices say to each other, as a line of JSON for each message.
 import json { Json }
 import time
+import ./generator
 import ./supply { Reading }
 import ./units { Period, Watts }
 
@@ -11,6 +12,7 @@ pub type Message =
   | off(Named)
   | done(Named)
   | failed(Named)
+  | generator(GeneratorReport)
 
 pub Message is Json { tag = :member("type") }
 
@@ -33,9 +35,10 @@ pub Request is Json {
 pub type TimeLeft = time.Seconds where 0s <= it <= 8760h, "must be from 0 seconds to a year"
 
 pub data Running { appliance: Text, watts: Watts }
+pub data GeneratorReport { state: generator.Report }
 pub data Named { appliance: Text }
 
-pub type Order = start(Start) | stop(Named)
+pub type Order = start(Start) | stop(Named) | start_generator | stop_generator
 
 pub Order is Json { tag = :member("type") }
 

@@ -2,9 +2,12 @@
 // safe.
 import ./appliance { Job, Turn }
 import ./config { Config, Priority }
-import ./events { Delay }
+import ./events { Delay, Need }
 import ./switchboard { Switchboard }
 import ./units { energy }
+
+// How far ahead to look for a threat to the reserve.
+const lookahead = 15m
 
 pub data Outlook { config: read Config, board: read Switchboard, now: Duration }
 
@@ -29,7 +32,7 @@ pub fn Outlook.proposals(self) -> List<(Size, Proposal)> {
 }
 
 fn Outlook.line(self) -> List<Place> {
-  lead = @config.timing.answer + @config.timing.surge
+  lead = @config.generator.start + @config.timing.answer + @config.timing.surge
   var line = List<Place>()
   for index, unit in @board.appliances {
     job = unit.next_job() else continue
@@ -60,13 +63,74 @@ fn Outlook.is_due(self, place: Place) -> Bool { @now >= place.start_by }
 fn Outlook.hold(self, place: Place) -> Delay? {
   if @now < @config.timing.answer { return :starting_up }
   if @board.appliances[place.index].state is :stopping(_) { return :still_stopping }
+  is_protection = place.priority is :freeze_protection
+  if @board.supply.spare_wh is none and not is_protection { return :no_reading }
+  if @is_too_big(place) { return :too_big }
   if @now < place.job.retry_at { return :retry_delay }
-  if place.priority is :freeze_protection { return none }
+  if is_protection { return none }
 
   spare_wh = @board.supply.spare_wh else return :no_reading
   if spare_wh < 0 { return :reserve }
   if @charge_needed(place.job) > spare_wh { return :low_charge }
   none
+}
+
+// Whether the job couldn't run even with the generator and a charged battery, so that no fuel
+// should be burned for it.
+fn Outlook.is_too_big(self, place: Place) -> Bool {
+  supply = @board.supply
+  room = @config.generator.watts - @lasting_watts(place)
+  if place.job.surge_watts > supply.battery_watts + room { return true }
+  if place.priority is :freeze_protection { return false }
+
+  spare_wh = supply.spare_wh else return false
+  spare_when_charged = spare_wh + max(@config.charged_wh - supply.charge_wh, 0)
+  energy(max(place.job.steady_watts - room, 0), place.job.remaining) > spare_when_charged
+}
+
+// Returns why the generator should be started, if it should.
+pub fn Outlook.generator_need(self) -> Need? {
+  if @is_reserve_threatened() { return :reserve_threatened }
+  if @line().any(place => @is_due(place) and @needs_generator(place)) { return :deadline }
+  none
+}
+
+fn Outlook.is_reserve_threatened(self) -> Bool {
+  spare_wh = @board.supply.spare_wh else return false
+  spare_wh < @running_energy(max(lookahead, @time_to_end_cycles()))
+}
+
+fn Outlook.needs_generator(self, place: Place) -> Bool {
+  match @hold(place) {
+    none => @turns_to_pause(place) is none
+    some(reason) => reason is :reserve | :low_charge
+  }
+}
+
+// Whether the generator, which has run for this long, has done all that it can to put off the next
+// run.
+pub fn Outlook.is_generator_done(self, run_time: Duration) -> Bool {
+  if run_time < @config.generator.min_run or @is_reserve_threatened() { return false }
+  if @line().any(place => @can_share_run(place)) { return false }
+
+  spare_wh = @board.supply.spare_wh else return true
+  work_wh = @running_energy(@time_to_end_work())
+  if run_time >= @config.generator.max_charge { return work_wh <= spare_wh }
+
+  halfway_wh = (@config.reserve_wh + @config.charged_wh) / 2
+  charge_wh = @board.supply.charge_wh
+  charge_wh >= @config.charged_wh and work_wh <= min(spare_wh, charge_wh - halfway_wh)
+}
+
+fn Outlook.can_share_run(self, place: Place) -> Bool {
+  reason = @hold(place) else return true
+
+  // Freeze protection's retries never end, so it can't keep the generator waiting for them.
+  if reason is :retry_delay {
+    place.priority is not :freeze_protection
+  } else {
+    reason is :reserve | :low_charge
+  }
 }
 
 // Returns the less important turns to pause so that this job fits, or none if that wouldn't be
@@ -117,7 +181,15 @@ fn Outlook.lasting_watts(self, place: Place) -> Int {
 // needs.
 fn Outlook.charge_needed(self, job: Job) -> Int {
   span = max(job.remaining, @time_to_end_cycles())
-  energy(job.steady_watts, job.remaining) + @running_energy(span)
+  without_generator = energy(job.steady_watts, job.remaining) + @running_energy(span)
+  beyond_generator = @settled_watts() + job.steady_watts - @board.supply.generator_watts
+  min(without_generator, energy(max(beyond_generator, 0), span))
+}
+
+// How long until every turn is over, apart from freeze protection's.
+fn Outlook.time_to_end_work(self) -> Duration {
+  workers = @board.appliances.filter(unit => unit.priority is not :freeze_protection)
+  workers.filter_map(unit => unit.turn()).map(turn => turn.remaining(@now)).max() else 0s
 }
 
 fn Outlook.time_to_end_cycles(self) -> Duration {

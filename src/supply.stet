@@ -19,6 +19,7 @@ pub data Supply {
   // The charge that any work may use. It's negative when the reserve is in danger, and none when
   // there's no fresh reading.
   spare_wh: Int? = none,
+  charge_wh: WattHours = 0,  // This is 0 when there's no fresh reading.
 }
 
 pub fn Supply.watts(self) -> Int { @battery_watts + @generator_watts }
@@ -55,5 +56,6 @@ pub fn confirmed(
     battery_watts: last.reading.max_watts,
     generator_watts,
     spare_wh: last.reading.charge_wh - config.reserve_wh - margin_wh,
+    charge_wh: last.reading.charge_wh,
   }
 }

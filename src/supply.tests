@@ -1,7 +1,13 @@
+import ./config { Engine }
+
+fn config() -> Config {
+  generator = Engine { watts: 3000, fuel_ml_per_hour: 1000 }
+  Config { appliances: Map(), reserve_wh: 2000, charged_wh: 8000, generator }
+}
+
 fn supply_at(now: Duration, charge_wh: WattHours) -> Supply {
-  config = Config { appliances: Map(), reserve_wh: 2000 }
   reading = Reading { charge_wh, max_watts: 3600, load_watts: 0 }
-  confirmed(config, Battery { reading, read_at: 10s }, 0, now)
+  confirmed(config(), Battery { reading, read_at: 10s }, 0, now)
 }
 
 test "a reading counts until it's a minute old" {
@@ -16,6 +22,6 @@ test "the spare charge leaves out the reserve, and 71 seconds at full power" {
 }
 
 test "without a reading, a generator gives power but the reserve isn't known to be safe" {
-  supply = confirmed(Config { appliances: Map(), reserve_wh: 0 }, none, 3000, 0s)
+  supply = confirmed(config(), none, 3000, 0s)
   expect supply.watts() == 3000 and not supply.is_reserve_safe()
 }

@@ -1,3 +1,5 @@
+import ./config { Engine }
+
 const heat_trace = 0
 const pump = 1
 const washer = 2
@@ -14,6 +16,8 @@ fn bench_with(battery_watts: Watts) -> Bench {
       ("saw", :optional),
     ]),
     reserve_wh: 0,
+    charged_wh: 8000,
+    generator: Engine { watts: 3000, fuel_ml_per_hour: 1000 },
   }
 
   var bench = Bench { board: Switchboard.new(config) }

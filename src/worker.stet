@@ -47,7 +47,11 @@ fn control(config: Config, record: fn([Event])) {
   started = Clock.monotonic()
   var cabin = Cabin.new(config), failure: LinkLost? = none
   _ = serve(edit cabin, started, config.timing.answer, record) catch e { failure = e }
-  _ = carry_out(cabin.shut_down(), config.timing.answer, record) catch e {
+  _ = carry_out(
+    cabin.shut_down(Clock.monotonic() - started),
+    config.timing.answer,
+    record,
+  ) catch e {
     failure = failure else e
   }
 
