@@ -4,7 +4,7 @@
 // Times are counted from the worker's start.
 import ./config { Priority, Timing }
 import ./events { About, Delay, Event, Finished, Postponed, StopCause, Stopped }
-import ./units { Watts }
+import ./units { Watts, energy }
 
 // Freeze protection is tried for as long as it takes, and anything else this many times.
 const max_attempts = 3
@@ -45,6 +45,8 @@ pub type State = idle | waiting(Job) | granted(Turn) | stopping(Stop)
 pub data Appliance { name: Text, priority: Priority, state: State = :idle }
 
 pub type Report = running(Watts) | off | done | failed
+
+pub fn Job.energy(self) -> Int { energy(@steady_watts, @remaining) }
 
 pub fn Turn.watts(self) -> Watts {
   if @stage is :steady { @job.steady_watts } else { @job.surge_watts }

@@ -263,3 +263,37 @@ test "with no battery readings, freeze protection alone runs on the generator" {
   expect bench.engine(:running) == "start heat_trace" and bench.run("heat_trace") == ""
   expect bench.wait(30m) == "" and bench.done("heat_trace") == "stop generator"
 }
+
+test "heavy jobs wait until enough have piled up, and then share one run" {
+  var bench = ready_bench()
+  expect bench.ask("washer", 600, 1h, deadline: 24h, can_pause: false) == ""
+    and bench.wait(2h) == ""
+  expect bench.delays("washer") == [:gathering]
+  expect bench.ask("pump", 700, 5m, deadline: 24h) == "start pump"
+  _ = bench.run("pump") + bench.done("pump")
+  expect bench.ask("saw", 1400, 1h, deadline: 24h) == "start generator"
+  expect bench.needs() == [:work_piled_up]
+  expect bench.engine(:running) == "start washer" and bench.run("washer") == "start saw"
+}
+
+test "a heavy job joins a run that began for the reserve" {
+  var bench = ready_bench()
+  _ = bench.ask("washer", 600, 1h, deadline: 24h)
+  expect bench.charge(2000) == "start generator" and bench.engine(:running) == ""
+  expect bench.charge(2100) == "start washer"
+}
+
+test "heavy jobs that are too few for a run use the battery, in time to finish one after the other" {
+  var bench = ready_bench()
+  _ = bench.ask("washer", 900, 1h, deadline: 5h) + bench.ask("saw", 1090, 1h, deadline: 301m)
+  expect bench.wait(178m) == "" and bench.next_orders(2m) == "start washer"
+  expect bench.run("washer") == "" and bench.wait(1h - 5s) == ""
+  expect bench.done("washer") == "" and bench.next_orders(2m) == "start saw"
+  expect bench.now + 1h <= 301m and bench.needs() == []
+}
+
+test "a heavy job needn't wait if the battery would still be charged after it" {
+  var bench = ready_bench()
+  _ = bench.ask("washer", 600, 1h, deadline: 24h)
+  expect bench.charge(8599) == "" and bench.charge(8600) == "start washer"
+}

@@ -11,7 +11,9 @@ pub fn Priority.outranks(self, other: Priority) -> Bool { Int(self) < Int(other)
 pub data Config {
   appliances: Map<Text, Priority>,
   reserve_wh: WattHours,
-  charged_wh: WattHours,  // how full the generator should leave the battery
+  charged_wh: WattHours,       // how full the generator should leave the battery
+  heavy_wh: WattHours = 500,   // A job of this size waits to share a generator run.
+  batch_wh: WattHours = 2000,  // This much heavy work is worth a run.
   generator: Engine,
   timing: Timing = Timing {},
 } where reserve_wh < charged_wh, "charged_wh has to be above reserve_wh"

@@ -28,7 +28,7 @@ pub data GeneratorStarting { reason: Need }
 pub data GeneratorFailed { reason: Fault, failures_in_a_row: Int }
 pub data Fuel { seconds: Int, ml: Int }
 
-pub type Need = reserve_threatened | deadline
+pub type Need = reserve_threatened | deadline | work_piled_up
 pub type Fault = failed_to_start | stalled | no_answer
 
 // Why a request has to wait.
@@ -39,6 +39,7 @@ pub type Delay =
   | no_reading        // There's no fresh battery reading.
   | reserve           // The battery is down to the reserve.
   | too_big           // It's more than the battery and the generator together can carry.
+  | gathering         // It's heavy, and can wait for sunshine or a generator run.
   | low_charge        // The charge above the reserve wouldn't see it through.
   | urgent_job_first  // An urgent job is waiting for room.
   | no_room           // Its surge doesn't fit in the supply.

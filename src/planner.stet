@@ -44,6 +44,17 @@ fn Outlook.line(self) -> List<Place> {
     })
   }
 
+  // Heavy jobs may not fit side by side, so each has to leave time for those that follow it.
+  line.sort_by(place => place.job.deadline)
+  var next_start_by = forever
+  for index in reverse 0..line.size {
+    edit place = line[index]
+    if @is_heavy(place) and not @is_too_big(place) {
+      place.start_by = min(place.start_by, next_start_by - place.job.remaining - lead)
+      next_start_by = place.start_by
+    }
+  }
+
   line.sort_by(place => (Int(place.priority), place.start_by))
   line
 }
@@ -60,6 +71,15 @@ fn Outlook.propose(self, place: Place) -> Proposal {
 
 fn Outlook.is_due(self, place: Place) -> Bool { @now >= place.start_by }
 
+fn Outlook.is_heavy(self, place: Place) -> Bool {
+  place.priority is not :freeze_protection
+    and (place.job.energy() >= @config.heavy_wh or @exceeds_battery(place))
+}
+
+fn Outlook.exceeds_battery(self, place: Place) -> Bool {
+  @lasting_watts(place) + place.job.surge_watts > @board.supply.battery_watts
+}
+
 fn Outlook.hold(self, place: Place) -> Delay? {
   if @now < @config.timing.answer { return :starting_up }
   if @board.appliances[place.index].state is :stopping(_) { return :still_stopping }
@@ -72,7 +92,16 @@ fn Outlook.hold(self, place: Place) -> Delay? {
   spare_wh = @board.supply.spare_wh else return :no_reading
   if spare_wh < 0 { return :reserve }
   if @charge_needed(place.job) > spare_wh { return :low_charge }
+  if @is_heavy(place) and not @is_time_for_heavy(place) { return :gathering }
   none
+}
+
+// Draining the battery for a heavy job brings the next generator run closer. So the job waits for a
+// run, for its deadline, or for charge that the battery can do without.
+fn Outlook.is_time_for_heavy(self, place: Place) -> Bool {
+  if @board.supply.generator_watts > 0 or @is_due(place) { return true }
+  charge_after = @board.supply.charge_wh - @charge_needed(place.job)
+  not @exceeds_battery(place) and charge_after >= @config.charged_wh
 }
 
 // Whether the job couldn't run even with the generator and a charged battery, so that no fuel
@@ -92,7 +121,15 @@ fn Outlook.is_too_big(self, place: Place) -> Bool {
 pub fn Outlook.generator_need(self) -> Need? {
   if @is_reserve_threatened() { return :reserve_threatened }
   if @line().any(place => @is_due(place) and @needs_generator(place)) { return :deadline }
-  none
+  piled_wh = @piled_up_work()
+  if piled_wh > 0 and piled_wh >= @config.batch_wh { :work_piled_up } else { none }
+}
+
+// The energy of the heavy jobs that are waiting for the generator.
+fn Outlook.piled_up_work(self) -> Int {
+  held =
+    @line().filter(place => @is_heavy(place) and @hold(place) is some(:gathering | :low_charge))
+  held.sum(place => place.job.energy())
 }
 
 fn Outlook.is_reserve_threatened(self) -> Bool {
@@ -181,7 +218,7 @@ fn Outlook.lasting_watts(self, place: Place) -> Int {
 // needs.
 fn Outlook.charge_needed(self, job: Job) -> Int {
   span = max(job.remaining, @time_to_end_cycles())
-  without_generator = energy(job.steady_watts, job.remaining) + @running_energy(span)
+  without_generator = job.energy() + @running_energy(span)
   beyond_generator = @settled_watts() + job.steady_watts - @board.supply.generator_watts
   min(without_generator, energy(max(beyond_generator, 0), span))
 }
