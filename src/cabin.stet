@@ -6,6 +6,7 @@ import ./events { About, Event, Ignored }
 import ./generator { Generator }
 import ./messages { Message, Named, Order, Start }
 import ./planner { Outlook }
+import ./sunshine { Forecast }
 import ./supply { Battery, confirmed }
 import ./switchboard { Switchboard }
 
@@ -14,6 +15,7 @@ pub type Cabin {
   board: Switchboard,
   generator: Generator,
   battery: Battery? = none,
+  forecast: Forecast = Forecast {},
 }
 
 pub data Outcome { orders: List<Order> = [], log: List<Event> = [] }
@@ -65,6 +67,7 @@ fn Cabin.hear(edit self, message: Message, now: Duration, edit log: List<Event>)
       @battery = Battery { reading, read_at: now }
       @board.read_meter(reading.load_watts, @config.timing, now, edit log)
     }
+    :forecast(sun) => @forecast = Forecast { hourly_watts: sun.hourly_watts, made_at: now }
     :request(request) => if @find(request.appliance, edit log) is some(index) {
       @board.request(index, Job {
         surge_watts: request.surge_watts,
@@ -100,7 +103,9 @@ fn Cabin.update_supply(edit self, now: Duration, edit log: List<Event>) {
   @board.set_supply(supply, now, edit log)
 }
 
-fn Cabin.outlook(self, now: Duration) -> Outlook { Outlook { config: @config, board: @board, now } }
+fn Cabin.outlook(self, now: Duration) -> Outlook {
+  Outlook { config: @config, board: @board, forecast: @forecast, now }
+}
 
 fn Cabin.offer_turns(edit self, now: Duration, edit log: List<Event>) {
   var is_line_held = false

@@ -1,7 +1,8 @@
 import json
 import ./events { Delay, Need }
-import ./messages { GeneratorReport, Request, Running }
+import ./messages { GeneratorReport, Request, Running, Sunshine }
 import ./supply { Reading }
+import ./units { Watts }
 
 // A cabin whose devices say only what a test has them say, apart from a steady battery reading and
 // a running generator's reports.
@@ -117,6 +118,10 @@ fn Bench.engine(edit self, state: generator.Report) -> Text {
 fn Bench.charge(edit self, charge_wh: Int) -> Text {
   @reading = Reading { charge_wh, max_watts: 3000, load_watts: 0 }
   @wait(5s)
+}
+
+fn Bench.forecast(edit self, hourly_watts: [Watts]) -> Text {
+  @send(:forecast(Sunshine { hourly_watts: copy hourly_watts }))
 }
 
 fn Bench.needs(self) -> List<Need> {
@@ -296,4 +301,40 @@ test "a heavy job needn't wait if the battery would still be charged after it" {
   var bench = ready_bench()
   _ = bench.ask("washer", 600, 1h, deadline: 24h)
   expect bench.charge(8599) == "" and bench.charge(8600) == "start washer"
+}
+
+test "heavy jobs wait for sunshine that comes before their deadlines, and then use no fuel" {
+  var bench = ready_bench()
+  _ = bench.forecast(List.filled(10, 0) + List.filled(6, 1000))
+  expect bench.ask("washer", 600, 1h, deadline: 24h) == ""
+  expect bench.ask("saw", 1400, 1h, deadline: 24h) == ""
+  expect bench.wait(6h) == "" and bench.next_orders(1h) == "start washer"
+  expect bench.needs() == []
+}
+
+test "sunshine doesn't put off a run if it comes too late, or if the forecast is withdrawn" {
+  var bench = ready_bench()
+  _ = bench.forecast(List.filled(10, 0) + List.filled(6, 1000))
+  _ = bench.ask("washer", 600, 1h, deadline: 24h)
+  if each(false, true) {
+    expect bench.ask("saw", 1400, 1h, deadline: 24h) == ""
+    expect bench.forecast([]) == "start generator"
+  } else {
+    expect bench.ask("saw", 1400, 90m, deadline: 9h) == "start generator"
+  }
+}
+
+test "a forecast is no supply, and doesn't excuse a battery that's at the reserve" {
+  var bench = ready_bench()
+  _ = bench.forecast(List.filled(24, 1_000_000))
+  expect bench.charge(2000) == "start generator"
+  expect bench.ask("pump", 700, 5m) == "" and bench.ask("heat_trace", 1501, 5m) == ""
+}
+
+test "the generator leaves the rest of the charging to the sun, but at most half of it" {
+  (sun_watts, charge_wh) = each((250, 6500), (5000, 5000))
+  var bench = ready_bench()
+  _ = bench.forecast(List.filled(24, sun_watts)) + bench.engine(:running)
+  expect bench.charge(charge_wh - 1) == "" and bench.wait(1h) == ""
+  expect bench.charge(charge_wh) == "stop generator"
 }

@@ -7,6 +7,7 @@ import ./units { Period, Watts }
 
 pub type Message =
   | battery(Reading)
+  | forecast(Sunshine)
   | request(Request)
   | running(Running)
   | off(Named)
@@ -15,6 +16,8 @@ pub type Message =
   | generator(GeneratorReport)
 
 pub Message is Json { tag = :member("type") }
+
+pub data Sunshine { hourly_watts: List<Watts> }
 
 pub data Request {
   appliance: Text,

@@ -3,13 +3,23 @@
 import ./appliance { Job, Turn }
 import ./config { Config, Priority }
 import ./events { Delay, Need }
+import ./sunshine { Forecast }
 import ./switchboard { Switchboard }
 import ./units { energy }
 
 // How far ahead to look for a threat to the reserve.
 const lookahead = 15m
 
-pub data Outlook { config: read Config, board: read Switchboard, now: Duration }
+// Sunshine that's expected this soon counts as filling the battery. Any longer, and a fine tomorrow
+// would drain it overnight.
+const sun_window = 6h
+
+pub data Outlook {
+  config: read Config,
+  board: read Switchboard,
+  forecast: read Forecast,
+  now: Duration,
+}
 
 // A waiting job's place in the line.
 pub data Place {
@@ -101,8 +111,18 @@ fn Outlook.hold(self, place: Place) -> Delay? {
 fn Outlook.is_time_for_heavy(self, place: Place) -> Bool {
   if @board.supply.generator_watts > 0 or @is_due(place) { return true }
   charge_after = @board.supply.charge_wh - @charge_needed(place.job)
-  not @exceeds_battery(place) and charge_after >= @config.charged_wh
+  not @exceeds_battery(place) and @counts_as_charged(charge_after)
 }
+
+// Whether the battery has no use for the generator at this charge. However much sunshine is
+// expected, that takes at least half of the way from the reserve to `charged_wh`, since forecasts
+// can be wrong.
+fn Outlook.counts_as_charged(self, charge_wh: Int) -> Bool {
+  charge_wh >= @halfway_wh()
+    and charge_wh + @forecast.energy(@now, @now + sun_window) >= @config.charged_wh
+}
+
+fn Outlook.halfway_wh(self) -> Int { (@config.reserve_wh + @config.charged_wh) / 2 }
 
 // Whether the job couldn't run even with the generator and a charged battery, so that no fuel
 // should be burned for it.
@@ -125,16 +145,27 @@ pub fn Outlook.generator_need(self) -> Need? {
   if piled_wh > 0 and piled_wh >= @config.batch_wh { :work_piled_up } else { none }
 }
 
-// The energy of the heavy jobs that are waiting for the generator.
+// The energy of the waiting heavy jobs that the sun isn't expected to pay for before they're due.
 fn Outlook.piled_up_work(self) -> Int {
-  held =
-    @line().filter(place => @is_heavy(place) and @hold(place) is some(:gathering | :low_charge))
-  held.sum(place => place.job.energy())
+  var piled_wh = 0, sun_spent_wh = 0
+  for place in @line().sorted_by(place => place.start_by) {
+    if not @is_heavy(place) or @hold(place) is not some(:gathering | :low_charge) { continue }
+    job_wh = place.job.energy()
+    if not @exceeds_battery(place)
+        and sun_spent_wh + job_wh <= @forecast.energy(@now, place.start_by) {
+      sun_spent_wh += job_wh
+    } else {
+      piled_wh += job_wh
+    }
+  }
+
+  piled_wh
 }
 
 fn Outlook.is_reserve_threatened(self) -> Bool {
   spare_wh = @board.supply.spare_wh else return false
-  spare_wh < @running_energy(max(lookahead, @time_to_end_cycles()))
+  span = max(lookahead, @time_to_end_cycles())
+  spare_wh < max(@running_energy(span) - @forecast.energy(@now, @now + span), 0)
 }
 
 fn Outlook.needs_generator(self, place: Place) -> Bool {
@@ -154,9 +185,8 @@ pub fn Outlook.is_generator_done(self, run_time: Duration) -> Bool {
   work_wh = @running_energy(@time_to_end_work())
   if run_time >= @config.generator.max_charge { return work_wh <= spare_wh }
 
-  halfway_wh = (@config.reserve_wh + @config.charged_wh) / 2
   charge_wh = @board.supply.charge_wh
-  charge_wh >= @config.charged_wh and work_wh <= min(spare_wh, charge_wh - halfway_wh)
+  @counts_as_charged(charge_wh) and work_wh <= min(spare_wh, charge_wh - @halfway_wh())
 }
 
 fn Outlook.can_share_run(self, place: Place) -> Bool {
