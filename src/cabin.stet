@@ -108,6 +108,8 @@ fn Cabin.outlook(self, now: Duration) -> Outlook {
 }
 
 fn Cabin.offer_turns(edit self, now: Duration, edit log: List<Event>) {
+  for index in @outlook(now).turns_starving_cycles() { @board.pause(index, now, edit log) }
+
   var is_line_held = false
   for (index, proposal) in @outlook(now).proposals() {
     match proposal {

@@ -338,3 +338,12 @@ test "the generator leaves the rest of the charging to the sun, but at most half
   expect bench.charge(charge_wh - 1) == "" and bench.wait(1h) == ""
   expect bench.charge(charge_wh) == "stop generator"
 }
+
+test "after a stall, the saw isn't left to use up the charge that the wash needs to finish" {
+  var bench = ready_bench()
+  _ = bench.engine(:running)
+  _ = bench.ask("washer", 600, 1h, can_pause: false) + bench.run("washer")
+  expect bench.ask("saw", 1200, 1h) == "start saw" and bench.run("saw") == ""
+  expect bench.engine(:failed) == "" and bench.charge(2700) == ""
+  expect bench.charge(2670) == "stop saw" and bench.off("saw") == ""
+}

@@ -224,6 +224,25 @@ fn Outlook.turns_to_pause(self, place: Place) -> List<Size>? {
   chosen
 }
 
+// Returns the turns to pause because they're about to use the charge that an unbreakable cycle
+// needs to finish. That can happen after the generator has failed.
+pub fn Outlook.turns_starving_cycles(self) -> List<Size> {
+  span = @time_to_end_cycles()
+  spare_wh = @board.supply.spare_wh else return []
+  var yielding = List<Size>(), needed_wh = energy(@background_watts(), span)
+  for index, unit in @board.appliances {
+    turn = unit.turn() else continue
+    can_yield = turn.job.can_pause and unit.priority is not :freeze_protection
+    if can_yield { yielding.push(index) }
+
+    // A turn that can yield only needs the charge to last until the next reading.
+    time = if can_yield { min(span, @config.timing.report_lifetime) } else { span }
+    needed_wh += energy(turn.job.steady_watts, min(turn.remaining(@now), time))
+  }
+
+  if min(needed_wh, @energy_beyond_generator(0, span)) > spare_wh { yielding } else { [] }
+}
+
 fn Outlook.turns(self) -> List<Turn> { @board.appliances.filter_map(unit => unit.turn()) }
 
 // The draw that the worker can't switch off.
@@ -248,9 +267,13 @@ fn Outlook.lasting_watts(self, place: Place) -> Int {
 // needs.
 fn Outlook.charge_needed(self, job: Job) -> Int {
   span = max(job.remaining, @time_to_end_cycles())
-  without_generator = job.energy() + @running_energy(span)
-  beyond_generator = @settled_watts() + job.steady_watts - @board.supply.generator_watts
-  min(without_generator, energy(max(beyond_generator, 0), span))
+  min(job.energy() + @running_energy(span), @energy_beyond_generator(job.steady_watts, span))
+}
+
+// What the battery would have to give if the present draw, and this much more, lasted the whole
+// time.
+fn Outlook.energy_beyond_generator(self, extra_watts: Int, span: Duration) -> Int {
+  energy(max(@settled_watts() + extra_watts - @board.supply.generator_watts, 0), span)
 }
 
 // How long until every turn is over, apart from freeze protection's.
