@@ -1,0 +1,270 @@
+// Checks the rules in NOTES.md from outside. The referee sees only the messages, the orders and the
+// log, and shares no code with the worker.
+import ./cabin { Cabin, Outcome }
+import ./config { Config, Engine }
+import ./generator
+import ./messages { GeneratorReport, Message, Named, Request, Running, Sunshine }
+import ./supply { Reading }
+
+type Name = heat_trace | pump | washer | saw
+
+table Need | surge: Int | steady: Int | run: Duration {
+  small    | 400        | 200         | 2m
+  motor    | 2000       | 700         | 20m
+  heavy    | 1500       | 1200        | 2h
+  huge     | 4500       | 2000        | 1h
+}
+
+table Level | charge_wh: Int | max_watts: Int {
+  full      | 9000           | 3000
+  half      | 5000           | 3000
+  cold      | 5000           | 1000
+  low       | 2100           | 3000
+  reserve   | 2000           | 3000
+}
+
+table Gap | time: Duration {
+  moment  | 1s
+  surge   | 5s
+  answer  | 10s
+  minute  | 1m
+  long    | 20m
+}
+
+// Devices may say anything in any order. `cooperate` is the usual course of things, which takes a
+// run to the busy states that chance alone would seldom reach.
+type Step =
+  | ask(Name, Need, is_due: Bool, can_pause: Bool)
+  | cooperate(Gap)
+  | silence(Gap)
+  | battery(Level)
+  | sunshine
+  | engine(generator.Report)
+  | running(Name)
+  | off(Name)
+  | done(Name)
+  | failed(Name)
+
+// What the referee knows about one appliance.
+data Seen {
+  asked: Request? = none,    // the request that it hasn't been granted
+  granted: Request? = none,  // the request of its present or last turn
+  has_turn: Bool = false,
+  granted_at: Duration = 0s,
+  running_since: Duration? = none,
+  may_be_on: Bool = false,  // It was started, and hasn't said that it's off.
+  is_delay_logged: Bool = false,
+}
+
+type Referee {
+  cabin: Cabin,
+  now: Duration = 10s,
+  seen: Map<Text, Seen>,
+  level: Level = :full,
+  read_at: Duration? = none,
+  engine_heard_at: Duration? = none,
+  is_engine_wanted: Bool = false,
+  // While an order to stop the generator is unanswered, this is when it was given or last defied.
+  engine_quiet_since: Duration? = none,
+}
+
+fn Referee.new() -> Referee {
+  config = Config {
+    appliances: Map.of_pairs([
+      ("heat_trace", :freeze_protection),
+      ("pump", :essential),
+      ("washer", :optional),
+      ("saw", :optional),
+    ]),
+    reserve_wh: 2000,
+    charged_wh: 8000,
+    generator: Engine { watts: 3000, fuel_ml_per_hour: 1200 },
+  }
+
+  Referee { cabin: Cabin.new(config), seen: Map.of(Name.all, name => ("{name.name}", Seen {})) }
+}
+
+fn Referee.is_fresh(self, heard_at: Duration?) -> Bool { heard_at is some(at) and @now - at < 60s }
+
+fn Referee.battery_watts(self) -> Int {
+  if @is_fresh(@read_at) { @level.max_watts } else { 0 }
+}
+
+fn Referee.supply(self) -> Int {
+  @battery_watts() + if @is_fresh(@engine_heard_at) { 3000 } else { 0 }
+}
+
+fn Referee.is_reserve_safe(self) -> Bool { @is_fresh(@read_at) and @level.charge_wh > 2000 }
+
+fn Referee.is_surging(self, seen: Seen) -> Bool {
+  seen.has_turn and not (seen.running_since is some(since) and @now - since >= 5s)
+}
+
+fn Referee.watts(self, seen: Seen) -> Int {
+  request = seen.granted else return 0
+  if @is_surging(seen) {
+    request.surge_watts
+  } else if seen.may_be_on {
+    request.steady_watts
+  } else {
+    0
+  }
+}
+
+fn Referee.draw(self) -> Int { @seen.values().sum(seen => @watts(seen)) }
+
+fn Seen.is_unbreakable(self) -> Bool {
+  @has_turn and @granted is some(request) and not request.can_pause
+}
+
+fn Referee.send(edit self, message: Message?) {
+  outcome = @cabin.step(message, @now)
+  for event in outcome.log {
+    match event {
+      :postponed(entry) => @seen[entry.appliance].is_delay_logged = true
+      :presumed_off(entry) => @seen[entry.appliance].may_be_on = false
+      else => {}
+    }
+  }
+
+  if not @is_fresh(@engine_quiet_since) { @engine_quiet_since = none }
+  @follow_orders(outcome)
+
+  // Rule 1
+  expect @seen.values().filter(seen => seen.has_turn).sum(seen => @watts(seen)) <= @supply()
+  for name, seen in @seen {
+    expect not seen.has_turn or name == "heat_trace" or @is_reserve_safe()  // Rule 2
+    expect seen.asked is none or seen.has_turn or seen.is_delay_logged      // Rule 7
+  }
+}
+
+fn Referee.follow_orders(edit self, outcome: Outcome) {
+  cycles_watts = @seen.values().filter(seen => seen.is_unbreakable()).sum(seen => @watts(seen))
+  for order in outcome.orders {
+    match order {
+      :start(start) => {
+        expect not @seen.any((_, seen) => @is_surging(seen))  // Rule 4
+        earlier = @seen[start.appliance]
+        granted = earlier.asked else earlier.granted
+        @seen[start.appliance] = Seen { granted, has_turn: true, granted_at: @now, may_be_on: true }
+        expect @draw() <= @supply()  // Rule 5
+      }
+      :stop(stop) => {
+        seen = @seen[stop.appliance]
+        if seen.is_unbreakable() {
+          is_on_reserve = stop.appliance != "heat_trace" and not @is_reserve_safe()
+          expect cycles_watts > @supply() or is_on_reserve or @is_at_fault(seen)  // Rule 3
+        }
+
+        @seen[stop.appliance].has_turn = false
+      }
+      :start_generator => @is_engine_wanted = true
+      :stop_generator => {
+        if @is_fresh(@engine_heard_at) { expect @draw() <= @battery_watts() }  // Rule 6
+        (@is_engine_wanted, @engine_heard_at) = (false, none)
+        @engine_quiet_since = @engine_quiet_since else @now
+      }
+    }
+  }
+}
+
+fn Referee.is_at_fault(self, seen: Seen) -> Bool {
+  request = seen.granted else return false
+  if seen.running_since is some(since) {
+    @now - since >= request.run + 2m
+  } else {
+    @now - seen.granted_at >= 10s
+  }
+}
+
+fn Referee.play(edit self, step: Step) {
+  match step {
+    :ask(name, need, is_due, can_pause) => {
+      request = Request {
+        appliance: name.name,
+        surge_watts: need.surge,
+        steady_watts: need.steady,
+        run: need.run,
+        deadline: if is_due { 0s } else { 6h },
+        can_pause,
+      }
+
+      if not @seen[name.name].has_turn { @seen[name.name].asked = request }
+      @send(:request(request))
+    }
+    :cooperate(gap) => {
+      end = @now + gap.time
+      while @now < end {
+        @answer_orders()
+        @now = min(@now + 30s, end)
+        @play(:battery(@level))
+      }
+    }
+    :silence(gap) => {
+      @now += gap.time
+      @send(none)
+    }
+    :battery(level) => {
+      (@level, @read_at) = (level, @now)
+      @send(:battery(Reading {
+        charge_wh: level.charge_wh,
+        max_watts: level.max_watts,
+        load_watts: 0,
+      }))
+    }
+    :sunshine => @send(:forecast(Sunshine { hourly_watts: List.filled(12, 5000) }))
+    :engine(state) => {
+      if state is not :running {
+        (@engine_heard_at, @engine_quiet_since) = (none, none)
+      } else if @engine_quiet_since is none {
+        @engine_heard_at = @now
+      } else {
+        @engine_quiet_since = @now
+      }
+
+      @send(:generator(GeneratorReport { state }))
+    }
+    :running(name) => {
+      edit seen = @seen[name.name]
+      (seen.may_be_on, seen.running_since) = (true, seen.running_since else @now)
+      watts = seen.granted?.steady_watts else 0
+      @send(:running(Running { appliance: name.name, watts }))
+    }
+    :off(name) => {
+      seen = @seen[name.name]
+      if not seen.has_turn or seen.running_since is not none { @switch_off(name) }
+      @send(:off(Named { appliance: name.name }))
+    }
+    :done(name) => {
+      @seen[name.name] = Seen {}
+      @send(:done(Named { appliance: name.name }))
+    }
+    :failed(name) => {
+      @switch_off(name)
+      @send(:failed(Named { appliance: name.name }))
+    }
+  }
+}
+
+fn Referee.switch_off(edit self, name: Name) {
+  edit seen = @seen[name.name]
+  (seen.has_turn, seen.may_be_on) = (false, false)
+}
+
+fn Referee.answer_orders(edit self) {
+  if @is_engine_wanted { @play(:engine(:running)) }
+  for name in Name.all {
+    if @seen[name.name].may_be_on {
+      @play(if @seen[name.name].has_turn { :running(name) } else { :off(name) })
+    }
+  }
+}
+
+test "the rules hold whatever the devices say" (level: Level, steps: List<(Step, Bool)>) {
+  var referee = Referee.new()
+  referee.play(:battery(level))
+  for (step, is_answered) in steps {
+    referee.play(step)
+    if is_answered { referee.play(:cooperate(:surge)) }
+  }
+}
