@@ -1,6 +1,6 @@
 // The policy: who goes next, and who waits. It only proposes, and the switchboard decides what's
 // safe.
-import ./appliance { Job, Turn }
+import ./appliance { Job, Turn, retry_delay }
 import ./config { Config, Priority }
 import ./events { Delay, Need }
 import ./sunshine { Forecast }
@@ -42,16 +42,12 @@ pub fn Outlook.proposals(self) -> List<(Size, Proposal)> {
 }
 
 fn Outlook.line(self) -> List<Place> {
-  lead = @config.generator.start + @config.timing.answer + @config.timing.surge
   var line = List<Place>()
   for index, unit in @board.appliances {
     job = unit.next_job() else continue
-    line.push(Place {
-      index,
-      priority: unit.priority,
-      job,
-      start_by: job.deadline - job.remaining - lead,
-    })
+    var place = Place { index, priority: unit.priority, job, start_by: job.deadline }
+    place.start_by -= @time_needed(place)
+    line.push(place)
   }
 
   // Heavy jobs may not fit side by side, so each has to leave time for those that follow it.
@@ -60,13 +56,21 @@ fn Outlook.line(self) -> List<Place> {
   for index in reverse 0..line.size {
     edit place = line[index]
     if @is_heavy(place) and not @is_too_big(place) {
-      place.start_by = min(place.start_by, next_start_by - place.job.remaining - lead)
+      place.start_by = min(place.start_by, next_start_by - @time_needed(place))
       next_start_by = place.start_by
     }
   }
 
   line.sort_by(place => (Int(place.priority), place.start_by))
   line
+}
+
+// The job's running time, and what it takes to start the generator and then the appliance. A job
+// that can't run without the generator allows for two failed starts.
+fn Outlook.time_needed(self, place: Place) -> Duration {
+  attempt = @config.generator.start
+  retries = if @exceeds_battery(place) { attempt * 2 + retry_delay(1) + retry_delay(2) } else { 0s }
+  retries + attempt + @config.timing.answer + @config.timing.surge + place.job.remaining
 }
 
 fn Outlook.propose(self, place: Place) -> Proposal {
