@@ -1,0 +1,87 @@
+#!/usr/bin/env python3
+"""Plays the devices for the built program, $PROGRAM, over real pipes and in real time."""
+import json
+import os
+import signal
+import subprocess
+import time
+
+signal.alarm(120)  # A missing order fails the test, and doesn't hang it.
+
+BATTERY = {"type": "battery", "charge_wh": 6000, "max_watts": 3000, "load_watts": 0}
+
+
+def command(appliances, folder):
+    with open("cabin.json", "w") as file:
+        json.dump({
+            "appliances": appliances,
+            "reserve_wh": 2000,
+            "charged_wh": 9000,
+            "generator": {"watts": 3000, "fuel_ml_per_hour": 3600},
+            "timing": {"answer_seconds": 3, "surge_seconds": 0.5},
+        }, file)
+    return [os.environ["PROGRAM"], "cabin.json", folder]
+
+
+def request(name, surge, steady, run, deadline):
+    return {"type": "request", "appliance": name, "surge_watts": surge, "steady_watts": steady,
+            "run_seconds": run, "deadline_seconds": deadline, "can_pause": True}
+
+
+def read_log(folder):
+    with open(f"{folder}/log.jsonl") as file:
+        return [json.loads(line) for line in file]
+
+
+def a_generator_run_ended_by_sigterm():
+    arguments = command({"pump": "essential", "saw": "optional"}, "live")
+    with subprocess.Popen(arguments, stdin=subprocess.PIPE, stdout=subprocess.PIPE, text=True) as worker:
+        def send(*messages):
+            for message in messages:
+                print(json.dumps(message), file=worker.stdin, flush=True)
+
+        def expect(*orders):
+            for wanted in orders:
+                order = json.loads(worker.stdout.readline())
+                assert f"{order['type']} {order.get('appliance', '')}".strip() == wanted, order
+
+        expect("stop pump", "stop saw")
+        assert subprocess.run(arguments, input=b"", capture_output=True).returncode == 2
+        send(BATTERY, request("saw", 4200, 1400, 600, 600), request("pump", 2100, 700, 300, 900))
+        expect("start pump", "start_generator")
+        send({"type": "running", "appliance": "pump", "watts": 700})
+        send({"type": "generator", "state": "running"})
+        expect("start saw")
+        send({"type": "running", "appliance": "saw", "watts": 1400})
+        time.sleep(1)
+        worker.terminate()
+        expect("stop pump", "stop saw", "stop_generator")
+        assert worker.wait() == -signal.SIGTERM
+
+    log = read_log("live")
+    assert {line["appliance"] for line in log if line["event"] == "postponed"} == {"pump", "saw"}
+    assert log[-1]["event"] == "fuel" and log[-1]["ml"] == log[-1]["seconds"] >= 1, log[-1]
+
+
+def the_largest_numbers_and_many_messages():
+    names = [f"tool{number}" for number in range(50)]
+    year = 365 * 86400
+    messages = [
+        {"type": "battery", "charge_wh": 10**9, "max_watts": 10**6, "load_watts": 10**6},
+        {"type": "forecast", "hourly_watts": [10**6] * 10000},
+    ]
+    messages += [request(name, 10**6, 10**6, year, year) for name in names]
+    messages += [{"type": "running", "appliance": name, "watts": 10**6} for name in names[:25]]
+    messages += [BATTERY] * 20000
+    arguments = command(dict.fromkeys(names, "optional"), "large")
+    with subprocess.Popen(arguments, stdin=subprocess.PIPE, stdout=subprocess.DEVNULL, text=True) as worker:
+        time.sleep(3)  # The planner does little until the opening stops have had their time.
+        worker.communicate("".join(json.dumps(message) + "\n" for message in messages))
+        assert worker.returncode == 0
+
+    postponed = {line["appliance"] for line in read_log("large") if line["event"] == "postponed"}
+    assert postponed == set(names)
+
+
+a_generator_run_ended_by_sigterm()
+the_largest_numbers_and_many_messages()
