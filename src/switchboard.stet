@@ -64,6 +64,14 @@ pub fn Switchboard.grant(edit self, index: Size, now: Duration, edit log: List<E
 
   claim if result is not none { identical(self, old self) }
 
+  // The other claims see the turn as it was requested: with its whole surge, and unbreakable if it
+  // can't pause.
+  claim if result is none and (old @appliances)[index].state is :waiting(asked) {
+    @appliances[index].granted_watts() == asked.surge_watts
+      and @appliances[index].is_surging()
+      and @appliances[index].is_unbreakable() == not asked.can_pause
+  }
+
   :waiting(job) = @appliances[index].state else panic("only a waiting job is offered a turn")
   if @appliances[index].priority is not :freeze_protection and not @supply.is_reserve_safe() {
     return if @supply.spare_wh is none { :no_reading } else { :reserve }
