@@ -23,3 +23,41 @@
 6. The worker never turns the generator off under a load that the battery can't carry.
 7. Every request that has to wait is in the log, with the reason, and so is the fuel of every
    generator run.
+
+## Other rules
+- Jobs are served by priority, and then by how soon they have to start. A job is *due* once it has
+  just enough time left to start the generator and run. One that can't run without the generator
+  allows for two failed starts, and a heavy job allows for the heavy jobs with later deadlines.
+- A job that's due, and freeze protection at any time, may pause work of a lower priority, but only
+  if that makes enough room. While it waits for room, the jobs behind it wait too.
+- A job that misses its deadline still runs, and the log says how late it finished.
+- Other work stops a little above the reserve: by what the battery could deliver flat out until a
+  reading has expired and the appliances have stopped. With no fresh reading it stops too, even an
+  unbreakable cycle, and even if the generator is running.
+- A job starts only if the stored charge and the running generator can see it through, along with
+  the unbreakable cycles. Work that can pause is paused before it uses the charge that a cycle needs.
+- A job that couldn't run in one go with the generator and a charged battery waits as `too_big`, and
+  burns no fuel.
+- When the supply falls, work that can pause goes before unbreakable cycles. Within each, a job that
+  can't fit anyway goes first, then the lowest priority, and then the newest.
+- An appliance has one request at a time. Repeating it updates its figures, but can't move its
+  deadline back. A request during the appliance's own turn is ignored.
+- After a failure, an appliance or the generator rests for 30 seconds, then 2 minutes, and then 10
+  minutes each time. A job is given up at its third failure, but freeze protection and the generator
+  never are.
+- An appliance that overruns its time is stopped and its job is over, even if it's unbreakable. One
+  that draws more than it asked for goes on if those watts are free. Otherwise that's a failure, and
+  it's tried again at the higher figure.
+- An appliance that's switched off during its turn isn't started again until it asks.
+- An order to stop is repeated until it's answered. A silent appliance counts as off once a report's
+  lifetime has passed and the whole cabin draws no more than half of its steady watts. A generator
+  counts as off after that much silence.
+- Draw that the worker didn't grant, such as the lights, leaves less room for new turns, but ends none.
+- The reserve is threatened when what's running would reach it within 15 minutes, or before the
+  unbreakable cycles end, allowing for the expected sunshine.
+- The next 6 hours' sunshine counts toward `charged_wh`, but only for the upper half of the way there
+  from the reserve.
+- A generator that was started by hand is used, and stopped, like any other. One that's switched off
+  by hand counts as stalled, and is started again if it's needed.
+- Nothing is kept between runs of the worker but the log. It begins by stopping every appliance, and
+  grants nothing until they've had time to answer.
