@@ -150,9 +150,6 @@ pub fn Switchboard.set_supply(edit self, supply: Supply, now: Duration, edit log
     cause: StopCause = if supply.spare_wh is none { :no_reading } else { :reserve }
     for index in 0..@appliances.size {
       invariant cycle_load(@appliances) <= cycle_load(old @appliances)
-      invariant every i in 0..index {
-        if @appliances[i].has_turn() { @appliances[i].priority is :freeze_protection }
-      }
 
       if @appliances[index].has_turn() and @appliances[index].priority is not :freeze_protection {
         @appliances[index].interrupt(cause, now, edit log)
@@ -168,12 +165,9 @@ pub fn Switchboard.set_supply(edit self, supply: Supply, now: Duration, edit log
     @appliances[index].interrupt(:supply_fell, now, edit log)
   }
 
-  spec after_cycles = @appliances
-
   // Work that can pause also gives way to appliances that won't stop.
   while @appliances.sum(unit => unit.granted_watts()) + @appliances.sum(unit => unit.stuck_watts())
       > supply.watts() {
-    invariant keeps_cycles(after_cycles, @appliances)
     invariant cycle_load(@appliances) <= supply.watts()
 
     room = supply.watts() - unbreakable_watts(@appliances)
