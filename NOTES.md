@@ -1,18 +1,5 @@
 # Notes
 
-## Open questions
-- **An unbreakable cycle, when the supply fails or the battery reaches the reserve.** The spec
-  forbids pausing it "just to make room", but never allows an overload or a raid on the reserve. So
-  here it's stopped in those two cases, and later run again from its beginning.
-- **Freeze protection against an unbreakable cycle.** The cycle wins, as the spec says. Freeze
-  protection waits for it, or for the generator.
-- **Are the pump and the freezer "optional work"?** Here they go ahead of it, but they don't get the
-  reserve either, unless the owner lists them as freeze protection.
-- **Do the generator and the battery add up?** It's assumed that the inverter can assist the
-  generator, so that their watts do.
-- **What should run while the worker is down?** Nobody is watching the supply then, so it stops
-  everything as it exits, even freeze protection. Run it under something that restarts it.
-
 ## Rules that must always hold
 1. The appliances that have a turn, with their starting surges, never draw more than the supply
    that's confirmed. A forecast, an old reading or a generator that hasn't answered isn't supply.
@@ -25,6 +12,14 @@
    generator run.
 
 ## Other rules
+- An unbreakable cycle is stopped if the supply fails or the battery reaches the reserve, and is
+  later run again from its beginning.
+- Freeze protection waits for an unbreakable cycle to end, or for the generator.
+- The pump and the freezer go ahead of optional work, but they don't get the reserve unless the owner
+  lists them as freeze protection.
+- The inverter can assist the generator, so their watts add up.
+- The worker stops everything as it exits, even freeze protection, since nobody is watching the
+  supply then. Run it under something that restarts it.
 - Jobs are served by priority, and then by how soon they have to start. A job is *due* once it has
   just enough time left to start the generator and run. One that can't run without the generator
   allows for two failed starts, and a heavy job allows for the heavy jobs with later deadlines.
