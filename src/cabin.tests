@@ -21,6 +21,7 @@ const config_json = `
       "saw": "optional",
       "washer": "optional",
       "pump": "essential",
+      "freezer": "essential",
       "heat_trace": "freeze_protection"
     },
     "reserve_wh": 2000,
@@ -346,4 +347,59 @@ test "after a stall, the saw isn't left to use up the charge that the wash needs
   expect bench.ask("saw", 1200, 1h) == "start saw" and bench.run("saw") == ""
   expect bench.engine(:failed) == "" and bench.charge(2700) == ""
   expect bench.charge(2670) == "stop saw" and bench.off("saw") == ""
+}
+
+// Sends one reading of a full battery, and no more until the next call.
+fn Bench.meter(edit self, load_watts: Watts, max_watts: Watts = 3000) -> Text {
+  @reading = none
+  @send(:battery(Reading { charge_wh: 9500, max_watts, load_watts }))
+}
+
+// Asks for five minutes within the next half hour.
+fn Bench.ask_motor(edit self, name: Str, surge_watts: Watts, steady_watts: Watts) -> Text {
+  @send(:request(Request {
+    appliance: name,
+    surge_watts,
+    steady_watts,
+    run: 5m,
+    deadline: 30m,
+    can_pause: true,
+  }))
+}
+
+fn Bench.running(edit self, name: Str, watts: Watts) -> Text {
+  @send(:running(Running { appliance: name, watts }))
+}
+
+test "a reading during the freezer's start doesn't put the pump on top of the kettle" {
+  var bench = ready_bench()
+  expect bench.meter(1000) + bench.ask_motor("freezer", 1200, 120) == "start freezer"
+  if each(false, true) { expect bench.meter(1000) == "" }
+  expect bench.running("freezer", 120) + bench.ask_motor("pump", 2100, 700) == ""
+  expect bench.wait(2s) + bench.meter(1120) + bench.wait(30s) == ""
+  expect bench.meter(901) == "" and bench.meter(900) == "start pump"
+}
+
+test "a reading during the freezer's surge doesn't turn the generator off under the kettle" {
+  var bench = ready_bench()
+  bench.reading = Reading { charge_wh: 9500, max_watts: 1500, load_watts: 1900 }
+  expect bench.wait(5s) + bench.engine(:running) + bench.wait(20m) == ""
+  expect bench.ask_motor("freezer", 1200, 120) == "start freezer"
+  expect bench.running("freezer", 120) + bench.wait(2s) == ""
+  expect bench.meter(2020, max_watts: 1500) + bench.wait(30s) == ""
+  expect bench.meter(1500, max_watts: 1500) == "stop generator"
+}
+
+test "a reading between a stop and its answer doesn't hide the kettle" {
+  var bench = ready_bench()
+  expect bench.meter(1000) + bench.running("saw", 800) == "stop saw"
+  expect bench.wait(9s) + bench.meter(1000) + bench.off("saw") == ""
+  expect bench.ask_motor("pump", 2100, 700) == ""
+}
+
+test "an appliance that won't stop doesn't keep the kettle counted" {
+  var bench = ready_bench()
+  expect bench.meter(1000) + bench.running("saw", 800) == "stop saw"
+  expect bench.ask_motor("pump", 2100, 700) == "" and bench.wait(10s) == "stop saw"
+  expect bench.meter(800) == "start pump"
 }

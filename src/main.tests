@@ -4,6 +4,8 @@ import tasks
 import server/scenarios {
   HostProcess, read_file, run_command, set_disk_fault, start_command, wait, write_file,
 }
+import ./messages { Message, Named, Order, Running, Start }
+import ./supply { Reading }
 
 const cabin_json = `
   {
@@ -169,4 +171,89 @@ test "a second worker refuses to start, and sends nothing" with scenarios {
       and second.stdout == ""
       and second.stderr.contains("another worker")
   })
+}
+
+// The tests below cut some timings to less than the time between two lines. cabin.tests has them at
+// the defaults.
+const hasty_json = `
+  {
+    "appliances": {
+      "pump": "essential", "freezer": "essential", "washer": "optional", "saw": "optional"
+    },
+    "reserve_wh": 2000,
+    "charged_wh": 9000,
+    "generator": {"watts": 3000, "fuel_ml_per_hour": 1200},
+    "timing": {"answer_seconds": 0.05}
+  }
+  `
+
+// A message that only lets time pass.
+const no_sun = `{"type":"forecast","hourly_watts":[]}`
+const generator_running = `{"type":"generator","state":"running"}`
+const freezer_done = `{"type":"done","appliance":"freezer"}`
+
+const freezer_asks = `{"type":"request","appliance":"freezer","surge_watts":1200,`
+  + `"steady_watts":120,"run_seconds":900,"deadline_seconds":3000,"can_pause":true}`
+
+const pump_asks = `{"type":"request","appliance":"pump","surge_watts":2100,`
+  + `"steady_watts":700,"run_seconds":300,"deadline_seconds":1800,"can_pause":true}`
+
+fn meter(load_watts: Int, charge_wh: Int = 6000, max_watts: Int = 3000) -> Text {
+  json.encode(Message.battery(Reading { charge_wh, max_watts, load_watts }))
+}
+
+fn running(name: Str, watts: Int) -> Text {
+  json.encode(Message.running(Running { appliance: name, watts }))
+}
+
+// Expects just these orders between the opening stops and the closing ones.
+fn expect_orders(config: Str, lines: [Text], wanted: List<Order>) {
+  scenarios.run(main, autostart: false, files: [("cabin.json", config)], () => {
+    process = start_command("cabin.json data")
+    wait(100ms)
+    for line in lines { send(process, line) }
+    process.close_input()
+    expect process.wait_for_exit(1s) == 0
+
+    stops = ["pump", "freezer", "washer", "saw"].map(name => Order.stop(Named { appliance: name }))
+    all_orders = stops + wanted + stops + [:stop_generator]
+    expect process.stdout() == all_orders.map(order => json.encode(order) + "\n").join("")
+  })
+}
+
+fn turn(name: Str, run_seconds: Int) -> Order { :start(Start { appliance: name, run_seconds }) }
+
+test "the pump waits for a reading after the freezer's surge to show that there's room"
+    with scenarios {
+  (before, during) = each((1000, 1120), (0, 2200))
+  lines: List<Text> = [
+    meter(before),
+    freezer_asks,
+    running("freezer", 120),
+    meter(during),
+    freezer_done,
+    pump_asks,
+  ]
+  if each(false, true) {
+    expect_orders(hasty_json, lines, [turn("freezer", 900)])
+  } else {
+    expect_orders(hasty_json, lines + [meter(900)], [turn("freezer", 900), turn("pump", 300)])
+  }
+}
+
+test "the generator stays on after a reading during the freezer's surge" with scenarios {
+  config = hasty_json.replace("1200", `1200, "min_run_seconds": 0.05`)
+  expect_orders(
+    config,
+    [
+      meter(1900, charge_wh: 9500, max_watts: 1500),
+      generator_running,
+      freezer_asks,
+      running("freezer", 120),
+      meter(2020, charge_wh: 9500, max_watts: 1500),
+      no_sun,
+      freezer_done,
+    ],
+    [turn("freezer", 900)],
+  )
 }
