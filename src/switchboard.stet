@@ -127,6 +127,17 @@ pub fn Switchboard.read_meter(
   now: Duration,
   edit log: List<Event>,
 ) {
+  // Every watt on the meter is counted.
+  claim @draw() >= load_watts
+
+  // While an appliance is counted for watts that it may not be drawing, a reading can't show that
+  // anything has gone. Any other sets the allowance afresh.
+  spec is_in_doubt = (old @appliances).any(
+    unit => unit.is_surging() or (unit.state is :stopping(stop) and not stop.is_ignored)
+  )
+  spec least_watts = if is_in_doubt { old @unmanaged_watts } else { 0 }
+  claim @unmanaged_watts == max(load_watts - @appliances.sum(unit => unit.draw()), least_watts)
+
   for edit unit in @appliances { unit.check_meter(load_watts, timing, now, edit log) }
   @unmanaged_watts = max(load_watts - @appliances.sum(unit => unit.draw()), 0)
 }

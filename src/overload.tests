@@ -1,0 +1,190 @@
+// A cabin with honest devices, and a kettle that asks nobody. The inverter mustn't be overloaded by
+// watts that the worker has been shown, and that are still being drawn.
+import ./cabin { Cabin }
+import ./config { Config, Engine }
+import ./messages { GeneratorReport, Message, Named, Order, Request, Running }
+import ./supply { Reading }
+
+const generator_watts = 1500
+
+table Device | surge: Int | steady: Int {
+  heat_trace | 600        | 200
+  freezer    | 1200       | 120
+  washer     | 1800       | 300
+  pump       | 2100       | 700
+}
+
+table Kettle | watts: Int {
+  off        | 0
+  low        | 1000
+  high       | 1900
+}
+
+table Battery | watts: Int {
+  warm        | 3000
+  cold        | 1500
+}
+
+table Gap | time: Duration {
+  moment  | 2s
+  surge   | 5s
+  answer  | 10s
+}
+
+// A meter may catch a motor that's starting or stopping at its peak, or drawing nothing.
+type Step =
+  | ask(Device)
+  | running(Device)
+  | switch_off(Device)
+  | kettle(Kettle)
+  | meter(is_at_peak: Bool)
+  | battery(Battery)
+  | start_generator
+  | wait(Gap)
+
+// A device that may be drawing power.
+data Machine {
+  watts: Int,  // what it goes on drawing
+  peak_watts: Int,
+  running_since: Duration? = none,
+  stopped_at: Duration? = none,  // when it was first told to stop
+}
+
+type World {
+  cabin: Cabin,
+  now: Duration = 10s,
+  machines: Map<Device, Machine> = Map(),
+  kettle_watts: Int = 0,
+  shown_watts: Int = 0,  // the kettle's watts that a reading has shown, and that are still on
+  battery: Battery = :warm,
+  read_at: Duration = 0s,
+  is_generating: Bool = false,
+}
+
+fn World.new() -> World {
+  config = Config {
+    appliances: Map.of(
+      Device.all,
+      device => (
+        "{device.name}",
+        if device is :heat_trace { :freeze_protection } else { :essential },
+      ),
+    ),
+    reserve_wh: 2000,
+    charged_wh: 9000,
+    generator: Engine { watts: generator_watts, fuel_ml_per_hour: 1200, min_run: 5s },
+  }
+
+  World { cabin: Cabin.new(config) }
+}
+
+fn World.known_watts(self) -> Int {
+  @shown_watts + @machines.values().sum(machine => machine.watts)
+}
+
+fn World.battery_watts(self) -> Int { @battery.watts }
+
+fn World.send(edit self, message: Message?) {
+  for order in @cabin.step(message, @now).orders { @obey(order) }
+}
+
+fn World.obey(edit self, order: Order) {
+  match order {
+    :start(start) => {
+      device = device_named(start.appliance)
+      supply = @battery_watts() + if @is_generating { generator_watts } else { 0 }
+      expect @known_watts() + device.surge <= supply
+      @machines[device] = Machine { watts: device.steady, peak_watts: device.surge }
+    }
+    :stop(stop) => {
+      edit machine = @machines[device_named(stop.appliance)]
+      machine.stopped_at = machine.stopped_at else @now
+    }
+    :start_generator => {}
+    :stop_generator => {
+      if @is_generating { expect @known_watts() <= @battery_watts() }
+      @is_generating = false
+      @send(:generator(GeneratorReport { state: :off }))
+    }
+  }
+}
+
+fn device_named(name: Str) -> Device { Device.from_name(name) else panic("it's in the config") }
+
+fn Machine.is_changing(self, now: Duration) -> Bool {
+  if @stopped_at is some(at) { return now - at < 10s }
+  not (@running_since is some(since) and now - since >= 5s)
+}
+
+fn World.read_meter(edit self, is_at_peak: Bool) {
+  var load_watts = @kettle_watts, is_kettle_hidden = false
+  for _, machine in @machines {
+    if not machine.is_changing(@now) {
+      load_watts += machine.watts
+    } else if is_at_peak {
+      load_watts += machine.peak_watts
+    } else {
+      is_kettle_hidden = true
+    }
+  }
+
+  if not is_kettle_hidden { @shown_watts = @kettle_watts }
+  @read_at = @now
+  @send(:battery(Reading { charge_wh: 9500, max_watts: @battery.watts, load_watts }))
+}
+
+fn World.ask(edit self, device: Device) {
+  @send(:request(Request {
+    appliance: device.name,
+    surge_watts: device.surge,
+    steady_watts: device.steady,
+    run: 5m,
+    deadline: 30m,
+    can_pause: device is not :washer,
+  }))
+}
+
+fn World.play(edit self, step: Step) {
+  match step {
+    :ask(device) => @ask(device)
+    :running(device) => {
+      if not @machines.has(device) { return }
+      edit machine = @machines[device]
+      machine.running_since = machine.running_since else @now
+      @send(:running(Running { appliance: device.name, watts: device.steady }))
+    }
+    :switch_off(device) => {
+      _ = @machines.swap_remove(device)
+      @send(:done(Named { appliance: device.name }))
+    }
+    :kettle(kettle) => {
+      (@kettle_watts, @shown_watts) = (kettle.watts, min(@shown_watts, kettle.watts))
+    }
+    :meter(is_at_peak) => @read_meter(is_at_peak)
+    :battery(battery) => {
+      @battery = battery
+      @read_meter(false)
+    }
+    :start_generator => {
+      @is_generating = true
+      @send(:generator(GeneratorReport { state: :running }))
+    }
+    :wait(gap) => {
+      @now += gap.time
+      if @is_generating { @play(:start_generator) } else { @send(none) }
+      if @now - @read_at >= 50s { @read_meter(false) }
+    }
+  }
+}
+
+test "watts that were shown never overload the inverter" (kettle: Kettle, steps: List<Step>) {
+  var world = World.new()
+  for step in [Step.kettle(kettle), :meter(false)] + steps { world.play(step) }
+
+  // Whatever state that has led to, a start or the generator's stop has to be safe.
+  for device in Device.all {
+    world.play(:ask(device))
+    world.play(:running(device))
+    world.play(:wait(:surge))
+  }
+}
