@@ -10,6 +10,9 @@
 6. The worker never turns the generator off under a load that the battery can't carry.
 7. Every request that has to wait is in the log, with the reason, and so is the fuel of every
    generator run.
+8. A start never overloads the supply with watts that the worker had already been told of, by the
+   meter or by an appliance, and that nothing since has shown to be gone. Nor does the worker turn
+   the generator off under such watts, if the battery can't carry them.
 
 ## Other rules
 - An unbreakable cycle is stopped if the supply fails or the battery reaches the reserve, and is
@@ -55,4 +58,5 @@
 - A generator that was started by hand is used, and stopped, like any other. One that's switched off
   by hand counts as stalled, and is started again if it's needed.
 - Nothing is kept between runs of the worker but the log. It begins by stopping every appliance, and
-  grants nothing until they've had time to answer.
+  grants nothing until they've had time to answer. It counts no watts for those opening stops, so
+  they don't keep a reading from lowering the allowance for ungranted draw.

@@ -84,6 +84,12 @@ pub fn Appliance.is_surging(self) -> Bool {
   }
 }
 
+// Whether it's starting, surging or within its time to answer a first stop. If so, it may be
+// drawing far less than it's counted for.
+pub fn Appliance.is_settling(self) -> Bool {
+  @is_surging() or (@state is :stopping(stop) and not stop.is_ignored)
+}
+
 pub fn Appliance.granted_watts(self) -> Watts {
   if @state is :granted(turn) { turn.watts() } else { 0 }
 }

@@ -8,7 +8,7 @@ import ./units { Watts }
 pub type Switchboard {
   pub readonly appliances: List<Appliance>,
   pub readonly supply: Supply = Supply {},
-  // What the meter last showed beyond the appliances' draw, such as the lights.
+  // The allowance for what the meter has shown beyond the appliances' draw, such as the lights.
   pub readonly unmanaged_watts: Watts = 0,
 }
   // Granted loads, with their surges, never exceed the confirmed supply.
@@ -138,8 +138,9 @@ pub fn Switchboard.read_meter(
   spec least_watts = if is_in_doubt { old @unmanaged_watts } else { 0 }
   claim @unmanaged_watts == max(load_watts - @appliances.sum(unit => unit.draw()), least_watts)
 
+  kept_watts = if @appliances.any(unit => unit.is_settling()) { @unmanaged_watts } else { 0 }
   for edit unit in @appliances { unit.check_meter(load_watts, timing, now, edit log) }
-  @unmanaged_watts = max(load_watts - @appliances.sum(unit => unit.draw()), 0)
+  @unmanaged_watts = max(load_watts - @appliances.sum(unit => unit.draw()), kept_watts)
 }
 
 // Ends the turns that this supply can't carry.
