@@ -403,3 +403,23 @@ test "an appliance that won't stop doesn't keep the kettle counted" {
   expect bench.ask_motor("pump", 2100, 700) == "" and bench.wait(10s) == "stop saw"
   expect bench.meter(800) == "start pump"
 }
+
+test "what a washer says that it draws counts, whenever it says so" {
+  (watts, orders) = each((0, "start pump"), (900, "start pump"), (901, ""), (1700, ""), (1900, ""))
+  var bench = ready_bench()
+  expect bench.meter(0) + bench.ask_motor("washer", 1800, 300) == "start washer"
+  if each(none, 2s, 6s) is some(delay) {
+    expect bench.running("washer", 300) + bench.wait(delay) == ""
+  }
+
+  // The lower figure changes nothing.
+  expect bench.running("washer", watts) + bench.running("washer", 100) == ""
+  expect bench.ask_motor("pump", 2100, 700) + bench.wait(5s) == orders
+}
+
+test "a saw that said in its surge that it draws more than the battery has is stopped at a stall" {
+  var bench = ready_bench()
+  expect bench.meter(0) + bench.engine(:running) + bench.ask_motor("saw", 4200, 1400) == "start saw"
+  expect bench.running("saw", 3500) + bench.wait(5s) == ""
+  expect bench.engine(:failed) == "stop saw"
+}

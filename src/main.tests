@@ -257,3 +257,33 @@ test "the generator stays on after a reading during the freezer's surge" with sc
     [turn("freezer", 900)],
   )
 }
+
+fn with_short_surges() -> Text {
+  hasty_json.replace(`"answer_seconds"`, `"surge_seconds": 0.05, "answer_seconds"`)
+}
+
+test "the pump starts only if it fits beside the watts in the washer's first report"
+    with scenarios {
+  washer_asks = `{"type":"request","appliance":"washer","surge_watts":1800,`
+    + `"steady_watts":300,"run_seconds":1200,"deadline_seconds":3000,"can_pause":false}`
+  (watts, does_pump_fit) = each((1700, false), (900, true))
+  var wanted: List<Order> = [turn("washer", 1200)]
+  if does_pump_fit { wanted.push(turn("pump", 300)) }
+  lines: List<Text> = [meter(0), washer_asks, running("washer", watts), no_sun, pump_asks]
+  expect_orders(with_short_surges(), lines, wanted)
+}
+
+test "a stall stops a saw whose first report was more than the battery can carry" with scenarios {
+  saw_asks = `{"type":"request","appliance":"saw","surge_watts":4200,`
+    + `"steady_watts":1400,"run_seconds":600,"deadline_seconds":7200,"can_pause":true}`
+  lines: List<Text> = [
+    meter(0, charge_wh: 8000),
+    generator_running,
+    saw_asks,
+    running("saw", 3500),
+    no_sun,
+    `{"type":"generator","state":"failed"}`,
+  ]
+
+  expect_orders(with_short_surges(), lines, [turn("saw", 600), :stop(Named { appliance: "saw" })])
+}
