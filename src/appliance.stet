@@ -34,7 +34,7 @@ pub data Stop {
   heard_at: Duration,
   is_ignored: Bool = false,  // whether the time to answer has passed
   next: Job?,
-}
+} where steady_watts <= watts
 
 fn Stop.new(watts: Watts, steady_watts: Watts, now: Duration, take next: Job?) -> Stop {
   Stop { watts, steady_watts, ordered_at: now, heard_at: now, next }
@@ -94,8 +94,19 @@ pub fn Appliance.granted_watts(self) -> Watts {
   if @state is :granted(turn) { turn.watts() } else { 0 }
 }
 
+// What it's known to go on drawing once any surge is over.
+pub spec fn Appliance.lasting_watts(self) -> Int {
+  match @state {
+    :idle | :waiting(_) => 0
+    :granted(turn) => turn.job.steady_watts
+    :stopping(stop) => stop.steady_watts
+  }
+}
+
 // The most that it may be drawing, with a turn or without one.
 pub fn Appliance.draw(self) -> Watts {
+  claim result >= @lasting_watts()
+
   if @state is :stopping(stop) { stop.watts } else { @granted_watts() }
 }
 

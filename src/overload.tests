@@ -31,10 +31,18 @@ table Gap | time: Duration {
   answer  | 10s
 }
 
+// What a device says that it draws, against the steady watts that it asked for.
+table Figure | extra_watts: Int {
+  less       | -100
+  same       | 0
+  more       | 500
+  much_more  | 1400
+}
+
 // A meter may catch a motor that's starting or stopping at its peak, or drawing nothing.
 type Step =
   | ask(Device)
-  | running(Device)
+  | running(Device, Figure)
   | switch_off(Device)
   | kettle(Kettle)
   | meter(is_at_peak: Bool)
@@ -147,11 +155,14 @@ fn World.ask(edit self, device: Device) {
 fn World.play(edit self, step: Step) {
   match step {
     :ask(device) => @ask(device)
-    :running(device) => {
+    :running(device, figure) => {
       if not @machines.has(device) { return }
       edit machine = @machines[device]
       machine.running_since = machine.running_since else @now
-      @send(:running(Running { appliance: device.name, watts: device.steady }))
+      watts = device.steady + figure.extra_watts
+      machine.watts = max(machine.watts, watts)
+      machine.peak_watts = max(machine.peak_watts, watts)
+      @send(:running(Running { appliance: device.name, watts }))
     }
     :switch_off(device) => {
       _ = @machines.swap_remove(device)
@@ -177,14 +188,18 @@ fn World.play(edit self, step: Step) {
   }
 }
 
-test "watts that were shown never overload the inverter" (kettle: Kettle, steps: List<Step>) {
+test "watts that were shown never overload the inverter" (
+  kettle: Kettle,
+  figure: Figure,
+  steps: List<Step>,
+) {
   var world = World.new()
   for step in [Step.kettle(kettle), :meter(false)] + steps { world.play(step) }
 
   // Whatever state that has led to, a start or the generator's stop has to be safe.
   for device in Device.all {
     world.play(:ask(device))
-    world.play(:running(device))
+    world.play(:running(device, figure))
     world.play(:wait(:surge))
   }
 }

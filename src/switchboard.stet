@@ -26,10 +26,20 @@ pub type Switchboard {
   claim every method except [hear, pass_time, set_supply] {
     keeps_cycles((old self).appliances, @appliances)
   }
+  // An appliance's watts stay counted until it or the meter shows that they've gone.
+  claim every method except [hear, read_meter] {
+    keeps_watts((old self).appliances, @appliances)
+  }
 
 spec fn keeps_cycles(before: [Appliance], after: [Appliance]) -> Bool {
   after.size == before.size and every i in 0..before.size {
     if before[i].is_unbreakable() { after[i].is_unbreakable() }
+  }
+}
+
+spec fn keeps_watts(before: [Appliance], after: [Appliance]) -> Bool {
+  after.size == before.size and every i in 0..before.size {
+    after[i].lasting_watts() >= before[i].lasting_watts()
   }
 }
 
@@ -103,6 +113,11 @@ pub fn Switchboard.hear(
     if i != index { identical(@appliances[i], (old @appliances)[i]) }
   }
 
+  // A higher figure counts whenever it comes, and a lower one changes nothing.
+  claim if report is :running(watts) {
+    @appliances[index].lasting_watts() == max((old @appliances)[index].lasting_watts(), watts)
+  }
+
   free_watts = @supply.watts() - @draw()
   @appliances[index].hear(report, free_watts, now, edit log)
 }
@@ -129,6 +144,12 @@ pub fn Switchboard.read_meter(
 ) {
   // Every watt on the meter is counted.
   claim @draw() >= load_watts
+
+  // The meter shows that an appliance's watts have gone only if it reads half of them or less.
+  claim @appliances.size == (old @appliances).size
+  claim every i, unit in old @appliances {
+    @appliances[i].lasting_watts() == unit.lasting_watts() or load_watts * 2 <= unit.lasting_watts()
+  }
 
   // While an appliance is counted for watts that it may not be drawing, a reading can't show that
   // anything has gone. Any other sets the allowance afresh.
