@@ -249,11 +249,7 @@ fn Appliance.hear_running(
     job: Job {
       ..before.job,
       surge_watts: max(before.job.surge_watts, watts),
-      steady_watts: if before.stage is :steady {
-        max(before.job.steady_watts, watts)
-      } else {
-        before.job.steady_watts
-      },
+      steady_watts: max(before.job.steady_watts, watts),
     },
     stage: if before.stage is :starting { :surging } else { before.stage },
     since: if before.stage is :starting { now } else { before.since },

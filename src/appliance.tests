@@ -104,9 +104,9 @@ test "an appliance that overruns is stopped after two minutes, and isn't run aga
 
 test "an appliance may draw more than it asked for, as long as that's free" {
   var bench = granted()
-  bench.hear(:running(1400), 0s)
+  bench.hear(:running(600), 0s)
   bench.pass_time(1m)
-  expect bench.unit.granted_watts() == 500
+  expect bench.unit.granted_watts() == 600
   bench.hear(:running(700), 1m)
   expect bench.unit.granted_watts() == 700
   bench.hear(:running(901), 2m)

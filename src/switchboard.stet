@@ -27,9 +27,7 @@ pub type Switchboard {
     keeps_cycles((old self).appliances, @appliances)
   }
   // An appliance's watts stay counted until it or the meter shows that they've gone.
-  claim every method except [hear, read_meter] {
-    keeps_watts((old self).appliances, @appliances)
-  }
+  claim every method except [hear, read_meter] { keeps_watts((old self).appliances, @appliances) }
 
 spec fn keeps_cycles(before: [Appliance], after: [Appliance]) -> Bool {
   after.size == before.size and every i in 0..before.size {
@@ -38,9 +36,8 @@ spec fn keeps_cycles(before: [Appliance], after: [Appliance]) -> Bool {
 }
 
 spec fn keeps_watts(before: [Appliance], after: [Appliance]) -> Bool {
-  after.size == before.size and every i in 0..before.size {
-    after[i].lasting_watts() >= before[i].lasting_watts()
-  }
+  after.size == before.size
+    and every i in 0..before.size { after[i].lasting_watts() >= before[i].lasting_watts() }
 }
 
 spec fn cycle_load(appliances: [Appliance]) -> Int {
