@@ -423,3 +423,16 @@ test "a saw that said in its surge that it draws more than the battery has is st
   expect bench.running("saw", 3500) + bench.wait(5s) == ""
   expect bench.engine(:failed) == "stop saw"
 }
+
+test "the generator stays on under the kettle when the readings end" {
+  var bench = ready_bench()
+  expect bench.meter(1900, max_watts: 1500) + bench.engine(:running) + bench.wait(20m) == ""
+  expect bench.meter(1500, max_watts: 1500) == "stop generator"
+}
+
+test "freeze protection isn't started on top of the kettle when the readings end" {
+  (surge_watts, orders) = each((1100, "start heat_trace"), (1101, ""))
+  var bench = ready_bench()
+  expect bench.meter(1900) + bench.engine(:running) + bench.wait(1m) == ""
+  expect bench.ask_motor("heat_trace", surge_watts, 200) == orders
+}
