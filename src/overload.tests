@@ -29,6 +29,7 @@ table Gap | time: Duration {
   moment  | 2s
   surge   | 5s
   answer  | 10s
+  minute  | 1m
 }
 
 // What a device says that it draws, against the steady watts that it asked for.
@@ -90,7 +91,10 @@ fn World.known_watts(self) -> Int {
   @shown_watts + @machines.values().sum(machine => machine.watts)
 }
 
-fn World.battery_watts(self) -> Int { @battery.watts }
+// An old reading is no supply.
+fn World.battery_watts(self) -> Int {
+  if @now - @read_at < 1m { @battery.watts } else { 0 }
+}
 
 fn World.send(edit self, message: Message?) {
   for order in @cabin.step(message, @now).orders { @obey(order) }
@@ -183,7 +187,6 @@ fn World.play(edit self, step: Step) {
     :wait(gap) => {
       @now += gap.time
       if @is_generating { @play(:start_generator) } else { @send(none) }
-      if @now - @read_at >= 50s { @read_meter(false) }
     }
   }
 }

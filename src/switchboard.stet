@@ -28,6 +28,8 @@ pub type Switchboard {
   }
   // An appliance's watts stay counted until it or the meter shows that they've gone.
   claim every method except [hear, read_meter] { keeps_watts((old self).appliances, @appliances) }
+  // Only a reading can show that ungranted draw has gone.
+  claim every method except [read_meter] { @unmanaged_watts == (old self).unmanaged_watts }
 
 spec fn keeps_cycles(before: [Appliance], after: [Appliance]) -> Bool {
   after.size == before.size and every i in 0..before.size {
