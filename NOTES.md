@@ -1,5 +1,11 @@
 # Notes
 
+## Open questions
+- **Should ungranted draw stay counted for as long as the meter is silent?** Here it does, by rule 8,
+  since silence doesn't show that it has gone. An old reading is no supply either, so even the lights
+  keep a running generator on until the next reading, and that burns fuel. A large load can also keep
+  freeze protection waiting until then, if the generator can't carry both.
+
 ## Rules that must always hold
 1. The appliances that have a turn, with their starting surges, never draw more than the supply
    that's confirmed. A forecast, an old reading or a generator that hasn't answered isn't supply.

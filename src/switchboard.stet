@@ -177,7 +177,6 @@ pub fn Switchboard.set_supply(edit self, supply: Supply, now: Duration, edit log
   }
 
   @supply = supply
-  if supply.spare_wh is none { @unmanaged_watts = 0 }  // It came with a reading that's now too old.
   if not supply.is_reserve_safe() {
     cause: StopCause = if supply.spare_wh is none { :no_reading } else { :reserve }
     for index in 0..@appliances.size {
