@@ -1,10 +1,10 @@
 # Notes
 
 ## Open questions
-- **Should ungranted draw stay counted for as long as the meter is silent?** Here it does, by rule 8,
-  since silence doesn't show that it has gone. An old reading is no supply either, so even the lights
-  keep a running generator on until the next reading, and that burns fuel. A large load can also keep
-  freeze protection waiting until then, if the generator can't carry both.
+- **Should ungranted draw stay counted for as long as the meter is silent?** Here it does, by rule
+  8, since silence doesn't show that it has gone. An old reading is no supply either, so even the
+  lights keep a running generator on until the next reading, and that burns fuel. A large load can
+  also keep freeze protection waiting until then, if the generator can't carry both.
 
 ## Rules that must always hold
 1. The appliances that have a turn, with their starting surges, never draw more than the supply
@@ -24,8 +24,8 @@
 - An unbreakable cycle is stopped if the supply fails or the battery reaches the reserve, and is
   later run again from its beginning.
 - Freeze protection waits for an unbreakable cycle to end, or for the generator.
-- The pump and the freezer go ahead of optional work, but they don't get the reserve unless the owner
-  lists them as freeze protection.
+- The pump and the freezer go ahead of optional work, but they don't get the reserve unless the
+  owner lists them as freeze protection.
 - The inverter can assist the generator, so their watts add up.
 - The worker stops everything as it exits, even freeze protection, since nobody is watching the
   supply then. Run it under something that restarts it.
