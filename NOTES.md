@@ -46,6 +46,9 @@
   can't fit anyway goes first, then the lowest priority, and then the newest.
 - An appliance has one request at a time. Repeating it updates its figures, but can't move its
   deadline back. A request during the appliance's own turn is ignored.
+- Once an appliance has said that it draws more than it asked for, with a turn or without one, its
+  requests count for at least that much. That lasts until it says `done` or is switched off during a
+  turn, even if its job is given up or overruns meanwhile.
 - After a failure, an appliance or the generator rests for 30 seconds, then 2 minutes, and then 10
   minutes each time. A job is given up at its third failure, but freeze protection and the generator
   never are.

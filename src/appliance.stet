@@ -42,11 +42,22 @@ fn Stop.new(watts: Watts, steady_watts: Watts, now: Duration, take next: Job?) -
 
 pub type State = idle | waiting(Job) | granted(Turn) | stopping(Stop)
 
-pub data Appliance { name: Text, priority: Priority, state: State = :idle }
+pub data Appliance {
+  name: Text,
+  priority: Priority,
+  state: State = :idle,
+  // The most that it has said that it draws, where that was more than it had asked for. Its
+  // requests don't know of that, so they count for at least this much until it has finished a job.
+  overdraw_watts: Watts = 0,
+}
 
 pub type Report = running(Watts) | off | done | failed
 
 pub fn Job.energy(self) -> Int { energy(@steady_watts, @remaining) }
+
+fn Job.at_least(self, watts: Watts) -> Job {
+  Job { ..self, surge_watts: max(@surge_watts, watts), steady_watts: max(@steady_watts, watts) }
+}
 
 pub fn Turn.watts(self) -> Watts {
   if @stage is :steady { @job.steady_watts } else { @job.surge_watts }
@@ -69,6 +80,11 @@ pub fn Appliance.next_job(self) -> Job? {
     :stopping(stop) => stop.next
     :idle | :granted(_) => none
   }
+}
+
+// The steady watts of its job, whether that has a turn or is waiting for one.
+pub fn Appliance.job_watts(self) -> Watts {
+  if @state is :granted(turn) { turn.job.steady_watts } else { @next_job()?.steady_watts else 0 }
 }
 
 pub fn Appliance.is_unbreakable(self) -> Bool {
@@ -117,7 +133,8 @@ pub fn Appliance.stuck_watts(self) -> Watts {
 
 // Appliances repeat a request until it's granted. So one that comes during a turn is an echo, and
 // repeating one can't push its deadline back.
-pub fn Appliance.request(edit self, take job: Job) {
+pub fn Appliance.request(edit self, asked: Job) {
+  job = asked.at_least(@overdraw_watts)
   match edit @state {
     :idle => @state = :waiting(job)
     :waiting(earlier) => earlier = repeated(earlier, job)
@@ -202,12 +219,18 @@ pub fn Appliance.hear(
   now: Duration,
   edit log: List<Event>,
 ) {
+  if report is :running(watts) and watts > @job_watts() {
+    @overdraw_watts = max(@overdraw_watts, watts)
+  }
+
+  if report is :done { @overdraw_watts = 0 }
   match copy @state {
     :idle => if report is :running(watts) {
       @order_stop(Stop.new(watts, watts, now, none), :no_turn, edit log)
     }
     :waiting(job) => match report {
-      :running(watts) => @order_stop(Stop.new(watts, watts, now, job), :no_turn, edit log)
+      :running(watts) =>
+        @order_stop(Stop.new(watts, watts, now, job.at_least(watts)), :no_turn, edit log)
       :done => @finish(job, now, edit log)
       :off | :failed => {}
     }
@@ -228,6 +251,7 @@ pub fn Appliance.hear(
         watts: max(stop.watts, watts),
         steady_watts: max(stop.steady_watts, watts),
         heard_at: now,
+        next: stop.next.map(job => job.at_least(watts)),
       })
       :off | :failed => @wait_with(stop.next)
       :done => if stop.next is some(job) { @finish(job, now, edit log) } else { @state = :idle }
@@ -246,11 +270,7 @@ fn Appliance.hear_running(
   edit log: List<Event>,
 ) {
   turn = Turn {
-    job: Job {
-      ..before.job,
-      surge_watts: max(before.job.surge_watts, watts),
-      steady_watts: max(before.job.steady_watts, watts),
-    },
+    job: before.job.at_least(watts),
     stage: if before.stage is :starting { :surging } else { before.stage },
     since: if before.stage is :starting { now } else { before.since },
   }
@@ -282,7 +302,7 @@ pub fn Appliance.check_meter(
 fn Appliance.finish(edit self, job: Job, now: Duration, edit log: List<Event>) {
   seconds_late = max(now - job.deadline, 0s).seconds()
   log.push(:finished(Finished { appliance: @name, seconds_late }))
-  @state = :idle
+  (@state, @overdraw_watts) = (:idle, 0)
 }
 
 fn Appliance.wait_with(edit self, take next: Job?) {

@@ -133,3 +133,22 @@ test "a silent appliance keeps its watts until the meter shows that it's off" {
   bench.unit.check_meter(250, Timing {}, 70s, edit bench.log)
   expect bench.unit.draw() == 0 and bench.waiting_job().failures == 1
 }
+
+test "a repeated request may lower its figures, but not below one that was more than it asked for" {
+  (reported_watts, counted_watts) = each((500, 100), (501, 501))
+  var bench = granted()
+  bench.hear(:running(reported_watts), 0s)
+  bench.unit.interrupt(:making_room, 1s, edit bench.log)
+  bench.hear(:off, 2s)
+  bench.unit.request(Job { ..wash(), surge_watts: 100, steady_watts: 100 })
+  job = bench.waiting_job()
+  expect job.surge_watts == counted_watts and job.steady_watts == counted_watts
+}
+
+test "the next job is counted as it's requested, once the last one has finished" {
+  var bench = granted()
+  bench.hear(:running(700), 0s)
+  bench.hear(each(:done, :off), 1s)
+  bench.unit.request(wash())
+  expect bench.waiting_job() == wash()
+}

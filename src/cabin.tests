@@ -436,3 +436,46 @@ test "freeze protection isn't started on top of the kettle when the readings end
   expect bench.meter(1900) + bench.engine(:running) + bench.wait(1m) == ""
   expect bench.ask_motor("heat_trace", surge_watts, 200) == orders
 }
+
+// Returns a 3000 W cabin in which the washer draws 1500 W.
+fn washing_bench() -> Bench {
+  var bench = ready_bench()
+  expect bench.ask("washer", 1500, 1h, can_pause: false) + bench.run("washer") == "start washer"
+  bench
+}
+
+test "a saw that drew too much waits for room at that figure, however it repeats its request" {
+  var bench = washing_bench()
+  expect bench.ask_motor("saw", 1200, 400) == "start saw"
+  expect bench.running("saw", 2000) == "stop saw"
+  if each(false, true) { expect bench.ask_motor("saw", 1200, 400) == "" }
+  expect bench.off("saw") + bench.ask_motor("saw", 1200, 400) + bench.wait(10m) == ""
+  expect bench.done("washer") == "start saw"
+}
+
+test "what a saw says that it draws without a turn counts for its next one" {
+  var bench = washing_bench()
+  if each(false, true) {
+    // It says so only as it's being stopped.
+    expect bench.ask_motor("saw", 1200, 400) == "start saw" and bench.wait(10s) == "stop saw"
+    expect bench.running("saw", 2000) == ""
+  } else {
+    expect bench.running("saw", 2000) == "stop saw"
+  }
+
+  expect bench.off("saw") + bench.ask_motor("saw", 1200, 400) + bench.wait(10m) == ""
+  expect bench.done("washer") == "start saw"
+}
+
+test "giving up a job doesn't forget what the saw drew, but its saying that it's done does" {
+  var bench = washing_bench()
+  expect bench.ask_motor("saw", 1200, 400) == "start saw"
+  for _ in 0..2 {
+    expect bench.send(:failed(Named { appliance: "saw" })) + bench.next_orders(2m) == "start saw"
+  }
+
+  expect bench.running("saw", 2000) == "stop saw"
+  expect bench.log.has(:gave_up(About { appliance: "saw" }))
+  expect bench.off("saw") + bench.ask_motor("saw", 1200, 400) + bench.wait(10m) == ""
+  expect bench.done("saw") + bench.ask_motor("saw", 1200, 400) == "start saw"
+}

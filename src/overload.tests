@@ -45,6 +45,7 @@ type Step =
   | ask(Device)
   | running(Device, Figure)
   | switch_off(Device)
+  | obey_stop(Device)
   | kettle(Kettle)
   | meter(is_at_peak: Bool)
   | battery(Battery)
@@ -63,6 +64,8 @@ type World {
   cabin: Cabin,
   now: Duration = 10s,
   machines: Map<Device, Machine> = Map(),
+  // What each has been seen to draw in its present job. It draws that again when it's restarted.
+  job_watts: Map<Device, Int> = Map(),
   kettle_watts: Int = 0,
   shown_watts: Int = 0,  // the kettle's watts that a reading has shown, and that are still on
   battery: Battery = :warm,
@@ -105,8 +108,10 @@ fn World.obey(edit self, order: Order) {
     :start(start) => {
       device = device_named(start.appliance)
       supply = @battery_watts() + if @is_generating { generator_watts } else { 0 }
-      expect @known_watts() + device.surge <= supply
-      @machines[device] = Machine { watts: device.steady, peak_watts: device.surge }
+      watts = @job_watts.get(device) else device.steady
+      peak_watts = max(device.surge, watts)
+      expect @known_watts() + peak_watts <= supply
+      @machines[device] = Machine { watts, peak_watts }
     }
     :stop(stop) => {
       edit machine = @machines[device_named(stop.appliance)]
@@ -166,11 +171,19 @@ fn World.play(edit self, step: Step) {
       watts = device.steady + figure.extra_watts
       machine.watts = max(machine.watts, watts)
       machine.peak_watts = max(machine.peak_watts, watts)
+      @job_watts[device] = machine.watts
       @send(:running(Running { appliance: device.name, watts }))
     }
     :switch_off(device) => {
       _ = @machines.swap_remove(device)
+      _ = @job_watts.swap_remove(device)
       @send(:done(Named { appliance: device.name }))
+    }
+    :obey_stop(device) => {
+      if @machines.get(device)?.stopped_at is none { return }
+      _ = @machines.swap_remove(device)
+      @send(:off(Named { appliance: device.name }))
+      @ask(device)
     }
     :kettle(kettle) => {
       (@kettle_watts, @shown_watts) = (kettle.watts, min(@shown_watts, kettle.watts))
@@ -205,4 +218,8 @@ test "watts that were shown never overload the inverter" (
     world.play(:running(device, figure))
     world.play(:wait(:surge))
   }
+
+  // So does a second try, by those that were stopped.
+  for device in Device.all { world.play(:obey_stop(device)) }
+  for step in [Step.wait(:minute), :meter(false)] { world.play(step) }
 }

@@ -2,6 +2,7 @@
 // log, and shares no code with the worker.
 import ./cabin { Cabin, Outcome }
 import ./config { Config, Engine }
+import ./events { Stopped }
 import ./generator
 import ./messages { GeneratorReport, Message, Named, Request, Running, Sunshine }
 import ./supply { Reading }
@@ -54,6 +55,8 @@ data Seen {
   running_since: Duration? = none,
   may_be_on: Bool = false,  // It was started, and hasn't said that it's off.
   is_delay_logged: Bool = false,
+  job_watts: Int? = none,   // what its job is expected to draw, until that job is over
+  overdraw_watts: Int = 0,  // what it has said that it draws, where that's more than it asked for
 }
 
 type Referee {
@@ -117,12 +120,34 @@ fn Seen.is_unbreakable(self) -> Bool {
   @has_turn and @granted is some(request) and not request.can_pause
 }
 
+fn Seen.start(edit self, now: Duration) {
+  request = @asked else @granted else panic("it was started without ever asking")
+  self = Seen {
+    granted: Request {
+      ..request,
+      surge_watts: max(request.surge_watts, @overdraw_watts),
+      steady_watts: max(request.steady_watts, @overdraw_watts),
+    },
+    has_turn: true,
+    granted_at: now,
+    may_be_on: true,
+    job_watts: @job_watts,
+    overdraw_watts: @overdraw_watts,
+  }
+}
+
 fn Referee.send(edit self, message: Message?) {
   outcome = @cabin.step(message, @now)
   for event in outcome.log {
     match event {
       :postponed(entry) => @seen[entry.appliance].is_delay_logged = true
       :presumed_off(entry) => @seen[entry.appliance].may_be_on = false
+      :finished(entry) => {
+        edit seen = @seen[entry.appliance]
+        (seen.job_watts, seen.overdraw_watts) = (none, 0)
+      }
+      :gave_up(entry) => @seen[entry.appliance].job_watts = none
+      :stopped(Stopped { appliance, reason: :overrun }) => @seen[appliance].job_watts = none
       else => {}
     }
   }
@@ -144,9 +169,7 @@ fn Referee.follow_orders(edit self, outcome: Outcome) {
     match order {
       :start(start) => {
         expect not @seen.any((_, seen) => @is_surging(seen))  // Rule 4
-        earlier = @seen[start.appliance]
-        granted = earlier.asked else earlier.granted
-        @seen[start.appliance] = Seen { granted, has_turn: true, granted_at: @now, may_be_on: true }
+        @seen[start.appliance].start(@now)
         expect @draw() <= @supply()  // Rule 5
       }
       :stop(stop) => {
@@ -189,7 +212,11 @@ fn Referee.play(edit self, step: Step) {
         can_pause,
       }
 
-      if not @seen[name.name].has_turn { @seen[name.name].asked = request }
+      edit seen = @seen[name.name]
+      if not seen.has_turn {
+        (seen.asked, seen.job_watts) = (request, max(need.steady, seen.overdraw_watts))
+      }
+
       @send(:request(request))
     }
     :cooperate(gap) => {
@@ -228,6 +255,11 @@ fn Referee.play(edit self, step: Step) {
       edit seen = @seen[name.name]
       (seen.may_be_on, seen.running_since) = (true, seen.running_since else @now)
       watts = seen.granted?.steady_watts else 0
+      if watts > (seen.job_watts else 0) {
+        seen.overdraw_watts = max(seen.overdraw_watts, watts)
+        seen.job_watts = seen.job_watts.map(_ => watts)
+      }
+
       @send(:running(Running { appliance: name.name, watts }))
     }
     :off(name) => {

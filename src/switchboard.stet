@@ -55,9 +55,7 @@ pub fn Switchboard.new(config: Config) -> Switchboard {
 // The most that the cabin may be drawing.
 pub fn Switchboard.draw(self) -> Int { @appliances.sum(unit => unit.draw()) + @unmanaged_watts }
 
-pub fn Switchboard.request(edit self, index: Size, take job: Job) {
-  @appliances[index].request(job)
-}
+pub fn Switchboard.request(edit self, index: Size, job: Job) { @appliances[index].request(job) }
 
 pub fn Switchboard.postpone(edit self, index: Size, reason: Delay, edit log: List<Event>) {
   @appliances[index].postpone(reason, edit log)
