@@ -56,6 +56,8 @@
   that draws more than it asked for goes on if those watts are free. Otherwise that's a failure, and
   it's tried again at the higher figure.
 - An appliance that's switched off during its turn isn't started again until it asks.
+- A motor that's told to stop as it starts counts as surging until it's off, or until both its surge
+  and its time to answer are over. One that runs without a turn isn't counted as surging.
 - An order to stop is repeated until it's answered. A silent appliance counts as off once a report's
   lifetime has passed and the whole cabin draws no more than half of its steady watts. A generator
   counts as off after that much silence.

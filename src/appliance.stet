@@ -26,18 +26,46 @@ pub type Stage = starting | surging | steady
 // `since` is when the turn was granted, and then when the appliance said that it was running.
 pub data Turn { job: Job, stage: Stage, since: Duration }
 
-// An order to stop, which the appliance hasn't confirmed.
+// An order to stop, which the appliance hasn't confirmed. It may not have obeyed, so it goes on
+// through the stages of its turn, and a surge lasts at least until the time to answer has passed.
 pub data Stop {
-  watts: Watts,         // what it may still be drawing
-  steady_watts: Watts,  // the same, once any surge is over
+  surge_watts: Watts,
+  steady_watts: Watts,
+  stage: Stage,
+  since: Duration,
   ordered_at: Duration,
   heard_at: Duration,
   is_ignored: Bool = false,  // whether the time to answer has passed
   next: Job?,
-} where steady_watts <= watts
+} where steady_watts <= surge_watts
 
-fn Stop.new(watts: Watts, steady_watts: Watts, now: Duration, take next: Job?) -> Stop {
-  Stop { watts, steady_watts, ordered_at: now, heard_at: now, next }
+fn Stop.of_turn(turn: Turn, now: Duration, take next: Job?) -> Stop {
+  Stop {
+    surge_watts: turn.job.surge_watts,
+    steady_watts: turn.job.steady_watts,
+    stage: turn.stage,
+    since: turn.since,
+    ordered_at: now,
+    heard_at: now,
+    next,
+  }
+}
+
+fn Stop.without_turn(watts: Watts, now: Duration, take next: Job?) -> Stop {
+  Stop {
+    surge_watts: watts,
+    steady_watts: watts,
+    stage: :steady,
+    since: now,
+    ordered_at: now,
+    heard_at: now,
+    next,
+  }
+}
+
+// What it may still be drawing.
+fn Stop.watts(self) -> Watts {
+  if @stage is :steady { @steady_watts } else { @surge_watts }
 }
 
 pub type State = idle | waiting(Job) | granted(Turn) | stopping(Stop)
@@ -96,7 +124,7 @@ pub fn Appliance.is_surging(self) -> Bool {
   match @state {
     :idle | :waiting(_) => false
     :granted(turn) => turn.stage is not :steady
-    :stopping(stop) => stop.watts > stop.steady_watts
+    :stopping(stop) => stop.stage is not :steady
   }
 }
 
@@ -123,12 +151,12 @@ pub spec fn Appliance.lasting_watts(self) -> Int {
 pub fn Appliance.draw(self) -> Watts {
   claim result >= @lasting_watts()
 
-  if @state is :stopping(stop) { stop.watts } else { @granted_watts() }
+  if @state is :stopping(stop) { stop.watts() } else { @granted_watts() }
 }
 
 // What it may be drawing although it has had time to stop.
 pub fn Appliance.stuck_watts(self) -> Watts {
-  if @state is :stopping(stop) and stop.is_ignored { stop.watts } else { 0 }
+  if @state is :stopping(stop) and stop.is_ignored { stop.watts() } else { 0 }
 }
 
 // Appliances repeat a request until it's granted. So one that comes during a turn is an echo, and
@@ -191,7 +219,7 @@ fn Appliance.end_turn(
   now: Duration,
   edit log: List<Event>,
 ) {
-  @order_stop(Stop.new(turn.watts(), turn.job.steady_watts, now, next), cause, edit log)
+  @order_stop(Stop.of_turn(turn, now, next), cause, edit log)
 }
 
 // Ends a turn that went wrong, and keeps the job if it has attempts left.
@@ -226,11 +254,11 @@ pub fn Appliance.hear(
   if report is :done { @overdraw_watts = 0 }
   match copy @state {
     :idle => if report is :running(watts) {
-      @order_stop(Stop.new(watts, watts, now, none), :no_turn, edit log)
+      @order_stop(Stop.without_turn(watts, now, none), :no_turn, edit log)
     }
     :waiting(job) => match report {
       :running(watts) =>
-        @order_stop(Stop.new(watts, watts, now, job.at_least(watts)), :no_turn, edit log)
+        @order_stop(Stop.without_turn(watts, now, job.at_least(watts)), :no_turn, edit log)
       :done => @finish(job, now, edit log)
       :off | :failed => {}
     }
@@ -248,8 +276,10 @@ pub fn Appliance.hear(
     :stopping(stop) => match report {
       :running(watts) => @state = :stopping(Stop {
         ..stop,
-        watts: max(stop.watts, watts),
+        surge_watts: max(stop.surge_watts, watts),
         steady_watts: max(stop.steady_watts, watts),
+        stage: if stop.stage is :starting { :surging } else { stop.stage },
+        since: if stop.stage is :starting { now } else { stop.since },
         heard_at: now,
         next: stop.next.map(job => job.at_least(watts)),
       })
@@ -337,10 +367,15 @@ pub fn Appliance.pass_time(edit self, timing: Timing, now: Duration, edit log: L
     } else if now - turn.since >= timing.surge {
       @state = :granted(Turn { ..turn, stage: :steady })
     }
-    :stopping(stop) => if now - stop.ordered_at >= timing.answer {
-      if not stop.is_ignored { log.push(:not_stopping(About { appliance: @name })) }
-      @state =
-        :stopping(Stop { ..stop, watts: stop.steady_watts, ordered_at: now, is_ignored: true })
+    :stopping(before) => {
+      var stop = before
+      if now - stop.ordered_at >= timing.answer {
+        if not stop.is_ignored { log.push(:not_stopping(About { appliance: @name })) }
+        (stop.ordered_at, stop.is_ignored) = (now, true)
+      }
+
+      if stop.is_ignored and now - stop.since >= timing.surge { stop.stage = :steady }
+      @state = :stopping(stop)
     }
   }
 }

@@ -152,3 +152,25 @@ test "the next job is counted as it's requested, once the last one has finished"
   bench.unit.request(wash())
   expect bench.waiting_job() == wash()
 }
+
+test "a stop doesn't cut short a surge that's longer than the time to answer" {
+  timing = Timing { surge: 30s }
+  var bench = granted()
+  bench.hear(:running(500), 0s)
+  bench.unit.interrupt(:reserve, 1s, edit bench.log)
+  for now in [11s, 21s, 29s] { bench.unit.pass_time(timing, now, edit bench.log) }
+  expect bench.unit.is_surging() and bench.unit.draw() == 1500
+  bench.unit.pass_time(timing, 30s, edit bench.log)
+  expect not bench.unit.is_surging() and bench.unit.draw() == 500
+}
+
+test "a surge is counted from the first report, even if that comes after a stop" {
+  var bench = granted()
+  bench.unit.interrupt(:reserve, 1s, edit bench.log)
+  bench.hear(:running(500), 9s)
+  bench.hear(:running(500), 12s)
+  bench.pass_time(13s)
+  expect bench.unit.is_surging() and bench.unit.draw() == 1500
+  bench.pass_time(14s)
+  expect not bench.unit.is_surging() and bench.unit.draw() == 500
+}

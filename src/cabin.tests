@@ -479,3 +479,19 @@ test "giving up a job doesn't forget what the saw drew, but its saying that it's
   expect bench.off("saw") + bench.ask_motor("saw", 1200, 400) + bench.wait(10m) == ""
   expect bench.done("saw") + bench.ask_motor("saw", 1200, 400) == "start saw"
 }
+
+test "a saw that's stopped as it starts holds up the next motor, whatever its figures" {
+  (surge_watts, reported_watts) = each((900, 400), (900, 900), (400, 400))
+  var bench = ready_bench()
+  expect bench.ask_motor("saw", surge_watts, 400) == "start saw"
+  expect bench.running("saw", reported_watts) == ""
+  bench.reading = Reading { charge_wh: 2000, max_watts: 3000, load_watts: 0 }
+  expect bench.wait(500ms) == "stop saw, start generator"
+  expect bench.ask_motor("heat_trace", 200, 200) == ""
+  expect bench.delays("heat_trace") == [:staggered]
+  if each(false, true) {
+    expect bench.off("saw") == "start heat_trace"
+  } else {
+    expect bench.wait(9s) == "" and bench.wait(1s) == "stop saw, start heat_trace"
+  }
+}

@@ -11,6 +11,7 @@ type Name = heat_trace | pump | washer | saw
 
 table Need | surge: Int | steady: Int | run: Duration {
   small    | 400        | 200         | 2m
+  flat     | 300        | 300         | 5m
   motor    | 2000       | 700         | 20m
   heavy    | 1500       | 1200        | 2h
   huge     | 4500       | 2000        | 1h
@@ -53,7 +54,9 @@ data Seen {
   has_turn: Bool = false,
   granted_at: Duration = 0s,
   running_since: Duration? = none,
-  may_be_on: Bool = false,  // It was started, and hasn't said that it's off.
+  stopped_at: Duration? = none,  // when it was first told to stop its last turn
+  may_be_on: Bool = false,       // It was started, and hasn't said that it's off.
+  may_be_surging: Bool = false,
   is_delay_logged: Bool = false,
   job_watts: Int? = none,   // what its job is expected to draw, until that job is over
   overdraw_watts: Int = 0,  // what it has said that it draws, where that's more than it asked for
@@ -100,7 +103,9 @@ fn Referee.supply(self) -> Int {
 fn Referee.is_reserve_safe(self) -> Bool { @is_fresh(@read_at) and @level.charge_wh > 2000 }
 
 fn Referee.is_surging(self, seen: Seen) -> Bool {
-  seen.has_turn and not (seen.running_since is some(since) and @now - since >= 5s)
+  if not seen.may_be_surging { return false }
+  if seen.running_since is some(since) { return @now - since < 5s }
+  not (seen.stopped_at is some(at) and @now - at >= 10s)
 }
 
 fn Referee.watts(self, seen: Seen) -> Int {
@@ -131,6 +136,7 @@ fn Seen.start(edit self, now: Duration) {
     has_turn: true,
     granted_at: now,
     may_be_on: true,
+    may_be_surging: true,
     job_watts: @job_watts,
     overdraw_watts: @overdraw_watts,
   }
@@ -141,7 +147,7 @@ fn Referee.send(edit self, message: Message?) {
   for event in outcome.log {
     match event {
       :postponed(entry) => @seen[entry.appliance].is_delay_logged = true
-      :presumed_off(entry) => @seen[entry.appliance].may_be_on = false
+      :presumed_off(entry) => @seen[entry.appliance].switch_off()
       :finished(entry) => {
         edit seen = @seen[entry.appliance]
         (seen.job_watts, seen.overdraw_watts) = (none, 0)
@@ -179,7 +185,9 @@ fn Referee.follow_orders(edit self, outcome: Outcome) {
           expect cycles_watts > @supply() or is_on_reserve or @is_at_fault(seen)  // Rule 3
         }
 
-        @seen[stop.appliance].has_turn = false
+        if seen.has_turn {
+          @seen[stop.appliance] = Seen { ..seen, has_turn: false, stopped_at: @now }
+        }
       }
       :start_generator => @is_engine_wanted = true
       :stop_generator => {
@@ -252,6 +260,8 @@ fn Referee.play(edit self, step: Step) {
       @send(:generator(GeneratorReport { state }))
     }
     :running(name) => {
+      // One that hasn't started in the time to answer won't start at all.
+      if not @is_surging(@seen[name.name]) { @seen[name.name].may_be_surging = false }
       edit seen = @seen[name.name]
       (seen.may_be_on, seen.running_since) = (true, seen.running_since else @now)
       watts = seen.granted?.steady_watts else 0
@@ -264,7 +274,7 @@ fn Referee.play(edit self, step: Step) {
     }
     :off(name) => {
       seen = @seen[name.name]
-      if not seen.has_turn or seen.running_since is not none { @switch_off(name) }
+      if not seen.has_turn or seen.running_since is not none { @seen[name.name].switch_off() }
       @send(:off(Named { appliance: name.name }))
     }
     :done(name) => {
@@ -272,15 +282,14 @@ fn Referee.play(edit self, step: Step) {
       @send(:done(Named { appliance: name.name }))
     }
     :failed(name) => {
-      @switch_off(name)
+      @seen[name.name].switch_off()
       @send(:failed(Named { appliance: name.name }))
     }
   }
 }
 
-fn Referee.switch_off(edit self, name: Name) {
-  edit seen = @seen[name.name]
-  (seen.has_turn, seen.may_be_on) = (false, false)
+fn Seen.switch_off(edit self) {
+  (@has_turn, @may_be_on, @may_be_surging) = (false, false, false)
 }
 
 fn Referee.answer_orders(edit self) {
