@@ -110,8 +110,17 @@ pub fn Appliance.next_job(self) -> Job? {
   }
 }
 
-// The steady watts of its job, whether that has a turn or is waiting for one.
-pub fn Appliance.job_watts(self) -> Watts {
+// Its job, whether that has a turn or is waiting for one.
+pub spec fn Appliance.job(self) -> Job? {
+  match @state {
+    :idle => none
+    :waiting(job) => job
+    :granted(turn) => turn.job
+    :stopping(stop) => stop.next
+  }
+}
+
+fn Appliance.job_watts(self) -> Watts {
   if @state is :granted(turn) { turn.job.steady_watts } else { @next_job()?.steady_watts else 0 }
 }
 
@@ -119,8 +128,24 @@ pub fn Appliance.is_unbreakable(self) -> Bool {
   @state is :granted(turn) and not turn.job.can_pause
 }
 
+// Whether it was told to start, and hasn't yet said that it's running.
+pub spec fn Appliance.is_starting(self) -> Bool {
+  @state is :granted(Turn { stage: :starting, .. }) | :stopping(Stop { stage: :starting, .. })
+}
+
+// When its surge is counted from, or none if it isn't in one.
+pub spec fn Appliance.surge_began(self) -> Duration? {
+  match @state {
+    :granted(turn) if turn.stage is not :steady => turn.since
+    :stopping(stop) if stop.stage is not :steady => stop.since
+    else => none
+  }
+}
+
 // A motor that was told to stop as it started may be surging too.
 pub fn Appliance.is_surging(self) -> Bool {
+  claim result == (@surge_began() is not none)
+
   match @state {
     :idle | :waiting(_) => false
     :granted(turn) => turn.stage is not :steady

@@ -28,6 +28,16 @@ pub type Switchboard {
   }
   // An appliance's watts stay counted until it or the meter shows that they've gone.
   claim every method except [hear, read_meter] { keeps_watts((old self).appliances, @appliances) }
+  // No job, with a turn or waiting for one, counts for less than its appliance was seen to need.
+  claim every unit in @appliances {
+    if unit.job() is some(job) { job.steady_watts >= unit.overdraw_watts }
+  }
+  // Only the appliance itself can take that figure back.
+  claim every method except [hear] { keeps_overdraws((old self).appliances, @appliances) }
+  // An order to stop doesn't end a surge. The three exceptions each claim what may.
+  claim every method except [hear, pass_time, read_meter] {
+    keeps_surges((old self).appliances, @appliances)
+  }
   // Only a reading can show that ungranted draw has gone.
   claim every method except [read_meter] { @unmanaged_watts == (old self).unmanaged_watts }
 
@@ -40,6 +50,20 @@ spec fn keeps_cycles(before: [Appliance], after: [Appliance]) -> Bool {
 spec fn keeps_watts(before: [Appliance], after: [Appliance]) -> Bool {
   after.size == before.size
     and every i in 0..before.size { after[i].lasting_watts() >= before[i].lasting_watts() }
+}
+
+spec fn keeps_overdraws(before: [Appliance], after: [Appliance]) -> Bool {
+  after.size == before.size
+    and every i in 0..before.size { after[i].overdraw_watts == before[i].overdraw_watts }
+}
+
+spec fn keeps_surges(before: [Appliance], after: [Appliance]) -> Bool {
+  after.size == before.size and every i in 0..before.size { keeps_surge(before[i], after[i]) }
+}
+
+spec fn keeps_surge(before: Appliance, after: Appliance) -> Bool {
+  before.surge_began() is none
+    or (after.surge_began() == before.surge_began() and after.draw() >= before.draw())
 }
 
 spec fn cycle_load(appliances: [Appliance]) -> Int {
@@ -55,7 +79,20 @@ pub fn Switchboard.new(config: Config) -> Switchboard {
 // The most that the cabin may be drawing.
 pub fn Switchboard.draw(self) -> Int { @appliances.sum(unit => unit.draw()) + @unmanaged_watts }
 
-pub fn Switchboard.request(edit self, index: Size, job: Job) { @appliances[index].request(job) }
+pub fn Switchboard.request(edit self, index: Size, job: Job) {
+  // Outside its own turn, the request is taken as it stands, but for what the appliance has drawn.
+  spec before = (old @appliances)[index]
+  claim if not before.has_turn() {
+    @appliances[index].job() is some(taken)
+      and taken.surge_watts == max(job.surge_watts, before.overdraw_watts)
+      and taken.steady_watts == max(job.steady_watts, before.overdraw_watts)
+      and taken.can_pause == job.can_pause
+      and taken.remaining == job.remaining
+      and taken.deadline <= job.deadline
+  }
+
+  @appliances[index].request(job)
+}
 
 pub fn Switchboard.postpone(edit self, index: Size, reason: Delay, edit log: List<Event>) {
   @appliances[index].postpone(reason, edit log)
@@ -77,6 +114,13 @@ pub fn Switchboard.grant(edit self, index: Size, now: Duration, edit log: List<E
     @appliances[index].granted_watts() == asked.surge_watts
       and @appliances[index].is_surging()
       and @appliances[index].is_unbreakable() == not asked.can_pause
+  }
+
+  // It's the only motor in its surge, and starts at no less than it was last seen to need.
+  claim if result is none {
+    @appliances[index].surge_began() == now
+      and every unit in old @appliances { unit.surge_began() is none }
+      and @appliances[index].draw() >= (old @appliances)[index].overdraw_watts
   }
 
   :waiting(job) = @appliances[index].state else panic("only a waiting job is offered a turn")
@@ -115,6 +159,23 @@ pub fn Switchboard.hear(
     @appliances[index].lasting_watts() == max((old @appliances)[index].lasting_watts(), watts)
   }
 
+  // A figure above what its job asked for is kept until it has finished a job.
+  spec before = (old @appliances)[index]
+  claim @appliances[index].overdraw_watts == match report {
+    :running(watts) if watts > (before.job()?.steady_watts else 0) =>
+      max(before.overdraw_watts, watts)
+    :done => 0
+    :off if before.state is :granted(turn) and turn.stage is not :starting => 0
+    else => before.overdraw_watts
+  }
+
+  // Saying that it's running doesn't end a surge, and the first such report begins it afresh.
+  claim if report is :running(_) { @appliances[index].draw() >= before.draw() }
+  claim if report is :running(_) {
+    @appliances[index].surge_began()
+      == if before.is_starting() { now } else { before.surge_began() }
+  }
+
   free_watts = @supply.watts() - @draw()
   @appliances[index].hear(report, free_watts, now, edit log)
 }
@@ -126,6 +187,17 @@ pub fn Switchboard.pass_time(edit self, timing: Timing, now: Duration, edit log:
     if unit.state is :granted(turn) and not @appliances[i].has_turn() {
       now - turn.since
         >= if turn.stage is :starting { timing.answer } else { turn.job.remaining + timing.overrun }
+    }
+  }
+
+  // Time ends a surge only when it has lasted its whole length, and not while the appliance is
+  // within its time to answer an order.
+  claim every i, unit in old @appliances {
+    if unit.surge_began() is some(began) and not keeps_surge(unit, @appliances[i]) {
+      now - began >= timing.surge and match unit.state {
+        :stopping(stop) => stop.is_ignored or now - stop.ordered_at >= timing.answer
+        else => not unit.is_starting()
+      }
     }
   }
 
@@ -146,6 +218,10 @@ pub fn Switchboard.read_meter(
   claim @appliances.size == (old @appliances).size
   claim every i, unit in old @appliances {
     @appliances[i].lasting_watts() == unit.lasting_watts() or load_watts * 2 <= unit.lasting_watts()
+  }
+
+  claim every i, unit in old @appliances {
+    keeps_surge(unit, @appliances[i]) or load_watts * 2 <= unit.lasting_watts()
   }
 
   // While an appliance is counted for watts that it may not be drawing, a reading can't show that
