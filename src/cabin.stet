@@ -2,7 +2,7 @@
 // go in, and orders and log events come out.
 import ./appliance { Appliance, Job, Report }
 import ./config { Config }
-import ./events { About, Event, Ignored }
+import ./events { About, Event, Ignored, has_same_fuel, logged_ml, logged_seconds }
 import ./generator { Generator }
 import ./messages { Message, Named, Order, Start }
 import ./planner { Outlook }
@@ -17,6 +17,8 @@ pub type Cabin {
   battery: Battery? = none,
   forecast: Forecast = Forecast {},
 }
+  // The generator's watts and fuel are the owner's figures.
+  claim @generator.engine == @config.generator
 
 pub data Outcome { orders: List<Order> = [], log: List<Event> = [] }
 
@@ -39,6 +41,9 @@ pub fn Cabin.step(edit self, message: Message?, now: Duration) -> Outcome {
   // The switchboard's rules are about the supply that's confirmed at this moment.
   claim @board.supply == confirmed(@config, @battery, @generator.confirmed_watts(now), now)
 
+  // The generator's fuel is either in this log, or still to be logged.
+  claim @generator.fuel_account(result.log, now) == (old @generator).fuel_account([], now)
+
   (appliances_before, generator_before) = (copy @board.appliances, @generator.state)
   var log = List<Event>()
   if message is some(news) { @hear(news, now, edit log) }
@@ -55,6 +60,10 @@ pub fn Cabin.step(edit self, message: Message?, now: Duration) -> Outcome {
 
 // Nobody will be watching the supply, so everything stops.
 pub fn Cabin.shut_down(take self, now: Duration) -> Outcome {
+  // The last lines have all the fuel that's still to be logged.
+  claim logged_seconds(result.log) == (old @generator).unlogged_seconds(now)
+  claim logged_ml(result.log) == (old @generator).unlogged_ml(now)
+
   unfinished = @board.appliances.filter(unit => unit.has_turn() or unit.next_job() is not none)
   var log: List<Event> = unfinished.map(unit => :dropped(About { appliance: unit.name }))
   @generator.log_fuel(now, edit log)
@@ -62,6 +71,8 @@ pub fn Cabin.shut_down(take self, now: Duration) -> Outcome {
 }
 
 fn Cabin.hear(edit self, message: Message, now: Duration, edit log: List<Event>) {
+  claim @generator.fuel_account(log, now) == (old @generator).fuel_account(old log, now)
+
   match message {
     :battery(reading) => {
       @battery = Battery { reading, read_at: now }
@@ -99,6 +110,8 @@ fn Cabin.find(self, name: Str, edit log: List<Event>) -> Size? {
 }
 
 fn Cabin.update_supply(edit self, now: Duration, edit log: List<Event>) {
+  claim has_same_fuel(old log, log)
+
   supply = confirmed(@config, @battery, @generator.confirmed_watts(now), now)
   @board.set_supply(supply, now, edit log)
 }
@@ -108,10 +121,18 @@ fn Cabin.outlook(self, now: Duration) -> Outlook {
 }
 
 fn Cabin.offer_turns(edit self, now: Duration, edit log: List<Event>) {
-  for index in @outlook(now).turns_starving_cycles() { @board.pause(index, now, edit log) }
+  claim has_same_fuel(old log, log)
+
+  for index in @outlook(now).turns_starving_cycles() {
+    invariant has_same_fuel(old log, log)
+
+    @board.pause(index, now, edit log)
+  }
 
   var is_line_held = false
   for (index, proposal) in @outlook(now).proposals() {
+    invariant has_same_fuel(old log, log)
+
     match proposal {
       :hold(reason) => @board.postpone(index, reason, edit log)
       :offer(_) if is_line_held => @board.postpone(index, :urgent_job_first, edit log)
@@ -119,7 +140,12 @@ fn Cabin.offer_turns(edit self, now: Duration, edit log: List<Event>) {
         reason = @board.grant(index, now, edit log) else continue
         @board.postpone(index, reason, edit log)
         if reason is :no_room {
-          for other in offer.pause { @board.pause(other, now, edit log) }
+          for other in offer.pause {
+            invariant has_same_fuel(old log, log)
+
+            @board.pause(other, now, edit log)
+          }
+
           is_line_held = offer.holds_line
         }
       }
@@ -128,6 +154,8 @@ fn Cabin.offer_turns(edit self, now: Duration, edit log: List<Event>) {
 }
 
 fn Cabin.switch_generator(edit self, now: Duration, edit log: List<Event>) {
+  claim @generator.fuel_account(log, now) == (old @generator).fuel_account(old log, now)
+
   // The generator is never turned off under a load that the battery can't carry.
   claim if (old @generator).state is :running(_) and @generator.state is not :running(_) {
     (old @board).appliances.sum(unit => unit.draw()) + (old @board).unmanaged_watts

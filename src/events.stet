@@ -56,3 +56,16 @@ pub type StopCause =
   | supply_fell
   | no_reading
   | reserve
+
+// The running time and the fuel that these lines record.
+pub spec fn logged_seconds(log: [Event]) -> Int {
+  log.sum(event => if event is :fuel(fuel) { fuel.seconds } else { 0 })
+}
+
+pub spec fn logged_ml(log: [Event]) -> Int {
+  log.sum(event => if event is :fuel(fuel) { fuel.ml } else { 0 })
+}
+
+pub spec fn has_same_fuel(before: [Event], after: [Event]) -> Bool {
+  logged_seconds(after) == logged_seconds(before) and logged_ml(after) == logged_ml(before)
+}

@@ -2,14 +2,16 @@
 // business.
 import ./appliance { retry_delay }
 import ./config { Engine, Timing }
-import ./events { Event, Fault, Fuel, GeneratorFailed, GeneratorStarting, Need }
+import ./events {
+  Event, Fault, Fuel, GeneratorFailed, GeneratorStarting, Need, logged_ml, logged_seconds,
+}
 import ./units { Watts }
 
 // Fuel is logged in instalments, so that a crash loses little of the record.
 const fuel_interval = 10m
 
 pub type Generator {
-  engine: Engine,
+  pub readonly engine: Engine,
   timing: Timing,
   pub readonly state: State = :off,
   failures: Int = 0,
@@ -24,6 +26,27 @@ pub data Run { since: Duration, heard_at: Duration, logged_until: Duration }
 pub data Stop { since: Duration, ordered_at: Duration, run: Run? }
 
 pub type Report = running | off | failed
+
+// The running time and the fuel of its present run, up to `now`, that aren't in the log yet.
+pub spec fn Generator.unlogged_seconds(self, now: Duration) -> Int {
+  run = @run() else return 0
+  (now - run.since).seconds() - (run.logged_until - run.since).seconds()
+}
+
+pub spec fn Generator.unlogged_ml(self, now: Duration) -> Int {
+  run = @run() else return 0
+  burned_ml(@engine, now - run.since) - burned_ml(@engine, run.logged_until - run.since)
+}
+
+spec fn burned_ml(engine: Engine, time: Duration) -> Int {
+  time.seconds() * engine.fuel_ml_per_hour / 3600
+}
+
+// What has been burned up to `now`, whether it's in these lines or still to be logged. Nothing that
+// happens at that moment may change it, so no fuel is left out of the log or entered twice.
+pub spec fn Generator.fuel_account(self, log: [Event], now: Duration) -> (Int, Int) {
+  (logged_seconds(log) + @unlogged_seconds(now), logged_ml(log) + @unlogged_ml(now))
+}
 
 pub fn Generator.new(engine: Engine, timing: Timing) -> Generator { Generator { engine, timing } }
 
@@ -49,6 +72,12 @@ pub fn Generator.stop(edit self, now: Duration) {
 }
 
 pub fn Generator.hear(edit self, report: Report, now: Duration, edit log: List<Event>) {
+  claim @fuel_account(log, now) == (old self).fuel_account(old log, now)
+
+  // A run lasts from its saying that it's running until it says otherwise.
+  claim (@run() is not none) == (report is :running)
+  claim if @run() is some(run) { run.heard_at == now }
+
   if report is :running { return @hear_running(now, edit log) }
   match copy @state {
     :off => {}
@@ -73,6 +102,14 @@ fn Generator.hear_running(edit self, now: Duration, edit log: List<Event>) {
 }
 
 pub fn Generator.pass_time(edit self, now: Duration, edit log: List<Event>) {
+  claim @fuel_account(log, now) == (old self).fuel_account(old log, now)
+  claim if @run() is some(run) { now - run.logged_until < 10m }
+
+  // Time ends a run only after a report's lifetime of silence.
+  claim if (old self).run() is some(run) and @run() is none {
+    now - run.heard_at >= @timing.report_lifetime
+  }
+
   if @run() is some(run) and now - run.logged_until >= fuel_interval { @log_fuel(now, edit log) }
   match copy @state {
     :off => {}

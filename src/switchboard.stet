@@ -1,7 +1,7 @@
 // The safety rules. Every turn begins and ends here, so they hold whatever a planner asks for.
 import ./appliance { Appliance, Job, Report }
 import ./config { Config, Timing }
-import ./events { Delay, Event, StopCause }
+import ./events { Delay, Event, StopCause, has_same_fuel }
 import ./supply { Supply }
 import ./units { Watts }
 
@@ -95,6 +95,8 @@ pub fn Switchboard.request(edit self, index: Size, job: Job) {
 }
 
 pub fn Switchboard.postpone(edit self, index: Size, reason: Delay, edit log: List<Event>) {
+  claim has_same_fuel(old log, log)
+
   @appliances[index].postpone(reason, edit log)
 }
 
@@ -123,6 +125,8 @@ pub fn Switchboard.grant(edit self, index: Size, now: Duration, edit log: List<E
       and @appliances[index].draw() >= (old @appliances)[index].overdraw_watts
   }
 
+  claim has_same_fuel(old log, log)
+
   :waiting(job) = @appliances[index].state else panic("only a waiting job is offered a turn")
   if @appliances[index].priority is not :freeze_protection and not @supply.is_reserve_safe() {
     return if @supply.spare_wh is none { :no_reading } else { :reserve }
@@ -136,6 +140,8 @@ pub fn Switchboard.grant(edit self, index: Size, now: Duration, edit log: List<E
 
 // Pauses an appliance to make room for another, if it has a turn that can pause.
 pub fn Switchboard.pause(edit self, index: Size, now: Duration, edit log: List<Event>) {
+  claim has_same_fuel(old log, log)
+
   if @appliances[index].has_turn() and not @appliances[index].is_unbreakable() {
     @appliances[index].interrupt(:making_room, now, edit log)
   }
@@ -176,6 +182,8 @@ pub fn Switchboard.hear(
       == if before.is_starting() { now } else { before.surge_began() }
   }
 
+  claim has_same_fuel(old log, log)
+
   free_watts = @supply.watts() - @draw()
   @appliances[index].hear(report, free_watts, now, edit log)
 }
@@ -201,7 +209,13 @@ pub fn Switchboard.pass_time(edit self, timing: Timing, now: Duration, edit log:
     }
   }
 
-  for edit unit in @appliances { unit.pass_time(timing, now, edit log) }
+  claim has_same_fuel(old log, log)
+
+  for edit unit in @appliances {
+    invariant has_same_fuel(old log, log)
+
+    unit.pass_time(timing, now, edit log)
+  }
 }
 
 pub fn Switchboard.read_meter(
@@ -232,8 +246,15 @@ pub fn Switchboard.read_meter(
   spec least_watts = if is_in_doubt { old @unmanaged_watts } else { 0 }
   claim @unmanaged_watts == max(load_watts - @appliances.sum(unit => unit.draw()), least_watts)
 
+  claim has_same_fuel(old log, log)
+
   kept_watts = if @appliances.any(unit => unit.is_settling()) { @unmanaged_watts } else { 0 }
-  for edit unit in @appliances { unit.check_meter(load_watts, timing, now, edit log) }
+  for edit unit in @appliances {
+    invariant has_same_fuel(old log, log)
+
+    unit.check_meter(load_watts, timing, now, edit log)
+  }
+
   @unmanaged_watts = max(load_watts - @appliances.sum(unit => unit.draw()), kept_watts)
 }
 
@@ -250,11 +271,14 @@ pub fn Switchboard.set_supply(edit self, supply: Supply, now: Duration, edit log
     }
   }
 
+  claim has_same_fuel(old log, log)
+
   @supply = supply
   if not supply.is_reserve_safe() {
     cause: StopCause = if supply.spare_wh is none { :no_reading } else { :reserve }
     for index in 0..@appliances.size {
       invariant cycle_load(@appliances) <= cycle_load(old @appliances)
+      invariant has_same_fuel(old log, log)
 
       if @appliances[index].has_turn() and @appliances[index].priority is not :freeze_protection {
         @appliances[index].interrupt(cause, now, edit log)
@@ -265,6 +289,7 @@ pub fn Switchboard.set_supply(edit self, supply: Supply, now: Duration, edit log
   spec after_reserve = @appliances
   while unbreakable_watts(@appliances) > supply.watts() {
     invariant cycle_load(after_reserve) > supply.watts() or identical(@appliances, after_reserve)
+    invariant has_same_fuel(old log, log)
 
     index = next_to_shed(@appliances, true, supply.watts()) else panic("a cycle is drawing power")
     @appliances[index].interrupt(:supply_fell, now, edit log)
@@ -274,6 +299,7 @@ pub fn Switchboard.set_supply(edit self, supply: Supply, now: Duration, edit log
   while @appliances.sum(unit => unit.granted_watts()) + @appliances.sum(unit => unit.stuck_watts())
       > supply.watts() {
     invariant cycle_load(@appliances) <= supply.watts()
+    invariant has_same_fuel(old log, log)
 
     room = supply.watts() - unbreakable_watts(@appliances)
     index = next_to_shed(@appliances, false, room) else break
