@@ -144,6 +144,7 @@ fn Cabin.offer_turns(edit self, now: Duration, edit log: List<Event>) {
             invariant has_same_fuel(old log, log)
 
             @board.pause(other, now, edit log)
+            @board.postpone(other, :still_stopping, edit log)
           }
 
           is_line_held = offer.holds_line

@@ -495,3 +495,10 @@ test "a saw that's stopped as it starts holds up the next motor, whatever its fi
     expect bench.wait(9s) == "" and bench.wait(1s) == "stop saw, start heat_trace"
   }
 }
+
+test "a job that's paused for another is logged as waiting at once" {
+  var bench = ready_bench()
+  expect bench.ask("saw", 900, 20m) == "start saw" and bench.run("saw") == ""
+  expect bench.ask("pump", 1100, 5m) == "stop saw"
+  expect bench.delays("saw") == [:still_stopping]
+}

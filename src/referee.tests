@@ -150,7 +150,7 @@ fn Referee.send(edit self, message: Message?) {
       :presumed_off(entry) => @seen[entry.appliance].switch_off()
       :finished(entry) => {
         edit seen = @seen[entry.appliance]
-        (seen.job_watts, seen.overdraw_watts) = (none, 0)
+        (seen.job_watts, seen.overdraw_watts, seen.is_delay_logged) = (none, 0, false)
       }
       :gave_up(entry) => @seen[entry.appliance].job_watts = none
       :stopped(Stopped { appliance, reason: :overrun }) => @seen[appliance].job_watts = none
@@ -165,7 +165,7 @@ fn Referee.send(edit self, message: Message?) {
   expect @seen.values().filter(seen => seen.has_turn).sum(seen => @watts(seen)) <= @supply()
   for name, seen in @seen {
     expect not seen.has_turn or name == "heat_trace" or @is_reserve_safe()  // Rule 2
-    expect seen.asked is none or seen.has_turn or seen.is_delay_logged      // Rule 7
+    expect seen.job_watts is none or seen.has_turn or seen.is_delay_logged  // Rule 7
   }
 }
 
