@@ -124,6 +124,13 @@ fn Appliance.job_watts(self) -> Watts {
   if @state is :granted(turn) { turn.job.steady_watts } else { @next_job()?.steady_watts else 0 }
 }
 
+pub spec fn Appliance.is_waiting(self) -> Bool { @job() is not none and @state is not :granted(_) }
+
+// Whether its job is marked as having had a reason for its wait logged.
+pub spec fn Appliance.is_marked_logged(self) -> Bool {
+  @job() is some(job) and job.logged_delays.size > 0
+}
+
 pub fn Appliance.is_unbreakable(self) -> Bool {
   @state is :granted(turn) and not turn.job.can_pause
 }

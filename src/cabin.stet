@@ -2,13 +2,13 @@
 // go in, and orders and log events come out.
 import ./appliance { Appliance, Job, Report }
 import ./config { Config }
-import ./events { About, Event, Ignored, has_same_fuel, logged_ml, logged_seconds }
+import ./events { About, Event, Ignored, has_postponed, logged_ml, logged_seconds }
 import ./generator { Generator }
 import ./messages { Message, Named, Order, Start }
-import ./planner { Outlook }
+import ./planner { Outlook, Proposal }
 import ./sunshine { Forecast }
 import ./supply { Battery, confirmed }
-import ./switchboard { Switchboard }
+import ./switchboard { Switchboard, keeps_marks, keeps_records }
 
 pub type Cabin {
   config: Config,
@@ -44,6 +44,14 @@ pub fn Cabin.step(edit self, message: Message?, now: Duration) -> Outcome {
   // The generator's fuel is either in this log, or still to be logged.
   claim @generator.fuel_account(result.log, now) == (old @generator).fuel_account([], now)
 
+  // A job that has begun to wait, by a request or by losing its turn, is in this log as postponed.
+  claim @board.appliances.size == (old @board.appliances).size
+  claim every i, unit in @board.appliances {
+    if unit.is_waiting() and not (old @board.appliances)[i].is_waiting() {
+      has_postponed(result.log, unit.name)
+    }
+  }
+
   (appliances_before, generator_before) = (copy @board.appliances, @generator.state)
   var log = List<Event>()
   if message is some(news) { @hear(news, now, edit log) }
@@ -72,6 +80,7 @@ pub fn Cabin.shut_down(take self, now: Duration) -> Outcome {
 
 fn Cabin.hear(edit self, message: Message, now: Duration, edit log: List<Event>) {
   claim @generator.fuel_account(log, now) == (old @generator).fuel_account(old log, now)
+  claim keeps_marks(old @board.appliances, old log, @board.appliances, log)
 
   match message {
     :battery(reading) => {
@@ -110,7 +119,7 @@ fn Cabin.find(self, name: Str, edit log: List<Event>) -> Size? {
 }
 
 fn Cabin.update_supply(edit self, now: Duration, edit log: List<Event>) {
-  claim has_same_fuel(old log, log)
+  claim keeps_records(old @board.appliances, old log, @board.appliances, log)
 
   supply = confirmed(@config, @battery, @generator.confirmed_watts(now), now)
   @board.set_supply(supply, now, edit log)
@@ -121,17 +130,23 @@ fn Cabin.outlook(self, now: Duration) -> Outlook {
 }
 
 fn Cabin.offer_turns(edit self, now: Duration, edit log: List<Event>) {
-  claim has_same_fuel(old log, log)
+  claim every unit in @board.appliances {
+    if unit.is_waiting() { unit.is_marked_logged() }
+  }
+
+  claim keeps_records(old @board.appliances, old log, @board.appliances, log)
 
   for index in @outlook(now).turns_starving_cycles() {
-    invariant has_same_fuel(old log, log)
+    invariant keeps_records(old @board.appliances, old log, @board.appliances, log)
 
     @board.pause(index, now, edit log)
   }
 
   var is_line_held = false
-  for (index, proposal) in @outlook(now).proposals() {
-    invariant has_same_fuel(old log, log)
+  proposals = @outlook(now).proposals()
+  for at, (index, proposal) in proposals {
+    invariant is_logged_or_in_line(@board.appliances, proposals[at..])
+    invariant keeps_records(old @board.appliances, old log, @board.appliances, log)
 
     match proposal {
       :hold(reason) => @board.postpone(index, reason, edit log)
@@ -141,7 +156,8 @@ fn Cabin.offer_turns(edit self, now: Duration, edit log: List<Event>) {
         @board.postpone(index, reason, edit log)
         if reason is :no_room {
           for other in offer.pause {
-            invariant has_same_fuel(old log, log)
+            invariant is_logged_or_in_line(@board.appliances, proposals[at + 1..])
+            invariant keeps_records(old @board.appliances, old log, @board.appliances, log)
 
             @board.pause(other, now, edit log)
             @board.postpone(other, :still_stopping, edit log)
@@ -154,8 +170,21 @@ fn Cabin.offer_turns(edit self, now: Duration, edit log: List<Event>) {
   }
 }
 
+spec fn is_logged_or_in_line(appliances: [Appliance], line: [(Size, Proposal)]) -> Bool {
+  every i, unit in appliances {
+    if unit.is_waiting() and not unit.is_marked_logged() {
+      any entry in line { entry.0 == i }
+    }
+  }
+}
+
 fn Cabin.switch_generator(edit self, now: Duration, edit log: List<Event>) {
+  proved require @board.supply == confirmed(@config, @battery, @generator.confirmed_watts(now), now)
+
+  // Stopping the generator takes no appliance's turn.
+  claim identical(@board.appliances, old @board.appliances)
   claim @generator.fuel_account(log, now) == (old @generator).fuel_account(old log, now)
+  claim keeps_marks(old @board.appliances, old log, @board.appliances, log)
 
   // The generator is never turned off under a load that the battery can't carry.
   claim if (old @generator).state is :running(_) and @generator.state is not :running(_) {

@@ -69,3 +69,7 @@ pub spec fn logged_ml(log: [Event]) -> Int {
 pub spec fn has_same_fuel(before: [Event], after: [Event]) -> Bool {
   logged_seconds(after) == logged_seconds(before) and logged_ml(after) == logged_ml(before)
 }
+
+pub spec fn has_postponed(log: [Event], appliance: Str) -> Bool {
+  any event in log { event is :postponed(entry) and entry.appliance == appliance }
+}

@@ -1,6 +1,6 @@
 // The policy: who goes next, and who waits. It only proposes, and the switchboard decides what's
 // safe.
-import ./appliance { Job, Turn, retry_delay }
+import ./appliance { Appliance, Job, Turn, retry_delay }
 import ./config { Config, Priority }
 import ./events { Delay, Need }
 import ./sunshine { Forecast }
@@ -38,12 +38,30 @@ pub data Offer { pause: List<Size>, holds_line: Bool }
 
 // Returns each waiting appliance's index and what to do with it, in the order that they're served.
 pub fn Outlook.proposals(self) -> List<(Size, Proposal)> {
+  claim every i, unit in @board.appliances {
+    if unit.is_waiting() {
+      any entry in result { entry.0 == i }
+    }
+  }
+
   @line().map(place => (place.index, @propose(place)))
 }
 
+spec fn has_all_waiting(line: [Place], appliances: [Appliance]) -> Bool {
+  every i, unit in appliances {
+    if unit.is_waiting() {
+      any place in line { place.index == i }
+    }
+  }
+}
+
 fn Outlook.line(self) -> List<Place> {
+  claim has_all_waiting(result, @board.appliances)
+
   var line = List<Place>()
   for index, unit in @board.appliances {
+    invariant has_all_waiting(line, @board.appliances[..index])
+
     job = unit.next_job() else continue
     var place = Place { index, priority: unit.priority, job, start_by: job.deadline }
     place.start_by -= @time_needed(place)
@@ -54,6 +72,8 @@ fn Outlook.line(self) -> List<Place> {
   line.sort_by(place => place.job.deadline)
   var next_start_by = forever
   for index in reverse 0..line.size {
+    invariant has_all_waiting(line, @board.appliances)
+
     edit place = line[index]
     if @is_heavy(place) and not @is_too_big(place) {
       place.start_by = min(place.start_by, next_start_by - @time_needed(place))

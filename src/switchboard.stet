@@ -1,7 +1,7 @@
 // The safety rules. Every turn begins and ends here, so they hold whatever a planner asks for.
 import ./appliance { Appliance, Job, Report }
 import ./config { Config, Timing }
-import ./events { Delay, Event, StopCause, has_same_fuel }
+import ./events { Delay, Event, Postponed, StopCause, has_postponed, has_same_fuel }
 import ./supply { Supply }
 import ./units { Watts }
 
@@ -38,6 +38,10 @@ pub type Switchboard {
   claim every method except [hear, pass_time, read_meter] {
     keeps_surges((old self).appliances, @appliances)
   }
+  // Each wait is logged afresh.
+  claim every unit in @appliances {
+    if unit.is_marked_logged() { unit.is_waiting() }
+  }
   // Only a reading can show that ungranted draw has gone.
   claim every method except [read_meter] { @unmanaged_watts == (old self).unmanaged_watts }
 
@@ -66,6 +70,32 @@ spec fn keeps_surge(before: Appliance, after: Appliance) -> Bool {
     or (after.surge_began() == before.surge_began() and after.draw() >= before.draw())
 }
 
+// A change logs no fuel, and marks no wait as logged unless the log has a line for it.
+pub spec fn keeps_records(
+  before: [Appliance],
+  log_before: [Event],
+  after: [Appliance],
+  log_after: [Event],
+) -> Bool {
+  has_same_fuel(log_before, log_after) and keeps_marks(before, log_before, after, log_after)
+}
+
+pub spec fn keeps_marks(
+  before: [Appliance],
+  log_before: [Event],
+  after: [Appliance],
+  log_after: [Event],
+) -> Bool {
+  after.size == before.size and every i in 0..before.size {
+    after[i].name == before[i].name
+      and if lacks_line(after[i], log_after) { lacks_line(before[i], log_before) }
+  }
+}
+
+spec fn lacks_line(unit: Appliance, log: [Event]) -> Bool {
+  unit.is_marked_logged() and not has_postponed(log, unit.name)
+}
+
 spec fn cycle_load(appliances: [Appliance]) -> Int {
   appliances.sum(unit => if unit.is_unbreakable() { unit.granted_watts() } else { 0 })
 }
@@ -80,6 +110,8 @@ pub fn Switchboard.new(config: Config) -> Switchboard {
 pub fn Switchboard.draw(self) -> Int { @appliances.sum(unit => unit.draw()) + @unmanaged_watts }
 
 pub fn Switchboard.request(edit self, index: Size, job: Job) {
+  proved require job.logged_delays.is_empty()
+
   // Outside its own turn, the request is taken as it stands, but for what the appliance has drawn.
   spec before = (old @appliances)[index]
   claim if not before.has_turn() {
@@ -95,7 +127,17 @@ pub fn Switchboard.request(edit self, index: Size, job: Job) {
 }
 
 pub fn Switchboard.postpone(edit self, index: Size, reason: Delay, edit log: List<Event>) {
-  claim has_same_fuel(old log, log)
+  // Each reason is logged once for each wait.
+  spec before = (old @appliances)[index]
+  claim if before.is_waiting() and before.job() is some(job) and not job.logged_delays.has(reason) {
+    log == old log + [:postponed(Postponed { appliance: before.name, reason })]
+      and @appliances[index].job() is some(marked)
+      and marked.logged_delays == job.logged_delays + [reason]
+  } else {
+    log == old log and identical(self, old self)
+  }
+
+  claim keeps_records(old @appliances, old log, @appliances, log)
 
   @appliances[index].postpone(reason, edit log)
 }
@@ -125,7 +167,7 @@ pub fn Switchboard.grant(edit self, index: Size, now: Duration, edit log: List<E
       and @appliances[index].draw() >= (old @appliances)[index].overdraw_watts
   }
 
-  claim has_same_fuel(old log, log)
+  claim keeps_records(old @appliances, old log, @appliances, log)
 
   :waiting(job) = @appliances[index].state else panic("only a waiting job is offered a turn")
   if @appliances[index].priority is not :freeze_protection and not @supply.is_reserve_safe() {
@@ -140,7 +182,7 @@ pub fn Switchboard.grant(edit self, index: Size, now: Duration, edit log: List<E
 
 // Pauses an appliance to make room for another, if it has a turn that can pause.
 pub fn Switchboard.pause(edit self, index: Size, now: Duration, edit log: List<Event>) {
-  claim has_same_fuel(old log, log)
+  claim keeps_records(old @appliances, old log, @appliances, log)
 
   if @appliances[index].has_turn() and not @appliances[index].is_unbreakable() {
     @appliances[index].interrupt(:making_room, now, edit log)
@@ -182,7 +224,7 @@ pub fn Switchboard.hear(
       == if before.is_starting() { now } else { before.surge_began() }
   }
 
-  claim has_same_fuel(old log, log)
+  claim keeps_records(old @appliances, old log, @appliances, log)
 
   free_watts = @supply.watts() - @draw()
   @appliances[index].hear(report, free_watts, now, edit log)
@@ -209,10 +251,10 @@ pub fn Switchboard.pass_time(edit self, timing: Timing, now: Duration, edit log:
     }
   }
 
-  claim has_same_fuel(old log, log)
+  claim keeps_records(old @appliances, old log, @appliances, log)
 
   for edit unit in @appliances {
-    invariant has_same_fuel(old log, log)
+    invariant keeps_records(old @appliances, old log, @appliances, log)
 
     unit.pass_time(timing, now, edit log)
   }
@@ -246,11 +288,11 @@ pub fn Switchboard.read_meter(
   spec least_watts = if is_in_doubt { old @unmanaged_watts } else { 0 }
   claim @unmanaged_watts == max(load_watts - @appliances.sum(unit => unit.draw()), least_watts)
 
-  claim has_same_fuel(old log, log)
+  claim keeps_records(old @appliances, old log, @appliances, log)
 
   kept_watts = if @appliances.any(unit => unit.is_settling()) { @unmanaged_watts } else { 0 }
   for edit unit in @appliances {
-    invariant has_same_fuel(old log, log)
+    invariant keeps_records(old @appliances, old log, @appliances, log)
 
     unit.check_meter(load_watts, timing, now, edit log)
   }
@@ -262,6 +304,12 @@ pub fn Switchboard.read_meter(
 pub fn Switchboard.set_supply(edit self, supply: Supply, now: Duration, edit log: List<Event>) {
   claim @supply == supply
 
+  // It ends no turn that it needn't.
+  claim if (old @appliances).sum(unit => unit.draw()) <= supply.watts()
+      and (supply.is_reserve_safe() or not (old @supply).is_reserve_safe()) {
+    identical(@appliances, old @appliances)
+  }
+
   // A cycle is broken only if the cycles alone are more than the supply, or to save the reserve.
   claim @appliances.size == (old @appliances).size
   claim every i, unit in old @appliances {
@@ -271,14 +319,14 @@ pub fn Switchboard.set_supply(edit self, supply: Supply, now: Duration, edit log
     }
   }
 
-  claim has_same_fuel(old log, log)
+  claim keeps_records(old @appliances, old log, @appliances, log)
 
   @supply = supply
   if not supply.is_reserve_safe() {
     cause: StopCause = if supply.spare_wh is none { :no_reading } else { :reserve }
     for index in 0..@appliances.size {
       invariant cycle_load(@appliances) <= cycle_load(old @appliances)
-      invariant has_same_fuel(old log, log)
+      invariant keeps_records(old @appliances, old log, @appliances, log)
 
       if @appliances[index].has_turn() and @appliances[index].priority is not :freeze_protection {
         @appliances[index].interrupt(cause, now, edit log)
@@ -289,7 +337,7 @@ pub fn Switchboard.set_supply(edit self, supply: Supply, now: Duration, edit log
   spec after_reserve = @appliances
   while unbreakable_watts(@appliances) > supply.watts() {
     invariant cycle_load(after_reserve) > supply.watts() or identical(@appliances, after_reserve)
-    invariant has_same_fuel(old log, log)
+    invariant keeps_records(old @appliances, old log, @appliances, log)
 
     index = next_to_shed(@appliances, true, supply.watts()) else panic("a cycle is drawing power")
     @appliances[index].interrupt(:supply_fell, now, edit log)
@@ -299,7 +347,7 @@ pub fn Switchboard.set_supply(edit self, supply: Supply, now: Duration, edit log
   while @appliances.sum(unit => unit.granted_watts()) + @appliances.sum(unit => unit.stuck_watts())
       > supply.watts() {
     invariant cycle_load(@appliances) <= supply.watts()
-    invariant has_same_fuel(old log, log)
+    invariant keeps_records(old @appliances, old log, @appliances, log)
 
     room = supply.watts() - unbreakable_watts(@appliances)
     index = next_to_shed(@appliances, false, room) else break
