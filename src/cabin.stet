@@ -17,8 +17,8 @@ pub type Cabin {
   battery: Battery? = none,
   forecast: Forecast = Forecast {},
 }
-  // The generator's watts and fuel are the owner's figures.
-  claim @generator.engine == @config.generator
+  // The generator goes by the owner's figures.
+  claim @generator.engine == @config.generator and @generator.timing == @config.timing
 
 pub data Outcome { orders: List<Order> = [], log: List<Event> = [] }
 
@@ -40,6 +40,25 @@ pub fn Cabin.stop_appliances(self) -> List<Order> {
 pub fn Cabin.step(edit self, message: Message?, now: Duration) -> Outcome {
   // The switchboard's rules are about the supply that's confirmed at this moment.
   claim @board.supply == confirmed(@config, @battery, @generator.confirmed_watts(now), now)
+
+  // That's the last reading, and the generator only for as long as its own last word counts.
+  claim @battery
+    == if message is some(:battery(reading)) {
+      Battery { reading, read_at: now }
+    } else {
+      old @battery
+    }
+
+  claim @board.supply.generator_watts
+    == if @generator.state is :running(_) { @config.generator.watts } else { 0 }
+  claim if @generator.state is :running(run) {
+    now - run.heard_at < @config.timing.report_lifetime
+      and if message is some(:generator(report)) {
+        report.state is :running and run.heard_at == now
+      } else {
+        (old @generator).state is :running(earlier) and run.heard_at == earlier.heard_at
+      }
+  }
 
   // The generator's fuel is either in this log, or still to be logged.
   claim @generator.fuel_account(result.log, now) == (old @generator).fuel_account([], now)

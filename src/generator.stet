@@ -12,7 +12,7 @@ const fuel_interval = 10m
 
 pub type Generator {
   pub readonly engine: Engine,
-  timing: Timing,
+  pub readonly timing: Timing,
   pub readonly state: State = :off,
   failures: Int = 0,
   retry_at: Duration = 0s,

@@ -47,6 +47,14 @@ pub fn confirmed(
       >= last.reading.max_watts * (config.timing.report_lifetime + tick + config.timing.answer).ms()
   }
 
+  // No more than that is held back, to within the rounding.
+  claim if battery is some(last) and result.spare_wh is some(spare_wh) {
+    (last.reading.charge_wh - config.reserve_wh - spare_wh - 1) * 3_600_000
+        < last.reading.max_watts
+          * (config.timing.report_lifetime + tick + config.timing.answer + 1s).ms()
+      and result.charge_wh == last.reading.charge_wh
+  }
+
   last = battery else return Supply { generator_watts }
   if now - last.read_at >= config.timing.report_lifetime { return Supply { generator_watts } }
 
