@@ -170,6 +170,11 @@ pub fn Appliance.granted_watts(self) -> Watts {
   if @state is :granted(turn) { turn.watts() } else { 0 }
 }
 
+// What its turn will draw once the surge is over.
+pub fn Appliance.settled_watts(self) -> Watts {
+  if @state is :granted(turn) { turn.job.steady_watts } else { 0 }
+}
+
 // What it's known to go on drawing once any surge is over.
 pub spec fn Appliance.lasting_watts(self) -> Int {
   match @state {

@@ -6,6 +6,7 @@ import ./events { About, Event, Ignored, has_postponed, logged_ml, logged_second
 import ./generator { Generator }
 import ./messages { Message, Named, Order, Start }
 import ./planner { Outlook, Proposal }
+import ./progress { is_clear, is_ready, is_stalling }
 import ./sunshine { Forecast }
 import ./supply { Battery, confirmed }
 import ./switchboard { Switchboard, keeps_marks, keeps_records }
@@ -70,6 +71,8 @@ pub fn Cabin.step(edit self, message: Message?, now: Duration) -> Outcome {
       has_postponed(result.log, unit.name)
     }
   }
+
+  claim not is_stalling(@config, @board, now)
 
   (appliances_before, generator_before) = (copy @board.appliances, @generator.state)
   var log = List<Event>()
@@ -149,6 +152,7 @@ fn Cabin.outlook(self, now: Duration) -> Outlook {
 }
 
 fn Cabin.offer_turns(edit self, now: Duration, edit log: List<Event>) {
+  claim not is_stalling(@config, @board, now)
   claim every unit in @board.appliances {
     if unit.is_waiting() { unit.is_marked_logged() }
   }
@@ -165,6 +169,14 @@ fn Cabin.offer_turns(edit self, now: Duration, edit log: List<Event>) {
   proposals = @outlook(now).proposals()
   for at, (index, proposal) in proposals {
     invariant is_logged_or_in_line(@board.appliances, proposals[at..])
+    invariant if is_clear(@board) {
+      not is_line_held and every i, unit in @board.appliances {
+        if is_ready(@config, @board, unit, now) {
+          any entry in proposals[at..] { entry.0 == i and entry.1 is :offer(_) }
+        }
+      }
+    }
+
     invariant keeps_records(old @board.appliances, old log, @board.appliances, log)
 
     match proposal {
@@ -176,6 +188,7 @@ fn Cabin.offer_turns(edit self, now: Duration, edit log: List<Event>) {
         if reason is :no_room {
           for other in offer.pause {
             invariant is_logged_or_in_line(@board.appliances, proposals[at + 1..])
+            invariant not is_clear(@board)
             invariant keeps_records(old @board.appliances, old log, @board.appliances, log)
 
             @board.pause(other, now, edit log)
@@ -199,6 +212,8 @@ spec fn is_logged_or_in_line(appliances: [Appliance], line: [(Size, Proposal)]) 
 
 fn Cabin.switch_generator(edit self, now: Duration, edit log: List<Event>) {
   proved require @board.supply == confirmed(@config, @battery, @generator.confirmed_watts(now), now)
+
+  claim if is_stalling(@config, @board, now) { is_stalling(@config, old @board, now) }
 
   // Stopping the generator takes no appliance's turn.
   claim identical(@board.appliances, old @board.appliances)

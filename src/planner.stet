@@ -3,9 +3,10 @@
 import ./appliance { Appliance, Job, Turn, retry_delay }
 import ./config { Config, Priority }
 import ./events { Delay, Need }
+import ./progress { counted_watts, has_charge_for, is_clear, is_ready }
 import ./sunshine { Forecast }
 import ./switchboard { Switchboard }
-import ./units { energy }
+import ./units { covers, energy, less_is_covered }
 
 // How far ahead to look for a threat to the reserve.
 const lookahead = 15m
@@ -19,7 +20,7 @@ pub data Outlook {
   board: read Switchboard,
   forecast: read Forecast,
   now: Duration,
-}
+} where board.supply.generator_watts <= config.generator.watts
 
 // A waiting job's place in the line.
 pub data Place {
@@ -44,6 +45,12 @@ pub fn Outlook.proposals(self) -> List<(Size, Proposal)> {
     }
   }
 
+  claim every i, unit in @board.appliances {
+    if is_clear(@board) and is_ready(@config, @board, unit, @now) {
+      any entry in result { entry.0 == i and entry.1 is :offer(_) }
+    }
+  }
+
   @line().map(place => (place.index, @propose(place)))
 }
 
@@ -55,12 +62,23 @@ spec fn has_all_waiting(line: [Place], appliances: [Appliance]) -> Bool {
   }
 }
 
+// Whether the place has its appliance's job, and is due in time to start the generator and run.
+spec fn Outlook.is_fair(self, place: Place) -> Bool {
+  time_to_start = @config.generator.start + @config.timing.answer + @config.timing.surge
+  place.index < @board.appliances.size
+    and place.priority == @board.appliances[place.index].priority
+    and @board.appliances[place.index].job() == place.job
+    and place.start_by <= place.job.deadline - (time_to_start + place.job.remaining)
+}
+
 fn Outlook.line(self) -> List<Place> {
+  claim every place in result { @is_fair(place) }
   claim has_all_waiting(result, @board.appliances)
 
   var line = List<Place>()
   for index, unit in @board.appliances {
     invariant has_all_waiting(line, @board.appliances[..index])
+    invariant every earlier in line { @is_fair(earlier) }
 
     job = unit.next_job() else continue
     var place = Place { index, priority: unit.priority, job, start_by: job.deadline }
@@ -73,6 +91,7 @@ fn Outlook.line(self) -> List<Place> {
   var next_start_by = forever
   for index in reverse 0..line.size {
     invariant has_all_waiting(line, @board.appliances)
+    invariant every other in line { @is_fair(other) }
 
     edit place = line[index]
     if @is_heavy(place) and not @is_too_big(place) {
@@ -115,6 +134,12 @@ fn Outlook.exceeds_battery(self, place: Place) -> Bool {
 }
 
 fn Outlook.hold(self, place: Place) -> Delay? {
+  claim if @is_fair(place)
+      and is_clear(@board)
+      and is_ready(@config, @board, @board.appliances[place.index], @now) {
+    result is none
+  }
+
   if @now < @config.timing.answer { return :starting_up }
   if @board.appliances[place.index].state is :stopping(_) { return :still_stopping }
   is_protection = place.priority is :freeze_protection
@@ -151,6 +176,11 @@ fn Outlook.halfway_wh(self) -> Int { (@config.reserve_wh + @config.charged_wh) /
 // Whether the job couldn't run even with the generator and a charged battery, so that no fuel
 // should be burned for it.
 fn Outlook.is_too_big(self, place: Place) -> Bool {
+  claim if counted_watts(@board) + place.job.surge_watts <= @board.supply.watts()
+      and (place.priority is :freeze_protection or has_charge_for(@board, place.job, @now)) {
+    not result
+  }
+
   supply = @board.supply
   room = @config.generator.watts - @lasting_watts(place)
   if place.job.surge_watts > supply.battery_watts + room { return true }
@@ -276,20 +306,29 @@ fn Outlook.background_watts(self) -> Int {
 
 // The draw once the surges are over, and the appliances that were just told to stop have done so.
 fn Outlook.settled_watts(self) -> Int {
-  @background_watts() + @turns().sum(turn => turn.job.steady_watts)
+  claim 0 <= result <= counted_watts(@board)
+
+  @background_watts() + @board.appliances.sum(unit => unit.settled_watts())
 }
 
 // The draw that this job shouldn't wait to see the end of. Freeze protection may run all winter.
 fn Outlook.lasting_watts(self, place: Place) -> Int {
+  claim 0 <= result <= counted_watts(@board)
+
   if place.priority is :freeze_protection { return @background_watts() }
-  heaters = @board.appliances.filter(unit => unit.priority is :freeze_protection)
-  @background_watts() + heaters.filter_map(unit => unit.turn()).sum(turn => turn.job.steady_watts)
+  @background_watts() + @board.appliances.sum(unit => if unit.priority is :freeze_protection {
+    unit.settled_watts()
+  } else {
+    0
+  })
 }
 
 // Returns the charge that it takes to see this job through, with all that's running. It looks as
 // far as the end of every unbreakable cycle, so that the job can't use the charge that one of them
 // needs.
 fn Outlook.charge_needed(self, job: Job) -> Int {
+  claim if has_charge_for(@board, job, @now) { result <= (@board.supply.spare_wh else 0) }
+
   span = max(job.remaining, @time_to_end_cycles())
   min(job.energy() + @running_energy(span), @energy_beyond_generator(job.steady_watts, span))
 }
@@ -307,6 +346,10 @@ fn Outlook.time_to_end_work(self) -> Duration {
 }
 
 fn Outlook.time_to_end_cycles(self) -> Duration {
+  claim result == 0s or any unit in @board.appliances {
+    unit.state is :granted(turn) and not turn.job.can_pause and turn.remaining(@now) == result
+  }
+
   @turns().filter(turn => not turn.job.can_pause).map(turn => turn.remaining(@now)).max() else 0s
 }
 

@@ -150,6 +150,22 @@ pub fn Switchboard.grant(edit self, index: Size, now: Duration, edit log: List<E
       and @appliances.sum(unit => unit.draw()) + @unmanaged_watts <= @supply.watts()
   }
 
+  // It refuses only for a reason that's true.
+  claim if result is some(reason) {
+    match reason {
+      :no_reading =>
+        @supply.spare_wh is none and @appliances[index].priority is not :freeze_protection
+      :reserve => @supply.spare_wh is some(spare_wh)
+        and spare_wh < 0
+        and @appliances[index].priority is not :freeze_protection
+      :staggered => any unit in @appliances { unit.surge_began() is not none }
+      :no_room => @appliances[index].job() is some(asked)
+        and @appliances.sum(unit => unit.draw()) + @unmanaged_watts + asked.surge_watts
+          > @supply.watts()
+      else => false
+    }
+  }
+
   claim if result is not none { identical(self, old self) }
 
   // The other claims see the turn as it was requested: with its whole surge, and unbreakable if it

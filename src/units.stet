@@ -8,7 +8,20 @@ pub type Period = time.Seconds where 0s < it <= 8760h, "must be above 0 seconds,
 
 // Returns the watt-hours that a draw uses in this time, rounded up. A negative time counts as none.
 pub fn energy(watts: Int, duration: Duration) -> Int {
+  claim covers(result, watts, duration) and not covers(result - 1, watts, duration)
+
   (watts * max(duration, 0s).round_up(1s).seconds()).ceil_div(3600)
+}
+
+// Whether this charge is enough for these watts, for this time in whole seconds.
+pub spec fn covers(charge_wh: Int, watts: Int, time: Duration) -> Bool {
+  watts * max(time, 0s).round_up(1s).seconds() <= charge_wh * 3600
+}
+
+pub proof fn less_is_covered(charge_wh: Int, watts: Int, less_watts: Int, time: Duration) {
+  claim if covers(charge_wh, watts, time) and less_watts <= watts {
+    covers(charge_wh, less_watts, time)
+  }
 }
 
 expect energy(1500, 20m) == 500

@@ -1,0 +1,57 @@
+// What the worker owes the cabin. One that granted nothing, or never stopped the generator, would
+// keep all of the safety rules, so Cabin.step also claims that it never leaves things like this.
+//
+// These are only for claims. They cover the plain cases, and share no code with the planner, which
+// acts in many others too.
+import ./appliance { Appliance, Job }
+import ./config { Config }
+import ./switchboard { Switchboard }
+import ./units { covers }
+
+// A job is ready to go and nothing is in its way, and yet no motor is starting.
+pub spec fn is_stalling(config: Config, board: Switchboard, now: Duration) -> Bool {
+  is_clear(board) and any unit in board.appliances { is_ready(config, board, unit, now) }
+}
+
+// No motor is starting, and there's room for any of the waiting jobs, so none needs to hold up the
+// others.
+pub spec fn is_clear(board: Switchboard) -> Bool {
+  every unit in board.appliances {
+    unit.surge_began() is none
+      and if unit.state is :waiting(job) {
+        counted_watts(board) + job.surge_watts <= board.supply.watts()
+      }
+  }
+}
+
+pub spec fn is_ready(config: Config, board: Switchboard, unit: Appliance, now: Duration) -> Bool {
+  :waiting(job) = unit.state else return false
+  now >= config.timing.answer
+    and now >= job.retry_at
+    and (unit.priority is :freeze_protection
+      or (has_charge_for(board, job, now) and is_worth_starting(config, board, job, now)))
+}
+
+// The spare charge alone could carry this job and all else, until it and every unbreakable cycle
+// have ended.
+pub spec fn has_charge_for(board: Switchboard, job: Job, now: Duration) -> Bool {
+  spare_wh = board.supply.spare_wh else return false
+  watts = counted_watts(board) + job.steady_watts
+  covers(spare_wh, watts, job.remaining) and every unit in board.appliances {
+    if unit.state is :granted(turn) and not turn.job.can_pause {
+      covers(spare_wh, watts, turn.remaining(now))
+    }
+  }
+}
+
+// The generator is running, or the job is due, or it's light.
+pub spec fn is_worth_starting(config: Config, board: Switchboard, job: Job, now: Duration) -> Bool {
+  time_to_start = config.generator.start + config.timing.answer + config.timing.surge
+  board.supply.generator_watts > 0
+    or now >= job.deadline - (time_to_start + job.remaining)
+    or covers(config.heavy_wh - 1, job.steady_watts, job.remaining)
+}
+
+pub spec fn counted_watts(board: Switchboard) -> Int {
+  board.appliances.sum(unit => unit.draw()) + board.unmanaged_watts
+}
