@@ -6,7 +6,7 @@ import ./events { About, Event, Ignored, has_postponed, logged_ml, logged_second
 import ./generator { Generator }
 import ./messages { Message, Named, Order, Start }
 import ./planner { Outlook, Proposal }
-import ./progress { is_clear, is_ready, is_stalling }
+import ./progress { is_at_reserve, is_clear, is_generator_idle, is_ready, is_stalling }
 import ./sunshine { Forecast }
 import ./supply { Battery, confirmed }
 import ./switchboard { Switchboard, keeps_marks, keeps_records }
@@ -72,7 +72,16 @@ pub fn Cabin.step(edit self, message: Message?, now: Duration) -> Outcome {
     }
   }
 
+  // It leaves no job waiting for nothing, and doesn't run the generator for nothing. At the
+  // reserve, the generator is off only while it rests after a failure.
   claim not is_stalling(@config, @board, now)
+  claim if @generator.state is :running(run) {
+    not is_generator_idle(@config, @board, now - run.since)
+  }
+
+  claim if is_at_reserve(@board) and @generator.state is :off { now < @generator.retry_at }
+  claim @generator.retry_at == (old @generator).retry_at
+    or (@generator.retry_at <= now + 10m and (old @generator).state is :starting(_) | :running(_))
 
   (appliances_before, generator_before) = (copy @board.appliances, @generator.state)
   var log = List<Event>()
@@ -212,6 +221,15 @@ spec fn is_logged_or_in_line(appliances: [Appliance], line: [(Size, Proposal)]) 
 
 fn Cabin.switch_generator(edit self, now: Duration, edit log: List<Event>) {
   proved require @board.supply == confirmed(@config, @battery, @generator.confirmed_watts(now), now)
+
+  claim if @generator.state is :running(run) {
+    not is_generator_idle(@config, @board, now - run.since)
+  }
+
+  claim if is_at_reserve(@board) and @generator.state is :off { now < @generator.retry_at }
+  claim if is_at_reserve(@board) and (old @generator).state is :running(_) {
+    @generator.state is :running(_)
+  }
 
   claim if is_stalling(@config, @board, now) { is_stalling(@config, old @board, now) }
 

@@ -15,7 +15,7 @@ pub type Generator {
   pub readonly timing: Timing,
   pub readonly state: State = :off,
   failures: Int = 0,
-  retry_at: Duration = 0s,
+  pub readonly retry_at: Duration = 0s,
 }
 
 pub type State = off | starting(ordered_at: Duration) | running(Run) | stopping(Stop)

@@ -3,7 +3,9 @@
 import ./appliance { Appliance, Job, Turn, retry_delay }
 import ./config { Config, Priority }
 import ./events { Delay, Need }
-import ./progress { counted_watts, has_charge_for, is_clear, is_ready }
+import ./progress {
+  counted_watts, has_charge_for, is_at_reserve, is_clear, is_generator_idle, is_ready,
+}
 import ./sunshine { Forecast }
 import ./switchboard { Switchboard }
 import ./units { covers, energy, less_is_covered }
@@ -193,6 +195,8 @@ fn Outlook.is_too_big(self, place: Place) -> Bool {
 
 // Returns why the generator should be started, if it should.
 pub fn Outlook.generator_need(self) -> Need? {
+  claim if is_at_reserve(@board) { result == :reserve_threatened }
+
   if @is_reserve_threatened() { return :reserve_threatened }
   if @line().any(place => @is_due(place) and @needs_generator(place)) { return :deadline }
   piled_wh = @piled_up_work()
@@ -232,6 +236,9 @@ fn Outlook.needs_generator(self, place: Place) -> Bool {
 // Whether the generator, which has run for this long, has done all that it can to put off the next
 // run.
 pub fn Outlook.is_generator_done(self, run_time: Duration) -> Bool {
+  claim if is_generator_idle(@config, @board, run_time) { result }
+  claim if is_at_reserve(@board) { not result }
+
   if run_time < @config.generator.min_run or @is_reserve_threatened() { return false }
   if @line().any(place => @can_share_run(place)) { return false }
 

@@ -55,3 +55,19 @@ pub spec fn is_worth_starting(config: Config, board: Switchboard, job: Job, now:
 pub spec fn counted_watts(board: Switchboard) -> Int {
   board.appliances.sum(unit => unit.draw()) + board.unmanaged_watts
 }
+
+// The generator has run for this long and has nothing left to do: no appliance wants anything, the
+// battery can carry the rest, and it's charged or has had its longest run.
+pub spec fn is_generator_idle(config: Config, board: Switchboard, run_time: Duration) -> Bool {
+  spare_wh = board.supply.spare_wh else return false
+  run_time >= config.generator.min_run
+    and (board.supply.charge_wh >= config.charged_wh or run_time >= config.generator.max_charge)
+    and board.unmanaged_watts <= board.supply.battery_watts
+    and covers(spare_wh, board.unmanaged_watts, 15m)
+    and every unit in board.appliances { unit.state is :idle }
+}
+
+// A fresh reading shows that the battery is down to the reserve.
+pub spec fn is_at_reserve(board: Switchboard) -> Bool {
+  board.supply.spare_wh is some(spare_wh) and spare_wh < 0
+}
