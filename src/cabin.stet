@@ -9,7 +9,7 @@ import ./planner { Outlook, Proposal }
 import ./progress { is_at_reserve, is_clear, is_generator_idle, is_ready, is_stalling }
 import ./sunshine { Forecast }
 import ./supply { Battery, confirmed }
-import ./switchboard { Switchboard, keeps_marks, keeps_records }
+import ./switchboard { Switchboard, keeps_jobs, keeps_marks, keeps_records }
 
 pub type Cabin {
   config: Config,
@@ -72,6 +72,13 @@ pub fn Cabin.step(edit self, message: Message?, now: Duration) -> Outcome {
     }
   }
 
+  // A request is taken, and its job is kept until it has had a turn or is withdrawn.
+  claim every i, unit in old @board.appliances {
+    if not unit.has_turn() and wants_turn(old @board.appliances, i, message) {
+      @board.appliances[i].job() is not none
+    }
+  }
+
   // It leaves no job waiting for nothing, and doesn't run the generator for nothing. At the
   // reserve, the generator is off only while it rests after a failure.
   claim not is_stalling(@config, @board, now)
@@ -97,6 +104,16 @@ pub fn Cabin.step(edit self, message: Message?, now: Duration) -> Outcome {
   Outcome { orders, log }
 }
 
+// Whether this message asks for a turn for the appliance, or leaves its earlier request standing.
+spec fn wants_turn(appliances: [Appliance], index: Int, message: Message?) -> Bool {
+  match message {
+    some(:request(request))
+      if appliances.find_where(unit => unit.name == request.appliance) == index => true
+    some(:done(from)) if from.appliance == appliances[index].name => false
+    else => appliances[index].is_waiting()
+  }
+}
+
 // Nobody will be watching the supply, so everything stops.
 pub fn Cabin.shut_down(take self, now: Duration) -> Outcome {
   // The last lines have all the fuel that's still to be logged.
@@ -110,6 +127,12 @@ pub fn Cabin.shut_down(take self, now: Duration) -> Outcome {
 }
 
 fn Cabin.hear(edit self, message: Message, now: Duration, edit log: List<Event>) {
+  claim every i, unit in old @board.appliances {
+    if not unit.has_turn() and wants_turn(old @board.appliances, i, message) {
+      @board.appliances[i].is_waiting()
+    }
+  }
+
   claim @generator.fuel_account(log, now) == (old @generator).fuel_account(old log, now)
   claim keeps_marks(old @board.appliances, old log, @board.appliances, log)
 
@@ -161,6 +184,7 @@ fn Cabin.outlook(self, now: Duration) -> Outlook {
 }
 
 fn Cabin.offer_turns(edit self, now: Duration, edit log: List<Event>) {
+  claim keeps_jobs(old @board.appliances, @board.appliances)
   claim not is_stalling(@config, @board, now)
   claim every unit in @board.appliances {
     if unit.is_waiting() { unit.is_marked_logged() }

@@ -38,6 +38,8 @@ pub type Switchboard {
   claim every method except [hear, pass_time, read_meter] {
     keeps_surges((old self).appliances, @appliances)
   }
+  // A job isn't lost, even with its turn. The two exceptions each claim when it may be.
+  claim every method except [hear, pass_time] { keeps_jobs((old self).appliances, @appliances) }
   // Each wait is logged afresh.
   claim every unit in @appliances {
     if unit.is_marked_logged() { unit.is_waiting() }
@@ -59,6 +61,11 @@ spec fn keeps_watts(before: [Appliance], after: [Appliance]) -> Bool {
 spec fn keeps_overdraws(before: [Appliance], after: [Appliance]) -> Bool {
   after.size == before.size
     and every i in 0..before.size { after[i].overdraw_watts == before[i].overdraw_watts }
+}
+
+pub spec fn keeps_jobs(before: [Appliance], after: [Appliance]) -> Bool {
+  after.size == before.size
+    and every i in 0..before.size { before[i].job() is none or after[i].job() is not none }
 }
 
 spec fn keeps_surges(before: [Appliance], after: [Appliance]) -> Bool {
@@ -233,6 +240,14 @@ pub fn Switchboard.hear(
     else => before.overdraw_watts
   }
 
+  // An appliance that says that it has stopped frees its watts. A waiting job stays until it's
+  // withdrawn.
+  claim if report is :done | :failed or (report is :off and not before.has_turn()) {
+    @appliances[index].draw() == 0
+  }
+
+  claim if before.is_waiting() and report is not :done { @appliances[index].is_waiting() }
+
   // Saying that it's running doesn't end a surge, and the first such report begins it afresh.
   claim if report is :running(_) { @appliances[index].draw() >= before.draw() }
   claim if report is :running(_) {
@@ -253,6 +268,21 @@ pub fn Switchboard.pass_time(edit self, timing: Timing, now: Duration, edit log:
     if unit.state is :granted(turn) and not @appliances[i].has_turn() {
       now - turn.since
         >= if turn.stage is :starting { timing.answer } else { turn.job.remaining + timing.overrun }
+    }
+  }
+
+  claim every i, unit in old @appliances {
+    if unit.is_waiting() { @appliances[i].is_waiting() }
+  }
+
+  // A surge doesn't hold up the other motors for longer than it has to.
+  claim every unit in @appliances {
+    if unit.surge_began() is some(began) {
+      match unit.state {
+        :stopping(stop) if not stop.is_ignored => now - stop.ordered_at < timing.answer
+        :granted(turn) if turn.stage is :starting => now - began < timing.answer
+        else => now - began < timing.surge
+      }
     }
   }
 
