@@ -6,7 +6,9 @@ import ./events { About, Event, Ignored, has_postponed, logged_ml, logged_second
 import ./generator { Generator }
 import ./messages { Message, Named, Order, Start }
 import ./planner { Outlook, Proposal }
-import ./progress { is_at_reserve, is_clear, is_generator_idle, is_ready, is_stalling }
+import ./progress {
+  counted_watts, is_at_reserve, is_clear, is_generator_idle, is_ready, is_stalling,
+}
 import ./sunshine { Forecast }
 import ./supply { Battery, confirmed }
 import ./switchboard { Switchboard, keeps_jobs, keeps_marks, keeps_records }
@@ -40,7 +42,7 @@ pub fn Cabin.stop_appliances(self) -> List<Order> {
 // the worker started.
 pub fn Cabin.step(edit self, message: Message?, now: Duration) -> Outcome {
   // The switchboard's rules are about the supply that's confirmed at this moment.
-  claim @board.supply == confirmed(@config, @battery, @generator.confirmed_watts(now), now)
+  claim @has_confirmed_supply(now)
 
   // That's the last reading, and the generator only for as long as its own last word counts.
   claim @battery
@@ -59,6 +61,16 @@ pub fn Cabin.step(edit self, message: Message?, now: Duration) -> Outcome {
       } else {
         (old @generator).state is :running(earlier) and run.heard_at == earlier.heard_at
       }
+  }
+
+  // The orders say just what has been decided.
+  claim are_orders_for(result.orders, old @board.appliances, @board.appliances)
+  claim are_generator_orders_for(result.orders, (old @generator).state, @generator.state)
+
+  // A generator that's still reporting is never told to stop under more than the battery can carry.
+  claim if (old @generator).state is :running(run) and @generator.state is :stopping(_) {
+    counted_watts(@board) <= @board.supply.battery_watts
+      or now - run.heard_at >= @config.timing.report_lifetime
   }
 
   // The generator's fuel is either in this log, or still to be logged.
@@ -87,8 +99,7 @@ pub fn Cabin.step(edit self, message: Message?, now: Duration) -> Outcome {
   }
 
   claim if is_at_reserve(@board) and @generator.state is :off { now < @generator.retry_at }
-  claim @generator.retry_at == (old @generator).retry_at
-    or (@generator.retry_at <= now + 10m and (old @generator).state is :starting(_) | :running(_))
+  claim @generator.rests_fairly(old @generator, now)
 
   (appliances_before, generator_before) = (copy @board.appliances, @generator.state)
   var log = List<Event>()
@@ -99,9 +110,11 @@ pub fn Cabin.step(edit self, message: Message?, now: Duration) -> Outcome {
   @offer_turns(now, edit log)
   @switch_generator(now, edit log)
 
-  var orders = orders_between(appliances_before, @board.appliances)
-  if generator_order(generator_before, @generator.state) is some(order) { orders.push(order) }
-  Outcome { orders, log }
+  Outcome { orders: @orders_since(appliances_before, generator_before), log }
+}
+
+spec fn Cabin.has_confirmed_supply(self, now: Duration) -> Bool {
+  @board.supply == confirmed(@config, @battery, @generator.confirmed_watts(now), now)
 }
 
 // Whether this message asks for a turn for the appliance, or leaves its earlier request standing.
@@ -127,6 +140,17 @@ pub fn Cabin.shut_down(take self, now: Duration) -> Outcome {
 }
 
 fn Cabin.hear(edit self, message: Message, now: Duration, edit log: List<Event>) {
+  claim if message is :generator(report) {
+    @generator.rests_fairly(old @generator, now) and match @generator.state {
+      :running(run) => report.state is :running and run.heard_at == now
+      :off => true
+      :starting(_) => @generator.state == (old @generator).state
+      :stopping(_) => (old @generator).state is :stopping(_)
+    }
+  } else {
+    identical(@generator, old @generator)
+  }
+
   claim every i, unit in old @board.appliances {
     if not unit.has_turn() and wants_turn(old @board.appliances, i, message) {
       @board.appliances[i].is_waiting()
@@ -173,6 +197,8 @@ fn Cabin.find(self, name: Str, edit log: List<Event>) -> Size? {
 }
 
 fn Cabin.update_supply(edit self, now: Duration, edit log: List<Event>) {
+  claim @has_confirmed_supply(now)
+  claim keeps_jobs(old @board.appliances, @board.appliances)
   claim keeps_records(old @board.appliances, old log, @board.appliances, log)
 
   supply = confirmed(@config, @battery, @generator.confirmed_watts(now), now)
@@ -184,6 +210,7 @@ fn Cabin.outlook(self, now: Duration) -> Outlook {
 }
 
 fn Cabin.offer_turns(edit self, now: Duration, edit log: List<Event>) {
+  claim @board.supply == old @board.supply
   claim keeps_jobs(old @board.appliances, @board.appliances)
   claim not is_stalling(@config, @board, now)
   claim every unit in @board.appliances {
@@ -244,7 +271,15 @@ spec fn is_logged_or_in_line(appliances: [Appliance], line: [(Size, Proposal)]) 
 }
 
 fn Cabin.switch_generator(edit self, now: Duration, edit log: List<Event>) {
-  proved require @board.supply == confirmed(@config, @battery, @generator.confirmed_watts(now), now)
+  proved require @has_confirmed_supply(now)
+
+  claim @has_confirmed_supply(now)
+  claim @generator.retry_at == (old @generator).retry_at
+  claim @generator.state == (old @generator).state or match (old @generator).state {
+    :off => @generator.state is :starting(_)
+    :running(_) => @generator.state is :stopping(_)
+    :starting(_) | :stopping(_) => false
+  }
 
   claim if @generator.state is :running(run) {
     not is_generator_idle(@config, @board, now - run.since)
@@ -265,7 +300,8 @@ fn Cabin.switch_generator(edit self, now: Duration, edit log: List<Event>) {
   // The generator is never turned off under a load that the battery can't carry.
   claim if (old @generator).state is :running(_) and @generator.state is not :running(_) {
     (old @board).appliances.sum(unit => unit.draw()) + (old @board).unmanaged_watts
-      <= (old @board).supply.battery_watts
+        <= (old @board).supply.battery_watts
+      and counted_watts(@board) <= @board.supply.battery_watts
   }
 
   if @generator.state is :running(run) {
@@ -279,6 +315,32 @@ fn Cabin.switch_generator(edit self, now: Duration, edit log: List<Event>) {
   }
 }
 
+fn Cabin.orders_since(self, appliances: [Appliance], was: generator.State) -> List<Order> {
+  proved require appliances.size == @board.appliances.size
+
+  claim are_orders_for(result, appliances, @board.appliances)
+  claim are_generator_orders_for(result, was, @generator.state)
+
+  var orders = orders_between(appliances, @board.appliances)
+  if generator_order(was, @generator.state) is some(order) { orders.push(order) }
+  orders
+}
+
+// The generator is told to start or to stop when that's decided, and at no other time but to repeat
+// a stop.
+spec fn are_generator_orders_for(
+  orders: [Order],
+  before: generator.State,
+  after: generator.State,
+) -> Bool {
+  orders.has(:start_generator) == (after is :starting(_) and after != before)
+    and if orders.has(:stop_generator) {
+      after is :stopping(_)
+    } else {
+      after is not :stopping(_) or before is :stopping(_)
+    }
+}
+
 fn generator_order(before: generator.State, after: generator.State) -> Order? {
   match after {
     :starting(_) if after != before => :start_generator
@@ -289,11 +351,42 @@ fn generator_order(before: generator.State, after: generator.State) -> Order? {
   }
 }
 
+// An appliance is told to start just when it gets a turn, and to stop when one is taken from it.
+// None is told to stop while it has one.
+spec fn are_orders_for(orders: [Order], before: [Appliance], after: [Appliance]) -> Bool {
+  after.size == before.size
+    and every order in orders {
+      match order {
+        :start(start) => any i in 0..after.size {
+          after[i].name == start.appliance and after[i].has_turn() and not before[i].has_turn()
+        }
+        :stop(stop) => any unit in after { unit.name == stop.appliance and not unit.has_turn() }
+        :start_generator | :stop_generator => true
+      }
+    }
+    and every i in 0..after.size {
+      if after[i].has_turn() and not before[i].has_turn() {
+        any order in orders { order is :start(start) and start.appliance == after[i].name }
+      } else if before[i].has_turn() and after[i].state is :stopping(_) {
+        any order in orders { order is :stop(stop) and stop.appliance == after[i].name }
+      } else {
+        true
+      }
+    }
+}
+
 // Orders are worked out from the switchboard's change, so they can't disagree with it. The stops
 // come first.
 fn orders_between(before: [Appliance], after: [Appliance]) -> List<Order> {
+  proved require after.size == before.size
+
+  claim are_orders_for(result, before, after)
+  claim every order in result { order is :start(_) | :stop(_) }
+
   var orders = List<Order>()
   for index, unit in after {
+    invariant are_orders_for(orders, before[..index], after[..index])
+
     if order_for(before[index], unit) is some(order) { orders.push(order) }
   }
 

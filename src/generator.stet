@@ -48,6 +48,12 @@ pub spec fn Generator.fuel_account(self, log: [Event], now: Duration) -> (Int, I
   (logged_seconds(log) + @unlogged_seconds(now), logged_ml(log) + @unlogged_ml(now))
 }
 
+// Only a generator that was starting or running begins a rest, and that's ten minutes at most.
+pub spec fn Generator.rests_fairly(self, before: Generator, now: Duration) -> Bool {
+  @retry_at == before.retry_at
+    or (@retry_at <= now + 10m and before.state is :starting(_) | :running(_))
+}
+
 pub fn Generator.new(engine: Engine, timing: Timing) -> Generator { Generator { engine, timing } }
 
 pub fn Generator.confirmed_watts(self, now: Duration) -> Watts {
@@ -77,6 +83,7 @@ pub fn Generator.hear(edit self, report: Report, now: Duration, edit log: List<E
   // A run lasts from its saying that it's running until it says otherwise.
   claim (@run() is not none) == (report is :running)
   claim if @run() is some(run) { run.heard_at == now }
+  claim @rests_fairly(old self, now)
 
   if report is :running { return @hear_running(now, edit log) }
   match copy @state {
@@ -109,6 +116,15 @@ pub fn Generator.pass_time(edit self, now: Duration, edit log: List<Event>) {
   claim if (old self).run() is some(run) and @run() is none {
     now - run.heard_at >= @timing.report_lifetime
   }
+
+  // It goes on counting as running for just as long as its last report does.
+  claim if old @state is :running(before) and now - before.heard_at < @timing.report_lifetime {
+    @state is :running(run) and run.heard_at == before.heard_at and @retry_at == old @retry_at
+  } else {
+    @state is not :running(_)
+  }
+
+  claim @rests_fairly(old self, now)
 
   if @run() is some(run) and now - run.logged_until >= fuel_interval { @log_fuel(now, edit log) }
   match copy @state {
