@@ -56,7 +56,11 @@ pub type World {
   is_generating: Bool = false,
   mail: Deque<Message> = Deque(),
   pub readonly log: List<Event> = [],
+  is_asking: Bool = true,
   start_attempts: Int = 0,
+  idle_time: Duration = 0s,
+  // The longest that the generator has run with the battery charged and no appliance on.
+  pub readonly longest_idle_run: Duration = 0s,
   pub readonly generator_runs: Int = 0,
   pub readonly generator_time: Duration = 0s,
   pub readonly broken_cycles: Int = 0,
@@ -90,6 +94,8 @@ pub fn World.live(edit self, time: Duration) {
   }
 }
 
+pub fn World.stop_asking(edit self) { @is_asking = false }
+
 // The sun rises at 6 and sets at 18.
 fn sun_watts(noon_watts: Int, time: Duration) -> Int {
   noon_watts * max(6 - ((time / 1h) % 24 - 12).abs(), 0) / 6
@@ -109,8 +115,15 @@ fn World.flow(edit self) {
   generated = if @is_generating { @site.generator_watts } else { 0 }
   expect surges <= 1 and load <= @site.inverter_watts + generated
   net_watts = generated + sun_watts(@weather.noon_watts, @now) - load
-  @joules = min(@joules + net_watts * time_step.seconds(), @site.capacity_wh * 3600)
+  @joules = (@joules + net_watts * time_step.seconds()).clamp(0, @site.capacity_wh * 3600)
+  expect @joules > 0 or @site.first_charge_wh < @site.reserve_wh
   if @is_generating { @generator_time += time_step }
+
+  is_idle = @is_generating
+    and @joules >= @site.charged_wh * 3600
+    and @machines.all(machine => machine.on_since is none)
+  @idle_time = if is_idle { @idle_time + time_step } else { 0s }
+  @longest_idle_run = max(@longest_idle_run, @idle_time)
 }
 
 fn World.report(edit self) {
@@ -166,7 +179,7 @@ fn World.run_machine(edit self, index: Size) {
     @mail.push_back(:done(Named { appliance: device.name }))
   }
 
-  if machine.left == 0s and (@now - time_step) % device.period == device.first {
+  if @is_asking and machine.left == 0s and (@now - time_step) % device.period == device.first {
     machine.left = device.run
     @mail.push_back(:request(Request {
       appliance: device.name,
@@ -198,6 +211,9 @@ fn World.obey(edit self, order: Order) {
       if machine.on_since.take() is not none and not device.can_pause {
         machine.left = device.run
         @broken_cycles += 1
+
+        // Nothing else fails here, so only the reserve may break a cycle, with 71 seconds in hand.
+        expect @joules < (@site.reserve_wh + 1) * 3600 + @site.inverter_watts * 71
       }
 
       @mail.push_back(:off(stop))
@@ -223,6 +239,8 @@ pub fn World.late_jobs(self) -> List<Text> {
 }
 
 pub fn World.runs_done(self, name: Str) -> Int { @machines[@index_of(name)].runs_done }
+
+pub fn World.has_work(self, name: Str) -> Bool { @machines[@index_of(name)].left > 0s }
 
 // Shuts the worker down, and compares the fuel in its log with the time that the generator ran.
 pub fn World.check_fuel(self) {

@@ -1,0 +1,196 @@
+// Generated cabins, of many sizes and with many mixes of jobs. The world checks the safety rules as
+// it goes, and these tests check that the work gets done and that the generator is turned off.
+import random
+import ./world { Device, Health, Site, Weather, World }
+
+data Chore {
+  is_essential: Bool,
+  steady: Int,
+  surge_factor: Int,
+  run_minutes: Int,
+  first_hour: Int,
+  period_hours: Int,
+  slack_hours: Int,  // how long it can wait and still be on time
+  can_pause: Bool,
+}
+
+data Plan {
+  capacity_wh: Int,
+  first_percent: Int,
+  inverter_watts: Int,
+  generator_watts: Int,
+  lights_watts: Int,
+  heat_watts: Int,
+  chores: List<Chore>,
+}
+
+fn between(edit rng: random.Rng, low: Int, high: Int) -> Int { low + rng.below(high - low + 1) }
+
+// Generated numbers lean to the ends of their ranges, where few cabins are, so these are drawn from
+// a seed. Small batteries and light jobs are the commonest.
+fn Plan.draw(seed: u64) -> Plan {
+  var rng = random.new(seed), chores = List<Chore>()
+  for _ in 0..between(edit rng, 0, 6) {
+    most_watts = between(edit rng, 50, 3000)
+    chores.push(Chore {
+      is_essential: rng.below(2) == 0,
+      steady: between(edit rng, 50, most_watts),
+      surge_factor: between(edit rng, 1, 4),
+      run_minutes: between(edit rng, 1, 180),
+      first_hour: between(edit rng, 0, 23),
+      period_hours: between(edit rng, 1, 24),
+      slack_hours: between(edit rng, 1, 24),
+      can_pause: rng.below(2) == 0,
+    })
+  }
+
+  most_wh = between(edit rng, 2000, 20_000)
+  Plan {
+    capacity_wh: between(edit rng, 2000, most_wh),
+    first_percent: between(edit rng, 0, 100),
+    inverter_watts: between(edit rng, 800, 6000),
+    generator_watts: between(edit rng, 800, 6000),
+    lights_watts: between(edit rng, 0, 300),
+    heat_watts: between(edit rng, 0, 300),
+    chores,
+  }
+}
+
+fn Plan.site(self) -> Site {
+  var devices: List<Device> = [
+    Device {
+      name: "heat_trace",
+      priority: :freeze_protection,
+      surge: @heat_watts,
+      steady: @heat_watts,
+      run: 20m,
+      first: 0s,
+      period: 1h,
+      deadline: 30m,
+      can_pause: true,
+    },
+  ]
+
+  for index, chore in @chores {
+    run = 1m * chore.run_minutes
+    devices.push(Device {
+      name: "chore{index}",
+      priority: if chore.is_essential { :essential } else { :optional },
+      surge: chore.steady * chore.surge_factor,
+      steady: chore.steady,
+      run,
+      first: 1h * (chore.first_hour % chore.period_hours),
+      period: 1h * chore.period_hours,
+      deadline: run + 1h * chore.slack_hours,
+      can_pause: chore.can_pause,
+    })
+  }
+
+  Site {
+    capacity_wh: @capacity_wh,
+    reserve_wh: @capacity_wh / 5,
+    charged_wh: @capacity_wh * 9 / 10,
+    first_charge_wh: @capacity_wh * @first_percent / 100,
+    inverter_watts: @inverter_watts,
+    generator_watts: @generator_watts,
+    lights_watts: @lights_watts,
+    devices,
+  }
+}
+
+// What the generator has left for chores.
+fn Plan.room(self) -> Int { @generator_watts - @lights_watts - @heat_watts }
+
+// Whether the device could run beside the lights and the heat trace, with the generator on and a
+// battery that starts out charged. A tenth of the battery is left for the worker's margins.
+fn Plan.can_run(self, device: Device) -> Bool {
+  device.surge <= @inverter_watts + @room()
+    and (device.steady - @room()) * device.run.seconds() <= @capacity_wh * 6 / 10 * 3600
+}
+
+// Whether the battery starts above the reserve, and no chore ever has to wait for another to end.
+fn Plan.is_roomy(self) -> Bool {
+  total = @chores.sum(chore => chore.steady)
+  @first_percent > 25
+    and total <= @room()
+    and @chores.all(
+      chore => total + chore.steady * (chore.surge_factor - 1) <= @inverter_watts + @room()
+    )
+}
+
+// Lives a day of requests, and then two more in which to catch up.
+fn check_cabin(plan: Plan, weather: Weather, health: Health) {
+  site = plan.site()
+  var world = World.new(site, weather, health)
+  world.live(24h)
+  world.stop_asking()
+  world.live(48h)
+  for device in site.devices.filter(device => plan.can_run(device)) {
+    expect world.runs_done(device.name) > 0 and not world.has_work(device.name)
+  }
+
+  if health is :sound and plan.is_roomy() {
+    expect world.late_jobs() == [] and world.broken_cycles == 0
+  }
+
+  // Its shortest run is 15 minutes.
+  expect world.longest_idle_run <= 15m
+  world.check_fuel()
+}
+
+test "in any cabin, every job that can be done is done, and the generator is turned off" (
+  seed: u64,
+  weather: Weather,
+  is_balky: Bool,
+) {
+  check_cabin(Plan.draw(seed), weather, if is_balky { :balky } else { :sound })
+}
+
+test "the same, in a hundred cabins that are tried every time" {
+  seed = each(0..100)
+  check_cabin(
+    Plan.draw(u64(seed)),
+    Weather.all[seed % 3],
+    if seed % 2 == 0 { :balky } else { :sound },
+  )
+}
+
+test "no cabin burns fuel for a job that its inverter and generator couldn't start" (seed: u64) {
+  plan = Plan { ..Plan.draw(seed), first_percent: 50, lights_watts: 0, heat_watts: 0 }
+  most_watts = plan.inverter_watts + plan.generator_watts
+  chores = plan.chores.map(chore => Chore { ..chore, steady: most_watts / chore.surge_factor + 1 })
+
+  var world = World.new(Plan { ..plan, chores }.site(), :dark, :sound)
+  world.live(48h)
+  expect world.generator_runs == 0
+}
+
+// Returns an optional job that can't pause, and is asked for at once.
+fn cycle(steady: Int, surge_factor: Int, run_minutes: Int, period_hours: Int) -> Chore {
+  Chore {
+    is_essential: false,
+    steady,
+    surge_factor,
+    run_minutes,
+    first_hour: 0,
+    period_hours,
+    slack_hours: 1,
+    can_pause: false,
+  }
+}
+
+// The short cycle is started on a reading that's about to fall to the reserve, and has to run
+// again.
+test "a small cabin that starts with an empty battery catches up" {
+  plan = Plan {
+    capacity_wh: 2000,
+    first_percent: 0,
+    inverter_watts: 800,
+    generator_watts: 809,
+    lights_watts: 0,
+    heat_watts: 4,
+    chores: [cycle(50, 1, 1, 1), cycle(1004, 1, 32, 1)],
+  }
+
+  check_cabin(plan, :sunny, each(:sound, :balky))
+}
