@@ -38,8 +38,9 @@
 - Other work stops a little above the reserve: by what the battery could deliver flat out until a
   reading has expired and the appliances have stopped. With no fresh reading it stops too, even an
   unbreakable cycle, and even if the generator is running.
-- A job starts only if the stored charge and the running generator can see it through, along with
-  the unbreakable cycles. Work that can pause is paused before it uses the charge that a cycle needs.
+- A job starts only if the charge at the last reading and the running generator can see it through,
+  with its surge and the unbreakable cycles. Work that can pause is paused before it uses the charge
+  that a cycle needs. Freeze protection isn't, so a run of it that's asked for later can break a cycle.
 - A job that couldn't run in one go with the generator and a charged battery waits as `too_big`, and
   burns no fuel.
 - When the supply falls, work that can pause goes before unbreakable cycles. Within each, a job that

@@ -4,7 +4,7 @@ import ./appliance { Appliance, Job, Turn, retry_delay }
 import ./config { Config, Priority }
 import ./events { Delay, Need }
 import ./progress {
-  counted_watts, has_charge_for, is_at_reserve, is_clear, is_generator_idle, is_ready,
+  counted_watts, has_charge_for, is_at_reserve, is_clear, is_generator_idle, is_ready, surge_wh,
 }
 import ./sunshine { Forecast }
 import ./switchboard { Switchboard }
@@ -152,7 +152,7 @@ fn Outlook.hold(self, place: Place) -> Delay? {
 
   spare_wh = @board.supply.spare_wh else return :no_reading
   if spare_wh < 0 { return :reserve }
-  if @charge_needed(place.job) > spare_wh { return :low_charge }
+  if @charge_needed(place.job) + @surge_energy(place.job) > spare_wh { return :low_charge }
   if @is_heavy(place) and not @is_time_for_heavy(place) { return :gathering }
   none
 }
@@ -179,7 +179,8 @@ fn Outlook.halfway_wh(self) -> Int { (@config.reserve_wh + @config.charged_wh) /
 // should be burned for it.
 fn Outlook.is_too_big(self, place: Place) -> Bool {
   claim if counted_watts(@board) + place.job.surge_watts <= @board.supply.watts()
-      and (place.priority is :freeze_protection or has_charge_for(@board, place.job, @now)) {
+      and (place.priority is :freeze_protection
+        or has_charge_for(@config, @board, place.job, @now)) {
     not result
   }
 
@@ -190,7 +191,8 @@ fn Outlook.is_too_big(self, place: Place) -> Bool {
 
   spare_wh = supply.spare_wh else return false
   spare_when_charged = spare_wh + max(@config.charged_wh - supply.charge_wh, 0)
-  energy(max(place.job.steady_watts - room, 0), place.job.remaining) > spare_when_charged
+  run_wh = energy(max(place.job.steady_watts - room, 0), place.job.remaining)
+  run_wh + @surge_energy(place.job) > spare_when_charged
 }
 
 // Returns why the generator should be started, if it should.
@@ -334,10 +336,25 @@ fn Outlook.lasting_watts(self, place: Place) -> Int {
 // far as the end of every unbreakable cycle, so that the job can't use the charge that one of them
 // needs.
 fn Outlook.charge_needed(self, job: Job) -> Int {
-  claim if has_charge_for(@board, job, @now) { result <= (@board.supply.spare_wh else 0) }
+  claim if has_charge_for(@config, @board, job, @now) {
+    result + surge_wh(@config, job) <= (@board.supply.spare_wh else 0)
+  }
 
   span = max(job.remaining, @time_to_end_cycles())
+  spec spare_wh = (@board.supply.spare_wh else 0) - surge_wh(@config, job)
+  prove if has_charge_for(@config, @board, job, @now) {
+    covers(spare_wh, counted_watts(@board) + job.steady_watts, span)
+  }
+
   min(job.energy() + @running_energy(span), @energy_beyond_generator(job.steady_watts, span))
+}
+
+// What the job's start takes beyond its steady draw. It's little, but a cycle that starts with just
+// enough charge would be broken at its very end for the lack of it.
+fn Outlook.surge_energy(self, job: Job) -> Int {
+  claim result == surge_wh(@config, job)
+
+  energy(job.surge_watts - job.steady_watts, @config.timing.answer + @config.timing.surge)
 }
 
 // What the battery would have to give if the present draw, and this much more, lasted the whole

@@ -29,19 +29,25 @@ pub spec fn is_ready(config: Config, board: Switchboard, unit: Appliance, now: D
   now >= config.timing.answer
     and now >= job.retry_at
     and (unit.priority is :freeze_protection
-      or (has_charge_for(board, job, now) and is_worth_starting(config, board, job, now)))
+      or (has_charge_for(config, board, job, now) and is_worth_starting(config, board, job, now)))
 }
 
-// The spare charge alone could carry this job and all else, until it and every unbreakable cycle
-// have ended.
-pub spec fn has_charge_for(board: Switchboard, job: Job, now: Duration) -> Bool {
-  spare_wh = board.supply.spare_wh else return false
+// The spare charge alone could start this job, and carry it and all else until it and every
+// unbreakable cycle have ended.
+pub spec fn has_charge_for(config: Config, board: Switchboard, job: Job, now: Duration) -> Bool {
+  charge_wh = board.supply.spare_wh else return false
+  spare_wh = charge_wh - surge_wh(config, job)
   watts = counted_watts(board) + job.steady_watts
   covers(spare_wh, watts, job.remaining) and every unit in board.appliances {
     if unit.state is :granted(turn) and not turn.job.can_pause {
       covers(spare_wh, watts, turn.remaining(now))
     }
   }
+}
+
+pub spec fn surge_wh(config: Config, job: Job) -> Int {
+  seconds = (config.timing.answer + config.timing.surge).round_up(1s).seconds()
+  ((job.surge_watts - job.steady_watts) * seconds).ceil_div(3600)
 }
 
 // The generator is running, or the job is due, or it's light.

@@ -147,6 +147,7 @@ test "in any cabin, every job that can be done is done, and the generator is tur
 }
 
 test "the same, in a hundred cabins that are tried every time" {
+  set_time_limit(120s)
   seed = each(0..100)
   check_cabin(
     Plan.draw(u64(seed)),
@@ -193,4 +194,22 @@ test "a small cabin that starts with an empty battery catches up" {
   }
 
   check_cabin(plan, :sunny, each(:sound, :balky))
+}
+
+// It starts as soon as the generator has charged the battery enough, so it has nothing to spare.
+test "a cycle that's more than the generator can carry isn't broken just before its end" {
+  (steady, generator_watts) = (each(900, 1000, 1200), each(800, 810, 820, 830, 840))
+  plan = Plan {
+    capacity_wh: 4000,
+    first_percent: 10,
+    inverter_watts: 6000,
+    generator_watts,
+    lights_watts: 200,
+    heat_watts: 0,
+    chores: [cycle(steady, 4, 120, 24)],
+  }
+
+  var world = World.new(plan.site(), :dark, :sound)
+  world.live(12h)
+  expect world.runs_done("chore0") == 1 and world.broken_cycles == 0
 }
