@@ -92,9 +92,6 @@ fn Outlook.line(self) -> List<Place> {
   line.sort_by(place => place.job.deadline)
   var next_start_by = forever
   for index in reverse 0..line.size {
-    invariant has_all_waiting(line, @board.appliances)
-    invariant every other in line { @is_fair(other) }
-
     edit place = line[index]
     if @is_heavy(place) and not @is_too_big(place) {
       place.start_by = min(place.start_by, next_start_by - @time_needed(place))

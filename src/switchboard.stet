@@ -314,7 +314,7 @@ pub fn Switchboard.read_meter(
   edit log: List<Event>,
 ) {
   // Every watt on the meter is counted.
-  claim @draw() >= load_watts
+  claim @appliances.sum(unit => unit.draw()) + @unmanaged_watts >= load_watts
 
   // The meter shows that an appliance's watts have gone only if it reads half of them or less.
   claim @appliances.size == (old @appliances).size
@@ -372,6 +372,7 @@ pub fn Switchboard.set_supply(edit self, supply: Supply, now: Duration, edit log
     cause: StopCause = if supply.spare_wh is none { :no_reading } else { :reserve }
     for index in 0..@appliances.size {
       invariant cycle_load(@appliances) <= cycle_load(old @appliances)
+      invariant keeps_surges(old @appliances, @appliances)  // This keeps the proof quick.
       invariant keeps_records(old @appliances, old log, @appliances, log)
 
       if @appliances[index].has_turn() and @appliances[index].priority is not :freeze_protection {
@@ -383,6 +384,7 @@ pub fn Switchboard.set_supply(edit self, supply: Supply, now: Duration, edit log
   spec after_reserve = @appliances
   while unbreakable_watts(@appliances) > supply.watts() {
     invariant cycle_load(after_reserve) > supply.watts() or identical(@appliances, after_reserve)
+    invariant keeps_surges(old @appliances, @appliances)  // This keeps the proof quick.
     invariant keeps_records(old @appliances, old log, @appliances, log)
 
     index = next_to_shed(@appliances, true, supply.watts()) else panic("a cycle is drawing power")
@@ -393,6 +395,7 @@ pub fn Switchboard.set_supply(edit self, supply: Supply, now: Duration, edit log
   while @appliances.sum(unit => unit.granted_watts()) + @appliances.sum(unit => unit.stuck_watts())
       > supply.watts() {
     invariant cycle_load(@appliances) <= supply.watts()
+    invariant keeps_surges(old @appliances, @appliances)  // This keeps the proof quick.
     invariant keeps_records(old @appliances, old log, @appliances, log)
 
     room = supply.watts() - unbreakable_watts(@appliances)
