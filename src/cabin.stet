@@ -4,7 +4,7 @@ import ./appliance { Appliance, Job, Report }
 import ./config { Config }
 import ./events { About, Event, Ignored, has_postponed, logged_ml, logged_seconds }
 import ./generator { Generator }
-import ./messages { Message, Named, Order, Start }
+import ./messages { Message, Named, Order, Request, Start }
 import ./planner { Outlook, Proposal }
 import ./progress {
   counted_watts, is_at_reserve, is_clear, is_generator_idle, is_ready, is_stalling,
@@ -120,11 +120,21 @@ spec fn Cabin.has_confirmed_supply(self, now: Duration) -> Bool {
 // Whether this message asks for a turn for the appliance, or leaves its earlier request standing.
 spec fn wants_turn(appliances: [Appliance], index: Int, message: Message?) -> Bool {
   match message {
-    some(:request(request))
-      if appliances.find_where(unit => unit.name == request.appliance) == index => true
+    some(:request(request)) if index_of(appliances, request.appliance) == index => true
     some(:done(from)) if from.appliance == appliances[index].name => false
     else => appliances[index].is_waiting()
   }
+}
+
+spec fn index_of(appliances: [Appliance], name: Str) -> Int? {
+  appliances.find_where(unit => unit.name == name)
+}
+
+spec fn is_counted_for(unit: Appliance, request: Request) -> Bool {
+  unit.job() is some(job)
+    and job.surge_watts >= request.surge_watts
+    and job.steady_watts >= request.steady_watts
+    and job.can_pause == request.can_pause
 }
 
 // Nobody will be watching the supply, so everything stops.
@@ -157,8 +167,26 @@ fn Cabin.hear(edit self, message: Message, now: Duration, edit log: List<Event>)
     }
   }
 
+  // The figures in each message reach the switchboard, for the appliance that it names.
+  spec before = old @board.appliances
+  claim match message {
+    :battery(reading) => counted_watts(@board) >= reading.load_watts
+    :request(request) => every i, unit in before {
+      if index_of(before, request.appliance) == i and not unit.has_turn() {
+        is_counted_for(@board.appliances[i], request)
+      }
+    }
+    :running(from) => every i, unit in @board.appliances {
+      if index_of(before, from.appliance) == i {
+        unit.lasting_watts() >= from.watts
+          and (unit.job()?.steady_watts else from.watts) >= from.watts
+      }
+    }
+    else => true
+  }
+
   claim @generator.fuel_account(log, now) == (old @generator).fuel_account(old log, now)
-  claim keeps_marks(old @board.appliances, old log, @board.appliances, log)
+  claim keeps_marks(before, old log, @board.appliances, log)
 
   match message {
     :battery(reading) => {

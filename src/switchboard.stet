@@ -40,6 +40,8 @@ pub type Switchboard {
   }
   // A job isn't lost, even with its turn. The two exceptions each claim when it may be.
   claim every method except [hear, pass_time] { keeps_jobs((old self).appliances, @appliances) }
+  // Only a new request can lower a job's watts, or make an unbreakable one able to pause.
+  claim every method except [request] { keeps_needs((old self).appliances, @appliances) }
   // Each wait is logged afresh.
   claim every unit in @appliances {
     if unit.is_marked_logged() { unit.is_waiting() }
@@ -66,6 +68,16 @@ spec fn keeps_overdraws(before: [Appliance], after: [Appliance]) -> Bool {
 pub spec fn keeps_jobs(before: [Appliance], after: [Appliance]) -> Bool {
   after.size == before.size
     and every i in 0..before.size { before[i].job() is none or after[i].job() is not none }
+}
+
+spec fn keeps_needs(before: [Appliance], after: [Appliance]) -> Bool {
+  after.size == before.size and every i in 0..before.size {
+    if before[i].job() is some(earlier) and after[i].job() is some(job) {
+      job.surge_watts >= earlier.surge_watts
+        and job.steady_watts >= earlier.steady_watts
+        and job.can_pause == earlier.can_pause
+    }
+  }
 }
 
 spec fn keeps_surges(before: [Appliance], after: [Appliance]) -> Bool {
