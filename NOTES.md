@@ -5,6 +5,14 @@
   8, since silence doesn't show that it has gone. An old reading is no supply either, so even the
   lights keep a running generator on until the next reading, and that burns fuel. A large load can
   also keep freeze protection waiting until then, if the generator can't carry both.
+- **Should a generator that has gone quiet be stopped under load?** Here it is, as README.md says,
+  though rule 6 makes no such exception. If it's still running, and the kettle or a saw that's yet
+  to stop is more than the battery can carry, the inverter trips. Waiting for the load to go would
+  be safer there, but would put off restarting a generator that has really died.
+- **How long should a higher reported figure be held against an appliance?** Here it's until the
+  appliance says `done` or is switched off during a turn, by rule 8. So one wild report can leave a
+  job waiting as `too_big`, even freeze protection, until it's withdrawn with `done` and asked for
+  again.
 
 ## Rules that must always hold
 1. The appliances that have a turn, with their starting surges, never draw more than the supply
@@ -40,7 +48,8 @@
   unbreakable cycle, and even if the generator is running.
 - A job starts only if the charge at the last reading and the running generator can see it through,
   with its surge and the unbreakable cycles. Work that can pause is paused before it uses the charge
-  that a cycle needs. Freeze protection isn't, so a run of it that's asked for later can break a cycle.
+  that a cycle needs. Freeze protection isn't, so a run of it that's asked for later can break a
+  cycle.
 - A job that couldn't run in one go with the generator and a charged battery waits as `too_big`, and
   burns no fuel.
 - When the supply falls, work that can pause goes before unbreakable cycles. Within each, a job that
@@ -62,11 +71,12 @@
 - An order to stop is repeated until it's answered. A silent appliance counts as off once a report's
   lifetime has passed and the whole cabin draws no more than half of its steady watts. A generator
   counts as off after that much silence.
-- Draw that the worker didn't grant, such as the lights, leaves less room for new turns, but ends none.
+- Draw that the worker didn't grant, such as the lights, leaves less room for new turns, but ends
+  none.
 - The reserve is threatened when what's running would reach it within 15 minutes, or before the
   unbreakable cycles end, allowing for the expected sunshine.
-- The next 6 hours' sunshine counts toward `charged_wh`, but only for the upper half of the way there
-  from the reserve.
+- The next 6 hours' sunshine counts toward `charged_wh`, but only for the upper half of the way
+  there from the reserve.
 - A generator that was started by hand is used, and stopped, like any other. One that's switched off
   by hand counts as stalled, and is started again if it's needed.
 - Nothing is kept between runs of the worker but the log. It begins by stopping every appliance, and
