@@ -239,6 +239,13 @@ pub fn Appliance.start(edit self, now: Duration, edit log: List<Event>) {
 
 // Ends the turn, and keeps the job for a later one.
 pub fn Appliance.interrupt(edit self, cause: StopCause, now: Duration, edit log: List<Event>) {
+  claim @surge_began() == (old self).surge_began() and @draw() == (old self).draw()
+  claim (old self).job() is some(earlier)
+    and @job() is some(job)
+    and job.surge_watts == earlier.surge_watts
+    and job.steady_watts == earlier.steady_watts
+    and job.can_pause == earlier.can_pause
+
   :granted(turn) = @state else panic("only a turn can be interrupted")
   @end_turn(turn, unfinished(turn, now), cause, now, edit log)
 }

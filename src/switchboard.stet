@@ -115,6 +115,10 @@ spec fn lacks_line(unit: Appliance, log: [Event]) -> Bool {
   unit.is_marked_logged() and not has_postponed(log, unit.name)
 }
 
+spec fn keeps_through_stops(before: [Appliance], after: [Appliance]) -> Bool {
+  keeps_surges(before, after) and keeps_jobs(before, after) and keeps_needs(before, after)
+}
+
 spec fn cycle_load(appliances: [Appliance]) -> Int {
   appliances.sum(unit => if unit.is_unbreakable() { unit.granted_watts() } else { 0 })
 }
@@ -363,10 +367,9 @@ pub fn Switchboard.set_supply(edit self, supply: Supply, now: Duration, edit log
   claim @supply == supply
 
   // It ends no turn that it needn't.
-  claim if (old @appliances).sum(unit => unit.draw()) <= supply.watts()
-      and (supply.is_reserve_safe() or not (old @supply).is_reserve_safe()) {
-    identical(@appliances, old @appliances)
-  }
+  spec is_enough = (old @appliances).sum(unit => unit.draw()) <= supply.watts()
+    and (supply.is_reserve_safe() or not (old @supply).is_reserve_safe())
+  claim if is_enough { identical(@appliances, old @appliances) }
 
   // A cycle is broken only if the cycles alone are more than the supply, or to save the reserve.
   claim @appliances.size == (old @appliances).size
@@ -379,12 +382,17 @@ pub fn Switchboard.set_supply(edit self, supply: Supply, now: Duration, edit log
 
   claim keeps_records(old @appliances, old log, @appliances, log)
 
+  prove cycle_load(@appliances) <= @appliances.sum(unit => unit.draw())
+    and @appliances.sum(unit => unit.granted_watts()) + @appliances.sum(unit => unit.stuck_watts())
+      <= @appliances.sum(unit => unit.draw())
+
   @supply = supply
   if not supply.is_reserve_safe() {
     cause: StopCause = if supply.spare_wh is none { :no_reading } else { :reserve }
     for index in 0..@appliances.size {
       invariant cycle_load(@appliances) <= cycle_load(old @appliances)
-      invariant keeps_surges(old @appliances, @appliances)  // This keeps the proof quick.
+      invariant keeps_through_stops(old @appliances, @appliances)
+      invariant if is_enough { identical(@appliances, old @appliances) }
       invariant keeps_records(old @appliances, old log, @appliances, log)
 
       if @appliances[index].has_turn() and @appliances[index].priority is not :freeze_protection {
@@ -396,7 +404,8 @@ pub fn Switchboard.set_supply(edit self, supply: Supply, now: Duration, edit log
   spec after_reserve = @appliances
   while unbreakable_watts(@appliances) > supply.watts() {
     invariant cycle_load(after_reserve) > supply.watts() or identical(@appliances, after_reserve)
-    invariant keeps_surges(old @appliances, @appliances)  // This keeps the proof quick.
+    invariant keeps_through_stops(old @appliances, @appliances)
+    invariant if is_enough { identical(@appliances, old @appliances) }
     invariant keeps_records(old @appliances, old log, @appliances, log)
 
     index = next_to_shed(@appliances, true, supply.watts()) else panic("a cycle is drawing power")
@@ -407,7 +416,8 @@ pub fn Switchboard.set_supply(edit self, supply: Supply, now: Duration, edit log
   while @appliances.sum(unit => unit.granted_watts()) + @appliances.sum(unit => unit.stuck_watts())
       > supply.watts() {
     invariant cycle_load(@appliances) <= supply.watts()
-    invariant keeps_surges(old @appliances, @appliances)  // This keeps the proof quick.
+    invariant keeps_through_stops(old @appliances, @appliances)
+    invariant if is_enough { identical(@appliances, old @appliances) }
     invariant keeps_records(old @appliances, old log, @appliances, log)
 
     room = supply.watts() - unbreakable_watts(@appliances)
