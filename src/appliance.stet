@@ -245,6 +245,8 @@ pub fn Appliance.interrupt(edit self, cause: StopCause, now: Duration, edit log:
     and job.surge_watts == earlier.surge_watts
     and job.steady_watts == earlier.steady_watts
     and job.can_pause == earlier.can_pause
+    and job.logged_delays == earlier.logged_delays
+  claim log == old log + [:stopped(Stopped { appliance: @name, reason: cause })]
 
   :granted(turn) = @state else panic("only a turn can be interrupted")
   @end_turn(turn, unfinished(turn, now), cause, now, edit log)

@@ -116,7 +116,11 @@ spec fn lacks_line(unit: Appliance, log: [Event]) -> Bool {
 }
 
 spec fn keeps_through_stops(before: [Appliance], after: [Appliance]) -> Bool {
-  keeps_surges(before, after) and keeps_jobs(before, after) and keeps_needs(before, after)
+  keeps_surges(before, after)
+    and keeps_jobs(before, after)
+    and keeps_needs(before, after)
+    and keeps_watts(before, after)
+    and keeps_overdraws(before, after)
 }
 
 spec fn cycle_load(appliances: [Appliance]) -> Int {
