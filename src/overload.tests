@@ -129,7 +129,12 @@ fn World.obey(edit self, order: Order) {
 fn device_named(name: Str) -> Device { Device.from_name(name) else panic("it's in the config") }
 
 fn Machine.is_changing(self, now: Duration) -> Bool {
-  if @stopped_at is some(at) { return now - at < 10s }
+  if @stopped_at is some(at) {
+    // One that first says that it's running within its time to answer still has its whole surge.
+    return now - at < 10s
+      or (@running_since is some(first) and first - at < 10s and now - first < 5s)
+  }
+
   not (@running_since is some(since) and now - since >= 5s)
 }
 
@@ -204,11 +209,7 @@ fn World.play(edit self, step: Step) {
   }
 }
 
-test "watts that were shown never overload the inverter" (
-  kettle: Kettle,
-  figure: Figure,
-  steps: List<Step>,
-) {
+fn check_steps(kettle: Kettle, figure: Figure, steps: List<Step>) {
   var world = World.new()
   for step in [Step.kettle(kettle), :meter(false)] + steps { world.play(step) }
 
@@ -222,4 +223,29 @@ test "watts that were shown never overload the inverter" (
   // So does a second try, by those that were stopped.
   for device in Device.all { world.play(:obey_stop(device)) }
   for step in [Step.wait(:minute), :meter(false)] { world.play(step) }
+}
+
+test "watts that were shown never overload the inverter" (
+  kettle: Kettle,
+  figure: Figure,
+  steps: List<Step>,
+) {
+  check_steps(kettle, figure, steps)
+}
+
+test "a surge that outlasts the time to answer a stop hides the kettle only until it's over" {
+  late_start: List<Step> = [
+    :ask(:heat_trace),
+    :kettle(:low),
+    :wait(:minute),
+    :wait(:moment),
+    :wait(:surge),
+    :running(:heat_trace, :same),
+    :wait(:moment),
+    :wait(:moment),
+    :meter(false),
+  ]
+
+  check_steps(:off, :same, late_start)
+  check_steps(:off, :same, late_start + [:wait(:moment), :meter(false)])
 }
