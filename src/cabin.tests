@@ -502,3 +502,31 @@ test "a job that's paused for another is logged as waiting at once" {
   expect bench.ask("pump", 1100, 5m) == "stop saw"
   expect bench.delays("saw") == [:still_stopping]
 }
+
+test "a generator that goes quiet isn't stopped under the kettle" {
+  var bench = ready_bench()
+  expect bench.meter(1900, max_watts: 1500) + bench.engine(:running) == ""
+  bench.is_generating = false
+  for _ in 0..10 {
+    expect bench.wait(30s) + bench.meter(1900, max_watts: 1500) == ""
+  }
+
+  expect bench.meter(1500, max_watts: 1500) == "stop generator"
+}
+
+test "a generator that goes quiet isn't stopped until the saw is off" {
+  var bench = ready_bench()
+  bench.reading = Reading { charge_wh: 9500, max_watts: 1500, load_watts: 0 }
+  _ = bench.engine(:running) + bench.wait(5s)
+  expect bench.ask("saw", 2000, 1h) + bench.run("saw") == "start saw"
+  bench.is_generating = false
+  expect bench.wait(1m) == "stop saw" and bench.off("saw") == "stop generator"
+}
+
+test "a stop that the generator missed isn't repeated under the kettle" {
+  var bench = ready_bench()
+  expect bench.meter(1900, max_watts: 1500) + bench.engine(:running) + bench.wait(20m) == ""
+  expect bench.meter(0, max_watts: 1500) == "stop generator"
+  expect bench.meter(1900, max_watts: 1500) + bench.wait(30s) == ""
+  expect bench.meter(0, max_watts: 1500) == "stop generator"
+}
