@@ -67,10 +67,9 @@ pub fn Cabin.step(edit self, message: Message?, now: Duration) -> Outcome {
   claim are_orders_for(result.orders, old @board.appliances, @board.appliances)
   claim are_generator_orders_for(result.orders, (old @generator).state, @generator.state)
 
-  // A generator that's still reporting is never told to stop under more than the battery can carry.
-  claim if (old @generator).state is :running(run) and @generator.state is :stopping(_) {
+  // The generator is never told to stop under more than the battery can carry.
+  claim if result.orders.has(:stop_generator) {
     counted_watts(@board) <= @board.supply.battery_watts
-      or now - run.heard_at >= @config.timing.report_lifetime
   }
 
   // The generator's fuel is either in this log, or still to be logged.

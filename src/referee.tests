@@ -191,7 +191,7 @@ fn Referee.follow_orders(edit self, outcome: Outcome) {
       }
       :start_generator => @is_engine_wanted = true
       :stop_generator => {
-        if @is_fresh(@engine_heard_at) { expect @draw() <= @battery_watts() }  // Rule 6
+        expect @draw() <= @battery_watts()  // Rule 6
         (@is_engine_wanted, @engine_heard_at) = (false, none)
         @engine_quiet_since = @engine_quiet_since else @now
       }
