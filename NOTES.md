@@ -5,10 +5,6 @@
   8, since silence doesn't show that it has gone. An old reading is no supply either, so even the
   lights keep a running generator on until the next reading, and that burns fuel. A large load can
   also keep freeze protection waiting until then, if the generator can't carry both.
-- **Should a generator that has gone quiet be stopped under load?** Here it is, as README.md says,
-  though rule 6 makes no such exception. If it's still running, and the kettle or a saw that's yet
-  to stop is more than the battery can carry, the inverter trips. Waiting for the load to go would
-  be safer there, but would put off restarting a generator that has really died.
 - **How long should a higher reported figure be held against an appliance?** Here it's until the
   appliance says `done` or is switched off during a turn, by rule 8. So one wild report can leave a
   job waiting as `too_big`, even freeze protection, until it's withdrawn with `done` and asked for
@@ -70,7 +66,11 @@
   and its time to answer are over. One that runs without a turn isn't counted as surging.
 - An order to stop is repeated until it's answered. A silent appliance counts as off once a report's
   lifetime has passed and the whole cabin draws no more than half of its steady watts. A generator
-  counts as off after that much silence.
+  that was told to stop counts as off after that much silence.
+- The generator's stop, first or repeated, waits until the battery can take over. Meanwhile a quiet
+  generator is taken to burn fuel, is started again if it's needed, and is supply again once it says
+  that it's running. One that was told to stop is supply again only if it says so after the time to
+  answer its last stop and a report's lifetime.
 - Draw that the worker didn't grant, such as the lights, leaves less room for new turns, but ends
   none.
 - The reserve is threatened when what's running would reach it within 15 minutes, or before the

@@ -7,7 +7,7 @@ import ./generator { Generator }
 import ./messages { Message, Named, Order, Request, Start }
 import ./planner { Outlook, Proposal }
 import ./progress {
-  counted_watts, is_at_reserve, is_clear, is_generator_idle, is_ready, is_stalling,
+  counted_watts, is_at_reserve, is_clear, is_generator_idle, is_ready, is_stalling, is_stop_overdue,
 }
 import ./sunshine { Forecast }
 import ./supply { Battery, confirmed }
@@ -72,6 +72,9 @@ pub fn Cabin.step(edit self, message: Message?, now: Duration) -> Outcome {
     counted_watts(@board) <= @board.supply.battery_watts
   }
 
+  // Nothing else holds up the stop of one that has gone quiet, or that hasn't answered.
+  claim not is_stop_overdue(@config, @board, @generator.state, now)
+
   // The generator's fuel is either in this log, or still to be logged.
   claim @generator.fuel_account(result.log, now) == (old @generator).fuel_account([], now)
 
@@ -97,7 +100,10 @@ pub fn Cabin.step(edit self, message: Message?, now: Duration) -> Outcome {
     not is_generator_idle(@config, @board, now - run.since)
   }
 
-  claim if is_at_reserve(@board) and @generator.state is :off { now < @generator.retry_at }
+  claim if is_at_reserve(@board) and @generator.state is :off | :quiet(_) {
+    now < @generator.retry_at
+  }
+
   claim @generator.rests_fairly(old @generator, now)
 
   (appliances_before, generator_before) = (copy @board.appliances, @generator.state)
@@ -154,7 +160,8 @@ fn Cabin.hear(edit self, message: Message, now: Duration, edit log: List<Event>)
       :running(run) => report.state is :running and run.heard_at == now
       :off => true
       :starting(_) => @generator.state == (old @generator).state
-      :stopping(_) => (old @generator).state is :stopping(_)
+      :quiet(_) => false
+      :stopping(_) => @generator.state.has_no_new_stop((old @generator).state)
     }
   } else {
     identical(@generator, old @generator)
@@ -304,15 +311,19 @@ fn Cabin.switch_generator(edit self, now: Duration, edit log: List<Event>) {
   claim @generator.retry_at == (old @generator).retry_at
   claim @generator.state == (old @generator).state or match (old @generator).state {
     :off => @generator.state is :starting(_)
-    :running(_) => @generator.state is :stopping(_)
-    :starting(_) | :stopping(_) => false
+    :running(_) | :stopping(_) => @generator.state is :stopping(_)
+    :quiet(_) => @generator.state is :starting(_) | :stopping(_)
+    :starting(_) => false
   }
 
   claim if @generator.state is :running(run) {
     not is_generator_idle(@config, @board, now - run.since)
   }
 
-  claim if is_at_reserve(@board) and @generator.state is :off { now < @generator.retry_at }
+  claim if is_at_reserve(@board) and @generator.state is :off | :quiet(_) {
+    now < @generator.retry_at
+  }
+
   claim if is_at_reserve(@board) and (old @generator).state is :running(_) {
     @generator.state is :running(_)
   }
@@ -325,18 +336,23 @@ fn Cabin.switch_generator(edit self, now: Duration, edit log: List<Event>) {
   claim keeps_marks(old @board.appliances, old log, @board.appliances, log)
 
   // The generator is never turned off under a load that the battery can't carry.
-  claim if (old @generator).state is :running(_) and @generator.state is not :running(_) {
+  claim if not @generator.state.has_no_new_stop((old @generator).state) {
     (old @board).appliances.sum(unit => unit.draw()) + (old @board).unmanaged_watts
         <= (old @board).supply.battery_watts
       and counted_watts(@board) <= @board.supply.battery_watts
   }
 
-  if @generator.state is :running(run) {
-    if @board.draw() <= @board.supply.battery_watts
-        and @outlook(now).is_generator_done(now - run.since) {
-      @generator.stop(now)
-      @update_supply(now, edit log)
-    }
+  claim not is_stop_overdue(@config, @board, @generator.state, now)
+
+  is_stop_wanted = if @generator.state is :running(run) {
+    @outlook(now).is_generator_done(now - run.since)
+  } else {
+    @generator.is_owed_stop(now)
+  }
+
+  if is_stop_wanted and @board.draw() <= @board.supply.battery_watts {
+    @generator.stop(now)
+    @update_supply(now, edit log)
   } else if @outlook(now).generator_need() is some(reason) {
     @generator.start(reason, now, edit log)
   }
@@ -353,19 +369,14 @@ fn Cabin.orders_since(self, appliances: [Appliance], was: generator.State) -> Li
   orders
 }
 
-// The generator is told to start or to stop when that's decided, and at no other time but to repeat
-// a stop.
+// The generator is told to start or to stop when that's decided, and at no other time.
 spec fn are_generator_orders_for(
   orders: [Order],
   before: generator.State,
   after: generator.State,
 ) -> Bool {
   orders.has(:start_generator) == (after is :starting(_) and after != before)
-    and if orders.has(:stop_generator) {
-      after is :stopping(_)
-    } else {
-      after is not :stopping(_) or before is :stopping(_)
-    }
+    and orders.has(:stop_generator) == not after.has_no_new_stop(before)
 }
 
 fn generator_order(before: generator.State, after: generator.State) -> Order? {

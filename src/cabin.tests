@@ -1,5 +1,5 @@
 import json
-import ./events { Delay, Need }
+import ./events { Delay, Fuel, Need }
 import ./messages { GeneratorReport, Request, Running, Sunshine }
 import ./supply { Reading }
 import ./units { Watts }
@@ -529,4 +529,30 @@ test "a stop that the generator missed isn't repeated under the kettle" {
   expect bench.meter(0, max_watts: 1500) == "stop generator"
   expect bench.meter(1900, max_watts: 1500) + bench.wait(30s) == ""
   expect bench.meter(0, max_watts: 1500) == "stop generator"
+}
+
+test "a quiet generator that's heard from again before it's stopped is supply again" {
+  var bench = ready_bench()
+  bench.reading = Reading { charge_wh: 9500, max_watts: 1500, load_watts: 1900 }
+  expect bench.wait(5s) + bench.engine(:running) == ""
+  bench.is_generating = false
+  expect bench.wait(2m) + bench.ask_motor("pump", 2100, 700) == ""
+  expect bench.engine(:running) == "start pump"
+}
+
+test "a stop that has to wait doesn't keep a dead generator from being started for the pipes" {
+  var bench = ready_bench()
+  expect bench.meter(30) + bench.engine(:running) == ""
+  bench.is_generating = false
+  expect bench.wait(1m) + bench.ask("heat_trace", 200, 1h) == ""
+  expect bench.wait(29s) == "" and bench.wait(1s) == "start generator"
+  expect bench.engine(:running) == "start heat_trace"
+  expect bench.log.has(:fuel(Fuel { seconds: 90, ml: 30 }))
+}
+
+test "a generator that missed its stop is used for the pipes, if the stop can't be repeated" {
+  var bench = ready_bench()
+  expect bench.engine(:running) + bench.wait(20m) + bench.meter(30) == "stop generator"
+  expect bench.meter(30, max_watts: 0) + bench.ask("heat_trace", 200, 1h) == ""
+  expect bench.wait(65s) == "" and bench.wait(5s) == "start heat_trace"
 }

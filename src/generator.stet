@@ -18,7 +18,14 @@ pub type Generator {
   pub readonly retry_at: Duration = 0s,
 }
 
-pub type State = off | starting(ordered_at: Duration) | running(Run) | stopping(Stop)
+pub type State =
+  | off
+  | starting(ordered_at: Duration)
+  | running(Run)
+  // It hasn't reported in time, so it's no supply. But it may be running, and may be carrying the
+  // cabin, so it hasn't yet been told to stop.
+  | quiet(run: Run?)
+  | stopping(Stop)
 
 pub data Run { since: Duration, heard_at: Duration, logged_until: Duration }
 
@@ -54,6 +61,13 @@ pub spec fn Generator.rests_fairly(self, before: Generator, now: Duration) -> Bo
     or (@retry_at <= now + 10m and before.state is :starting(_) | :running(_))
 }
 
+// It hasn't been told to stop since it was `before`, not even as a repeat.
+pub spec fn State.has_no_new_stop(self, before: State) -> Bool {
+  if self is :stopping(stop) {
+    before is :stopping(earlier) and earlier.ordered_at == stop.ordered_at
+  }
+}
+
 pub fn Generator.new(engine: Engine, timing: Timing) -> Generator { Generator { engine, timing } }
 
 pub fn Generator.confirmed_watts(self, now: Duration) -> Watts {
@@ -64,17 +78,25 @@ pub fn Generator.confirmed_watts(self, now: Duration) -> Watts {
   }
 }
 
-// Does nothing unless it's off, and has had its rest after a failure.
+// Does nothing unless it's off or quiet, and has had its rest after a failure.
 pub fn Generator.start(edit self, reason: Need, now: Duration, edit log: List<Event>) {
-  if @state is not :off or now < @retry_at { return }
+  if @state is not (:off | :quiet(_)) or now < @retry_at { return }
+  @end_run(now, edit log)
   @state = :starting(now)
   log.push(:generator_starting(GeneratorStarting { reason }))
 }
 
+// Whether it has gone quiet, or has had its time to answer a stop.
+pub fn Generator.is_owed_stop(self, now: Duration) -> Bool {
+  @state is :quiet(_) or (@state is :stopping(stop) and now - stop.ordered_at >= @timing.answer)
+}
+
+// Tells it to stop, or repeats that. Nothing else here does, since only the caller knows whether
+// the battery can take over.
 pub fn Generator.stop(edit self, now: Duration) {
-  :running(run) = @state else return
-  @state = :stopping(Stop { since: now, ordered_at: now, run })
-  @failures = 0
+  if @state is :running(_) { @failures = 0 }
+  since = if @state is :stopping(stop) { stop.since } else { now }
+  @state = :stopping(Stop { since, ordered_at: now, run: @run() })
 }
 
 pub fn Generator.hear(edit self, report: Report, now: Duration, edit log: List<Event>) {
@@ -83,7 +105,7 @@ pub fn Generator.hear(edit self, report: Report, now: Duration, edit log: List<E
   // A run lasts from its saying that it's running until it says otherwise.
   claim (@run() is not none) == (report is :running)
   claim if @run() is some(run) { run.heard_at == now }
-  claim @rests_fairly(old self, now)
+  claim @rests_fairly(old self, now) and @state.has_no_new_stop(old @state)
 
   if report is :running { return @hear_running(now, edit log) }
   match copy @state {
@@ -97,15 +119,22 @@ pub fn Generator.hear(edit self, report: Report, now: Duration, edit log: List<E
       @note_failure(:stalled, now, edit log)
       @end_run(now, edit log)
     }
-    :stopping(_) => @end_run(now, edit log)
+    :quiet(_) | :stopping(_) => @end_run(now, edit log)
   }
 }
 
-// A generator that somebody else started is used like any other.
+// A generator that somebody else started is used like any other. So is one that's still running
+// long after its last stop, which the load has kept from being repeated.
 fn Generator.hear_running(edit self, now: Duration, edit log: List<Event>) {
   if @run() is none { log.push(:generator_running) }
   earlier = @run() else Run { since: now, heard_at: now, logged_until: now }
-  @set_run(Run { ..earlier, heard_at: now })
+  run = Run { ..earlier, heard_at: now }
+  if @state is :stopping(stop)
+      and now - stop.ordered_at < @timing.answer + @timing.report_lifetime {
+    @set_run(run)
+  } else {
+    @state = :running(run)
+  }
 }
 
 pub fn Generator.pass_time(edit self, now: Duration, edit log: List<Event>) {
@@ -124,26 +153,23 @@ pub fn Generator.pass_time(edit self, now: Duration, edit log: List<Event>) {
     @state is not :running(_)
   }
 
-  claim @rests_fairly(old self, now)
+  claim @rests_fairly(old self, now) and @state.has_no_new_stop(old @state)
 
   if @run() is some(run) and now - run.logged_until >= fuel_interval { @log_fuel(now, edit log) }
   match copy @state {
-    :off => {}
+    :off | :quiet(_) => {}
     :starting(ordered_at) => if now - ordered_at >= @engine.start { @abandon(now, edit log) }
     :running(run) => if now - run.heard_at >= @timing.report_lifetime { @abandon(now, edit log) }
     :stopping(stop) => if now - max(stop.since, stop.run?.heard_at else 0s)
         >= @timing.report_lifetime {
       @end_run(now, edit log)
-    } else if now - stop.ordered_at >= @timing.answer {
-      @state = :stopping(Stop { ..stop, ordered_at: now })
     }
   }
 }
 
-// It has gone quiet, but may be running, so it has to be told to stop.
 fn Generator.abandon(edit self, now: Duration, edit log: List<Event>) {
   @note_failure(:no_answer, now, edit log)
-  @state = :stopping(Stop { since: now, ordered_at: now, run: @run() })
+  @state = :quiet(@run())
 }
 
 // There's no last attempt, since freeze protection may depend on the next.
@@ -171,11 +197,17 @@ pub fn Generator.log_fuel(edit self, now: Duration, edit log: List<Event>) {
 fn Generator.run(self) -> Run? {
   match @state {
     :running(run) => run
+    :quiet(run) => run
     :stopping(stop) => stop.run
     :off | :starting(_) => none
   }
 }
 
 fn Generator.set_run(edit self, run: Run) {
-  if edit @state is :stopping(stop) { stop.run = run } else { @state = :running(run) }
+  match edit @state {
+    :running(held) => held = run
+    :quiet(held) => held = run
+    :stopping(stop) => stop.run = run
+    :off | :starting(_) => panic("it has a run")
+  }
 }

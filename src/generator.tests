@@ -12,7 +12,11 @@ fn Bench.start(edit self, now: Duration) { @generator.start(:deadline, now, edit
 
 fn Bench.hear(edit self, report: Report, now: Duration) { @generator.hear(report, now, edit @log) }
 
-fn Bench.pass_time(edit self, now: Duration) { @generator.pass_time(now, edit @log) }
+// The battery can always take over here.
+fn Bench.pass_time(edit self, now: Duration) {
+  @generator.pass_time(now, edit @log)
+  if @generator.is_owed_stop(now) { @generator.stop(now) }
+}
 
 fn Bench.fuel_ml(self) -> List<Int> {
   @log.filter_map(event => if event is :fuel(fuel) { fuel.ml } else { none })

@@ -5,6 +5,7 @@
 // acts in many others too.
 import ./appliance { Appliance, Job }
 import ./config { Config }
+import ./generator
 import ./switchboard { Switchboard }
 import ./units { covers }
 
@@ -71,6 +72,20 @@ pub spec fn is_generator_idle(config: Config, board: Switchboard, run_time: Dura
     and board.unmanaged_watts <= board.supply.battery_watts
     and covers(spare_wh, board.unmanaged_watts, 15m)
     and every unit in board.appliances { unit.state is :idle }
+}
+
+// The battery can take over, and yet the generator is quiet or has left a stop unanswered.
+pub spec fn is_stop_overdue(
+  config: Config,
+  board: Switchboard,
+  state: generator.State,
+  now: Duration,
+) -> Bool {
+  counted_watts(board) <= board.supply.battery_watts and match state {
+    :quiet(_) => true
+    :stopping(stop) => now - stop.ordered_at >= config.timing.answer
+    :off | :starting(_) | :running(_) => false
+  }
 }
 
 // A fresh reading shows that the battery is down to the reserve.

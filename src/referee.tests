@@ -72,6 +72,7 @@ type Referee {
   is_engine_wanted: Bool = false,
   // While an order to stop the generator is unanswered, this is when it was given or last defied.
   engine_quiet_since: Duration? = none,
+  engine_last_stop: Duration = 0s,
 }
 
 fn Referee.new() -> Referee {
@@ -192,7 +193,7 @@ fn Referee.follow_orders(edit self, outcome: Outcome) {
       :start_generator => @is_engine_wanted = true
       :stop_generator => {
         expect @draw() <= @battery_watts()  // Rule 6
-        (@is_engine_wanted, @engine_heard_at) = (false, none)
+        (@is_engine_wanted, @engine_heard_at, @engine_last_stop) = (false, none, @now)
         @engine_quiet_since = @engine_quiet_since else @now
       }
     }
@@ -251,8 +252,8 @@ fn Referee.play(edit self, step: Step) {
     :engine(state) => {
       if state is not :running {
         (@engine_heard_at, @engine_quiet_since) = (none, none)
-      } else if @engine_quiet_since is none {
-        @engine_heard_at = @now
+      } else if @engine_quiet_since is none or @now - @engine_last_stop >= 70s {
+        (@engine_heard_at, @engine_quiet_since) = (@now, none)
       } else {
         @engine_quiet_since = @now
       }
