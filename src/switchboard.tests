@@ -118,3 +118,21 @@ test "an appliance that won't stop displaces only work that can pause" {
   bench.set_supply(2000)
   expect bench.turns() == "washer"
 }
+
+test "a small cycle isn't broken if a big one has to go anyway" {
+  var bench = bench_with(9000)
+  bench.run(washer, 300, can_pause: false)
+  bench.run(heat_trace, 1500, can_pause: false)
+  bench.run(pump, 1500, can_pause: false)
+  bench.set_supply(2000)
+  expect bench.turns() == "heat_trace washer"
+}
+
+test "nor is a small job paused" {
+  var bench = bench_with(9000)
+  bench.run(saw, 300)
+  bench.run(heat_trace, 1500)
+  bench.run(pump, 1500)
+  bench.set_supply(2000)
+  expect bench.turns() == "heat_trace saw"
+}
