@@ -136,3 +136,52 @@ test "nor is a small job paused" {
   bench.set_supply(2000)
   expect bench.turns() == "heat_trace saw"
 }
+
+type Hundreds = Int where 1 <= it <= 15
+type Load = cycle(Hundreds) | can_pause(Hundreds) | stuck(Hundreds)
+
+fn bench_running(loads: [Load; 4], is_reversed: Bool) -> Bench {
+  var bench = bench_with(9000)
+  for at in 0..4 {
+    index = if is_reversed { 3 - at } else { at }
+    match loads[index] {
+      :cycle(size) => bench.run(index, size * 100, can_pause: false)
+      :can_pause(size) => bench.run(index, size * 100)
+      :stuck(size) => bench.board.hear(index, :running(size * 100), bench.now, edit bench.log)
+    }
+  }
+
+  bench.wait(10s)
+  bench
+}
+
+fn check_fall(loads: [Load; 4], is_reversed: Bool, supply: Watts) {
+  var bench = bench_running(loads, is_reversed)
+  before = copy bench.board.appliances
+  bench.set_supply(supply)
+  for index, unit in before {
+    if not unit.has_turn() or bench.board.appliances[index].has_turn() { continue }
+
+    var watts = unit.draw()
+    for other, load in loads {
+      goes_on = bench.board.appliances[other].has_turn()
+      is_lesser = unit.priority.outranks(before[other].priority)
+      comes_before = match load {
+        :cycle(_) => goes_on and not (unit.is_unbreakable() and is_lesser)
+        :stuck(_) => not unit.is_unbreakable()
+        :can_pause(_) => goes_on and not unit.is_unbreakable() and not is_lesser
+      }
+
+      if comes_before { watts += before[other].draw() }
+    }
+
+    expect watts > supply
+  }
+}
+
+test "a turn ends only if it can't fit beside the work that goes on and comes before it" (
+  loads: [Load; 4],
+  is_reversed: Bool,
+) {
+  for supply in 0..=6000 by 100 { check_fall(loads, is_reversed, supply) }
+}
