@@ -48,8 +48,8 @@
   cycle.
 - A job that couldn't run in one go with the generator and a charged battery waits as `too_big`, and
   burns no fuel.
-- When the supply falls, work that can pause goes before unbreakable cycles. Within each, a job that
-  can't fit anyway goes first, then the lowest priority, and then the newest.
+- When the supply falls, work that can pause goes before unbreakable cycles. Within each, turns
+  keep their watts by priority and then by age, and only those that don't fit in what's left end.
 - An appliance has one request at a time. Repeating it updates its figures, but can't move its
   deadline back. A request during the appliance's own turn is ignored.
 - Once an appliance has said that it draws more than it asked for, with a turn or without one, its

@@ -424,7 +424,8 @@ pub fn Switchboard.set_supply(edit self, supply: Supply, now: Duration, edit log
     invariant if is_enough { identical(@appliances, old @appliances) }
     invariant keeps_records(old @appliances, old log, @appliances, log)
 
-    room = supply.watts() - unbreakable_watts(@appliances)
+    room =
+      supply.watts() - unbreakable_watts(@appliances) - @appliances.sum(unit => unit.stuck_watts())
     index = next_to_shed(@appliances, false, room) else break
     @appliances[index].interrupt(:supply_fell, now, edit log)
   }
@@ -434,8 +435,8 @@ fn unbreakable_watts(appliances: [Appliance]) -> Int {
   appliances.sum(unit => if unit.is_unbreakable() { unit.granted_watts() } else { 0 })
 }
 
-// Chooses among the unbreakable turns, or among the others. One that wouldn't fit in the room even
-// by itself goes first, then the least important, and then the newest.
+// Chooses among the unbreakable turns, or among the others. They fill the room by priority and then
+// by age, and the first that doesn't fit has to go. That may leave room for those behind it.
 fn next_to_shed(appliances: [Appliance], is_unbreakable: Bool, room: Int) -> Size? {
   claim if result is none {
     every unit in appliances {
@@ -449,14 +450,25 @@ fn next_to_shed(appliances: [Appliance], is_unbreakable: Bool, room: Int) -> Siz
       and appliances[index].is_unbreakable() == is_unbreakable
   }
 
-  var chosen: Size? = none, chosen_rank = (false, 0, 0s)
+  var chosen: Size? = none, chosen_rank = (false, (0, 0s))
   for index, unit in appliances {
     :granted(turn) = unit.state else continue
-    rank = (turn.watts() > room, Int(unit.priority), turn.since)
-    if unit.is_unbreakable() == is_unbreakable and (chosen is none or rank > chosen_rank) {
+    place = (Int(unit.priority), turn.since)
+    rank = (watts_through(appliances, is_unbreakable, place) <= room, place)
+    if unit.is_unbreakable() == is_unbreakable and (chosen is none or rank < chosen_rank) {
       (chosen, chosen_rank) = (index, rank)
     }
   }
 
   chosen
+}
+
+// What the turns of one kind draw, up to and including the one with this priority and age.
+fn watts_through(appliances: [Appliance], is_unbreakable: Bool, place: (Int, Duration)) -> Int {
+  appliances.sum(unit => {
+    :granted(turn) = unit.state else return 0
+    is_counted =
+      unit.is_unbreakable() == is_unbreakable and (Int(unit.priority), turn.since) <= place
+    if is_counted { turn.watts() } else { 0 }
+  })
 }
