@@ -556,3 +556,17 @@ test "a generator that missed its stop is used for the pipes, if the stop can't 
   expect bench.meter(30, max_watts: 0) + bench.ask("heat_trace", 200, 1h) == ""
   expect bench.wait(65s) == "" and bench.wait(5s) == "start heat_trace"
 }
+
+// The pump is started and never answers, so it's stopped, and goes back to repeating its request.
+fn Bench.jam_pump(edit self) -> Text {
+  expect @wait(10s) == "stop pump"
+  @off("pump") + @ask("pump", 700, 5m)
+}
+
+test "a jammed pump rests for ten minutes after its third failure, although it asks again" {
+  var bench = ready_bench()
+  expect bench.ask("pump", 700, 5m) == "start pump"
+  for rest in [30s, 2m, 10m] {
+    expect bench.jam_pump() + bench.wait(rest - 1s) == "" and bench.wait(1s) == "start pump"
+  }
+}
