@@ -2,7 +2,7 @@
 // log, and shares no code with the worker.
 import ./cabin { Cabin, Outcome }
 import ./config { Config, Engine }
-import ./events { Stopped }
+import ./events { Event, Stopped }
 import ./generator
 import ./messages { GeneratorReport, Message, Named, Request, Running, Sunshine }
 import ./supply { Reading }
@@ -62,10 +62,14 @@ data Seen {
   overdraw_watts: Int = 0,  // what it has said that it draws, where that's more than it asked for
 }
 
+// An appliance's rest after a failure, and how often its present job has failed.
+data Rest { until: Duration = 0s, failures: Int = 0 }
+
 type Referee {
   cabin: Cabin,
   now: Duration = 10s,
   seen: Map<Text, Seen>,
+  rests: Map<Text, Rest> = Map(),
   level: Level = :full,
   read_at: Duration? = none,
   engine_heard_at: Duration? = none,
@@ -146,6 +150,7 @@ fn Seen.start(edit self, now: Duration) {
 fn Referee.send(edit self, message: Message?) {
   outcome = @cabin.step(message, @now)
   for event in outcome.log {
+    @follow_rests(event)
     match event {
       :postponed(entry) => @seen[entry.appliance].is_delay_logged = true
       :presumed_off(entry) => @seen[entry.appliance].switch_off()
@@ -170,12 +175,29 @@ fn Referee.send(edit self, message: Message?) {
   }
 }
 
+fn Referee.follow_rests(edit self, event: Event) {
+  match event {
+    :stopped(Stopped { appliance, reason: :failed | :no_answer | :overdraw }) => {
+      edit rest = @rests.get_or_insert(appliance, Rest {})
+      rest.until = @now + [30s, 2m, 10m][min(rest.failures, 2)]
+      rest.failures += 1
+    }
+    :stopped(Stopped { appliance, reason: :overrun }) => @end_job(appliance)
+    :finished(entry) => @end_job(entry.appliance)
+    :gave_up(entry) => @end_job(entry.appliance)
+    else => {}
+  }
+}
+
+fn Referee.end_job(edit self, name: Str) { @rests.get_or_insert(name, Rest {}).failures = 0 }
+
 fn Referee.follow_orders(edit self, outcome: Outcome) {
   cycles_watts = @seen.values().filter(seen => seen.is_unbreakable()).sum(seen => @watts(seen))
   for order in outcome.orders {
     match order {
       :start(start) => {
         expect not @seen.any((_, seen) => @is_surging(seen))  // Rule 4
+        expect @now >= (@rests.get(start.appliance)?.until else 0s)
         @seen[start.appliance].start(@now)
         expect @draw() <= @supply()  // Rule 5
       }
