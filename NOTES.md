@@ -57,7 +57,8 @@
   turn, even if its job is given up or overruns meanwhile.
 - After a failure, an appliance or the generator rests for 30 seconds, then 2 minutes, and then 10
   minutes each time. A job is given up at its third failure, but freeze protection and the generator
-  never are.
+  never are. An appliance's next job waits out the rest, and counts its own failures. A running
+  generator is kept on for a job's retries, but not for freeze protection's or for that next job.
 - An appliance that overruns its time is stopped and its job is over, even if it's unbreakable. One
   that draws more than it asked for goes on if those watts are free. Otherwise that's a failure, and
   it's tried again at the higher figure.

@@ -16,7 +16,6 @@ pub data Job {
   deadline: Duration,
   can_pause: Bool,
   failures: Int = 0,
-  retry_at: Duration = 0s,
   logged_delays: List<Delay> = [],
 } where steady_watts <= surge_watts
 
@@ -77,6 +76,8 @@ pub data Appliance {
   // The most that it has said that it draws, where that was more than it had asked for. Its
   // requests don't know of that, so they count for at least this much until it has finished a job.
   overdraw_watts: Watts = 0,
+  // When its rest after a failure ends. It's the motor that rests, so a new job has to wait too.
+  retry_at: Duration = 0s,
 }
 
 pub type Report = running(Watts) | off | done | failed
@@ -217,7 +218,6 @@ fn repeated(earlier: Job, take job: Job) -> Job {
     ..job,
     deadline: min(earlier.deadline, job.deadline),
     failures: earlier.failures,
-    retry_at: earlier.retry_at,
     logged_delays: copy earlier.logged_delays,
   }
 }
@@ -385,15 +385,16 @@ fn Appliance.wait_with(edit self, take next: Job?) {
   @state = if take next is some(job) { :waiting(job) } else { :idle }
 }
 
-// Returns the job that has just failed, if it's to be tried again.
-fn Appliance.retry(self, take job: Job, now: Duration, edit log: List<Event>) -> Job? {
+// Begins a rest, and returns the job that has just failed if it's to be tried again.
+fn Appliance.retry(edit self, take job: Job, now: Duration, edit log: List<Event>) -> Job? {
   failures = job.failures + 1
+  @retry_at = now + retry_delay(failures)
   if failures >= max_attempts and @priority is not :freeze_protection {
     log.push(:gave_up(About { appliance: @name }))
     return none
   }
 
-  Job { ..job, failures, retry_at: now + retry_delay(failures) }
+  Job { ..job, failures }
 }
 
 pub table retry_delay(failures: Int) -> Duration {

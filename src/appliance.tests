@@ -52,15 +52,16 @@ test "a start with no answer keeps its watts until the appliance is off, and is 
   bench.pass_time(10s)
   expect not bench.unit.has_turn() and bench.unit.draw() == 1500
   bench.hear(:off, 11s)
-  expect bench.waiting_job().retry_at == 40s
+  expect bench.waiting_job().failures == 1 and bench.unit.retry_at == 40s
 }
 
 test "only freeze protection is tried more than three times" {
   priority = each(Priority.all)
   var bench = granted(Job { ..wash(), failures: 2 }, priority)
   bench.hear(:failed, 1s)
+  expect bench.unit.retry_at == 601s
   if priority is :freeze_protection {
-    expect bench.waiting_job().retry_at == 601s
+    expect bench.waiting_job().failures == 3
   } else {
     expect bench.unit.state == :idle and bench.log.last() == :gave_up(About { appliance: "washer" })
   }
@@ -83,7 +84,8 @@ test "repeating a request doesn't move its deadline back, skip its retry delay o
     bench.unit.postpone(:retry_delay, edit bench.log)
   }
 
-  expect bench.waiting_job() is Job { deadline: 1h, remaining: 20m, retry_at: 31s, .. }
+  expect bench.waiting_job() is Job { deadline: 1h, remaining: 20m, failures: 1, .. }
+  expect bench.unit.retry_at == 31s
   expect bench.log.count(event => event is :postponed(_)) == 1
 }
 

@@ -570,3 +570,18 @@ test "a jammed pump rests for ten minutes after its third failure, although it a
     expect bench.jam_pump() + bench.wait(rest - 1s) == "" and bench.wait(1s) == "start pump"
   }
 }
+
+test "a jammed pump that keeps asking doesn't keep the generator on" {
+  var bench = ready_bench()
+  expect bench.engine(:running) + bench.ask("pump", 700, 5m) == "start pump"
+  for _ in 0..2 {
+    expect bench.jam_pump() + bench.next_orders(2m) == "start pump"
+  }
+
+  expect bench.jam_pump() + bench.next_orders(10m) == "start pump"
+  for _ in 0..2 {
+    expect bench.jam_pump() + bench.next_orders(2m) == "start pump"
+  }
+
+  expect bench.jam_pump() + bench.charge(9000) == "stop generator"
+}

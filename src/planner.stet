@@ -144,7 +144,7 @@ fn Outlook.hold(self, place: Place) -> Delay? {
   is_protection = place.priority is :freeze_protection
   if @board.supply.spare_wh is none and not is_protection { return :no_reading }
   if @is_too_big(place) { return :too_big }
-  if @now < place.job.retry_at { return :retry_delay }
+  if @now < @board.appliances[place.index].retry_at { return :retry_delay }
   if is_protection { return none }
 
   spare_wh = @board.supply.spare_wh else return :no_reading
@@ -252,9 +252,10 @@ pub fn Outlook.is_generator_done(self, run_time: Duration) -> Bool {
 fn Outlook.can_share_run(self, place: Place) -> Bool {
   reason = @hold(place) else return true
 
-  // Freeze protection's retries never end, so it can't keep the generator waiting for them.
+  // The generator waits only for one job's retries. Freeze protection's never end, and nor do those
+  // of an appliance that keeps asking again.
   if reason is :retry_delay {
-    place.priority is not :freeze_protection
+    place.priority is not :freeze_protection and place.job.failures > 0
   } else {
     reason is :reserve | :low_charge
   }

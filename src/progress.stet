@@ -28,7 +28,7 @@ pub spec fn is_clear(board: Switchboard) -> Bool {
 pub spec fn is_ready(config: Config, board: Switchboard, unit: Appliance, now: Duration) -> Bool {
   :waiting(job) = unit.state else return false
   now >= config.timing.answer
-    and now >= job.retry_at
+    and now >= unit.retry_at
     and (unit.priority is :freeze_protection
       or (has_charge_for(config, board, job, now) and is_worth_starting(config, board, job, now)))
 }
