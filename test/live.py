@@ -2,6 +2,7 @@
 """Plays the devices for the built program, $PROGRAM, over real pipes and in real time."""
 import json
 import os
+import select
 import signal
 import subprocess
 import time
@@ -63,6 +64,29 @@ def a_generator_run_ended_by_sigterm():
     assert log[-1]["event"] == "fuel" and log[-1]["ml"] == log[-1]["seconds"] >= 1, log[-1]
 
 
+def a_broken_log_and_nobody_reading_standard_error():
+    os.makedirs("broken/log.jsonl")
+    arguments = command({"saw": "optional"}, "broken")
+    pipe = subprocess.PIPE
+    with subprocess.Popen(arguments, stdin=pipe, stdout=pipe, stderr=pipe, bufsize=0) as worker:
+        def send(*messages):
+            worker.stdin.write("".join(json.dumps(message) + "\n" for message in messages).encode())
+
+        def expect(wanted):
+            assert select.select([worker.stdout], [], [], 8)[0], f"no {wanted} was ordered"
+            assert json.loads(worker.stdout.readline())["type"] == wanted
+
+        expect("stop")
+        send(BATTERY, request("saw", 2000, 1400, 600, 600))
+        expect("start")
+        send({"type": "running", "appliance": "saw", "watts": 1400}, *[{}] * 2000)
+        time.sleep(1)  # The lines that it couldn't log are more than the pipe holds.
+        send({**BATTERY, "charge_wh": 2000})
+        expect("stop")
+        worker.stdin.close()
+        assert worker.wait(60) == 1
+
+
 def the_largest_numbers_and_many_messages():
     names = [f"tool{number}" for number in range(50)]
     year = 365 * 86400
@@ -84,4 +108,5 @@ def the_largest_numbers_and_many_messages():
 
 
 a_generator_run_ended_by_sigterm()
+a_broken_log_and_nobody_reading_standard_error()
 the_largest_numbers_and_many_messages()
