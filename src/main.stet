@@ -28,6 +28,14 @@ fn work(config: Config, folder: Path) -> u8 {
     return io.report(2, "cabin-power: another worker is using {folder.display()}")
   }
 
+  run_with_log(config, folder)
+}
+
+fn run_with_log(config: Config, folder: Path) -> u8 {
+  // An ordinary print would block every task for as long as nobody was reading it.
+  claim never uses Log except [io.append_lines]
+  claim never uses Console except [io.write_stdout]
+
   (exit_code, is_log_complete) = logbook.keep("{folder}/log.jsonl", record => {
     worker.run(config, record) catch e {
       reason = system.unquoted_line(e.reason)
