@@ -7,6 +7,7 @@ import queue
 import system
 import tasks
 import ./events { Event }
+import ./warnings { Warnings }
 
 // How long the disk has to take a batch of lines.
 pub const time_limit = 10s
@@ -19,8 +20,8 @@ fn pending(take request: queue.Request<Text>) -> queue.Response<Text> { Pending.
 
 // Runs `work`, and saves the events that it records meanwhile. Returns its result, and whether they
 // all reached the file. Those that didn't are on standard error.
-pub fn keep(file: Path, work: fn(fn([Event])) -> u8) -> (u8, Bool) {
-  // The queue is emptied at least once in each `time_limit`, so it needs no bound.
+pub fn keep(file: Path, stderr: Warnings, work: fn(fn([Event])) -> u8) -> (u8, Bool) {
+  // Each batch is dealt with in a limited time, so the queue needs no bound.
   with Pending = queue.Queue<Text>.new(system.no_limit) {
     tasks.all(
       () => {
@@ -29,7 +30,7 @@ pub fn keep(file: Path, work: fn(fn([Event])) -> u8) -> (u8, Bool) {
         exit_code
       },
       // The last events come after the signal that cancels the work.
-      () => tasks.uncanceled(forever, () => save_pending(file)),
+      () => tasks.uncanceled(forever, () => save_pending(file, stderr)),
     )
   }
 }
@@ -41,7 +42,7 @@ fn record(events: [Event]) {
   }
 }
 
-fn save_pending(file: Path) -> Bool {
+fn save_pending(file: Path, stderr: Warnings) -> Bool {
   var is_complete = true
   while queue.pop_many(pending, system.no_limit) is :ok(lines) {
     text = lines.join("\n") + "\n"
@@ -49,7 +50,7 @@ fn save_pending(file: Path) -> Bool {
       time_limit,
       () => cores.without_blocking(() => io.append_lines(file, text)),
     ) catch e {
-      io.print_error("cabin-power: can't write these lines to the log: {e}\n{text.trim_end()}")
+      stderr.print(["cabin-power: can't write these lines to the log: {e}"] + lines)
       is_complete = false
     }
   }

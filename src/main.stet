@@ -5,9 +5,9 @@ import cli
 import io
 import settings
 import sockets
-import system
 import ./config { Config }
 import ./logbook
+import ./warnings { Warnings }
 import ./worker
 
 // Grants appliances their turns at an off-grid cabin's power.
@@ -33,13 +33,14 @@ fn work(config: Config, folder: Path) -> u8 {
 
 fn run_with_log(config: Config, folder: Path) -> u8 {
   // An ordinary print would block every task for as long as nobody was reading it.
-  claim never uses Log except [io.append_lines]
+  claim never uses Log except [io.append_lines, Warnings.print]
   claim never uses Console except [io.write_stdout]
 
-  (exit_code, is_log_complete) = logbook.keep("{folder}/log.jsonl", record => {
+  stderr = Warnings.open()
+  (exit_code, is_log_complete) = logbook.keep("{folder}/log.jsonl", stderr, record => {
     worker.run(config, record) catch e {
-      reason = system.unquoted_line(e.reason)
-      return io.report(3, "cabin-power: lost the link to the devices: {reason}")
+      stderr.print(["cabin-power: lost the link to the devices: {e.reason}"])
+      return 3
     }
 
     0
@@ -56,7 +57,7 @@ fn main() -> u8 {
 
   // After a signal, there may be orders on their way, and then the last ones to send. The same goes
   // for the log.
-  grace = (config.timing.answer + logbook.time_limit) * 2 + 1s
+  grace = (config.timing.answer + logbook.time_limit + warnings.time_limit) * 2 + 1s
   (exit_code, received) = sockets.until_signal([:int, :term, :hup], grace, () => {
     work(config, options.folder.path()) catch e { io.report(2, "cabin-power: {e}") }
   })
