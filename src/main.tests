@@ -133,6 +133,19 @@ test "the worker ends if its orders can't be sent" with scenarios {
   })
 }
 
+test "a reading that piled up while the worker was suspended isn't taken for a fresh one"
+    with scenarios {
+  with_cabin(() => {
+    process = ready_worker()
+    process.signal(:stop)
+    for line in [reading, request("saw")] { send(process, line) }
+    wait(10m)
+    process.signal(:cont)
+    wait(1s)
+    expect not orders(process).has(start("saw"))
+  })
+}
+
 test "a postponed request is logged with the time and the reason, after earlier runs' lines"
     with scenarios {
   with_cabin(() => {
