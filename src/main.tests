@@ -146,6 +146,31 @@ test "a reading that piled up while the worker was suspended isn't taken for a f
   })
 }
 
+type HoldUpSeconds = Int where 0 <= it <= 200
+
+test "after any hold-up, a job is started if its supply's word is still fresh, and not otherwise" (
+  seconds: HoldUpSeconds,
+  is_on_generator: Bool,
+) with scenarios {
+  (supply, name) = if is_on_generator {
+    (generator_running, "heat_trace")
+  } else {
+    (reading, "saw")
+  }
+
+  with_cabin(() => {
+    process = start_command("cabin.json state")
+    wait(11s)
+    send(process, no_sun)
+    process.signal(:stop)
+    process.type_text("{supply}\n{request(name)}\n")
+    wait(1s * seconds)
+    process.signal(:cont)
+    wait(1s)
+    expect orders(process).has(start(name)) == (seconds < 60)
+  })
+}
+
 test "a postponed request is logged with the time and the reason, after earlier runs' lines"
     with scenarios {
   with_cabin(() => {
