@@ -141,8 +141,8 @@ test "a reading that piled up while the worker was suspended isn't taken for a f
     for line in [reading, request("saw")] { send(process, line) }
     wait(10m)
     process.signal(:cont)
-    wait(1s)
-    expect not orders(process).has(start("saw"))
+    expect process.wait_for_exit(1s) == 3 and process.stderr().contains("held up for 600 seconds")
+    expect orders(process) == stop_all() + [`{"type":"stop_generator"}`]
   })
 }
 

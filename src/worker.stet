@@ -5,7 +5,7 @@ import json
 import queue
 import tasks
 import ./cabin { Cabin, Outcome }
-import ./config { Config }
+import ./config { Config, Timing }
 import ./events { Event, Ignored }
 import ./messages { Message }
 import ./supply { tick }
@@ -46,7 +46,7 @@ fn listen() {
 fn control(config: Config, record: fn([Event])) {
   started = Clock.monotonic()
   var cabin = Cabin.new(config), failure: LinkLost? = none
-  _ = serve(edit cabin, started, config.timing.answer, record) catch e { failure = e }
+  _ = serve(edit cabin, started, config.timing, record) catch e { failure = e }
   _ = carry_out(
     cabin.shut_down(Clock.monotonic() - started),
     config.timing.answer,
@@ -58,11 +58,18 @@ fn control(config: Config, record: fn([Event])) {
   if failure is some(lost) { fail lost }
 }
 
-fn serve(edit cabin: Cabin, started: MonotonicTime, time_limit: Duration, record: fn([Event])) {
-  carry_out(Outcome { orders: cabin.stop_appliances() }, time_limit, record)
+fn serve(edit cabin: Cabin, started: MonotonicTime, timing: Timing, record: fn([Event])) {
+  carry_out(Outcome { orders: cabin.stop_appliances() }, timing.answer, record)
+  var now = 0s
   while not tasks.is_canceled() {
     input = tasks.limit_waits(tick, () => queue.pop(inbox))
-    now = Clock.monotonic() - started
+    before = replace(edit now, Clock.monotonic() - started)
+
+    // Messages carry no time, so those that piled up in a long hold-up would pass for fresh ones.
+    if now - before >= max(timing.report_lifetime, tick * 2) {
+      fail LinkLost { reason: "the worker was held up for {(now - before).seconds()} seconds" }
+    }
+
     outcome = match input {
       :not_yet => cabin.step(none, now)
       :ok(:message(message)) => cabin.step(message, now)
@@ -76,7 +83,7 @@ fn serve(edit cabin: Cabin, started: MonotonicTime, time_limit: Duration, record
       :done => return
     }
 
-    carry_out(outcome, time_limit, record)
+    carry_out(outcome, timing.answer, record)
   }
 }
 
