@@ -19,6 +19,8 @@ pub type Switchboard {
       unit.priority is :freeze_protection or @supply.is_reserve_safe()
     }
   }
+  // No appliance becomes freeze protection, or takes another's name.
+  claim every method { keeps_roles((old self).appliances, @appliances) }
   // No two motors start at once.
   claim @appliances.count(unit => unit.is_surging()) <= 1
   // Nothing that's done for another appliance ends an unbreakable cycle. The three exceptions each
@@ -48,6 +50,12 @@ pub type Switchboard {
   }
   // Only a reading can show that ungranted draw has gone.
   claim every method except [read_meter] { @unmanaged_watts == (old self).unmanaged_watts }
+
+spec fn keeps_roles(before: [Appliance], after: [Appliance]) -> Bool {
+  after.size == before.size and every i in 0..before.size {
+    after[i].name == before[i].name and after[i].priority == before[i].priority
+  }
+}
 
 spec fn keeps_cycles(before: [Appliance], after: [Appliance]) -> Bool {
   after.size == before.size and every i in 0..before.size {
@@ -128,6 +136,9 @@ spec fn cycle_load(appliances: [Appliance]) -> Int {
 }
 
 pub fn Switchboard.new(config: Config) -> Switchboard {
+  // Each appliance has the priority that the owner gave it.
+  claim every unit in result.appliances { config.appliances.get(unit.name) == unit.priority }
+
   Switchboard {
     appliances: config.appliances.map((name, priority) => Appliance { name, priority }),
   }
@@ -250,8 +261,14 @@ pub fn Switchboard.hear(
     @appliances[index].lasting_watts() == max((old @appliances)[index].lasting_watts(), watts)
   }
 
-  // A figure above what its job asked for is kept until it has finished a job.
+  // Saying that it's running costs it its turn only if it draws more, and there's no room for that.
   spec before = (old @appliances)[index]
+  claim if report is :running(watts) and before.has_turn() and not @appliances[index].has_turn() {
+    watts > before.draw()
+      and @appliances.sum(unit => unit.draw()) + @unmanaged_watts > @supply.watts()
+  }
+
+  // A figure above what its job asked for is kept until it has finished a job.
   claim @appliances[index].overdraw_watts == match report {
     :running(watts) if watts > (before.job()?.steady_watts else 0) =>
       max(before.overdraw_watts, watts)
@@ -288,6 +305,13 @@ pub fn Switchboard.pass_time(edit self, timing: Timing, now: Duration, edit log:
     if unit.state is :granted(turn) and not @appliances[i].has_turn() {
       now - turn.since
         >= if turn.stage is :starting { timing.answer } else { turn.job.remaining + timing.overrun }
+    }
+  }
+
+  // No appliance that has overrun keeps its turn.
+  claim every unit in @appliances {
+    if unit.state is :granted(turn) and turn.stage is not :starting {
+      now - turn.since < turn.job.remaining + timing.overrun
     }
   }
 
