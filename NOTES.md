@@ -3,12 +3,29 @@
 ## Open questions
 - **Should ungranted draw stay counted for as long as the meter is silent?** Here it does, by rule
   8, since silence doesn't show that it has gone. An old reading is no supply either, so even the
-  lights keep a running generator on until the next reading, and that burns fuel. A large load can
-  also keep freeze protection waiting until then, if the generator can't carry both.
+  lights keep the generator on until the next reading, even if it has gone quiet too, and that burns
+  fuel. A large load can also keep freeze protection waiting until then, if the generator can't
+  carry both. The alternative is a time limit, which risks stopping the generator under the kettle.
 - **How long should a higher reported figure be held against an appliance?** Here it's until the
   appliance says `done` or is switched off during a turn, by rule 8. So one wild report can leave a
   job waiting as `too_big`, even freeze protection, until it's withdrawn with `done` and asked for
-  again.
+  again. The alternative is to drop a figure once it makes a job too big, and risk one more overload.
+- **Should the generator give up on a battery that won't take a charge, as when it's frozen?** Here
+  `max_charge_seconds` doesn't end a run while the reserve is threatened or a job waits for charge,
+  so it can run the tank dry. At the reserve, only freeze protection gets a turn meanwhile. The
+  alternative is to rest it once the charge has stopped rising, and let those jobs wait.
+- **Should the generator be stopped at exit, whatever the load?** Here it is, against rule 6, as the
+  example cases require. Leaving it on under the kettle would burn fuel with nobody watching.
+- **Should a cycle that draws more than it asked for be the one to stop?** Here it is, even if
+  pausing the saw would make room. And if the meter shows the rise before the appliance says so, the
+  watts count twice, so a 2000 W wash can be stopped alone on a 3000 W supply. The alternatives are
+  to pause other work first, and to take the rise out of the allowance, which might hide a kettle.
+- **Should an appliance that's started by hand hold up the other motors?** Here it doesn't, against
+  rule 4, since its `running` might come at any time in its run. The alternative is to wait
+  `surge_seconds` after its first such report.
+- **Should a job that's paused after its time is up be resumed?** Here it is, since it hasn't said
+  `done`. Unless it has asked again, the order has `run_seconds` 0, and it gets `overrun_seconds`
+  afresh. The alternative is to end it as an overrun.
 
 ## Rules that must always hold
 1. The appliances that have a turn, with their starting surges, never draw more than the supply
@@ -62,7 +79,8 @@
 - An appliance that overruns its time is stopped and its job is over, even if it's unbreakable. One
   that draws more than it asked for goes on if those watts are free. Otherwise that's a failure, and
   it's tried again at the higher figure.
-- An appliance that's switched off during its turn isn't started again until it asks.
+- An appliance that's switched off during its turn isn't started again until it asks. That's logged
+  as `finished`, and so is a request that's withdrawn.
 - A motor that's told to stop as it starts counts as surging until it's off, or until both its surge
   and its time to answer are over. One that runs without a turn isn't counted as surging.
 - An order to stop is repeated until it's answered. A silent appliance counts as off once a report's
@@ -80,6 +98,8 @@
   there from the reserve.
 - A generator that was started by hand is used, and stopped, like any other. One that's switched off
   by hand counts as stalled, and is started again if it's needed.
+- If the worker is held up for less than a report's lifetime it goes on, and a reading that came
+  meanwhile counts for up to that much longer.
 - Nothing is kept between runs of the worker but the log. It begins by stopping every appliance, and
   grants nothing until they've had time to answer. It counts no watts for those opening stops, so
   they don't keep a reading from lowering the allowance for ungranted draw.
