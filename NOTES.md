@@ -9,7 +9,7 @@
 - **How long should a higher reported figure be held against an appliance?** Here it's until the
   appliance says `done` or is switched off during a turn, by rule 8. So one wild report can leave a
   job waiting as `too_big`, even freeze protection, until it's withdrawn with `done` and asked for
-  again. The alternative is to drop a figure once it makes a job too big, and risk one more overload.
+  again. The alternative is to drop a figure that makes a job too big, and risk one more overload.
 - **Should the generator give up on a battery that won't take a charge, as when it's frozen?** Here
   `max_charge_seconds` doesn't end a run while the reserve is threatened or a job waits for charge,
   so it can run the tank dry. At the reserve, only freeze protection gets a turn meanwhile. The
