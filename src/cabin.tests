@@ -585,3 +585,23 @@ test "a jammed pump that keeps asking doesn't keep the generator on" {
 
   expect bench.jam_pump() + bench.charge(9000) == "stop generator"
 }
+
+// Returns a 3000 W cabin in which the washer is on a cycle for which it asked for 600 W.
+fn light_wash_bench() -> Bench {
+  var bench = ready_bench()
+  expect bench.ask("washer", 600, 20m, can_pause: false) + bench.run("washer") == "start washer"
+  bench
+}
+
+test "a wash goes on if the meter shows its rise first, but the allowance still holds up a start" {
+  var bench = light_wash_bench()
+  expect bench.meter(2000) + bench.running("washer", 2000) == ""
+  expect bench.ask_motor("freezer", 900, 120) == "" and bench.meter(2000) == "start freezer"
+}
+
+test "the saw gives way to a wash that draws more, and goes on afterwards" {
+  var bench = light_wash_bench()
+  expect bench.ask_motor("saw", 2000, 1400) + bench.run("saw") == "start saw"
+  expect bench.running("washer", 1600) == "" and bench.running("washer", 2000) == "stop saw"
+  expect bench.off("saw") == "" and bench.done("washer") == "start saw"
+}

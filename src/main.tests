@@ -4,7 +4,7 @@ import tasks
 import server/scenarios {
   HostProcess, read_file, run_command, set_disk_fault, start_command, wait, write_file,
 }
-import ./messages { Message, Named, Order, Running, Start }
+import ./messages { Message, Named, Order, Request, Running, Start }
 import ./supply { Reading }
 
 const cabin_json = `
@@ -324,4 +324,49 @@ test "a stall stops a saw whose first report was more than the battery can carry
   ]
 
   expect_orders(with_short_surges(), lines, [turn("saw", 600), :stop(Named { appliance: "saw" })])
+}
+
+fn asks(name: Str, surge_watts: Int, steady_watts: Int, run: Duration, can_pause: Bool) -> Text {
+  json.encode(Message.request(Request {
+    appliance: name,
+    surge_watts,
+    steady_watts,
+    run,
+    deadline: 2h,
+    can_pause,
+  }))
+}
+
+fn halt(name: Str) -> Order { :stop(Named { appliance: name }) }
+
+fn washing() -> List<Text> {
+  [meter(0, charge_wh: 8000), asks("washer", 1800, 600, 20m, false), running("washer", 600), no_sun]
+}
+
+test "a wash whose rise is on the meter first goes on, and the freezer waits" with scenarios {
+  lines = washing()
+    + [meter(2000, charge_wh: 8000), running("washer", 2000), asks("freezer", 900, 120, 15m, true)]
+  expect_orders(with_short_surges(), lines, [turn("washer", 1200)])
+}
+
+test "the saw is paused for a wash that draws more" with scenarios {
+  lines = washing()
+    + [asks("saw", 2000, 1400, 10m, true), running("saw", 1400), no_sun, running("washer", 2000)]
+  expect_orders(with_short_surges(), lines, [turn("washer", 1200), turn("saw", 600), halt("saw")])
+}
+
+test "if two cycles don't fit, the one that reported more is stopped" with scenarios {
+  lines: List<Text> = [
+    meter(0, charge_wh: 8000),
+    asks("freezer", 900, 120, 15m, false),
+    running("freezer", 120),
+    no_sun,
+    asks("washer", 1800, 1200, 20m, false),
+    running("washer", 1200),
+    no_sun,
+    running("freezer", 2000),
+  ]
+
+  wanted: List<Order> = [turn("freezer", 900), turn("washer", 1200), halt("freezer")]
+  expect_orders(with_short_surges(), lines, wanted)
 }
