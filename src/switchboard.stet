@@ -135,6 +135,14 @@ spec fn cycle_load(appliances: [Appliance]) -> Int {
   appliances.sum(unit => if unit.is_unbreakable() { unit.granted_watts() } else { 0 })
 }
 
+spec fn stuck_load(appliances: [Appliance]) -> Int {
+  appliances.sum(unit => if unit.state is :stopping(stop) and stop.is_ignored {
+    unit.draw()
+  } else {
+    0
+  })
+}
+
 pub fn Switchboard.new(config: Config) -> Switchboard {
   // Each appliance has the priority that the owner gave it.
   claim every unit in result.appliances { config.appliances.get(unit.name) == unit.priority }
@@ -266,6 +274,14 @@ pub fn Switchboard.hear(
   claim if report is :running(watts) and before.has_turn() and not @appliances[index].has_turn() {
     watts > before.draw()
       and @appliances.sum(unit => unit.draw()) + @unmanaged_watts > @supply.watts()
+  }
+
+  // A cycle needs room only beside the other cycles and the appliances that won't stop.
+  claim if report is :running(watts) and before.is_unbreakable() {
+    @appliances[index].is_unbreakable()
+      == (watts <= before.draw()
+        or cycle_load(old @appliances) - before.draw() + watts + stuck_load(old @appliances)
+          <= @supply.watts())
   }
 
   // A figure above what its job asked for is kept until it has finished a job.

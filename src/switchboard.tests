@@ -185,3 +185,38 @@ test "a turn ends only if it can't fit beside the work that goes on and comes be
 ) {
   for supply in 0..=6000 by 100 { check_fall(loads, is_reversed, supply) }
 }
+
+fn check_rise(loads: [Load; 4], is_reversed: Bool, index: Size, watts: Watts, kettle_watts: Watts) {
+  var bench = bench_running(loads, is_reversed)
+  supply = bench.board.draw() + 200
+  bench.set_supply(supply)
+  bench.board.read_meter(bench.board.draw() + kettle_watts, Timing {}, bench.now, edit bench.log)
+
+  // If the cycle fits, the rest ends as it would if the supply had fallen by as much.
+  var firm_watts = watts, model = copy bench
+  for other, load in loads {
+    if other != index and load is :cycle(size) | :stuck(size) { firm_watts += size * 100 }
+  }
+
+  if firm_watts <= supply {
+    model.set_supply(supply - (watts - bench.board.appliances[index].draw()))
+  } else {
+    model.board.hear(index, :done, model.now, edit model.log)
+  }
+
+  bench.board.hear(index, :running(watts), bench.now, edit bench.log)
+  expect bench.turns() == model.turns()
+}
+
+test "a cycle that draws more displaces work that can pause, and never another cycle" (
+  loads: [Load; 4],
+  is_reversed: Bool,
+  has_kettle: Bool,
+) {
+  for index, load in loads {
+    :cycle(size) = load else continue
+    for watts in size * 100..=6000 by 100 {
+      check_rise(loads, is_reversed, index, watts, if has_kettle { 1400 } else { 0 })
+    }
+  }
+}
