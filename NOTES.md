@@ -14,12 +14,6 @@
   `max_charge_seconds` doesn't end a run while the reserve is threatened or a job waits for charge,
   so it can run the tank dry. At the reserve, only freeze protection gets a turn meanwhile. The
   alternative is to rest it once the charge has stopped rising, and let those jobs wait.
-- **Should the generator be stopped at exit, whatever the load?** Here it is, against rule 6, as the
-  example cases require. Leaving it on under the kettle would burn fuel with nobody watching.
-- **Should a cycle that draws more than it asked for be the one to stop?** Here it is, even if
-  pausing the saw would make room. And if the meter shows the rise before the appliance says so, the
-  watts count twice, so a 2000 W wash can be stopped alone on a 3000 W supply. The alternatives are
-  to pause other work first, and to take the rise out of the allowance, which might hide a kettle.
 - **Should an appliance that's started by hand hold up the other motors?** Here it doesn't, against
   rule 4, since its `running` might come at any time in its run. The alternative is to wait
   `surge_seconds` after its first such report.
@@ -31,10 +25,12 @@
 1. The appliances that have a turn, with their starting surges, never draw more than the supply
    that's confirmed. A forecast, an old reading or a generator that hasn't answered isn't supply.
 2. Only freeze protection gets the energy that's reserved for it.
-3. My unbreakable cycle is never paused to make room for something else.
+3. My unbreakable cycle is never paused to make room for something else, and never stopped to leave
+   room for work that could pause.
 4. No two motors start at once.
 5. Power isn't handed on while the appliance that had it may still be drawing it.
-6. The worker never turns the generator off under a load that the battery can't carry.
+6. The worker never turns the generator off under a load that the battery can't carry, except as it
+   exits.
 7. Every request that has to wait is in the log, with the reason, and so is the fuel of every
    generator run.
 8. A start never overloads the supply with watts that the worker had already been told of, by the
@@ -76,9 +72,11 @@
   minutes each time. A job is given up at its third failure, but freeze protection and the generator
   never are. An appliance's next job waits out the rest, and counts its own failures. A running
   generator is kept on for a job's retries, but not for freeze protection's or for that next job.
-- An appliance that overruns its time is stopped and its job is over, even if it's unbreakable. One
-  that draws more than it asked for goes on if those watts are free. Otherwise that's a failure, and
-  it's tried again at the higher figure.
+- An appliance that overruns its time is stopped and its job is over, even if it's unbreakable.
+- A job that can pause, and draws more than it asked for, goes on if those watts are free. A cycle
+  goes on if it fits beside the other cycles, with their surges, and the appliances that won't stop.
+  Work that can pause then gives way as when the supply falls, even freeze protection, and that's
+  logged as `making_room`. Either job fails if it can't go on, and is tried at the higher figure.
 - An appliance that's switched off during its turn isn't started again until it asks. That's logged
   as `finished`, and so is a request that's withdrawn.
 - A motor that's told to stop as it starts counts as surging until it's off, or until both its surge

@@ -285,7 +285,7 @@ fn Appliance.order_stop(edit self, take stop: Stop, cause: StopCause, edit log: 
   log.push(:stopped(Stopped { appliance: @name, reason: cause }))
 }
 
-// `free_watts` is the part of the supply that nothing may be drawing.
+// `free_watts` is how much more its turn may draw.
 pub fn Appliance.hear(
   edit self,
   report: Report,
@@ -335,8 +335,7 @@ pub fn Appliance.hear(
   }
 }
 
-// An appliance that draws more than it asked for keeps its turn only if the rest is free, so that
-// no other has to stop for it.
+// An appliance that draws more than it asked for keeps its turn only if the rest is free.
 fn Appliance.hear_running(
   edit self,
   before: Turn,

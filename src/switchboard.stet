@@ -131,6 +131,28 @@ spec fn keeps_through_stops(before: [Appliance], after: [Appliance]) -> Bool {
     and keeps_overdraws(before, after)
 }
 
+spec fn only_pauses(before: [Appliance], after: [Appliance]) -> Bool {
+  after.size == before.size and every i in 0..before.size {
+    identical(after[i], before[i]) or is_paused(before[i], after[i])
+  }
+}
+
+// It had a turn that could pause, and has been told to stop. It's counted just as it was.
+spec fn is_paused(before: Appliance, after: Appliance) -> Bool {
+  before.has_turn()
+    and not before.is_unbreakable()
+    and after.state is :stopping(_)
+    and after.draw() == before.draw()
+    and after.surge_began() == before.surge_began()
+    and after.lasting_watts() == before.lasting_watts()
+    and after.overdraw_watts == before.overdraw_watts
+    and after.job() is not none
+}
+
+spec fn granted_load(appliances: [Appliance]) -> Int {
+  appliances.sum(unit => unit.granted_watts())
+}
+
 spec fn cycle_load(appliances: [Appliance]) -> Int {
   appliances.sum(unit => if unit.is_unbreakable() { unit.granted_watts() } else { 0 })
 }
@@ -258,10 +280,16 @@ pub fn Switchboard.hear(
   now: Duration,
   edit log: List<Event>,
 ) {
-  // What one appliance says can't end another's turn.
+  // What one appliance says can't end another's turn, except that work which can pause gives way to
+  // a cycle that draws more and goes on.
+  spec before = (old @appliances)[index]
   claim @appliances.size == (old @appliances).size
-  claim every i in 0..@appliances.size {
-    if i != index { identical(@appliances[i], (old @appliances)[i]) }
+  claim every i, unit in old @appliances {
+    if i != index and not identical(@appliances[i], unit) {
+      is_paused(unit, @appliances[i])
+        and @appliances[index].is_unbreakable()
+        and @appliances[index].draw() > before.draw()
+    }
   }
 
   // A higher figure counts whenever it comes, and a lower one changes nothing.
@@ -270,7 +298,6 @@ pub fn Switchboard.hear(
   }
 
   // Saying that it's running costs it its turn only if it draws more, and there's no room for that.
-  spec before = (old @appliances)[index]
   claim if report is :running(watts) and before.has_turn() and not @appliances[index].has_turn() {
     watts > before.draw()
       and @appliances.sum(unit => unit.draw()) + @unmanaged_watts > @supply.watts()
@@ -310,8 +337,17 @@ pub fn Switchboard.hear(
 
   claim keeps_records(old @appliances, old log, @appliances, log)
 
-  free_watts = @supply.watts() - @draw()
-  @appliances[index].hear(report, free_watts, now, edit log)
+  cycle_watts = unbreakable_watts(@appliances)
+  taken_watts = if @appliances[index].is_unbreakable() {
+    cycle_watts + stuck_watts(@appliances)
+  } else {
+    @draw()
+  }
+
+  @appliances[index].hear(report, @supply.watts() - taken_watts, now, edit log)
+  if unbreakable_watts(@appliances) > cycle_watts {
+    pause_to_fit(edit @appliances, @supply.watts(), :making_room, now, edit log)
+  }
 }
 
 pub fn Switchboard.pass_time(edit self, timing: Timing, now: Duration, edit log: List<Event>) {
@@ -427,8 +463,7 @@ pub fn Switchboard.set_supply(edit self, supply: Supply, now: Duration, edit log
   claim keeps_records(old @appliances, old log, @appliances, log)
 
   prove cycle_load(@appliances) <= @appliances.sum(unit => unit.draw())
-    and @appliances.sum(unit => unit.granted_watts()) + @appliances.sum(unit => unit.stuck_watts())
-      <= @appliances.sum(unit => unit.draw())
+    and granted_load(@appliances) + stuck_load(@appliances) <= @appliances.sum(unit => unit.draw())
 
   @supply = supply
   if not supply.is_reserve_safe() {
@@ -456,20 +491,43 @@ pub fn Switchboard.set_supply(edit self, supply: Supply, now: Duration, edit log
     @appliances[index].interrupt(:supply_fell, now, edit log)
   }
 
-  // Work that can pause also gives way to appliances that won't stop.
-  while @appliances.sum(unit => unit.granted_watts()) + @appliances.sum(unit => unit.stuck_watts())
-      > supply.watts() {
-    invariant cycle_load(@appliances) <= supply.watts()
-    invariant keeps_through_stops(old @appliances, @appliances)
-    invariant if is_enough { identical(@appliances, old @appliances) }
-    invariant keeps_records(old @appliances, old log, @appliances, log)
+  pause_to_fit(edit @appliances, supply.watts(), :supply_fell, now, edit log)
+}
 
-    room =
-      supply.watts() - unbreakable_watts(@appliances) - @appliances.sum(unit => unit.stuck_watts())
-    index = next_to_shed(@appliances, false, room) else break
-    @appliances[index].interrupt(:supply_fell, now, edit log)
+// Pauses the work that doesn't fit beside the cycles and the appliances that won't stop.
+fn pause_to_fit(
+  edit appliances: List<Appliance>,
+  supply_watts: Int,
+  cause: StopCause,
+  now: Duration,
+  edit log: List<Event>,
+) {
+  claim if cycle_load(old appliances) <= supply_watts { granted_load(appliances) <= supply_watts }
+  claim if granted_load(old appliances) + stuck_load(old appliances) <= supply_watts {
+    identical(appliances, old appliances)
+  }
+
+  claim only_pauses(old appliances, appliances) and keeps_cycles(old appliances, appliances)
+  claim keeps_through_stops(old appliances, appliances)
+  claim keeps_records(old appliances, old log, appliances, log)
+
+  while appliances.sum(unit => unit.granted_watts()) + stuck_watts(appliances) > supply_watts {
+    invariant cycle_load(appliances) == cycle_load(old appliances)
+    invariant if granted_load(old appliances) + stuck_load(old appliances) <= supply_watts {
+      identical(appliances, old appliances)
+    }
+
+    invariant only_pauses(old appliances, appliances)
+    invariant keeps_through_stops(old appliances, appliances)
+    invariant keeps_records(old appliances, old log, appliances, log)
+
+    room = supply_watts - unbreakable_watts(appliances) - stuck_watts(appliances)
+    index = next_to_shed(appliances, false, room) else break
+    appliances[index].interrupt(cause, now, edit log)
   }
 }
+
+fn stuck_watts(appliances: [Appliance]) -> Int { appliances.sum(unit => unit.stuck_watts()) }
 
 fn unbreakable_watts(appliances: [Appliance]) -> Int {
   appliances.sum(unit => if unit.is_unbreakable() { unit.granted_watts() } else { 0 })
