@@ -605,3 +605,21 @@ test "the saw gives way to a wash that draws more, and goes on afterwards" {
   expect bench.running("washer", 1600) == "" and bench.running("washer", 2000) == "stop saw"
   expect bench.off("saw") == "" and bench.done("washer") == "start saw"
 }
+
+// Returns a cabin whose charge is stuck at the reserve, and whose generator has just started.
+fn frozen_bench() -> Bench {
+  var bench = ready_bench()
+  bench.reading = Reading { charge_wh: 2000, max_watts: 3000, load_watts: 40 }
+  expect bench.wait(5s) + bench.engine(:running) == "start generator"
+  bench
+}
+
+test "a battery that takes no charge gets one shortest run after each four hours off" {
+  var bench = frozen_bench()
+  expect bench.wait(4h - 5s) == "" and bench.wait(5s) == "stop generator"
+  for _ in 0..3 {
+    expect bench.engine(:off) + bench.wait(4h - 5s) == "" and bench.wait(5s) == "start generator"
+    expect bench.engine(:running) + bench.wait(15m - 5s) == ""
+      and bench.wait(5s) == "stop generator"
+  }
+}

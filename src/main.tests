@@ -253,7 +253,8 @@ fn expect_orders(config: Str, lines: [Text], wanted: List<Order>) {
     process.close_input()
     expect process.wait_for_exit(1s) == 0
 
-    stops = ["pump", "freezer", "washer", "saw"].map(name => Order.stop(Named { appliance: name }))
+    names = ["heat_trace", "pump", "freezer", "washer", "saw"].filter(name => config.contains(name))
+    stops = names.map(name => halt(name))
     all_orders = stops + wanted + stops + [:stop_generator]
     expect process.stdout() == all_orders.map(order => json.encode(order) + "\n").join("")
   })
@@ -369,4 +370,38 @@ test "if two cycles don't fit, the one that reported more is stopped" with scena
 
   wanted: List<Order> = [turn("freezer", 900), turn("washer", 1200), halt("freezer")]
   expect_orders(with_short_surges(), lines, wanted)
+}
+
+fn with_short_runs(config: Str) -> Text {
+  config.replace("1200", `1200, "min_run_seconds": 0.05, "max_charge_seconds": 0.05`)
+}
+
+test "the generator is stopped once a reading shows that the battery takes no charge"
+    with scenarios {
+  frozen = meter(40, charge_wh: 2000)
+  config = with_short_runs(hasty_json.replace("0.05", "10"))
+  lines: List<Text> = [frozen, generator_running, no_sun, frozen, no_sun]
+  expect_orders(config, lines, [:start_generator, :stop_generator])
+}
+
+test "but not until the heat trace has had its turn" with scenarios {
+  config = with_short_runs(with_short_surges())
+    .replace(`"pump"`, `"heat_trace": "freeze_protection", "pump"`)
+  var lines: List<Text> = [
+    meter(40, charge_wh: 2000),
+    asks("heat_trace", 300, 300, 20m, true),
+    running("heat_trace", 300),
+    generator_running,
+    no_sun,
+    meter(340, charge_wh: 2000),
+    no_sun,
+  ]
+
+  var wanted: List<Order> = [:start_generator, turn("heat_trace", 1200)]
+  if each(false, true) {
+    lines.push(`{"type":"done","appliance":"heat_trace"}`)
+    wanted.push(:stop_generator)
+  }
+
+  expect_orders(config, lines, wanted)
 }
