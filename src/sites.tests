@@ -166,6 +166,33 @@ test "no cabin burns fuel for a job that its inverter and generator couldn't sta
   expect world.generator_runs == 0
 }
 
+test "no cabin keeps trying to charge a frozen battery, and each catches up after the thaw" (
+  seed: u64,
+  is_balky: Bool,
+) {
+  set_time_limit(120s)
+  plan = Plan.draw(seed)
+  site = plan.site()
+  var world = World.new(site, :dark, if is_balky { :balky } else { :sound })
+  world.freeze()
+  world.live(24h)
+  world.stop_asking()
+
+  // It may take four hours to find out, and after that there's a shortest run every four hours.
+  before = world.charging_time
+  world.live(48h)
+  expect world.charging_time - before <= 4h + 15m * 12
+  expect world.runs_done("heat_trace") == 24
+
+  world.thaw()
+  world.live(48h)
+  for device in site.devices.filter(device => plan.can_run(device)) {
+    expect not world.has_work(device.name)
+  }
+
+  world.check_fuel()
+}
+
 // Returns an optional job that can't pause, and is asked for at once.
 fn cycle(steady: Int, surge_factor: Int, run_minutes: Int, period_hours: Int) -> Chore {
   Chore {

@@ -51,6 +51,8 @@ pub type World {
   health: Health,
   now: Duration = 0s,
   joules: Int,
+  is_frozen: Bool = false,
+  was_frozen: Bool = false,
   machines: List<Machine>,
   cranking_until: Duration? = none,
   is_generating: Bool = false,
@@ -63,6 +65,7 @@ pub type World {
   pub readonly longest_idle_run: Duration = 0s,
   pub readonly generator_runs: Int = 0,
   pub readonly generator_time: Duration = 0s,
+  pub readonly charging_time: Duration = 0s,  // the part of that with no appliance on
   pub readonly broken_cycles: Int = 0,
 }
 
@@ -96,6 +99,11 @@ pub fn World.live(edit self, time: Duration) {
 
 pub fn World.stop_asking(edit self) { @is_asking = false }
 
+// A frozen battery takes no charge, so the lights may drain it.
+pub fn World.freeze(edit self) { (@is_frozen, @was_frozen) = (true, true) }
+
+pub fn World.thaw(edit self) { @is_frozen = false }
+
 // The sun rises at 6 and sets at 18.
 fn sun_watts(noon_watts: Int, time: Duration) -> Int {
   noon_watts * max(6 - ((time / 1h) % 24 - 12).abs(), 0) / 6
@@ -114,14 +122,16 @@ fn World.flow(edit self) {
 
   generated = if @is_generating { @site.generator_watts } else { 0 }
   expect surges <= 1 and load <= @site.inverter_watts + generated
-  net_watts = generated + sun_watts(@weather.noon_watts, @now) - load
+  var net_watts = generated + sun_watts(@weather.noon_watts, @now) - load
+  if @is_frozen { net_watts = min(net_watts, 0) }
   @joules = (@joules + net_watts * time_step.seconds()).clamp(0, @site.capacity_wh * 3600)
-  expect @joules > 0 or @site.first_charge_wh < @site.reserve_wh
+  expect @joules > 0 or @site.first_charge_wh < @site.reserve_wh or @was_frozen
   if @is_generating { @generator_time += time_step }
 
-  is_idle = @is_generating
-    and @joules >= @site.charged_wh * 3600
-    and @machines.all(machine => machine.on_since is none)
+  is_only_charging = @is_generating and @machines.all(machine => machine.on_since is none)
+  if is_only_charging { @charging_time += time_step }
+
+  is_idle = is_only_charging and @joules >= @site.charged_wh * 3600
   @idle_time = if is_idle { @idle_time + time_step } else { 0s }
   @longest_idle_run = max(@longest_idle_run, @idle_time)
 }
