@@ -10,10 +10,6 @@
   appliance says `done` or is switched off during a turn, by rule 8. So one wild report can leave a
   job waiting as `too_big`, even freeze protection, until it's withdrawn with `done` and asked for
   again. The alternative is to drop a figure that makes a job too big, and risk one more overload.
-- **Should the generator give up on a battery that won't take a charge, as when it's frozen?** Here
-  `max_charge_seconds` doesn't end a run while the reserve is threatened or a job waits for charge,
-  so it can run the tank dry. At the reserve, only freeze protection gets a turn meanwhile. The
-  alternative is to rest it once the charge has stopped rising, and let those jobs wait.
 - **Should an appliance that's started by hand hold up the other motors?** Here it doesn't, against
   rule 4, since its `running` might come at any time in its run. The alternative is to wait
   `surge_seconds` after its first such report.
@@ -36,6 +32,7 @@
 8. A start never overloads the supply with watts that the worker had already been told of, by the
    meter or by an appliance, and that nothing since has shown to be gone. Nor does the worker turn
    the generator off under such watts, if the battery can't carry them.
+9. The generator doesn't run without end just to charge a battery that takes no charge.
 
 ## Other rules
 - An unbreakable cycle is stopped if the supply fails or the battery reaches the reserve, and is
@@ -94,6 +91,12 @@
   unbreakable cycles end, allowing for the expected sunshine.
 - The next 6 hours' sunshine counts toward `charged_wh`, but only for the upper half of the way
   there from the reserve.
+- The time toward `not_charging` adds up while the generator is running and a fresh `load_watts` is
+  under half its watts. A kettle, a stall or the end of a run pauses it. It begins again once the
+  charge has gained 100 Wh, or is at `charged_wh`. Only a reading can bring the verdict.
+- After `not_charging`, a job that waits as `reserve` or `low_charge` is low charge like any other,
+  unless the generator's own watts would see it through. Then its deadline, or the work that has
+  piled up, still starts the generator. The time off counts from the end of any run.
 - A generator that was started by hand is used, and stopped, like any other. One that's switched off
   by hand counts as stalled, and is started again if it's needed.
 - If the worker is held up for less than a report's lifetime it goes on, and a reading that came

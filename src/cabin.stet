@@ -1,13 +1,15 @@
 // The worker's whole state, and the step that changes it. It uses no ports: a message and the time
 // go in, and orders and log events come out.
 import ./appliance { Appliance, Job, Report }
+import ./charging { Charging }
 import ./config { Config }
 import ./events { About, Event, Ignored, has_postponed, logged_ml, logged_seconds }
 import ./generator { Generator }
 import ./messages { Message, Named, Order, Request, Start }
 import ./planner { Outlook, Proposal }
 import ./progress {
-  counted_watts, is_at_reserve, is_clear, is_generator_idle, is_ready, is_stalling, is_stop_overdue,
+  counted_watts, is_at_reserve, is_charging_futile, is_clear, is_generator_idle,
+  is_generator_useless, is_ready, is_stalling, is_stop_overdue,
 }
 import ./sunshine { Forecast }
 import ./supply { Battery, confirmed }
@@ -19,6 +21,7 @@ pub type Cabin {
   generator: Generator,
   battery: Battery? = none,
   forecast: Forecast = Forecast {},
+  charging: Charging = Charging(),
 }
   // The generator goes by the owner's figures.
   claim @generator.engine == @config.generator and @generator.timing == @config.timing
@@ -93,17 +96,14 @@ pub fn Cabin.step(edit self, message: Message?, now: Duration) -> Outcome {
     }
   }
 
-  // It leaves no job waiting for nothing, and doesn't run the generator for nothing. At the
-  // reserve, the generator is off only while it rests after a failure.
+  // It leaves no job waiting for nothing, and doesn't run the generator for nothing.
   claim not is_stalling(@config, @board, now)
   claim if @generator.state is :running(run) {
     not is_generator_idle(@config, @board, now - run.since)
   }
 
-  claim if is_at_reserve(@board) and @generator.state is :off | :quiet(_) {
-    now < @generator.retry_at
-  }
-
+  claim @keeps_reserve_charged(now)
+  claim @spares_fuel(now) and if result.orders.has(:start_generator) { @may_start_generator(now) }
   claim @generator.rests_fairly(old @generator, now)
 
   (appliances_before, generator_before) = (copy @board.appliances, @generator.state)
@@ -114,12 +114,37 @@ pub fn Cabin.step(edit self, message: Message?, now: Duration) -> Outcome {
   @update_supply(now, edit log)
   @offer_turns(now, edit log)
   @switch_generator(now, edit log)
+  @time_charging(now)
 
   Outcome { orders: @orders_since(appliances_before, generator_before), log }
 }
 
 spec fn Cabin.has_confirmed_supply(self, now: Duration) -> Bool {
   @board.supply == confirmed(@config, @battery, @generator.confirmed_watts(now), now)
+}
+
+// At the reserve, the generator is off only while it rests after a failure, or between its tries at
+// a battery that takes no charge.
+spec fn Cabin.keeps_reserve_charged(self, now: Duration) -> Bool {
+  if is_at_reserve(@board) and @generator.state is :off | :quiet(_) {
+    now < @generator.retry_at
+      or (is_charging_futile(@board, @charging)
+        and @generator.time_off(now) < @config.generator.max_charge)
+  }
+}
+
+// Such a try is one shortest run, unless the battery can't take over.
+spec fn Cabin.spares_fuel(self, now: Duration) -> Bool {
+  if is_generator_useless(@board, @charging, now) and @generator.state is :running(run) {
+    now - run.since < @config.generator.min_run
+      or counted_watts(@board) > @board.supply.battery_watts
+  }
+}
+
+// It comes only after a longest run's time off.
+spec fn Cabin.may_start_generator(self, now: Duration) -> Bool {
+  not is_generator_useless(@board, @charging, now)
+    or @generator.time_off(now) >= @config.generator.max_charge
 }
 
 // Whether this message asks for a turn for the appliance, or leaves its earlier request standing.
@@ -197,6 +222,7 @@ fn Cabin.hear(edit self, message: Message, now: Duration, edit log: List<Event>)
   match message {
     :battery(reading) => {
       @battery = Battery { reading, read_at: now }
+      @charging.read(@config, reading, now, edit log)
       @board.read_meter(reading.load_watts, @config.timing, now, edit log)
     }
     :forecast(sun) => @forecast = Forecast { hourly_watts: sun.hourly_watts, made_at: now }
@@ -240,7 +266,7 @@ fn Cabin.update_supply(edit self, now: Duration, edit log: List<Event>) {
 }
 
 fn Cabin.outlook(self, now: Duration) -> Outlook {
-  Outlook { config: @config, board: @board, forecast: @forecast, now }
+  Outlook { config: @config, board: @board, forecast: @forecast, charging: @charging, now }
 }
 
 fn Cabin.offer_turns(edit self, now: Duration, edit log: List<Event>) {
@@ -320,12 +346,13 @@ fn Cabin.switch_generator(edit self, now: Duration, edit log: List<Event>) {
     not is_generator_idle(@config, @board, now - run.since)
   }
 
-  claim if is_at_reserve(@board) and @generator.state is :off | :quiet(_) {
-    now < @generator.retry_at
+  claim @keeps_reserve_charged(now) and @spares_fuel(now)
+  claim if @generator.state is :starting(_) and @generator.state != (old @generator).state {
+    @may_start_generator(now)
   }
 
   claim if is_at_reserve(@board) and (old @generator).state is :running(_) {
-    @generator.state is :running(_)
+    @generator.state is :running(_) or is_charging_futile(@board, @charging)
   }
 
   claim if is_stalling(@config, @board, now) { is_stalling(@config, old @board, now) }
@@ -353,9 +380,14 @@ fn Cabin.switch_generator(edit self, now: Duration, edit log: List<Event>) {
   if is_stop_wanted and @board.draw() <= @board.supply.battery_watts {
     @generator.stop(now)
     @update_supply(now, edit log)
-  } else if @outlook(now).generator_need() is some(reason) {
+  } else if @outlook(now).generator_need(@generator.time_off(now)) is some(reason) {
     @generator.start(reason, now, edit log)
   }
+}
+
+fn Cabin.time_charging(edit self, now: Duration) {
+  is_seen_running = @generator.state is :running(_) and @board.supply.spare_wh is not none
+  @charging.time_trial(@config, if is_seen_running { @battery?.reading } else { none }, now)
 }
 
 fn Cabin.orders_since(self, appliances: [Appliance], was: generator.State) -> List<Order> {

@@ -15,6 +15,7 @@ pub type Event =
   | generator_running
   | generator_failed(GeneratorFailed)
   | generator_off
+  | not_charging
   | fuel(Fuel)
 
 pub Event is Json { tag = :member("event") }

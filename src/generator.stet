@@ -16,6 +16,7 @@ pub type Generator {
   pub readonly state: State = :off,
   failures: Int = 0,
   pub readonly retry_at: Duration = 0s,
+  ran_until: Duration = 0s,  // when its last run ended
 }
 
 pub type State =
@@ -76,6 +77,10 @@ pub fn Generator.confirmed_watts(self, now: Duration) -> Watts {
   } else {
     0
   }
+}
+
+pub fn Generator.time_off(self, now: Duration) -> Duration {
+  if @run() is none { now - @ran_until } else { 0s }
 }
 
 // Does nothing unless it's off or quiet, and has had its rest after a failure.
@@ -181,7 +186,11 @@ fn Generator.note_failure(edit self, reason: Fault, now: Duration, edit log: Lis
 
 fn Generator.end_run(edit self, now: Duration, edit log: List<Event>) {
   @log_fuel(now, edit log)
-  if @run() is not none { log.push(:generator_off) }
+  if @run() is not none {
+    log.push(:generator_off)
+    @ran_until = now
+  }
+
   @state = :off
 }
 

@@ -1,10 +1,12 @@
 // The policy: who goes next, and who waits. It only proposes, and the switchboard decides what's
 // safe.
 import ./appliance { Appliance, Job, Turn, retry_delay }
+import ./charging { Charging }
 import ./config { Config, Priority }
 import ./events { Delay, Need }
 import ./progress {
-  counted_watts, has_charge_for, is_at_reserve, is_clear, is_generator_idle, is_ready, surge_wh,
+  counted_watts, has_charge_for, is_at_reserve, is_charging_futile, is_clear, is_generator_idle,
+  is_generator_useless, is_ready, surge_wh,
 }
 import ./sunshine { Forecast }
 import ./switchboard { Switchboard }
@@ -21,6 +23,7 @@ pub data Outlook {
   config: read Config,
   board: read Switchboard,
   forecast: read Forecast,
+  charging: Charging,
   now: Duration,
 } where board.supply.generator_watts <= config.generator.watts
 
@@ -188,24 +191,51 @@ fn Outlook.is_too_big(self, place: Place) -> Bool {
 
   spare_wh = supply.spare_wh else return false
   spare_when_charged = spare_wh + max(@config.charged_wh - supply.charge_wh, 0)
-  run_wh = energy(max(place.job.steady_watts - room, 0), place.job.remaining)
-  run_wh + @surge_energy(place.job) > spare_when_charged
+  @least_charge(place) > spare_when_charged
 }
 
-// Returns why the generator should be started, if it should.
-pub fn Outlook.generator_need(self) -> Need? {
-  claim if is_at_reserve(@board) { result == :reserve_threatened }
+// The charge that the job takes even with the generator running.
+fn Outlook.least_charge(self, place: Place) -> Int {
+  room = @config.generator.watts - @lasting_watts(place)
+  energy(max(place.job.steady_watts - room, 0), place.job.remaining) + @surge_energy(place.job)
+}
 
-  if @is_reserve_threatened() { return :reserve_threatened }
-  if @line().any(place => @is_due(place) and @needs_generator(place)) { return :deadline }
-  piled_wh = @piled_up_work()
+// Whether the job waits for the battery to be charged, and the generator's watts wouldn't do.
+fn Outlook.needs_charging(self, place: Place) -> Bool {
+  @hold(place) is some(:reserve | :low_charge)
+    and @board.supply.spare_wh is some(spare_wh)
+    and @least_charge(place) > spare_wh
+}
+
+// While an appliance has a turn, the generator at least keeps that from draining the battery.
+fn Outlook.has_given_up_charging(self) -> Bool {
+  claim result == is_charging_futile(@board, @charging)
+
+  @charging.is_refused and not @board.appliances.any(unit => unit.has_turn())
+}
+
+// Returns why the generator, which has been off for this long, should be started, if it should.
+pub fn Outlook.generator_need(self, time_off: Duration) -> Need? {
+  spec is_too_soon = time_off < @config.generator.max_charge
+  claim if is_at_reserve(@board) and not (is_charging_futile(@board, @charging) and is_too_soon) {
+    result == :reserve_threatened
+  }
+
+  claim if is_generator_useless(@board, @charging, @now) and is_too_soon { result is none }
+
+  may_charge = not @has_given_up_charging() or time_off >= @config.generator.max_charge
+  if may_charge and @is_reserve_threatened() { return :reserve_threatened }
+  var line = @line()
+  line.retain(place => may_charge or not @needs_charging(place))
+  if line.any(place => @is_due(place) and @needs_generator(place)) { return :deadline }
+  piled_wh = @piled_up_work(line)
   if piled_wh > 0 and piled_wh >= @config.batch_wh { :work_piled_up } else { none }
 }
 
 // The energy of the waiting heavy jobs that the sun isn't expected to pay for before they're due.
-fn Outlook.piled_up_work(self) -> Int {
+fn Outlook.piled_up_work(self, line: [Place]) -> Int {
   var piled_wh = 0, sun_spent_wh = 0
-  for place in @line().sorted_by(place => place.start_by) {
+  for place in line.sorted_by(place => place.start_by) {
     if not @is_heavy(place) or @hold(place) is not some(:gathering | :low_charge) { continue }
     job_wh = place.job.energy()
     if not @exceeds_battery(place)
@@ -236,10 +266,17 @@ fn Outlook.needs_generator(self, place: Place) -> Bool {
 // run.
 pub fn Outlook.is_generator_done(self, run_time: Duration) -> Bool {
   claim if is_generator_idle(@config, @board, run_time) { result }
-  claim if is_at_reserve(@board) { not result }
+  claim if is_at_reserve(@board) and not is_charging_futile(@board, @charging) { not result }
+  claim if is_generator_useless(@board, @charging, @now) {
+    result == (run_time >= @config.generator.min_run)
+  }
 
-  if run_time < @config.generator.min_run or @is_reserve_threatened() { return false }
-  if @line().any(place => @can_share_run(place)) { return false }
+  if run_time < @config.generator.min_run { return false }
+  if @has_given_up_charging() {
+    return not @line().any(place => @can_share_run(place) and not @needs_charging(place))
+  }
+
+  if @is_reserve_threatened() or @line().any(place => @can_share_run(place)) { return false }
 
   spare_wh = @board.supply.spare_wh else return true
   work_wh = @running_energy(@time_to_end_work())

@@ -4,6 +4,7 @@
 // These are only for claims. They cover the plain cases, and share no code with the planner, which
 // acts in many others too.
 import ./appliance { Appliance, Job }
+import ./charging { Charging }
 import ./config { Config }
 import ./generator
 import ./switchboard { Switchboard }
@@ -91,4 +92,21 @@ pub spec fn is_stop_overdue(
 // A fresh reading shows that the battery is down to the reserve.
 pub spec fn is_at_reserve(board: Switchboard) -> Bool {
   board.supply.spare_wh is some(spare_wh) and spare_wh < 0
+}
+
+// The battery takes no charge, and no appliance has a turn.
+pub spec fn is_charging_futile(board: Switchboard, charging: Charging) -> Bool {
+  charging.is_refused and every unit in board.appliances { not unit.has_turn() }
+}
+
+// The generator could do nothing but try to charge such a battery: any job that's waiting is kept
+// off the reserve, and isn't resting after a failure.
+pub spec fn is_generator_useless(board: Switchboard, charging: Charging, now: Duration) -> Bool {
+  charging.is_refused and every unit in board.appliances {
+    unit.state is :idle
+      or (unit.state is :waiting(_)
+        and unit.priority is not :freeze_protection
+        and is_at_reserve(board)
+        and now >= unit.retry_at)
+  }
 }

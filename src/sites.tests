@@ -183,6 +183,7 @@ test "no cabin keeps trying to charge a frozen battery, and each catches up afte
   world.live(48h)
   expect world.charging_time - before <= 4h + 15m * 12
   expect world.runs_done("heat_trace") == 24
+    and world.log.count(event => event is :not_charging) <= 1
 
   world.thaw()
   world.live(48h)
