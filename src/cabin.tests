@@ -724,3 +724,22 @@ test "charging is tried as usual again once a reading is 100 Wh above the lowest
   expect bench.engine(:running) + bench.wait(4h - 5s) == "" and bench.wait(5s) == "stop generator"
   expect bench.count(:not_charging) == 2
 }
+
+// Returns a cabin whose heat trace has just been stopped for saying that it draws 30000 W.
+fn wild_bench() -> Bench {
+  var bench = ready_bench()
+  expect bench.ask_motor("heat_trace", 300, 300) == "start heat_trace"
+  expect bench.running("heat_trace", 30_000) + bench.off("heat_trace") == "stop heat_trace"
+  bench
+}
+
+test "a wild report keeps the heat trace off for ten minutes, however often it asks" {
+  var bench = wild_bench()
+  is_repeated = each(false, true)
+  for _ in 0..119 {
+    if is_repeated { expect bench.ask_motor("heat_trace", 300, 300) == "" }
+    expect bench.wait(5s) == ""
+  }
+
+  expect bench.wait(5s) == "start heat_trace"
+}
