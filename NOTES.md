@@ -6,10 +6,6 @@
   lights keep the generator on until the next reading, even if it has gone quiet too, and that burns
   fuel. A large load can also keep freeze protection waiting until then, if the generator can't
   carry both. The alternative is a time limit, which risks stopping the generator under the kettle.
-- **How long should a higher reported figure be held against an appliance?** Here it's until the
-  appliance says `done` or is switched off during a turn, by rule 8. So one wild report can leave a
-  job waiting as `too_big`, even freeze protection, until it's withdrawn with `done` and asked for
-  again. The alternative is to drop a figure that makes a job too big, and risk one more overload.
 - **Should an appliance that's started by hand hold up the other motors?** Here it doesn't, against
   rule 4, since its `running` might come at any time in its run. The alternative is to wait
   `surge_seconds` after its first such report.
@@ -31,7 +27,8 @@
    generator run.
 8. A start never overloads the supply with watts that the worker had already been told of, by the
    meter or by an appliance, and that nothing since has shown to be gone. Nor does the worker turn
-   the generator off under such watts, if the battery can't carry them.
+   the generator off under such watts, if the battery can't carry them. The exception is a figure
+   that has lapsed.
 9. The generator doesn't run without end just to charge a battery that takes no charge.
 
 ## Other rules
@@ -64,7 +61,10 @@
   deadline back. A request during the appliance's own turn is ignored.
 - Once an appliance has said that it draws more than it asked for, with a turn or without one, its
   requests count for at least that much. That lasts until it says `done` or is switched off during a
-  turn, even if its job is given up or overruns meanwhile.
+  turn, even if its job is given up or overruns meanwhile, or until the figure lapses.
+- The ten minutes toward `figure_lapsed` add up while the job is counted above its request and waits
+  as `too_big`. Repeating the request, or waiting a while for another reason, doesn't begin them
+  again, but a turn does.
 - After a failure, an appliance or the generator rests for 30 seconds, then 2 minutes, and then 10
   minutes each time. A job is given up at its third failure, but freeze protection and the generator
   never are. An appliance's next job waits out the rest, and counts its own failures. A running

@@ -4,10 +4,14 @@
 // Times are counted from the worker's start.
 import ./config { Priority, Timing }
 import ./events { About, Delay, Event, Finished, Postponed, StopCause, Stopped }
+import ./stopwatch { Stopwatch }
 import ./units { Watts, energy }
 
 // Freeze protection is tried for as long as it takes, and anything else this many times.
 const max_attempts = 3
+
+// How long a job waits as too big before its appliance's higher figure is dropped.
+const figure_lifetime = 10m
 
 pub data Job {
   surge_watts: Watts,  // the whole draw as it starts
@@ -17,7 +21,12 @@ pub data Job {
   can_pause: Bool,
   failures: Int = 0,
   logged_delays: List<Delay> = [],
+  raised_from: Asked? = none,  // This is none unless a report has raised its watts.
 } where steady_watts <= surge_watts
+
+// What a job asked for, and how long it has waited as too big at a higher figure.
+pub data Asked { surge_watts: Watts, steady_watts: Watts, too_big: Stopwatch = Stopwatch() }
+  where steady_watts <= surge_watts
 
 // An appliance is `starting` until it says that it's running, and then `surging` for a short while.
 pub type Stage = starting | surging | steady
@@ -74,7 +83,8 @@ pub data Appliance {
   priority: Priority,
   state: State = :idle,
   // The most that it has said that it draws, where that was more than it had asked for. Its
-  // requests don't know of that, so they count for at least this much until it has finished a job.
+  // requests don't know of that, so they count for at least this much until it has finished a job,
+  // or the figure has lapsed.
   overdraw_watts: Watts = 0,
   // When its rest after a failure ends. It's the motor that rests, so a new job has to wait too.
   retry_at: Duration = 0s,
@@ -84,8 +94,27 @@ pub type Report = running(Watts) | off | done | failed
 
 pub fn Job.energy(self) -> Int { energy(@steady_watts, @remaining) }
 
+// The surge and the steady draw in its request.
+pub spec fn Job.asked_watts(self) -> (Int, Int) {
+  if @raised_from is some(asked) {
+    (asked.surge_watts, asked.steady_watts)
+  } else {
+    (@surge_watts, @steady_watts)
+  }
+}
+
 fn Job.at_least(self, watts: Watts) -> Job {
-  Job { ..self, surge_watts: max(@surge_watts, watts), steady_watts: max(@steady_watts, watts) }
+  if watts <= @steady_watts { return self }
+  Job {
+    ..self,
+    surge_watts: max(@surge_watts, watts),
+    steady_watts: watts,
+    raised_from: @raised_from else Asked { surge_watts: @surge_watts, steady_watts: @steady_watts },
+  }
+}
+
+fn Job.with_too_big(self, too_big: Stopwatch) -> Job {
+  Job { ..self, raised_from: @raised_from.map(asked => Asked { ..asked, too_big }) }
 }
 
 pub fn Turn.watts(self) -> Watts {
@@ -213,9 +242,9 @@ pub fn Appliance.request(edit self, asked: Job) {
   }
 }
 
-fn repeated(earlier: Job, take job: Job) -> Job {
+fn repeated(earlier: Job, job: Job) -> Job {
   Job {
-    ..job,
+    ..job.with_too_big(earlier.raised_from?.too_big else Stopwatch()),
     deadline: min(earlier.deadline, job.deadline),
     failures: earlier.failures,
     logged_delays: copy earlier.logged_delays,
@@ -228,12 +257,38 @@ pub fn Appliance.postpone(edit self, reason: Delay, edit log: List<Event>) {
   if job.logged_delays.has(reason) { return }
   job.logged_delays.push(reason)
   log.push(:postponed(Postponed { appliance: @name, reason }))
+  @set_next_job(job)
+}
+
+// One wild report mustn't keep a job waiting for good, so its figure lapses if it's too big for
+// long.
+pub fn Appliance.age_figure(edit self, is_too_big: Bool, now: Duration, edit log: List<Event>) {
+  job = @next_job() else return
+  var asked = job.raised_from else return
+  asked.too_big.set(is_too_big, now)
+  if is_too_big and asked.too_big.time(now) >= figure_lifetime {
+    @set_next_job(Job {
+      ..job,
+      surge_watts: asked.surge_watts,
+      steady_watts: asked.steady_watts,
+      raised_from: none,
+    })
+
+    @overdraw_watts = 0
+    log.push(:figure_lapsed(About { appliance: @name }))
+  } else {
+    @set_next_job(Job { ..job, raised_from: asked })
+  }
+}
+
+fn Appliance.set_next_job(edit self, take job: Job) {
   if edit @state is :stopping(stop) { stop.next = job } else { @state = :waiting(job) }
 }
 
 pub fn Appliance.start(edit self, now: Duration, edit log: List<Event>) {
   :waiting(job) = @state else panic("only a waiting job is granted a turn")
-  @state = :granted(Turn { job: Job { ..job, logged_delays: [] }, stage: :starting, since: now })
+  afresh = Job { ..job.with_too_big(Stopwatch()), logged_delays: [] }
+  @state = :granted(Turn { job: afresh, stage: :starting, since: now })
   log.push(:granted(About { appliance: @name }))
 }
 
@@ -244,6 +299,7 @@ pub fn Appliance.interrupt(edit self, cause: StopCause, now: Duration, edit log:
     and @job() is some(job)
     and job.surge_watts == earlier.surge_watts
     and job.steady_watts == earlier.steady_watts
+    and job.asked_watts() == earlier.asked_watts()
     and job.can_pause == earlier.can_pause
     and job.logged_delays == earlier.logged_delays
   claim log == old log + [:stopped(Stopped { appliance: @name, reason: cause })]

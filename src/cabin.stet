@@ -112,6 +112,7 @@ pub fn Cabin.step(edit self, message: Message?, now: Duration) -> Outcome {
   @board.pass_time(@config.timing, now, edit log)
   @generator.pass_time(now, edit log)
   @update_supply(now, edit log)
+  @age_figures(now, edit log)
   @offer_turns(now, edit log)
   @switch_generator(now, edit log)
   @time_charging(now)
@@ -267,6 +268,19 @@ fn Cabin.update_supply(edit self, now: Duration, edit log: List<Event>) {
 
 fn Cabin.outlook(self, now: Duration) -> Outlook {
   Outlook { config: @config, board: @board, forecast: @forecast, charging: @charging, now }
+}
+
+fn Cabin.age_figures(edit self, now: Duration, edit log: List<Event>) {
+  claim @board.supply == old @board.supply
+  claim keeps_jobs(old @board.appliances, @board.appliances)
+  claim keeps_records(old @board.appliances, old log, @board.appliances, log)
+
+  if @board.appliances.all(unit => unit.next_job()?.raised_from is none) { return }
+  for (index, proposal) in @outlook(now).proposals() {
+    invariant keeps_records(old @board.appliances, old log, @board.appliances, log)
+
+    @board.age_figure(index, proposal is :hold(:too_big), now, edit log)
+  }
 }
 
 fn Cabin.offer_turns(edit self, now: Duration, edit log: List<Event>) {

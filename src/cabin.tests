@@ -741,5 +741,42 @@ test "a wild report keeps the heat trace off for ten minutes, however often it a
     expect bench.wait(5s) == ""
   }
 
-  expect bench.wait(5s) == "start heat_trace"
+  expect bench.count(lapse("heat_trace")) == 0 and bench.wait(5s) == "start heat_trace"
+  expect bench.count(lapse("heat_trace")) == 1
+}
+
+fn lapse(name: Str) -> Event { :figure_lapsed(About { appliance: name }) }
+
+test "a job whose figure has lapsed counts for its latest request, surge and all" {
+  (surge_watts, orders) = each((2000, "start heat_trace"), (2001, ""))
+  var bench = wild_bench()
+  bench.reading = Reading { charge_wh: 6000, max_watts: 3000, load_watts: 1000 }
+  expect bench.wait(5m) + bench.ask_motor("heat_trace", surge_watts, 400) == ""
+  expect bench.wait(5m) == orders and bench.count(lapse("heat_trace")) == 1
+}
+
+test "a second wild report is held for ten minutes of its own" {
+  var bench = wild_bench()
+  expect bench.wait(10m) == "start heat_trace"
+  expect bench.running("heat_trace", 30_000) + bench.off("heat_trace") == "stop heat_trace"
+  expect bench.wait(10m - 5s) == "" and bench.wait(5s) == "start heat_trace"
+}
+
+test "only the time as too big counts toward a lapse, and a break doesn't begin it again" {
+  var bench = ready_bench()
+  expect bench.running("saw", 30_000) + bench.off("saw") + bench.wait(1h) == "stop saw"
+  expect bench.ask_motor("saw", 1200, 400) + bench.wait(5m) == ""
+  bench.reading = none
+  expect bench.wait(20m) + bench.charge(6000) == ""
+    and bench.delays("saw") == [:too_big, :no_reading]
+  expect bench.wait(4m - 5s) == "" and bench.wait(5s) == "start saw"
+}
+
+test "nothing lapses for a job that waits for room, or that asked for too much itself" {
+  var bench = washing_bench()
+  expect bench.running("saw", 2000) + bench.off("saw") + bench.ask_motor("saw", 1200, 400)
+    == "stop saw"
+  expect bench.running("pump", 7000) + bench.off("pump") + bench.ask_motor("pump", 7000, 7000)
+    == "stop pump"
+  expect bench.wait(20m) == "" and not bench.log.any(event => event is :figure_lapsed(_))
 }

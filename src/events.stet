@@ -9,6 +9,7 @@ pub type Event =
   | gave_up(About)
   | not_stopping(About)
   | presumed_off(About)
+  | figure_lapsed(About)
   | dropped(About)
   | ignored(Ignored)
   | generator_starting(GeneratorStarting)

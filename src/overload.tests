@@ -66,6 +66,7 @@ type World {
   machines: Map<Device, Machine> = Map(),
   // What each has been seen to draw in its present job. It draws that again when it's restarted.
   job_watts: Map<Device, Int> = Map(),
+  reported_at: Map<Device, Duration> = Map(),  // when each first said what it draws in that job
   kettle_watts: Int = 0,
   shown_watts: Int = 0,  // the kettle's watts that a reading has shown, and that are still on
   battery: Battery = :warm,
@@ -100,7 +101,16 @@ fn World.battery_watts(self) -> Int {
 }
 
 fn World.send(edit self, message: Message?) {
-  for order in @cabin.step(message, @now).orders { @obey(order) }
+  outcome = @cabin.step(message, @now)
+  for event in outcome.log {
+    // After ten minutes the worker may take a figure for a wild one, and here it's right.
+    :figure_lapsed(entry) = event else continue
+    device = device_named(entry.appliance)
+    expect @now - @reported_at[device] >= 10m
+    _ = @job_watts.swap_remove(device)
+  }
+
+  for order in outcome.orders { @obey(order) }
 }
 
 fn World.obey(edit self, order: Order) {
@@ -176,6 +186,7 @@ fn World.play(edit self, step: Step) {
       watts = device.steady + figure.extra_watts
       machine.watts = max(machine.watts, watts)
       machine.peak_watts = max(machine.peak_watts, watts)
+      if not @job_watts.has(device) { @reported_at[device] = @now }
       @job_watts[device] = machine.watts
       @send(:running(Running { appliance: device.name, watts }))
     }
@@ -248,4 +259,15 @@ test "a surge that outlasts the time to answer a stop hides the kettle only unti
 
   check_steps(:off, :same, late_start)
   check_steps(:off, :same, late_start + [:wait(:moment), :meter(false)])
+}
+
+test "a figure that has lapsed no longer counts" {
+  wild: List<Step> = [
+    :ask(:heat_trace),
+    :running(:heat_trace, :much_more),
+    :battery(:cold),
+    :wait(:minute),
+    :obey_stop(:heat_trace),
+  ]
+  check_steps(:off, :same, wild + List.filled(10, Step.wait(:minute)) + [:start_generator])
 }

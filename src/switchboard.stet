@@ -1,7 +1,7 @@
 // The safety rules. Every turn begins and ends here, so they hold whatever a planner asks for.
 import ./appliance { Appliance, Job, Report }
 import ./config { Config, Timing }
-import ./events { Delay, Event, Postponed, StopCause, has_postponed, has_same_fuel }
+import ./events { About, Delay, Event, Postponed, StopCause, has_postponed, has_same_fuel }
 import ./supply { Supply }
 import ./units { Watts }
 
@@ -34,16 +34,22 @@ pub type Switchboard {
   claim every unit in @appliances {
     if unit.job() is some(job) { job.steady_watts >= unit.overdraw_watts }
   }
-  // Only the appliance itself can take that figure back.
-  claim every method except [hear] { keeps_overdraws((old self).appliances, @appliances) }
+  // Only the appliance itself can take that figure back, unless it lapses.
+  claim every method except [hear, age_figure] {
+    keeps_overdraws((old self).appliances, @appliances)
+  }
   // An order to stop doesn't end a surge. The three exceptions each claim what may.
   claim every method except [hear, pass_time, read_meter] {
     keeps_surges((old self).appliances, @appliances)
   }
   // A job isn't lost, even with its turn. The two exceptions each claim when it may be.
   claim every method except [hear, pass_time] { keeps_jobs((old self).appliances, @appliances) }
-  // Only a new request can lower a job's watts, or make an unbreakable one able to pause.
-  claim every method except [request] { keeps_needs((old self).appliances, @appliances) }
+  // Only a new request or a lapse can lower a job's watts.
+  claim every method except [request, age_figure] {
+    keeps_needs((old self).appliances, @appliances)
+  }
+  // Only a new request can change what it asked for, or make an unbreakable one able to pause.
+  claim every method except [request] { keeps_requests((old self).appliances, @appliances) }
   // Each wait is logged afresh.
   claim every unit in @appliances {
     if unit.is_marked_logged() { unit.is_waiting() }
@@ -81,9 +87,15 @@ pub spec fn keeps_jobs(before: [Appliance], after: [Appliance]) -> Bool {
 spec fn keeps_needs(before: [Appliance], after: [Appliance]) -> Bool {
   after.size == before.size and every i in 0..before.size {
     if before[i].job() is some(earlier) and after[i].job() is some(job) {
-      job.surge_watts >= earlier.surge_watts
-        and job.steady_watts >= earlier.steady_watts
-        and job.can_pause == earlier.can_pause
+      job.surge_watts >= earlier.surge_watts and job.steady_watts >= earlier.steady_watts
+    }
+  }
+}
+
+spec fn keeps_requests(before: [Appliance], after: [Appliance]) -> Bool {
+  after.size == before.size and every i in 0..before.size {
+    if before[i].job() is some(earlier) and after[i].job() is some(job) {
+      job.asked_watts() == earlier.asked_watts() and job.can_pause == earlier.can_pause
     }
   }
 }
@@ -127,6 +139,7 @@ spec fn keeps_through_stops(before: [Appliance], after: [Appliance]) -> Bool {
   keeps_surges(before, after)
     and keeps_jobs(before, after)
     and keeps_needs(before, after)
+    and keeps_requests(before, after)
     and keeps_watts(before, after)
     and keeps_overdraws(before, after)
 }
@@ -178,7 +191,7 @@ pub fn Switchboard.new(config: Config) -> Switchboard {
 pub fn Switchboard.draw(self) -> Int { @appliances.sum(unit => unit.draw()) + @unmanaged_watts }
 
 pub fn Switchboard.request(edit self, index: Size, job: Job) {
-  proved require job.logged_delays.is_empty()
+  proved require job.logged_delays.is_empty() and job.raised_from is none
 
   // Outside its own turn, the request is taken as it stands, but for what the appliance has drawn.
   spec before = (old @appliances)[index]
@@ -186,6 +199,7 @@ pub fn Switchboard.request(edit self, index: Size, job: Job) {
     @appliances[index].job() is some(taken)
       and taken.surge_watts == max(job.surge_watts, before.overdraw_watts)
       and taken.steady_watts == max(job.steady_watts, before.overdraw_watts)
+      and taken.asked_watts() == (job.surge_watts, job.steady_watts)
       and taken.can_pause == job.can_pause
       and taken.remaining == job.remaining
       and taken.deadline <= job.deadline
@@ -208,6 +222,37 @@ pub fn Switchboard.postpone(edit self, index: Size, reason: Delay, edit log: Lis
   claim keeps_records(old @appliances, old log, @appliances, log)
 
   @appliances[index].postpone(reason, edit log)
+}
+
+// `is_too_big` is whether the appliance's job is waiting for that reason.
+pub fn Switchboard.age_figure(
+  edit self,
+  index: Size,
+  is_too_big: Bool,
+  now: Duration,
+  edit log: List<Event>,
+) {
+  // A higher figure lapses after ten minutes of that, and the job counts for what it asked for.
+  spec before = (old @appliances)[index]
+  claim if is_too_big
+      and before.is_waiting()
+      and before.job() is some(earlier)
+      and earlier.raised_from is some(asked)
+      and asked.too_big.time(now) >= 10m {
+    @appliances[index].overdraw_watts == 0
+      and @appliances[index].job() is some(job)
+      and (job.surge_watts, job.steady_watts) == earlier.asked_watts()
+      and log == old log + [:figure_lapsed(About { appliance: before.name })]
+  } else {
+    keeps_overdraws(old @appliances, @appliances)
+      and keeps_needs(old @appliances, @appliances)
+      and log == old log
+  }
+
+  claim every i, unit in old @appliances { i == index or identical(@appliances[i], unit) }
+  claim keeps_records(old @appliances, old log, @appliances, log)
+
+  @appliances[index].age_figure(is_too_big, now, edit log)
 }
 
 // Grants a waiting appliance its turn if that's safe, or else returns why it isn't.
