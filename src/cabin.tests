@@ -780,3 +780,16 @@ test "nothing lapses for a job that waits for room, or that asked for too much i
     == "stop pump"
   expect bench.wait(20m) == "" and not bench.log.any(event => event is :figure_lapsed(_))
 }
+
+test "a dead meter's lights keep the generator on for half an hour" {
+  var bench = ready_bench()
+  expect bench.meter(40) + bench.engine(:running) + bench.wait(30m - 5s) == ""
+  expect bench.wait(5s) == "stop generator"
+}
+
+test "a dead meter's kettle keeps the heat trace off for half an hour" {
+  var bench = ready_bench()
+  expect bench.meter(2800) + bench.wait(1m) + bench.ask("heat_trace", 300, 20m) == ""
+  expect bench.wait(29m - 5s) == "" and bench.wait(5s) == "start generator"
+  expect bench.engine(:running) == "start heat_trace"
+}
