@@ -66,6 +66,16 @@ pub fn Cabin.step(edit self, message: Message?, now: Duration) -> Outcome {
       }
   }
 
+  // Between readings the allowance stays as it was, until the last is thirty minutes old.
+  claim if message is not some(:battery(_)) {
+    @board.unmanaged_watts
+      == if @battery is some(last) and now - last.read_at >= 30m {
+        0
+      } else {
+        old @board.unmanaged_watts
+      }
+  }
+
   // The orders say just what has been decided.
   claim are_orders_for(result.orders, old @board.appliances, @board.appliances)
   claim are_generator_orders_for(result.orders, (old @generator).state, @generator.state)

@@ -16,6 +16,7 @@ type World {
   is_heating: Bool = false,
   heat_left: Duration = 0s,
   runs_done: Int = 0,
+  generator_time: Duration = 0s,
   mail: Deque<Message> = Deque(),
 }
 
@@ -34,6 +35,7 @@ fn World.live(edit self, time: Duration) {
   end = @now + time
   while @now < end {
     if @now % 1h == 0s { @heat_left = 20m }
+    if @is_generating { @generator_time += time_step }
     @now += time_step
     @report()
     loop {
@@ -100,4 +102,28 @@ test "one wild report, of any size and at any time, costs the heat trace no run"
   world.mail.push_back(:running(Running { appliance, watts }))
   world.live(3h - world.now)
   expect world.runs_done == 3
+}
+
+type Load = Int where 0 <= it <= 7000
+
+test "whatever a dead meter last said, the generator goes on to run for the heat trace alone" (
+  max_watts: BatteryWatts,
+  minute: Minute,
+  load_watts: Load,
+  wild_watts: Watts?,
+) {
+  var world = World.new(max_watts)
+  world.live(1m * minute)
+  world.mail.push_back(:battery(Reading { charge_wh: 9500, max_watts, load_watts }))
+  if wild_watts is some(watts) {
+    world.mail.push_back(:running(Running { appliance: "heat_trace", watts }))
+  }
+
+  world.reading = none
+  world.live(2h - world.now)
+  (world.runs_done, world.generator_time) = (0, 0s)
+  world.live(6h)
+
+  // The heat trace waits a step for the generator's first report.
+  expect world.runs_done == 6 and world.generator_time == (20m + time_step) * 6
 }
