@@ -1,11 +1,6 @@
 # Notes
 
 ## Open questions
-- **Should ungranted draw stay counted for as long as the meter is silent?** Here it does, by rule
-  8, since silence doesn't show that it has gone. An old reading is no supply either, so even the
-  lights keep the generator on until the next reading, even if it has gone quiet too, and that burns
-  fuel. A large load can also keep freeze protection waiting until then, if the generator can't
-  carry both. The alternative is a time limit, which risks stopping the generator under the kettle.
 - **Should an appliance that's started by hand hold up the other motors?** Here it doesn't, against
   rule 4, since its `running` might come at any time in its run. The alternative is to wait
   `surge_seconds` after its first such report.
@@ -27,9 +22,11 @@
    generator run.
 8. A start never overloads the supply with watts that the worker had already been told of, by the
    meter or by an appliance, and that nothing since has shown to be gone. Nor does the worker turn
-   the generator off under such watts, if the battery can't carry them. The exception is a figure
-   that has lapsed.
+   the generator off under such watts, if the battery can't carry them. The two exceptions are a
+   figure and an allowance that have lapsed.
 9. The generator doesn't run without end just to charge a battery that takes no charge.
+10. While the generator works, neither an old reading nor one wild report keeps freeze protection
+    off for good.
 
 ## Other rules
 - An unbreakable cycle is stopped if the supply fails or the battery reaches the reserve, and is

@@ -15,6 +15,9 @@ import ./sunshine { Forecast }
 import ./supply { Battery, confirmed }
 import ./switchboard { Switchboard, keeps_jobs, keeps_marks, keeps_records }
 
+// How long a dead meter's last reading keeps ungranted draw counted.
+const allowance_lifetime = 30m
+
 pub type Cabin {
   config: Config,
   board: Switchboard,
@@ -121,6 +124,7 @@ pub fn Cabin.step(edit self, message: Message?, now: Duration) -> Outcome {
   if message is some(news) { @hear(news, now, edit log) }
   @board.pass_time(@config.timing, now, edit log)
   @generator.pass_time(now, edit log)
+  @age_allowance(now, edit log)
   @update_supply(now, edit log)
   @age_figures(now, edit log)
   @offer_turns(now, edit log)
@@ -265,6 +269,12 @@ fn Cabin.find(self, name: Str, edit log: List<Event>) -> Size? {
   }
 
   index
+}
+
+fn Cabin.age_allowance(edit self, now: Duration, edit log: List<Event>) {
+  if @battery is some(last) and now - last.read_at >= allowance_lifetime {
+    @board.lapse_allowance(edit log)
+  }
 }
 
 fn Cabin.update_supply(edit self, now: Duration, edit log: List<Event>) {

@@ -793,3 +793,12 @@ test "a dead meter's kettle keeps the heat trace off for half an hour" {
   expect bench.wait(29m - 5s) == "" and bench.wait(5s) == "start generator"
   expect bench.engine(:running) == "start heat_trace"
 }
+
+test "a lapse of the allowance is logged once, and the next reading sets it as usual" {
+  var bench = ready_bench()
+  expect bench.meter(0) + bench.wait(1h) == "" and bench.count(:allowance_lapsed) == 0
+  for lapses in 1..=2 {
+    expect bench.meter(1000) + bench.ask_motor("pump", 2100, 700) + bench.done("pump") == ""
+    expect bench.wait(1h) == "" and bench.count(:allowance_lapsed) == lapses
+  }
+}

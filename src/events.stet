@@ -10,6 +10,7 @@ pub type Event =
   | not_stopping(About)
   | presumed_off(About)
   | figure_lapsed(About)
+  | allowance_lapsed
   | dropped(About)
   | ignored(Ignored)
   | generator_starting(GeneratorStarting)

@@ -101,6 +101,7 @@ fn World.battery_watts(self) -> Int {
 }
 
 fn World.send(edit self, message: Message?) {
+  if @now - @read_at >= 30m { @shown_watts = 0 }  // The allowance has lapsed.
   outcome = @cabin.step(message, @now)
   for event in outcome.log {
     // After ten minutes the worker may take a figure for a wild one, and here it's right.
@@ -270,4 +271,8 @@ test "a figure that has lapsed no longer counts" {
     :obey_stop(:heat_trace),
   ]
   check_steps(:off, :same, wild + List.filled(10, Step.wait(:minute)) + [:start_generator])
+}
+
+test "an allowance that has lapsed no longer counts" {
+  check_steps(:high, :same, [Step.start_generator] + List.filled(30, Step.wait(:minute)))
 }

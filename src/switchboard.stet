@@ -54,8 +54,10 @@ pub type Switchboard {
   claim every unit in @appliances {
     if unit.is_marked_logged() { unit.is_waiting() }
   }
-  // Only a reading can show that ungranted draw has gone.
-  claim every method except [read_meter] { @unmanaged_watts == (old self).unmanaged_watts }
+  // Only a reading can show that ungranted draw has gone, unless the allowance lapses.
+  claim every method except [read_meter, lapse_allowance] {
+    @unmanaged_watts == (old self).unmanaged_watts
+  }
 
 spec fn keeps_roles(before: [Appliance], after: [Appliance]) -> Bool {
   after.size == before.size and every i in 0..before.size {
@@ -485,6 +487,15 @@ pub fn Switchboard.read_meter(
   }
 
   @unmanaged_watts = max(load_watts - @appliances.sum(unit => unit.draw()), kept_watts)
+}
+
+pub fn Switchboard.lapse_allowance(edit self, edit log: List<Event>) {
+  claim @unmanaged_watts == 0
+  claim log == if old @unmanaged_watts > 0 { old log + [:allowance_lapsed] } else { old log }
+  claim keeps_records(old @appliances, old log, @appliances, log)
+
+  if @unmanaged_watts > 0 { log.push(:allowance_lapsed) }
+  @unmanaged_watts = 0
 }
 
 // Ends the turns that this supply can't carry.
