@@ -802,3 +802,13 @@ test "a lapse of the allowance is logged once, and the next reading sets it as u
     expect bench.wait(1h) == "" and bench.count(:allowance_lapsed) == lapses
   }
 }
+
+test "a saw that's started by hand holds up the pump for five seconds, or until it's off" {
+  var bench = ready_bench()
+  if each(false, true) { expect bench.ask("saw", 400, 2h, deadline: 24h) == "" }
+  expect bench.running("saw", 800) == "stop saw" and bench.ask_motor("pump", 2100, 700) == ""
+  expect bench.delays("pump") == [:staggered]
+  expect bench.wait(4s) + bench.running("saw", 800) == ""
+  orders = if each(false, true) { bench.off("saw") } else { bench.wait(1s) }
+  expect orders == "start pump"
+}

@@ -405,3 +405,14 @@ test "but not until the heat trace has had its turn" with scenarios {
 
   expect_orders(config, lines, wanted)
 }
+
+test "the pump waits for a saw that was started by hand, until that's off" with scenarios {
+  var lines: List<Text> = [meter(0, charge_wh: 8000), running("saw", 800), pump_asks]
+  var wanted: List<Order> = [halt("saw"), halt("saw")]
+  if each(false, true) {
+    lines.push(`{"type":"off","appliance":"saw"}`)
+    wanted.push(turn("pump", 300))
+  }
+
+  expect_orders(hasty_json, lines, wanted)
+}
