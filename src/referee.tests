@@ -57,6 +57,7 @@ data Seen {
   stopped_at: Duration? = none,  // when it was first told to stop its last turn
   may_be_on: Bool = false,       // It was started, and hasn't said that it's off.
   may_be_surging: Bool = false,
+  hand_started_at: Duration? = none,  // when it came on without being told to
   is_delay_logged: Bool = false,
   job_watts: Int? = none,   // what its job is expected to draw, until that job is over
   overdraw_watts: Int = 0,  // what it has said that it draws, where that's more than it asked for
@@ -197,6 +198,7 @@ fn Referee.follow_orders(edit self, outcome: Outcome) {
     match order {
       :start(start) => {
         expect not @seen.any((_, seen) => @is_surging(seen))  // Rule 4
+        expect not @seen.any((_, seen) => seen.hand_started_at is some(at) and @now - at < 5s)
         expect @now >= (@rests.get(start.appliance)?.until else 0s)
         @seen[start.appliance].start(@now)
         expect @draw() <= @supply()  // Rule 5
@@ -286,6 +288,7 @@ fn Referee.play(edit self, step: Step) {
       // One that hasn't started in the time to answer won't start at all.
       if not @is_surging(@seen[name.name]) { @seen[name.name].may_be_surging = false }
       edit seen = @seen[name.name]
+      if not seen.may_be_on { seen.hand_started_at = @now }
       (seen.may_be_on, seen.running_since) = (true, seen.running_since else @now)
       watts = seen.granted?.steady_watts else 0
       if watts > (seen.job_watts else 0) {
@@ -312,7 +315,7 @@ fn Referee.play(edit self, step: Step) {
 }
 
 fn Seen.switch_off(edit self) {
-  (@has_turn, @may_be_on, @may_be_surging) = (false, false, false)
+  (@has_turn, @may_be_on, @may_be_surging, @hand_started_at) = (false, false, false, none)
 }
 
 fn Referee.answer_orders(edit self) {
