@@ -1,9 +1,6 @@
 # Notes
 
 ## Open questions
-- **Should an appliance that's started by hand hold up the other motors?** Here it doesn't, against
-  rule 4, since its `running` might come at any time in its run. The alternative is to wait
-  `surge_seconds` after its first such report.
 - **Should a job that's paused after its time is up be resumed?** Here it is, since it hasn't said
   `done`. Unless it has asked again, the order has `run_seconds` 0, and it gets `overrun_seconds`
   afresh. The alternative is to end it as an overrun.
@@ -74,7 +71,10 @@
 - An appliance that's switched off during its turn isn't started again until it asks. That's logged
   as `finished`, and so is a request that's withdrawn.
 - A motor that's told to stop as it starts counts as surging until it's off, or until both its surge
-  and its time to answer are over. One that runs without a turn isn't counted as surging.
+  and its time to answer are over.
+- The first `running` from an appliance that has no turn, and isn't being stopped, holds up other
+  starts as `staggered`, for `surge_seconds` or until it's off. That includes the opening seconds.
+  It's counted for just the watts that it reports, and ends no other turn unless it won't stop.
 - An order to stop is repeated until it's answered. A silent appliance counts as off once a report's
   lifetime has passed and the whole cabin draws no more than half of its steady watts. A generator
   that was told to stop counts as off after that much silence.

@@ -44,6 +44,9 @@ pub data Stop {
   ordered_at: Duration,
   heard_at: Duration,
   is_ignored: Bool = false,  // whether the time to answer has passed
+  // When it came on without a turn, if that's less than a surge's time ago. It holds up the other
+  // motors, but it's `steady`, since it's counted for just the watts that it reports.
+  hand_started_at: Duration? = none,
   next: Job?,
 } where steady_watts <= surge_watts
 
@@ -67,6 +70,7 @@ fn Stop.without_turn(watts: Watts, now: Duration, take next: Job?) -> Stop {
     since: now,
     ordered_at: now,
     heard_at: now,
+    hand_started_at: now,
     next,
   }
 }
@@ -190,6 +194,10 @@ pub fn Appliance.is_surging(self) -> Bool {
   }
 }
 
+pub fn Appliance.hand_started_at(self) -> Duration? {
+  if @state is :stopping(stop) { stop.hand_started_at } else { none }
+}
+
 // Whether it's starting, surging or within its time to answer a first stop. If so, it may be
 // drawing far less than it's counted for.
 pub fn Appliance.is_settling(self) -> Bool {
@@ -295,6 +303,7 @@ pub fn Appliance.start(edit self, now: Duration, edit log: List<Event>) {
 // Ends the turn, and keeps the job for a later one.
 pub fn Appliance.interrupt(edit self, cause: StopCause, now: Duration, edit log: List<Event>) {
   claim @surge_began() == (old self).surge_began() and @draw() == (old self).draw()
+  claim @hand_started_at() is none
   claim (old self).job() is some(earlier)
     and @job() is some(job)
     and job.surge_watts == earlier.surge_watts
@@ -477,6 +486,10 @@ pub fn Appliance.pass_time(edit self, timing: Timing, now: Duration, edit log: L
       }
 
       if stop.is_ignored and now - stop.since >= timing.surge { stop.stage = :steady }
+      if stop.hand_started_at is some(at) and now - at >= timing.surge {
+        stop.hand_started_at = none
+      }
+
       @state = :stopping(stop)
     }
   }

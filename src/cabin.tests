@@ -812,3 +812,11 @@ test "a saw that's started by hand holds up the pump for five seconds, or until 
   orders = if each(false, true) { bench.off("saw") } else { bench.wait(1s) }
   expect orders == "start pump"
 }
+
+test "a start by hand ends no turn, even in another motor's surge" {
+  var bench = ready_bench()
+  expect bench.ask_motor("pump", 2100, 700) + bench.running("pump", 700) == "start pump"
+  expect bench.wait(3s) + bench.running("saw", 2000) == "stop saw"
+  expect bench.ask_motor("freezer", 200, 100) + bench.wait(4s) == ""
+  expect bench.wait(1s) == "start freezer"
+}

@@ -20,6 +20,7 @@ pub spec fn is_stalling(config: Config, board: Switchboard, now: Duration) -> Bo
 pub spec fn is_clear(board: Switchboard) -> Bool {
   every unit in board.appliances {
     unit.surge_began() is none
+      and unit.hand_started_at() is none
       and if unit.state is :waiting(job) {
         counted_watts(board) + job.surge_watts <= board.supply.watts()
       }

@@ -21,7 +21,7 @@ pub type Switchboard {
   }
   // No appliance becomes freeze protection, or takes another's name.
   claim every method { keeps_roles((old self).appliances, @appliances) }
-  // No two motors start at once.
+  // The worker starts no two motors at once.
   claim @appliances.count(unit => unit.is_surging()) <= 1
   // Nothing that's done for another appliance ends an unbreakable cycle. The three exceptions each
   // claim when they may.
@@ -103,7 +103,9 @@ spec fn keeps_requests(before: [Appliance], after: [Appliance]) -> Bool {
 }
 
 spec fn keeps_surges(before: [Appliance], after: [Appliance]) -> Bool {
-  after.size == before.size and every i in 0..before.size { keeps_surge(before[i], after[i]) }
+  after.size == before.size and every i in 0..before.size {
+    keeps_surge(before[i], after[i]) and after[i].hand_started_at() == before[i].hand_started_at()
+  }
 }
 
 spec fn keeps_surge(before: Appliance, after: Appliance) -> Bool {
@@ -273,7 +275,9 @@ pub fn Switchboard.grant(edit self, index: Size, now: Duration, edit log: List<E
       :reserve => @supply.spare_wh is some(spare_wh)
         and spare_wh < 0
         and @appliances[index].priority is not :freeze_protection
-      :staggered => any unit in @appliances { unit.surge_began() is not none }
+      :staggered => any unit in @appliances {
+        unit.surge_began() is not none or unit.hand_started_at() is not none
+      }
       :no_room => @appliances[index].job() is some(asked)
         and @appliances.sum(unit => unit.draw()) + @unmanaged_watts + asked.surge_watts
           > @supply.watts()
@@ -294,7 +298,9 @@ pub fn Switchboard.grant(edit self, index: Size, now: Duration, edit log: List<E
   // It's the only motor in its surge, and starts at no less than it was last seen to need.
   claim if result is none {
     @appliances[index].surge_began() == now
-      and every unit in old @appliances { unit.surge_began() is none }
+      and every unit in old @appliances {
+        unit.surge_began() is none and unit.hand_started_at() is none
+      }
       and @appliances[index].draw() >= (old @appliances)[index].overdraw_watts
   }
 
@@ -305,7 +311,10 @@ pub fn Switchboard.grant(edit self, index: Size, now: Duration, edit log: List<E
     return if @supply.spare_wh is none { :no_reading } else { :reserve }
   }
 
-  if @appliances.any(unit => unit.is_surging()) { return :staggered }
+  if @appliances.any(unit => unit.is_surging() or unit.hand_started_at() is not none) {
+    return :staggered
+  }
+
   if @draw() + job.surge_watts > @supply.watts() { return :no_room }
   @appliances[index].start(now, edit log)
   none
@@ -382,6 +391,12 @@ pub fn Switchboard.hear(
       == if before.is_starting() { now } else { before.surge_began() }
   }
 
+  // A start by hand counts from its first report, and later ones don't prolong it.
+  claim @appliances[index].hand_started_at() == match report {
+    :running(_) => if before.state is :idle | :waiting(_) { now } else { before.hand_started_at() }
+    :off | :done | :failed => none
+  }
+
   claim keeps_records(old @appliances, old log, @appliances, log)
 
   cycle_watts = unbreakable_watts(@appliances)
@@ -429,6 +444,16 @@ pub fn Switchboard.pass_time(edit self, timing: Timing, now: Duration, edit log:
     }
   }
 
+  // A start by hand holds them up for just a surge's time.
+  claim every i, unit in old @appliances {
+    @appliances[i].hand_started_at()
+      == if unit.hand_started_at() is some(began) and now - began < timing.surge {
+        began
+      } else {
+        none
+      }
+  }
+
   // Time ends a surge only when it has lasted its whole length, and not while the appliance is
   // within its time to answer an order.
   claim every i, unit in old @appliances {
@@ -466,7 +491,9 @@ pub fn Switchboard.read_meter(
   }
 
   claim every i, unit in old @appliances {
-    keeps_surge(unit, @appliances[i]) or load_watts * 2 <= unit.lasting_watts()
+    (keeps_surge(unit, @appliances[i])
+        and @appliances[i].hand_started_at() == unit.hand_started_at())
+      or load_watts * 2 <= unit.lasting_watts()
   }
 
   // While an appliance is counted for watts that it may not be drawing, a reading can't show that

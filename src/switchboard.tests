@@ -147,7 +147,10 @@ fn bench_running(loads: [Load; 4], is_reversed: Bool) -> Bench {
     match loads[index] {
       :cycle(size) => bench.run(index, size * 100, can_pause: false)
       :can_pause(size) => bench.run(index, size * 100)
-      :stuck(size) => bench.board.hear(index, :running(size * 100), bench.now, edit bench.log)
+      :stuck(size) => {
+        bench.board.hear(index, :running(size * 100), bench.now, edit bench.log)
+        bench.wait(5s)
+      }
     }
   }
 
