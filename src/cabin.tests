@@ -1,5 +1,5 @@
 import json
-import ./events { Delay, Fuel, Need }
+import ./events { Delay, Finished, Fuel, Need }
 import ./messages { GeneratorReport, Request, Running, Sunshine }
 import ./supply { Reading }
 import ./units { Watts }
@@ -819,4 +819,14 @@ test "a start by hand ends no turn, even in another motor's surge" {
   expect bench.wait(3s) + bench.running("saw", 2000) == "stop saw"
   expect bench.ask_motor("freezer", 200, 100) + bench.wait(4s) == ""
   expect bench.wait(1s) == "start freezer"
+}
+
+test "a saw that's paused after its time is up isn't resumed, and its next request is a new job" {
+  var bench = ready_bench()
+  expect bench.ask("saw", 900, 10s) + bench.run("saw") + bench.wait(13s) == "start saw"
+  expect bench.ask("pump", 1100, 5m) == "stop saw" and bench.off("saw") == "start pump"
+  expect bench.run("pump") + bench.done("pump") == "" and bench.delays("saw") == []
+  expect bench.ask("saw", 900, 5m, deadline: 1h) == "start saw"
+  expect bench.run("saw") + bench.done("saw") == ""
+  expect bench.log.last() == :finished(Finished { appliance: "saw", seconds_late: 0 })
 }

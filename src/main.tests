@@ -416,3 +416,18 @@ test "the pump waits for a saw that was started by hand, until that's off" with 
 
   expect_orders(hasty_json, lines, wanted)
 }
+
+test "a saw that loses its turn with no time left is next started for a new job" with scenarios {
+  lines: List<Text> = [
+    meter(0, charge_wh: 8000),
+    asks("saw", 2000, 1400, 50ms, true),
+    running("saw", 1400),
+    no_sun,
+    meter(1400, charge_wh: 8000, max_watts: 1000),
+    `{"type":"off","appliance":"saw"}`,
+    meter(0, charge_wh: 8000),
+    asks("saw", 2000, 1400, 10m, true),
+  ]
+
+  expect_orders(with_short_surges(), lines, [turn("saw", 1), halt("saw"), turn("saw", 600)])
+}
