@@ -83,6 +83,11 @@ pub fn Cabin.step(edit self, message: Message?, now: Duration) -> Outcome {
   claim are_orders_for(result.orders, old @board.appliances, @board.appliances)
   claim are_generator_orders_for(result.orders, (old @generator).state, @generator.state)
 
+  // No appliance is told to start for no time.
+  claim every order in result.orders {
+    if order is :start(start) { start.run_seconds > 0 }
+  }
+
   // The generator is never told to stop under more than the battery can carry.
   claim if result.orders.has(:stop_generator) {
     counted_watts(@board) <= @board.supply.battery_watts

@@ -50,6 +50,10 @@ pub type Switchboard {
   }
   // Only a new request can change what it asked for, or make an unbreakable one able to pause.
   claim every method except [request] { keeps_requests((old self).appliances, @appliances) }
+  // No job waits for a turn, or is given one, with no time to run.
+  claim every unit in @appliances {
+    if unit.job() is some(job) { job.remaining > 0s }
+  }
   // Each wait is logged afresh.
   claim every unit in @appliances {
     if unit.is_marked_logged() { unit.is_waiting() }
@@ -196,6 +200,7 @@ pub fn Switchboard.draw(self) -> Int { @appliances.sum(unit => unit.draw()) + @u
 
 pub fn Switchboard.request(edit self, index: Size, job: Job) {
   proved require job.logged_delays.is_empty() and job.raised_from is none
+  proved require job.remaining > 0s
 
   // Outside its own turn, the request is taken as it stands, but for what the appliance has drawn.
   spec before = (old @appliances)[index]
