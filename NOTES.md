@@ -1,9 +1,7 @@
 # Notes
 
 ## Open questions
-- **Should a job that's paused after its time is up be resumed?** Here it is, since it hasn't said
-  `done`. Unless it has asked again, the order has `run_seconds` 0, and it gets `overrun_seconds`
-  afresh. The alternative is to end it as an overrun.
+None.
 
 ## Rules that must always hold
 1. The appliances that have a turn, with their starting surges, never draw more than the supply
@@ -63,7 +61,9 @@
   minutes each time. A job is given up at its third failure, but freeze protection and the generator
   never are. An appliance's next job waits out the rest, and counts its own failures. A running
   generator is kept on for a job's retries, but not for freeze protection's or for that next job.
-- An appliance that overruns its time is stopped and its job is over, even if it's unbreakable.
+- An appliance that overruns its time is stopped and its job is over, even if it's unbreakable. So
+  is a job that can pause and loses its turn with no time left, for any reason. The log gives that
+  reason, a failure still brings its rest, and the appliance's next request is a new job.
 - A job that can pause, and draws more than it asked for, goes on if those watts are free. A cycle
   goes on if it fits beside the other cycles, with their surges, and the appliances that won't stop.
   Work that can pause then gives way as when the supply falls, even freeze protection, and that's

@@ -160,6 +160,12 @@ fn Appliance.job_watts(self) -> Watts {
 
 pub spec fn Appliance.is_waiting(self) -> Bool { @job() is not none and @state is not :granted(_) }
 
+// Whether it has a job, other than one that can pause and has run for all of its time.
+pub spec fn Appliance.has_work(self, now: Duration) -> Bool {
+  :granted(turn) = @state else return @job() is not none
+  not turn.job.can_pause or turn.stage is :starting or now - turn.since < turn.job.remaining
+}
+
 // Whether its job is marked as having had a reason for its wait logged.
 pub spec fn Appliance.is_marked_logged(self) -> Bool {
   @job() is some(job) and job.logged_delays.size > 0
@@ -300,26 +306,33 @@ pub fn Appliance.start(edit self, now: Duration, edit log: List<Event>) {
   log.push(:granted(About { appliance: @name }))
 }
 
-// Ends the turn, and keeps the job for a later one.
+// Ends the turn, and keeps what's left of the job for a later one.
 pub fn Appliance.interrupt(edit self, cause: StopCause, now: Duration, edit log: List<Event>) {
+  proved require if @job() is some(job) { job.remaining > 0s }
+
   claim @surge_began() == (old self).surge_began() and @draw() == (old self).draw()
   claim @hand_started_at() is none
-  claim (old self).job() is some(earlier)
-    and @job() is some(job)
-    and job.surge_watts == earlier.surge_watts
-    and job.steady_watts == earlier.steady_watts
-    and job.asked_watts() == earlier.asked_watts()
-    and job.can_pause == earlier.can_pause
-    and job.logged_delays == earlier.logged_delays
+  claim (@job() is not none) == (old self).has_work(now)
+  claim if (old self).job() is some(earlier) and @job() is some(job) {
+    job.surge_watts == earlier.surge_watts
+      and job.steady_watts == earlier.steady_watts
+      and job.asked_watts() == earlier.asked_watts()
+      and job.can_pause == earlier.can_pause
+      and job.logged_delays == earlier.logged_delays
+      and job.remaining > 0s
+  }
+
   claim log == old log + [:stopped(Stopped { appliance: @name, reason: cause })]
 
   :granted(turn) = @state else panic("only a turn can be interrupted")
   @end_turn(turn, unfinished(turn, now), cause, now, edit log)
 }
 
-// A cycle that can't pause has to begin again.
-fn unfinished(turn: Turn, now: Duration) -> Job {
-  if turn.job.can_pause { Job { ..turn.job, remaining: turn.remaining(now) } } else { turn.job }
+// A cycle that can't pause has to begin again. Any other job is over if it has no time left.
+fn unfinished(turn: Turn, now: Duration) -> Job? {
+  if not turn.job.can_pause { return turn.job }
+  remaining = turn.remaining(now)
+  if remaining > 0s { Job { ..turn.job, remaining } } else { none }
 }
 
 fn Appliance.end_turn(
@@ -342,7 +355,7 @@ fn Appliance.fail_turn(
   edit log: List<Event>,
 ) {
   @end_turn(turn, none, cause, now, edit log)
-  if @retry(unfinished(turn, now), now, edit log) is some(job) { @request(job) }
+  if @retry(turn, now, edit log) is some(job) { @request(job) }
 }
 
 fn Appliance.order_stop(edit self, take stop: Stop, cause: StopCause, edit log: List<Event>) {
@@ -381,7 +394,7 @@ pub fn Appliance.hear(
       :done => @finish(turn.job, now, edit log)
       :failed => {
         log.push(:stopped(Stopped { appliance: @name, reason: :failed }))
-        @wait_with(@retry(unfinished(turn, now), now, edit log))
+        @wait_with(@retry(turn, now, edit log))
       }
     }
     :stopping(stop) => match report {
@@ -450,15 +463,15 @@ fn Appliance.wait_with(edit self, take next: Job?) {
 }
 
 // Begins a rest, and returns the job that has just failed if it's to be tried again.
-fn Appliance.retry(edit self, take job: Job, now: Duration, edit log: List<Event>) -> Job? {
-  failures = job.failures + 1
+fn Appliance.retry(edit self, turn: Turn, now: Duration, edit log: List<Event>) -> Job? {
+  failures = turn.job.failures + 1
   @retry_at = now + retry_delay(failures)
   if failures >= max_attempts and @priority is not :freeze_protection {
     log.push(:gave_up(About { appliance: @name }))
     return none
   }
 
-  Job { ..job, failures }
+  unfinished(turn, now).map(job => Job { ..job, failures })
 }
 
 pub table retry_delay(failures: Int) -> Duration {

@@ -176,3 +176,20 @@ test "a surge is counted from the first report, even if that comes after a stop"
   bench.pass_time(14s)
   expect not bench.unit.is_surging() and bench.unit.draw() == 500
 }
+
+test "however a job that can pause loses its turn, it's over if it has no time left" {
+  (can_pause, now, remaining) =
+    each<(Bool, Duration, Duration?)>((true, 30m - 1ms, 1ms), (true, 30m, none), (false, 31m, 30m))
+  var bench = granted(wash(can_pause), each(Priority.all))
+  bench.hear(:running(500), 0s)
+  bench.pass_time(now)
+  if each<Report?>(none, :failed, :running(2000)) is some(report) {
+    bench.hear(report, now)
+    expect bench.unit.retry_at == now + 30s
+  } else {
+    bench.unit.interrupt(:making_room, now, edit bench.log)
+  }
+
+  bench.hear(:off, now)
+  expect bench.unit.next_job()?.remaining == remaining
+}

@@ -284,7 +284,7 @@ fn Cabin.age_allowance(edit self, now: Duration, edit log: List<Event>) {
 
 fn Cabin.update_supply(edit self, now: Duration, edit log: List<Event>) {
   claim @has_confirmed_supply(now)
-  claim keeps_jobs(old @board.appliances, @board.appliances)
+  claim keeps_jobs(old @board.appliances, @board.appliances, now)
   claim keeps_records(old @board.appliances, old log, @board.appliances, log)
 
   supply = confirmed(@config, @battery, @generator.confirmed_watts(now), now)
@@ -297,7 +297,7 @@ fn Cabin.outlook(self, now: Duration) -> Outlook {
 
 fn Cabin.age_figures(edit self, now: Duration, edit log: List<Event>) {
   claim @board.supply == old @board.supply
-  claim keeps_jobs(old @board.appliances, @board.appliances)
+  claim keeps_jobs(old @board.appliances, @board.appliances, now)
   claim keeps_records(old @board.appliances, old log, @board.appliances, log)
 
   if @board.appliances.all(unit => unit.next_job()?.raised_from is none) { return }
@@ -310,7 +310,7 @@ fn Cabin.age_figures(edit self, now: Duration, edit log: List<Event>) {
 
 fn Cabin.offer_turns(edit self, now: Duration, edit log: List<Event>) {
   claim @board.supply == old @board.supply
-  claim keeps_jobs(old @board.appliances, @board.appliances)
+  claim keeps_jobs(old @board.appliances, @board.appliances, now)
   claim not is_stalling(@config, @board, now)
   claim every unit in @board.appliances {
     if unit.is_waiting() { unit.is_marked_logged() }
@@ -467,7 +467,10 @@ spec fn are_orders_for(orders: [Order], before: [Appliance], after: [Appliance])
     and every order in orders {
       match order {
         :start(start) => any i in 0..after.size {
-          after[i].name == start.appliance and after[i].has_turn() and not before[i].has_turn()
+          after[i].name == start.appliance
+            and not before[i].has_turn()
+            and after[i].state is :granted(turn)
+            and start.run_seconds == turn.job.remaining.round_up(1s).seconds()
         }
         :stop(stop) => any unit in after { unit.name == stop.appliance and not unit.has_turn() }
         :start_generator | :stop_generator => true

@@ -54,6 +54,8 @@ data Seen {
   has_turn: Bool = false,
   granted_at: Duration = 0s,
   running_since: Duration? = none,
+  run: Duration = 0s,            // the time in its order to start
+  time_up_at: Duration? = none,  // when that ends, if its job can pause
   stopped_at: Duration? = none,  // when it was first told to stop its last turn
   may_be_on: Bool = false,       // It was started, and hasn't said that it's off.
   may_be_surging: Bool = false,
@@ -131,7 +133,7 @@ fn Seen.is_unbreakable(self) -> Bool {
   @has_turn and @granted is some(request) and not request.can_pause
 }
 
-fn Seen.start(edit self, now: Duration) {
+fn Seen.start(edit self, run: Duration, now: Duration) {
   request = @asked else @granted else panic("it was started without ever asking")
   self = Seen {
     granted: Request {
@@ -141,6 +143,7 @@ fn Seen.start(edit self, now: Duration) {
     },
     has_turn: true,
     granted_at: now,
+    run,
     may_be_on: true,
     may_be_surging: true,
     job_watts: @job_watts,
@@ -160,7 +163,10 @@ fn Referee.send(edit self, message: Message?) {
         (seen.job_watts, seen.overdraw_watts, seen.is_delay_logged) = (none, 0, false)
       }
       :gave_up(entry) => @seen[entry.appliance].job_watts = none
-      :stopped(Stopped { appliance, reason: :overrun }) => @seen[appliance].job_watts = none
+      :stopped(entry) if @is_job_over(entry) => {
+        @seen[entry.appliance].job_watts = none
+        @end_job(entry.appliance)
+      }
       else => {}
     }
   }
@@ -176,6 +182,11 @@ fn Referee.send(edit self, message: Message?) {
   }
 }
 
+fn Referee.is_job_over(self, stop: Stopped) -> Bool {
+  is_time_up = @seen[stop.appliance].time_up_at is some(at) and @now >= at
+  stop.reason is :overrun or (is_time_up and stop.reason is not :no_turn)
+}
+
 fn Referee.follow_rests(edit self, event: Event) {
   match event {
     :stopped(Stopped { appliance, reason: :failed | :no_answer | :overdraw }) => {
@@ -183,7 +194,6 @@ fn Referee.follow_rests(edit self, event: Event) {
       rest.until = @now + [30s, 2m, 10m][min(rest.failures, 2)]
       rest.failures += 1
     }
-    :stopped(Stopped { appliance, reason: :overrun }) => @end_job(appliance)
     :finished(entry) => @end_job(entry.appliance)
     :gave_up(entry) => @end_job(entry.appliance)
     else => {}
@@ -200,7 +210,8 @@ fn Referee.follow_orders(edit self, outcome: Outcome) {
         expect not @seen.any((_, seen) => @is_surging(seen))  // Rule 4
         expect not @seen.any((_, seen) => seen.hand_started_at is some(at) and @now - at < 5s)
         expect @now >= (@rests.get(start.appliance)?.until else 0s)
-        @seen[start.appliance].start(@now)
+        @seen[start.appliance].start(1s * start.run_seconds, @now)
+        expect start.run_seconds > 0
         expect @draw() <= @supply()  // Rule 5
       }
       :stop(stop) => {
@@ -288,6 +299,10 @@ fn Referee.play(edit self, step: Step) {
       // One that hasn't started in the time to answer won't start at all.
       if not @is_surging(@seen[name.name]) { @seen[name.name].may_be_surging = false }
       edit seen = @seen[name.name]
+      if seen.has_turn and not seen.is_unbreakable() {
+        seen.time_up_at = seen.time_up_at else (@now + seen.run)
+      }
+
       if not seen.may_be_on { seen.hand_started_at = @now }
       (seen.may_be_on, seen.running_since) = (true, seen.running_since else @now)
       watts = seen.granted?.steady_watts else 0

@@ -42,8 +42,10 @@ pub type Switchboard {
   claim every method except [hear, pass_time, read_meter] {
     keeps_surges((old self).appliances, @appliances)
   }
-  // A job isn't lost, even with its turn. The two exceptions each claim when it may be.
-  claim every method except [hear, pass_time] { keeps_jobs((old self).appliances, @appliances) }
+  // A job isn't lost, even with its turn. The exceptions each claim when it may be.
+  claim every method except [hear, pass_time, pause, set_supply] {
+    every now: Duration { keeps_jobs((old self).appliances, @appliances, now) }
+  }
   // Only a new request or a lapse can lower a job's watts.
   claim every method except [request, age_figure] {
     keeps_needs((old self).appliances, @appliances)
@@ -51,9 +53,7 @@ pub type Switchboard {
   // Only a new request can change what it asked for, or make an unbreakable one able to pause.
   claim every method except [request] { keeps_requests((old self).appliances, @appliances) }
   // No job waits for a turn, or is given one, with no time to run.
-  claim every unit in @appliances {
-    if unit.job() is some(job) { job.remaining > 0s }
-  }
+  claim have_time_to_run(@appliances)
   // Each wait is logged afresh.
   claim every unit in @appliances {
     if unit.is_marked_logged() { unit.is_waiting() }
@@ -62,6 +62,12 @@ pub type Switchboard {
   claim every method except [read_meter, lapse_allowance] {
     @unmanaged_watts == (old self).unmanaged_watts
   }
+
+spec fn have_time_to_run(appliances: [Appliance]) -> Bool {
+  every unit in appliances {
+    if unit.job() is some(job) { job.remaining > 0s }
+  }
+}
 
 spec fn keeps_roles(before: [Appliance], after: [Appliance]) -> Bool {
   after.size == before.size and every i in 0..before.size {
@@ -85,9 +91,9 @@ spec fn keeps_overdraws(before: [Appliance], after: [Appliance]) -> Bool {
     and every i in 0..before.size { after[i].overdraw_watts == before[i].overdraw_watts }
 }
 
-pub spec fn keeps_jobs(before: [Appliance], after: [Appliance]) -> Bool {
+pub spec fn keeps_jobs(before: [Appliance], after: [Appliance], now: Duration) -> Bool {
   after.size == before.size
-    and every i in 0..before.size { before[i].job() is none or after[i].job() is not none }
+    and every i in 0..before.size { not before[i].has_work(now) or after[i].has_work(now) }
 }
 
 spec fn keeps_needs(before: [Appliance], after: [Appliance]) -> Bool {
@@ -143,23 +149,23 @@ spec fn lacks_line(unit: Appliance, log: [Event]) -> Bool {
   unit.is_marked_logged() and not has_postponed(log, unit.name)
 }
 
-spec fn keeps_through_stops(before: [Appliance], after: [Appliance]) -> Bool {
+spec fn keeps_through_stops(before: [Appliance], after: [Appliance], now: Duration) -> Bool {
   keeps_surges(before, after)
-    and keeps_jobs(before, after)
+    and keeps_jobs(before, after, now)
     and keeps_needs(before, after)
     and keeps_requests(before, after)
     and keeps_watts(before, after)
     and keeps_overdraws(before, after)
 }
 
-spec fn only_pauses(before: [Appliance], after: [Appliance]) -> Bool {
+spec fn only_pauses(before: [Appliance], after: [Appliance], now: Duration) -> Bool {
   after.size == before.size and every i in 0..before.size {
-    identical(after[i], before[i]) or is_paused(before[i], after[i])
+    identical(after[i], before[i]) or is_paused(before[i], after[i], now)
   }
 }
 
 // It had a turn that could pause, and has been told to stop. It's counted just as it was.
-spec fn is_paused(before: Appliance, after: Appliance) -> Bool {
+spec fn is_paused(before: Appliance, after: Appliance, now: Duration) -> Bool {
   before.has_turn()
     and not before.is_unbreakable()
     and after.state is :stopping(_)
@@ -167,7 +173,7 @@ spec fn is_paused(before: Appliance, after: Appliance) -> Bool {
     and after.surge_began() == before.surge_began()
     and after.lasting_watts() == before.lasting_watts()
     and after.overdraw_watts == before.overdraw_watts
-    and after.job() is not none
+    and (after.job() is not none) == before.has_work(now)
 }
 
 spec fn granted_load(appliances: [Appliance]) -> Int {
@@ -327,6 +333,7 @@ pub fn Switchboard.grant(edit self, index: Size, now: Duration, edit log: List<E
 
 // Pauses an appliance to make room for another, if it has a turn that can pause.
 pub fn Switchboard.pause(edit self, index: Size, now: Duration, edit log: List<Event>) {
+  claim keeps_jobs(old @appliances, @appliances, now)
   claim keeps_records(old @appliances, old log, @appliances, log)
 
   if @appliances[index].has_turn() and not @appliances[index].is_unbreakable() {
@@ -347,7 +354,7 @@ pub fn Switchboard.hear(
   claim @appliances.size == (old @appliances).size
   claim every i, unit in old @appliances {
     if i != index and not identical(@appliances[i], unit) {
-      is_paused(unit, @appliances[i])
+      is_paused(unit, @appliances[i], now)
         and @appliances[index].is_unbreakable()
         and @appliances[index].draw() > before.draw()
     }
@@ -533,6 +540,7 @@ pub fn Switchboard.lapse_allowance(edit self, edit log: List<Event>) {
 // Ends the turns that this supply can't carry.
 pub fn Switchboard.set_supply(edit self, supply: Supply, now: Duration, edit log: List<Event>) {
   claim @supply == supply
+  claim keeps_jobs(old @appliances, @appliances, now)
 
   // It ends no turn that it needn't.
   spec is_enough = (old @appliances).sum(unit => unit.draw()) <= supply.watts()
@@ -558,7 +566,7 @@ pub fn Switchboard.set_supply(edit self, supply: Supply, now: Duration, edit log
     cause: StopCause = if supply.spare_wh is none { :no_reading } else { :reserve }
     for index in 0..@appliances.size {
       invariant cycle_load(@appliances) <= cycle_load(old @appliances)
-      invariant keeps_through_stops(old @appliances, @appliances)
+      invariant keeps_through_stops(old @appliances, @appliances, now)
       invariant if is_enough { identical(@appliances, old @appliances) }
       invariant keeps_records(old @appliances, old log, @appliances, log)
 
@@ -571,7 +579,7 @@ pub fn Switchboard.set_supply(edit self, supply: Supply, now: Duration, edit log
   spec after_reserve = @appliances
   while unbreakable_watts(@appliances) > supply.watts() {
     invariant cycle_load(after_reserve) > supply.watts() or identical(@appliances, after_reserve)
-    invariant keeps_through_stops(old @appliances, @appliances)
+    invariant keeps_through_stops(old @appliances, @appliances, now)
     invariant if is_enough { identical(@appliances, old @appliances) }
     invariant keeps_records(old @appliances, old log, @appliances, log)
 
@@ -590,13 +598,16 @@ fn pause_to_fit(
   now: Duration,
   edit log: List<Event>,
 ) {
+  proved require have_time_to_run(appliances)
+
+  claim have_time_to_run(appliances)
   claim if cycle_load(old appliances) <= supply_watts { granted_load(appliances) <= supply_watts }
   claim if granted_load(old appliances) + stuck_load(old appliances) <= supply_watts {
     identical(appliances, old appliances)
   }
 
-  claim only_pauses(old appliances, appliances) and keeps_cycles(old appliances, appliances)
-  claim keeps_through_stops(old appliances, appliances)
+  claim only_pauses(old appliances, appliances, now) and keeps_cycles(old appliances, appliances)
+  claim keeps_through_stops(old appliances, appliances, now)
   claim keeps_records(old appliances, old log, appliances, log)
 
   while appliances.sum(unit => unit.granted_watts()) + stuck_watts(appliances) > supply_watts {
@@ -605,8 +616,8 @@ fn pause_to_fit(
       identical(appliances, old appliances)
     }
 
-    invariant only_pauses(old appliances, appliances)
-    invariant keeps_through_stops(old appliances, appliances)
+    invariant only_pauses(old appliances, appliances, now)
+    invariant keeps_through_stops(old appliances, appliances, now)
     invariant keeps_records(old appliances, old log, appliances, log)
 
     room = supply_watts - unbreakable_watts(appliances) - stuck_watts(appliances)
