@@ -227,6 +227,10 @@ pub fn Outlook.generator_need(self, time_off: Duration) -> Need? {
   if may_charge and @is_reserve_threatened() { return :reserve_threatened }
   var line = @line()
   line.retain(place => may_charge or not @needs_charging(place))
+  prove if is_generator_useless(@board, @charging, @now) and is_too_soon {
+    every place in line { @hold(place) is some(:starting_up | :too_big) }
+  }
+
   if line.any(place => @is_due(place) and @needs_generator(place)) { return :deadline }
   piled_wh = @piled_up_work(line)
   if piled_wh > 0 and piled_wh >= @config.batch_wh { :work_piled_up } else { none }
@@ -234,6 +238,8 @@ pub fn Outlook.generator_need(self, time_off: Duration) -> Need? {
 
 // The energy of the waiting heavy jobs that the sun isn't expected to pay for before they're due.
 fn Outlook.piled_up_work(self, line: [Place]) -> Int {
+  claim result == 0 or any place in line { @hold(place) is some(:gathering | :low_charge) }
+
   var piled_wh = 0, sun_spent_wh = 0
   for place in line.sorted_by(place => place.start_by) {
     if not @is_heavy(place) or @hold(place) is not some(:gathering | :low_charge) { continue }
