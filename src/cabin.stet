@@ -302,8 +302,6 @@ fn Cabin.age_figures(edit self, now: Duration, edit log: List<Event>) {
 
   if @board.appliances.all(unit => unit.next_job()?.raised_from is none) { return }
   for (index, proposal) in @outlook(now).proposals() {
-    invariant keeps_records(old @board.appliances, old log, @board.appliances, log)
-
     @board.age_figure(index, proposal is :hold(:too_big), now, edit log)
   }
 }

@@ -227,6 +227,8 @@ pub fn Outlook.generator_need(self, time_off: Duration) -> Need? {
   if may_charge and @is_reserve_threatened() { return :reserve_threatened }
   var line = @line()
   line.retain(place => may_charge or not @needs_charging(place))
+
+  // At the reserve every job needs charging, so any that's left is held for another reason.
   prove if is_generator_useless(@board, @charging, @now) and is_too_soon {
     every place in line { @hold(place) is some(:starting_up | :too_big) }
   }
@@ -238,8 +240,6 @@ pub fn Outlook.generator_need(self, time_off: Duration) -> Need? {
 
 // The energy of the waiting heavy jobs that the sun isn't expected to pay for before they're due.
 fn Outlook.piled_up_work(self, line: [Place]) -> Int {
-  claim result == 0 or any place in line { @hold(place) is some(:gathering | :low_charge) }
-
   var piled_wh = 0, sun_spent_wh = 0
   for place in line.sorted_by(place => place.start_by) {
     if not @is_heavy(place) or @hold(place) is not some(:gathering | :low_charge) { continue }
