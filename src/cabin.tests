@@ -830,3 +830,14 @@ test "a saw that's paused after its time is up isn't resumed, and its next reque
   expect bench.run("saw") + bench.done("saw") == ""
   expect bench.log.last() == :finished(Finished { appliance: "saw", seconds_late: 0 })
 }
+
+test "a wild figure stays counted for an appliance that won't stop, until it's off" {
+  var bench = ready_bench()
+  expect bench.engine(:running) + bench.running("saw", 30_000) == "stop saw"
+  expect bench.ask("heat_trace", 300, 20m) == ""
+  for _ in 0..40 {
+    expect not (bench.wait(30s) + bench.running("saw", 800)).contains("start heat_trace")
+  }
+
+  expect bench.off("saw") == "start heat_trace"
+}

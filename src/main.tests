@@ -431,3 +431,24 @@ test "a saw that loses its turn with no time left is next started for a new job"
 
   expect_orders(with_short_surges(), lines, [turn("saw", 1), halt("saw"), turn("saw", 600)])
 }
+
+test "the log names a battery that takes no charge, and each lapse, once" with scenarios {
+  with_cabin(() => {
+    write_file("cabin.json", with_short_runs(cabin_json))
+    process = ready_worker()
+    frozen = meter(40, charge_wh: 2000)
+    for line in [frozen, generator_running, frozen, frozen, running("heat_trace", 30_000)] {
+      send(process, line)
+    }
+
+    send(process, `{"type":"off","appliance":"heat_trace"}`)
+    send(process, asks("heat_trace", 300, 300, 20m, true))
+    wait(40m)
+    names: List<Text> = ["not_charging", "figure_lapsed", "allowance_lapsed"]
+    expect logged().filter(name => names.has(name)) == names
+    lines = (read_file("state/log.jsonl") else "").lines()
+    expect lines.any(
+      line => line.contains("figure_lapsed") and line.contains(`"appliance":"heat_trace"`)
+    )
+  })
+}
