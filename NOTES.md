@@ -1,7 +1,13 @@
 # Notes
 
 ## Open questions
-None.
+- **Should a wild figure lapse in the two cases where rules 8 and 10 clash?** Here it doesn't, since
+  the two lapses are rule 8's only exceptions. If the saw reports 30000 W and then won't stop, that
+  stays counted until it's off, and freeze protection waits. And a figure that isn't `too_big`, but
+  doesn't fit beside other freeze protection, keeps its job waiting until that other job ends. The
+  alternative is to lapse any figure that has kept freeze protection waiting for ten minutes.
+- **Should a steady load of half the generator's watts keep it on for a frozen battery?** Here it
+  does, since that time doesn't count toward `not_charging`, and the battery would soon be drained.
 
 ## Rules that must always hold
 1. The appliances that have a turn, with their starting surges, never draw more than the supply
