@@ -1,13 +1,9 @@
 # Notes
 
 ## Open questions
-- **Should a wild figure lapse in the two cases where rules 8 and 10 clash?** Here it doesn't, since
-  the two lapses are rule 8's only exceptions. If the saw reports 30000 W and then won't stop, that
-  stays counted until it's off, and freeze protection waits. And a figure that isn't `too_big`, but
-  doesn't fit beside other freeze protection, keeps its job waiting until that other job ends. The
-  alternative is to lapse any figure that has kept freeze protection waiting for ten minutes.
-- **Should a steady load of half the generator's watts keep it on for a frozen battery?** Here it
-  does, since that time doesn't count toward `not_charging`, and the battery would soon be drained.
+- **Should a cycle that was broken be run again when it's short of fuel?** Here it's a waiting job
+  like any other, so a wash that a stall has stopped can wait as `low_fuel` with its drum full. The
+  alternative is to count it as begun, and let it start the generator on the fuel reserve.
 
 ## Rules that must always hold
 1. The appliances that have a turn, with their starting surges, never draw more than the supply
@@ -27,7 +23,12 @@
    figure and an allowance that have lapsed.
 9. The generator doesn't run without end just to charge a battery that takes no charge.
 10. While the generator works, neither an old reading nor one wild report keeps freeze protection
-    off for good.
+    off for good. Where that clashes with rule 8, rule 8 wins.
+11. Optional work never starts the generator or keeps it on when fuel is low, except to finish an
+    unbreakable cycle that has begun.
+12. No fuel level, right or wrong, keeps freeze protection off, breaks my cycle, or stops the
+    generator under a load that the battery can't carry.
+13. The level never rises without a `tank` message, except by what a crash forgets.
 
 ## Other rules
 - An unbreakable cycle is stopped if the supply fails or the battery reaches the reserve, and is
@@ -62,7 +63,8 @@
   turn, even if its job is given up or overruns meanwhile, or until the figure lapses.
 - The ten minutes toward `figure_lapsed` add up while the job is counted above its request and waits
   as `too_big`. Repeating the request, or waiting a while for another reason, doesn't begin them
-  again, but a turn does.
+  again, but a turn does. No other figure lapses: not that of an appliance that won't stop, nor one
+  that only doesn't fit beside other freeze protection.
 - After a failure, an appliance or the generator rests for 30 seconds, then 2 minutes, and then 10
   minutes each time. A job is given up at its third failure, but freeze protection and the generator
   never are. An appliance's next job waits out the rest, and counts its own failures. A running
@@ -96,7 +98,8 @@
   there from the reserve.
 - The time toward `not_charging` adds up while the generator is running and a fresh `load_watts` is
   under half its watts. A kettle, a stall or the end of a run pauses it. It begins again once the
-  charge has gained 100 Wh, or is at `charged_wh`. Only a reading can bring the verdict.
+  charge has gained 100 Wh, or is at `charged_wh`. Only a reading can bring the verdict. So a steady
+  load of half its watts keeps it on, even for a frozen battery.
 - After `not_charging`, a job that waits as `reserve` or `low_charge` is low charge like any other,
   unless the generator's own watts would see it through. Then its deadline, or the work that has
   piled up, still starts the generator. The time off counts from the end of any run.
@@ -104,6 +107,19 @@
   by hand counts as stalled, and is started again if it's needed.
 - If the worker is held up for less than a report's lifetime it goes on, and a reading that came
   meanwhile counts for up to that much longer.
-- Nothing is kept between runs of the worker but the log. It begins by stopping every appliance, and
-  grants nothing until they've had time to answer. It counts no watts for those opening stops, so
-  they don't keep a reading from lowering the allowance for ungranted draw.
+- Nothing is kept between runs of the worker but the log and the fuel level. It begins by stopping
+  every appliance, and grants nothing until they've had time to answer. It counts no watts for those
+  opening stops, so they don't keep a reading from lowering the allowance for ungranted draw.
+- For the fuel rules, the generator is running for as long as the `fuel` lines count it: not while
+  it's only starting, but after a stop until it's off.
+- A job that's short of fuel needs room on the battery for its surge beside the other turns' steady
+  watts. What has to leave halfway is the steady watts of it and of every turn, each to its end, and
+  the ungranted draw until the last has ended. Sunshine doesn't count.
+- Of the reasons to wait, `starting_up`, `still_stopping`, `no_reading` and `too_big` come before
+  `low_fuel`, and the rest come after it.
+- A job that's short of fuel makes no other job due sooner, unless that's short of fuel too.
+- While fuel is low, the charge that an optional turn which can pause would use is no threat to the
+  reserve, and holds back no more important job, since it's paused at halfway. Nor does it count as
+  a turn after `not_charging`.
+- A saved level that's low brings the alarm straight after the opening stops. A generator that burns
+  nothing doesn't bring it again until fuel has stopped being low.
