@@ -92,6 +92,7 @@ pub data Appliance {
   overdraw_watts: Watts = 0,
   // When its rest after a failure ends. It's the motor that rests, so a new job has to wait too.
   retry_at: Duration = 0s,
+  delay: Delay = :starting_up,  // why it was last postponed
 }
 
 pub type Report = running(Watts) | off | done | failed
@@ -268,6 +269,7 @@ fn repeated(earlier: Job, job: Job) -> Job {
 // Logs each reason once for each wait.
 pub fn Appliance.postpone(edit self, reason: Delay, edit log: List<Event>) {
   var job = @next_job() else return
+  @delay = reason
   if job.logged_delays.has(reason) { return }
   job.logged_delays.push(reason)
   log.push(:postponed(Postponed { appliance: @name, reason }))

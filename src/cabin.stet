@@ -3,9 +3,9 @@
 import ./appliance { Appliance, Job, Report }
 import ./charging { Charging }
 import ./config { Config }
-import ./events { About, Event, Ignored, has_postponed, logged_ml, logged_seconds }
+import ./events { About, Event, Ignored, Postponed, has_postponed, logged_ml, logged_seconds }
 import ./generator { Generator }
-import ./messages { Message, Named, Order, Request, Start }
+import ./messages { Message, Named, Notice, Order, Request, Start, Status }
 import ./planner { Outlook, Proposal }
 import ./progress {
   counted_watts, is_at_reserve, is_charging_futile, is_clear, is_generator_idle,
@@ -14,6 +14,7 @@ import ./progress {
 import ./sunshine { Forecast }
 import ./supply { Battery, confirmed }
 import ./switchboard { Switchboard, keeps_jobs, keeps_marks, keeps_records }
+import ./tank { Tank }
 
 // How long a dead meter's last reading keeps ungranted draw counted.
 const allowance_lifetime = 30m
@@ -25,11 +26,13 @@ pub type Cabin {
   battery: Battery? = none,
   forecast: Forecast = Forecast {},
   charging: Charging = Charging(),
+  tank: Tank = Tank(none),
 }
   // The generator goes by the owner's figures.
   claim @generator.engine == @config.generator and @generator.timing == @config.timing
 
-pub data Outcome { orders: List<Order> = [], log: List<Event> = [] }
+// The notices are written after the orders.
+pub data Outcome { orders: List<Order> = [], notices: List<Notice> = [], log: List<Event> = [] }
 
 pub fn Cabin.new(config: Config) -> Cabin {
   Cabin {
@@ -99,6 +102,23 @@ pub fn Cabin.step(edit self, message: Message?, now: Duration) -> Outcome {
   // The generator's fuel is either in this log, or still to be logged.
   claim @generator.fuel_account(result.log, now) == (old @generator).fuel_account([], now)
 
+  // The level is the last `tank` message's, less just that fuel. Nothing else raises it.
+  spec tank_before = old @tank
+  spec engine_before = old @generator
+  claim @tank.as_of == now
+    and if message is some(:tank(level)) {
+      @tank.level_ml == level.ml
+    } else if tank_before.level_ml is some(before) {
+      @tank.level_ml is some(ml)
+        and ml == max(
+          before - (engine_before.unlogged_ml(now) - engine_before.unlogged_ml(tank_before.as_of)),
+          0,
+        )
+        and (ml <= before or now < tank_before.as_of)
+    } else {
+      @tank.level_ml is none
+    }
+
   // A job that has begun to wait, by a request or by losing its turn, is in this log as postponed.
   claim @board.appliances.size == (old @board.appliances).size
   claim every i, unit in @board.appliances {
@@ -125,7 +145,8 @@ pub fn Cabin.step(edit self, message: Message?, now: Duration) -> Outcome {
   claim @generator.rests_fairly(old @generator, now)
 
   (appliances_before, generator_before) = (copy @board.appliances, @generator.state)
-  var log = List<Event>()
+  var log = List<Event>(), notices = List<Notice>()
+  @tank.drain(@generator, now)
   if message is some(news) { @hear(news, now, edit log) }
   @board.pass_time(@config.timing, now, edit log)
   @generator.pass_time(now, edit log)
@@ -135,8 +156,9 @@ pub fn Cabin.step(edit self, message: Message?, now: Duration) -> Outcome {
   @offer_turns(now, edit log)
   @switch_generator(now, edit log)
   @time_charging(now)
+  if message is some(:status) { notices.push(:status(@status())) }
 
-  Outcome { orders: @orders_since(appliances_before, generator_before), log }
+  Outcome { orders: @orders_since(appliances_before, generator_before), notices, log }
 }
 
 spec fn Cabin.has_confirmed_supply(self, now: Duration) -> Bool {
@@ -260,6 +282,8 @@ fn Cabin.hear(edit self, message: Message, now: Duration, edit log: List<Event>)
     :done(from) => @hear_report(from.appliance, :done, now, edit log)
     :failed(from) => @hear_report(from.appliance, :failed, now, edit log)
     :generator(report) => @generator.hear(report.state, now, edit log)
+    :tank(level) => @tank.set_level(level.ml)
+    :status => {}
   }
 }
 
@@ -425,6 +449,16 @@ fn Cabin.switch_generator(edit self, now: Duration, edit log: List<Event>) {
 fn Cabin.time_charging(edit self, now: Duration) {
   is_seen_running = @generator.state is :running(_) and @board.supply.spare_wh is not none
   @charging.time_trial(@config, if is_seen_running { @battery?.reading } else { none }, now)
+}
+
+// Each step postpones every job that's left waiting, so the reasons are this moment's.
+fn Cabin.status(self) -> Status {
+  waiting = @board.appliances.filter(unit => unit.next_job() is not none)
+  Status {
+    fuel_ml: @tank.level_ml,
+    turns: @board.appliances.filter(unit => unit.has_turn()).map(unit => unit.name),
+    waiting: waiting.map(unit => Postponed { appliance: unit.name, reason: unit.delay }),
+  }
 }
 
 fn Cabin.orders_since(self, appliances: [Appliance], was: generator.State) -> List<Order> {

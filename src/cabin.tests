@@ -1,5 +1,5 @@
 import json
-import ./events { Delay, Finished, Fuel, Need }
+import ./events { Delay, Finished, Fuel, Level, Need }
 import ./messages { GeneratorReport, Request, Running, Sunshine }
 import ./supply { Reading }
 import ./units { Watts }
@@ -840,4 +840,63 @@ test "a wild figure stays counted for an appliance that won't stop, until it's o
   }
 
   expect bench.off("saw") == "start heat_trace"
+}
+
+fn Bench.tank(edit self, ml: Int) -> Text { @send(:tank(Level { ml })) }
+
+fn Bench.status(edit self) -> Status {
+  [:status(status)] = @cabin.step(:status, @now).notices else panic("it's answered with one line")
+  status
+}
+
+// The jobs that the status has as waiting, with their reasons.
+fn Bench.waiting(edit self) -> Text {
+  @status().waiting.map(job => "{job.appliance} {job.reason}").join(", ")
+}
+
+test "the level falls by what's burned after the tank message, and not below 0" {
+  var bench = ready_bench()
+  _ = bench.charge(3000) + bench.engine(:running) + bench.wait(7m)
+  expect bench.status().fuel_ml is none
+  _ = bench.tank(500) + bench.wait(6m)
+  expect bench.status().fuel_ml == 380
+  _ = bench.engine(:failed) + bench.wait(1h)
+  expect bench.status().fuel_ml == 380
+  _ = bench.engine(:running) + bench.wait(20m)
+  expect bench.status().fuel_ml == 0
+  _ = bench.tank(100) + bench.wait(3s)
+  expect bench.status().fuel_ml == 99
+}
+
+type Millis = Int where 0 <= it <= 200_000
+
+test "the level falls by just what the fuel lines add up to" (
+  steps: List<(generator.Report?, Millis)>,
+) {
+  var bench = ready_bench()
+  _ = bench.tank(1_000_000_000)
+  for (report, millis) in steps {
+    bench.now += 1ms * millis
+    bench.step(report.map(state => :generator(GeneratorReport { state })))
+  }
+
+  level_ml = bench.status().fuel_ml
+  log = bench.log + bench.cabin.shut_down(bench.now).log
+  expect level_ml
+    == 1_000_000_000 - log.sum(event => if event is :fuel(fuel) { fuel.ml } else { 0 })
+}
+
+test "the status is in the config's order, and has the reason that each job waits for now" {
+  var bench = ready_bench()
+  _ = bench.ask("washer", 600, 1h, deadline: 24h) + bench.ask("saw", 4000, 5m)
+  _ = bench.ask("heat_trace", 100, 1h) + bench.ask("pump", 100, 1h)
+  expect bench.waiting() == "saw too_big, washer gathering, pump staggered"
+  expect bench.run("heat_trace") + bench.run("pump") == "start pump"
+  expect bench.status().turns == ["pump", "heat_trace"]
+
+  // The washer comes back to a reason that isn't logged again.
+  _ = bench.charge(2500)
+  expect bench.waiting() == "saw too_big, washer low_charge"
+  _ = bench.charge(6000)
+  expect bench.waiting() == "saw too_big, washer gathering"
 }

@@ -1,5 +1,6 @@
 // What the log records.
 import json { Json }
+import ./units { Millilitres }
 
 pub type Event =
   | granted(About)
@@ -30,6 +31,7 @@ pub data Stopped { appliance: Text, reason: StopCause }
 pub data GeneratorStarting { reason: Need }
 pub data GeneratorFailed { reason: Fault, failures_in_a_row: Int }
 pub data Fuel { seconds: Int, ml: Int }
+pub data Level { ml: Millilitres }
 
 pub type Need = reserve_threatened | deadline | work_piled_up
 pub type Fault = failed_to_start | stalled | no_answer

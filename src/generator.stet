@@ -198,9 +198,15 @@ fn Generator.end_run(edit self, now: Duration, edit log: List<Event>) {
 pub fn Generator.log_fuel(edit self, now: Duration, edit log: List<Event>) {
   run = @run() else return
   (before, after) = ((run.logged_until - run.since).seconds(), (now - run.since).seconds())
-  ml = after * @engine.fuel_ml_per_hour / 3600 - before * @engine.fuel_ml_per_hour / 3600
-  log.push(:fuel(Fuel { seconds: after - before, ml }))
+  log.push(:fuel(Fuel { seconds: after - before, ml: @burned_between(run.logged_until, now) }))
   @set_run(Run { ..run, logged_until: now })
+}
+
+// The millilitres that it burns between two times in its present run, or 0 if it has none.
+pub fn Generator.burned_between(self, from: Duration, until: Duration) -> Int {
+  run = @run() else return 0
+  (before, after) = ((from - run.since).seconds(), (until - run.since).seconds())
+  after * @engine.fuel_ml_per_hour / 3600 - before * @engine.fuel_ml_per_hour / 3600
 }
 
 fn Generator.run(self) -> Run? {

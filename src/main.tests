@@ -452,3 +452,64 @@ test "the log names a battery that takes no charge, and each lapse, once" with s
     )
   })
 }
+
+// The cases below are the owner's, for the fuel tank.
+const fuel_json = `
+  {
+    "appliances": {
+      "heat_trace": "freeze_protection", "pump": "essential", "washer": "optional", "saw": "optional"
+    },
+    "reserve_wh": 2000,
+    "charged_wh": 9000,
+    "generator": {"watts": 3000, "fuel_ml_per_hour": 1200},
+    "timing": {"answer_seconds": 0.05, "surge_seconds": 0.05}
+  }
+  `
+
+const status = `{"type":"status"}`
+
+const wash_asks = `{"type":"request","appliance":"washer","surge_watts":1800,`
+  + `"steady_watts":600,"run_seconds":4800,"deadline_seconds":72000,"can_pause":false}`
+
+fn tank(ml: Int) -> Text { `{"type":"tank","ml":ML}`.replace("ML", "{ml}") }
+
+fn with_fuel_cabin(config: Str, scene: fn()) {
+  scenarios.run(main, autostart: false, files: [("cabin.json", config)], scene)
+}
+
+// Runs a worker on these lines, and returns what it writes between its opening and closing stops.
+fn answers(lines: [Text]) -> List<Text> {
+  process = start_command("cabin.json state")
+  wait(100ms)
+  for line in lines { send(process, line) }
+  process.close_input()
+  expect process.wait_for_exit(1s) == 0
+
+  stops = ["heat_trace", "pump", "washer", "saw"].map(name => stop(name))
+  written = process.stdout().lines().map(line => "{line}")
+  expect written[..4] == stops and written.last_items(5) == stops + [`{"type":"stop_generator"}`]
+  copy written[4..written.size - 5]
+}
+
+test "the status has the last level that made sense, or null" with scenarios {
+  with_fuel_cabin(fuel_json, () => {
+    expect answers([
+      meter(0),
+      status,
+      tank(12_000),
+      pump_asks,
+      running("pump", 700),
+      no_sun,
+      wash_asks,
+      tank(-5),
+      tank(1_000_000_001),
+      status,
+    ])
+      == [
+        `{"type":"status","fuel_ml":null,"turns":[],"waiting":[]}`,
+        start("pump"),
+        `{"type":"status","fuel_ml":12000,"turns":["pump"],`
+          + `"waiting":[{"appliance":"washer","reason":"gathering"}]}`,
+      ]
+  })
+}

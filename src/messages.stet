@@ -1,9 +1,10 @@
 // What the worker and the devices say to each other, as a line of JSON for each message.
 import json { Json }
 import time
+import ./events { Level, Postponed }
 import ./generator
 import ./supply { Reading }
-import ./units { Period, Watts }
+import ./units { Millilitres, Period, Watts }
 
 pub type Message =
   | battery(Reading)
@@ -14,6 +15,8 @@ pub type Message =
   | done(Named)
   | failed(Named)
   | generator(GeneratorReport)
+  | tank(Level)
+  | status
 
 pub Message is Json { tag = :member("type") }
 
@@ -46,6 +49,15 @@ pub type Order = start(Start) | stop(Named) | start_generator | stop_generator
 pub Order is Json { tag = :member("type") }
 
 pub data Start { appliance: Text, run_seconds: Int }
+
+// A line for the owner, which no device has to obey.
+pub type Notice = status(Status)
+
+pub Notice is Json { tag = :member("type") }
+
+pub data Status { fuel_ml: Millilitres?, turns: List<Text>, waiting: List<Postponed> }
+
+pub Status is Json { writes_null = true }
 
 test "a request has to state all of its needs, and they have to make sense" {
   line = `{"type":"request","appliance":"pump","surge_watts":2000,"steady_watts":700,`

@@ -231,7 +231,12 @@ pub fn Switchboard.postpone(edit self, index: Size, reason: Delay, edit log: Lis
       and @appliances[index].job() is some(marked)
       and marked.logged_delays == job.logged_delays + [reason]
   } else {
-    log == old log and identical(self, old self)
+    log == old log and @supply == old @supply and every i, unit in old @appliances {
+      identical(
+        @appliances[i],
+        if i == index and unit.is_waiting() { Appliance { ..unit, delay: reason } } else { unit },
+      )
+    }
   }
 
   claim keeps_records(old @appliances, old log, @appliances, log)

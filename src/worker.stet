@@ -91,10 +91,11 @@ fn serve(edit cabin: Cabin, started: MonotonicTime, timing: Timing, record: fn([
 // that had piled up meanwhile for fresh ones.
 fn carry_out(outcome: Outcome, time_limit: Duration, record: fn([Event])) {
   record(outcome.log)
-  if outcome.orders.is_empty() { return }
+  lines = outcome.orders.map(order => json.encode(order))
+    + outcome.notices.map(notice => json.encode(notice))
+  if lines.is_empty() { return }
 
-  lines = outcome.orders.map(order => json.encode(order) + "\n").join("")
-  tasks.uncanceled(time_limit, () => io.write_stdout(lines)) catch e {
+  tasks.uncanceled(time_limit, () => io.write_stdout(lines.join("\n") + "\n")) catch e {
     fail LinkLost { reason: "{e}" }
   }
 }
