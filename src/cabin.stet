@@ -156,6 +156,11 @@ pub fn Cabin.step(edit self, message: Message?, now: Duration) -> Outcome {
   @offer_turns(now, edit log)
   @switch_generator(now, edit log)
   @time_charging(now)
+  if @tank.alarm(@config.generator) is some(level) {
+    notices.push(:low_fuel(level))
+    log.push(:low_fuel(level))
+  }
+
   if message is some(:status) { notices.push(:status(@status())) }
 
   Outcome { orders: @orders_since(appliances_before, generator_before), notices, log }

@@ -26,7 +26,7 @@ const config_json = `
     },
     "reserve_wh": 2000,
     "charged_wh": 8000,
-    "generator": {"watts": 3000, "fuel_ml_per_hour": 1200}
+    "generator": {"watts": 3000, "fuel_ml_per_hour": 1200, "reserve_ml": 4000}
   }
   `
 
@@ -845,7 +845,7 @@ test "a wild figure stays counted for an appliance that won't stop, until it's o
 fn Bench.tank(edit self, ml: Int) -> Text { @send(:tank(Level { ml })) }
 
 fn Bench.status(edit self) -> Status {
-  [:status(status)] = @cabin.step(:status, @now).notices else panic("it's answered with one line")
+  some(:status(status)) = @cabin.step(:status, @now).notices.last() else panic("it's answered")
   status
 }
 
@@ -899,4 +899,30 @@ test "the status is in the config's order, and has the reason that each job wait
   expect bench.waiting() == "saw too_big, washer low_charge"
   _ = bench.charge(6000)
   expect bench.waiting() == "saw too_big, washer gathering"
+}
+
+fn Bench.alarms(self) -> List<Int> {
+  @log.filter_map(event => if event is :low_fuel(level) { Int(level.ml) } else { none })
+}
+
+test "burning down to the fuel reserve brings one alarm" {
+  var bench = ready_bench()
+  _ = bench.charge(3000) + bench.tank(4100) + bench.engine(:running) + bench.wait(299s)
+  expect bench.alarms() == []
+  _ = bench.wait(1s)
+  expect bench.alarms() == [4000]
+  _ = bench.wait(1h)
+  expect bench.alarms() == [4000]
+}
+
+test "the alarm comes again only after there was spare fuel for a shortest run" {
+  var bench = ready_bench()
+  for ml in [4001, 4000, 4299, 3900, 0, 4300, 4001, 3950, 3950] { _ = bench.tank(ml) }
+  expect bench.alarms() == [4000, 3950]
+}
+
+test "a generator that burns nothing doesn't make the alarm nag" {
+  var bench = Bench { cabin: Cabin.new(json.decode<Config>(config_json.replace("1200", "0"))) }
+  for ml in [4000, 4000, 4001, 3999] { _ = bench.tank(ml) + bench.wait(1m) }
+  expect bench.alarms() == [4000, 3999]
 }

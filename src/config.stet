@@ -1,6 +1,6 @@
 // The owner's description of the cabin. README.md explains each setting.
 import json { Json }
-import ./units { Period, WattHours, Watts }
+import ./units { Millilitres, Period, WattHours, Watts }
 
 // The most important comes first. The owner sets this, so no appliance can claim the reserve for
 // itself.
@@ -21,6 +21,8 @@ pub data Config {
 pub data Engine {
   watts: Watts,
   fuel_ml_per_hour: FuelRate,
+  // The fuel that's kept from optional work.
+  reserve_ml: Millilitres = 0,
   // How long it has to say that it's running.
   start: Period = 60s,
   min_run: Period = 15m,

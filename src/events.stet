@@ -20,6 +20,7 @@ pub type Event =
   | generator_off
   | not_charging
   | fuel(Fuel)
+  | low_fuel(Level)
 
 pub Event is Json { tag = :member("event") }
 

@@ -77,6 +77,7 @@ test "a mistake in the config is named, and nothing runs" with scenarios {
     expect config_error("reserve_wh", "reserve").contains("reserve_wh")
     expect config_error("8000", "2000").contains("charged_wh has to be above reserve_wh")
     expect config_error("2000", "-1").contains("reserve_wh")
+    expect config_error("1200", `1200, "reserve_ml": 1000000001`).contains("reserve_ml")
     expect config_error("optional", "urgent")
       .contains("must be freeze_protection, essential or optional")
     expect config_error("2000", `2000, "timing": {"answer_seconds": 0}`).contains("above 0 seconds")
@@ -327,13 +328,20 @@ test "a stall stops a saw whose first report was more than the battery can carry
   expect_orders(with_short_surges(), lines, [turn("saw", 600), :stop(Named { appliance: "saw" })])
 }
 
-fn asks(name: Str, surge_watts: Int, steady_watts: Int, run: Duration, can_pause: Bool) -> Text {
+fn asks(
+  name: Str,
+  surge_watts: Int,
+  steady_watts: Int,
+  run: Duration,
+  can_pause: Bool,
+  deadline: Duration = 2h,
+) -> Text {
   json.encode(Message.request(Request {
     appliance: name,
     surge_watts,
     steady_watts,
     run,
-    deadline: 2h,
+    deadline,
     can_pause,
   }))
 }
@@ -461,7 +469,7 @@ const fuel_json = `
     },
     "reserve_wh": 2000,
     "charged_wh": 9000,
-    "generator": {"watts": 3000, "fuel_ml_per_hour": 1200},
+    "generator": {"watts": 3000, "fuel_ml_per_hour": 1200, "reserve_ml": 4000},
     "timing": {"answer_seconds": 0.05, "surge_seconds": 0.05}
   }
   `
@@ -511,5 +519,29 @@ test "the status has the last level that made sense, or null" with scenarios {
         `{"type":"status","fuel_ml":12000,"turns":["pump"],`
           + `"waiting":[{"appliance":"washer","reason":"gathering"}]}`,
       ]
+  })
+}
+
+fn alarm(ml: Int) -> Text { tank(ml).replace("tank", "low_fuel") }
+
+test "an empty tank brings the alarm, and the heat trace still gets the generator" with scenarios {
+  with_fuel_cabin(fuel_json.replace(`, "reserve_ml": 4000`, ""), () => {
+    lines: List<Text> = [
+      tank(0),
+      asks("heat_trace", 300, 300, 20m, true, deadline: 20m),
+      generator_running,
+      running("heat_trace", 300),
+      status,
+    ]
+
+    expect answers(lines) == [
+      alarm(0),
+      `{"type":"start_generator"}`,
+      json.encode(turn("heat_trace", 1200)),
+      `{"type":"status","fuel_ml":0,"turns":["heat_trace"],"waiting":[]}`,
+    ]
+
+    line = (read_file("state/log.jsonl") else "").lines()[0]
+    expect line.starts_with(`{"event":"low_fuel","at":"20`) and line.ends_with(`Z","ml":0}`)
   })
 }

@@ -51,7 +51,7 @@ pub Order is Json { tag = :member("type") }
 pub data Start { appliance: Text, run_seconds: Int }
 
 // A line for the owner, which no device has to obey.
-pub type Notice = status(Status)
+pub type Notice = low_fuel(Level) | status(Status)
 
 pub Notice is Json { tag = :member("type") }
 

@@ -1,11 +1,14 @@
 // What's left in the generator's tank. It's an estimate: the last word of a gauge or of the owner,
 // less what has been burned since.
+import ./config { Engine }
+import ./events { Level }
 import ./generator { Generator }
 import ./units { Millilitres }
 
 pub type Tank {
   pub readonly level_ml: Millilitres?,  // This is none while it's unknown.
   pub readonly as_of: Duration = 0s,
+  pub readonly has_warned: Bool = false,
 }
 
 pub fn Tank.new(level_ml: Millilitres?) -> Tank { Tank { level_ml } }
@@ -19,4 +22,31 @@ pub fn Tank.drain(edit self, generator: Generator, now: Duration) {
   }
 
   @as_of = now
+}
+
+pub fn Tank.is_low(self, engine: Engine) -> Bool {
+  @level_ml is some(ml) and ml <= engine.reserve_ml
+}
+
+// Whether fuel is low, or the spare fuel wouldn't last a run of this length.
+pub fn Tank.is_short_for(self, engine: Engine, run: Duration) -> Bool {
+  ml = @level_ml else return false
+  @is_low(engine)
+    or i128(ml - engine.reserve_ml) * 1h.micros() < i128(engine.fuel_ml_per_hour) * run.micros()
+}
+
+// Returns the level if it's time to say that it's low. A sloshing gauge mustn't nag.
+pub fn Tank.alarm(edit self, engine: Engine) -> Level? {
+  ml = try @level_ml
+  if not @is_short_for(engine, engine.min_run) { @has_warned = false }
+  if @has_warned or not @is_low(engine) { return none }
+  @has_warned = true
+  Level { ml }
+}
+
+test "the largest numbers are compared exactly" {
+  engine = Engine { watts: 3000, fuel_ml_per_hour: 1_000_000 }
+  tank = Tank(1_000_000_000)
+  expect not tank.is_short_for(engine, 1000h)
+  expect tank.is_short_for(engine, each(1000h + 1us, 8760h))
 }
