@@ -15,6 +15,7 @@ import ./sunshine { Forecast }
 import ./supply { Battery, confirmed }
 import ./switchboard { Switchboard, keeps_jobs, keeps_marks, keeps_records }
 import ./tank { Tank }
+import ./units { Millilitres }
 
 // How long a dead meter's last reading keeps ungranted draw counted.
 const allowance_lifetime = 30m
@@ -26,19 +27,25 @@ pub type Cabin {
   battery: Battery? = none,
   forecast: Forecast = Forecast {},
   charging: Charging = Charging(),
-  tank: Tank = Tank(none),
+  tank: Tank,
 }
   // The generator goes by the owner's figures.
   claim @generator.engine == @config.generator and @generator.timing == @config.timing
 
 // The notices are written after the orders.
-pub data Outcome { orders: List<Order> = [], notices: List<Notice> = [], log: List<Event> = [] }
+pub data Outcome {
+  orders: List<Order> = [],
+  notices: List<Notice> = [],
+  log: List<Event> = [],
+  level_to_save: Millilitres? = none,
+}
 
-pub fn Cabin.new(config: Config) -> Cabin {
+pub fn Cabin.new(config: Config, saved_ml: Millilitres? = none) -> Cabin {
   Cabin {
     config,
     board: Switchboard.new(config),
     generator: Generator.new(config.generator, config.timing),
+    tank: Tank(saved_ml),
   }
 }
 
@@ -163,7 +170,12 @@ pub fn Cabin.step(edit self, message: Message?, now: Duration) -> Outcome {
 
   if message is some(:status) { notices.push(:status(@status())) }
 
-  Outcome { orders: @orders_since(appliances_before, generator_before), notices, log }
+  Outcome {
+    orders: @orders_since(appliances_before, generator_before),
+    notices,
+    log,
+    level_to_save: @tank.level_to_save(is_urgent: message is some(:tank(_))),
+  }
 }
 
 spec fn Cabin.has_confirmed_supply(self, now: Duration) -> Bool {
@@ -222,8 +234,13 @@ pub fn Cabin.shut_down(take self, now: Duration) -> Outcome {
 
   unfinished = @board.appliances.filter(unit => unit.has_turn() or unit.next_job() is not none)
   var log: List<Event> = unfinished.map(unit => :dropped(About { appliance: unit.name }))
+  @tank.drain(@generator, now)
   @generator.log_fuel(now, edit log)
-  Outcome { orders: @stop_appliances() + [:stop_generator], log }
+  Outcome {
+    orders: @stop_appliances() + [:stop_generator],
+    log,
+    level_to_save: @tank.level_to_save(is_urgent: true),
+  }
 }
 
 fn Cabin.hear(edit self, message: Message, now: Duration, edit log: List<Event>) {

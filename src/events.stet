@@ -21,11 +21,14 @@ pub type Event =
   | not_charging
   | fuel(Fuel)
   | low_fuel(Level)
+  | level_unreadable(Trouble)
+  | level_not_saved(Trouble)
 
 pub Event is Json { tag = :member("event") }
 
 pub data About { appliance: Text }
 pub data Ignored { problem: Text }
+pub data Trouble { problem: Text }
 pub data Finished { appliance: Text, seconds_late: Int }
 pub data Postponed { appliance: Text, reason: Delay }
 pub data Stopped { appliance: Text, reason: StopCause }

@@ -20,7 +20,7 @@ fn pending(take request: queue.Request<Text>) -> queue.Response<Text> { Pending.
 
 // Runs `work`, and saves the events that it records meanwhile. Returns its result, and whether they
 // all reached the file. Those that didn't are on standard error.
-pub fn keep(file: Path, stderr: Warnings, work: fn(fn([Event])) -> u8) -> (u8, Bool) {
+pub fn keep(file: Path, stderr: Warnings, work: fn(concurrent fn([Event])) -> u8) -> (u8, Bool) {
   // Each batch is dealt with in a limited time, so the queue needs no bound.
   with Pending = queue.Queue<Text>.new(system.no_limit) {
     tasks.all(

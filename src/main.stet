@@ -7,13 +7,14 @@ import settings
 import sockets
 import ./config { Config }
 import ./logbook
+import ./tank_file
 import ./warnings { Warnings }
 import ./worker
 
 // Grants appliances their turns at an off-grid cabin's power.
 data Options {
   config: cli.File,  // the JSON file that describes the cabin
-  folder: cli.File,  // where to keep log.jsonl
+  folder: cli.File,  // where to keep log.jsonl and the fuel level
 }
 
 Options is cli.Cli {
@@ -38,12 +39,15 @@ fn run_with_log(config: Config, folder: Path) -> u8 {
 
   stderr = Warnings.open()
   (exit_code, is_log_complete) = logbook.keep("{folder}/log.jsonl", stderr, record => {
-    worker.run(config, record) catch e {
-      stderr.print(["cabin-power: lost the link to the devices: {e.reason}"])
-      return 3
-    }
+    saved_ml = tank_file.load(folder, record)
+    tank_file.keep(folder, record, save_level => {
+      worker.run(config, saved_ml, record, save_level) catch e {
+        stderr.print(["cabin-power: lost the link to the devices: {e.reason}"])
+        return 3
+      }
 
-    0
+      0
+    })
   })
 
   if exit_code == 0 and not is_log_complete { 1 } else { exit_code }
@@ -56,8 +60,10 @@ fn main() -> u8 {
   }
 
   // After a signal, there may be orders on their way, and then the last ones to send. The same goes
-  // for the log.
-  grace = (config.timing.answer + logbook.time_limit + warnings.time_limit) * 2 + 1s
+  // for the log, and for the level, whose last save is tried twice.
+  grace = (config.timing.answer + logbook.time_limit + warnings.time_limit) * 2
+    + tank_file.time_limit * 3
+    + 1s
   (exit_code, received) = sockets.until_signal([:int, :term, :hup], grace, () => {
     work(config, options.folder.path()) catch e { io.report(2, "cabin-power: {e}") }
   })

@@ -2,9 +2,10 @@
 import json
 import tasks
 import server/scenarios {
-  HostProcess, read_file, run_command, set_disk_fault, start_command, wait, write_file,
+  DiskFault, HostProcess, power_loss, read_file, run_command, set_disk_fault, start_command, wait,
+  write_file,
 }
-import ./messages { Message, Named, Order, Request, Running, Start }
+import ./messages { Message, Named, Notice, Order, Request, Running, Start, Status }
 import ./supply { Reading }
 
 const cabin_json = `
@@ -543,5 +544,118 @@ test "an empty tank brings the alarm, and the heat trace still gets the generato
 
     line = (read_file("state/log.jsonl") else "").lines()[0]
     expect line.starts_with(`{"event":"low_fuel","at":"20`) and line.ends_with(`Z","ml":0}`)
+  })
+}
+
+fn idle_status(ml: Int?) -> Text {
+  json.encode(Notice.status(Status { fuel_ml: ml, turns: [], waiting: [] }))
+}
+
+// The level that a new worker begins with.
+fn saved_level() -> Int? {
+  line = answers([status]).last() else panic("the status is answered")
+  json.parse(line).at("fuel_ml").opt_int()
+}
+
+// Keeps the generator running for a battery that's never full. It burns 20 ml a minute.
+fn burn(process: HostProcess, minutes: Int) {
+  for _ in 0..minutes * 2 {
+    process.type_text("{meter(0, charge_wh: 3000)}\n{generator_running}\n")
+    wait(30s)
+  }
+}
+
+test "a restart keeps the level, and brings the alarm again" with scenarios {
+  with_fuel_cabin(fuel_json, () => {
+    expect answers([tank(1_000_000_000), tank(3000)]) == [alarm(3000)]
+    expect answers([
+      meter(0, charge_wh: 8000),
+      status,
+      tank(4299),
+      tank(3900),
+      tank(4300),
+      tank(3950),
+      status,
+    ]) == [alarm(3000), idle_status(3000), alarm(3950), idle_status(3950)]
+    expect answers([]) == [alarm(3950)]
+  })
+}
+
+test "an exit forgets no fuel" with scenarios {
+  is_signal = each(false, true)
+  with_fuel_cabin(fuel_json, () => {
+    process = start_command("cabin.json state")
+    send(process, tank(12_000))
+    burn(process, 12)
+    wait(15s)
+    if is_signal { process.signal(:term) } else { process.close_input() }
+    expect process.wait_for_exit(1s) == if is_signal { 143 } else { 0 }
+    expect saved_level() == 12_000 - 245
+  })
+}
+
+test "a crash forgets a minute's fuel at most" with scenarios {
+  (minutes, is_power_cut) = (each(0, 1, 9, 25), each(false, true))
+  with_fuel_cabin(fuel_json, () => {
+    process = start_command("cabin.json state")
+    send(process, tank(12_000))
+    burn(process, minutes)
+    if is_power_cut { power_loss() } else { process.signal(:kill) }
+    _ = process.wait_for_exit(1s)
+    expect saved_level() is some(ml) and 0 <= ml - (12_000 - 20 * minutes) <= min(minutes, 1) * 20
+  })
+}
+
+const level_files: List<Text> = ["state/tank.json", "state/tank-copy.json"]
+
+test "a crash or a failure during a save leaves the old level or the new one" with scenarios {
+  torn_earlier = each(none, level_files[0], level_files[1])
+  with_fuel_cabin(fuel_json, () => {
+    _ = answers([tank(987_654_321)])
+    if torn_earlier is some(name) { write_file(name, `{"ml":98`) }
+    simulate(() => { _ = run_command("cabin.json state", input: tank(12_345)) })
+    expect saved_level() is some(987_654_321 | 12_345)
+  })
+}
+
+test "a saved level that can't be read is logged, and is unknown until the next tank message"
+    with scenarios {
+  damaged = each("", "\{}", `{"ml":12`, `{"ml":12000,"crc32":1}`, "junk".repeat(99))
+  with_fuel_cabin(fuel_json, () => {
+    _ = answers([tank(12_000)])
+    for name in level_files { write_file(name, damaged) }
+    expect answers([status, tank(5000)]) == [idle_status(none)]
+    expect saved_level() == 5000 and logged() == ["level_unreadable"]
+  })
+}
+
+test "a level that can't be saved holds up no order, and is saved once the disk works"
+    with scenarios {
+  fault = each(0..3)
+  with_fuel_cabin(fuel_json, () => {
+    _ = answers([tank(12_000)])
+    process = ready_worker()
+    set_disk_fault([DiskFault.error, :stalled("state"), :stalled("state/tank.json")][fault])
+    for line in [tank(9000), tank(8000), pump_asks] { send(process, line) }
+    expect process.stdout().contains(start("pump"))
+    wait(1m)
+    set_disk_fault(:ok)
+    wait(30s)
+    process.signal(:kill)
+    _ = process.wait_for_exit(1s)
+    expect saved_level() == 8000
+    reports = process.stderr() + (read_file("state/log.jsonl") else "")
+    expect reports.count("level_not_saved") == 1
+  })
+}
+
+test "a hung disk doesn't keep the worker from ending" with scenarios {
+  with_fuel_cabin(fuel_json, () => {
+    _ = answers([tank(12_000)])
+    process = ready_worker()
+    set_disk_fault(:stalled("state/tank.json"))
+    for line in [tank(9000), tank(8000)] { send(process, line) }
+    process.signal(:term)
+    expect process.wait_for_exit(31s) == 143 and logged() == ["level_not_saved"]
   })
 }

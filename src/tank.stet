@@ -5,13 +5,19 @@ import ./events { Level }
 import ./generator { Generator }
 import ./units { Millilitres }
 
+// How often a falling level is saved. A crash may forget ten minutes' fuel, so this leaves time for
+// a slow disk.
+const save_interval = 1m
+
 pub type Tank {
   pub readonly level_ml: Millilitres?,  // This is none while it's unknown.
   pub readonly as_of: Duration = 0s,
   pub readonly has_warned: Bool = false,
+  saved_ml: Millilitres?,
+  saved_at: Duration = 0s,
 }
 
-pub fn Tank.new(level_ml: Millilitres?) -> Tank { Tank { level_ml } }
+pub fn Tank.new(level_ml: Millilitres?) -> Tank { Tank { level_ml, saved_ml: level_ml } }
 
 pub fn Tank.set_level(edit self, ml: Millilitres) { @level_ml = ml }
 
@@ -22,6 +28,14 @@ pub fn Tank.drain(edit self, generator: Generator, now: Duration) {
   }
 
   @as_of = now
+}
+
+// Returns the level if it has changed, and it's time to save it.
+pub fn Tank.level_to_save(edit self, is_urgent: Bool) -> Millilitres? {
+  is_time = is_urgent or @as_of - @saved_at >= save_interval
+  if @level_ml == @saved_ml or not is_time { return none }
+  (@saved_ml, @saved_at) = (@level_ml, @as_of)
+  @level_ml
 }
 
 pub fn Tank.is_low(self, engine: Engine) -> Bool {

@@ -9,6 +9,7 @@ import ./config { Config, Timing }
 import ./events { Event, Ignored }
 import ./messages { Message }
 import ./supply { tick }
+import ./units { Millilitres }
 
 type Input = message(Message) | unreadable(Text) | broken(Text)
 
@@ -20,10 +21,15 @@ fn inbox(take request: queue.Request<Input>) -> queue.Response<Input> { Inbox.ha
 pub data LinkLost { reason: Text }
 
 // Works until the input ends or the task is canceled, and then stops everything.
-pub fn run(config: Config, record: fn([Event])) {
+pub fn run(
+  config: Config,
+  saved_ml: Millilitres?,
+  record: fn([Event]),
+  save_level: fn(Millilitres),
+) {
   with Inbox = queue.Queue<Input>.new(64) {
     tasks.cancel_when(
-      () => control(config, record),
+      () => control(config, saved_ml, record, save_level),
       () => {
         listen()
         queue.close(inbox)
@@ -43,14 +49,20 @@ fn listen() {
   }
 }
 
-fn control(config: Config, record: fn([Event])) {
+fn control(
+  config: Config,
+  saved_ml: Millilitres?,
+  record: fn([Event]),
+  save_level: fn(Millilitres),
+) {
   started = Clock.monotonic()
-  var cabin = Cabin.new(config), failure: LinkLost? = none
-  _ = serve(edit cabin, started, config.timing, record) catch e { failure = e }
+  var cabin = Cabin.new(config, saved_ml), failure: LinkLost? = none
+  _ = serve(edit cabin, started, config.timing, record, save_level) catch e { failure = e }
   _ = carry_out(
     cabin.shut_down(Clock.monotonic() - started),
     config.timing.answer,
     record,
+    save_level,
   ) catch e {
     failure = failure else e
   }
@@ -58,9 +70,18 @@ fn control(config: Config, record: fn([Event])) {
   if failure is some(lost) { fail lost }
 }
 
-fn serve(edit cabin: Cabin, started: MonotonicTime, timing: Timing, record: fn([Event])) {
-  carry_out(Outcome { orders: cabin.stop_appliances() }, timing.answer, record)
+fn serve(
+  edit cabin: Cabin,
+  started: MonotonicTime,
+  timing: Timing,
+  record: fn([Event]),
+  save_level: fn(Millilitres),
+) {
+  carry_out(Outcome { orders: cabin.stop_appliances() }, timing.answer, record, save_level)
   var now = 0s
+
+  // The saved level may be low already.
+  carry_out(cabin.step(none, now), timing.answer, record, save_level)
   while not tasks.is_canceled() {
     input = tasks.limit_waits(tick, () => queue.pop(inbox))
     before = replace(edit now, Clock.monotonic() - started)
@@ -83,14 +104,20 @@ fn serve(edit cabin: Cabin, started: MonotonicTime, timing: Timing, record: fn([
       :done => return
     }
 
-    carry_out(outcome, timing.answer, record)
+    carry_out(outcome, timing.answer, record, save_level)
   }
 }
 
 // Orders that can't be sent in time end the worker. Otherwise it would go on to take the readings
 // that had piled up meanwhile for fresh ones.
-fn carry_out(outcome: Outcome, time_limit: Duration, record: fn([Event])) {
+fn carry_out(
+  outcome: Outcome,
+  time_limit: Duration,
+  record: fn([Event]),
+  save_level: fn(Millilitres),
+) {
   record(outcome.log)
+  if outcome.level_to_save is some(ml) { save_level(ml) }
   lines = outcome.orders.map(order => json.encode(order))
     + outcome.notices.map(notice => json.encode(notice))
   if lines.is_empty() { return }
