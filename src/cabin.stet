@@ -338,7 +338,15 @@ fn Cabin.update_supply(edit self, now: Duration, edit log: List<Event>) {
 }
 
 fn Cabin.outlook(self, now: Duration) -> Outlook {
-  Outlook { config: @config, board: @board, forecast: @forecast, charging: @charging, now }
+  Outlook {
+    config: @config,
+    board: @board,
+    forecast: @forecast,
+    charging: @charging,
+    tank: @tank,
+    is_burning: @generator.is_burning(),
+    now,
+  }
 }
 
 fn Cabin.age_figures(edit self, now: Duration, edit log: List<Event>) {

@@ -926,3 +926,96 @@ test "a generator that burns nothing doesn't make the alarm nag" {
   for ml in [4000, 4000, 4001, 3999] { _ = bench.tank(ml) + bench.wait(1m) }
   expect bench.alarms() == [4000, 3999]
 }
+
+// Here the fuel reserve is 4000 ml, a shortest run takes 300 ml, and halfway is 5000 Wh.
+test "an optional job gets the generator only if the spare fuel would last" {
+  (run, can_pause, enough_ml) =
+    each((1h, true, 4300), (5m, false, 4300), (1h, false, 5200), (3601s, false, 5201))
+  var bench = ready_bench()
+  expect bench.tank(enough_ml - 1) + bench.ask("saw", 2000, run, can_pause: can_pause) == ""
+  expect bench.wait(3h) == "" and bench.delays("saw") == [:low_fuel]
+  expect bench.tank(enough_ml) == "start generator" and bench.engine(:running) == "start saw"
+}
+
+test "essential work, freeze protection and the reserve get the generator at a level of 0" {
+  var bench = ready_bench()
+  _ = bench.tank(0)
+  if each(none, "pump", "heat_trace") is some(name) {
+    expect bench.ask(name, 2000, 1h) == "start generator"
+    expect bench.engine(:running) == "start {name}"
+  } else {
+    expect bench.charge(2000) == "start generator"
+  }
+}
+
+test "a job that's short of fuel doesn't count toward a batch" {
+  var bench = ready_bench()
+  _ = bench.tank(4300) + bench.charge(7000)
+  expect bench.ask("washer", 600, 1h, deadline: 24h, can_pause: false) == ""
+  expect bench.ask("saw", 1400, 1h, deadline: 24h) == ""
+  expect bench.waiting() == "saw gathering, washer gathering"
+  expect bench.tank(5200) == "start generator" and bench.needs() == [:work_piled_up]
+}
+
+test "a job that's short of fuel neither joins a run nor prolongs it" {
+  var bench = ready_bench()
+  _ = bench.tank(4299) + bench.charge(9000) + bench.engine(:running)
+  expect bench.ask("saw", 500, 5m) == "" and bench.next_orders(1h) == "stop generator"
+  bench.is_generating = false
+  expect bench.now == 15s + 15m and bench.wait(5s) == "" and bench.waiting() == "saw low_fuel"
+  expect bench.engine(:off) == "start saw"
+}
+
+test "nor does it keep the generator on for a retry" {
+  var bench = ready_bench()
+  _ = bench.tank(12_000) + bench.engine(:running)
+  expect bench.ask("saw", 2000, 1h) == "start saw" and bench.run("saw") == ""
+  expect bench.wait(20m) + bench.send(:failed(Named { appliance: "saw" })) == ""
+  expect bench.charge(9000) == ""
+  expect bench.tank(4299) == "stop generator"
+}
+
+test "a job that's short of fuel has to leave the battery halfway, after longer turns too" {
+  var bench = ready_bench()
+  _ = bench.tank(4100) + bench.charge(5399)
+  expect bench.ask("heat_trace", 300, 1h) == "start heat_trace"
+  expect bench.ask("saw", 1200, 5m) + bench.run("heat_trace") == ""
+  expect bench.waiting() == "saw low_fuel" and bench.charge(5400) == "start saw"
+}
+
+test "a job that's short of fuel and doesn't fit holds up nothing, and starts when it does fit" {
+  var bench = ready_bench()
+  _ = bench.tank(0) + bench.charge(8000)
+  expect bench.ask("pump", 1100, 5m) + bench.run("pump") == "start pump"
+  expect bench.ask("saw", 1000, 5m) == "" and bench.waiting() == "saw low_fuel"
+  expect bench.ask("washer", 100, 5m, deadline: 9h) + bench.run("washer") == "start washer"
+  expect bench.done("pump") == "start saw"
+}
+
+test "nor does it hold the line while another appliance stops" {
+  var bench = ready_bench()
+  _ = bench.tank(0) + bench.running("freezer", 1500) + bench.wait(5s)
+  expect bench.ask("saw", 1000, 5m) == "" and bench.waiting() == "saw no_room"
+  expect bench.ask("washer", 100, 5m, deadline: 9h) == "start washer"
+}
+
+test "a job that's short of fuel doesn't bring the pump's generator run forward" {
+  (ml, orders) = each((4299, ""), (4300, "start generator"))
+  var bench = ready_bench()
+  _ = bench.tank(ml) + bench.ask("pump", 1600, 5m, deadline: 2h)
+  expect bench.ask("saw", 500, 3h, deadline: 4h) + bench.next_orders(55m) == orders
+}
+
+test "heavy jobs that are short of fuel still leave time for each other" {
+  var bench = ready_bench()
+  _ = bench.tank(0) + bench.charge(7500)
+  _ = bench.ask("washer", 900, 1h, deadline: 5h) + bench.ask("saw", 1090, 1h, deadline: 301m)
+  expect bench.wait(178m) == "" and bench.next_orders(2m) == "start washer"
+}
+
+test "low_fuel is the reason even at the reserve, but not for a job that's too big" {
+  var bench = ready_bench()
+  _ = bench.tank(0) + bench.charge(each(2000, 2100, 4000))
+  _ = bench.ask("saw", 3001, 5m) + bench.ask("washer", 600, 1h, deadline: 24h)
+  expect bench.waiting() == "saw too_big, washer low_fuel"
+}

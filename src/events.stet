@@ -48,6 +48,7 @@ pub type Delay =
   | no_reading        // There's no fresh battery reading.
   | reserve           // The battery is down to the reserve.
   | too_big           // It's more than the battery and the generator together can carry.
+  | low_fuel          // It's short of fuel, and can't run on the battery's upper half alone.
   | gathering         // It's heavy, and can wait for sunshine or a generator run.
   | low_charge        // The charge above the reserve wouldn't see it through.
   | urgent_job_first  // An urgent job is waiting for room.

@@ -79,6 +79,9 @@ pub fn Generator.confirmed_watts(self, now: Duration) -> Watts {
   }
 }
 
+// Whether it's taken to be burning fuel. It may be, without being supply.
+pub fn Generator.is_burning(self) -> Bool { @run() is not none }
+
 pub fn Generator.time_off(self, now: Duration) -> Duration {
   if @run() is none { now - @ran_until } else { 0s }
 }

@@ -5,6 +5,7 @@ import server/scenarios {
   DiskFault, HostProcess, power_loss, read_file, run_command, set_disk_fault, start_command, wait,
   write_file,
 }
+import ./events { Postponed }
 import ./messages { Message, Named, Notice, Order, Request, Running, Start, Status }
 import ./supply { Reading }
 
@@ -657,5 +658,34 @@ test "a hung disk doesn't keep the worker from ending" with scenarios {
     for line in [tank(9000), tank(8000)] { send(process, line) }
     process.signal(:term)
     expect process.wait_for_exit(31s) == 143 and logged() == ["level_not_saved"]
+  })
+}
+
+// The status of a cabin in which one job waits as low_fuel.
+fn short_status(ml: Int, name: Str, turns: List<Text> = []) -> Text {
+  waiting: List<Postponed> = [Postponed { appliance: name, reason: :low_fuel }]
+  json.encode(Notice.status(Status { fuel_ml: ml, turns, waiting }))
+}
+
+test "the saw starts the generator only with spare fuel for a shortest run" with scenarios {
+  with_fuel_cabin(fuel_json, () => {
+    saw_asks = asks("saw", 4200, 1400, 10m, true, deadline: 10m)
+    expect answers([meter(0, charge_wh: 8000), tank(4299), saw_asks, status, tank(4300)]) == [
+      `{"type":"status","fuel_ml":4299,"turns":[],"waiting":[{"appliance":"saw","reason":"low_fuel"}]}`,
+      `{"type":"start_generator"}`,
+    ]
+  })
+}
+
+test "a wash joins a run only with spare fuel for all of it" with scenarios {
+  with_fuel_cabin(fuel_json, () => {
+    expect answers([
+      meter(0, charge_wh: 4000),
+      tank(5599),
+      generator_running,
+      wash_asks,
+      status,
+      tank(5600),
+    ]) == [short_status(5599, "washer"), json.encode(turn("washer", 4800))]
   })
 }

@@ -10,6 +10,7 @@ import ./progress {
 }
 import ./sunshine { Forecast }
 import ./switchboard { Switchboard }
+import ./tank { Tank }
 import ./units { covers, energy, less_is_covered }
 
 // How far ahead to look for a threat to the reserve.
@@ -24,6 +25,8 @@ pub data Outlook {
   board: read Switchboard,
   forecast: read Forecast,
   charging: Charging,
+  tank: Tank,
+  is_burning: Bool,  // whether the generator is running, even if it's no supply
   now: Duration,
 } where board.supply.generator_watts <= config.generator.watts
 
@@ -91,14 +94,18 @@ fn Outlook.line(self) -> List<Place> {
     line.push(place)
   }
 
-  // Heavy jobs may not fit side by side, so each has to leave time for those that follow it.
+  // Heavy jobs may not fit side by side, so each has to leave time for those that follow it. But
+  // one that's short of fuel mustn't hurry a job that may start the generator.
   line.sort_by(place => place.job.deadline)
-  var next_start_by = forever
+  var next_start_by = forever, next_fueled_start_by = forever
   for index in reverse 0..line.size {
     edit place = line[index]
     if @is_heavy(place) and not @is_too_big(place) {
-      place.start_by = min(place.start_by, next_start_by - @time_needed(place))
-      next_start_by = place.start_by
+      is_fueled = not @is_short_of_fuel(place)
+      end_by = if is_fueled { next_fueled_start_by } else { next_start_by }
+      place.start_by = min(place.start_by, end_by - @time_needed(place))
+      next_start_by = min(next_start_by, place.start_by)
+      if is_fueled { next_fueled_start_by = place.start_by }
     }
   }
 
@@ -120,6 +127,7 @@ fn Outlook.propose(self, place: Place) -> Proposal {
   :offer(Offer {
     pause: if is_urgent { @turns_to_pause(place) else [] } else { [] },
     holds_line: is_urgent
+      and not @is_short_of_fuel(place)
       and @lasting_watts(place) + place.job.surge_watts <= @board.supply.watts(),
   })
 }
@@ -147,6 +155,7 @@ fn Outlook.hold(self, place: Place) -> Delay? {
   is_protection = place.priority is :freeze_protection
   if @board.supply.spare_wh is none and not is_protection { return :no_reading }
   if @is_too_big(place) { return :too_big }
+  if @is_short_of_fuel(place) and not @can_do_without_fuel(place.job) { return :low_fuel }
   if @now < @board.appliances[place.index].retry_at { return :retry_delay }
   if is_protection { return none }
 
@@ -155,6 +164,25 @@ fn Outlook.hold(self, place: Place) -> Delay? {
   if @charge_needed(place.job) + @surge_energy(place.job) > spare_wh { return :low_charge }
   if @is_heavy(place) and not @is_time_for_heavy(place) { return :gathering }
   none
+}
+
+fn Outlook.is_short_of_fuel(self, place: Place) -> Bool {
+  engine = @config.generator
+  run = if place.job.can_pause { engine.min_run } else { max(engine.min_run, place.job.remaining) }
+  place.priority is :optional and @tank.is_short_for(engine, run)
+}
+
+// Whether the battery alone can carry the job beside the turns, and be left at least halfway once
+// they've all ended.
+fn Outlook.can_do_without_fuel(self, job: Job) -> Bool {
+  span = max(job.remaining, @turns().map(turn => turn.remaining(@now)).max() else 0s)
+  not @is_burning
+    and @settled_watts() + job.surge_watts <= @board.supply.battery_watts
+    and @is_at_least_halfway(@board.supply.charge_wh - job.energy() - @running_energy(span))
+}
+
+fn Outlook.is_at_least_halfway(self, charge_wh: Int) -> Bool {
+  charge_wh * 2 >= @config.reserve_wh + @config.charged_wh
 }
 
 // Draining the battery for a heavy job brings the next generator run closer. So the job waits for a
@@ -226,7 +254,7 @@ pub fn Outlook.generator_need(self, time_off: Duration) -> Need? {
   may_charge = not @has_given_up_charging() or time_off >= @config.generator.max_charge
   if may_charge and @is_reserve_threatened() { return :reserve_threatened }
   var line = @line()
-  line.retain(place => may_charge or not @needs_charging(place))
+  line.retain(place => not @is_short_of_fuel(place) and (may_charge or not @needs_charging(place)))
 
   // At the reserve every job needs charging, so any that's left is held for another reason.
   prove if is_generator_useless(@board, @charging, @now) and is_too_soon {
