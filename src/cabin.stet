@@ -370,10 +370,16 @@ fn Cabin.offer_turns(edit self, now: Duration, edit log: List<Event>) {
 
   claim keeps_records(old @board.appliances, old log, @board.appliances, log)
 
+  for index in @outlook(now).turns_out_of_fuel() {
+    invariant keeps_records(old @board.appliances, old log, @board.appliances, log)
+
+    @board.pause(index, :low_fuel, now, edit log)
+  }
+
   for index in @outlook(now).turns_starving_cycles() {
     invariant keeps_records(old @board.appliances, old log, @board.appliances, log)
 
-    @board.pause(index, now, edit log)
+    @board.pause(index, :making_room, now, edit log)
   }
 
   var is_line_held = false
@@ -402,7 +408,7 @@ fn Cabin.offer_turns(edit self, now: Duration, edit log: List<Event>) {
             invariant not is_clear(@board)
             invariant keeps_records(old @board.appliances, old log, @board.appliances, log)
 
-            @board.pause(other, now, edit log)
+            @board.pause(other, :making_room, now, edit log)
             @board.postpone(other, :still_stopping, edit log)
           }
 

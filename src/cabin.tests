@@ -1,5 +1,5 @@
 import json
-import ./events { Delay, Finished, Fuel, Level, Need }
+import ./events { Delay, Finished, Fuel, Level, Need, StopCause }
 import ./messages { GeneratorReport, Request, Running, Sunshine }
 import ./supply { Reading }
 import ./units { Watts }
@@ -1018,4 +1018,64 @@ test "low_fuel is the reason even at the reserve, but not for a job that's too b
   _ = bench.tank(0) + bench.charge(each(2000, 2100, 4000))
   _ = bench.ask("saw", 3001, 5m) + bench.ask("washer", 600, 1h, deadline: 24h)
   expect bench.waiting() == "saw too_big, washer low_fuel"
+}
+
+fn Bench.causes(self, name: Str) -> List<StopCause> {
+  @log.filter_map(event => if event is :stopped(entry) and entry.appliance == name {
+    entry.reason
+  } else {
+    none
+  })
+}
+
+test "burning down to the fuel reserve pauses the saw, and the wash and the pump go on" {
+  var bench = ready_bench()
+  _ = bench.tank(4600) + bench.engine(:running) + bench.charge(5500)
+  _ = bench.ask("washer", 600, 29m, can_pause: false) + bench.run("washer") + bench.wait(1m)
+  _ = bench.ask("saw", 600, 2h) + bench.run("saw") + bench.ask("pump", 600, 2h) + bench.run("pump")
+  expect bench.next_orders(1h) == "stop saw" and bench.now == 10s + 30m
+  expect bench.off("saw") == "" and bench.status().turns == ["washer", "pump"]
+  expect bench.causes("saw") == [:low_fuel] and bench.waiting() == "saw low_fuel"
+}
+
+test "while fuel is low, the saw is paused below halfway or when the generator runs" {
+  var bench = ready_bench()
+  expect bench.tank(4000) + bench.ask("saw", 600, 30m) + bench.run("saw") == "start saw"
+  expect bench.charge(5000) == ""
+  orders = if each(false, true) { bench.charge(4999) } else { bench.engine(:running) }
+  expect orders == "stop saw"
+}
+
+test "fuel that's short but not low pauses nothing" {
+  var bench = ready_bench()
+  expect bench.tank(4299) + bench.ask("saw", 600, 30m) + bench.run("saw") == "start saw"
+  expect bench.charge(4000) + bench.engine(:running) + bench.wait(10m) == ""
+}
+
+test "while fuel is low, a run ends at halfway, but not before its shortest run" {
+  var bench = ready_bench()
+  _ = bench.tank(4000) + bench.charge(4999) + bench.engine(:running)
+  if each(false, true) {
+    expect bench.wait(1h) == "" and bench.charge(5000) == "stop generator"
+  } else {
+    expect bench.charge(5000) + bench.next_orders(1h) == "stop generator" and bench.now == 15s + 15m
+  }
+}
+
+test "an empty tank leaves the generator on for a cycle that needs it" {
+  (watts, charge_wh) = each((2000, 9000), (1000, 5500))
+  var bench = ready_bench()
+  bench.reading = Reading { charge_wh, max_watts: 1500, load_watts: 0 }
+  _ = bench.engine(:running) + bench.wait(5s)
+  expect bench.ask("washer", watts, 1h, can_pause: false) + bench.run("washer") == "start washer"
+  expect bench.tank(0) + bench.wait(25m) == "" and bench.done("washer") == "stop generator"
+}
+
+test "while fuel is low, a run goes past halfway for an essential job that needs the charge" {
+  var bench = ready_bench()
+  bench.reading = Reading { charge_wh: 5000, max_watts: 6000, load_watts: 0 }
+  _ = bench.tank(0) + bench.wait(5s) + bench.engine(:running)
+  expect bench.ask("pump", 4000, 4h) + bench.wait(1h) == ""
+  bench.reading = Reading { charge_wh: 6200, max_watts: 6000, load_watts: 0 }
+  expect bench.wait(5s) == "start pump"
 }

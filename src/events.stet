@@ -66,6 +66,7 @@ pub type StopCause =
   | supply_fell
   | no_reading
   | reserve
+  | low_fuel
 
 // The running time and the fuel that these lines record.
 pub spec fn logged_seconds(log: [Event]) -> Int {

@@ -477,6 +477,7 @@ const fuel_json = `
   `
 
 const status = `{"type":"status"}`
+const saw_off = `{"type":"off","appliance":"saw"}`
 
 const wash_asks = `{"type":"request","appliance":"washer","surge_watts":1800,`
   + `"steady_watts":600,"run_seconds":4800,"deadline_seconds":72000,"can_pause":false}`
@@ -687,5 +688,82 @@ test "a wash joins a run only with spare fuel for all of it" with scenarios {
       status,
       tank(5600),
     ]) == [short_status(5599, "washer"), json.encode(turn("washer", 4800))]
+  })
+}
+
+test "low fuel pauses the saw, and the wash and the pump go on" with scenarios {
+  with_fuel_cabin(fuel_json, () => {
+    lines: List<Text> = [
+      meter(0),
+      tank(12_000),
+      generator_running,
+      wash_asks,
+      running("washer", 600),
+      no_sun,
+      asks("saw", 2000, 1400, 10m, true),
+      running("saw", 1400),
+      no_sun,
+      tank(4000),
+      saw_off,
+      no_sun,
+      pump_asks,
+      running("pump", 700),
+      status,
+    ]
+
+    expect answers(lines) == [
+      json.encode(turn("washer", 4800)),
+      json.encode(turn("saw", 600)),
+      stop("saw"),
+      alarm(4000),
+      start("pump"),
+      short_status(4000, "saw", ["pump", "washer"]),
+    ]
+  })
+}
+
+test "while fuel is low, the saw uses only the battery's upper half" with scenarios {
+  with_fuel_cabin(fuel_json, () => {
+    lines: List<Text> = [
+      meter(0, charge_wh: 5550),
+      tank(3000),
+      asks("saw", 2000, 1200, 5m, true),
+      status,
+      meter(0, charge_wh: 5700),
+      running("saw", 1200),
+      no_sun,
+      meter(1200, charge_wh: 5500),
+      status,
+      meter(1200, charge_wh: 5499),
+      saw_off,
+      status,
+    ]
+
+    expect answers(lines) == [
+      alarm(3000),
+      short_status(3000, "saw"),
+      start("saw"),
+      `{"type":"status","fuel_ml":3000,"turns":["saw"],"waiting":[]}`,
+      stop("saw"),
+      short_status(3000, "saw"),
+    ]
+  })
+}
+
+test "while fuel is low, the generator fills the battery only halfway" with scenarios {
+  with_fuel_cabin(fuel_json.replace("4000", `4000, "min_run_seconds": 0.05`), () => {
+    lines: List<Text> = [
+      tank(3000),
+      meter(0, charge_wh: 2000),
+      generator_running,
+      no_sun,
+      meter(0, charge_wh: 5499),
+      status,
+      meter(0, charge_wh: 5500),
+      `{"type":"generator","state":"off"}`,
+    ]
+
+    expect answers(lines)
+      == [alarm(3000), `{"type":"start_generator"}`, idle_status(3000), `{"type":"stop_generator"}`]
   })
 }

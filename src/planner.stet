@@ -166,6 +166,8 @@ fn Outlook.hold(self, place: Place) -> Delay? {
   none
 }
 
+fn Outlook.is_fuel_low(self) -> Bool { @tank.is_low(@config.generator) }
+
 fn Outlook.is_short_of_fuel(self, place: Place) -> Bool {
   engine = @config.generator
   run = if place.job.can_pause { engine.min_run } else { max(engine.min_run, place.job.remaining) }
@@ -317,7 +319,8 @@ pub fn Outlook.is_generator_done(self, run_time: Duration) -> Bool {
   if run_time >= @config.generator.max_charge { return work_wh <= spare_wh }
 
   charge_wh = @board.supply.charge_wh
-  @counts_as_charged(charge_wh) and work_wh <= min(spare_wh, charge_wh - @halfway_wh())
+  is_filled = @counts_as_charged(charge_wh) or (@is_fuel_low() and @is_at_least_halfway(charge_wh))
+  is_filled and work_wh <= min(spare_wh, charge_wh - @halfway_wh())
 }
 
 fn Outlook.can_share_run(self, place: Place) -> Bool {
@@ -373,6 +376,22 @@ pub fn Outlook.turns_starving_cycles(self) -> List<Size> {
   }
 
   if min(needed_wh, @energy_beyond_generator(0, span)) > spare_wh { yielding } else { [] }
+}
+
+// Returns the turns to pause because they'd use the fuel reserve, or charge that it has paid for.
+pub fn Outlook.turns_out_of_fuel(self) -> List<Size> {
+  var indexes = List<Size>()
+  if not @is_burning and @is_at_least_halfway(@board.supply.charge_wh) { return indexes }
+  for index, unit in @board.appliances {
+    if @is_rationed(unit) { indexes.push(index) }
+  }
+
+  indexes
+}
+
+// Whether it has a turn that may only use the battery's upper half.
+fn Outlook.is_rationed(self, unit: Appliance) -> Bool {
+  @is_fuel_low() and unit.priority is :optional and unit.has_turn() and not unit.is_unbreakable()
 }
 
 fn Outlook.turns(self) -> List<Turn> { @board.appliances.filter_map(unit => unit.turn()) }

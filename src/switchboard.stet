@@ -336,13 +336,19 @@ pub fn Switchboard.grant(edit self, index: Size, now: Duration, edit log: List<E
   none
 }
 
-// Pauses an appliance to make room for another, if it has a turn that can pause.
-pub fn Switchboard.pause(edit self, index: Size, now: Duration, edit log: List<Event>) {
+// Pauses an appliance, if it has a turn that can pause.
+pub fn Switchboard.pause(
+  edit self,
+  index: Size,
+  cause: StopCause,
+  now: Duration,
+  edit log: List<Event>,
+) {
   claim keeps_jobs(old @appliances, @appliances, now)
   claim keeps_records(old @appliances, old log, @appliances, log)
 
   if @appliances[index].has_turn() and not @appliances[index].is_unbreakable() {
-    @appliances[index].interrupt(:making_room, now, edit log)
+    @appliances[index].interrupt(cause, now, edit log)
   }
 }
 

@@ -68,7 +68,7 @@ test "motors start one at a time, however much power there is" {
 test "a paused appliance's watts aren't handed on until it's off" {
   var bench = bench_with(2000)
   bench.run(saw, 1200)
-  bench.board.pause(saw, bench.now, edit bench.log)
+  bench.board.pause(saw, :making_room, bench.now, edit bench.log)
   expect bench.ask(pump, 700) == :no_room
   bench.board.hear(saw, :off, bench.now, edit bench.log)
   expect bench.ask(pump, 700) is none
@@ -88,7 +88,7 @@ test "as the supply falls, the least important work goes first, and an unbreakab
   bench.run(saw, 300)
   bench.run(pump, 300)
   bench.run(heat_trace, 200)
-  bench.board.pause(washer, bench.now, edit bench.log)
+  bench.board.pause(washer, :making_room, bench.now, edit bench.log)
   for (watts, turns) in [
     (1300, "heat_trace pump washer saw"),
     (1299, "heat_trace pump washer"),
