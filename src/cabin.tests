@@ -1079,3 +1079,39 @@ test "while fuel is low, a run goes past halfway for an essential job that needs
   bench.reading = Reading { charge_wh: 6200, max_watts: 6000, load_watts: 0 }
   expect bench.wait(5s) == "start pump"
 }
+
+// The saw is running when the level comes. Halfway is 2500 Wh, which is little above the reserve.
+fn small_bench(ml: Int) -> Bench {
+  var bench = Bench { cabin: Cabin.new(json.decode<Config>(config_json.replace("8000", "3000"))) }
+  _ = bench.wait(10s)
+  expect bench.ask("saw", 1400, 2h) + bench.run("saw") + bench.tank(ml) == "start saw"
+  bench
+}
+
+test "while fuel is low, a saw that will be paused at halfway is no threat to the reserve" {
+  (ml, orders) = each((4000, ""), (4001, "start generator"))
+  var bench = small_bench(ml)
+  bench.reading = Reading { charge_wh: 2500, max_watts: 10_000, load_watts: 1400 }
+  expect bench.wait(5s) == orders
+}
+
+test "nor does it make the pump start the generator for want of charge" {
+  (ml, orders) = each((4000, "start pump"), (4001, "start generator"))
+  var bench = small_bench(ml)
+  expect bench.charge(2600) + bench.ask("pump", 400, 1h) == orders
+}
+
+test "nor does its turn end the generator's rest from a battery that takes no charge" {
+  var bench = ready_bench()
+  bench.reading = Reading { charge_wh: 5500, max_watts: 6000, load_watts: 0 }
+  _ = bench.engine(:running)
+  expect bench.next_orders(5h) == "stop generator" and bench.log.has(:not_charging)
+  expect bench.engine(:off) + bench.tank(4000) + bench.ask("pump", 4000, 4h) == ""
+  expect bench.ask("saw", 500, 5m) + bench.run("saw") == "start saw"
+}
+
+test "but it does count against the next optional job" {
+  var bench = ready_bench()
+  expect bench.tank(4000) + bench.ask("saw", 900, 1h) + bench.run("saw") == "start saw"
+  expect bench.ask("washer", 200, 1h) == "" and bench.waiting() == "washer low_fuel"
+}

@@ -177,10 +177,11 @@ fn Outlook.is_short_of_fuel(self, place: Place) -> Bool {
 // Whether the battery alone can carry the job beside the turns, and be left at least halfway once
 // they've all ended.
 fn Outlook.can_do_without_fuel(self, job: Job) -> Bool {
-  span = max(job.remaining, @turns().map(turn => turn.remaining(@now)).max() else 0s)
+  turns = @turns()
+  span = max(job.remaining, turns.map(turn => turn.remaining(@now)).max() else 0s)
   not @is_burning
     and @settled_watts() + job.surge_watts <= @board.supply.battery_watts
-    and @is_at_least_halfway(@board.supply.charge_wh - job.energy() - @running_energy(span))
+    and @is_at_least_halfway(@board.supply.charge_wh - job.energy() - @energy_with(turns, span))
 }
 
 fn Outlook.is_at_least_halfway(self, charge_wh: Int) -> Bool {
@@ -239,9 +240,12 @@ fn Outlook.needs_charging(self, place: Place) -> Bool {
 
 // While an appliance has a turn, the generator at least keeps that from draining the battery.
 fn Outlook.has_given_up_charging(self) -> Bool {
-  claim result == is_charging_futile(@board, @charging)
+  claim if is_at_reserve(@board) or not @is_fuel_low() or not result {
+    result == is_charging_futile(@board, @charging)
+  }
 
-  @charging.is_refused and not @board.appliances.any(unit => unit.has_turn())
+  @charging.is_refused
+    and not @board.appliances.any(unit => unit.has_turn() and not @is_rationed(unit))
 }
 
 // Returns why the generator, which has been off for this long, should be started, if it should.
@@ -465,8 +469,17 @@ fn Outlook.time_to_end_cycles(self) -> Duration {
   @turns().filter(turn => not turn.job.can_pause).map(turn => turn.remaining(@now)).max() else 0s
 }
 
-// The energy that what's running now will use in this much time.
+// The energy that what's running now will need in this much time. A rationed turn needs none, since
+// it's paused at halfway, and mustn't be the reason for a generator run.
 fn Outlook.running_energy(self, span: Duration) -> Int {
+  @energy_with(
+    @board.appliances.filter_map(unit => if @is_rationed(unit) { none } else { unit.turn() }),
+    span,
+  )
+}
+
+// The energy that these turns and the background will use in this much time.
+fn Outlook.energy_with(self, turns: [Turn], span: Duration) -> Int {
   energy(@background_watts(), span)
-    + @turns().sum(turn => energy(turn.job.steady_watts, min(turn.remaining(@now), span)))
+    + turns.sum(turn => energy(turn.job.steady_watts, min(turn.remaining(@now), span)))
 }
