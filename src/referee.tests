@@ -4,7 +4,7 @@ import ./cabin { Cabin, Outcome }
 import ./config { Config, Engine }
 import ./events { Event, Stopped }
 import ./generator
-import ./messages { GeneratorReport, Message, Named, Request, Running, Sunshine }
+import ./messages { GeneratorReport, Message, Named, Request, Running, Status, Sunshine }
 import ./supply { Reading }
 
 type Name = heat_trace | pump | washer | saw
@@ -25,6 +25,15 @@ table Level | charge_wh: Int | max_watts: Int {
   reserve   | 2000           | 3000
 }
 
+// The fuel reserve is 4000 ml.
+table Gauge | ml: Int {
+  empty     | 0
+  reserve   | 4000
+  short     | 4200
+  one_run   | 4400
+  plenty    | 20_000
+}
+
 table Gap | time: Duration {
   moment  | 1s
   surge   | 5s
@@ -41,6 +50,8 @@ type Step =
   | silence(Gap)
   | battery(Level)
   | sunshine
+  | tank(Gauge)
+  | status
   | engine(generator.Report)
   | running(Name)
   | off(Name)
@@ -80,6 +91,7 @@ type Referee {
   // While an order to stop the generator is unanswered, this is when it was given or last defied.
   engine_quiet_since: Duration? = none,
   engine_last_stop: Duration = 0s,
+  most_ml: Int? = none,  // the last level that the worker was told of, or has given
 }
 
 fn Referee.new() -> Referee {
@@ -92,7 +104,7 @@ fn Referee.new() -> Referee {
     ]),
     reserve_wh: 2000,
     charged_wh: 8000,
-    generator: Engine { watts: 3000, fuel_ml_per_hour: 1200 },
+    generator: Engine { watts: 3000, fuel_ml_per_hour: 1200, reserve_ml: 4000 },
   }
 
   Referee { cabin: Cabin.new(config), seen: Map.of(Name.all, name => ("{name.name}", Seen {})) }
@@ -173,6 +185,8 @@ fn Referee.send(edit self, message: Message?) {
 
   if not @is_fresh(@engine_quiet_since) { @engine_quiet_since = none }
   @follow_orders(outcome)
+  if @most_ml is some(ml) and ml <= 4000 { @check_low_fuel(outcome) }
+  if outcome.notices.last() is some(:status(status)) { @check_status(status) }
 
   // Rule 1
   expect @seen.values().filter(seen => seen.has_turn).sum(seen => @watts(seen)) <= @supply()
@@ -180,6 +194,36 @@ fn Referee.send(edit self, message: Message?) {
     expect not seen.has_turn or name == "heat_trace" or @is_reserve_safe()  // Rule 2
     expect seen.job_watts is none or seen.has_turn or seen.is_delay_logged  // Rule 7
   }
+}
+
+// Rule 11, and what optional work may use meanwhile. Halfway is 5000 Wh.
+fn Referee.check_low_fuel(self, outcome: Outcome) {
+  for name in ["washer", "saw"] {
+    seen = @seen[name]
+    is_new = outcome.orders.any(order => order is :start(start) and start.appliance == name)
+    if seen.has_turn and (is_new or not seen.is_unbreakable()) {
+      expect not @is_fresh(@engine_heard_at) and @level.charge_wh >= 5000
+    }
+
+    if is_new and seen.granted is some(job) {
+      expect (@level.charge_wh - 5000) * 3600 >= job.steady_watts * seen.run.seconds()
+    }
+  }
+
+  if outcome.orders.has(:start_generator) {
+    expect @level.charge_wh <= 2100
+      or @seen.any((_, seen) => seen.is_unbreakable())
+      or ["heat_trace", "pump"].any(name => @seen[name].job_watts is not none)
+  }
+}
+
+fn Referee.check_status(edit self, status: Status) {
+  expect (status.fuel_ml is none) == (@most_ml is none)
+  expect (status.fuel_ml else 0) <= (@most_ml else 0)  // Rule 13
+  @most_ml = status.fuel_ml.map(ml => Int(ml))
+  expect status.turns == @seen.keys().filter(name => @seen[name].has_turn)
+  expect status.waiting.map(job => job.appliance)
+    == @seen.keys().filter(name => not @seen[name].has_turn and @seen[name].job_watts is not none)
 }
 
 fn Referee.is_job_over(self, stop: Stopped) -> Bool {
@@ -284,6 +328,16 @@ fn Referee.play(edit self, step: Step) {
       }))
     }
     :sunshine => @send(:forecast(Sunshine { hourly_watts: List.filled(12, 5000) }))
+    :tank(gauge) => {
+      @most_ml = gauge.ml
+      @send(:tank(events.Level { ml: gauge.ml }))
+    }
+    :status => {
+      var unasked = copy @cabin
+      _ = unasked.step(none, @now)
+      @send(:status)
+      expect @cabin == unasked
+    }
     :engine(state) => {
       if state is not :running {
         (@engine_heard_at, @engine_quiet_since) = (none, none)
@@ -343,7 +397,16 @@ fn Referee.answer_orders(edit self) {
 }
 
 test "the rules hold whatever the devices say" (level: Level, steps: List<(Step, Bool)>) {
+  play_all(Referee.new(), level, steps)
+}
+
+test "and whatever the tank holds" (gauge: Gauge, level: Level, steps: List<(Step, Bool)>) {
   var referee = Referee.new()
+  referee.play(:tank(gauge))
+  play_all(referee, level, steps)
+}
+
+fn play_all(take referee: Referee, level: Level, steps: [(Step, Bool)]) {
   referee.play(:battery(level))
   for (step, is_answered) in steps {
     referee.play(step)

@@ -241,3 +241,38 @@ test "a cycle that's more than the generator can carry isn't broken just before 
   world.live(12h)
   expect world.runs_done("chore0") == 1 and world.broken_cycles == 0
 }
+
+test "a gauge that wrongly says that the tank is empty costs only optional work" (
+  seed: u64,
+  weather: Weather,
+) {
+  set_time_limit(120s)
+  plan = Plan.draw(seed)
+  site = plan.site()
+  var world = World.new(site, weather, :sound)
+  world.live(1m * Int(seed % 1440))
+  world.read_gauge(0)
+  world.live(24h - 1m * Int(seed % 1440))
+  world.stop_asking()
+  world.live(48h)
+  expect world.runs_done("heat_trace") == 24
+  for device in site.devices.filter(
+    device => device.priority is :essential and plan.can_run(device)
+  ) {
+    expect not world.has_work(device.name)
+  }
+
+  if plan.is_roomy() { expect world.broken_cycles == 0 }
+  expect world.longest_idle_run <= 15m
+}
+
+test "while fuel is low, no optional job that can pause starts the generator" (seed: u64) {
+  set_time_limit(120s)
+  drawn = Plan.draw(seed)
+  chores = drawn.chores.map(chore => Chore { ..chore, is_essential: false, can_pause: true })
+  plan = Plan { ..drawn, first_percent: 100, lights_watts: 0, heat_watts: 0, chores }
+  var world = World.new(plan.site(), :dark, :sound)
+  world.read_gauge(0)
+  world.live(48h)
+  expect world.generator_runs == 0
+}

@@ -12,8 +12,8 @@ table Usual | priority: Priority | surge: Int | steady: Int | run: Duration | fi
   compressor | :optional          | 3600 | 1000 | 40m | 16h | 24h | 20h | true
 }
 
-fn live_a_week(weather: Weather, health: Health) -> World {
-  site = Site {
+fn usual_site() -> Site {
+  Site {
     capacity_wh: 10_000,
     reserve_wh: 2000,
     charged_wh: 9000,
@@ -33,8 +33,10 @@ fn live_a_week(weather: Weather, health: Health) -> World {
       can_pause: usual.can_pause,
     }),
   }
+}
 
-  var world = World.new(site, weather, health)
+fn live_a_week(weather: Weather, health: Health) -> World {
+  var world = World.new(usual_site(), weather, health)
   world.live(168h)
   world
 }
@@ -60,4 +62,14 @@ test "a day without fuel never costs freeze protection a run" {
 
 test "the log accounts for all of the generator's time and fuel" {
   live_a_week(:dark, each(Health.all)).check_fuel()
+}
+
+test "with no sun and 20 litres, a reserve of 12 keeps the cabin going for twelve days" {
+  var world = World.new(Site { ..usual_site(), reserve_ml: 12_000 }, :dark, :sound)
+  world.fill_tank(20_000)
+  world.live(24h * 12)
+  expect ["heat_trace", "pump", "freezer"].map(name => world.runs_done(name)) == [288, 96, 288]
+  expect world.runs_done("washer") > 0 and world.runs_done("saw") > 0
+  expect world.late_jobs() == [] and world.broken_cycles == 0
+  expect world.log.count(event => event is :low_fuel(_)) == 1
 }

@@ -2,7 +2,7 @@
 // the worker by what happens there, and not by what it believes.
 import ./cabin { Cabin }
 import ./config { Config, Engine, Priority }
-import ./events { Event, Fuel }
+import ./events { Event, Fuel, Level }
 import ./messages { GeneratorReport, Message, Named, Order, Request, Running, Sunshine }
 import ./supply { Reading }
 import ./units { Watts }
@@ -17,6 +17,7 @@ pub data Site {
   inverter_watts: Int,
   generator_watts: Int,
   lights_watts: Int,
+  reserve_ml: Int = 0,
   devices: List<Device>,
 }
 
@@ -56,6 +57,7 @@ pub type World {
   machines: List<Machine>,
   cranking_until: Duration? = none,
   is_generating: Bool = false,
+  pub readonly fuel_time: Duration = forever,  // how long the tank would keep the generator going
   mail: Deque<Message> = Deque(),
   pub readonly log: List<Event> = [],
   is_asking: Bool = true,
@@ -74,7 +76,11 @@ pub fn World.new(site: Site, weather: Weather, health: Health) -> World {
     appliances: Map.of(site.devices, device => (device.name, device.priority)),
     reserve_wh: site.reserve_wh,
     charged_wh: site.charged_wh,
-    generator: Engine { watts: site.generator_watts, fuel_ml_per_hour: 1200 },
+    generator: Engine {
+      watts: site.generator_watts,
+      fuel_ml_per_hour: 1200,
+      reserve_ml: site.reserve_ml,
+    },
   }
 
   World {
@@ -104,6 +110,14 @@ pub fn World.freeze(edit self) { (@is_frozen, @was_frozen) = (true, true) }
 
 pub fn World.thaw(edit self) { @is_frozen = false }
 
+pub fn World.fill_tank(edit self, ml: Int) {
+  @fuel_time = 3s * ml
+  @read_gauge(ml)
+}
+
+// The gauge may be wrong.
+pub fn World.read_gauge(edit self, ml: Int) { @mail.push_back(:tank(Level { ml })) }
+
 // The sun rises at 6 and sets at 18.
 fn sun_watts(noon_watts: Int, time: Duration) -> Int {
   noon_watts * max(6 - ((time / 1h) % 24 - 12).abs(), 0) / 6
@@ -126,7 +140,10 @@ fn World.flow(edit self) {
   if @is_frozen { net_watts = min(net_watts, 0) }
   @joules = (@joules + net_watts * time_step.seconds()).clamp(0, @site.capacity_wh * 3600)
   expect @joules > 0 or @site.first_charge_wh < @site.reserve_wh or @was_frozen
-  if @is_generating { @generator_time += time_step }
+  if @is_generating {
+    @generator_time += time_step
+    @fuel_time -= time_step
+  }
 
   is_only_charging = @is_generating and @machines.all(machine => machine.on_since is none)
   if is_only_charging { @charging_time += time_step }
@@ -161,7 +178,7 @@ fn World.report(edit self) {
 }
 
 fn World.run_generator(edit self, is_report_due: Bool) {
-  has_fuel = not (@health is :dry and 48h <= @now < 72h)
+  has_fuel = @fuel_time > 0s and not (@health is :dry and 48h <= @now < 72h)
   is_cranked = @cranking_until == @now
   if is_cranked {
     @start_attempts += 1
