@@ -142,7 +142,7 @@ pub fn Cabin.step(edit self, message: Message?, now: Duration) -> Outcome {
   }
 
   // It leaves no job waiting for nothing, and doesn't run the generator for nothing.
-  claim not is_stalling(@config, @board, now)
+  claim not is_stalling(@config, @board, @tank, now)
   claim if @generator.state is :running(run) {
     not is_generator_idle(@config, @board, now - run.since)
   }
@@ -160,6 +160,7 @@ pub fn Cabin.step(edit self, message: Message?, now: Duration) -> Outcome {
   @age_allowance(now, edit log)
   @update_supply(now, edit log)
   @age_figures(now, edit log)
+  @pause_turns(now, edit log)
   @offer_turns(now, edit log)
   @switch_generator(now, edit log)
   @time_charging(now)
@@ -360,27 +361,35 @@ fn Cabin.age_figures(edit self, now: Duration, edit log: List<Event>) {
   }
 }
 
-fn Cabin.offer_turns(edit self, now: Duration, edit log: List<Event>) {
+fn Cabin.pause_turns(edit self, now: Duration, edit log: List<Event>) {
   claim @board.supply == old @board.supply
   claim keeps_jobs(old @board.appliances, @board.appliances, now)
-  claim not is_stalling(@config, @board, now)
-  claim every unit in @board.appliances {
-    if unit.is_waiting() { unit.is_marked_logged() }
-  }
-
   claim keeps_records(old @board.appliances, old log, @board.appliances, log)
 
   for index in @outlook(now).turns_out_of_fuel() {
+    invariant keeps_jobs(old @board.appliances, @board.appliances, now)
     invariant keeps_records(old @board.appliances, old log, @board.appliances, log)
 
     @board.pause(index, :low_fuel, now, edit log)
   }
 
   for index in @outlook(now).turns_starving_cycles() {
+    invariant keeps_jobs(old @board.appliances, @board.appliances, now)
     invariant keeps_records(old @board.appliances, old log, @board.appliances, log)
 
     @board.pause(index, :making_room, now, edit log)
   }
+}
+
+fn Cabin.offer_turns(edit self, now: Duration, edit log: List<Event>) {
+  claim @board.supply == old @board.supply
+  claim keeps_jobs(old @board.appliances, @board.appliances, now)
+  claim not is_stalling(@config, @board, @tank, now)
+  claim every unit in @board.appliances {
+    if unit.is_waiting() { unit.is_marked_logged() }
+  }
+
+  claim keeps_records(old @board.appliances, old log, @board.appliances, log)
 
   var is_line_held = false
   proposals = @outlook(now).proposals()
@@ -388,7 +397,7 @@ fn Cabin.offer_turns(edit self, now: Duration, edit log: List<Event>) {
     invariant is_logged_or_in_line(@board.appliances, proposals[at..])
     invariant if is_clear(@board) {
       not is_line_held and every i, unit in @board.appliances {
-        if is_ready(@config, @board, unit, now) {
+        if is_ready(@config, @board, @tank, unit, now) {
           any entry in proposals[at..] { entry.0 == i and entry.1 is :offer(_) }
         }
       }
@@ -452,7 +461,7 @@ fn Cabin.switch_generator(edit self, now: Duration, edit log: List<Event>) {
     @generator.state is :running(_) or is_charging_futile(@board, @charging)
   }
 
-  claim if is_stalling(@config, @board, now) { is_stalling(@config, old @board, now) }
+  claim if is_stalling(@config, @board, @tank, now) { is_stalling(@config, old @board, @tank, now) }
 
   // Stopping the generator takes no appliance's turn.
   claim identical(@board.appliances, old @board.appliances)

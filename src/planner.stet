@@ -6,7 +6,7 @@ import ./config { Config, Priority }
 import ./events { Delay, Need }
 import ./progress {
   counted_watts, has_charge_for, is_at_reserve, is_charging_futile, is_clear, is_generator_idle,
-  is_generator_useless, is_ready, surge_wh,
+  is_generator_useless, is_ready, lacks_fuel, surge_wh,
 }
 import ./sunshine { Forecast }
 import ./switchboard { Switchboard }
@@ -54,7 +54,7 @@ pub fn Outlook.proposals(self) -> List<(Size, Proposal)> {
   }
 
   claim every i, unit in @board.appliances {
-    if is_clear(@board) and is_ready(@config, @board, unit, @now) {
+    if is_clear(@board) and is_ready(@config, @board, @tank, unit, @now) {
       any entry in result { entry.0 == i and entry.1 is :offer(_) }
     }
   }
@@ -146,7 +146,7 @@ fn Outlook.exceeds_battery(self, place: Place) -> Bool {
 fn Outlook.hold(self, place: Place) -> Delay? {
   claim if @is_fair(place)
       and is_clear(@board)
-      and is_ready(@config, @board, @board.appliances[place.index], @now) {
+      and is_ready(@config, @board, @tank, @board.appliances[place.index], @now) {
     result is none
   }
 
@@ -169,6 +169,8 @@ fn Outlook.hold(self, place: Place) -> Delay? {
 fn Outlook.is_fuel_low(self) -> Bool { @tank.is_low(@config.generator) }
 
 fn Outlook.is_short_of_fuel(self, place: Place) -> Bool {
+  claim result == (place.priority is :optional and lacks_fuel(@config, @tank, place.job))
+
   engine = @config.generator
   run = if place.job.can_pause { engine.min_run } else { max(engine.min_run, place.job.remaining) }
   place.priority is :optional and @tank.is_short_for(engine, run)
@@ -274,6 +276,8 @@ pub fn Outlook.generator_need(self, time_off: Duration) -> Need? {
 
 // The energy of the waiting heavy jobs that the sun isn't expected to pay for before they're due.
 fn Outlook.piled_up_work(self, line: [Place]) -> Int {
+  claim result == 0 or any place in line { @hold(place) is some(:gathering | :low_charge) }
+
   var piled_wh = 0, sun_spent_wh = 0
   for place in line.sorted_by(place => place.start_by) {
     if not @is_heavy(place) or @hold(place) is not some(:gathering | :low_charge) { continue }

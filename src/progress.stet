@@ -8,11 +8,12 @@ import ./charging { Charging }
 import ./config { Config }
 import ./generator
 import ./switchboard { Switchboard }
+import ./tank { Tank }
 import ./units { covers }
 
 // A job is ready to go and nothing is in its way, and yet no motor is starting.
-pub spec fn is_stalling(config: Config, board: Switchboard, now: Duration) -> Bool {
-  is_clear(board) and any unit in board.appliances { is_ready(config, board, unit, now) }
+pub spec fn is_stalling(config: Config, board: Switchboard, tank: Tank, now: Duration) -> Bool {
+  is_clear(board) and any unit in board.appliances { is_ready(config, board, tank, unit, now) }
 }
 
 // No motor is starting, and there's room for any of the waiting jobs, so none needs to hold up the
@@ -27,12 +28,28 @@ pub spec fn is_clear(board: Switchboard) -> Bool {
   }
 }
 
-pub spec fn is_ready(config: Config, board: Switchboard, unit: Appliance, now: Duration) -> Bool {
+pub spec fn is_ready(
+  config: Config,
+  board: Switchboard,
+  tank: Tank,
+  unit: Appliance,
+  now: Duration,
+) -> Bool {
   :waiting(job) = unit.state else return false
   now >= config.timing.answer
     and now >= unit.retry_at
+    and not (unit.priority is :optional and lacks_fuel(config, tank, job))
     and (unit.priority is :freeze_protection
       or (has_charge_for(config, board, job, now) and is_worth_starting(config, board, job, now)))
+}
+
+// The spare fuel is gone, or wouldn't last a shortest run, or this job if it's a cycle.
+pub spec fn lacks_fuel(config: Config, tank: Tank, job: Job) -> Bool {
+  ml = tank.level_ml else return false
+  (spare_ml, rate) = (ml - config.generator.reserve_ml, config.generator.fuel_ml_per_hour)
+  spare_ml <= 0
+    or spare_ml * 3_600_000_000 < rate * config.generator.min_run.micros()
+    or (not job.can_pause and spare_ml * 3_600_000_000 < rate * job.remaining.micros())
 }
 
 // The spare charge alone could start this job, and carry it and all else until it and every

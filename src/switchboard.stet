@@ -231,14 +231,13 @@ pub fn Switchboard.postpone(edit self, index: Size, reason: Delay, edit log: Lis
       and @appliances[index].job() is some(marked)
       and marked.logged_delays == job.logged_delays + [reason]
   } else {
-    log == old log and @supply == old @supply and every i, unit in old @appliances {
-      identical(
-        @appliances[i],
-        if i == index and unit.is_waiting() { Appliance { ..unit, delay: reason } } else { unit },
-      )
-    }
+    log == old log and identical(@appliances[index].state, before.state)
   }
 
+  // Nothing else changes, but that a waiting appliance keeps this as its latest reason.
+  claim @supply == old @supply and @appliances[index].retry_at == before.retry_at
+  claim @appliances[index].delay == if before.is_waiting() { reason } else { before.delay }
+  claim every i, unit in old @appliances { i == index or identical(@appliances[i], unit) }
   claim keeps_records(old @appliances, old log, @appliances, log)
 
   @appliances[index].postpone(reason, edit log)
