@@ -8,12 +8,15 @@ import ./generator { Generator }
 import ./messages { Message, Named, Notice, Order, Request, Start, Status }
 import ./planner { Outlook, Proposal }
 import ./progress {
-  counted_watts, is_at_reserve, is_charging_futile, is_clear, is_generator_idle,
-  is_generator_useless, is_ready, is_stalling, is_stop_overdue,
+  counted_watts, is_at_reserve, is_charging_futile, is_clear, has_fuel_for_run, is_fuel_low,
+  is_fuel_wasted, is_generator_idle, is_halfway, is_within_fuel, is_generator_useless, is_ready,
+  is_stalling, is_stop_overdue,
 }
 import ./sunshine { Forecast }
 import ./supply { Battery, confirmed }
-import ./switchboard { Switchboard, keeps_jobs, keeps_marks, keeps_records }
+import ./switchboard {
+  Switchboard, begins_no_turn, keeps_figures, keeps_jobs, keeps_marks, keeps_records,
+}
 import ./tank { Tank }
 import ./units { Millilitres }
 
@@ -151,8 +154,18 @@ pub fn Cabin.step(edit self, message: Message?, now: Duration) -> Outcome {
   claim @spares_fuel(now) and if result.orders.has(:start_generator) { @may_start_generator(now) }
   claim @generator.rests_fairly(old @generator, now)
 
+  // While fuel is low, optional work doesn't start the generator or keep it on.
+  claim if result.orders.has(:start_generator) { not is_fuel_wasted(@config, @board, @tank) }
+  claim @saves_last_fuel(now) and @keeps_ration()
+
+  // A job that's short of fuel starts only on the battery's upper half.
+  claim @starts_within_fuel(old @board.appliances)
+
+  // The alarm comes when fuel is first low, and is in the log too.
+  claim @is_alarm_right(tank_before.has_warned, result.notices, result.log)
+
   (appliances_before, generator_before) = (copy @board.appliances, @generator.state)
-  var log = List<Event>(), notices = List<Notice>()
+  var log = List<Event>()
   @tank.drain(@generator, now)
   if message is some(news) { @hear(news, now, edit log) }
   @board.pass_time(@config.timing, now, edit log)
@@ -164,12 +177,7 @@ pub fn Cabin.step(edit self, message: Message?, now: Duration) -> Outcome {
   @offer_turns(now, edit log)
   @switch_generator(now, edit log)
   @time_charging(now)
-  if @tank.alarm(@config.generator) is some(level) {
-    notices.push(:low_fuel(level))
-    log.push(:low_fuel(level))
-  }
-
-  if message is some(:status) { notices.push(:status(@status())) }
+  notices = @notify(message is some(:status), edit log)
 
   Outcome {
     orders: @orders_since(appliances_before, generator_before),
@@ -205,6 +213,56 @@ spec fn Cabin.spares_fuel(self, now: Duration) -> Bool {
 spec fn Cabin.may_start_generator(self, now: Duration) -> Bool {
   not is_generator_useless(@board, @charging, now)
     or @generator.time_off(now) >= @config.generator.max_charge
+}
+
+// Such a run ends at halfway, once it has had its shortest run and the battery can take over.
+spec fn Cabin.saves_last_fuel(self, now: Duration) -> Bool {
+  if is_fuel_wasted(@config, @board, @tank) and @generator.state is :running(run) {
+    now - run.since < @config.generator.min_run
+      or counted_watts(@board) > @board.supply.battery_watts
+      or (@board.supply.spare_wh is not none and not is_halfway(@config, @board.supply.charge_wh))
+  }
+}
+
+// While fuel is low, optional work that can pause has neither the generator nor the lower half.
+spec fn Cabin.keeps_ration(self) -> Bool {
+  every unit in @board.appliances {
+    if is_fuel_low(@config, @tank)
+        and unit.priority is :optional
+        and unit.state is :granted(turn)
+        and turn.job.can_pause {
+      not @generator.is_burning() and is_halfway(@config, @board.supply.charge_wh)
+    }
+  }
+}
+
+spec fn Cabin.starts_within_fuel(self, before: [Appliance]) -> Bool {
+  before.size == @board.appliances.size and every i, unit in @board.appliances {
+    if unit.state is :granted(turn) and not before[i].has_turn() {
+      is_within_fuel(
+        @config,
+        @board.supply,
+        @tank,
+        @generator.is_burning(),
+        unit.priority,
+        turn.job,
+      )
+    }
+  }
+}
+
+// It comes again only once there has been spare fuel for a shortest run.
+spec fn Cabin.is_alarm_right(self, had_warned: Bool, notices: [Notice], log: [Event]) -> Bool {
+  is_low = is_fuel_low(@config, @tank)
+  @tank.has_warned == (is_low or (had_warned and not has_fuel_for_run(@config, @tank)))
+    and if is_low and not had_warned {
+      notices.size > 0
+        and notices[0] is :low_fuel(level)
+        and @tank.level_ml == level.ml
+        and log.has(:low_fuel(level))
+    } else {
+      every notice in notices { notice is not :low_fuel(_) }
+    }
 }
 
 // Whether this message asks for a turn for the appliance, or leaves its earlier request standing.
@@ -245,6 +303,7 @@ pub fn Cabin.shut_down(take self, now: Duration) -> Outcome {
 }
 
 fn Cabin.hear(edit self, message: Message, now: Duration, edit log: List<Event>) {
+  claim begins_no_turn(old @board.appliances, @board.appliances)
   claim if message is :generator(report) {
     @generator.rests_fairly(old @generator, now) and match @generator.state {
       :running(run) => report.state is :running and run.heard_at == now
@@ -330,6 +389,7 @@ fn Cabin.age_allowance(edit self, now: Duration, edit log: List<Event>) {
 }
 
 fn Cabin.update_supply(edit self, now: Duration, edit log: List<Event>) {
+  claim begins_no_turn(old @board.appliances, @board.appliances)
   claim @has_confirmed_supply(now)
   claim keeps_jobs(old @board.appliances, @board.appliances, now)
   claim keeps_records(old @board.appliances, old log, @board.appliances, log)
@@ -351,6 +411,7 @@ fn Cabin.outlook(self, now: Duration) -> Outlook {
 }
 
 fn Cabin.age_figures(edit self, now: Duration, edit log: List<Event>) {
+  claim begins_no_turn(old @board.appliances, @board.appliances)
   claim @board.supply == old @board.supply
   claim keeps_jobs(old @board.appliances, @board.appliances, now)
   claim keeps_records(old @board.appliances, old log, @board.appliances, log)
@@ -362,11 +423,21 @@ fn Cabin.age_figures(edit self, now: Duration, edit log: List<Event>) {
 }
 
 fn Cabin.pause_turns(edit self, now: Duration, edit log: List<Event>) {
+  claim begins_no_turn(old @board.appliances, @board.appliances)
+  claim @keeps_ration()
   claim @board.supply == old @board.supply
   claim keeps_jobs(old @board.appliances, @board.appliances, now)
   claim keeps_records(old @board.appliances, old log, @board.appliances, log)
 
-  for index in @outlook(now).turns_out_of_fuel() {
+  out_of_fuel = @outlook(now).turns_out_of_fuel()
+  for at, index in out_of_fuel {
+    invariant every paused in out_of_fuel[..at] {
+      paused < @board.appliances.size
+        and (@board.appliances[paused].is_unbreakable() or not @board.appliances[paused].has_turn())
+    }
+
+    invariant begins_no_turn(old @board.appliances, @board.appliances)
+    invariant keeps_figures(old @board.appliances, @board.appliances)
     invariant keeps_jobs(old @board.appliances, @board.appliances, now)
     invariant keeps_records(old @board.appliances, old log, @board.appliances, log)
 
@@ -374,6 +445,8 @@ fn Cabin.pause_turns(edit self, now: Duration, edit log: List<Event>) {
   }
 
   for index in @outlook(now).turns_starving_cycles() {
+    invariant @keeps_ration()
+    invariant begins_no_turn(old @board.appliances, @board.appliances)
     invariant keeps_jobs(old @board.appliances, @board.appliances, now)
     invariant keeps_records(old @board.appliances, old log, @board.appliances, log)
 
@@ -382,6 +455,8 @@ fn Cabin.pause_turns(edit self, now: Duration, edit log: List<Event>) {
 }
 
 fn Cabin.offer_turns(edit self, now: Duration, edit log: List<Event>) {
+  claim @starts_within_fuel(old @board.appliances)
+  claim if (old self).keeps_ration() { @keeps_ration() }
   claim @board.supply == old @board.supply
   claim keeps_jobs(old @board.appliances, @board.appliances, now)
   claim not is_stalling(@config, @board, @tank, now)
@@ -395,6 +470,9 @@ fn Cabin.offer_turns(edit self, now: Duration, edit log: List<Event>) {
   proposals = @outlook(now).proposals()
   for at, (index, proposal) in proposals {
     invariant is_logged_or_in_line(@board.appliances, proposals[at..])
+    invariant keeps_jobs(old @board.appliances, @board.appliances, now)
+    invariant keeps_figures(old @board.appliances, @board.appliances)
+    invariant are_turns_offered(old @board.appliances, @board.appliances, proposals)
     invariant if is_clear(@board) {
       not is_line_held and every i, unit in @board.appliances {
         if is_ready(@config, @board, @tank, unit, now) {
@@ -415,6 +493,9 @@ fn Cabin.offer_turns(edit self, now: Duration, edit log: List<Event>) {
           for other in offer.pause {
             invariant is_logged_or_in_line(@board.appliances, proposals[at + 1..])
             invariant not is_clear(@board)
+            invariant keeps_jobs(old @board.appliances, @board.appliances, now)
+            invariant keeps_figures(old @board.appliances, @board.appliances)
+            invariant are_turns_offered(old @board.appliances, @board.appliances, proposals)
             invariant keeps_records(old @board.appliances, old log, @board.appliances, log)
 
             @board.pause(other, :making_room, now, edit log)
@@ -424,6 +505,18 @@ fn Cabin.offer_turns(edit self, now: Duration, edit log: List<Event>) {
           is_line_held = offer.holds_line
         }
       }
+    }
+  }
+}
+
+spec fn are_turns_offered(
+  before: [Appliance],
+  after: [Appliance],
+  line: [(Size, Proposal)],
+) -> Bool {
+  after.size == before.size and every i, unit in after {
+    if unit.has_turn() and not before[i].has_turn() {
+      any entry in line { entry.0 == i and entry.1 is :offer(_) }
     }
   }
 }
@@ -453,8 +546,10 @@ fn Cabin.switch_generator(edit self, now: Duration, edit log: List<Event>) {
   }
 
   claim @keeps_reserve_charged(now) and @spares_fuel(now)
+  claim if (old self).keeps_ration() { @keeps_ration() and @saves_last_fuel(now) }
+  claim if @generator.is_burning() { (old @generator).is_burning() }
   claim if @generator.state is :starting(_) and @generator.state != (old @generator).state {
-    @may_start_generator(now)
+    @may_start_generator(now) and not is_fuel_wasted(@config, @board, @tank)
   }
 
   claim if is_at_reserve(@board) and (old @generator).state is :running(_) {
@@ -494,6 +589,21 @@ fn Cabin.switch_generator(edit self, now: Duration, edit log: List<Event>) {
 fn Cabin.time_charging(edit self, now: Duration) {
   is_seen_running = @generator.state is :running(_) and @board.supply.spare_wh is not none
   @charging.time_trial(@config, if is_seen_running { @battery?.reading } else { none }, now)
+}
+
+fn Cabin.notify(edit self, is_status_wanted: Bool, edit log: List<Event>) -> List<Notice> {
+  claim @is_alarm_right(old @tank.has_warned, result, log)
+  claim @tank.level_ml == old @tank.level_ml and @tank.as_of == old @tank.as_of
+  claim keeps_records(@board.appliances, old log, @board.appliances, log)
+
+  var notices = List<Notice>()
+  if @tank.alarm(@config.generator) is some(level) {
+    notices.push(:low_fuel(level))
+    log.push(:low_fuel(level))
+  }
+
+  if is_status_wanted { notices.push(:status(@status())) }
+  notices
 }
 
 // Each step postpones every job that's left waiting, so the reasons are this moment's.

@@ -5,8 +5,9 @@ import ./charging { Charging }
 import ./config { Config, Priority }
 import ./events { Delay, Need }
 import ./progress {
-  counted_watts, has_charge_for, is_at_reserve, is_charging_futile, is_clear, is_generator_idle,
-  is_generator_useless, is_ready, lacks_fuel, surge_wh,
+  counted_watts, has_charge_for, is_at_reserve, is_charging_futile, is_clear, is_fuel_wasted,
+  is_generator_idle, is_halfway, is_within_fuel, is_generator_useless, is_ready, lacks_fuel,
+  surge_wh,
 }
 import ./sunshine { Forecast }
 import ./switchboard { Switchboard }
@@ -56,6 +57,21 @@ pub fn Outlook.proposals(self) -> List<(Size, Proposal)> {
   claim every i, unit in @board.appliances {
     if is_clear(@board) and is_ready(@config, @board, @tank, unit, @now) {
       any entry in result { entry.0 == i and entry.1 is :offer(_) }
+    }
+  }
+
+  claim every entry in result {
+    if entry.1 is :offer(_) {
+      entry.0 < @board.appliances.size
+        and @board.appliances[entry.0].job() is some(job)
+        and is_within_fuel(
+          @config,
+          @board.supply,
+          @tank,
+          @is_burning,
+          @board.appliances[entry.0].priority,
+          job,
+        )
     }
   }
 
@@ -148,6 +164,10 @@ fn Outlook.hold(self, place: Place) -> Delay? {
       and is_clear(@board)
       and is_ready(@config, @board, @tank, @board.appliances[place.index], @now) {
     result is none
+  }
+
+  claim if result is none {
+    is_within_fuel(@config, @board.supply, @tank, @is_burning, place.priority, place.job)
   }
 
   if @now < @config.timing.answer { return :starting_up }
@@ -258,6 +278,7 @@ pub fn Outlook.generator_need(self, time_off: Duration) -> Need? {
   }
 
   claim if is_generator_useless(@board, @charging, @now) and is_too_soon { result is none }
+  claim if is_fuel_wasted(@config, @board, @tank) { result is none }
 
   may_charge = not @has_given_up_charging() or time_off >= @config.generator.max_charge
   if may_charge and @is_reserve_threatened() { return :reserve_threatened }
@@ -313,6 +334,14 @@ pub fn Outlook.is_generator_done(self, run_time: Duration) -> Bool {
   claim if is_at_reserve(@board) and not is_charging_futile(@board, @charging) { not result }
   claim if is_generator_useless(@board, @charging, @now) {
     result == (run_time >= @config.generator.min_run)
+  }
+
+  claim if is_fuel_wasted(@config, @board, @tank)
+      and run_time >= @config.generator.min_run
+      and (@board.supply.spare_wh is none or is_halfway(@config, @board.supply.charge_wh))
+      and @is_burning
+      and (every unit in @board.appliances { not unit.has_turn() }) {
+    result
   }
 
   if run_time < @config.generator.min_run { return false }
@@ -388,6 +417,12 @@ pub fn Outlook.turns_starving_cycles(self) -> List<Size> {
 
 // Returns the turns to pause because they'd use the fuel reserve, or charge that it has paid for.
 pub fn Outlook.turns_out_of_fuel(self) -> List<Size> {
+  claim every i, unit in @board.appliances {
+    if @is_rationed(unit) and (@is_burning or not is_halfway(@config, @board.supply.charge_wh)) {
+      result.has(i)
+    }
+  }
+
   var indexes = List<Size>()
   if not @is_burning and @is_at_least_halfway(@board.supply.charge_wh) { return indexes }
   for index, unit in @board.appliances {

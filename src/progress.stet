@@ -5,8 +5,9 @@
 // acts in many others too.
 import ./appliance { Appliance, Job }
 import ./charging { Charging }
-import ./config { Config }
+import ./config { Config, Priority }
 import ./generator
+import ./supply { Supply }
 import ./switchboard { Switchboard }
 import ./tank { Tank }
 import ./units { covers }
@@ -43,13 +44,57 @@ pub spec fn is_ready(
       or (has_charge_for(config, board, job, now) and is_worth_starting(config, board, job, now)))
 }
 
+pub spec fn is_fuel_low(config: Config, tank: Tank) -> Bool {
+  tank.level_ml is some(ml) and ml - config.generator.reserve_ml <= 0
+}
+
+pub spec fn is_halfway(config: Config, charge_wh: Int) -> Bool {
+  charge_wh - config.reserve_wh >= config.charged_wh - charge_wh
+}
+
+// Fuel is low, and nothing calls for the generator but optional work: no cycle has begun, no
+// appliance has defied a stop, and the ungranted draw is no threat to the reserve.
+pub spec fn is_fuel_wasted(config: Config, board: Switchboard, tank: Tank) -> Bool {
+  is_fuel_low(config, tank)
+    and (board.supply.spare_wh is none
+      or covers(board.supply.spare_wh else 0, board.unmanaged_watts, 15m))
+    and every unit in board.appliances {
+      unit.state is :idle
+        or (unit.priority is :optional and not unit.is_unbreakable() and unit.stuck_watts() == 0)
+    }
+}
+
 // The spare fuel is gone, or wouldn't last a shortest run, or this job if it's a cycle.
 pub spec fn lacks_fuel(config: Config, tank: Tank, job: Job) -> Bool {
+  tank.level_ml is not none
+    and (not has_fuel_for_run(config, tank)
+      or not (job.can_pause or lasts(config, tank, job.remaining)))
+}
+
+pub spec fn has_fuel_for_run(config: Config, tank: Tank) -> Bool {
+  not is_fuel_low(config, tank) and lasts(config, tank, config.generator.min_run)
+}
+
+spec fn lasts(config: Config, tank: Tank, time: Duration) -> Bool {
   ml = tank.level_ml else return false
-  (spare_ml, rate) = (ml - config.generator.reserve_ml, config.generator.fuel_ml_per_hour)
-  spare_ml <= 0
-    or spare_ml * 3_600_000_000 < rate * config.generator.min_run.micros()
-    or (not job.can_pause and spare_ml * 3_600_000_000 < rate * job.remaining.micros())
+  (ml - config.generator.reserve_ml) * 3_600_000_000
+    >= config.generator.fuel_ml_per_hour * time.micros()
+}
+
+// The job isn't short of fuel, or else the battery could carry it alone and be left halfway.
+pub spec fn is_within_fuel(
+  config: Config,
+  supply: Supply,
+  tank: Tank,
+  is_burning: Bool,
+  priority: Priority,
+  job: Job,
+) -> Bool {
+  if priority is :optional and lacks_fuel(config, tank, job) {
+    not is_burning
+      and job.surge_watts <= supply.battery_watts
+      and is_halfway(config, supply.charge_wh - job.energy())
+  }
 }
 
 // The spare charge alone could start this job, and carry it and all else until it and every

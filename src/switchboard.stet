@@ -52,6 +52,8 @@ pub type Switchboard {
   }
   // Only a new request can change what it asked for, or make an unbreakable one able to pause.
   claim every method except [request] { keeps_requests((old self).appliances, @appliances) }
+  // Only a grant begins a turn.
+  claim every method except [grant] { begins_no_turn((old self).appliances, @appliances) }
   // No job waits for a turn, or is given one, with no time to run.
   claim have_time_to_run(@appliances)
   // Each wait is logged afresh.
@@ -72,6 +74,27 @@ spec fn have_time_to_run(appliances: [Appliance]) -> Bool {
 spec fn keeps_roles(before: [Appliance], after: [Appliance]) -> Bool {
   after.size == before.size and every i in 0..before.size {
     after[i].name == before[i].name and after[i].priority == before[i].priority
+  }
+}
+
+pub spec fn begins_no_turn(before: [Appliance], after: [Appliance]) -> Bool {
+  after.size == before.size
+    and every i in 0..before.size { before[i].has_turn() or not after[i].has_turn() }
+}
+
+// Each job that has a turn, or could be granted one, needs just what it did.
+pub spec fn keeps_figures(before: [Appliance], after: [Appliance]) -> Bool {
+  after.size == before.size and every i in 0..before.size {
+    if after[i].state is :waiting(_) | :granted(_) {
+      before[i].state is :waiting(_) | :granted(_)
+        and after[i].priority == before[i].priority
+        and before[i].job() is some(earlier)
+        and after[i].job() is some(job)
+        and job.surge_watts == earlier.surge_watts
+        and job.steady_watts == earlier.steady_watts
+        and job.remaining == earlier.remaining
+        and job.can_pause == earlier.can_pause
+    }
   }
 }
 
@@ -235,6 +258,7 @@ pub fn Switchboard.postpone(edit self, index: Size, reason: Delay, edit log: Lis
   }
 
   // Nothing else changes, but that a waiting appliance keeps this as its latest reason.
+  claim keeps_figures(old @appliances, @appliances)
   claim @supply == old @supply and @appliances[index].retry_at == before.retry_at
   claim @appliances[index].delay == if before.is_waiting() { reason } else { before.delay }
   claim every i, unit in old @appliances { i == index or identical(@appliances[i], unit) }
@@ -301,6 +325,8 @@ pub fn Switchboard.grant(edit self, index: Size, now: Duration, edit log: List<E
   }
 
   claim if result is not none { identical(self, old self) }
+  claim keeps_figures(old @appliances, @appliances)
+  claim every i, unit in old @appliances { i == index or identical(@appliances[i], unit) }
 
   // The other claims see the turn as it was requested: with its whole surge, and unbreakable if it
   // can't pause.
@@ -343,6 +369,8 @@ pub fn Switchboard.pause(
   now: Duration,
   edit log: List<Event>,
 ) {
+  claim @appliances[index].is_unbreakable() or not @appliances[index].has_turn()
+  claim keeps_figures(old @appliances, @appliances)
   claim keeps_jobs(old @appliances, @appliances, now)
   claim keeps_records(old @appliances, old log, @appliances, log)
 
