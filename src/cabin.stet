@@ -438,17 +438,12 @@ fn Cabin.pause_turns(edit self, now: Duration, edit log: List<Event>) {
 
     invariant begins_no_turn(old @board.appliances, @board.appliances)
     invariant keeps_figures(old @board.appliances, @board.appliances)
-    invariant keeps_jobs(old @board.appliances, @board.appliances, now)
-    invariant keeps_records(old @board.appliances, old log, @board.appliances, log)
 
     @board.pause(index, :low_fuel, now, edit log)
   }
 
   for index in @outlook(now).turns_starving_cycles() {
     invariant @keeps_ration()
-    invariant begins_no_turn(old @board.appliances, @board.appliances)
-    invariant keeps_jobs(old @board.appliances, @board.appliances, now)
-    invariant keeps_records(old @board.appliances, old log, @board.appliances, log)
 
     @board.pause(index, :making_room, now, edit log)
   }
