@@ -173,7 +173,8 @@ spec fn lacks_line(unit: Appliance, log: [Event]) -> Bool {
 }
 
 spec fn keeps_through_stops(before: [Appliance], after: [Appliance], now: Duration) -> Bool {
-  keeps_surges(before, after)
+  begins_no_turn(before, after)
+    and keeps_surges(before, after)
     and keeps_jobs(before, after, now)
     and keeps_needs(before, after)
     and keeps_requests(before, after)
