@@ -87,6 +87,22 @@ def a_broken_log_and_nobody_reading_standard_error():
         assert worker.wait(60) == 1
 
 
+def a_level_that_survives_sigkill():
+    arguments = command({"saw": "optional"}, "tank")
+    with subprocess.Popen(arguments, stdin=subprocess.PIPE, stdout=subprocess.PIPE, text=True) as worker:
+        print(json.dumps({"type": "tank", "ml": 2}), file=worker.stdin)
+        print(json.dumps({"type": "generator", "state": "running"}), file=worker.stdin, flush=True)
+        assert json.loads(worker.stdout.readline())["type"] == "stop"
+        assert json.loads(worker.stdout.readline()) == {"type": "low_fuel", "ml": 0}
+        while not os.path.exists("tank/tank-copy.json"):  # It's begun once the first is saved.
+            time.sleep(0.1)
+        worker.kill()
+
+    again = subprocess.run(arguments, input='{"type":"status"}', capture_output=True, text=True)
+    status = json.loads(again.stdout.splitlines()[1])
+    assert status == {"type": "status", "fuel_ml": 2, "turns": [], "waiting": []}, status
+
+
 def the_largest_numbers_and_many_messages():
     names = [f"tool{number}" for number in range(50)]
     year = 365 * 86400
@@ -97,6 +113,8 @@ def the_largest_numbers_and_many_messages():
     messages += [request(name, 10**6, 10**6, year, year) for name in names]
     messages += [{"type": "running", "appliance": name, "watts": 10**6} for name in names[:25]]
     messages += [BATTERY] * 20000
+    messages += [{"type": "tank", "ml": ml} for ml in range(0, 10**9 + 1, 10**5)]
+    messages += [{"type": "status"}] * 10000
     arguments = command(dict.fromkeys(names, "optional"), "large")
     with subprocess.Popen(arguments, stdin=subprocess.PIPE, stdout=subprocess.DEVNULL, text=True) as worker:
         time.sleep(3)  # The planner does little until the opening stops have had their time.
@@ -105,8 +123,11 @@ def the_largest_numbers_and_many_messages():
 
     postponed = {line["appliance"] for line in read_log("large") if line["event"] == "postponed"}
     assert postponed == set(names)
+    with open("large/tank.json") as file:
+        assert json.load(file)["ml"] == 10**9
 
 
 a_generator_run_ended_by_sigterm()
 a_broken_log_and_nobody_reading_standard_error()
+a_level_that_survives_sigkill()
 the_largest_numbers_and_many_messages()
