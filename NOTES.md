@@ -1,9 +1,10 @@
 # Notes
 
 ## Open questions
-- **Should a cycle that was broken be run again when it's short of fuel?** Here it's a waiting job
-  like any other, so a wash that a stall has stopped can wait as `low_fuel` with its drum full. The
-  alternative is to count it as begun, and let it start the generator on the fuel reserve.
+- **Should a hush pause work so that the generator can stop?** The ticket says to stop it at once,
+  but rule 6 forbids that under a load that the battery can't carry. Here the stop waits for that
+  load to end, and jobs are granted as usual meanwhile, which can prolong the wait. The alternative
+  is to pause what can pause, and grant nothing new that needs the generator.
 
 ## Rules that must always hold
 1. The appliances that have a turn, with their starting surges, never draw more than the supply
@@ -29,10 +30,13 @@
 12. No fuel level, right or wrong, keeps freeze protection off, breaks my cycle, or stops the
     generator under a load that the battery can't carry.
 13. The level never rises without a `tank` message, except by what a crash forgets.
+14. During a hush, only a threatened reserve or freeze protection starts the generator.
+15. A hush never delays a start of the generator for either of those.
 
 ## Other rules
 - An unbreakable cycle is stopped if the supply fails or the battery reaches the reserve, and is
-  later run again from its beginning.
+  later run again from its beginning. Until then it waits like any other job, even if it's short of
+  fuel.
 - Freeze protection waits for an unbreakable cycle to end, or for the generator.
 - The pump and the freezer go ahead of optional work, but they don't get the reserve unless the
   owner lists them as freeze protection.
@@ -123,3 +127,15 @@
   a turn after `not_charging`.
 - A saved level that's low brings the alarm straight after the opening stops. A generator that burns
   nothing doesn't bring it again until fuel has stopped being low.
+- During a hush, the other rules here that start the generator or keep it on for a job apply only to
+  freeze protection. A hush never makes a run longer.
+- A hush's stop waits until the battery can take over (rule 6), and comes before that moment's
+  grants. So a job that was waiting for the generator doesn't get a run that's about to be stopped.
+- For a hush's stop, freeze protection needs the generator while it's waiting, due or not, if it
+  wouldn't fit on the battery even with other work paused, or would threaten the reserve once it had
+  started. One that's too big, is still stopping or is resting after a failure doesn't need it.
+- After `not_charging`, while no appliance has a turn, a threatened reserve holds up a hush's stop
+  only until the end of the shortest run (rule 9).
+- A run from before a hush has no shortest run until the generator is off or is told to start again,
+  even if it goes quiet or misses a stop meanwhile. A `hush` that comes at or after the end of the
+  last one begins a new hush.
