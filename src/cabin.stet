@@ -5,6 +5,7 @@ import ./charging { Charging }
 import ./config { Config }
 import ./events { About, Event, Ignored, Postponed, has_postponed, logged_ml, logged_seconds }
 import ./generator { Generator }
+import ./hush { Hush }
 import ./messages { Message, Named, Notice, Order, Request, Start, Status }
 import ./planner { Outlook, Proposal }
 import ./progress {
@@ -31,6 +32,7 @@ pub type Cabin {
   forecast: Forecast = Forecast {},
   charging: Charging = Charging(),
   tank: Tank,
+  hush: Hush = Hush(),
 }
   // The generator goes by the owner's figures.
   claim @generator.engine == @config.generator and @generator.timing == @config.timing
@@ -365,6 +367,10 @@ fn Cabin.hear(edit self, message: Message, now: Duration, edit log: List<Event>)
     :failed(from) => @hear_report(from.appliance, :failed, now, edit log)
     :generator(report) => @generator.hear(report.state, now, edit log)
     :tank(level) => @tank.set_level(level.ml)
+    :hush(length) => {
+      @hush.ask(1s * length.seconds, now)
+      log.push(:hush(length))
+    }
     :status => {}
   }
 }
@@ -405,6 +411,7 @@ fn Cabin.outlook(self, now: Duration) -> Outlook {
     forecast: @forecast,
     charging: @charging,
     tank: @tank,
+    hush: @hush,
     is_burning: @generator.is_burning(),
     now,
   }

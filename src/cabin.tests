@@ -1,5 +1,5 @@
 import json
-import ./events { Delay, Finished, Fuel, Level, Need, StopCause }
+import ./events { Delay, Finished, Fuel, HushLength, Level, Need, StopCause }
 import ./messages { GeneratorReport, Request, Running, Sunshine }
 import ./supply { Reading }
 import ./units { Watts }
@@ -1114,4 +1114,47 @@ test "but it does count against the next optional job" {
   var bench = ready_bench()
   expect bench.tank(4000) + bench.ask("saw", 900, 1h) + bench.run("saw") == "start saw"
   expect bench.ask("washer", 200, 1h) == "" and bench.waiting() == "washer low_fuel"
+}
+
+fn Bench.hush(edit self, length: Duration) -> Text {
+  @send(:hush(HushLength { seconds: length.seconds() }))
+}
+
+test "no job starts the generator until exactly the end of a hush" {
+  (name, watts, run, deadline, waiting, need) = each<(Str, Int, Duration, Duration, Str, Need)>(
+    ("washer", 1200, 2h, 24h, "washer gathering", :work_piled_up),
+    ("saw", 2000, 10m, 1h, "saw no_room", :deadline),
+    ("pump", 2000, 10m, 0s, "pump no_room", :deadline),
+    ("pump", 1000, 4h, 0s, "pump low_charge", :deadline),
+  )
+  var bench = ready_bench()
+  expect bench.hush(8h) + bench.ask(name, watts, run, deadline) + bench.wait(8h - 1us) == ""
+  expect bench.waiting() == waiting
+  expect bench.wait(1us) == "start generator" and bench.needs() == [need]
+}
+
+test "another message moves the end of a hush, either way" {
+  length = each(1s, 10m, 24h)
+  var bench = ready_bench()
+  expect bench.hush(2h) + bench.ask("saw", 2000, 10m) + bench.wait(1h) == ""
+  expect bench.hush(length) + bench.wait(length - 1us) == ""
+  expect bench.wait(1us) == "start generator"
+}
+
+test "during a hush, the reserve and freeze protection start the generator when they would have" {
+  var bench = ready_bench()
+  _ = bench.hush(each(0s, 8h))
+  if each(false, true) {
+    expect bench.charge(2060) == "" and bench.charge(2059) == "start generator"
+  } else {
+    // It allows 345 seconds for the generator and its own start.
+    expect bench.ask("heat_trace", 2000, 20m, deadline: 1h) + bench.wait(40m - 346s) == ""
+    expect bench.wait(1s) == "start generator" and bench.engine(:running) == "start heat_trace"
+  }
+}
+
+test "during a hush, a heavy job that's due runs on the battery" {
+  var bench = ready_bench()
+  expect bench.hush(8h) + bench.ask("washer", 1200, 2h, deadline: 3h) + bench.wait(58m) == ""
+  expect bench.next_orders(1m) == "start washer"
 }

@@ -1,6 +1,6 @@
 // What the log records.
 import json { Json }
-import ./units { Millilitres }
+import ./units { HushSeconds, Millilitres }
 
 pub type Event =
   | granted(About)
@@ -23,6 +23,7 @@ pub type Event =
   | low_fuel(Level)
   | level_unreadable(Trouble)
   | level_not_saved(Trouble)
+  | hush(HushLength)
 
 pub Event is Json { tag = :member("event") }
 
@@ -36,6 +37,7 @@ pub data GeneratorStarting { reason: Need }
 pub data GeneratorFailed { reason: Fault, failures_in_a_row: Int }
 pub data Fuel { seconds: Int, ml: Int }
 pub data Level { ml: Millilitres }
+pub data HushLength { seconds: HushSeconds }
 
 pub type Need = reserve_threatened | deadline | work_piled_up
 pub type Fault = failed_to_start | stalled | no_answer

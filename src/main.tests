@@ -5,7 +5,7 @@ import server/scenarios {
   DiskFault, HostProcess, power_loss, read_file, run_command, set_disk_fault, start_command, wait,
   write_file,
 }
-import ./events { Postponed }
+import ./events { Delay, Postponed }
 import ./messages { Message, Named, Notice, Order, Request, Running, Start, Status }
 import ./supply { Reading }
 
@@ -765,5 +765,87 @@ test "while fuel is low, the generator fills the battery only halfway" with scen
 
     expect answers(lines)
       == [alarm(3000), `{"type":"start_generator"}`, idle_status(3000), `{"type":"stop_generator"}`]
+  })
+}
+
+// The cases below are the owner's, for the hush.
+const start_generator = `{"type":"start_generator"}`
+
+fn hush(seconds: Int) -> Text { `{"type":"hush","seconds":N}`.replace("N", "{seconds}") }
+
+// The status of a cabin with no known level, in which just this job waits.
+fn waiting_status(name: Str, reason: Delay) -> Text {
+  waiting: List<Postponed> = [Postponed { appliance: name, reason }]
+  json.encode(Notice.status(Status { fuel_ml: none, turns: [], waiting }))
+}
+
+test "work that has piled up starts the generator only once the hush is ended" with scenarios {
+  with_fuel_cabin(fuel_json, () => {
+    washer_asks = asks("washer", 1800, 1200, 2h, false, deadline: 20h)
+    gathering = waiting_status("washer", :gathering)
+    expect answers([meter(0), hush(28_800), washer_asks, status, hush(0), status])
+      == [gathering, start_generator, gathering]
+  })
+}
+
+test "during a hush the saw waits although it's due, and the pump runs" with scenarios {
+  with_fuel_cabin(fuel_json, () => {
+    lines: List<Text> = [
+      meter(0, charge_wh: 8000),
+      hush(28_800),
+      asks("saw", 4200, 1400, 30m, true, deadline: 30m),
+      status,
+      pump_asks,
+      running("pump", 700),
+      no_sun,
+      `{"type":"done","appliance":"pump"}`,
+      status,
+      hush(0),
+    ]
+
+    no_room = waiting_status("saw", :no_room)
+    expect answers(lines) == [no_room, start("pump"), no_room, start_generator]
+  })
+}
+
+test "during a hush the heat trace still gets the generator" with scenarios {
+  with_fuel_cabin(fuel_json, () => {
+    lines: List<Text> = [
+      hush(28_800),
+      asks("heat_trace", 300, 300, 20m, true, deadline: 20m),
+      status,
+      generator_running,
+      running("heat_trace", 300),
+      status,
+    ]
+
+    expect answers(lines) == [
+      start_generator,
+      waiting_status("heat_trace", :no_room),
+      json.encode(turn("heat_trace", 1200)),
+      `{"type":"status","fuel_ml":null,"turns":["heat_trace"],"waiting":[]}`,
+    ]
+  })
+}
+
+test "each hush is logged with its seconds, and a restart forgets it" with scenarios {
+  with_fuel_cabin(fuel_json, () => {
+    expect answers([hush(0), hush(86_400)]) == []
+    lines = (read_file("state/log.jsonl") else "").lines()
+    expect logged() == ["hush", "hush"]
+    expect lines[0].ends_with(`Z","seconds":0}`) and lines[1].ends_with(`Z","seconds":86400}`)
+    expect answers([meter(0), asks("saw", 4200, 1400, 30m, true, deadline: 0s)])
+      == [start_generator]
+  })
+}
+
+test "a hush runs out while the input is silent" with scenarios {
+  with_cabin(() => {
+    process = ready_worker()
+    for line in [hush(30), asks("saw", 4200, 1400, 30m, true, deadline: 0s)] { send(process, line) }
+    wait(29s)
+    expect orders(process) == []
+    wait(2s)
+    expect orders(process) == [start_generator]
   })
 }

@@ -1,7 +1,7 @@
 // What the worker and the devices say to each other, as a line of JSON for each message.
 import json { Json }
 import time
-import ./events { Level, Postponed }
+import ./events { HushLength, Level, Postponed }
 import ./generator
 import ./supply { Reading }
 import ./units { Millilitres, Period, Watts }
@@ -16,6 +16,7 @@ pub type Message =
   | failed(Named)
   | generator(GeneratorReport)
   | tank(Level)
+  | hush(HushLength)
   | status
 
 pub Message is Json { tag = :member("type") }

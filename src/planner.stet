@@ -4,6 +4,7 @@ import ./appliance { Appliance, Job, Turn, retry_delay }
 import ./charging { Charging }
 import ./config { Config, Priority }
 import ./events { Delay, Need }
+import ./hush { Hush }
 import ./progress {
   counted_watts, has_charge_for, is_at_reserve, is_charging_futile, is_clear, is_fuel_wasted,
   is_generator_idle, is_halfway, is_within_fuel, is_generator_useless, is_ready, lacks_fuel,
@@ -27,6 +28,7 @@ pub data Outlook {
   forecast: read Forecast,
   charging: Charging,
   tank: Tank,
+  hush: Hush,
   is_burning: Bool,  // whether the generator is running, even if it's no supply
   now: Duration,
 } where board.supply.generator_watts <= config.generator.watts
@@ -284,6 +286,7 @@ pub fn Outlook.generator_need(self, time_off: Duration) -> Need? {
   if may_charge and @is_reserve_threatened() { return :reserve_threatened }
   var line = @line()
   line.retain(place => not @is_short_of_fuel(place) and (may_charge or not @needs_charging(place)))
+  if @hush.is_on(@now) { line.retain(place => place.priority is :freeze_protection) }
 
   // At the reserve every job needs charging, so any that's left is held for another reason.
   prove if is_generator_useless(@board, @charging, @now) and is_too_soon {

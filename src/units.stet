@@ -5,6 +5,7 @@ import time
 pub type Watts = Int where 0 <= it <= 1_000_000
 pub type WattHours = Int where 0 <= it <= 1_000_000_000
 pub type Millilitres = Int where 0 <= it <= 1_000_000_000
+pub type HushSeconds = Int where 0 <= it <= 86_400
 pub type Period = time.Seconds where 0s < it <= 8760h, "must be above 0 seconds, and at most a year"
 
 // Returns the watt-hours that a draw uses in this time, rounded up. A negative time counts as none.
