@@ -174,10 +174,12 @@ pub fn Cabin.step(edit self, message: Message?, now: Duration) -> Outcome {
   @generator.pass_time(now, edit log)
   @age_allowance(now, edit log)
   @update_supply(now, edit log)
+  @hush_generator(now, edit log)
   @age_figures(now, edit log)
   @pause_turns(now, edit log)
   @offer_turns(now, edit log)
   @switch_generator(now, edit log)
+  @hush.follow(generator_before, @generator.state)
   @time_charging(now)
   notices = @notify(message is some(:status), edit log)
 
@@ -368,7 +370,7 @@ fn Cabin.hear(edit self, message: Message, now: Duration, edit log: List<Event>)
     :generator(report) => @generator.hear(report.state, now, edit log)
     :tank(level) => @tank.set_level(level.ml)
     :hush(length) => {
-      @hush.ask(1s * length.seconds, now)
+      @hush.ask(1s * length.seconds, @generator.state, now)
       log.push(:hush(length))
     }
     :status => {}
@@ -416,6 +418,19 @@ fn Cabin.outlook(self, now: Duration) -> Outlook {
     now,
   }
 }
+
+// This comes before the grants, since a job that had just been started on the generator's watts
+// would keep it on.
+fn Cabin.hush_generator(edit self, now: Duration, edit log: List<Event>) {
+  if @generator.state is :running(run)
+      and @outlook(now).is_generator_hushed(now - run.since)
+      and @can_battery_take_over() {
+    @generator.stop(now)
+    @update_supply(now, edit log)
+  }
+}
+
+fn Cabin.can_battery_take_over(self) -> Bool { @board.draw() <= @board.supply.battery_watts }
 
 fn Cabin.age_figures(edit self, now: Duration, edit log: List<Event>) {
   claim begins_no_turn(old @board.appliances, @board.appliances)
@@ -575,12 +590,13 @@ fn Cabin.switch_generator(edit self, now: Duration, edit log: List<Event>) {
   claim not is_stop_overdue(@config, @board, @generator.state, now)
 
   is_stop_wanted = if @generator.state is :running(run) {
-    @outlook(now).is_generator_done(now - run.since)
+    outlook = @outlook(now)
+    outlook.is_generator_done(now - run.since) or outlook.is_generator_hushed(now - run.since)
   } else {
     @generator.is_owed_stop(now)
   }
 
-  if is_stop_wanted and @board.draw() <= @board.supply.battery_watts {
+  if is_stop_wanted and @can_battery_take_over() {
     @generator.stop(now)
     @update_supply(now, edit log)
   } else if @outlook(now).generator_need(@generator.time_off(now)) is some(reason) {

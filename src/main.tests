@@ -849,3 +849,95 @@ test "a hush runs out while the input is silent" with scenarios {
     expect orders(process) == [start_generator]
   })
 }
+
+const stop_generator = `{"type":"stop_generator"}`
+const generator_off = `{"type":"generator","state":"off"}`
+
+test "a run from before the hush is stopped once the reserve is safe" with scenarios {
+  with_fuel_cabin(fuel_json, () => {
+    lines: List<Text> = [
+      meter(0, charge_wh: 2000),
+      generator_running,
+      hush(28_800),
+      status,
+      meter(0, charge_wh: 3000),
+      generator_off,
+      status,
+    ]
+
+    expect answers(lines) == [start_generator, idle_status(none), stop_generator, idle_status(none)]
+  })
+}
+
+test "a run that's started during the hush isn't cut short by a second message" with scenarios {
+  with_fuel_cabin(fuel_json, () => {
+    lines: List<Text> = [
+      meter(0),
+      hush(28_800),
+      status,
+      meter(0, charge_wh: 2000),
+      generator_running,
+      meter(0, charge_wh: 3000),
+      hush(3600),
+      status,
+    ]
+
+    expect answers(lines) == [idle_status(none), start_generator, idle_status(none)]
+  })
+}
+
+test "after its shortest run, it doesn't stay on to fill the battery" with scenarios {
+  with_fuel_cabin(fuel_json.replace("4000", `4000, "min_run_seconds": 0.05`), () => {
+    lines: List<Text> = [
+      hush(28_800),
+      meter(0, charge_wh: 2000),
+      generator_running,
+      no_sun,
+      status,
+      meter(0, charge_wh: 3000),
+      generator_off,
+      status,
+    ]
+
+    expect answers(lines) == [start_generator, idle_status(none), stop_generator, idle_status(none)]
+  })
+}
+
+test "only a hush of 1 to 86,400 whole seconds stops the generator" with scenarios {
+  with_fuel_cabin(fuel_json, () => {
+    lines: List<Text> = [
+      meter(0),
+      generator_running,
+      hush(0),
+      hush(-1),
+      hush(86_401),
+      `{"type":"hush","seconds":1.5}`,
+      `{"type":"hush","seconds":"60"}`,
+      `{"type":"hush"}`,
+      status,
+      hush(86_400),
+      generator_off,
+      status,
+    ]
+
+    expect answers(lines) == [idle_status(none), stop_generator, idle_status(none)]
+    expect logged().count(name => name == "ignored") == 5
+  })
+}
+
+test "a generator that was told to start is stopped when it says that it's running" with scenarios {
+  with_fuel_cabin(fuel_json, () => {
+    lines: List<Text> = [
+      meter(0),
+      asks("washer", 1800, 1200, 2h, false, deadline: 20h),
+      `{"type":"done","appliance":"washer"}`,
+      hush(28_800),
+      status,
+      generator_running,
+      generator_off,
+      status,
+    ]
+
+    expect answers(lines) == [start_generator, idle_status(none), stop_generator, idle_status(none)]
+  })
+}

@@ -143,7 +143,7 @@ fn Outlook.propose(self, place: Place) -> Proposal {
   if @hold(place) is some(reason) { return :hold(reason) }
   is_urgent = @is_due(place) or place.priority is :freeze_protection
   :offer(Offer {
-    pause: if is_urgent { @turns_to_pause(place) else [] } else { [] },
+    pause: if is_urgent { @turns_to_pause(place, @board.supply.watts()) else [] } else { [] },
     holds_line: is_urgent
       and not @is_short_of_fuel(place)
       and @lasting_watts(place) + place.job.surge_watts <= @board.supply.watts(),
@@ -318,14 +318,25 @@ fn Outlook.piled_up_work(self, line: [Place]) -> Int {
 }
 
 fn Outlook.is_reserve_threatened(self) -> Bool {
+  @would_reach_reserve(max(lookahead, @time_to_end_cycles()), 0)
+}
+
+// Whether the reserve would be threatened once these jobs had started.
+fn Outlook.would_threaten_reserve(self, jobs: [Job]) -> Bool {
+  longest_cycle = jobs.filter(job => not job.can_pause).map(job => job.remaining).max() else 0s
+  span = max(lookahead, max(@time_to_end_cycles(), longest_cycle))
+  @would_reach_reserve(span, jobs.sum(job => energy(job.steady_watts, min(job.remaining, span))))
+}
+
+// Whether what's running, and this much more energy, would reach the reserve in this time.
+fn Outlook.would_reach_reserve(self, span: Duration, extra_wh: Int) -> Bool {
   spare_wh = @board.supply.spare_wh else return false
-  span = max(lookahead, @time_to_end_cycles())
-  spare_wh < max(@running_energy(span) - @forecast.energy(@now, @now + span), 0)
+  spare_wh < max(@running_energy(span) + extra_wh - @forecast.energy(@now, @now + span), 0)
 }
 
 fn Outlook.needs_generator(self, place: Place) -> Bool {
   match @hold(place) {
-    none => @turns_to_pause(place) is none
+    none => @turns_to_pause(place, @board.supply.watts()) is none
     some(reason) => reason is :reserve | :low_charge
   }
 }
@@ -363,6 +374,29 @@ pub fn Outlook.is_generator_done(self, run_time: Duration) -> Bool {
   is_filled and work_wh <= min(spare_wh, charge_wh - @halfway_wh())
 }
 
+// Whether a hush calls for the generator, which has run for this long, to be stopped.
+pub fn Outlook.is_generator_hushed(self, run_time: Duration) -> Bool {
+  has_had_min_run = run_time >= @config.generator.min_run
+  if not @hush.is_on(@now) or not (has_had_min_run or @hush.is_run_older) { return false }
+
+  // A battery that takes no charge would threaten the reserve all night.
+  is_try_over = has_had_min_run and @has_given_up_charging()
+  (is_try_over or not @is_reserve_threatened()) and not @is_needed_for_protection()
+}
+
+// Whether the freeze protection that's about to start would call for the generator, if it were off.
+fn Outlook.is_needed_for_protection(self) -> Bool {
+  places = @line().filter(
+    place => place.priority is :freeze_protection
+      and @hold(place) is none | some(:starting_up)
+      and not @is_too_big(place)
+  )
+  jobs = places.map(place => place.job)
+  room = @board.supply.battery_watts - jobs.sum(job => job.steady_watts)
+  places.any(place => @turns_to_pause(place, room + place.job.steady_watts) is none)
+    or (jobs.size > 0 and @would_threaten_reserve(jobs))
+}
+
 fn Outlook.can_share_run(self, place: Place) -> Bool {
   reason = @hold(place) else return true
 
@@ -375,10 +409,10 @@ fn Outlook.can_share_run(self, place: Place) -> Bool {
   }
 }
 
-// Returns the less important turns to pause so that this job fits, or none if that wouldn't be
-// enough.
-fn Outlook.turns_to_pause(self, place: Place) -> List<Size>? {
-  var missing_watts = @settled_watts() + place.job.surge_watts - @board.supply.watts()
+// Returns the less important turns to pause so that this job fits in this supply, or none if that
+// wouldn't be enough.
+fn Outlook.turns_to_pause(self, place: Place, supply_watts: Int) -> List<Size>? {
+  var missing_watts = @settled_watts() + place.job.surge_watts - supply_watts
   var candidates = List<(Size, Priority, Turn)>()
   for index, unit in @board.appliances {
     if unit.state is :granted(turn)
