@@ -1235,6 +1235,14 @@ test "the generator stays on until the battery can see the wash through" {
   expect bench.charge(2659) == "" and bench.charge(2660) == "stop generator"
 }
 
+test "the sunshine that there is counts toward that, but not the dawn's, which may come too late" {
+  (first_watts, orders) = each((0, ""), (979, ""), (980, "stop generator"))
+  var bench = ready_bench()
+  _ = bench.engine(:running) + bench.charge(2500)
+  expect bench.ask("washer", 1200, 2h, can_pause: false) + bench.run("washer") == "start washer"
+  expect bench.forecast([first_watts, 5000]) + bench.hush(8h) == orders
+}
+
 test "the hush's stop waits for a load that the battery can't carry, but not for the next one" {
   var bench = ready_bench()
   bench.reading = Reading { charge_wh: 9000, max_watts: 1500, load_watts: 0 }

@@ -381,7 +381,17 @@ pub fn Outlook.is_generator_hushed(self, run_time: Duration) -> Bool {
 
   // A battery that takes no charge would threaten the reserve all night.
   is_try_over = has_had_min_run and @has_given_up_charging()
-  (is_try_over or not @is_reserve_threatened()) and not @is_needed_for_protection()
+  (is_try_over or not @is_reserve_threatened())
+    and not @needs_later_sun()
+    and not @is_needed_for_protection()
+}
+
+// Whether a cycle would reach the reserve if the sunshine got no stronger than it is now. What's
+// expected later may add up to enough, and still come too late for it.
+fn Outlook.needs_later_sun(self) -> Bool {
+  spare_wh = @board.supply.spare_wh else return false
+  spans = @turns().filter(turn => not turn.job.can_pause).map(turn => turn.remaining(@now))
+  spans.any(span => spare_wh < @running_energy(span) - energy(@forecast.watts(@now), span))
 }
 
 // Whether the freeze protection that's about to start would call for the generator, if it were off.
