@@ -2,6 +2,7 @@
 // watts that the worker has been shown, and that are still being drawn.
 import ./cabin { Cabin }
 import ./config { Config, Engine }
+import ./events { HushLength }
 import ./messages { GeneratorReport, Message, Named, Order, Request, Running }
 import ./supply { Reading }
 
@@ -50,6 +51,7 @@ type Step =
   | meter(is_at_peak: Bool)
   | battery(Battery)
   | start_generator
+  | hush(Gap)
   | wait(Gap)
 
 // A device that may be drawing power.
@@ -214,6 +216,7 @@ fn World.play(edit self, step: Step) {
       @is_generating = true
       @send(:generator(GeneratorReport { state: :running }))
     }
+    :hush(gap) => @send(:hush(HushLength { seconds: gap.time.seconds() }))
     :wait(gap) => {
       @now += gap.time
       if @is_generating { @play(:start_generator) } else { @send(none) }

@@ -2,7 +2,7 @@
 // log, and shares no code with the worker.
 import ./cabin { Cabin, Outcome }
 import ./config { Config, Engine }
-import ./events { Event, Stopped }
+import ./events { Event, GeneratorStarting, HushLength, Stopped }
 import ./generator
 import ./messages { GeneratorReport, Message, Named, Request, Running, Status, Sunshine }
 import ./supply { Reading }
@@ -51,6 +51,7 @@ type Step =
   | battery(Level)
   | sunshine
   | tank(Gauge)
+  | hush(Gap?)
   | status
   | engine(generator.Report)
   | running(Name)
@@ -92,6 +93,7 @@ type Referee {
   engine_quiet_since: Duration? = none,
   engine_last_stop: Duration = 0s,
   most_ml: Int? = none,  // the last level that the worker was told of, or has given
+  hush_end: Duration = 0s,
 }
 
 fn Referee.new() -> Referee {
@@ -186,6 +188,7 @@ fn Referee.send(edit self, message: Message?) {
   if not @is_fresh(@engine_quiet_since) { @engine_quiet_since = none }
   @follow_orders(outcome)
   if @most_ml is some(ml) and ml <= 4000 { @check_low_fuel(outcome) }
+  if @now < @hush_end and outcome.orders.has(:start_generator) { @check_hushed_start(outcome) }
   if outcome.notices.last() is some(:status(status)) { @check_status(status) }
 
   // Rule 1
@@ -214,6 +217,15 @@ fn Referee.check_low_fuel(self, outcome: Outcome) {
     expect @level.charge_wh <= 2100
       or @seen.any((_, seen) => seen.is_unbreakable())
       or ["heat_trace", "pump"].any(name => @seen[name].job_watts is not none)
+  }
+}
+
+// Rule 14. Only a cycle, or a charge just above the reserve, can be a threat to it here.
+fn Referee.check_hushed_start(self, outcome: Outcome) {
+  if outcome.log.has(:generator_starting(GeneratorStarting { reason: :reserve_threatened })) {
+    expect @level.charge_wh <= 2100 or @seen.any((_, seen) => seen.is_unbreakable())
+  } else {
+    expect @seen["heat_trace"].job_watts is not none and not @seen["heat_trace"].has_turn
   }
 }
 
@@ -332,6 +344,7 @@ fn Referee.play(edit self, step: Step) {
       @most_ml = gauge.ml
       @send(:tank(events.Level { ml: gauge.ml }))
     }
+    :hush(gap) => @hush(gap?.time else 0s)
     :status => {
       var unasked = copy @cabin
       _ = unasked.step(none, @now)
@@ -383,6 +396,11 @@ fn Referee.play(edit self, step: Step) {
   }
 }
 
+fn Referee.hush(edit self, length: Duration) {
+  @hush_end = @now + length
+  @send(:hush(HushLength { seconds: length.seconds() }))
+}
+
 fn Seen.switch_off(edit self) {
   (@has_turn, @may_be_on, @may_be_surging, @hand_started_at) = (false, false, false, none)
 }
@@ -403,6 +421,14 @@ test "the rules hold whatever the devices say" (level: Level, steps: List<(Step,
 test "and whatever the tank holds" (gauge: Gauge, level: Level, steps: List<(Step, Bool)>) {
   var referee = Referee.new()
   referee.play(:tank(gauge))
+  play_all(referee, level, steps)
+}
+
+test "and through a long hush" (is_running: Bool, level: Level, steps: List<(Step, Bool)>) {
+  var referee = Referee.new()
+  if is_running { referee.play(:engine(:running)) }
+  referee.play(:battery(level))
+  referee.hush(24h)
   play_all(referee, level, steps)
 }
 

@@ -276,3 +276,36 @@ test "while fuel is low, no optional job that can pause starts the generator" (s
   world.live(48h)
   expect world.generator_runs == 0
 }
+
+test "in any cabin, a hush costs freeze protection no run, and the other jobs catch up" (
+  seed: u64,
+  weather: Weather,
+) {
+  set_time_limit(120s)
+  plan = Plan.draw(seed)
+  site = plan.site()
+  var world = World.new(site, weather, :sound)
+  world.live(1m * Int(seed % 1440))
+  world.hush(1h * Int(1 + seed / 1440 % 24))
+  world.live(24h - 1m * Int(seed % 1440))
+  world.stop_asking()
+  world.live(48h)
+  expect world.runs_done("heat_trace") == 24 and not world.late_jobs().has("heat_trace")
+  for device in site.devices.filter(device => plan.can_run(device)) {
+    expect world.runs_done(device.name) > 0 and not world.has_work(device.name)
+  }
+
+  // A hush's stop trusts the forecast, so a wrong one can cost a cycle. NOTES.md asks about that.
+  if plan.is_roomy() and weather is not :false_promise { expect world.broken_cycles == 0 }
+  world.check_fuel()
+}
+
+test "no cycle is lost to a hush's stop just before the sun is strong enough for it" {
+  var world = World.new(Plan.draw(each(1272, 3886, 4585)).site(), :sunny, :sound)
+  for _ in 0..2 {
+    world.hush(24h)
+    world.live(22h)
+  }
+
+  expect world.broken_cycles == 0
+}

@@ -73,3 +73,31 @@ test "with no sun and 20 litres, a reserve of 12 keeps the cabin going for twelv
   expect world.late_jobs() == [] and world.broken_cycles == 0
   expect world.log.count(event => event is :low_fuel(_)) == 1
 }
+
+// Returns the world, and how long the generator ran between ten at night and seven in the morning.
+fn live_seven_nights(weather: Weather, is_hushed: Bool) -> (World, Duration) {
+  var world = World.new(usual_site(), weather, :sound), night_time = 0s
+  world.live(7h)
+  for _ in 0..7 {
+    world.live(15h)
+    if is_hushed { world.hush(9h) }
+    before = world.generator_time
+    world.live(9h)
+    night_time += world.generator_time - before
+  }
+
+  (world, night_time)
+}
+
+test "a hush at ten each night keeps the generator quiet, and costs no essential work" {
+  weather = each(Weather.all)
+  (world, night_time) = live_seven_nights(weather, is_hushed: true)
+  expect night_time == 0s
+  expect ["heat_trace", "pump", "freezer"].map(name => world.runs_done(name)) == [175, 59, 175]
+  expect world.broken_cycles == 0
+  world.check_fuel()
+}
+
+test "without one, it runs in the night" {
+  expect live_seven_nights(:sunny, is_hushed: false).1 > 1h
+}

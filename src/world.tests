@@ -2,7 +2,7 @@
 // the worker by what happens there, and not by what it believes.
 import ./cabin { Cabin }
 import ./config { Config, Engine, Priority }
-import ./events { Event, Fuel, Level }
+import ./events { Event, Fuel, HushLength, Level }
 import ./messages { GeneratorReport, Message, Named, Order, Request, Running, Sunshine }
 import ./supply { Reading }
 import ./units { Watts }
@@ -117,6 +117,10 @@ pub fn World.fill_tank(edit self, ml: Int) {
 
 // The gauge may be wrong.
 pub fn World.read_gauge(edit self, ml: Int) { @mail.push_back(:tank(Level { ml })) }
+
+pub fn World.hush(edit self, length: Duration) {
+  @mail.push_back(:hush(HushLength { seconds: length.seconds() }))
+}
 
 // The sun rises at 6 and sets at 18.
 fn sun_watts(noon_watts: Int, time: Duration) -> Int {
