@@ -11,12 +11,13 @@ import ./planner { Outlook, Proposal }
 import ./progress {
   counted_watts, is_at_reserve, is_charging_futile, is_clear, has_fuel_for_run, is_fuel_low,
   is_fuel_wasted, is_generator_idle, is_halfway, is_within_fuel, is_generator_useless, is_ready,
-  is_stalling, is_stop_overdue,
+  is_protection_stranded, is_safe_to_hush, is_stalling, is_stop_overdue,
 }
 import ./sunshine { Forecast }
 import ./supply { Battery, confirmed }
 import ./switchboard {
-  Switchboard, begins_no_turn, keeps_figures, keeps_jobs, keeps_marks, keeps_records,
+  Switchboard, adds_no_overload, begins_no_turn, keeps_figures, keeps_jobs, keeps_marks,
+  keeps_records,
 }
 import ./tank { Tank }
 import ./units { Millilitres }
@@ -166,6 +167,25 @@ pub fn Cabin.step(edit self, message: Message?, now: Duration) -> Outcome {
   // The alarm comes when fuel is first low, and is in the log too.
   claim @is_alarm_right(tank_before.has_warned, result.notices, result.log)
 
+  // Only a `hush` message sets the end of a hush.
+  spec hush_before = old @hush
+  claim @hush.until
+    == if message is some(:hush(length)) { now + 1s * length.seconds } else { hush_before.until }
+
+  // A run is older than the hush if the generator hasn't been off or started since that began.
+  spec begins_hush = message is some(:hush(_)) and now >= hush_before.until
+  claim @hush.is_run_older
+    == ((if begins_hush { engine_before.state is not :off } else { hush_before.is_run_older })
+      and @generator.state is not :off
+      and not result.orders.has(:start_generator))
+
+  // During a hush, the generator isn't started or kept on for other work, or to fill the battery.
+  claim if result.orders.has(:start_generator) { not @is_quiet_owed(now) }
+  claim @keeps_hush(now)
+
+  // Nor is freeze protection left without it, hush or no hush.
+  claim @backs_protection(now)
+
   (appliances_before, generator_before) = (copy @board.appliances, @generator.state)
   var log = List<Event>()
   @tank.drain(@generator, now)
@@ -173,12 +193,26 @@ pub fn Cabin.step(edit self, message: Message?, now: Duration) -> Outcome {
   @board.pass_time(@config.timing, now, edit log)
   @generator.pass_time(now, edit log)
   @age_allowance(now, edit log)
+  spec allowance = @board.unmanaged_watts
+  prove if message is not some(:battery(_)) {
+    allowance
+      == if @battery is some(last) and now - last.read_at >= 30m {
+        0
+      } else {
+        old @board.unmanaged_watts
+      }
+  }
+
   @update_supply(now, edit log)
+  prove @board.unmanaged_watts == allowance
   @hush_generator(now, edit log)
+  prove @board.unmanaged_watts == allowance
   @age_figures(now, edit log)
   @pause_turns(now, edit log)
   @offer_turns(now, edit log)
+  prove @board.unmanaged_watts == allowance
   @switch_generator(now, edit log)
+  prove @board.unmanaged_watts == allowance
   @hush.follow(generator_before, @generator.state)
   @time_charging(now)
   notices = @notify(message is some(:status), edit log)
@@ -225,6 +259,25 @@ spec fn Cabin.saves_last_fuel(self, now: Duration) -> Bool {
     now - run.since < @config.generator.min_run
       or counted_watts(@board) > @board.supply.battery_watts
       or (@board.supply.spare_wh is not none and not is_halfway(@config, @board.supply.charge_wh))
+  }
+}
+
+spec fn Cabin.is_quiet_owed(self, now: Duration) -> Bool {
+  now < @hush.until and is_safe_to_hush(@board, now)
+}
+
+// Then it runs only for the shortest run of one that began in the hush, or under a load that the
+// battery can't carry.
+spec fn Cabin.keeps_hush(self, now: Duration) -> Bool {
+  if @is_quiet_owed(now) and @generator.state is :running(run) {
+    (not @hush.is_run_older and now - run.since < @config.generator.min_run)
+      or counted_watts(@board) > @board.supply.battery_watts
+  }
+}
+
+spec fn Cabin.backs_protection(self, now: Duration) -> Bool {
+  if is_protection_stranded(@config, @board, now) and @generator.state is :off | :quiet(_) {
+    now < @generator.retry_at
   }
 }
 
@@ -326,6 +379,14 @@ fn Cabin.hear(edit self, message: Message, now: Duration, edit log: List<Event>)
     }
   }
 
+  claim if message is :hush(length) {
+    @hush.until == now + 1s * length.seconds
+      and @hush.is_run_older
+        == if now < old @hush.until { old @hush.is_run_older } else { @generator.state is not :off }
+  } else {
+    identical(@hush, old @hush)
+  }
+
   // The figures in each message reach the switchboard, for the appliance that it names.
   spec before = old @board.appliances
   claim match message {
@@ -422,6 +483,22 @@ fn Cabin.outlook(self, now: Duration) -> Outlook {
 // This comes before the grants, since a job that had just been started on the generator's watts
 // would keep it on.
 fn Cabin.hush_generator(edit self, now: Duration, edit log: List<Event>) {
+  proved require @has_confirmed_supply(now)
+
+  claim @has_confirmed_supply(now)
+  claim @generator.retry_at == (old @generator).retry_at
+  claim identical(@board.appliances, old @board.appliances)
+  claim @generator.fuel_account(log, now) == (old @generator).fuel_account(old log, now)
+  claim keeps_marks(old @board.appliances, old log, @board.appliances, log)
+  claim @board.unmanaged_watts == old @board.unmanaged_watts
+  claim @generator.state == (old @generator).state
+    or (now < @hush.until
+      and (old @generator).state is :running(run)
+      and (@hush.is_run_older or now - run.since >= @config.generator.min_run)
+      and @generator.state is :stopping(stop)
+      and stop.ordered_at == now
+      and counted_watts(@board) <= @board.supply.battery_watts)
+
   if @generator.state is :running(run)
       and @outlook(now).is_generator_hushed(now - run.since)
       and @can_battery_take_over() {
@@ -434,6 +511,7 @@ fn Cabin.can_battery_take_over(self) -> Bool { @board.draw() <= @board.supply.ba
 
 fn Cabin.age_figures(edit self, now: Duration, edit log: List<Event>) {
   claim begins_no_turn(old @board.appliances, @board.appliances)
+  claim adds_no_overload(old @board, @board)
   claim @board.supply == old @board.supply
   claim keeps_jobs(old @board.appliances, @board.appliances, now)
   claim keeps_records(old @board.appliances, old log, @board.appliances, log)
@@ -447,6 +525,7 @@ fn Cabin.age_figures(edit self, now: Duration, edit log: List<Event>) {
 fn Cabin.pause_turns(edit self, now: Duration, edit log: List<Event>) {
   claim begins_no_turn(old @board.appliances, @board.appliances)
   claim @keeps_ration()
+  claim adds_no_overload(old @board, @board)
   claim @board.supply == old @board.supply
   claim keeps_jobs(old @board.appliances, @board.appliances, now)
   claim keeps_records(old @board.appliances, old log, @board.appliances, log)
@@ -458,6 +537,7 @@ fn Cabin.pause_turns(edit self, now: Duration, edit log: List<Event>) {
         and (@board.appliances[paused].is_unbreakable() or not @board.appliances[paused].has_turn())
     }
 
+    invariant adds_no_overload(old @board, @board)
     invariant begins_no_turn(old @board.appliances, @board.appliances)
     invariant keeps_figures(old @board.appliances, @board.appliances)
 
@@ -466,6 +546,7 @@ fn Cabin.pause_turns(edit self, now: Duration, edit log: List<Event>) {
 
   for index in @outlook(now).turns_starving_cycles() {
     invariant @keeps_ration()
+    invariant adds_no_overload(old @board, @board)
 
     @board.pause(index, :making_room, now, edit log)
   }
@@ -473,6 +554,7 @@ fn Cabin.pause_turns(edit self, now: Duration, edit log: List<Event>) {
 
 fn Cabin.offer_turns(edit self, now: Duration, edit log: List<Event>) {
   claim @starts_within_fuel(old @board.appliances)
+  claim adds_no_overload(old @board, @board)
   claim if (old self).keeps_ration() { @keeps_ration() }
   claim @board.supply == old @board.supply
   claim keeps_jobs(old @board.appliances, @board.appliances, now)
@@ -487,6 +569,7 @@ fn Cabin.offer_turns(edit self, now: Duration, edit log: List<Event>) {
   proposals = @outlook(now).proposals()
   for at, (index, proposal) in proposals {
     invariant is_logged_or_in_line(@board.appliances, proposals[at..])
+    invariant adds_no_overload(old @board, @board)
     invariant keeps_jobs(old @board.appliances, @board.appliances, now)
     invariant keeps_figures(old @board.appliances, @board.appliances)
     invariant are_turns_offered(old @board.appliances, @board.appliances, proposals)
@@ -510,6 +593,7 @@ fn Cabin.offer_turns(edit self, now: Duration, edit log: List<Event>) {
           for other in offer.pause {
             invariant is_logged_or_in_line(@board.appliances, proposals[at + 1..])
             invariant not is_clear(@board)
+            invariant adds_no_overload(old @board, @board)
             invariant keeps_jobs(old @board.appliances, @board.appliances, now)
             invariant keeps_figures(old @board.appliances, @board.appliances)
             invariant are_turns_offered(old @board.appliances, @board.appliances, proposals)
@@ -563,10 +647,13 @@ fn Cabin.switch_generator(edit self, now: Duration, edit log: List<Event>) {
   }
 
   claim @keeps_reserve_charged(now) and @spares_fuel(now)
+  claim @keeps_hush(now) and @backs_protection(now)
   claim if (old self).keeps_ration() { @keeps_ration() and @saves_last_fuel(now) }
   claim if @generator.is_burning() { (old @generator).is_burning() }
   claim if @generator.state is :starting(_) and @generator.state != (old @generator).state {
-    @may_start_generator(now) and not is_fuel_wasted(@config, @board, @tank)
+    @may_start_generator(now)
+      and not is_fuel_wasted(@config, @board, @tank)
+      and not @is_quiet_owed(now)
   }
 
   claim if is_at_reserve(@board) and (old @generator).state is :running(_) {

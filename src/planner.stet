@@ -7,8 +7,9 @@ import ./events { Delay, Need }
 import ./hush { Hush }
 import ./progress {
   counted_watts, has_charge_for, is_at_reserve, is_charging_futile, is_clear, is_fuel_wasted,
-  is_generator_idle, is_halfway, is_within_fuel, is_generator_useless, is_ready, lacks_fuel,
-  surge_wh,
+  is_generator_idle, is_halfway, is_within_fuel, is_generator_useless, is_protection_stranded,
+  is_ready, is_reserve_clear, is_safe_to_hush, turn_wh, used_wh, watt_hours, is_stranded,
+  lacks_fuel, surge_wh,
 }
 import ./sunshine { Forecast }
 import ./switchboard { Switchboard }
@@ -94,6 +95,7 @@ spec fn Outlook.is_fair(self, place: Place) -> Bool {
   place.index < @board.appliances.size
     and place.priority == @board.appliances[place.index].priority
     and @board.appliances[place.index].job() == place.job
+    and @board.appliances[place.index].is_waiting()
     and place.start_by <= place.job.deadline - (time_to_start + place.job.remaining)
 }
 
@@ -168,6 +170,10 @@ fn Outlook.hold(self, place: Place) -> Delay? {
     result is none
   }
 
+  claim if @is_fair(place) and is_stranded(@config, @board, @board.appliances[place.index], @now) {
+    result is none
+  }
+
   claim if result is none {
     is_within_fuel(@config, @board.supply, @tank, @is_burning, place.priority, place.job)
   }
@@ -239,6 +245,12 @@ fn Outlook.is_too_big(self, place: Place) -> Bool {
     not result
   }
 
+  claim if place.priority is :freeze_protection
+      and counted_watts(@board) + place.job.surge_watts
+        <= @board.supply.battery_watts + @config.generator.watts {
+    not result
+  }
+
   supply = @board.supply
   room = @config.generator.watts - @lasting_watts(place)
   if place.job.surge_watts > supply.battery_watts + room { return true }
@@ -281,6 +293,8 @@ pub fn Outlook.generator_need(self, time_off: Duration) -> Need? {
 
   claim if is_generator_useless(@board, @charging, @now) and is_too_soon { result is none }
   claim if is_fuel_wasted(@config, @board, @tank) { result is none }
+  claim if @now < @hush.until and is_safe_to_hush(@board, @now) { result is none }
+  claim if is_protection_stranded(@config, @board, @now) { result is not none }
 
   may_charge = not @has_given_up_charging() or time_off >= @config.generator.max_charge
   if may_charge and @is_reserve_threatened() { return :reserve_threatened }
@@ -293,6 +307,8 @@ pub fn Outlook.generator_need(self, time_off: Duration) -> Need? {
     every place in line { @hold(place) is some(:starting_up | :too_big) }
   }
 
+  prove every place in line { @is_fair(place) }
+  prove if @now < @hush.until and is_safe_to_hush(@board, @now) { line.size == 0 }
   if line.any(place => @is_due(place) and @needs_generator(place)) { return :deadline }
   piled_wh = @piled_up_work(line)
   if piled_wh > 0 and piled_wh >= @config.batch_wh { :work_piled_up } else { none }
@@ -318,7 +334,19 @@ fn Outlook.piled_up_work(self, line: [Place]) -> Int {
 }
 
 fn Outlook.is_reserve_threatened(self) -> Bool {
-  @would_reach_reserve(max(lookahead, @time_to_end_cycles()), 0)
+  claim if is_at_reserve(@board) { result }
+  claim if is_reserve_clear(@board, @now) or is_fuel_wasted(@config, @board, @tank) { not result }
+
+  span = max(lookahead, @time_to_end_cycles())
+  prove if is_reserve_clear(@board, @now) and @board.supply.spare_wh is some(spare_wh) {
+    0 <= used_wh(@board, @now, span) <= spare_wh
+  }
+
+  prove if is_fuel_wasted(@config, @board, @tank) and @board.supply.spare_wh is some(spare_wh) {
+    span == 15m and 0 <= spare_wh and @running_energy(span) <= spare_wh
+  }
+
+  @would_reach_reserve(span, 0)
 }
 
 // Whether the reserve would be threatened once these jobs had started.
@@ -330,6 +358,11 @@ fn Outlook.would_threaten_reserve(self, jobs: [Job]) -> Bool {
 
 // Whether what's running, and this much more energy, would reach the reserve in this time.
 fn Outlook.would_reach_reserve(self, span: Duration, extra_wh: Int) -> Bool {
+  claim if is_at_reserve(@board) { result }
+  claim if result {
+    @board.supply.spare_wh is some(spare) and spare < max(@running_energy(span) + extra_wh, 0)
+  }
+
   spare_wh = @board.supply.spare_wh else return false
   spare_wh < max(@running_energy(span) + extra_wh - @forecast.energy(@now, @now + span), 0)
 }
@@ -376,6 +409,12 @@ pub fn Outlook.is_generator_done(self, run_time: Duration) -> Bool {
 
 // Whether a hush calls for the generator, which has run for this long, to be stopped.
 pub fn Outlook.is_generator_hushed(self, run_time: Duration) -> Bool {
+  spec is_time =
+    @now < @hush.until and (@hush.is_run_older or run_time >= @config.generator.min_run)
+  claim if result { is_time }
+  claim if is_time and is_safe_to_hush(@board, @now) { result }
+  claim if is_at_reserve(@board) and not is_charging_futile(@board, @charging) { not result }
+
   has_had_min_run = run_time >= @config.generator.min_run
   if not @hush.is_on(@now) or not (has_had_min_run or @hush.is_run_older) { return false }
 
@@ -389,6 +428,8 @@ pub fn Outlook.is_generator_hushed(self, run_time: Duration) -> Bool {
 // Whether a cycle would reach the reserve if the sunshine got no stronger than it is now. What's
 // expected later may add up to enough, and still come too late for it.
 fn Outlook.needs_later_sun(self) -> Bool {
+  claim if is_reserve_clear(@board, @now) { not result }
+
   spare_wh = @board.supply.spare_wh else return false
   spans = @turns().filter(turn => not turn.job.can_pause).map(turn => turn.remaining(@now))
   spans.any(span => spare_wh < @running_energy(span) - energy(@forecast.watts(@now), span))
@@ -396,11 +437,21 @@ fn Outlook.needs_later_sun(self) -> Bool {
 
 // Whether the freeze protection that's about to start would call for the generator, if it were off.
 fn Outlook.is_needed_for_protection(self) -> Bool {
+  claim if is_safe_to_hush(@board, @now) { not result }
+
   places = @line().filter(
     place => place.priority is :freeze_protection
       and @hold(place) is none | some(:starting_up)
       and not @is_too_big(place)
   )
+  prove every place in places {
+    @is_fair(place) and @board.appliances[place.index].is_waiting()
+  }
+
+  prove if places.size > 0 {
+    places[0].priority is :freeze_protection and not is_safe_to_hush(@board, @now)
+  }
+
   jobs = places.map(place => place.job)
   room = @board.supply.battery_watts - jobs.sum(job => job.steady_watts)
   places.any(place => @turns_to_pause(place, room + place.job.steady_watts) is none)
@@ -422,9 +473,14 @@ fn Outlook.can_share_run(self, place: Place) -> Bool {
 // Returns the less important turns to pause so that this job fits in this supply, or none if that
 // wouldn't be enough.
 fn Outlook.turns_to_pause(self, place: Place, supply_watts: Int) -> List<Size>? {
+  claim if place.job.surge_watts > supply_watts { result is none }
+
   var missing_watts = @settled_watts() + place.job.surge_watts - supply_watts
   var candidates = List<(Size, Priority, Turn)>()
   for index, unit in @board.appliances {
+    invariant candidates.sum(entry => entry.2.job.steady_watts)
+      <= @board.appliances[..index].sum(earlier => earlier.settled_watts())
+
     if unit.state is :granted(turn)
         and turn.job.can_pause
         and place.priority.outranks(unit.priority) {
@@ -435,6 +491,9 @@ fn Outlook.turns_to_pause(self, place: Place, supply_watts: Int) -> List<Size>? 
   candidates.sort_by(((_, priority, turn)) => (Int(priority), turn.job.steady_watts))
   var chosen = List<Size>()
   while missing_watts > 0 {
+    invariant missing_watts - candidates.sum(entry => entry.2.job.steady_watts)
+      >= place.job.surge_watts - supply_watts
+
     (index, _, turn) = try candidates.pop()
     chosen.push(index)
     missing_watts -= turn.job.steady_watts
@@ -558,14 +617,28 @@ fn Outlook.time_to_end_cycles(self) -> Duration {
 // The energy that what's running now will need in this much time. A rationed turn needs none, since
 // it's paused at halfway, and mustn't be the reason for a generator run.
 fn Outlook.running_energy(self, span: Duration) -> Int {
-  @energy_with(
-    @board.appliances.filter_map(unit => if @is_rationed(unit) { none } else { unit.turn() }),
-    span,
-  )
+  claim result <= used_wh(@board, @now, span)
+
+  turns = @board.appliances.filter_map(unit => if @is_rationed(unit) { none } else { unit.turn() })
+  prove turns.sum(turn => turn_wh(turn, @now, span))
+    <= @board.appliances.sum(unit => if unit.state is :granted(turn) {
+      turn_wh(turn, @now, span)
+    } else {
+      0
+    })
+
+  @energy_with(turns, span)
 }
 
 // The energy that these turns and the background will use in this much time.
 fn Outlook.energy_with(self, turns: [Turn], span: Duration) -> Int {
+  claim result
+    == watt_hours(@background_watts(), span) + turns.sum(turn => turn_wh(turn, @now, span))
+
+  prove every turn in turns {
+    energy(turn.job.steady_watts, min(turn.remaining(@now), span)) == turn_wh(turn, @now, span)
+  }
+
   energy(@background_watts(), span)
     + turns.sum(turn => energy(turn.job.steady_watts, min(turn.remaining(@now), span)))
 }

@@ -3,7 +3,7 @@
 //
 // These are only for claims. They cover the plain cases, and share no code with the planner, which
 // acts in many others too.
-import ./appliance { Appliance, Job }
+import ./appliance { Appliance, Job, Turn }
 import ./charging { Charging }
 import ./config { Config, Priority }
 import ./generator
@@ -172,4 +172,65 @@ pub spec fn is_generator_useless(board: Switchboard, charging: Charging, now: Du
         and is_at_reserve(board)
         and now >= unit.retry_at)
   }
+}
+
+// No freeze protection is waiting, and the reserve is safe.
+pub spec fn is_safe_to_hush(board: Switchboard, now: Duration) -> Bool {
+  is_reserve_clear(board, now) and every unit in board.appliances {
+    not (unit.priority is :freeze_protection and unit.is_waiting())
+  }
+}
+
+// What's running wouldn't reach the reserve in 15 minutes, or before the unbreakable cycles end,
+// even with no sunshine. Without a fresh reading, nothing shows that it would.
+pub spec fn is_reserve_clear(board: Switchboard, now: Duration) -> Bool {
+  spare_wh = board.supply.spare_wh else return true
+  used_wh(board, now, 15m) <= spare_wh and every unit in board.appliances {
+    if unit.state is :granted(turn) and not turn.job.can_pause {
+      used_wh(board, now, turn.remaining(now)) <= spare_wh
+    }
+  }
+}
+
+// What the turns, and the draw that can't be switched off, will use in this much time.
+pub spec fn used_wh(board: Switchboard, now: Duration, time: Duration) -> Int {
+  watt_hours(board.appliances.sum(unit => unit.stuck_watts()) + board.unmanaged_watts, time)
+    + board.appliances.sum(unit => if unit.state is :granted(turn) {
+      turn_wh(turn, now, time)
+    } else {
+      0
+    })
+}
+
+pub spec fn turn_wh(turn: Turn, now: Duration, time: Duration) -> Int {
+  claim result >= 0
+
+  watt_hours(turn.job.steady_watts, min(turn.remaining(now), time))
+}
+
+pub spec fn watt_hours(watts: Int, time: Duration) -> Int {
+  (watts * max(time, 0s).round_up(1s).seconds()).ceil_div(3600)
+}
+
+// It's freeze protection that's ready and due, and that the supply can't start without the
+// generator.
+pub spec fn is_stranded(
+  config: Config,
+  board: Switchboard,
+  unit: Appliance,
+  now: Duration,
+) -> Bool {
+  :waiting(job) = unit.state else return false
+  time_to_start = config.generator.start + config.timing.answer + config.timing.surge
+  unit.priority is :freeze_protection
+    and now >= config.timing.answer
+    and now >= unit.retry_at
+    and now >= job.deadline - (time_to_start + job.remaining)
+    and job.surge_watts > board.supply.watts()
+    and counted_watts(board) + job.surge_watts
+      <= board.supply.battery_watts + config.generator.watts
+}
+
+pub spec fn is_protection_stranded(config: Config, board: Switchboard, now: Duration) -> Bool {
+  any unit in board.appliances { is_stranded(config, board, unit, now) }
 }

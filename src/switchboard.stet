@@ -54,6 +54,10 @@ pub type Switchboard {
   claim every method except [request] { keeps_requests((old self).appliances, @appliances) }
   // Only a grant begins a turn.
   claim every method except [grant] { begins_no_turn((old self).appliances, @appliances) }
+  // Nothing that the worker decides makes what's counted more than the supply.
+  claim every method except [hear, pass_time, read_meter, set_supply] {
+    adds_no_overload(old self, self)
+  }
   // No job waits for a turn, or is given one, with no time to run.
   claim have_time_to_run(@appliances)
   // Each wait is logged afresh.
@@ -96,6 +100,14 @@ pub spec fn keeps_figures(before: [Appliance], after: [Appliance]) -> Bool {
         and job.can_pause == earlier.can_pause
     }
   }
+}
+
+pub spec fn adds_no_overload(before: Switchboard, after: Switchboard) -> Bool {
+  excess_watts(before) > 0 or excess_watts(after) <= 0
+}
+
+spec fn excess_watts(board: Switchboard) -> Int {
+  board.appliances.sum(unit => unit.draw()) + board.unmanaged_watts - board.supply.watts()
 }
 
 spec fn keeps_cycles(before: [Appliance], after: [Appliance]) -> Bool {
