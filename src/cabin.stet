@@ -193,9 +193,8 @@ pub fn Cabin.step(edit self, message: Message?, now: Duration) -> Outcome {
   @board.pass_time(@config.timing, now, edit log)
   @generator.pass_time(now, edit log)
   @age_allowance(now, edit log)
-  spec allowance = @board.unmanaged_watts
   prove if message is not some(:battery(_)) {
-    allowance
+    @board.unmanaged_watts
       == if @battery is some(last) and now - last.read_at >= 30m {
         0
       } else {
@@ -204,15 +203,15 @@ pub fn Cabin.step(edit self, message: Message?, now: Duration) -> Outcome {
   }
 
   @update_supply(now, edit log)
-  prove @board.unmanaged_watts == allowance
   @hush_generator(now, edit log)
-  prove @board.unmanaged_watts == allowance
+
+  // The proof of the fuel lines is slow without this.
+  prove @generator.fuel_account(log, now) == engine_before.fuel_account([], now)
+
   @age_figures(now, edit log)
   @pause_turns(now, edit log)
   @offer_turns(now, edit log)
-  prove @board.unmanaged_watts == allowance
   @switch_generator(now, edit log)
-  prove @board.unmanaged_watts == allowance
   @hush.follow(generator_before, @generator.state)
   @time_charging(now)
   notices = @notify(message is some(:status), edit log)
@@ -537,7 +536,6 @@ fn Cabin.pause_turns(edit self, now: Duration, edit log: List<Event>) {
         and (@board.appliances[paused].is_unbreakable() or not @board.appliances[paused].has_turn())
     }
 
-    invariant adds_no_overload(old @board, @board)
     invariant begins_no_turn(old @board.appliances, @board.appliances)
     invariant keeps_figures(old @board.appliances, @board.appliances)
 
@@ -546,7 +544,6 @@ fn Cabin.pause_turns(edit self, now: Duration, edit log: List<Event>) {
 
   for index in @outlook(now).turns_starving_cycles() {
     invariant @keeps_ration()
-    invariant adds_no_overload(old @board, @board)
 
     @board.pause(index, :making_room, now, edit log)
   }

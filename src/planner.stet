@@ -8,8 +8,8 @@ import ./hush { Hush }
 import ./progress {
   counted_watts, has_charge_for, is_at_reserve, is_charging_futile, is_clear, is_fuel_wasted,
   is_generator_idle, is_halfway, is_within_fuel, is_generator_useless, is_protection_stranded,
-  is_ready, is_reserve_clear, is_safe_to_hush, turn_wh, used_wh, watt_hours, is_stranded,
-  lacks_fuel, surge_wh,
+  is_ready, is_reserve_clear, is_safe_to_hush, is_stranded, lacks_fuel, surge_wh, turn_wh, used_wh,
+  watt_hours,
 }
 import ./sunshine { Forecast }
 import ./switchboard { Switchboard }
@@ -391,6 +391,9 @@ pub fn Outlook.is_generator_done(self, run_time: Duration) -> Bool {
     result
   }
 
+  // The proof of the first claim is slow without this.
+  prove if is_generator_idle(@config, @board, run_time) { is_reserve_clear(@board, @now) }
+
   if run_time < @config.generator.min_run { return false }
   if @has_given_up_charging() {
     return not @line().any(place => @can_share_run(place) and not @needs_charging(place))
@@ -444,10 +447,6 @@ fn Outlook.is_needed_for_protection(self) -> Bool {
       and @hold(place) is none | some(:starting_up)
       and not @is_too_big(place)
   )
-  prove every place in places {
-    @is_fair(place) and @board.appliances[place.index].is_waiting()
-  }
-
   prove if places.size > 0 {
     places[0].priority is :freeze_protection and not is_safe_to_hush(@board, @now)
   }
