@@ -103,6 +103,30 @@ def a_level_that_survives_sigkill():
     assert status == {"type": "status", "fuel_ml": 2, "turns": [], "waiting": []}, status
 
 
+def a_hush_that_runs_out():
+    arguments = command({"saw": "optional"}, "hush")
+    with subprocess.Popen(arguments, stdin=subprocess.PIPE, stdout=subprocess.PIPE, text=True) as worker:
+        def send(*messages):
+            for message in messages:
+                print(json.dumps(message), file=worker.stdin, flush=True)
+
+        def expect(wanted):
+            assert json.loads(worker.stdout.readline())["type"] == wanted
+
+        expect("stop")
+        began = time.monotonic()
+        send(BATTERY, {"type": "generator", "state": "running"}, {"type": "hush", "seconds": 5})
+        expect("stop_generator")
+        send({"type": "generator", "state": "off"}, request("saw", 4200, 1400, 600, 600))
+        expect("start_generator")
+        assert time.monotonic() - began >= 5
+
+        worker.stdin.close()
+        assert worker.wait() == 0
+
+    assert [line["seconds"] for line in read_log("hush") if line["event"] == "hush"] == [5]
+
+
 def the_largest_numbers_and_many_messages():
     names = [f"tool{number}" for number in range(50)]
     year = 365 * 86400
@@ -115,6 +139,7 @@ def the_largest_numbers_and_many_messages():
     messages += [BATTERY] * 20000
     messages += [{"type": "tank", "ml": ml} for ml in range(0, 10**9 + 1, 10**5)]
     messages += [{"type": "status"}] * 10000
+    messages += [{"type": "hush", "seconds": 86400}, {"type": "generator", "state": "running"}] * 2000
     arguments = command(dict.fromkeys(names, "optional"), "large")
     with subprocess.Popen(arguments, stdin=subprocess.PIPE, stdout=subprocess.DEVNULL, text=True) as worker:
         time.sleep(3)  # The planner does little until the opening stops have had their time.
@@ -130,4 +155,5 @@ def the_largest_numbers_and_many_messages():
 a_generator_run_ended_by_sigterm()
 a_broken_log_and_nobody_reading_standard_error()
 a_level_that_survives_sigkill()
+a_hush_that_runs_out()
 the_largest_numbers_and_many_messages()
