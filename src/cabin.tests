@@ -1153,6 +1153,17 @@ test "during a hush, the reserve and freeze protection start the generator when 
   }
 }
 
+test "a hush doesn't delay a start for a threat that's ahead, or for a heat trace beside a wash" {
+  var bench = washing_bench()
+  _ = bench.hush(each(0s, 8h))
+  if each(false, true) {
+    // The wash still needs 1496 Wh at the first reading, and 1494 at the second.
+    expect bench.charge(3556) == "" and bench.charge(3553) == "start generator"
+  } else {
+    expect bench.ask("heat_trace", 751, 20m) == "start generator"
+  }
+}
+
 test "during a hush, a heavy job that's due runs on the battery" {
   var bench = ready_bench()
   expect bench.hush(8h) + bench.ask("washer", 1200, 2h, deadline: 3h) + bench.wait(58m) == ""
