@@ -7,9 +7,10 @@
   is to pause what can pause, and grant nothing new that needs the generator.
 - **Should a hush stop the generator under a cycle that's counting on the forecast?** The reserve
   isn't threatened then, so here it does. If the sun fails, as with snow on the panels, the cycle is
-  broken at the reserve, and that can happen again on each run until the hush ends. It did in 17 of
-  200 generated cabins with a 12-hour hush and a wholly wrong forecast. It takes a hush in daylight.
-  The alternative is to keep the generator on until the battery alone can see the cycle through.
+  broken at the reserve, and that can happen again on each run until the hush ends. With a wholly
+  wrong forecast it did in 17 of 200 generated cabins for a 12-hour hush at any time of day, and in
+  none for a hush from ten until seven. The alternative is to keep the generator on until the
+  battery alone can see the cycle through.
 
 ## Rules that must always hold
 1. The appliances that have a turn, with their starting surges, never draw more than the supply
