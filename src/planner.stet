@@ -391,9 +391,6 @@ pub fn Outlook.is_generator_done(self, run_time: Duration) -> Bool {
     result
   }
 
-  // The proof of the first claim is slow without this.
-  prove if is_generator_idle(@config, @board, run_time) { is_reserve_clear(@board, @now) }
-
   if run_time < @config.generator.min_run { return false }
   if @has_given_up_charging() {
     return not @line().any(place => @can_share_run(place) and not @needs_charging(place))
