@@ -104,3 +104,113 @@ README.md or NOTES.md allows each of these, or doesn't rule it out, but each cou
 I also tried these limits that README.md or NOTES.md gives, and they're as described: a wash that
 goes on beside a kettle at 4200 W on a 3000 W inverter, both lapses, a wild figure from an appliance
 that won't stop (freeze protection stays off), and a restart that forgets the hush.
+
+## 2027-01-09, a second look (6526c81)
+
+I looked where the review above didn't: small generators, how the charge is shared out, appliances
+that jam or go silent, kettles, low fuel and frozen batteries. I drove `Cabin.step` from a simulated
+cabin, on the cases below and on 1,400 generated cabins. No run panicked, and in the 800 where I
+checked it, freeze protection was never over a minute late while the generator worked. The built
+program was sound on a line of 100 MB, deep nesting, a forecast of three million hours, the largest
+numbers, a flood of 400,000 lines, one socket as both input and output, and a moved log.
+
+Each bug's order, or the lack of one, was seen in the built program, and the hours that follow it in
+the simulation. The inputs are written as above, and each `stop` is answered by `off`.
+
+### Bugs
+
+**1. One cycle is broken over and over, and the generator never stops.** It needs no hush, no
+forecast and no failure. Set `generator.watts` to 1000.
+
+    battery 3000 0
+    generator running
+    request washer 1800/1400 7200 7200 cycle
+    request heat_trace 600/600 1200 1800       (and again every hour)
+    done heat_trace
+    battery 2059 1400
+    battery 2862 0
+
+- Right: the wash is finished in the end, and the generator stops. NOTES.md lets freeze protection
+  break a cycle, but says that a late job still runs, and README.md that each job the cabin could
+  carry is finished. From 3400 Wh, this wash finishes at its first try.
+- Seen: `stop washer` (`reserve`), and then `start washer` at 2862 Wh, less than it had just failed
+  with. In 72 hours it was broken 28 times and never finished, and the generator ran throughout (86
+  litres). It never finished in 9 of 144 mixes of generator, wash and heat trace.
+
+**2. The pump waits for days as `low_charge`, with the battery full and the generator running.** Set
+`generator.watts` to 1000.
+
+    battery 10000 0
+    request heat_trace 400/400 604800 608400 cycle
+    generator running
+    request pump 2100/700 300 300
+
+- Right: `start pump`. It's essential and due, it fits, and it would take about 10 Wh of the 7,940
+  above the reserve, which the generator puts back in a minute. So the reason isn't true either.
+- Seen: no order for 88 hours. With the heat trace marked `can_pause`, the pump starts at once.
+- The example's own generator does it too: beside `heat_trace 1000/1000 172800 176400 cycle`, a `saw
+  2400/2400 600 600` waited 28 hours.
+
+**3. Optional work takes the charge that the pump is waiting for.** It hurts whenever the generator
+can't make up for it, as in a hush or a breakdown.
+
+    hush 32400
+    battery 2300 0
+    request pump 2100/700 1800 1800
+    request saw 600/600 300 900                (and again every 15 minutes)
+
+- Right: the saw waits. The pump is due, and NOTES.md says that it goes ahead of optional work.
+- Seen: the pump waits as `low_charge`, and the saw is started. With 200 W of sun, the saw ran 36
+  times in nine hours and the pump never did. Without the saw, the pump starts after 35 minutes.
+- Nor does a saw that's on give way: `hush 32400`, `battery 2600 0`, `request saw 1400/1400 1200
+  1200`, `request pump 1400/700 1800 1800`. There's charge for either one. The saw isn't paused and
+  uses it, and the pump is nine hours late.
+
+**4. An opening `stop` that isn't answered is never repeated.** Start the worker while the washer is
+on, as after a crash, and let it miss its `stop`. Then send `battery 2500 600`, `battery 2050 600`
+and `battery 1500 600`, 25 seconds apart.
+
+- Right: `stop washer` again after ten seconds. NOTES.md says that an order to stop is repeated
+  until it's answered, and that only freeze protection gets the reserve.
+- Seen: `start_generator`, but no second `stop` and no `not_stopping` in the log, even 500 Wh into
+  the reserve.
+
+**5. A kettle ends the pump's turn.**
+
+    battery 6000 0
+    request washer 1800/600 7200 7200 cycle
+    request pump 2100/700 900 3600
+    battery 5990 3000
+
+- Right: the pump goes on. The load fits, the charge is nearly 4000 Wh above the reserve, and
+  NOTES.md says that draw which the worker didn't grant ends no turn.
+- Seen: `stop pump` (`making_room`), and `start_generator`. The pump was started again as soon as
+  the generator ran.
+
+### For the owner to decide
+
+README.md or NOTES.md allows each of these, or doesn't rule it out, but each could hurt. All but the
+last were seen in the simulation.
+
+1. **A generator that you switch off by hand is told to start 30 seconds later,** if it's still
+   needed. You could be refuelling it, and a hush doesn't prevent that at the reserve. Should there
+   be a message that keeps it off?
+2. **A heat trace that restarts during its turn isn't heard.** If it sends no `off`, its requests
+   are ignored. One that restarted an hour into a 24-hour run was off for 23 hours, asking every
+   minute, with the meter at 0 W and nothing in the log.
+3. **A jammed pump that needs the generator burns 17 litres a day.** It's given up, asks again, and
+   starts another run. A pump of 4200/700 took 57 runs and 14 hours in one day, with a full battery.
+4. **A dead meter and one silent appliance keep the generator on for good.** With the washer
+   unplugged during its turn, it ran for 47.9 hours of 48, where the heat trace needed 16.
+5. **An unplugged appliance stays counted while a heat trace is on.** Beside one of 800 W, a silent
+   1400 W saw was never presumed off. Each pump run then took a generator run: 16 in two days, not 4.
+6. **A frozen battery at the reserve means no water, though the generator is running.** At 2050 Wh
+   it ran for 48 hours for a 300 W heat trace, and the pump got none of the other 2700 W.
+7. **Three minutes of kettle during a wash start the generator,** as in bug 5. It ran for 82
+   minutes, or for 15 in a hush, although the battery had ample charge for both.
+8. **The generator can be stopped and started again within seconds, with no hush.** It happens as a
+   long heat trace that can't pause comes within the battery's reach, and costs a run at full charge.
+9. **A good run doesn't clear the generator's failures.** After two failed starts and three hours of
+   running, one stall was its third "in a row", and it rested ten minutes while the reserve was used.
+10. **One unusable copy of the level keeps the other from being saved.** With a folder in place of
+    either file, `tank` 1000 was logged as `level_not_saved`, and a restart brought back 20000.
