@@ -941,3 +941,30 @@ test "a generator that was told to start is stopped when it says that it's runni
     expect answers(lines) == [start_generator, idle_status(none), stop_generator, idle_status(none)]
   })
 }
+
+// The cases below are the owner's, for five faults.
+test "a washer that misses its opening stop after a crash is told again until it answers"
+    with scenarios {
+  with_fuel_cabin(fuel_json, () => {
+    crashed = ready_worker()
+    for line in [asks("washer", 1800, 600, 2h, false, deadline: 2h), running("washer", 600)] {
+      send(crashed, line)
+    }
+
+    crashed.signal(:kill)
+    _ = crashed.wait_for_exit(1s)
+
+    process = start_command("cabin.json state")
+    for name in ["heat_trace", "pump", "saw"] { send(process, saw_off.replace("saw", name)) }
+    send(process, meter(600, charge_wh: 2500))
+    for stops in 1..=3 {
+      wait(if stops == 1 { 59s } else { 1m })
+      expect process.stdout().count(stop("washer")) == stops
+    }
+
+    send(process, saw_off.replace("saw", "washer"))
+    wait(10m)
+    expect process.stdout().count(`"stop"`) == 6
+    expect logged().count(name => name == "not_stopping") == 1
+  })
+}
