@@ -38,6 +38,7 @@
 13. The level never rises without a `tank` message, except by what a crash forgets.
 14. During a hush, only a threatened reserve or freeze protection starts the generator.
 15. A hush never delays a start of the generator for either of those.
+16. An appliance that misses a stop is told again, even after a restart.
 
 ## Other rules
 - An unbreakable cycle is stopped if the supply fails or the battery reaches the reserve, and is

@@ -2,7 +2,7 @@
 // log, and shares no code with the worker.
 import ./cabin { Cabin, Outcome }
 import ./config { Config, Engine }
-import ./events { Event, GeneratorStarting, HushLength, Stopped }
+import ./events { About, Event, GeneratorStarting, HushLength, Stopped }
 import ./generator
 import ./messages { GeneratorReport, Message, Named, Request, Running, Status, Sunshine }
 import ./supply { Reading }
@@ -80,11 +80,15 @@ data Seen {
 // An appliance's rest after a failure, and how often its present job has failed.
 data Rest { until: Duration = 0s, failures: Int = 0 }
 
+// An order to stop that an appliance hasn't answered, and when it was last given.
+data Unanswered { at: Duration, is_opening: Bool }
+
 type Referee {
   cabin: Cabin,
   now: Duration = 10s,
   seen: Map<Text, Seen>,
   rests: Map<Text, Rest> = Map(),
+  unanswered: Map<Text, Unanswered>,
   level: Level = :full,
   read_at: Duration? = none,
   engine_heard_at: Duration? = none,
@@ -109,7 +113,11 @@ fn Referee.new() -> Referee {
     generator: Engine { watts: 3000, fuel_ml_per_hour: 1200, reserve_ml: 4000 },
   }
 
-  Referee { cabin: Cabin.new(config), seen: Map.of(Name.all, name => ("{name.name}", Seen {})) }
+  Referee {
+    cabin: Cabin.new(config),
+    seen: Map.of(Name.all, name => ("{name.name}", Seen {})),
+    unanswered: Map.of(Name.all, name => ("{name.name}", Unanswered { at: 0s, is_opening: true })),
+  }
 }
 
 fn Referee.is_fresh(self, heard_at: Duration?) -> Bool { heard_at is some(at) and @now - at < 60s }
@@ -187,6 +195,8 @@ fn Referee.send(edit self, message: Message?) {
 
   if not @is_fresh(@engine_quiet_since) { @engine_quiet_since = none }
   @follow_orders(outcome)
+  @follow_answers(message, outcome.log)
+  @check_stops(outcome)
   if @most_ml is some(ml) and ml <= 4000 { @check_low_fuel(outcome) }
   if @now < @hush_end and outcome.orders.has(:start_generator) { @check_hushed_start(outcome) }
   if outcome.notices.last() is some(:status(status)) { @check_status(status) }
@@ -196,6 +206,40 @@ fn Referee.send(edit self, message: Message?) {
   for name, seen in @seen {
     expect not seen.has_turn or name == "heat_trace" or @is_reserve_safe()  // Rule 2
     expect seen.job_watts is none or seen.has_turn or seen.is_delay_logged  // Rule 7
+  }
+}
+
+fn Referee.follow_answers(edit self, message: Message?, log: [Event]) {
+  match message {
+    some(:off(from) | :done(from) | :failed(from)) => _ = @unanswered.swap_remove(from.appliance)
+    some(:running(from)) =>
+      @unanswered.retain((name, stop) => name != from.appliance or not stop.is_opening)
+    else => {}
+  }
+
+  @unanswered.retain((name, _) => not log.has(:presumed_off(About { appliance: name })))
+}
+
+// Rule 16, for a stop of any kind.
+fn Referee.check_stops(edit self, outcome: Outcome) {
+  for order in outcome.orders {
+    if order is :start(start) and @unanswered.swap_remove(start.appliance) is some(last) {
+      expect last.is_opening and @now - last.at >= 10s
+    }
+
+    :stop(stop) = order else continue
+    edit last =
+      @unanswered.get_or_insert(stop.appliance, Unanswered { at: @now, is_opening: false })
+    if last.is_opening {
+      expect @now - last.at >= 60s
+      expect outcome.log.has(:not_stopping(About { appliance: stop.appliance })) == (last.at == 0s)
+    }
+
+    last.at = @now
+  }
+
+  for _, stop in @unanswered {
+    expect @now - stop.at < if stop.is_opening { 60s } else { 10s }
   }
 }
 
