@@ -94,9 +94,9 @@
 - The first `running` from an appliance that has no turn, and isn't being stopped, holds up other
   starts as `staggered`, for `surge_seconds` or until it's off. That includes the opening seconds.
   It's counted for just the watts that it reports, and ends no other turn unless it won't stop.
-- An order to stop is repeated until it's answered. A silent appliance counts as off once a report's
-  lifetime has passed and the whole cabin draws no more than half of its steady watts. A generator
-  that was told to stop counts as off after that much silence.
+- Any stop but an opening one is repeated after each `answer_seconds`, until it's answered. A silent
+  appliance counts as off once a report's lifetime has passed and the whole cabin draws no more than
+  half of its steady watts. A generator that was told to stop counts as off after that much silence.
 - The generator's stop, first or repeated, waits until the battery can take over. Meanwhile a quiet
   generator is taken to burn fuel, is started again if it's needed, and is supply again once it says
   that it's running. One that was told to stop is supply again only if it says so after the time to
@@ -121,6 +121,8 @@
 - Nothing is kept between runs of the worker but the log and the fuel level. It begins by stopping
   every appliance, and grants nothing until they've had time to answer. It counts no watts for those
   opening stops, so they don't keep a reading from lowering the allowance for ungranted draw.
+- The wait after a repeat of an opening stop holds back only that appliance's own start. Its job
+  counts as before in all else, such as whether the generator is needed.
 - For the fuel rules, the generator is running for as long as the `fuel` lines count it: not while
   it's only starting, but after a stop until it's off.
 - A job that's short of fuel needs room on the battery for its surge beside the other turns' steady

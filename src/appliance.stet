@@ -93,6 +93,9 @@ pub data Appliance {
   // When its rest after a failure ends. It's the motor that rests, so a new job has to wait too.
   retry_at: Duration = 0s,
   delay: Delay = :starting_up,  // why it was last postponed
+  // When it was last given the stop that the worker begins with, until it answers or gets a turn.
+  // It's most likely off, so that counts for no watts.
+  opening_stop_at: Duration? = 0s,
 }
 
 pub type Report = running(Watts) | off | done | failed
@@ -241,6 +244,11 @@ pub fn Appliance.stuck_watts(self) -> Watts {
   if @state is :stopping(stop) and stop.is_ignored { stop.watts() } else { 0 }
 }
 
+// Whether it's within its time to answer a repeat of the opening stop.
+pub fn Appliance.owes_answer(self, timing: Timing, now: Duration) -> Bool {
+  @opening_stop_at is some(at) and at > 0s and now - at < timing.answer
+}
+
 // Appliances repeat a request until it's granted. So one that comes during a turn is an echo, and
 // repeating one can't push its deadline back.
 pub fn Appliance.request(edit self, asked: Job) {
@@ -305,6 +313,7 @@ pub fn Appliance.start(edit self, now: Duration, edit log: List<Event>) {
   :waiting(job) = @state else panic("only a waiting job is granted a turn")
   afresh = Job { ..job.with_too_big(Stopwatch()), logged_delays: [] }
   @state = :granted(Turn { job: afresh, stage: :starting, since: now })
+  @opening_stop_at = none
   log.push(:granted(About { appliance: @name }))
 }
 
@@ -373,6 +382,7 @@ pub fn Appliance.hear(
   now: Duration,
   edit log: List<Event>,
 ) {
+  @opening_stop_at = none
   if report is :running(watts) and watts > @job_watts() {
     @overdraw_watts = max(@overdraw_watts, watts)
   }
@@ -484,7 +494,10 @@ pub table retry_delay(failures: Int) -> Duration {
 
 pub fn Appliance.pass_time(edit self, timing: Timing, now: Duration, edit log: List<Event>) {
   match copy @state {
-    :idle | :waiting(_) => {}
+    :idle | :waiting(_) => if @opening_stop_at is some(at) and now - at >= timing.report_lifetime {
+      if at == 0s { log.push(:not_stopping(About { appliance: @name })) }
+      @opening_stop_at = now
+    }
     :granted(turn) => if turn.stage is :starting {
       // It may have started all the same, so it has to be told to stop.
       if now - turn.since >= timing.answer { @fail_turn(turn, :no_answer, now, edit log) }

@@ -56,6 +56,7 @@ pub fn Cabin.new(config: Config, saved_ml: Millilitres? = none) -> Cabin {
 }
 
 // An earlier worker may have left appliances running, so each run begins by stopping them all.
+// `step` repeats the stops that aren't answered.
 pub fn Cabin.stop_appliances(self) -> List<Order> {
   @board.appliances.map(unit => :stop(Named { appliance: unit.name }))
 }
@@ -809,6 +810,8 @@ fn order_for(before: Appliance, after: Appliance) -> Order? {
     :stopping(stop)
       if not (before.state is :stopping(earlier) and earlier.ordered_at == stop.ordered_at) =>
         :stop(Named { appliance: after.name })
+    :idle | :waiting(_) if after.opening_stop_at is some(at) and before.opening_stop_at != at =>
+      :stop(Named { appliance: after.name })
     else => none
   }
 }

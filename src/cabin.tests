@@ -30,9 +30,15 @@ const config_json = `
   }
   `
 
-fn new_bench() -> Bench {
-  config = json.try_decode<Config>(config_json) else panic("the config is valid")
-  Bench { cabin: Cabin.new(config) }
+// Returns a new cabin in which every appliance has answered its opening stop, but the silent one.
+fn new_bench(config_text: Str = config_json, silent: Str? = none) -> Bench {
+  config = json.try_decode<Config>(config_text) else panic("the config is valid")
+  var bench = Bench { cabin: Cabin.new(config) }
+  for name in config.appliances.keys() {
+    if silent != name { _ = bench.off(name) }
+  }
+
+  bench
 }
 
 fn ready_bench() -> Bench {
@@ -922,7 +928,7 @@ test "the alarm comes again only after there was spare fuel for a shortest run" 
 }
 
 test "a generator that burns nothing doesn't make the alarm nag" {
-  var bench = Bench { cabin: Cabin.new(json.decode<Config>(config_json.replace("1200", "0"))) }
+  var bench = new_bench(config_json.replace("1200", "0"))
   for ml in [4000, 4000, 4001, 3999] { _ = bench.tank(ml) + bench.wait(1m) }
   expect bench.alarms() == [4000, 3999]
 }
@@ -1082,7 +1088,7 @@ test "while fuel is low, a run goes past halfway for an essential job that needs
 
 // The saw is running when the level comes. Halfway is 2500 Wh, which is little above the reserve.
 fn small_bench(ml: Int) -> Bench {
-  var bench = Bench { cabin: Cabin.new(json.decode<Config>(config_json.replace("8000", "3000"))) }
+  var bench = new_bench(config_json.replace("8000", "3000"))
   _ = bench.wait(10s)
   expect bench.ask("saw", 1400, 2h) + bench.run("saw") + bench.tank(ml) == "start saw"
   bench
@@ -1296,9 +1302,55 @@ test "freeze protection that waits for another motor holds up the stop only if i
 }
 
 test "two heat traces that fit on the battery only one at a time hold up the stop" {
-  config = json.decode<Config>(config_json.replace(`"optional"`, `"freeze_protection"`))
   (watts, orders) = each((1000, "stop generator"), (1001, ""))
-  var bench = Bench { cabin: Cabin.new(config) }
+  var bench = new_bench(config_json.replace(`"optional"`, `"freeze_protection"`))
   _ = bench.wait(5s) + bench.engine(:running) + bench.ask("saw", 1000, 5m)
   expect bench.ask("washer", watts, 5m) + bench.hush(8h) == orders
+}
+
+test "an opening stop is repeated each minute, until any report answers it" {
+  var bench = new_bench(silent: "washer")
+  for _ in 0..3 {
+    expect bench.wait(1m - 1us) == "" and bench.wait(1us) == "stop washer"
+  }
+
+  expect bench.log == [:not_stopping(About { appliance: "washer" })]
+
+  washer = Named { appliance: "washer" }
+  if each<Message?>(:off(washer), :done(washer), :failed(washer), none) is some(answer) {
+    expect bench.send(answer) + bench.wait(10m) == ""
+  } else {
+    // Now it's known to be on, and is stopped like any appliance that has no turn.
+    expect bench.running("washer", 600) == "stop washer"
+    expect bench.wait(50s).count("stop washer") == 5
+  }
+}
+
+test "a request doesn't answer it, but a turn ends it" {
+  var bench = new_bench(silent: "washer")
+  expect bench.ask("washer", 600, 1h, deadline: 24h) + bench.wait(70s) == "stop washer"
+  expect bench.ask("washer", 600, 1h) + bench.run("washer") + bench.wait(10m) == "start washer"
+}
+
+test "after a repeat, only its own appliance waits, until it has answered or had time to" {
+  var bench = new_bench(silent: "pump")
+  expect bench.wait(1m) + bench.ask("pump", 100, 5m) == "stop pump"
+  expect bench.waiting() == "pump still_stopping"
+  expect bench.ask("saw", 1500, 5m) + bench.run("saw") == "start saw"
+  orders = if each(false, true) { bench.off("pump") } else { bench.wait(5s) }
+  expect orders == "start pump"
+}
+
+test "a repeat doesn't keep a reading from lowering the allowance" {
+  var bench = new_bench(silent: "washer")
+  expect bench.wait(1m) + bench.meter(1000) + bench.ask_motor("pump", 2100, 700) == "stop washer"
+  expect bench.meter(900) == "start pump"
+}
+
+test "nor does it end a run for which its appliance's job is waiting" {
+  var bench = new_bench(silent: "pump")
+  bench.reading = Reading { charge_wh: 5000, max_watts: 6000, load_watts: 0 }
+  expect bench.tank(0) + bench.wait(10s) + bench.engine(:running) + bench.ask("pump", 4000, 4h)
+    == ""
+  expect bench.wait(1h) == List.filled(60, "stop pump").join(", ")
 }

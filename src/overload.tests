@@ -90,7 +90,10 @@ fn World.new() -> World {
     generator: Engine { watts: generator_watts, fuel_ml_per_hour: 1200, min_run: 5s },
   }
 
-  World { cabin: Cabin.new(config) }
+  // They all answer their opening stops.
+  var world = World { cabin: Cabin.new(config) }
+  for device in Device.all { world.send(:off(Named { appliance: device.name })) }
+  world
 }
 
 fn World.known_watts(self) -> Int {

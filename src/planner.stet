@@ -142,6 +142,10 @@ fn Outlook.time_needed(self, place: Place) -> Duration {
 }
 
 fn Outlook.propose(self, place: Place) -> Proposal {
+  // This isn't part of `hold`, since so short a wait shouldn't change the plans for the generator.
+  is_stopping = @board.appliances[place.index].owes_answer(@config.timing, @now)
+  if is_stopping and @now >= @config.timing.answer { return :hold(:still_stopping) }
+
   if @hold(place) is some(reason) { return :hold(reason) }
   is_urgent = @is_due(place) or place.priority is :freeze_protection
   :offer(Offer {
