@@ -496,10 +496,13 @@ fn answers(lines: [Text]) -> List<Text> {
   process.close_input()
   expect process.wait_for_exit(1s) == 0
 
-  stops = ["heat_trace", "pump", "washer", "saw"].map(name => stop(name))
+  config = read_file("cabin.json") else panic("there's no config")
+  names = ["heat_trace", "pump", "freezer", "washer", "saw"].filter(name => config.contains(name))
+  opening = names.map(name => stop(name))
+  closing = opening + [`{"type":"stop_generator"}`]
   written = process.stdout().lines().map(line => "{line}")
-  expect written[..4] == stops and written.last_items(5) == stops + [`{"type":"stop_generator"}`]
-  copy written[4..written.size - 5]
+  expect written[..opening.size] == opening and written.last_items(closing.size) == closing
+  copy written[opening.size..written.size - closing.size]
 }
 
 test "the status has the last level that made sense, or null" with scenarios {
@@ -966,5 +969,34 @@ test "a washer that misses its opening stop after a crash is told again until it
     wait(10m)
     expect process.stdout().count(`"stop"`) == 6
     expect logged().count(name => name == "not_stopping") == 1
+  })
+}
+
+fn with_freezer() -> Text {
+  fuel_json.replace(`"washer"`, `"freezer": "essential", "washer"`)
+}
+
+fn started(name: Str, run_seconds: Int) -> Text { json.encode(turn(name, run_seconds)) }
+
+// The status of a cabin with no known level.
+fn status_of(turns: List<Text>, waiting: [(Str, Delay)] = []) -> Text {
+  jobs = waiting.map(((appliance, reason)) => Postponed { appliance, reason })
+  json.encode(Notice.status(Status { fuel_ml: none, turns, waiting: jobs }))
+}
+
+test "the pump starts at once beside a week's run of a heat trace that can't pause" with scenarios {
+  with_fuel_cabin(with_freezer().replace("3000", "1000"), () => {
+    lines: List<Text> = [
+      meter(0, charge_wh: 10_000),
+      generator_running,
+      asks("heat_trace", 400, 400, 168h, false, deadline: 169h),
+      running("heat_trace", 400),
+      asks("pump", 2100, 700, 5m, true, deadline: 5m),
+      running("pump", 700),
+      status,
+    ]
+
+    expect answers(lines)
+      == [started("heat_trace", 604_800), start("pump"), status_of(["heat_trace", "pump"])]
   })
 }
