@@ -21,6 +21,8 @@ data Plan {
   generator_watts: Int,
   lights_watts: Int,
   heat_watts: Int,
+  heat_run: Duration = 20m,
+  can_heat_pause: Bool = true,
   chores: List<Chore>,
 }
 
@@ -63,11 +65,11 @@ fn Plan.site(self) -> Site {
       priority: :freeze_protection,
       surge: @heat_watts,
       steady: @heat_watts,
-      run: 20m,
+      run: @heat_run,
       first: 0s,
       period: 1h,
-      deadline: 30m,
-      can_pause: true,
+      deadline: @heat_run + 10m,
+      can_pause: @can_heat_pause,
     },
   ]
 
@@ -308,4 +310,22 @@ test "no cycle is lost to a hush's stop just before the sun is strong enough for
   }
 
   expect world.broken_cycles == 0
+}
+
+// The supply never fails here, so nothing could call for the heat trace to be paused.
+test "in any cabin, a heat trace that can't pause is given and costs just what one that can does" (
+  seed: u64,
+  weather: Weather,
+  is_hushed: Bool,
+) {
+  set_time_limit(120s)
+  plan = Plan { ..Plan.draw(seed), heat_run: [20m, 3h, 168h][Int(seed % 3)] }
+  logs = [false, true].map(can_heat_pause => {
+    var world = World.new(Plan { ..plan, can_heat_pause }.site(), weather, :sound)
+    if is_hushed { world.hush(12h) }
+    world.live(24h)
+    copy world.log
+  })
+
+  expect logs[0] == logs[1]
 }
