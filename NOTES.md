@@ -45,6 +45,8 @@
   later run again from its beginning. Until then it waits like any other job, even if it's short of
   fuel.
 - Freeze protection waits for an unbreakable cycle to end, or for the generator.
+- Wherever charge is judged, freeze protection that can't pause counts just like freeze protection
+  that can, and not as a cycle. It's still never paused to make room.
 - The pump and the freezer go ahead of optional work, but they don't get the reserve unless the
   owner lists them as freeze protection.
 - The inverter can assist the generator, so their watts add up.

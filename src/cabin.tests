@@ -1354,3 +1354,18 @@ test "nor does it end a run for which its appliance's job is waiting" {
     == ""
   expect bench.wait(1h) == List.filled(60, "stop pump").join(", ")
 }
+
+test "a long heat trace is no threat to a charged battery, even if it can't pause" {
+  var bench = ready_bench()
+  expect bench.ask("heat_trace", 400, 168h, can_pause: each(false, true)) == "start heat_trace"
+  expect bench.run("heat_trace") + bench.charge(2160) == ""
+  expect bench.charge(2159) == "start generator"
+}
+
+test "nor does it hold up a hush's stop, with a turn or waiting for one" {
+  var bench = ready_bench()
+  expect bench.engine(:running) + bench.ask("pump", 100, 5m) == "start pump"
+  _ = bench.ask("heat_trace", 400, 168h, can_pause: false)
+  if each(false, true) { expect bench.run("pump") == "start heat_trace" }
+  expect bench.hush(8h) == "stop generator"
+}

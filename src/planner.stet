@@ -6,10 +6,10 @@ import ./config { Config, Priority }
 import ./events { Delay, Need }
 import ./hush { Hush }
 import ./progress {
-  counted_watts, has_charge_for, is_at_reserve, is_charging_futile, is_clear, is_fuel_wasted,
-  is_generator_idle, is_halfway, is_within_fuel, is_generator_useless, is_protection_stranded,
-  is_ready, is_reserve_clear, is_safe_to_hush, is_stranded, lacks_fuel, surge_wh, turn_wh, used_wh,
-  watt_hours,
+  counted_watts, cycle_turn, has_charge_for, is_at_reserve, is_charging_futile, is_clear,
+  is_fuel_wasted, is_generator_idle, is_halfway, is_within_fuel, is_generator_useless,
+  is_protection_stranded, is_ready, is_reserve_clear, is_safe_to_hush, is_stranded, lacks_fuel,
+  surge_wh, turn_wh, used_wh, watt_hours,
 }
 import ./sunshine { Forecast }
 import ./switchboard { Switchboard }
@@ -353,10 +353,9 @@ fn Outlook.is_reserve_threatened(self) -> Bool {
   @would_reach_reserve(span, 0)
 }
 
-// Whether the reserve would be threatened once these jobs had started.
+// Whether the reserve would be threatened once these jobs of freeze protection had started.
 fn Outlook.would_threaten_reserve(self, jobs: [Job]) -> Bool {
-  longest_cycle = jobs.filter(job => not job.can_pause).map(job => job.remaining).max() else 0s
-  span = max(lookahead, max(@time_to_end_cycles(), longest_cycle))
+  span = max(lookahead, @time_to_end_cycles())
   @would_reach_reserve(span, jobs.sum(job => energy(job.steady_watts, min(job.remaining, span))))
 }
 
@@ -435,7 +434,7 @@ fn Outlook.needs_later_sun(self) -> Bool {
   claim if is_reserve_clear(@board, @now) { not result }
 
   spare_wh = @board.supply.spare_wh else return false
-  spans = @turns().filter(turn => not turn.job.can_pause).map(turn => turn.remaining(@now))
+  spans = @cycles().map(turn => turn.remaining(@now))
   spans.any(span => spare_wh < @running_energy(span) - energy(@forecast.watts(@now), span))
 }
 
@@ -545,6 +544,18 @@ fn Outlook.is_rationed(self, unit: Appliance) -> Bool {
 
 fn Outlook.turns(self) -> List<Turn> { @board.appliances.filter_map(unit => unit.turn()) }
 
+// The turns that need the charge to finish. The reserve never breaks freeze protection, so that's
+// no cycle here, even if it can't pause.
+fn Outlook.cycles(self) -> List<Turn> {
+  @board.appliances.filter_map(unit => {
+    if unit.is_unbreakable() and unit.priority is not :freeze_protection {
+      unit.turn()
+    } else {
+      none
+    }
+  })
+}
+
 // The draw that the worker can't switch off.
 fn Outlook.background_watts(self) -> Int {
   @board.appliances.sum(unit => unit.stuck_watts()) + @board.unmanaged_watts
@@ -608,10 +619,10 @@ fn Outlook.time_to_end_work(self) -> Duration {
 
 fn Outlook.time_to_end_cycles(self) -> Duration {
   claim result == 0s or any unit in @board.appliances {
-    unit.state is :granted(turn) and not turn.job.can_pause and turn.remaining(@now) == result
+    cycle_turn(unit) is some(turn) and turn.remaining(@now) == result
   }
 
-  @turns().filter(turn => not turn.job.can_pause).map(turn => turn.remaining(@now)).max() else 0s
+  @cycles().map(turn => turn.remaining(@now)).max() else 0s
 }
 
 // The energy that what's running now will need in this much time. A rationed turn needs none, since

@@ -105,9 +105,7 @@ pub spec fn has_charge_for(config: Config, board: Switchboard, job: Job, now: Du
   spare_wh = charge_wh - surge_wh(config, job)
   watts = counted_watts(board) + job.steady_watts
   covers(spare_wh, watts, job.remaining) and every unit in board.appliances {
-    if cycle_turn(unit) is some(turn) {
-      covers(spare_wh, watts, turn.remaining(now))
-    }
+    if cycle_turn(unit) is some(turn) { covers(spare_wh, watts, turn.remaining(now)) }
   }
 }
 
@@ -193,9 +191,7 @@ pub spec fn is_safe_to_hush(board: Switchboard, now: Duration) -> Bool {
 pub spec fn is_reserve_clear(board: Switchboard, now: Duration) -> Bool {
   spare_wh = board.supply.spare_wh else return true
   used_wh(board, now, 15m) <= spare_wh and every unit in board.appliances {
-    if cycle_turn(unit) is some(turn) {
-      used_wh(board, now, turn.remaining(now)) <= spare_wh
-    }
+    if cycle_turn(unit) is some(turn) { used_wh(board, now, turn.remaining(now)) <= spare_wh }
   }
 }
 
