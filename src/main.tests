@@ -6,8 +6,9 @@ import server/scenarios {
   write_file,
 }
 import ./events { Delay, Postponed }
-import ./messages { Message, Named, Notice, Order, Request, Running, Start, Status }
+import ./messages { Message, Named, Notice, Order, Request, Running, Start, Status, Sunshine }
 import ./supply { Reading }
+import ./units { Watts }
 
 const cabin_json = `
   {
@@ -998,5 +999,55 @@ test "the pump starts at once beside a week's run of a heat trace that can't pau
 
     expect answers(lines)
       == [started("heat_trace", 604_800), start("pump"), status_of(["heat_trace", "pump"])]
+  })
+}
+
+fn forecast(hourly_watts: List<Watts>) -> Text {
+  json.encode(Message.forecast(Sunshine { hourly_watts }))
+}
+
+test "sunshine that's still to come doesn't keep the generator from a wash" with scenarios {
+  with_fuel_cabin(with_freezer(), () => {
+    lines: List<Text> = [
+      meter(0, charge_wh: 3400),
+      forecast([0, 2500, 2500]),
+      asks("washer", 1800, 600, 2h, false),
+      running("washer", 600),
+      status,
+      asks("heat_trace", 1000, 1000, 1h, true, deadline: 90m),
+      running("heat_trace", 1000),
+      status,
+    ]
+
+    expect answers(lines) == [
+      started("washer", 7200),
+      status_of(["washer"]),
+      started("heat_trace", 3600),
+      start_generator,
+      status_of(["heat_trace", "washer"]),
+    ]
+  })
+}
+
+test "a hush doesn't stop the generator under a wash that needs the sun" with scenarios {
+  with_fuel_cabin(with_freezer(), () => {
+    lines: List<Text> = [
+      meter(0, charge_wh: 2400),
+      generator_running,
+      forecast([700, 700]),
+      asks("washer", 1800, 600, 80m, false, deadline: 100m),
+      running("washer", 600),
+      hush(6000),
+      status,
+      meter(600, charge_wh: 2800),
+      status,
+      meter(600, charge_wh: 2900),
+      generator_off,
+      status,
+    ]
+
+    washing_only = status_of(["washer"])
+    expect answers(lines)
+      == [started("washer", 4800), washing_only, washing_only, stop_generator, washing_only]
   })
 }
