@@ -39,6 +39,8 @@
 14. During a hush, only a threatened reserve or freeze protection starts the generator.
 15. A hush never delays a start of the generator for either of those.
 16. An appliance that misses a stop is told again, even after a restart.
+17. No forecast, right or wrong, keeps the generator off when a cycle that has begun needs its
+    charge.
 
 ## Other rules
 - An unbreakable cycle is stopped if the supply fails or the battery reaches the reserve, and is

@@ -11,7 +11,7 @@ import ./planner { Outlook, Proposal }
 import ./progress {
   counted_watts, is_at_reserve, is_charging_futile, is_clear, has_fuel_for_run, is_fuel_low,
   is_fuel_wasted, is_generator_idle, is_halfway, is_within_fuel, is_generator_useless, is_ready,
-  is_protection_stranded, is_safe_to_hush, is_stalling, is_stop_overdue,
+  is_cycle_short, is_protection_stranded, is_safe_to_hush, is_stalling, is_stop_overdue,
 }
 import ./sunshine { Forecast }
 import ./supply { Battery, confirmed }
@@ -187,6 +187,9 @@ pub fn Cabin.step(edit self, message: Message?, now: Duration) -> Outcome {
   // Nor is freeze protection left without it, hush or no hush.
   claim @backs_protection(now)
 
+  // Nor is a cycle that needs its charge, whatever the forecast.
+  claim @backs_cycles(now)
+
   (appliances_before, generator_before) = (copy @board.appliances, @generator.state)
   var log = List<Event>()
   @tank.drain(@generator, now)
@@ -277,6 +280,12 @@ spec fn Cabin.keeps_hush(self, now: Duration) -> Bool {
 
 spec fn Cabin.backs_protection(self, now: Duration) -> Bool {
   if is_protection_stranded(@config, @board, now) and @generator.state is :off | :quiet(_) {
+    now < @generator.retry_at
+  }
+}
+
+spec fn Cabin.backs_cycles(self, now: Duration) -> Bool {
+  if is_cycle_short(@config, @board, @tank, now) and @generator.state is :off | :quiet(_) {
     now < @generator.retry_at
   }
 }
@@ -497,7 +506,8 @@ fn Cabin.hush_generator(edit self, now: Duration, edit log: List<Event>) {
       and (@hush.is_run_older or now - run.since >= @config.generator.min_run)
       and @generator.state is :stopping(stop)
       and stop.ordered_at == now
-      and counted_watts(@board) <= @board.supply.battery_watts)
+      and counted_watts(@board) <= @board.supply.battery_watts
+      and not is_cycle_short(@config, @board, @tank, now))
 
   if @generator.state is :running(run)
       and @outlook(now).is_generator_hushed(now - run.since)
@@ -645,7 +655,7 @@ fn Cabin.switch_generator(edit self, now: Duration, edit log: List<Event>) {
   }
 
   claim @keeps_reserve_charged(now) and @spares_fuel(now)
-  claim @keeps_hush(now) and @backs_protection(now)
+  claim @keeps_hush(now) and @backs_protection(now) and @backs_cycles(now)
   claim if (old self).keeps_ration() { @keeps_ration() and @saves_last_fuel(now) }
   claim if @generator.is_burning() { (old @generator).is_burning() }
   claim if @generator.state is :starting(_) and @generator.state != (old @generator).state {
@@ -656,6 +666,10 @@ fn Cabin.switch_generator(edit self, now: Duration, edit log: List<Event>) {
 
   claim if is_at_reserve(@board) and (old @generator).state is :running(_) {
     @generator.state is :running(_) or is_charging_futile(@board, @charging)
+  }
+
+  claim if is_cycle_short(@config, @board, @tank, now) and (old @generator).state is :running(_) {
+    @generator.state is :running(_)
   }
 
   claim if is_stalling(@config, @board, @tank, now) { is_stalling(@config, old @board, @tank, now) }

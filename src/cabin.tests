@@ -1369,3 +1369,26 @@ test "nor does it hold up a hush's stop, with a turn or waiting for one" {
   if each(false, true) { expect bench.run("pump") == "start heat_trace" }
   expect bench.hush(8h) == "stop generator"
 }
+
+type Charge = Int where 2060 <= it <= 6000
+type Sun = Int where 0 <= it <= 5000
+
+test "whatever the forecast, the generator runs for a wash that the battery can't see through" (
+  charge_wh: Charge,
+  hourly_watts: List<Sun>,
+  is_hushed: Bool,
+  has_stalled: Bool,
+) {
+  var bench = ready_bench()
+  _ = bench.engine(:running) + bench.forecast(hourly_watts.map(watts => Watts(watts)))
+  expect bench.ask("washer", 1200, 3h, can_pause: false) + bench.run("washer") == "start washer"
+  _ = bench.charge(charge_wh)
+  if is_hushed { _ = bench.hush(8h) }
+  if has_stalled { _ = bench.engine(:failed) }
+  _ = bench.wait(30s)
+
+  // The wash has 3587 Wh to go, and must stay above 2060.
+  if charge_wh < 5647 {
+    expect bench.cabin.generator.state is :starting(_) | :running(_)
+  }
+}

@@ -6,7 +6,7 @@ import ./config { Config, Priority }
 import ./events { Delay, Need }
 import ./hush { Hush }
 import ./progress {
-  counted_watts, cycle_turn, has_charge_for, is_at_reserve, is_charging_futile, is_clear,
+  counted_watts, cycle_turn, has_charge_for, is_cycle_short, is_at_reserve, is_charging_futile, is_clear,
   is_fuel_wasted, is_generator_idle, is_halfway, is_within_fuel, is_generator_useless,
   is_protection_stranded, is_ready, is_reserve_clear, is_safe_to_hush, is_stranded, lacks_fuel,
   surge_wh, turn_wh, used_wh, watt_hours,
@@ -299,6 +299,7 @@ pub fn Outlook.generator_need(self, time_off: Duration) -> Need? {
   claim if is_fuel_wasted(@config, @board, @tank) { result is none }
   claim if @now < @hush.until and is_safe_to_hush(@board, @now) { result is none }
   claim if is_protection_stranded(@config, @board, @now) { result is not none }
+  claim if is_cycle_short(@config, @board, @tank, @now) { result == :reserve_threatened }
 
   may_charge = not @has_given_up_charging() or time_off >= @config.generator.max_charge
   if may_charge and @is_reserve_threatened() { return :reserve_threatened }
@@ -338,7 +339,7 @@ fn Outlook.piled_up_work(self, line: [Place]) -> Int {
 }
 
 fn Outlook.is_reserve_threatened(self) -> Bool {
-  claim if is_at_reserve(@board) { result }
+  claim if is_at_reserve(@board) or is_cycle_short(@config, @board, @tank, @now) { result }
   claim if is_reserve_clear(@board, @now) or is_fuel_wasted(@config, @board, @tank) { not result }
 
   span = max(lookahead, @time_to_end_cycles())
@@ -382,6 +383,7 @@ fn Outlook.needs_generator(self, place: Place) -> Bool {
 pub fn Outlook.is_generator_done(self, run_time: Duration) -> Bool {
   claim if is_generator_idle(@config, @board, run_time) { result }
   claim if is_at_reserve(@board) and not is_charging_futile(@board, @charging) { not result }
+  claim if is_cycle_short(@config, @board, @tank, @now) { not result }
   claim if is_generator_useless(@board, @charging, @now) {
     result == (run_time >= @config.generator.min_run)
   }
@@ -417,6 +419,7 @@ pub fn Outlook.is_generator_hushed(self, run_time: Duration) -> Bool {
   claim if result { is_time }
   claim if is_time and is_safe_to_hush(@board, @now) { result }
   claim if is_at_reserve(@board) and not is_charging_futile(@board, @charging) { not result }
+  claim if is_cycle_short(@config, @board, @tank, @now) { not result }
 
   has_had_min_run = run_time >= @config.generator.min_run
   if not @hush.is_on(@now) or not (has_had_min_run or @hush.is_run_older) { return false }

@@ -195,6 +195,36 @@ pub spec fn is_reserve_clear(board: Switchboard, now: Duration) -> Bool {
   }
 }
 
+// A cycle has begun, and the charge above the reserve won't last until its end. That leaves out the
+// optional work that's paused at halfway while fuel is low.
+pub spec fn is_cycle_short(config: Config, board: Switchboard, tank: Tank, now: Duration) -> Bool {
+  spare_wh = board.supply.spare_wh else return false
+  any unit in board.appliances {
+    cycle_turn(unit) is some(turn)
+      and unrationed_wh(config, board, tank, now, turn.remaining(now)) > spare_wh
+  }
+}
+
+pub spec fn unrationed_wh(
+  config: Config,
+  board: Switchboard,
+  tank: Tank,
+  now: Duration,
+  time: Duration,
+) -> Int {
+  watt_hours(board.appliances.sum(unit => unit.stuck_watts()) + board.unmanaged_watts, time)
+    + board.appliances.sum(
+      unit => if unit.state is :granted(turn)
+          and not (is_fuel_low(config, tank)
+            and unit.priority is :optional
+            and turn.job.can_pause) {
+        turn_wh(turn, now, time)
+      } else {
+        0
+      }
+    )
+}
+
 // What the turns, and the draw that can't be switched off, will use in this much time.
 pub spec fn used_wh(board: Switchboard, now: Duration, time: Duration) -> Int {
   watt_hours(board.appliances.sum(unit => unit.stuck_watts()) + board.unmanaged_watts, time)

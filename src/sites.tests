@@ -297,8 +297,7 @@ test "in any cabin, a hush costs freeze protection no run, and the other jobs ca
     expect world.runs_done(device.name) > 0 and not world.has_work(device.name)
   }
 
-  // A hush's stop trusts the forecast, so a wrong one can cost a cycle. NOTES.md asks about that.
-  if plan.is_roomy() and weather is not :false_promise { expect world.broken_cycles == 0 }
+  if plan.is_roomy() { expect world.broken_cycles == 0 }
   world.check_fuel()
 }
 
