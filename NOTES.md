@@ -1,16 +1,7 @@
 # Notes
 
 ## Open questions
-- **Should a hush pause work so that the generator can stop?** The ticket says to stop it at once,
-  but rule 6 forbids that under a load that the battery can't carry. Here the stop waits for that
-  load to end, and jobs are granted as usual meanwhile, which can prolong the wait. The alternative
-  is to pause what can pause, and grant nothing new that needs the generator.
-- **Should a hush stop the generator under a cycle that's counting on the forecast?** The reserve
-  isn't threatened then, so here it does. If the sun fails, as with snow on the panels, the cycle is
-  broken at the reserve, and that can happen again on each run until the hush ends. With a wholly
-  wrong forecast it did in 17 of 200 generated cabins for a 12-hour hush at any time of day, and in
-  none for a hush from ten until seven. The alternative is to keep the generator on until the
-  battery alone can see the cycle through.
+None.
 
 ## Rules that must always hold
 1. The appliances that have a turn, with their starting surges, never draw more than the supply
@@ -108,7 +99,7 @@
 - Draw that the worker didn't grant, such as the lights, leaves less room for new turns, but ends
   none.
 - The reserve is threatened when what's running would reach it within 15 minutes, or before the
-  unbreakable cycles end, allowing for the expected sunshine.
+  unbreakable cycles end. The expected sunshine counts only while no cycle has a turn.
 - The next 6 hours' sunshine counts toward `charged_wh`, but only for the upper half of the way
   there from the reserve.
 - The time toward `not_charging` adds up while the generator is running and a fresh `load_watts` is
@@ -147,8 +138,6 @@
 - For a hush's stop, freeze protection needs the generator while it's waiting, due or not, if it
   wouldn't fit on the battery even with other work paused, or would threaten the reserve once it had
   started. One that's too big, is still stopping or is resting after a failure doesn't need it.
-- For a hush's stop, the reserve is also threatened if it would be reached before a cycle ends with
-  the sunshine no stronger than is expected for this hour. The dawn may come too late for the cycle.
 - After `not_charging`, while no appliance has a turn, a threatened reserve holds up a hush's stop
   only until the end of the shortest run (rule 9).
 - A run from before a hush has no shortest run until the generator is off or is told to start again,

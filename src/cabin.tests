@@ -1252,12 +1252,12 @@ test "the generator stays on until the battery can see the wash through" {
   expect bench.charge(2659) == "" and bench.charge(2660) == "stop generator"
 }
 
-test "the sunshine that there is counts toward that, but not the dawn's, which may come too late" {
-  (first_watts, orders) = each((0, ""), (979, ""), (980, "stop generator"))
+test "no sunshine counts toward that, neither this hour's nor the dawn's" {
+  first_watts = each(0, 979, 980, 5000)
   var bench = ready_bench()
   _ = bench.engine(:running) + bench.charge(2500)
   expect bench.ask("washer", 1200, 2h, can_pause: false) + bench.run("washer") == "start washer"
-  expect bench.forecast([first_watts, 5000]) + bench.hush(8h) == orders
+  expect bench.forecast([first_watts, 5000]) + bench.hush(8h) == ""
 }
 
 test "the hush's stop waits for a load that the battery can't carry, but not for the next one" {
@@ -1391,4 +1391,20 @@ test "whatever the forecast, the generator runs for a wash that the battery can'
   if charge_wh < 5647 {
     expect bench.cabin.generator.state is :starting(_) | :running(_)
   }
+}
+
+test "sunshine counts against a threat to the reserve only while no cycle has a turn" {
+  (name, can_pause, orders) =
+    each(("washer", true, ""), ("heat_trace", false, ""), ("washer", false, "start generator"))
+  var bench = ready_bench()
+  _ = bench.forecast([1200])
+  expect bench.ask(name, 1200, 10m, can_pause: can_pause) + bench.run(name) == "start {name}"
+  expect bench.charge(2100) == orders
+}
+
+test "a cycle that's past its time still has a turn, so no sunshine counts" {
+  var bench = ready_bench()
+  expect bench.ask("washer", 100, 10s, can_pause: false) + bench.run("washer") == "start washer"
+  _ = bench.forecast([1200]) + bench.ask("heat_trace", 1200, 1h) + bench.run("heat_trace")
+  expect bench.wait(30s) + bench.charge(2100) == "start generator"
 }

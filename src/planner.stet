@@ -6,8 +6,8 @@ import ./config { Config, Priority }
 import ./events { Delay, Need }
 import ./hush { Hush }
 import ./progress {
-  counted_watts, cycle_turn, has_charge_for, is_cycle_short, is_at_reserve, is_charging_futile, is_clear,
-  is_fuel_wasted, is_generator_idle, is_halfway, is_within_fuel, is_generator_useless,
+  counted_watts, cycle_turn, has_charge_for, is_cycle_short, is_at_reserve, is_charging_futile,
+  is_clear, is_fuel_wasted, is_generator_idle, is_halfway, is_within_fuel, is_generator_useless,
   is_protection_stranded, is_ready, is_reserve_clear, is_safe_to_hush, is_stranded, lacks_fuel,
   surge_wh, turn_wh, used_wh, watt_hours,
 }
@@ -368,7 +368,10 @@ fn Outlook.would_reach_reserve(self, span: Duration, extra_wh: Int) -> Bool {
   }
 
   spare_wh = @board.supply.spare_wh else return false
-  spare_wh < max(@running_energy(span) + extra_wh - @forecast.energy(@now, @now + span), 0)
+
+  // A cycle can't wait for sunshine that comes late, or doesn't come.
+  sun_wh = if @cycles().is_empty() { @forecast.energy(@now, @now + span) } else { 0 }
+  spare_wh < max(@running_energy(span) + extra_wh - sun_wh, 0)
 }
 
 fn Outlook.needs_generator(self, place: Place) -> Bool {
@@ -426,19 +429,7 @@ pub fn Outlook.is_generator_hushed(self, run_time: Duration) -> Bool {
 
   // A battery that takes no charge would threaten the reserve all night.
   is_try_over = has_had_min_run and @has_given_up_charging()
-  (is_try_over or not @is_reserve_threatened())
-    and not @needs_later_sun()
-    and not @is_needed_for_protection()
-}
-
-// Whether a cycle would reach the reserve if the sunshine got no stronger than it is now. What's
-// expected later may add up to enough, and still come too late for it.
-fn Outlook.needs_later_sun(self) -> Bool {
-  claim if is_reserve_clear(@board, @now) { not result }
-
-  spare_wh = @board.supply.spare_wh else return false
-  spans = @cycles().map(turn => turn.remaining(@now))
-  spans.any(span => spare_wh < @running_energy(span) - energy(@forecast.watts(@now), span))
+  (is_try_over or not @is_reserve_threatened()) and not @is_needed_for_protection()
 }
 
 // Whether the freeze protection that's about to start would call for the generator, if it were off.

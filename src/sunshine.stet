@@ -5,10 +5,6 @@ import ./units { Watts }
 // expected.
 pub data Forecast { hourly_watts: List<Watts> = [], made_at: Duration = 0s }
 
-pub fn Forecast.watts(self, at: Duration) -> Watts {
-  @hourly_watts.get((at - @made_at) / 1h) else 0
-}
-
 // Returns the watt-hours that are expected between two times, rounded down.
 pub fn Forecast.energy(self, from: Duration, until: Duration) -> Int {
   var watt_seconds = 0
@@ -28,5 +24,4 @@ test "only the hours that overlap count" {
   expect forecast.energy(40m, 85m) == 150
   expect forecast.energy(190m, 24h) == 0
   expect forecast.energy(2h, 1h) == 0
-  expect [69m, 70m, 190m].map(at => forecast.watts(at)) == [100, 400, 0]
 }
