@@ -1051,3 +1051,44 @@ test "a hush doesn't stop the generator under a wash that needs the sun" with sc
       == [started("washer", 4800), washing_only, washing_only, stop_generator, washing_only]
   })
 }
+
+test "a saw that can't fit beside the freezer starts the generator only once that's done"
+    with scenarios {
+  with_fuel_cabin(with_freezer(), () => {
+    lines: List<Text> = [
+      meter(0, charge_wh: 9500),
+      asks("freezer", 300, 300, 20h, true, deadline: 20h),
+      running("freezer", 300),
+      asks("saw", 5800, 1400, 30m, true, deadline: 30m),
+      status,
+      freezer_done,
+      status,
+    ]
+
+    expect answers(lines) == [
+      started("freezer", 72_000),
+      status_of(["freezer"], [("saw", :no_room)]),
+      start_generator,
+      status_of([], [("saw", :no_room)]),
+    ]
+  })
+}
+
+test "a week's run of the freezer doesn't keep the generator on once the battery is charged"
+    with scenarios {
+  with_fuel_cabin(with_freezer().replace("4000", `4000, "min_run_seconds": 0.05`), () => {
+    lines: List<Text> = [
+      meter(0),
+      generator_running,
+      asks("freezer", 200, 200, 168h, true, deadline: 169h),
+      running("freezer", 200),
+      status,
+      meter(200, charge_wh: 9500),
+      generator_off,
+      status,
+    ]
+
+    freezing = status_of(["freezer"])
+    expect answers(lines) == [started("freezer", 604_800), freezing, stop_generator, freezing]
+  })
+}
