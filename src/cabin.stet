@@ -11,7 +11,7 @@ import ./planner { Outlook, Proposal }
 import ./progress {
   counted_watts, is_at_reserve, is_charging_futile, is_clear, has_fuel_for_run, is_fuel_low,
   is_fuel_wasted, is_generator_idle, is_halfway, is_within_fuel, is_generator_useless, is_ready,
-  is_cycle_short, is_protection_stranded, is_safe_to_hush, is_stalling, is_stop_overdue,
+  is_cycle_short, is_generator_spare, is_generator_unwanted, is_protection_stranded, is_safe_to_hush, is_stalling, is_stop_overdue,
 }
 import ./sunshine { Forecast }
 import ./supply { Battery, confirmed }
@@ -154,6 +154,10 @@ pub fn Cabin.step(edit self, message: Message?, now: Duration) -> Outcome {
     not is_generator_idle(@config, @board, now - run.since)
   }
 
+  // Nor for a job that couldn't use it, or for work that the battery can carry for hours.
+  claim if result.orders.has(:start_generator) { not is_generator_unwanted(@config, @board, now) }
+  claim @ends_spare_run(now)
+
   claim @keeps_reserve_charged(now)
   claim @spares_fuel(now) and if result.orders.has(:start_generator) { @may_start_generator(now) }
   claim @generator.rests_fairly(old @generator, now)
@@ -230,6 +234,12 @@ pub fn Cabin.step(edit self, message: Message?, now: Duration) -> Outcome {
 
 spec fn Cabin.has_confirmed_supply(self, now: Duration) -> Bool {
   @board.supply == confirmed(@config, @battery, @generator.confirmed_watts(now), now)
+}
+
+spec fn Cabin.ends_spare_run(self, now: Duration) -> Bool {
+  if @generator.state is :running(run) and is_generator_spare(@config, @board, now - run.since, now) {
+    counted_watts(@board) > @board.supply.battery_watts
+  }
 }
 
 // At the reserve, the generator is off only while it rests after a failure, or between its tries at
@@ -654,7 +664,7 @@ fn Cabin.switch_generator(edit self, now: Duration, edit log: List<Event>) {
     not is_generator_idle(@config, @board, now - run.since)
   }
 
-  claim @keeps_reserve_charged(now) and @spares_fuel(now)
+  claim @keeps_reserve_charged(now) and @spares_fuel(now) and @ends_spare_run(now)
   claim @keeps_hush(now) and @backs_protection(now) and @backs_cycles(now)
   claim if (old self).keeps_ration() { @keeps_ration() and @saves_last_fuel(now) }
   claim if @generator.is_burning() { (old @generator).is_burning() }
@@ -662,6 +672,7 @@ fn Cabin.switch_generator(edit self, now: Duration, edit log: List<Event>) {
     @may_start_generator(now)
       and not is_fuel_wasted(@config, @board, @tank)
       and not @is_quiet_owed(now)
+      and not is_generator_unwanted(@config, @board, now)
   }
 
   claim if is_at_reserve(@board) and (old @generator).state is :running(_) {

@@ -7,7 +7,7 @@ import ./events { Delay, Need }
 import ./hush { Hush }
 import ./progress {
   counted_watts, cycle_turn, has_charge_for, is_cycle_short, is_at_reserve, is_charging_futile,
-  is_clear, is_fuel_wasted, is_generator_idle, is_halfway, is_within_fuel, is_generator_useless,
+  is_clear, is_fuel_wasted, is_generator_idle, is_generator_spare, is_generator_unwanted, is_halfway, is_within_fuel, is_generator_useless,
   is_protection_stranded, is_ready, is_reserve_clear, is_safe_to_hush, is_stranded, lacks_fuel,
   surge_wh, turn_wh, used_wh, watt_hours,
 }
@@ -297,6 +297,7 @@ pub fn Outlook.generator_need(self, time_off: Duration) -> Need? {
 
   claim if is_generator_useless(@board, @charging, @now) and is_too_soon { result is none }
   claim if is_fuel_wasted(@config, @board, @tank) { result is none }
+  claim if is_generator_unwanted(@config, @board, @now) { result is none }
   claim if @now < @hush.until and is_safe_to_hush(@board, @now) { result is none }
   claim if is_protection_stranded(@config, @board, @now) { result is not none }
   claim if is_cycle_short(@config, @board, @tank, @now) { result == :reserve_threatened }
@@ -385,6 +386,7 @@ fn Outlook.needs_generator(self, place: Place) -> Bool {
 // run.
 pub fn Outlook.is_generator_done(self, run_time: Duration) -> Bool {
   claim if is_generator_idle(@config, @board, run_time) { result }
+  claim if is_generator_spare(@config, @board, run_time, @now) { result }
   claim if is_at_reserve(@board) and not is_charging_futile(@board, @charging) { not result }
   claim if is_cycle_short(@config, @board, @tank, @now) { not result }
   claim if is_generator_useless(@board, @charging, @now) {

@@ -143,6 +143,57 @@ pub spec fn is_generator_idle(config: Config, board: Switchboard, run_time: Dura
     and every unit in board.appliances { unit.state is :idle }
 }
 
+// The reserve is safe, and no waiting job could use the generator.
+pub spec fn is_generator_unwanted(config: Config, board: Switchboard, now: Duration) -> Bool {
+  is_reserve_clear(board, now) and every unit in board.appliances {
+    if unit.is_waiting() and unit.job() is some(job) {
+      is_shut_out(config, board, unit.priority, job, now)
+    }
+  }
+}
+
+// Even with the generator, the job wouldn't fit beside the ungranted draw, and the turns that it
+// may never pause and that have over 15 minutes left.
+pub spec fn is_shut_out(
+  config: Config,
+  board: Switchboard,
+  priority: Priority,
+  job: Job,
+  now: Duration,
+) -> Bool {
+  taken_watts = board.appliances.sum(unit => watts_kept_from(priority, unit, now))
+  priority is not :freeze_protection
+    and ungranted_watts(board) + taken_watts + job.surge_watts
+      > board.supply.battery_watts + config.generator.watts
+}
+
+spec fn watts_kept_from(priority: Priority, unit: Appliance, now: Duration) -> Int {
+  :granted(turn) = unit.state else return 0
+  can_yield = turn.job.can_pause and priority is :essential and unit.priority is :optional
+  if turn.remaining(now) > 15m and not can_yield { turn.job.steady_watts } else { 0 }
+}
+
+// It has had its shortest run, and the battery is charged. That could see each cycle through, and
+// four hours of any other work, and be left halfway.
+pub spec fn is_generator_spare(
+  config: Config,
+  board: Switchboard,
+  run_time: Duration,
+  now: Duration,
+) -> Bool {
+  spare_wh = board.supply.spare_wh else return false
+  run_time >= config.generator.min_run
+    and board.supply.charge_wh >= config.charged_wh
+    and is_generator_unwanted(config, board, now)
+    and every unit in board.appliances {
+      if unit.state is :granted(turn) and unit.priority is not :freeze_protection {
+        time = if turn.job.can_pause { min(turn.remaining(now), 4h) } else { turn.remaining(now) }
+        used_wh(board, now, time) <= spare_wh
+          and is_halfway(config, board.supply.charge_wh - used_wh(board, now, time))
+      }
+    }
+}
+
 // The battery can take over, and yet the generator is quiet or has left a stop unanswered.
 pub spec fn is_stop_overdue(
   config: Config,
@@ -212,7 +263,7 @@ pub spec fn unrationed_wh(
   now: Duration,
   time: Duration,
 ) -> Int {
-  watt_hours(board.appliances.sum(unit => unit.stuck_watts()) + board.unmanaged_watts, time)
+  watt_hours(ungranted_watts(board), time)
     + board.appliances.sum(
       unit => if unit.state is :granted(turn)
           and not (is_fuel_low(config, tank)
@@ -227,12 +278,16 @@ pub spec fn unrationed_wh(
 
 // What the turns, and the draw that can't be switched off, will use in this much time.
 pub spec fn used_wh(board: Switchboard, now: Duration, time: Duration) -> Int {
-  watt_hours(board.appliances.sum(unit => unit.stuck_watts()) + board.unmanaged_watts, time)
+  watt_hours(ungranted_watts(board), time)
     + board.appliances.sum(unit => if unit.state is :granted(turn) {
       turn_wh(turn, now, time)
     } else {
       0
     })
+}
+
+spec fn ungranted_watts(board: Switchboard) -> Int {
+  board.appliances.sum(unit => unit.stuck_watts()) + board.unmanaged_watts
 }
 
 pub spec fn turn_wh(turn: Turn, now: Duration, time: Duration) -> Int {

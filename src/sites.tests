@@ -328,3 +328,31 @@ test "in any cabin, a heat trace that can't pause is given and costs just what o
 
   expect logs[0] == logs[1]
 }
+
+// Lives two days beside a freezer that runs throughout. The last chore only just fits without it.
+fn check_long_run(seed: u64) {
+  drawn = Plan.draw(seed)
+  freezer = Chore {
+    ..cycle(20 + Int(seed % 100), 1, 168 * 60, 24),
+    is_essential: true,
+    can_pause: true,
+  }
+
+  saw = Chore { ..cycle((drawn.inverter_watts + drawn.room()) / 4, 4, 10, 24), first_hour: 9 }
+  plan = Plan { ..drawn, chores: [freezer] + drawn.chores + [saw] }
+  var world = World.new(plan.site(), :dark, :sound)
+  world.live(48h)
+
+  // It may wait 15 minutes for a turn to end, and half a minute for a reading.
+  expect world.longest_spare_run <= 15m + 30s
+}
+
+test "in any cabin, a long job doesn't leave the generator running for nothing" (seed: u64) {
+  set_time_limit(120s)
+  check_long_run(seed)
+}
+
+test "the same, in fifty cabins that are tried every time" {
+  set_time_limit(120s)
+  check_long_run(u64(each(0..50)))
+}

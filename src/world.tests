@@ -65,6 +65,10 @@ pub type World {
   idle_time: Duration = 0s,
   // The longest that the generator has run with the battery charged and no appliance on.
   pub readonly longest_idle_run: Duration = 0s,
+  spare_time: Duration = 0s,
+  // The longest that it has run with nothing starting, and the battery charged and easily able to
+  // carry the load for four hours.
+  pub readonly longest_spare_run: Duration = 0s,
   pub readonly generator_runs: Int = 0,
   pub readonly generator_time: Duration = 0s,
   pub readonly charging_time: Duration = 0s,  // the part of that with no appliance on
@@ -155,6 +159,11 @@ fn World.flow(edit self) {
   is_idle = is_only_charging and @joules >= @site.charged_wh * 3600
   @idle_time = if is_idle { @idle_time + time_step } else { 0s }
   @longest_idle_run = max(@longest_idle_run, @idle_time)
+
+  is_light = load <= @site.inverter_watts and load * 4 < (@site.charged_wh - @site.reserve_wh) / 2
+  is_spare = @is_generating and surges == 0 and is_light and @joules >= @site.charged_wh * 3600
+  @spare_time = if is_spare { @spare_time + time_step } else { 0s }
+  @longest_spare_run = max(@longest_spare_run, @spare_time)
 }
 
 fn World.report(edit self) {
