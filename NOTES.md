@@ -1,7 +1,10 @@
 # Notes
 
 ## Open questions
-None.
+- **Should a job that's crowded out hold up the jobs behind it?** It mustn't keep the generator on,
+  but the jobs that it held up would, for as long as it waited. So here it holds up none while the
+  generator is running, and they may make it later still. The alternative is to stop the generator,
+  and leave those that need it waiting too.
 
 ## Rules that must always hold
 1. The appliances that have a turn, with their starting surges, never draw more than the supply
@@ -49,7 +52,9 @@ None.
   just enough time left to start the generator and run. One that can't run without the generator
   allows for two failed starts, and a heavy job allows for the heavy jobs with later deadlines.
 - A job that's due, and freeze protection at any time, may pause work of a lower priority, but only
-  if that makes enough room. While it waits for room, the jobs behind it wait too.
+  if that makes enough room. While it waits for room, the jobs behind it wait too, unless it's
+  crowded out and the generator is running.
+- A job isn't crowded out by a turn that it may pause, but it may pause none until it's due.
 - A job that misses its deadline still runs, and the log says how late it finished.
 - Other work stops a little above the reserve: by what the battery could deliver flat out until a
   reading has expired and the appliances have stopped. With no fresh reading it stops too, even an

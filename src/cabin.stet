@@ -11,7 +11,8 @@ import ./planner { Outlook, Proposal }
 import ./progress {
   counted_watts, is_at_reserve, is_charging_futile, is_clear, has_fuel_for_run, is_fuel_low,
   is_fuel_wasted, is_generator_idle, is_halfway, is_within_fuel, is_generator_useless, is_ready,
-  is_cycle_short, is_generator_spare, is_generator_unwanted, is_protection_stranded, is_safe_to_hush, is_stalling, is_stop_overdue,
+  is_cycle_short, is_generator_spare, is_generator_unwanted, is_protection_stranded,
+  is_safe_to_hush, is_stalling, is_stop_overdue,
 }
 import ./sunshine { Forecast }
 import ./supply { Battery, confirmed }
@@ -237,7 +238,8 @@ spec fn Cabin.has_confirmed_supply(self, now: Duration) -> Bool {
 }
 
 spec fn Cabin.ends_spare_run(self, now: Duration) -> Bool {
-  if @generator.state is :running(run) and is_generator_spare(@config, @board, now - run.since, now) {
+  if @generator.state is :running(run)
+      and is_generator_spare(@config, @board, now - run.since, now) {
     counted_watts(@board) > @board.supply.battery_watts
   }
 }

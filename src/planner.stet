@@ -7,14 +7,15 @@ import ./events { Delay, Need }
 import ./hush { Hush }
 import ./progress {
   counted_watts, cycle_turn, has_charge_for, is_cycle_short, is_at_reserve, is_charging_futile,
-  is_clear, is_fuel_wasted, is_generator_idle, is_generator_spare, is_generator_unwanted, is_halfway, is_within_fuel, is_generator_useless,
-  is_protection_stranded, is_ready, is_reserve_clear, is_safe_to_hush, is_stranded, lacks_fuel,
-  surge_wh, turn_wh, used_wh, watt_hours,
+  is_clear, is_fuel_wasted, is_generator_idle, is_generator_spare, is_generator_unwanted,
+  is_halfway, is_within_fuel, is_generator_useless, is_protection_stranded, is_ready,
+  is_reserve_clear, is_safe_to_hush, is_stranded, lacks_fuel, surge_wh, turn_wh, used_wh,
+  watt_hours,
 }
 import ./sunshine { Forecast }
 import ./switchboard { Switchboard }
 import ./tank { Tank }
-import ./units { covers, energy, less_is_covered }
+import ./units { Watts, covers, energy, less_is_covered }
 
 // How far ahead to look for a threat to the reserve.
 const lookahead = 15m
@@ -22,6 +23,12 @@ const lookahead = 15m
 // Sunshine that's expected this soon counts as filling the battery. Any longer, and a fine tomorrow
 // would drain it overnight.
 const sun_window = 6h
+
+// The generator may run for a job that has to wait this long for a turn to end, but no longer.
+const short_wait = 15m
+
+// The generator can stop with the charge for this much of the work that can pause.
+const work_window = 4h
 
 pub data Outlook {
   config: read Config,
@@ -148,10 +155,14 @@ fn Outlook.propose(self, place: Place) -> Proposal {
 
   if @hold(place) is some(reason) { return :hold(reason) }
   is_urgent = @is_due(place) or place.priority is :freeze_protection
+
+  // The jobs that it held up would keep the generator on in its place.
+  would_waste_run = @board.supply.generator_watts > 0 and @is_crowded_out(place)
   :offer(Offer {
     pause: if is_urgent { @turns_to_pause(place, @board.supply.watts()) else [] } else { [] },
     holds_line: is_urgent
       and not @is_short_of_fuel(place)
+      and not would_waste_run
       and @lasting_watts(place) + place.job.surge_watts <= @board.supply.watts(),
   })
 }
@@ -265,6 +276,20 @@ fn Outlook.is_too_big(self, place: Place) -> Bool {
   @least_charge(place) > spare_when_charged
 }
 
+// Whether the job wouldn't fit beside the draw that will last, even with the generator.
+fn Outlook.is_crowded_out(self, place: Place) -> Bool {
+  if place.priority is :freeze_protection { return false }
+  taken_watts = @background_watts() + @board.appliances.sum(unit => @watts_kept_from(place, unit))
+  taken_watts + place.job.surge_watts > @board.supply.battery_watts + @config.generator.watts
+}
+
+// What the appliance's turn draws, unless that will soon be over or the job may pause it.
+fn Outlook.watts_kept_from(self, place: Place, unit: Appliance) -> Watts {
+  turn = unit.turn() else return 0
+  may_pause = @is_due(place) and turn.job.can_pause and place.priority.outranks(unit.priority)
+  if may_pause or turn.remaining(@now) <= short_wait { 0 } else { turn.job.steady_watts }
+}
+
 // The charge that the job takes even with the generator running.
 fn Outlook.least_charge(self, place: Place) -> Int {
   room = @config.generator.watts - @lasting_watts(place)
@@ -304,7 +329,7 @@ pub fn Outlook.generator_need(self, time_off: Duration) -> Need? {
 
   may_charge = not @has_given_up_charging() or time_off >= @config.generator.max_charge
   if may_charge and @is_reserve_threatened() { return :reserve_threatened }
-  var line = @line()
+  var line = @generator_line()
   line.retain(place => not @is_short_of_fuel(place) and (may_charge or not @needs_charging(place)))
   if @hush.is_on(@now) { line.retain(place => place.priority is :freeze_protection) }
 
@@ -318,6 +343,11 @@ pub fn Outlook.generator_need(self, time_off: Duration) -> Need? {
   if line.any(place => @is_due(place) and @needs_generator(place)) { return :deadline }
   piled_wh = @piled_up_work(line)
   if piled_wh > 0 and piled_wh >= @config.batch_wh { :work_piled_up } else { none }
+}
+
+// The waiting jobs that the generator could be of use to.
+fn Outlook.generator_line(self) -> List<Place> {
+  @line().filter(place => not @is_crowded_out(place))
 }
 
 // The energy of the waiting heavy jobs that the sun isn't expected to pay for before they're due.
@@ -403,13 +433,15 @@ pub fn Outlook.is_generator_done(self, run_time: Duration) -> Bool {
 
   if run_time < @config.generator.min_run { return false }
   if @has_given_up_charging() {
-    return not @line().any(place => @can_share_run(place) and not @needs_charging(place))
+    return not @generator_line().any(place => @can_share_run(place) and not @needs_charging(place))
   }
 
-  if @is_reserve_threatened() or @line().any(place => @can_share_run(place)) { return false }
+  if @is_reserve_threatened() or @generator_line().any(place => @can_share_run(place)) {
+    return false
+  }
 
   spare_wh = @board.supply.spare_wh else return true
-  work_wh = @running_energy(@time_to_end_work())
+  work_wh = @running_energy(max(min(@time_to_end_work(), work_window), @time_to_end_cycles()))
   if run_time >= @config.generator.max_charge { return work_wh <= spare_wh }
 
   charge_wh = @board.supply.charge_wh
