@@ -1092,3 +1092,44 @@ test "a week's run of the freezer doesn't keep the generator on once the battery
     expect answers(lines) == [started("freezer", 604_800), freezing, stop_generator, freezing]
   })
 }
+
+test "the saw waits behind a pump that's short of charge, if the pump is due" with scenarios {
+  with_fuel_cabin(with_freezer(), () => {
+    waits: List<Text> = [meter(0, charge_wh: 2300), hush(32_400)]
+    saw_asks = asks("saw", 600, 600, 5m, true, deadline: 15m)
+    sawing: List<Text> = [running("saw", 600), status]
+    due_pump = asks("pump", 2100, 700, 30m, true, deadline: 30m)
+    pump_done = `{"type":"done","appliance":"pump"}`
+    expect answers(waits + [due_pump, saw_asks, status, pump_done] + sawing) == [
+      status_of([], [("pump", :low_charge), ("saw", :urgent_job_first)]),
+      start("saw"),
+      status_of(["saw"]),
+    ]
+
+    later_pump = asks("pump", 2100, 700, 30m, true, deadline: 20h)
+    expect answers(waits + [later_pump, saw_asks] + sawing)
+      == [start("saw"), status_of(["saw"], [("pump", :low_charge)])]
+  })
+}
+
+test "a saw that's on is paused for the charge that a due pump needs" with scenarios {
+  with_fuel_cabin(with_freezer(), () => {
+    lines: List<Text> = [
+      meter(0, charge_wh: 2600),
+      hush(32_400),
+      asks("saw", 1400, 1400, 20m, true, deadline: 20m),
+      running("saw", 1400),
+      asks("pump", 2100, 700, 30m, true, deadline: 30m),
+      saw_off,
+      running("pump", 700),
+      status,
+    ]
+
+    expect answers(lines) == [
+      started("saw", 1200),
+      stop("saw"),
+      started("pump", 1800),
+      status_of(["pump"], [("saw", :low_charge)]),
+    ]
+  })
+}
