@@ -35,6 +35,7 @@
 16. An appliance that misses a stop is told again, even after a restart.
 17. No forecast, right or wrong, keeps the generator off when a cycle that has begun needs its
     charge.
+18. No optional job starts while the pump or the freezer is due and waiting as `low_charge`.
 
 ## Other rules
 - An unbreakable cycle is stopped if the supply fails or the battery reaches the reserve, and is

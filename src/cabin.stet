@@ -12,7 +12,7 @@ import ./progress {
   counted_watts, is_at_reserve, is_charging_futile, is_clear, has_fuel_for_run, is_fuel_low,
   is_fuel_wasted, is_generator_idle, is_halfway, is_within_fuel, is_generator_useless, is_ready,
   is_cycle_short, is_generator_spare, is_generator_unwanted, is_protection_stranded,
-  is_safe_to_hush, is_stalling, is_stop_overdue,
+  is_safe_to_hush, is_stalling, is_starved, is_stop_overdue,
 }
 import ./sunshine { Forecast }
 import ./supply { Battery, confirmed }
@@ -170,6 +170,9 @@ pub fn Cabin.step(edit self, message: Message?, now: Duration) -> Outcome {
   // A job that's short of fuel starts only on the battery's upper half.
   claim @starts_within_fuel(old @board.appliances)
 
+  // Optional work doesn't take the charge that essential work is waiting for.
+  claim @puts_essentials_first(old @board.appliances, now)
+
   // The alarm comes when fuel is first low, and is in the log too.
   claim @is_alarm_right(tank_before.has_warned, result.notices, result.log)
 
@@ -325,6 +328,17 @@ spec fn Cabin.starts_within_fuel(self, before: [Appliance]) -> Bool {
         unit.priority,
         turn.job,
       )
+    }
+  }
+}
+
+// Only a cycle that had begun goes on.
+spec fn Cabin.puts_essentials_first(self, before: [Appliance], now: Duration) -> Bool {
+  if any unit in @board.appliances { is_starved(@config, unit, now) } {
+    before.size == @board.appliances.size and every i, unit in @board.appliances {
+      if unit.priority is :optional and unit.has_turn() {
+        unit.is_unbreakable() and before[i].has_turn()
+      }
     }
   }
 }

@@ -45,6 +45,21 @@ pub spec fn is_ready(
       or (has_charge_for(config, board, job, now) and is_worth_starting(config, board, job, now)))
 }
 
+// It's essential work that's due, and the reason given for its wait is `low_charge`.
+pub spec fn is_starved(config: Config, unit: Appliance, now: Duration) -> Bool {
+  job = unit.job() else return false
+  unit.priority is :essential
+    and unit.is_waiting()
+    and unit.delay is :low_charge
+    and is_due(config, job, now)
+}
+
+// There's just the time to start the generator once, and run.
+pub spec fn is_due(config: Config, job: Job, now: Duration) -> Bool {
+  time_to_start = config.generator.start + config.timing.answer + config.timing.surge
+  now >= job.deadline - (time_to_start + job.remaining)
+}
+
 pub spec fn is_fuel_low(config: Config, tank: Tank) -> Bool {
   tank.level_ml is some(ml) and ml - config.generator.reserve_ml <= 0
 }
@@ -122,9 +137,8 @@ pub spec fn surge_wh(config: Config, job: Job) -> Int {
 
 // The generator is running, or the job is due, or it's light.
 pub spec fn is_worth_starting(config: Config, board: Switchboard, job: Job, now: Duration) -> Bool {
-  time_to_start = config.generator.start + config.timing.answer + config.timing.surge
   board.supply.generator_watts > 0
-    or now >= job.deadline - (time_to_start + job.remaining)
+    or is_due(config, job, now)
     or covers(config.heavy_wh - 1, job.steady_watts, job.remaining)
 }
 
@@ -309,11 +323,10 @@ pub spec fn is_stranded(
   now: Duration,
 ) -> Bool {
   :waiting(job) = unit.state else return false
-  time_to_start = config.generator.start + config.timing.answer + config.timing.surge
   unit.priority is :freeze_protection
     and now >= config.timing.answer
     and now >= unit.retry_at
-    and now >= job.deadline - (time_to_start + job.remaining)
+    and is_due(config, job, now)
     and job.surge_watts > board.supply.watts()
     and counted_watts(board) + job.surge_watts
       <= board.supply.battery_watts + config.generator.watts

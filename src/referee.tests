@@ -2,7 +2,7 @@
 // log, and shares no code with the worker.
 import ./cabin { Cabin, Outcome }
 import ./config { Config, Engine }
-import ./events { About, Event, GeneratorStarting, HushLength, Stopped }
+import ./events { About, Event, GeneratorStarting, HushLength, Postponed, Stopped }
 import ./generator
 import ./messages { GeneratorReport, Message, Named, Request, Running, Status, Sunshine }
 import ./supply { Reading }
@@ -200,6 +200,7 @@ fn Referee.send(edit self, message: Message?) {
   if @most_ml is some(ml) and ml <= 4000 { @check_low_fuel(outcome) }
   if @now < @hush_end and outcome.orders.has(:start_generator) { @check_hushed_start(outcome) }
   if outcome.notices.last() is some(:status(status)) { @check_status(status) }
+  if @seen["pump"].asked?.deadline == 0s { @check_due_pump(outcome) }
 
   // Rule 1
   expect @seen.values().filter(seen => seen.has_turn).sum(seen => @watts(seen)) <= @supply()
@@ -247,7 +248,7 @@ fn Referee.check_stops(edit self, outcome: Outcome) {
 fn Referee.check_low_fuel(self, outcome: Outcome) {
   for name in ["washer", "saw"] {
     seen = @seen[name]
-    is_new = outcome.orders.any(order => order is :start(start) and start.appliance == name)
+    is_new = is_started(name, outcome)
     if seen.has_turn and (is_new or not seen.is_unbreakable()) {
       expect not @is_fresh(@engine_heard_at) and @level.charge_wh >= 5000
     }
@@ -271,6 +272,25 @@ fn Referee.check_hushed_start(self, outcome: Outcome) {
   } else {
     expect @seen["heat_trace"].job_watts is not none and not @seen["heat_trace"].has_turn
   }
+}
+
+// Rule 18. Nor may optional work that can pause stay on, or be started only to be paused.
+fn Referee.check_due_pump(self, outcome: Outcome) {
+  var cabin = copy @cabin
+  next = cabin.step(:status, @now)
+  some(:status(status)) = next.notices.last() else panic("it's answered")
+  if not status.waiting.has(Postponed { appliance: "pump", reason: :low_charge }) { return }
+
+  for name in ["washer", "saw"] {
+    expect not is_started(name, next)
+    if not @seen[name].is_unbreakable() {
+      expect not is_started(name, outcome) and not status.turns.any(turn => turn == name)
+    }
+  }
+}
+
+fn is_started(name: Str, outcome: Outcome) -> Bool {
+  outcome.orders.any(order => order is :start(start) and start.appliance == name)
 }
 
 fn Referee.check_status(edit self, status: Status) {
@@ -473,6 +493,17 @@ test "and through a long hush" (is_running: Bool, level: Level, steps: List<(Ste
   if is_running { referee.play(:engine(:running)) }
   referee.play(:battery(level))
   referee.hush(24h)
+  play_all(referee, level, steps)
+}
+
+test "and while a due pump waits through one" (
+  need: Need,
+  level: Level,
+  steps: List<(Step, Bool)>,
+) {
+  var referee = Referee.new()
+  referee.hush(24h)
+  referee.play(:ask(:pump, need, true, true))
   play_all(referee, level, steps)
 }
 
