@@ -56,6 +56,11 @@
   if that makes enough room. While it waits for room, the jobs behind it wait too, unless it's
   crowded out and the generator is running.
 - A job isn't crowded out by a turn that it may pause, but it may pause none until it's due.
+- Behind an essential job that's due and short of charge, an optional job waits as
+  `urgent_job_first` only if it has no reason of its own. It doesn't start the generator or keep it
+  on, since it couldn't use it.
+- An optional job that can pause also waits like that if its start would leave such a job short of
+  charge while that waits for room. It would only be paused again at once.
 - A job that misses its deadline still runs, and the log says how late it finished.
 - Other work stops a little above the reserve: by what the battery could deliver flat out until a
   reading has expired and the appliances have stopped. With no fresh reading it stops too, even an

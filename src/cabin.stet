@@ -584,6 +584,15 @@ fn Cabin.pause_turns(edit self, now: Duration, edit log: List<Event>) {
 
     @board.pause(index, :making_room, now, edit log)
   }
+
+  if not @outlook(now).is_essential_starved() { return }
+  for index in 0..@board.appliances.size {
+    invariant @keeps_ration()
+
+    if @board.appliances[index].priority is :optional {
+      @board.pause(index, :making_room, now, edit log)
+    }
+  }
 }
 
 fn Cabin.offer_turns(edit self, now: Duration, edit log: List<Event>) {

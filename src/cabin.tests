@@ -1101,8 +1101,8 @@ test "while fuel is low, a saw that will be paused at halfway is no threat to th
   expect bench.wait(5s) == orders
 }
 
-test "nor does it make the pump start the generator for want of charge" {
-  (ml, orders) = each((4000, "start pump"), (4001, "start generator"))
+test "nor does it leave the pump short of charge" {
+  (ml, orders) = each((4000, "start pump"), (4001, "stop saw, start pump"))
   var bench = small_bench(ml)
   expect bench.charge(2600) + bench.ask("pump", 400, 1h) == orders
 }
@@ -1112,7 +1112,7 @@ test "nor does its turn end the generator's rest from a battery that takes no ch
   bench.reading = Reading { charge_wh: 5500, max_watts: 6000, load_watts: 0 }
   _ = bench.engine(:running)
   expect bench.next_orders(5h) == "stop generator" and bench.log.has(:not_charging)
-  expect bench.engine(:off) + bench.tank(4000) + bench.ask("pump", 4000, 4h) == ""
+  expect bench.engine(:off) + bench.tank(4000) + bench.ask("pump", 4000, 4h, deadline: 24h) == ""
   expect bench.ask("saw", 500, 5m) + bench.run("saw") == "start saw"
 }
 
@@ -1466,4 +1466,51 @@ test "the generator stops with the charge for four hours' work, or for all of a 
   expect bench.wait(1h - 10s) == "" and bench.charge(enough_wh) == "stop generator"
   expect bench.engine(:off) == ""
   expect bench.charge(if can_pause { 2259 } else { 17_000 }) == "start generator"
+}
+
+// Returns a hushed cabin with 540 Wh to spare.
+fn lean_bench() -> Bench {
+  var bench = ready_bench()
+  expect bench.hush(9h) + bench.charge(2600) == ""
+  bench
+}
+
+test "once the pump is due, the saw is paused for its charge, and the wash and the freezer go on" {
+  var bench = lean_bench()
+  _ = bench.ask("washer", 100, 30m, can_pause: false) + bench.run("washer")
+  _ = bench.ask("freezer", 100, 30m) + bench.run("freezer")
+  expect bench.ask("saw", 100, 30m) + bench.run("saw") == "start saw"
+  expect bench.ask("pump", 900, 1h, deadline: 65m) + bench.wait(225s - 1us) == ""
+  expect bench.wait(1us) == "stop saw" and bench.causes("saw") == [:making_room]
+  expect bench.off("saw") == "" and bench.status().turns == ["washer", "freezer"]
+  expect bench.waiting() == "saw urgent_job_first, pump low_charge"
+  expect bench.charge(3200) == "start pump" and bench.run("pump") == "start saw"
+}
+
+test "no cycle begins behind it either, but the freezer and the heat trace do" {
+  var bench = lean_bench()
+  expect bench.ask("pump", 900, 1h) + bench.ask("washer", 100, 5m, can_pause: false) == ""
+  expect bench.ask("saw", 600, 1h) == ""
+  expect bench.ask("freezer", 100, 5m) + bench.run("freezer") == "start freezer"
+  expect bench.ask("heat_trace", 100, 5m) + bench.run("heat_trace") == "start heat_trace"
+  expect bench.waiting() == "saw low_charge, washer urgent_job_first, pump low_charge"
+}
+
+test "a saw isn't started and paused by turns beside a pump that waits for the generator" {
+  // The pump takes 507 Wh.
+  (watts, orders) = each((396, "start saw"), (397, ""))
+  var bench = lean_bench()
+  expect bench.ask("pump", 1600, 1125s) + bench.ask("saw", watts, 5m) == orders
+  if orders != "" { expect bench.run("saw") == "" }
+  expect bench.wait(1m) == ""
+}
+
+test "jobs that wait behind the pump don't run the generator for a frozen battery" {
+  var bench = ready_bench()
+  bench.reading = Reading { charge_wh: 2500, max_watts: 6000, load_watts: 0 }
+  _ = bench.engine(:running)
+  expect bench.next_orders(5h) + bench.engine(:off) == "stop generator"
+  expect bench.ask("pump", 4000, 1h) + bench.ask("saw", each(100, 1000), 1h) == ""
+  expect bench.wait(4h - 5s) == "" and bench.wait(5s) == "start generator"
+  expect bench.engine(:running) + bench.wait(15m) == "stop generator"
 }

@@ -53,7 +53,7 @@ pub type Delay =
   | low_fuel          // It's short of fuel, and can't run on the battery's upper half alone.
   | gathering         // It's heavy, and can wait for sunshine or a generator run.
   | low_charge        // The charge above the reserve wouldn't see it through.
-  | urgent_job_first  // An urgent job is waiting for room.
+  | urgent_job_first  // An urgent job is waiting for room, or for charge.
   | no_room           // Its surge doesn't fit in the supply.
   | staggered         // Another motor is starting.
 

@@ -85,7 +85,9 @@ pub fn Outlook.proposals(self) -> List<(Size, Proposal)> {
     }
   }
 
-  @line().map(place => (place.index, @propose(place)))
+  line = @line()
+  favored = @favored_jobs(line)
+  line.map(place => (place.index, @propose(place, favored)))
 }
 
 spec fn has_all_waiting(line: [Place], appliances: [Appliance]) -> Bool {
@@ -148,12 +150,13 @@ fn Outlook.time_needed(self, place: Place) -> Duration {
   retries + attempt + @config.timing.answer + @config.timing.surge + place.job.remaining
 }
 
-fn Outlook.propose(self, place: Place) -> Proposal {
+fn Outlook.propose(self, place: Place, favored: [Job]) -> Proposal {
   // This isn't part of `hold`, since so short a wait shouldn't change the plans for the generator.
   is_stopping = @board.appliances[place.index].owes_answer(@config.timing, @now)
   if is_stopping and @now >= @config.timing.answer { return :hold(:still_stopping) }
 
   if @hold(place) is some(reason) { return :hold(reason) }
+  if @must_leave_charge(place, favored) { return :hold(:urgent_job_first) }
   is_urgent = @is_due(place) or place.priority is :freeze_protection
 
   // The jobs that it held up would keep the generator on in its place.
@@ -168,6 +171,33 @@ fn Outlook.propose(self, place: Place) -> Proposal {
 }
 
 fn Outlook.is_due(self, place: Place) -> Bool { @now >= place.start_by }
+
+// The essential jobs that are due and can't start, for want of charge or of room. They go ahead of
+// optional work for the charge.
+fn Outlook.favored_jobs(self, line: [Place]) -> List<Job> {
+  favored = line.filter(
+    place => @is_due_essential(place) and match @hold(place) {
+      none => @settled_watts() + place.job.surge_watts > @board.supply.watts()
+      some(reason) => reason is :low_charge
+    }
+  )
+
+  favored.map(place => place.job)
+}
+
+fn Outlook.is_due_essential(self, place: Place) -> Bool {
+  place.priority is :essential and @is_due(place)
+}
+
+// Whether it's optional, and one of those jobs is short of charge. Nor may it start if that would
+// make one short, and so get it paused again at once. A rationed turn makes none short.
+fn Outlook.must_leave_charge(self, place: Place, favored: [Job]) -> Bool {
+  would_be_paused = place.job.can_pause and not @is_fuel_low()
+  place.priority is :optional
+    and favored.any(
+      job => @lacks_charge(job) or (would_be_paused and @lacks_charge(job, place.job))
+    )
+}
 
 fn Outlook.is_heavy(self, place: Place) -> Bool {
   place.priority is not :freeze_protection
@@ -204,7 +234,7 @@ fn Outlook.hold(self, place: Place) -> Delay? {
 
   spare_wh = @board.supply.spare_wh else return :no_reading
   if spare_wh < 0 { return :reserve }
-  if @charge_needed(place.job) + @surge_energy(place.job) > spare_wh { return :low_charge }
+  if @lacks_charge(place.job) { return :low_charge }
   if @is_heavy(place) and not @is_time_for_heavy(place) { return :gathering }
   none
 }
@@ -345,9 +375,12 @@ pub fn Outlook.generator_need(self, time_off: Duration) -> Need? {
   if piled_wh > 0 and piled_wh >= @config.batch_wh { :work_piled_up } else { none }
 }
 
-// The waiting jobs that the generator could be of use to.
+// The waiting jobs that the generator could be of use to. One that has to leave the charge to
+// essential work couldn't start, so it's for that work to call for the generator.
 fn Outlook.generator_line(self) -> List<Place> {
-  @line().filter(place => not @is_crowded_out(place))
+  line = @line()
+  favored = @favored_jobs(line)
+  line.filter(place => not @is_crowded_out(place) and not @must_leave_charge(place, favored))
 }
 
 // The energy of the waiting heavy jobs that the sun isn't expected to pay for before they're due.
@@ -548,6 +581,11 @@ pub fn Outlook.turns_starving_cycles(self) -> List<Size> {
   if min(needed_wh, @energy_beyond_generator(0, span)) > spare_wh { yielding } else { [] }
 }
 
+// Whether an essential job is due and waits for charge, so that optional work has to pause.
+pub fn Outlook.is_essential_starved(self) -> Bool {
+  @line().any(place => @is_due_essential(place) and @hold(place) is some(:low_charge))
+}
+
 // Returns the turns to pause because they'd use the fuel reserve, or charge that it has paid for.
 pub fn Outlook.turns_out_of_fuel(self) -> List<Size> {
   claim every i, unit in @board.appliances {
@@ -608,11 +646,16 @@ fn Outlook.lasting_watts(self, place: Place) -> Int {
   })
 }
 
-// Returns the charge that it takes to see this job through, with all that's running. It looks as
-// far as the end of every unbreakable cycle, so that the job can't use the charge that one of them
-// needs.
-fn Outlook.charge_needed(self, job: Job) -> Int {
-  claim if has_charge_for(@config, @board, job, @now) {
+fn Outlook.lacks_charge(self, job: Job, beside: Job? = none) -> Bool {
+  @board.supply.spare_wh is some(spare_wh)
+    and @charge_needed(job, beside) + @surge_energy(job) > spare_wh
+}
+
+// Returns the charge that it takes to see this job through, with all that's running and any job
+// that's started `beside` it. It looks as far as the end of every unbreakable cycle, so that the
+// job can't use the charge that one of them needs.
+fn Outlook.charge_needed(self, job: Job, beside: Job? = none) -> Int {
+  claim if beside is none and has_charge_for(@config, @board, job, @now) {
     result + surge_wh(@config, job) <= (@board.supply.spare_wh else 0)
   }
 
@@ -622,7 +665,12 @@ fn Outlook.charge_needed(self, job: Job) -> Int {
     covers(spare_wh, counted_watts(@board) + job.steady_watts, span)
   }
 
-  min(job.energy() + @running_energy(span), @energy_beyond_generator(job.steady_watts, span))
+  other_watts = beside?.steady_watts else 0
+  other_wh = energy(other_watts, min(beside?.remaining else 0s, span))
+  min(
+    job.energy() + other_wh + @running_energy(span),
+    @energy_beyond_generator(job.steady_watts + other_watts, span),
+  )
 }
 
 // What the job's start takes beyond its steady draw. It's little, but a cycle that starts with just

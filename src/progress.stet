@@ -41,8 +41,17 @@ pub spec fn is_ready(
     and now >= unit.retry_at
     and not (unit.opening_stop_at is some(at) and at > 0s and now - at < config.timing.answer)
     and not (unit.priority is :optional and lacks_fuel(config, tank, job))
+    and (unit.priority is not :optional or have_essentials_charge(config, board, now))
     and (unit.priority is :freeze_protection
       or (has_charge_for(config, board, job, now) and is_worth_starting(config, board, job, now)))
+}
+
+pub spec fn have_essentials_charge(config: Config, board: Switchboard, now: Duration) -> Bool {
+  every unit in board.appliances {
+    if unit.priority is :essential and unit.state is :waiting(job) {
+      has_charge_for(config, board, job, now)
+    }
+  }
 }
 
 // It's essential work that's due, and the reason given for its wait is `low_charge`.
