@@ -34,6 +34,8 @@ fn start(name: Str) -> Text {
 
 fn stop(name: Str) -> Text { `{"type":"stop","appliance":"NAME"}`.replace("NAME", name) }
 
+fn off(name: Str) -> Text { `{"type":"off","appliance":"NAME"}`.replace("NAME", name) }
+
 fn stop_all() -> List<Text> { [stop("heat_trace"), stop("pump"), stop("saw")] }
 
 fn send(process: HostProcess, line: Str) {
@@ -165,7 +167,7 @@ test "after any hold-up, a job is started if its supply's word is still fresh, a
   with_cabin(() => {
     process = start_command("cabin.json state")
     wait(11s)
-    send(process, no_sun)
+    send(process, off(name))
     process.signal(:stop)
     process.type_text("{supply}\n{request(name)}\n")
     wait(1s * seconds)
@@ -959,14 +961,14 @@ test "a washer that misses its opening stop after a crash is told again until it
     _ = crashed.wait_for_exit(1s)
 
     process = start_command("cabin.json state")
-    for name in ["heat_trace", "pump", "saw"] { send(process, saw_off.replace("saw", name)) }
+    for name in ["heat_trace", "pump", "saw"] { send(process, off(name)) }
     send(process, meter(600, charge_wh: 2500))
     for stops in 1..=3 {
       wait(if stops == 1 { 59s } else { 1m })
       expect process.stdout().count(stop("washer")) == stops
     }
 
-    send(process, saw_off.replace("saw", "washer"))
+    send(process, off("washer"))
     wait(10m)
     expect process.stdout().count(`"stop"`) == 6
     expect logged().count(name => name == "not_stopping") == 1
