@@ -7,12 +7,12 @@ import ./events { About, Event, Ignored, Postponed, has_postponed, logged_ml, lo
 import ./generator { Generator }
 import ./hush { Hush }
 import ./messages { Message, Named, Notice, Order, Request, Start, Status }
-import ./planner { Outlook, Proposal }
+import ./planner { Outlook, Proposal, has_starved_job }
 import ./progress {
   counted_watts, is_at_reserve, is_charging_futile, is_clear, has_fuel_for_run, is_fuel_low,
   is_fuel_wasted, is_generator_idle, is_halfway, is_within_fuel, is_generator_useless, is_ready,
   is_cycle_short, is_generator_spare, is_generator_unwanted, is_protection_stranded,
-  is_safe_to_hush, is_stalling, is_starved, is_stop_overdue,
+  is_safe_to_hush, is_stalling, is_starved, have_essentials_charge, is_stop_overdue,
 }
 import ./sunshine { Forecast }
 import ./supply { Battery, confirmed }
@@ -170,7 +170,7 @@ pub fn Cabin.step(edit self, message: Message?, now: Duration) -> Outcome {
   // A job that's short of fuel starts only on the battery's upper half.
   claim @starts_within_fuel(old @board.appliances)
 
-  // Optional work doesn't take the charge that essential work is waiting for.
+  // No optional job starts while essential work is due and waiting for charge.
   claim @puts_essentials_first(old @board.appliances, now)
 
   // The alarm comes when fuel is first low, and is in the log too.
@@ -222,8 +222,21 @@ pub fn Cabin.step(edit self, message: Message?, now: Duration) -> Outcome {
 
   @age_figures(now, edit log)
   @pause_turns(now, edit log)
+  prove begins_no_turn(appliances_before, @board.appliances)
+  spec after_pauses = @board.appliances
   @offer_turns(now, edit log)
+  prove @puts_essentials_first(after_pauses, now)
+  prove @puts_essentials_first(appliances_before, now)
+  spec generator_between = @generator.state
+  prove if generator_between is :starting(_) { generator_between == generator_before }
   @switch_generator(now, edit log)
+  prove @puts_essentials_first(appliances_before, now)
+  prove if @generator.state is :starting(_) and @generator.state != generator_before {
+    @generator.state != generator_between
+      and not is_fuel_wasted(@config, @board, @tank)
+      and not @is_quiet_owed(now)
+  }
+
   @hush.follow(generator_before, @generator.state)
   @time_charging(now)
   notices = @notify(message is some(:status), edit log)
@@ -332,13 +345,10 @@ spec fn Cabin.starts_within_fuel(self, before: [Appliance]) -> Bool {
   }
 }
 
-// Only a cycle that had begun goes on.
 spec fn Cabin.puts_essentials_first(self, before: [Appliance], now: Duration) -> Bool {
   if any unit in @board.appliances { is_starved(@config, unit, now) } {
     before.size == @board.appliances.size and every i, unit in @board.appliances {
-      if unit.priority is :optional and unit.has_turn() {
-        unit.is_unbreakable() and before[i].has_turn()
-      }
+      if unit.priority is :optional and unit.has_turn() { before[i].has_turn() }
     }
   }
 }
@@ -596,6 +606,7 @@ fn Cabin.pause_turns(edit self, now: Duration, edit log: List<Event>) {
 }
 
 fn Cabin.offer_turns(edit self, now: Duration, edit log: List<Event>) {
+  claim @puts_essentials_first(old @board.appliances, now)
   claim @starts_within_fuel(old @board.appliances)
   claim adds_no_overload(old @board, @board)
   claim if (old self).keeps_ration() { @keeps_ration() }
@@ -610,12 +621,15 @@ fn Cabin.offer_turns(edit self, now: Duration, edit log: List<Event>) {
 
   var is_line_held = false
   proposals = @outlook(now).proposals()
+  spec is_charge_short = has_starved_job(@config, @board.appliances, proposals, now)
   for at, (index, proposal) in proposals {
     invariant is_logged_or_in_line(@board.appliances, proposals[at..])
     invariant adds_no_overload(old @board, @board)
     invariant keeps_jobs(old @board.appliances, @board.appliances, now)
     invariant keeps_figures(old @board.appliances, @board.appliances)
     invariant are_turns_offered(old @board.appliances, @board.appliances, proposals)
+    invariant is_charge_short
+      or are_starved_in_line(@config, @board.appliances, proposals[at..], now)
     invariant if is_clear(@board) {
       not is_line_held and every i, unit in @board.appliances {
         if is_ready(@config, @board, @tank, unit, now) {
@@ -627,7 +641,17 @@ fn Cabin.offer_turns(edit self, now: Duration, edit log: List<Event>) {
     invariant keeps_records(old @board.appliances, old log, @board.appliances, log)
 
     match proposal {
-      :hold(reason) => @board.postpone(index, reason, edit log)
+      :hold(reason) => {
+        spec earlier = @board
+        @board.postpone(index, reason, edit log)
+        prove keeps_figures(old @board.appliances, @board.appliances)
+        prove is_charge_short or not is_starved(@config, @board.appliances[index], now)
+        prove counted_watts(@board) == counted_watts(earlier)
+        prove if is_clear(@board) { is_clear(earlier) }
+        prove if have_essentials_charge(@config, @board, now) {
+          have_essentials_charge(@config, earlier, now)
+        }
+      }
       :offer(_) if is_line_held => @board.postpone(index, :urgent_job_first, edit log)
       :offer(offer) => {
         reason = @board.grant(index, now, edit log) else continue
@@ -635,6 +659,8 @@ fn Cabin.offer_turns(edit self, now: Duration, edit log: List<Event>) {
         if reason is :no_room {
           for other in offer.pause {
             invariant is_logged_or_in_line(@board.appliances, proposals[at + 1..])
+            invariant is_charge_short
+              or are_starved_in_line(@config, @board.appliances, proposals[at + 1..], now)
             invariant not is_clear(@board)
             invariant adds_no_overload(old @board, @board)
             invariant keeps_jobs(old @board.appliances, @board.appliances, now)
@@ -661,6 +687,19 @@ spec fn are_turns_offered(
   after.size == before.size and every i, unit in after {
     if unit.has_turn() and not before[i].has_turn() {
       any entry in line { entry.0 == i and entry.1 is :offer(_) }
+    }
+  }
+}
+
+spec fn are_starved_in_line(
+  config: Config,
+  appliances: [Appliance],
+  line: [(Size, Proposal)],
+  now: Duration,
+) -> Bool {
+  every i, unit in appliances {
+    if is_starved(config, unit, now) {
+      any entry in line { entry.0 == i }
     }
   }
 }

@@ -6,11 +6,12 @@ import ./config { Config, Priority }
 import ./events { Delay, Need }
 import ./hush { Hush }
 import ./progress {
-  counted_watts, cycle_turn, has_charge_for, is_cycle_short, is_at_reserve, is_charging_futile,
-  is_clear, is_fuel_wasted, is_generator_idle, is_generator_spare, is_generator_unwanted,
-  is_halfway, is_within_fuel, is_generator_useless, is_protection_stranded, is_ready,
-  is_reserve_clear, is_safe_to_hush, is_stranded, lacks_fuel, surge_wh, turn_wh, used_wh,
-  watt_hours,
+  counted_watts, cycle_turn, has_charge_for, is_cycle_short, is_due, is_shut_out,
+  have_essentials_charge, longer_uses_more, unrationed_wh, unrationed_turn_wh, is_at_reserve,
+  is_charging_futile, is_clear, is_fuel_wasted, is_generator_idle, is_generator_spare,
+  is_generator_unwanted, is_halfway, is_within_fuel, is_generator_useless, is_protection_stranded,
+  is_ready, is_reserve_clear, is_safe_to_hush, is_stranded, lacks_fuel, surge_wh, time_ahead,
+  turn_wh, used_wh, watt_hours,
 }
 import ./sunshine { Forecast }
 import ./switchboard { Switchboard }
@@ -85,9 +86,41 @@ pub fn Outlook.proposals(self) -> List<(Size, Proposal)> {
     }
   }
 
+  claim if has_starved_job(@config, @board.appliances, result, @now) {
+    every entry in result {
+      if entry.1 is :offer(_) { @board.appliances[entry.0].priority is not :optional }
+    }
+  }
+
   line = @line()
   favored = @favored_jobs(line)
+  prove every place in line {
+    if place.priority is :essential
+        and is_due(@config, place.job, @now)
+        and @hold(place) is some(:low_charge) {
+      any job in favored { @lacks_charge(job) }
+    }
+  }
+
+  prove if is_clear(@board) and have_essentials_charge(@config, @board, @now) { favored.size == 0 }
   line.map(place => (place.index, @propose(place, favored)))
+}
+
+// Whether an essential job that's due is held back for want of charge.
+pub spec fn has_starved_job(
+  config: Config,
+  appliances: [Appliance],
+  proposals: [(Size, Proposal)],
+  now: Duration,
+) -> Bool {
+  opaque
+  any entry in proposals {
+    entry.1 is :hold(:low_charge)
+      and entry.0 < appliances.size
+      and appliances[entry.0].priority is :essential
+      and appliances[entry.0].job() is some(job)
+      and is_due(config, job, now)
+  }
 }
 
 spec fn has_all_waiting(line: [Place], appliances: [Appliance]) -> Bool {
@@ -308,6 +341,9 @@ fn Outlook.is_too_big(self, place: Place) -> Bool {
 
 // Whether the job wouldn't fit beside the draw that will last, even with the generator.
 fn Outlook.is_crowded_out(self, place: Place) -> Bool {
+  claim if is_shut_out(@config, @board, place.priority, place.job, @now) { result }
+  claim if place.priority is :freeze_protection { not result }
+
   if place.priority is :freeze_protection { return false }
   taken_watts = @background_watts() + @board.appliances.sum(unit => @watts_kept_from(place, unit))
   taken_watts + place.job.surge_watts > @board.supply.battery_watts + @config.generator.watts
@@ -369,6 +405,7 @@ pub fn Outlook.generator_need(self, time_off: Duration) -> Need? {
   }
 
   prove every place in line { @is_fair(place) }
+  prove if is_generator_unwanted(@config, @board, @now) { line.size == 0 }
   prove if @now < @hush.until and is_safe_to_hush(@board, @now) { line.size == 0 }
   if line.any(place => @is_due(place) and @needs_generator(place)) { return :deadline }
   piled_wh = @piled_up_work(line)
@@ -378,6 +415,16 @@ pub fn Outlook.generator_need(self, time_off: Duration) -> Need? {
 // The waiting jobs that the generator could be of use to. One that has to leave the charge to
 // essential work couldn't start, so it's for that work to call for the generator.
 fn Outlook.generator_line(self) -> List<Place> {
+  claim every place in result {
+    @is_fair(place) and not is_shut_out(@config, @board, place.priority, place.job, @now)
+  }
+
+  claim every i, unit in @board.appliances {
+    if unit.is_waiting() and unit.priority is :freeze_protection {
+      any place in result { place.index == i }
+    }
+  }
+
   line = @line()
   favored = @favored_jobs(line)
   line.filter(place => not @is_crowded_out(place) and not @must_leave_charge(place, favored))
@@ -415,6 +462,17 @@ fn Outlook.is_reserve_threatened(self) -> Bool {
     span == 15m and 0 <= spare_wh and @running_energy(span) <= spare_wh
   }
 
+  prove every unit in @board.appliances {
+    if cycle_turn(unit) is some(turn) {
+      unrationed_wh(@config, @board, @tank, @now, turn.remaining(@now))
+        <= unrationed_wh(@config, @board, @tank, @now, span)
+    }
+  } by {
+    if cycle_turn(unit) is some(turn) {
+      longer_uses_more(@config, @board, @tank, @now, turn.remaining(@now), span)
+    }
+  }
+
   @would_reach_reserve(span, 0)
 }
 
@@ -427,6 +485,12 @@ fn Outlook.would_threaten_reserve(self, jobs: [Job]) -> Bool {
 // Whether what's running, and this much more energy, would reach the reserve in this time.
 fn Outlook.would_reach_reserve(self, span: Duration, extra_wh: Int) -> Bool {
   claim if is_at_reserve(@board) { result }
+  claim if @board.supply.spare_wh is some(spare)
+      and spare < @running_energy(span) + extra_wh
+      and (any unit in @board.appliances { cycle_turn(unit) is not none }) {
+    result
+  }
+
   claim if result {
     @board.supply.spare_wh is some(spare) and spare < max(@running_energy(span) + extra_wh, 0)
   }
@@ -464,6 +528,7 @@ pub fn Outlook.is_generator_done(self, run_time: Duration) -> Bool {
     result
   }
 
+  prove if is_generator_unwanted(@config, @board, @now) { @generator_line().size == 0 }
   if run_time < @config.generator.min_run { return false }
   if @has_given_up_charging() {
     return not @generator_line().any(place => @can_share_run(place) and not @needs_charging(place))
@@ -474,12 +539,24 @@ pub fn Outlook.is_generator_done(self, run_time: Duration) -> Bool {
   }
 
   spare_wh = @board.supply.spare_wh else return true
-  work_wh = @running_energy(max(min(@time_to_end_work(), work_window), @time_to_end_cycles()))
+  work_wh = @work_energy()
   if run_time >= @config.generator.max_charge { return work_wh <= spare_wh }
 
   charge_wh = @board.supply.charge_wh
   is_filled = @counts_as_charged(charge_wh) or (@is_fuel_low() and @is_at_least_halfway(charge_wh))
   is_filled and work_wh <= min(spare_wh, charge_wh - @halfway_wh())
+}
+
+// The charge that the generator has to leave for the work that's on.
+fn Outlook.work_energy(self) -> Int {
+  claim if every unit in @board.appliances { not unit.has_turn() } { result == 0 }
+  claim result == 0 or any unit in @board.appliances {
+    unit.priority is not :freeze_protection
+      and unit.state is :granted(turn)
+      and result <= used_wh(@board, @now, time_ahead(turn, @now))
+  }
+
+  @running_energy(max(min(@time_to_end_work(), work_window), @time_to_end_cycles()))
 }
 
 // Whether a hush calls for the generator, which has run for this long, to be stopped.
@@ -689,6 +766,12 @@ fn Outlook.energy_beyond_generator(self, extra_watts: Int, span: Duration) -> In
 
 // How long until every turn is over, apart from freeze protection's.
 fn Outlook.time_to_end_work(self) -> Duration {
+  claim result == 0s or any unit in @board.appliances {
+    unit.priority is not :freeze_protection
+      and unit.state is :granted(turn)
+      and turn.remaining(@now) == result
+  }
+
   workers = @board.appliances.filter(unit => unit.priority is not :freeze_protection)
   workers.filter_map(unit => unit.turn()).map(turn => turn.remaining(@now)).max() else 0s
 }
@@ -698,6 +781,10 @@ fn Outlook.time_to_end_cycles(self) -> Duration {
     cycle_turn(unit) is some(turn) and turn.remaining(@now) == result
   }
 
+  claim every unit in @board.appliances {
+    if cycle_turn(unit) is some(turn) { turn.remaining(@now) <= result }
+  }
+
   @cycles().map(turn => turn.remaining(@now)).max() else 0s
 }
 
@@ -705,6 +792,7 @@ fn Outlook.time_to_end_cycles(self) -> Duration {
 // it's paused at halfway, and mustn't be the reason for a generator run.
 fn Outlook.running_energy(self, span: Duration) -> Int {
   claim result <= used_wh(@board, @now, span)
+  claim result == unrationed_wh(@config, @board, @tank, @now, span)
 
   turns = @board.appliances.filter_map(unit => if @is_rationed(unit) { none } else { unit.turn() })
   prove turns.sum(turn => turn_wh(turn, @now, span))
@@ -713,6 +801,9 @@ fn Outlook.running_energy(self, span: Duration) -> Int {
     } else {
       0
     })
+
+  prove turns.sum(turn => turn_wh(turn, @now, span))
+    == @board.appliances.sum(unit => unrationed_turn_wh(@config, @tank, unit, @now, span))
 
   @energy_with(turns, span)
 }

@@ -56,11 +56,8 @@ pub spec fn have_essentials_charge(config: Config, board: Switchboard, now: Dura
 
 // It's essential work that's due, and the reason given for its wait is `low_charge`.
 pub spec fn is_starved(config: Config, unit: Appliance, now: Duration) -> Bool {
-  job = unit.job() else return false
-  unit.priority is :essential
-    and unit.is_waiting()
-    and unit.delay is :low_charge
-    and is_due(config, job, now)
+  :waiting(job) = unit.state else return false
+  unit.priority is :essential and unit.delay is :low_charge and is_due(config, job, now)
 }
 
 // There's just the time to start the generator once, and run.
@@ -168,6 +165,7 @@ pub spec fn is_generator_idle(config: Config, board: Switchboard, run_time: Dura
 
 // The reserve is safe, and no waiting job could use the generator.
 pub spec fn is_generator_unwanted(config: Config, board: Switchboard, now: Duration) -> Bool {
+  opaque
   is_reserve_clear(board, now) and every unit in board.appliances {
     if unit.is_waiting() and unit.job() is some(job) {
       is_shut_out(config, board, unit.priority, job, now)
@@ -204,17 +202,21 @@ pub spec fn is_generator_spare(
   run_time: Duration,
   now: Duration,
 ) -> Bool {
+  opaque
   spare_wh = board.supply.spare_wh else return false
   run_time >= config.generator.min_run
     and board.supply.charge_wh >= config.charged_wh
     and is_generator_unwanted(config, board, now)
     and every unit in board.appliances {
       if unit.state is :granted(turn) and unit.priority is not :freeze_protection {
-        time = if turn.job.can_pause { min(turn.remaining(now), 4h) } else { turn.remaining(now) }
-        used_wh(board, now, time) <= spare_wh
-          and is_halfway(config, board.supply.charge_wh - used_wh(board, now, time))
+        work_wh = used_wh(board, now, time_ahead(turn, now))
+        work_wh <= spare_wh and is_halfway(config, board.supply.charge_wh - work_wh)
       }
     }
+}
+
+pub spec fn time_ahead(turn: Turn, now: Duration) -> Duration {
+  if turn.job.can_pause { min(turn.remaining(now), 4h) } else { turn.remaining(now) }
 }
 
 // The battery can take over, and yet the generator is quiet or has left a stop unanswered.
@@ -287,16 +289,41 @@ pub spec fn unrationed_wh(
   time: Duration,
 ) -> Int {
   watt_hours(ungranted_watts(board), time)
-    + board.appliances.sum(
-      unit => if unit.state is :granted(turn)
-          and not (is_fuel_low(config, tank)
-            and unit.priority is :optional
-            and turn.job.can_pause) {
-        turn_wh(turn, now, time)
-      } else {
-        0
-      }
-    )
+    + board.appliances.sum(unit => unrationed_turn_wh(config, tank, unit, now, time))
+}
+
+pub spec fn unrationed_turn_wh(
+  config: Config,
+  tank: Tank,
+  unit: Appliance,
+  now: Duration,
+  time: Duration,
+) -> Int {
+  :granted(turn) = unit.state else return 0
+  is_rationed = is_fuel_low(config, tank) and unit.priority is :optional and turn.job.can_pause
+  if is_rationed { 0 } else { turn_wh(turn, now, time) }
+}
+
+pub proof fn longer_uses_more(
+  config: Config,
+  board: Switchboard,
+  tank: Tank,
+  now: Duration,
+  time: Duration,
+  longer: Duration,
+) {
+  claim if time <= longer {
+    unrationed_wh(config, board, tank, now, time) <= unrationed_wh(config, board, tank, now, longer)
+  }
+
+  if time <= longer {
+    prove every unit in board.appliances {
+      unrationed_turn_wh(config, tank, unit, now, time)
+        <= unrationed_turn_wh(config, tank, unit, now, longer)
+    }
+
+    prove watt_hours(ungranted_watts(board), time) <= watt_hours(ungranted_watts(board), longer)
+  }
 }
 
 // What the turns, and the draw that can't be switched off, will use in this much time.

@@ -97,6 +97,7 @@ pub spec fn keeps_figures(before: [Appliance], after: [Appliance]) -> Bool {
         and job.surge_watts == earlier.surge_watts
         and job.steady_watts == earlier.steady_watts
         and job.remaining == earlier.remaining
+        and job.deadline == earlier.deadline
         and job.can_pause == earlier.can_pause
     }
   }
@@ -383,6 +384,7 @@ pub fn Switchboard.pause(
   edit log: List<Event>,
 ) {
   claim @appliances[index].is_unbreakable() or not @appliances[index].has_turn()
+  claim every i, unit in old @appliances { i == index or identical(@appliances[i], unit) }
   claim keeps_figures(old @appliances, @appliances)
   claim keeps_jobs(old @appliances, @appliances, now)
   claim keeps_records(old @appliances, old log, @appliances, log)
