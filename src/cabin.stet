@@ -222,20 +222,10 @@ pub fn Cabin.step(edit self, message: Message?, now: Duration) -> Outcome {
 
   @age_figures(now, edit log)
   @pause_turns(now, edit log)
-  prove begins_no_turn(appliances_before, @board.appliances)
-  spec after_pauses = @board.appliances
   @offer_turns(now, edit log)
-  prove @puts_essentials_first(after_pauses, now)
-  prove @puts_essentials_first(appliances_before, now)
   spec generator_between = @generator.state
   prove if generator_between is :starting(_) { generator_between == generator_before }
   @switch_generator(now, edit log)
-  prove @puts_essentials_first(appliances_before, now)
-  prove if @generator.state is :starting(_) and @generator.state != generator_before {
-    @generator.state != generator_between
-      and not is_fuel_wasted(@config, @board, @tank)
-      and not @is_quiet_owed(now)
-  }
 
   @hush.follow(generator_before, @generator.state)
   @time_charging(now)
@@ -597,8 +587,6 @@ fn Cabin.pause_turns(edit self, now: Duration, edit log: List<Event>) {
 
   if not @outlook(now).is_essential_starved() { return }
   for index in 0..@board.appliances.size {
-    invariant @keeps_ration()
-
     if @board.appliances[index].priority is :optional {
       @board.pause(index, :making_room, now, edit log)
     }

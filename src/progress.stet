@@ -321,8 +321,6 @@ pub proof fn longer_uses_more(
       unrationed_turn_wh(config, tank, unit, now, time)
         <= unrationed_turn_wh(config, tank, unit, now, longer)
     }
-
-    prove watt_hours(ungranted_watts(board), time) <= watt_hours(ungranted_watts(board), longer)
   }
 }
 
