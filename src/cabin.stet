@@ -9,10 +9,10 @@ import ./hush { Hush }
 import ./messages { Message, Named, Notice, Order, Request, Start, Status }
 import ./planner { Outlook, Proposal, has_starved_job }
 import ./progress {
-  counted_watts, is_at_reserve, is_charging_futile, is_clear, has_fuel_for_run, is_fuel_low,
-  is_fuel_wasted, is_generator_idle, is_halfway, is_within_fuel, is_generator_useless, is_ready,
-  is_cycle_short, is_generator_spare, is_generator_unwanted, is_protection_stranded,
-  is_safe_to_hush, is_stalling, is_starved, have_essentials_charge, is_stop_overdue,
+  counted_watts, has_fuel_for_run, have_essentials_charge, is_at_reserve, is_charging_futile,
+  is_clear, is_cycle_short, is_fuel_low, is_fuel_wasted, is_generator_idle, is_generator_spare,
+  is_generator_unwanted, is_generator_useless, is_halfway, is_protection_stranded, is_ready,
+  is_safe_to_hush, is_stalling, is_starved, is_stop_overdue, is_within_fuel,
 }
 import ./sunshine { Forecast }
 import ./supply { Battery, confirmed }
@@ -223,10 +223,8 @@ pub fn Cabin.step(edit self, message: Message?, now: Duration) -> Outcome {
   @age_figures(now, edit log)
   @pause_turns(now, edit log)
   @offer_turns(now, edit log)
-  spec generator_between = @generator.state
-  prove if generator_between is :starting(_) { generator_between == generator_before }
+  prove if @generator.state is :starting(_) { @generator.state == generator_before }
   @switch_generator(now, edit log)
-
   @hush.follow(generator_before, @generator.state)
   @time_charging(now)
   notices = @notify(message is some(:status), edit log)
@@ -243,6 +241,7 @@ spec fn Cabin.has_confirmed_supply(self, now: Duration) -> Bool {
   @board.supply == confirmed(@config, @battery, @generator.confirmed_watts(now), now)
 }
 
+// A run that nothing needs goes on only under a load that the battery can't carry.
 spec fn Cabin.ends_spare_run(self, now: Duration) -> Bool {
   if @generator.state is :running(run)
       and is_generator_spare(@config, @board, now - run.since, now) {
@@ -585,11 +584,10 @@ fn Cabin.pause_turns(edit self, now: Duration, edit log: List<Event>) {
     @board.pause(index, :making_room, now, edit log)
   }
 
-  if not @outlook(now).is_essential_starved() { return }
-  for index in 0..@board.appliances.size {
-    if @board.appliances[index].priority is :optional {
-      @board.pause(index, :making_room, now, edit log)
-    }
+  for index in @outlook(now).turns_starving_essentials() {
+    invariant @keeps_ration()
+
+    @board.pause(index, :making_room, now, edit log)
   }
 }
 

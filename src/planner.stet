@@ -6,12 +6,12 @@ import ./config { Config, Priority }
 import ./events { Delay, Need }
 import ./hush { Hush }
 import ./progress {
-  counted_watts, cycle_turn, has_charge_for, is_cycle_short, is_due, is_shut_out,
-  have_essentials_charge, longer_uses_more, unrationed_wh, unrationed_turn_wh, is_at_reserve,
-  is_charging_futile, is_clear, is_fuel_wasted, is_generator_idle, is_generator_spare,
-  is_generator_unwanted, is_halfway, is_within_fuel, is_generator_useless, is_protection_stranded,
-  is_ready, is_reserve_clear, is_safe_to_hush, is_stranded, lacks_fuel, surge_wh, time_ahead,
-  turn_wh, used_wh, watt_hours,
+  counted_watts, cycle_turn, has_charge_for, have_essentials_charge, is_at_reserve,
+  is_charging_futile, is_clear, is_cycle_short, is_due, is_fuel_wasted, is_generator_idle,
+  is_generator_spare, is_generator_unwanted, is_generator_useless, is_halfway,
+  is_protection_stranded, is_ready, is_reserve_clear, is_safe_to_hush, is_shut_out, is_stranded,
+  is_within_fuel, lacks_fuel, longer_uses_more, surge_wh, time_ahead, turn_wh, unrationed_turn_wh,
+  unrationed_wh, used_wh, watt_hours,
 }
 import ./sunshine { Forecast }
 import ./switchboard { Switchboard }
@@ -25,7 +25,7 @@ const lookahead = 15m
 // would drain it overnight.
 const sun_window = 6h
 
-// The generator may run for a job that has to wait this long for a turn to end, but no longer.
+// The generator may run for a job that waits this long for a turn to end, but no longer.
 const short_wait = 15m
 
 // The generator can stop with the charge for this much of the work that can pause.
@@ -56,6 +56,20 @@ pub type Proposal = hold(Delay) | offer(Offer)
 // If there's no room for the job, `pause` is the turns that give way to it, and `holds_line` says
 // whether the jobs behind it have to wait too.
 pub data Offer { pause: List<Size>, holds_line: Bool }
+
+// What a job and all that's running would take from the battery in the time `span`: their energy,
+// or else the watts that the generator doesn't give, for the whole time.
+data Demand { span: Duration, energy_wh: Int, net_watts: Int, surge_wh: Int }
+
+fn Demand.charge(self) -> Int { min(@energy_wh, energy(max(@net_watts, 0), @span)) }
+
+fn Demand.beside(self, job: Job) -> Demand {
+  Demand {
+    ..self,
+    energy_wh: @energy_wh + energy(job.steady_watts, min(job.remaining, @span)),
+    net_watts: @net_watts + job.steady_watts,
+  }
+}
 
 // Returns each waiting appliance's index and what to do with it, in the order that they're served.
 pub fn Outlook.proposals(self) -> List<(Size, Proposal)> {
@@ -93,12 +107,12 @@ pub fn Outlook.proposals(self) -> List<(Size, Proposal)> {
   }
 
   line = @line()
-  favored = @favored_jobs(line)
+  favored = @favored_demands(line)
   prove every place in line {
     if place.priority is :essential
         and is_due(@config, place.job, @now)
         and @hold(place) is some(:low_charge) {
-      any job in favored { @lacks_charge(job) }
+      any demand in favored { @lacks_charge(demand) }
     }
   }
 
@@ -183,7 +197,7 @@ fn Outlook.time_needed(self, place: Place) -> Duration {
   retries + attempt + @config.timing.answer + @config.timing.surge + place.job.remaining
 }
 
-fn Outlook.propose(self, place: Place, favored: [Job]) -> Proposal {
+fn Outlook.propose(self, place: Place, favored: [Demand]) -> Proposal {
   // This isn't part of `hold`, since so short a wait shouldn't change the plans for the generator.
   is_stopping = @board.appliances[place.index].owes_answer(@config.timing, @now)
   if is_stopping and @now >= @config.timing.answer { return :hold(:still_stopping) }
@@ -205,9 +219,9 @@ fn Outlook.propose(self, place: Place, favored: [Job]) -> Proposal {
 
 fn Outlook.is_due(self, place: Place) -> Bool { @now >= place.start_by }
 
-// The essential jobs that are due and can't start, for want of charge or of room. They go ahead of
-// optional work for the charge.
-fn Outlook.favored_jobs(self, line: [Place]) -> List<Job> {
+// The demands of the essential jobs that are due and can't start, for want of charge or of room.
+// They go ahead of optional work for the charge.
+fn Outlook.favored_demands(self, line: [Place]) -> List<Demand> {
   favored = line.filter(
     place => @is_due_essential(place) and match @hold(place) {
       none => @settled_watts() + place.job.surge_watts > @board.supply.watts()
@@ -215,7 +229,7 @@ fn Outlook.favored_jobs(self, line: [Place]) -> List<Job> {
     }
   )
 
-  favored.map(place => place.job)
+  favored.map(place => @demand(place.job))
 }
 
 fn Outlook.is_due_essential(self, place: Place) -> Bool {
@@ -224,11 +238,12 @@ fn Outlook.is_due_essential(self, place: Place) -> Bool {
 
 // Whether it's optional, and one of those jobs is short of charge. Nor may it start if that would
 // make one short, and so get it paused again at once. A rationed turn makes none short.
-fn Outlook.must_leave_charge(self, place: Place, favored: [Job]) -> Bool {
+fn Outlook.must_leave_charge(self, place: Place, favored: [Demand]) -> Bool {
   would_be_paused = place.job.can_pause and not @is_fuel_low()
   place.priority is :optional
     and favored.any(
-      job => @lacks_charge(job) or (would_be_paused and @lacks_charge(job, place.job))
+      demand => @lacks_charge(demand)
+        or (would_be_paused and @lacks_charge(demand.beside(place.job)))
     )
 }
 
@@ -267,7 +282,7 @@ fn Outlook.hold(self, place: Place) -> Delay? {
 
   spare_wh = @board.supply.spare_wh else return :no_reading
   if spare_wh < 0 { return :reserve }
-  if @lacks_charge(place.job) { return :low_charge }
+  if @lacks_charge(@demand(place.job)) { return :low_charge }
   if @is_heavy(place) and not @is_time_for_heavy(place) { return :gathering }
   none
 }
@@ -300,7 +315,7 @@ fn Outlook.is_at_least_halfway(self, charge_wh: Int) -> Bool {
 // run, for its deadline, or for charge that the battery can do without.
 fn Outlook.is_time_for_heavy(self, place: Place) -> Bool {
   if @board.supply.generator_watts > 0 or @is_due(place) { return true }
-  charge_after = @board.supply.charge_wh - @charge_needed(place.job)
+  charge_after = @board.supply.charge_wh - @demand(place.job).charge()
   not @exceeds_battery(place) and @counts_as_charged(charge_after)
 }
 
@@ -426,7 +441,7 @@ fn Outlook.generator_line(self) -> List<Place> {
   }
 
   line = @line()
-  favored = @favored_jobs(line)
+  favored = @favored_demands(line)
   line.filter(place => not @is_crowded_out(place) and not @must_leave_charge(place, favored))
 }
 
@@ -655,12 +670,21 @@ pub fn Outlook.turns_starving_cycles(self) -> List<Size> {
     needed_wh += energy(turn.job.steady_watts, min(turn.remaining(@now), time))
   }
 
-  if min(needed_wh, @energy_beyond_generator(0, span)) > spare_wh { yielding } else { [] }
+  if min(needed_wh, energy(max(@net_watts(), 0), span)) > spare_wh { yielding } else { [] }
 }
 
-// Whether an essential job is due and waits for charge, so that optional work has to pause.
-pub fn Outlook.is_essential_starved(self) -> Bool {
-  @line().any(place => @is_due_essential(place) and @hold(place) is some(:low_charge))
+// Returns the optional turns to pause because an essential job is due and waits for charge.
+pub fn Outlook.turns_starving_essentials(self) -> List<Size> {
+  var yielding = List<Size>()
+  for index, unit in @board.appliances {
+    if unit.priority is :optional and unit.has_turn() and not unit.is_unbreakable() {
+      yielding.push(index)
+    }
+  }
+
+  if yielding.is_empty() { return [] }
+  is_starved = @line().any(place => @is_due_essential(place) and @hold(place) is some(:low_charge))
+  if is_starved { yielding } else { [] }
 }
 
 // Returns the turns to pause because they'd use the fuel reserve, or charge that it has paid for.
@@ -723,17 +747,15 @@ fn Outlook.lasting_watts(self, place: Place) -> Int {
   })
 }
 
-fn Outlook.lacks_charge(self, job: Job, beside: Job? = none) -> Bool {
-  @board.supply.spare_wh is some(spare_wh)
-    and @charge_needed(job, beside) + @surge_energy(job) > spare_wh
+fn Outlook.lacks_charge(self, demand: Demand) -> Bool {
+  @board.supply.spare_wh is some(spare_wh) and demand.charge() + demand.surge_wh > spare_wh
 }
 
-// Returns the charge that it takes to see this job through, with all that's running and any job
-// that's started `beside` it. It looks as far as the end of every unbreakable cycle, so that the
-// job can't use the charge that one of them needs.
-fn Outlook.charge_needed(self, job: Job, beside: Job? = none) -> Int {
-  claim if beside is none and has_charge_for(@config, @board, job, @now) {
-    result + surge_wh(@config, job) <= (@board.supply.spare_wh else 0)
+// Returns what it takes to see this job through, with all that's running. It looks as far as the
+// end of every unbreakable cycle, so that the job can't use the charge that one of them needs.
+fn Outlook.demand(self, job: Job) -> Demand {
+  claim if has_charge_for(@config, @board, job, @now) {
+    result.charge() + result.surge_wh <= (@board.supply.spare_wh else 0)
   }
 
   span = max(job.remaining, @time_to_end_cycles())
@@ -742,12 +764,12 @@ fn Outlook.charge_needed(self, job: Job, beside: Job? = none) -> Int {
     covers(spare_wh, counted_watts(@board) + job.steady_watts, span)
   }
 
-  other_watts = beside?.steady_watts else 0
-  other_wh = energy(other_watts, min(beside?.remaining else 0s, span))
-  min(
-    job.energy() + other_wh + @running_energy(span),
-    @energy_beyond_generator(job.steady_watts + other_watts, span),
-  )
+  Demand {
+    span,
+    energy_wh: job.energy() + @running_energy(span),
+    net_watts: @net_watts() + job.steady_watts,
+    surge_wh: @surge_energy(job),
+  }
 }
 
 // What the job's start takes beyond its steady draw. It's little, but a cycle that starts with just
@@ -758,11 +780,8 @@ fn Outlook.surge_energy(self, job: Job) -> Int {
   energy(job.surge_watts - job.steady_watts, @config.timing.answer + @config.timing.surge)
 }
 
-// What the battery would have to give if the present draw, and this much more, lasted the whole
-// time.
-fn Outlook.energy_beyond_generator(self, extra_watts: Int, span: Duration) -> Int {
-  energy(max(@settled_watts() + extra_watts - @board.supply.generator_watts, 0), span)
-}
+// What the battery has to give once the surges are over. It's negative while that's being charged.
+fn Outlook.net_watts(self) -> Int { @settled_watts() - @board.supply.generator_watts }
 
 // How long until every turn is over, apart from freeze protection's.
 fn Outlook.time_to_end_work(self) -> Duration {
