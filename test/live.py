@@ -12,14 +12,14 @@ signal.alarm(120)  # A missing order fails the test, and doesn't hang it.
 BATTERY = {"type": "battery", "charge_wh": 6000, "max_watts": 3000, "load_watts": 0}
 
 
-def command(appliances, folder):
+def command(appliances, folder, **timing):
     with open("cabin.json", "w") as file:
         json.dump({
             "appliances": appliances,
             "reserve_wh": 2000,
             "charged_wh": 9000,
             "generator": {"watts": 3000, "fuel_ml_per_hour": 3600},
-            "timing": {"answer_seconds": 3, "surge_seconds": 0.5},
+            "timing": {"answer_seconds": 3, "surge_seconds": 0.5, **timing},
         }, file)
     return [os.environ["PROGRAM"], "cabin.json", folder]
 
@@ -127,6 +127,21 @@ def a_hush_that_runs_out():
     assert [line["seconds"] for line in read_log("hush") if line["event"] == "hush"] == [5]
 
 
+def an_opening_stop_that_is_missed():
+    arguments = command({"pump": "essential", "washer": "optional"}, "missed", report_lifetime_seconds=5)
+    began = time.monotonic()
+    with subprocess.Popen(arguments, stdin=subprocess.PIPE, stdout=subprocess.PIPE, text=True) as worker:
+        print(json.dumps({"type": "off", "appliance": "pump"}), file=worker.stdin, flush=True)
+        for name in ["pump", "washer", "washer", "washer"]:
+            assert json.loads(worker.stdout.readline()) == {"type": "stop", "appliance": name}
+        assert time.monotonic() - began >= 10
+
+        worker.stdin.close()
+        assert worker.wait() == 0
+
+    assert [(line["event"], line["appliance"]) for line in read_log("missed")] == [("not_stopping", "washer")]
+
+
 def the_largest_numbers_and_many_messages():
     names = [f"tool{number}" for number in range(50)]
     year = 365 * 86400
@@ -156,4 +171,5 @@ a_generator_run_ended_by_sigterm()
 a_broken_log_and_nobody_reading_standard_error()
 a_level_that_survives_sigkill()
 a_hush_that_runs_out()
+an_opening_stop_that_is_missed()
 the_largest_numbers_and_many_messages()
