@@ -1,5 +1,9 @@
 # Reviews
 
+Since these were written, the first review's three bugs and the second's bugs 2, 3 and 4 have been
+fixed, and so have the first review's cases 4 and 6. The owner has settled its case 5: a hush pauses
+no work. The other findings stand.
+
 ## 2027-01-09, after the hush (7858ba6)
 
 I ran the built program on odd lines and configs, the edges of `hush`, files that were cut short or
