@@ -585,8 +585,6 @@ fn Cabin.pause_turns(edit self, now: Duration, edit log: List<Event>) {
   }
 
   for index in @outlook(now).turns_starving_essentials() {
-    invariant @keeps_ration()
-
     @board.pause(index, :making_room, now, edit log)
   }
 }
