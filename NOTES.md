@@ -1,11 +1,5 @@
 # Notes
 
-## Open questions
-- **Should a job that's crowded out hold up the jobs behind it?** It mustn't keep the generator on,
-  but the jobs that it held up would, for as long as it waited. So here it holds up none while the
-  generator is running, and they may make it later still. The alternative is to stop the generator,
-  and leave those that need it waiting too.
-
 ## Rules that must always hold
 1. The appliances that have a turn, with their starting surges, never draw more than the supply
    that's confirmed. A forecast, an old reading or a generator that hasn't answered isn't supply.
@@ -107,8 +101,9 @@
   generator is taken to burn fuel, is started again if it's needed, and is supply again once it says
   that it's running. One that was told to stop is supply again only if it says so after the time to
   answer its last stop and a report's lifetime.
-- Draw that the worker didn't grant, such as the lights, leaves less room for new turns, but ends
-  none.
+- Draw that the worker didn't grant ends no turn just by overloading the supply. But it's taken to
+  last, so it leaves less room and less charge, and work that can pause may have to give way. A
+  kettle during a wash can get the pump paused, to save the charge that the wash needs.
 - The reserve is threatened when what's running would reach it within 15 minutes, or before the
   unbreakable cycles end. The expected sunshine counts only while no cycle has a turn.
 - The next 6 hours' sunshine counts toward `charged_wh`, but only for the upper half of the way
