@@ -5,10 +5,11 @@ import server/scenarios {
   DiskFault, HostProcess, power_loss, read_file, run_command, set_disk_fault, start_command, wait,
   write_file,
 }
-import ./events { Delay, Postponed }
-import ./messages { Message, Named, Notice, Order, Request, Running, Start, Status, Sunshine }
-import ./supply { Reading }
-import ./units { Watts }
+
+import ./lines {
+  alarm, asks, done, forecast, generator_failed, generator_off, generator_running, hush, meter,
+  no_sun, off, running, start, start_generator, status, status_of, stop, stop_generator, tank,
+}
 
 const cabin_json = `
   {
@@ -19,22 +20,11 @@ const cabin_json = `
   }
   `
 
-const reading = `{"type":"battery","charge_wh":6000,"max_watts":3000,"load_watts":0}`
+const pump_asks: Text = asks("pump", 2100, 700, 5m, true, deadline: 30m)
+const freezer_asks: Text = asks("freezer", 1200, 120, 15m, true, deadline: 50m)
+const wash_asks: Text = asks("washer", 1800, 600, 80m, false, deadline: 20h)
 
-fn request(name: Str) -> Text {
-  `{"type":"request","appliance":"NAME","surge_watts":2000,"steady_watts":700,`.replace(
-    "NAME",
-    name,
-  ) + `"run_seconds":300,"deadline_seconds":900,"can_pause":true}`
-}
-
-fn start(name: Str) -> Text {
-  `{"type":"start","appliance":"NAME","run_seconds":300}`.replace("NAME", name)
-}
-
-fn stop(name: Str) -> Text { `{"type":"stop","appliance":"NAME"}`.replace("NAME", name) }
-
-fn off(name: Str) -> Text { `{"type":"off","appliance":"NAME"}`.replace("NAME", name) }
+fn light_request(name: Str) -> Text { asks(name, 2000, 700, 5m, true, deadline: 15m) }
 
 fn stop_all() -> List<Text> { [stop("heat_trace"), stop("pump"), stop("saw")] }
 
@@ -60,7 +50,7 @@ fn logged() -> List<Text> {
 fn ready_worker() -> HostProcess {
   process = start_command("cabin.json state")
   wait(11s)
-  send(process, reading)
+  send(process, meter(0))
   process
 }
 
@@ -92,17 +82,17 @@ test "a mistake in the config is named, and nothing runs" with scenarios {
 test "the timers run while the input is silent" with scenarios {
   with_cabin(() => {
     process = ready_worker()
-    send(process, request("pump"))
-    expect orders(process) == [start("pump")]
+    send(process, light_request("pump"))
+    expect orders(process) == [start("pump", 300)]
     wait(11s)
-    expect orders(process) == [start("pump"), stop("pump")]
+    expect orders(process) == [start("pump", 300), stop("pump")]
   })
 }
 
 test "appliances that ask at the same time start one at a time" with scenarios {
   with_cabin(() => {
     process = ready_worker()
-    _ = tasks.map(["saw", "pump", "heat_trace"], name => send(process, request(name)))
+    _ = tasks.map(["saw", "pump", "heat_trace"], name => send(process, light_request(name)))
     expect orders(process).size == 1
     expect logged() == ["granted", "postponed", "postponed"]
   })
@@ -111,8 +101,8 @@ test "appliances that ask at the same time start one at a time" with scenarios {
 test "a line that can't be read is skipped" with scenarios {
   with_cabin(() => {
     process = ready_worker()
-    for line in ["", "][", `{"type":"battery"}`, request("pump")] { send(process, line) }
-    expect orders(process) == [start("pump")]
+    for line in ["", "][", `{"type":"battery"}`, light_request("pump")] { send(process, line) }
+    expect orders(process) == [start("pump", 300)]
     expect logged() == ["ignored", "ignored", "granted"]
   })
 }
@@ -121,10 +111,10 @@ test "everything is stopped when the input ends, or at a signal" with scenarios 
   is_signal = each(false, true)
   with_cabin(() => {
     process = ready_worker()
-    send(process, request("pump"))
+    send(process, light_request("pump"))
     if is_signal { process.signal(:term) } else { process.close_input() }
     expect process.wait_for_exit(1s) == if is_signal { 143 } else { 0 }
-    expect orders(process) == [start("pump")] + stop_all() + [`{"type":"stop_generator"}`]
+    expect orders(process) == [start("pump", 300)] + stop_all() + [stop_generator]
     expect logged() == ["granted", "dropped"]
   })
 }
@@ -133,7 +123,7 @@ test "the worker ends if its orders can't be sent" with scenarios {
   with_cabin(() => {
     process = ready_worker()
     process.close_output()
-    send(process, request("pump"))
+    send(process, light_request("pump"))
     expect process.wait_for_exit(1s) == 3
     expect process.stderr().contains("lost the link to the devices")
   })
@@ -144,11 +134,11 @@ test "a reading that piled up while the worker was suspended isn't taken for a f
   with_cabin(() => {
     process = ready_worker()
     process.signal(:stop)
-    for line in [reading, request("saw")] { send(process, line) }
+    for line in [meter(0), light_request("saw")] { send(process, line) }
     wait(10m)
     process.signal(:cont)
     expect process.wait_for_exit(1s) == 3 and process.stderr().contains("held up for 600 seconds")
-    expect orders(process) == stop_all() + [`{"type":"stop_generator"}`]
+    expect orders(process) == stop_all() + [stop_generator]
   })
 }
 
@@ -161,7 +151,7 @@ test "after any hold-up, a job is started if its supply's word is still fresh, a
   (supply, name) = if is_on_generator {
     (generator_running, "heat_trace")
   } else {
-    (reading, "saw")
+    (meter(0), "saw")
   }
 
   with_cabin(() => {
@@ -169,11 +159,11 @@ test "after any hold-up, a job is started if its supply's word is still fresh, a
     wait(11s)
     send(process, off(name))
     process.signal(:stop)
-    process.type_text("{supply}\n{request(name)}\n")
+    process.type_text("{supply}\n{light_request(name)}\n")
     wait(1s * seconds)
     process.signal(:cont)
     wait(1s)
-    expect orders(process).has(start(name)) == (seconds < 60)
+    expect orders(process).has(start(name, 300)) == (seconds < 60)
   })
 }
 
@@ -181,7 +171,7 @@ test "a postponed request is logged with the time and the reason, after earlier 
     with scenarios {
   with_cabin(() => {
     for _ in 0..2 {
-      expect run_command("cabin.json state", input: request("saw")).exit_code == 0
+      expect run_command("cabin.json state", input: light_request("saw")).exit_code == 0
     }
 
     expect logged() == ["postponed", "dropped", "postponed", "dropped"]
@@ -196,11 +186,9 @@ test "a full or hung disk holds up no order, and its lines go to standard error"
   with_cabin(() => {
     process = ready_worker()
     set_disk_fault(if is_hung { :stalled("state") } else { :full })
-    for line in [request("pump"), `{"type":"done","appliance":"pump"}`, request("saw")] {
-      send(process, line)
-    }
+    for line in [light_request("pump"), done("pump"), light_request("saw")] { send(process, line) }
 
-    expect orders(process) == [start("pump"), start("saw")]
+    expect orders(process) == [start("pump", 300), start("saw", 300)]
     process.close_input()
     expect process.wait_for_exit(30s) == 1
     expect process.stderr().count(`"event":`) == 4
@@ -231,27 +219,8 @@ const hasty_json = `
   }
   `
 
-// A message that only lets time pass.
-const no_sun = `{"type":"forecast","hourly_watts":[]}`
-const generator_running = `{"type":"generator","state":"running"}`
-const freezer_done = `{"type":"done","appliance":"freezer"}`
-
-const freezer_asks = `{"type":"request","appliance":"freezer","surge_watts":1200,`
-  + `"steady_watts":120,"run_seconds":900,"deadline_seconds":3000,"can_pause":true}`
-
-const pump_asks = `{"type":"request","appliance":"pump","surge_watts":2100,`
-  + `"steady_watts":700,"run_seconds":300,"deadline_seconds":1800,"can_pause":true}`
-
-fn meter(load_watts: Int, charge_wh: Int = 6000, max_watts: Int = 3000) -> Text {
-  json.encode(Message.battery(Reading { charge_wh, max_watts, load_watts }))
-}
-
-fn running(name: Str, watts: Int) -> Text {
-  json.encode(Message.running(Running { appliance: name, watts }))
-}
-
 // Expects just these orders between the opening stops and the closing ones.
-fn expect_orders(config: Str, lines: [Text], wanted: List<Order>) {
+fn expect_orders(config: Str, lines: [Text], wanted: List<Text>) {
   scenarios.run(main, autostart: false, files: [("cabin.json", config)], () => {
     process = start_command("cabin.json data")
     wait(100ms)
@@ -260,13 +229,11 @@ fn expect_orders(config: Str, lines: [Text], wanted: List<Order>) {
     expect process.wait_for_exit(1s) == 0
 
     names = ["heat_trace", "pump", "freezer", "washer", "saw"].filter(name => config.contains(name))
-    stops = names.map(name => halt(name))
-    all_orders = stops + wanted + stops + [:stop_generator]
-    expect process.stdout() == all_orders.map(order => json.encode(order) + "\n").join("")
+    stops = names.map(name => stop(name))
+    all_orders = stops + wanted + stops + [stop_generator]
+    expect process.stdout() == all_orders.map(order => order + "\n").join("")
   })
 }
-
-fn turn(name: Str, run_seconds: Int) -> Order { :start(Start { appliance: name, run_seconds }) }
 
 test "the pump waits for a reading after the freezer's surge to show that there's room"
     with scenarios {
@@ -276,13 +243,13 @@ test "the pump waits for a reading after the freezer's surge to show that there'
     freezer_asks,
     running("freezer", 120),
     meter(during),
-    freezer_done,
+    done("freezer"),
     pump_asks,
   ]
   if each(false, true) {
-    expect_orders(hasty_json, lines, [turn("freezer", 900)])
+    expect_orders(hasty_json, lines, [start("freezer", 900)])
   } else {
-    expect_orders(hasty_json, lines + [meter(900)], [turn("freezer", 900), turn("pump", 300)])
+    expect_orders(hasty_json, lines + [meter(900)], [start("freezer", 900), start("pump", 300)])
   }
 }
 
@@ -297,9 +264,9 @@ test "the generator stays on after a reading during the freezer's surge" with sc
       running("freezer", 120),
       meter(2020, charge_wh: 9500, max_watts: 1500),
       no_sun,
-      freezer_done,
+      done("freezer"),
     ],
-    [turn("freezer", 900)],
+    [start("freezer", 900)],
   )
 }
 
@@ -309,49 +276,27 @@ fn with_short_surges() -> Text {
 
 test "the pump starts only if it fits beside the watts in the washer's first report"
     with scenarios {
-  washer_asks = `{"type":"request","appliance":"washer","surge_watts":1800,`
-    + `"steady_watts":300,"run_seconds":1200,"deadline_seconds":3000,"can_pause":false}`
+  washer_asks = asks("washer", 1800, 300, 20m, false, deadline: 50m)
   (watts, does_pump_fit) = each((1700, false), (900, true))
-  var wanted: List<Order> = [turn("washer", 1200)]
-  if does_pump_fit { wanted.push(turn("pump", 300)) }
+  var wanted: List<Text> = [start("washer", 1200)]
+  if does_pump_fit { wanted.push(start("pump", 300)) }
   lines: List<Text> = [meter(0), washer_asks, running("washer", watts), no_sun, pump_asks]
   expect_orders(with_short_surges(), lines, wanted)
 }
 
 test "a stall stops a saw whose first report was more than the battery can carry" with scenarios {
-  saw_asks = `{"type":"request","appliance":"saw","surge_watts":4200,`
-    + `"steady_watts":1400,"run_seconds":600,"deadline_seconds":7200,"can_pause":true}`
+  saw_asks = asks("saw", 4200, 1400, 10m, true)
   lines: List<Text> = [
     meter(0, charge_wh: 8000),
     generator_running,
     saw_asks,
     running("saw", 3500),
     no_sun,
-    `{"type":"generator","state":"failed"}`,
+    generator_failed,
   ]
 
-  expect_orders(with_short_surges(), lines, [turn("saw", 600), :stop(Named { appliance: "saw" })])
+  expect_orders(with_short_surges(), lines, [start("saw", 600), stop("saw")])
 }
-
-fn asks(
-  name: Str,
-  surge_watts: Int,
-  steady_watts: Int,
-  run: Duration,
-  can_pause: Bool,
-  deadline: Duration = 2h,
-) -> Text {
-  json.encode(Message.request(Request {
-    appliance: name,
-    surge_watts,
-    steady_watts,
-    run,
-    deadline,
-    can_pause,
-  }))
-}
-
-fn halt(name: Str) -> Order { :stop(Named { appliance: name }) }
 
 fn washing() -> List<Text> {
   [meter(0, charge_wh: 8000), asks("washer", 1800, 600, 20m, false), running("washer", 600), no_sun]
@@ -360,13 +305,13 @@ fn washing() -> List<Text> {
 test "a wash whose rise is on the meter first goes on, and the freezer waits" with scenarios {
   lines = washing()
     + [meter(2000, charge_wh: 8000), running("washer", 2000), asks("freezer", 900, 120, 15m, true)]
-  expect_orders(with_short_surges(), lines, [turn("washer", 1200)])
+  expect_orders(with_short_surges(), lines, [start("washer", 1200)])
 }
 
 test "the saw is paused for a wash that draws more" with scenarios {
   lines = washing()
     + [asks("saw", 2000, 1400, 10m, true), running("saw", 1400), no_sun, running("washer", 2000)]
-  expect_orders(with_short_surges(), lines, [turn("washer", 1200), turn("saw", 600), halt("saw")])
+  expect_orders(with_short_surges(), lines, [start("washer", 1200), start("saw", 600), stop("saw")])
 }
 
 test "if two cycles don't fit, the one that reported more is stopped" with scenarios {
@@ -381,7 +326,7 @@ test "if two cycles don't fit, the one that reported more is stopped" with scena
     running("freezer", 2000),
   ]
 
-  wanted: List<Order> = [turn("freezer", 900), turn("washer", 1200), halt("freezer")]
+  wanted: List<Text> = [start("freezer", 900), start("washer", 1200), stop("freezer")]
   expect_orders(with_short_surges(), lines, wanted)
 }
 
@@ -394,7 +339,7 @@ test "the generator is stopped once a reading shows that the battery takes no ch
   frozen = meter(40, charge_wh: 2000)
   config = with_short_runs(hasty_json.replace("0.05", "10"))
   lines: List<Text> = [frozen, generator_running, no_sun, frozen, no_sun]
-  expect_orders(config, lines, [:start_generator, :stop_generator])
+  expect_orders(config, lines, [start_generator, stop_generator])
 }
 
 test "but not until the heat trace has had its turn" with scenarios {
@@ -410,10 +355,10 @@ test "but not until the heat trace has had its turn" with scenarios {
     no_sun,
   ]
 
-  var wanted: List<Order> = [:start_generator, turn("heat_trace", 1200)]
+  var wanted: List<Text> = [start_generator, start("heat_trace", 1200)]
   if each(false, true) {
-    lines.push(`{"type":"done","appliance":"heat_trace"}`)
-    wanted.push(:stop_generator)
+    lines.push(done("heat_trace"))
+    wanted.push(stop_generator)
   }
 
   expect_orders(config, lines, wanted)
@@ -421,10 +366,10 @@ test "but not until the heat trace has had its turn" with scenarios {
 
 test "the pump waits for a saw that was started by hand, until that's off" with scenarios {
   var lines: List<Text> = [meter(0, charge_wh: 8000), running("saw", 800), pump_asks]
-  var wanted: List<Order> = [halt("saw"), halt("saw")]
+  var wanted: List<Text> = [stop("saw"), stop("saw")]
   if each(false, true) {
-    lines.push(`{"type":"off","appliance":"saw"}`)
-    wanted.push(turn("pump", 300))
+    lines.push(off("saw"))
+    wanted.push(start("pump", 300))
   }
 
   expect_orders(hasty_json, lines, wanted)
@@ -437,12 +382,12 @@ test "a saw that loses its turn with no time left is next started for a new job"
     running("saw", 1400),
     no_sun,
     meter(1400, charge_wh: 8000, max_watts: 1000),
-    `{"type":"off","appliance":"saw"}`,
+    off("saw"),
     meter(0, charge_wh: 8000),
     asks("saw", 2000, 1400, 10m, true),
   ]
 
-  expect_orders(with_short_surges(), lines, [turn("saw", 1), halt("saw"), turn("saw", 600)])
+  expect_orders(with_short_surges(), lines, [start("saw", 1), stop("saw"), start("saw", 600)])
 }
 
 test "the log names a battery that takes no charge, and each lapse, once" with scenarios {
@@ -454,7 +399,7 @@ test "the log names a battery that takes no charge, and each lapse, once" with s
       send(process, line)
     }
 
-    send(process, `{"type":"off","appliance":"heat_trace"}`)
+    send(process, off("heat_trace"))
     send(process, asks("heat_trace", 300, 300, 20m, true))
     wait(40m)
     names: List<Text> = ["not_charging", "figure_lapsed", "allowance_lapsed"]
@@ -479,14 +424,6 @@ const fuel_json = `
   }
   `
 
-const status = `{"type":"status"}`
-const saw_off = `{"type":"off","appliance":"saw"}`
-
-const wash_asks = `{"type":"request","appliance":"washer","surge_watts":1800,`
-  + `"steady_watts":600,"run_seconds":4800,"deadline_seconds":72000,"can_pause":false}`
-
-fn tank(ml: Int) -> Text { `{"type":"tank","ml":ML}`.replace("ML", "{ml}") }
-
 fn with_fuel_cabin(config: Str, scene: fn()) {
   scenarios.run(main, autostart: false, files: [("cabin.json", config)], scene)
 }
@@ -502,7 +439,7 @@ fn answers(lines: [Text]) -> List<Text> {
   config = read_file("cabin.json") else panic("there's no config")
   names = ["heat_trace", "pump", "freezer", "washer", "saw"].filter(name => config.contains(name))
   opening = names.map(name => stop(name))
-  closing = opening + [`{"type":"stop_generator"}`]
+  closing = opening + [stop_generator]
   written = process.stdout().lines().map(line => "{line}")
   expect written[..opening.size] == opening and written.last_items(closing.size) == closing
   copy written[opening.size..written.size - closing.size]
@@ -523,15 +460,12 @@ test "the status has the last level that made sense, or null" with scenarios {
       status,
     ])
       == [
-        `{"type":"status","fuel_ml":null,"turns":[],"waiting":[]}`,
-        start("pump"),
-        `{"type":"status","fuel_ml":12000,"turns":["pump"],`
-          + `"waiting":[{"appliance":"washer","reason":"gathering"}]}`,
+        status_of(),
+        start("pump", 300),
+        status_of(["pump"], [("washer", :gathering)], fuel_ml: 12_000),
       ]
   })
 }
-
-fn alarm(ml: Int) -> Text { tank(ml).replace("tank", "low_fuel") }
 
 test "an empty tank brings the alarm, and the heat trace still gets the generator" with scenarios {
   with_fuel_cabin(fuel_json.replace(`, "reserve_ml": 4000`, ""), () => {
@@ -545,18 +479,14 @@ test "an empty tank brings the alarm, and the heat trace still gets the generato
 
     expect answers(lines) == [
       alarm(0),
-      `{"type":"start_generator"}`,
-      json.encode(turn("heat_trace", 1200)),
-      `{"type":"status","fuel_ml":0,"turns":["heat_trace"],"waiting":[]}`,
+      start_generator,
+      start("heat_trace", 1200),
+      status_of(["heat_trace"], fuel_ml: 0),
     ]
 
     line = (read_file("state/log.jsonl") else "").lines()[0]
     expect line.starts_with(`{"event":"low_fuel","at":"20`) and line.ends_with(`Z","ml":0}`)
   })
-}
-
-fn idle_status(ml: Int?) -> Text {
-  json.encode(Notice.status(Status { fuel_ml: ml, turns: [], waiting: [] }))
 }
 
 // The level that a new worker begins with.
@@ -584,7 +514,7 @@ test "a restart keeps the level, and brings the alarm again" with scenarios {
       tank(4300),
       tank(3950),
       status,
-    ]) == [alarm(3000), idle_status(3000), alarm(3950), idle_status(3950)]
+    ]) == [alarm(3000), status_of(fuel_ml: 3000), alarm(3950), status_of(fuel_ml: 3950)]
     expect answers([]) == [alarm(3950)]
   })
 }
@@ -632,7 +562,7 @@ test "a saved level that can't be read is logged, and is unknown until the next 
   with_fuel_cabin(fuel_json, () => {
     _ = answers([tank(12_000)])
     for name in level_files { write_file(name, damaged) }
-    expect answers([status, tank(5000)]) == [idle_status(none)]
+    expect answers([status, tank(5000)]) == [status_of()]
     expect saved_level() == 5000 and logged() == ["level_unreadable"]
   })
 }
@@ -645,7 +575,7 @@ test "a level that can't be saved holds up no order, and is saved once the disk 
     process = ready_worker()
     set_disk_fault([DiskFault.error, :stalled("state"), :stalled("state/tank.json")][fault])
     for line in [tank(9000), tank(8000), pump_asks] { send(process, line) }
-    expect process.stdout().contains(start("pump"))
+    expect process.stdout().contains(start("pump", 300))
     wait(1m)
     set_disk_fault(:ok)
     wait(30s)
@@ -668,19 +598,11 @@ test "a hung disk doesn't keep the worker from ending" with scenarios {
   })
 }
 
-// The status of a cabin in which one job waits as low_fuel.
-fn short_status(ml: Int, name: Str, turns: List<Text> = []) -> Text {
-  waiting: List<Postponed> = [Postponed { appliance: name, reason: :low_fuel }]
-  json.encode(Notice.status(Status { fuel_ml: ml, turns, waiting }))
-}
-
 test "the saw starts the generator only with spare fuel for a shortest run" with scenarios {
   with_fuel_cabin(fuel_json, () => {
     saw_asks = asks("saw", 4200, 1400, 10m, true, deadline: 10m)
-    expect answers([meter(0, charge_wh: 8000), tank(4299), saw_asks, status, tank(4300)]) == [
-      `{"type":"status","fuel_ml":4299,"turns":[],"waiting":[{"appliance":"saw","reason":"low_fuel"}]}`,
-      `{"type":"start_generator"}`,
-    ]
+    expect answers([meter(0, charge_wh: 8000), tank(4299), saw_asks, status, tank(4300)])
+      == [status_of(waiting: [("saw", :low_fuel)], fuel_ml: 4299), start_generator]
   })
 }
 
@@ -693,7 +615,7 @@ test "a wash joins a run only with spare fuel for all of it" with scenarios {
       wash_asks,
       status,
       tank(5600),
-    ]) == [short_status(5599, "washer"), json.encode(turn("washer", 4800))]
+    ]) == [status_of(waiting: [("washer", :low_fuel)], fuel_ml: 5599), start("washer", 4800)]
   })
 }
 
@@ -710,7 +632,7 @@ test "low fuel pauses the saw, and the wash and the pump go on" with scenarios {
       running("saw", 1400),
       no_sun,
       tank(4000),
-      saw_off,
+      off("saw"),
       no_sun,
       pump_asks,
       running("pump", 700),
@@ -718,12 +640,12 @@ test "low fuel pauses the saw, and the wash and the pump go on" with scenarios {
     ]
 
     expect answers(lines) == [
-      json.encode(turn("washer", 4800)),
-      json.encode(turn("saw", 600)),
+      start("washer", 4800),
+      start("saw", 600),
       stop("saw"),
       alarm(4000),
-      start("pump"),
-      short_status(4000, "saw", ["pump", "washer"]),
+      start("pump", 300),
+      status_of(["pump", "washer"], [("saw", :low_fuel)], fuel_ml: 4000),
     ]
   })
 }
@@ -741,17 +663,17 @@ test "while fuel is low, the saw uses only the battery's upper half" with scenar
       meter(1200, charge_wh: 5500),
       status,
       meter(1200, charge_wh: 5499),
-      saw_off,
+      off("saw"),
       status,
     ]
 
     expect answers(lines) == [
       alarm(3000),
-      short_status(3000, "saw"),
-      start("saw"),
-      `{"type":"status","fuel_ml":3000,"turns":["saw"],"waiting":[]}`,
+      status_of(waiting: [("saw", :low_fuel)], fuel_ml: 3000),
+      start("saw", 300),
+      status_of(["saw"], fuel_ml: 3000),
       stop("saw"),
-      short_status(3000, "saw"),
+      status_of(waiting: [("saw", :low_fuel)], fuel_ml: 3000),
     ]
   })
 }
@@ -766,29 +688,18 @@ test "while fuel is low, the generator fills the battery only halfway" with scen
       meter(0, charge_wh: 5499),
       status,
       meter(0, charge_wh: 5500),
-      `{"type":"generator","state":"off"}`,
+      generator_off,
     ]
 
     expect answers(lines)
-      == [alarm(3000), `{"type":"start_generator"}`, idle_status(3000), `{"type":"stop_generator"}`]
+      == [alarm(3000), start_generator, status_of(fuel_ml: 3000), stop_generator]
   })
-}
-
-// The cases below are the owner's, for the hush.
-const start_generator = `{"type":"start_generator"}`
-
-fn hush(seconds: Int) -> Text { `{"type":"hush","seconds":N}`.replace("N", "{seconds}") }
-
-// The status of a cabin with no known level, in which just this job waits.
-fn waiting_status(name: Str, reason: Delay) -> Text {
-  waiting: List<Postponed> = [Postponed { appliance: name, reason }]
-  json.encode(Notice.status(Status { fuel_ml: none, turns: [], waiting }))
 }
 
 test "work that has piled up starts the generator only once the hush is ended" with scenarios {
   with_fuel_cabin(fuel_json, () => {
     washer_asks = asks("washer", 1800, 1200, 2h, false, deadline: 20h)
-    gathering = waiting_status("washer", :gathering)
+    gathering = status_of(waiting: [("washer", :gathering)])
     expect answers([meter(0), hush(28_800), washer_asks, status, hush(0), status])
       == [gathering, start_generator, gathering]
   })
@@ -804,13 +715,13 @@ test "during a hush the saw waits although it's due, and the pump runs" with sce
       pump_asks,
       running("pump", 700),
       no_sun,
-      `{"type":"done","appliance":"pump"}`,
+      done("pump"),
       status,
       hush(0),
     ]
 
-    no_room = waiting_status("saw", :no_room)
-    expect answers(lines) == [no_room, start("pump"), no_room, start_generator]
+    no_room = status_of(waiting: [("saw", :no_room)])
+    expect answers(lines) == [no_room, start("pump", 300), no_room, start_generator]
   })
 }
 
@@ -827,9 +738,9 @@ test "during a hush the heat trace still gets the generator" with scenarios {
 
     expect answers(lines) == [
       start_generator,
-      waiting_status("heat_trace", :no_room),
-      json.encode(turn("heat_trace", 1200)),
-      `{"type":"status","fuel_ml":null,"turns":["heat_trace"],"waiting":[]}`,
+      status_of(waiting: [("heat_trace", :no_room)]),
+      start("heat_trace", 1200),
+      status_of(["heat_trace"]),
     ]
   })
 }
@@ -856,9 +767,6 @@ test "a hush runs out while the input is silent" with scenarios {
   })
 }
 
-const stop_generator = `{"type":"stop_generator"}`
-const generator_off = `{"type":"generator","state":"off"}`
-
 test "a run from before the hush is stopped once the reserve is safe" with scenarios {
   with_fuel_cabin(fuel_json, () => {
     lines: List<Text> = [
@@ -871,7 +779,7 @@ test "a run from before the hush is stopped once the reserve is safe" with scena
       status,
     ]
 
-    expect answers(lines) == [start_generator, idle_status(none), stop_generator, idle_status(none)]
+    expect answers(lines) == [start_generator, status_of(), stop_generator, status_of()]
   })
 }
 
@@ -888,7 +796,7 @@ test "a run that's started during the hush isn't cut short by a second message" 
       status,
     ]
 
-    expect answers(lines) == [idle_status(none), start_generator, idle_status(none)]
+    expect answers(lines) == [status_of(), start_generator, status_of()]
   })
 }
 
@@ -905,7 +813,7 @@ test "after its shortest run, it doesn't stay on to fill the battery" with scena
       status,
     ]
 
-    expect answers(lines) == [start_generator, idle_status(none), stop_generator, idle_status(none)]
+    expect answers(lines) == [start_generator, status_of(), stop_generator, status_of()]
   })
 }
 
@@ -926,7 +834,7 @@ test "only a hush of 1 to 86,400 whole seconds stops the generator" with scenari
       status,
     ]
 
-    expect answers(lines) == [idle_status(none), stop_generator, idle_status(none)]
+    expect answers(lines) == [status_of(), stop_generator, status_of()]
     expect logged().count(name => name == "ignored") == 5
   })
 }
@@ -936,7 +844,7 @@ test "a generator that was told to start is stopped when it says that it's runni
     lines: List<Text> = [
       meter(0),
       asks("washer", 1800, 1200, 2h, false, deadline: 20h),
-      `{"type":"done","appliance":"washer"}`,
+      done("washer"),
       hush(28_800),
       status,
       generator_running,
@@ -944,7 +852,7 @@ test "a generator that was told to start is stopped when it says that it's runni
       status,
     ]
 
-    expect answers(lines) == [start_generator, idle_status(none), stop_generator, idle_status(none)]
+    expect answers(lines) == [start_generator, status_of(), stop_generator, status_of()]
   })
 }
 
@@ -979,14 +887,6 @@ fn with_freezer() -> Text {
   fuel_json.replace(`"washer"`, `"freezer": "essential", "washer"`)
 }
 
-fn started(name: Str, run_seconds: Int) -> Text { json.encode(turn(name, run_seconds)) }
-
-// The status of a cabin with no known level.
-fn status_of(turns: List<Text>, waiting: [(Str, Delay)] = []) -> Text {
-  jobs = waiting.map(((appliance, reason)) => Postponed { appliance, reason })
-  json.encode(Notice.status(Status { fuel_ml: none, turns, waiting: jobs }))
-}
-
 test "the pump starts at once beside a week's run of a heat trace that can't pause" with scenarios {
   with_fuel_cabin(with_freezer().replace("3000", "1000"), () => {
     lines: List<Text> = [
@@ -1000,12 +900,8 @@ test "the pump starts at once beside a week's run of a heat trace that can't pau
     ]
 
     expect answers(lines)
-      == [started("heat_trace", 604_800), start("pump"), status_of(["heat_trace", "pump"])]
+      == [start("heat_trace", 604_800), start("pump", 300), status_of(["heat_trace", "pump"])]
   })
-}
-
-fn forecast(hourly_watts: List<Watts>) -> Text {
-  json.encode(Message.forecast(Sunshine { hourly_watts }))
 }
 
 test "sunshine that's still to come doesn't keep the generator from a wash" with scenarios {
@@ -1022,9 +918,9 @@ test "sunshine that's still to come doesn't keep the generator from a wash" with
     ]
 
     expect answers(lines) == [
-      started("washer", 7200),
+      start("washer", 7200),
       status_of(["washer"]),
-      started("heat_trace", 3600),
+      start("heat_trace", 3600),
       start_generator,
       status_of(["heat_trace", "washer"]),
     ]
@@ -1050,7 +946,7 @@ test "a hush doesn't stop the generator under a wash that needs the sun" with sc
 
     washing_only = status_of(["washer"])
     expect answers(lines)
-      == [started("washer", 4800), washing_only, washing_only, stop_generator, washing_only]
+      == [start("washer", 4800), washing_only, washing_only, stop_generator, washing_only]
   })
 }
 
@@ -1063,15 +959,15 @@ test "a saw that can't fit beside the freezer starts the generator only once tha
       running("freezer", 300),
       asks("saw", 5800, 1400, 30m, true, deadline: 30m),
       status,
-      freezer_done,
+      done("freezer"),
       status,
     ]
 
     expect answers(lines) == [
-      started("freezer", 72_000),
+      start("freezer", 72_000),
       status_of(["freezer"], [("saw", :no_room)]),
       start_generator,
-      status_of([], [("saw", :no_room)]),
+      status_of(waiting: [("saw", :no_room)]),
     ]
   })
 }
@@ -1091,7 +987,7 @@ test "a week's run of the freezer doesn't keep the generator on once the battery
     ]
 
     freezing = status_of(["freezer"])
-    expect answers(lines) == [started("freezer", 604_800), freezing, stop_generator, freezing]
+    expect answers(lines) == [start("freezer", 604_800), freezing, stop_generator, freezing]
   })
 }
 
@@ -1101,16 +997,15 @@ test "the saw waits behind a pump that's short of charge, if the pump is due" wi
     saw_asks = asks("saw", 600, 600, 5m, true, deadline: 15m)
     sawing: List<Text> = [running("saw", 600), status]
     due_pump = asks("pump", 2100, 700, 30m, true, deadline: 30m)
-    pump_done = `{"type":"done","appliance":"pump"}`
-    expect answers(waits + [due_pump, saw_asks, status, pump_done] + sawing) == [
-      status_of([], [("pump", :low_charge), ("saw", :urgent_job_first)]),
-      start("saw"),
+    expect answers(waits + [due_pump, saw_asks, status, done("pump")] + sawing) == [
+      status_of(waiting: [("pump", :low_charge), ("saw", :urgent_job_first)]),
+      start("saw", 300),
       status_of(["saw"]),
     ]
 
     later_pump = asks("pump", 2100, 700, 30m, true, deadline: 20h)
     expect answers(waits + [later_pump, saw_asks] + sawing)
-      == [start("saw"), status_of(["saw"], [("pump", :low_charge)])]
+      == [start("saw", 300), status_of(["saw"], [("pump", :low_charge)])]
   })
 }
 
@@ -1122,15 +1017,15 @@ test "a saw that's on is paused for the charge that a due pump needs" with scena
       asks("saw", 1400, 1400, 20m, true, deadline: 20m),
       running("saw", 1400),
       asks("pump", 2100, 700, 30m, true, deadline: 30m),
-      saw_off,
+      off("saw"),
       running("pump", 700),
       status,
     ]
 
     expect answers(lines) == [
-      started("saw", 1200),
+      start("saw", 1200),
       stop("saw"),
-      started("pump", 1800),
+      start("pump", 1800),
       status_of(["pump"], [("saw", :low_charge)]),
     ]
   })
