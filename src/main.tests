@@ -10,15 +10,18 @@ import ./lines {
   alarm, asks, done, forecast, generator_failed, generator_off, generator_running, hush, meter,
   no_sun, off, running, start, start_generator, status, status_of, stop, stop_generator, tank,
 }
+import ./setup { Engine, Setup, Timing }
 
-const cabin_json = `
-  {
-    "appliances": {"heat_trace": "freeze_protection", "pump": "essential", "saw": "optional"},
-    "reserve_wh": 2000,
-    "charged_wh": 8000,
-    "generator": {"watts": 3000, "fuel_ml_per_hour": 1200}
-  }
-  `
+// This is less than the time between two lines, so a timing that's cut to it is over by the next.
+const instant = 0.05
+
+const usual = Setup {}
+const hasty = Setup { timing: Timing { answer_seconds: instant, surge_seconds: instant } }
+const hasty_but_for_surges = Setup { timing: Timing { answer_seconds: instant } }
+const with_fuel_reserve = Setup { ..hasty, generator: Engine { reserve_ml: 4000 } }
+
+const short_runs = Engine { min_run_seconds: instant }
+const short_tries = Engine { ..short_runs, max_charge_seconds: instant }
 
 const pump_asks: Text = asks("pump", 2100, 700, 5m, true, deadline: 30m)
 const freezer_asks: Text = asks("freezer", 1200, 120, 15m, true, deadline: 50m)
@@ -26,18 +29,18 @@ const wash_asks: Text = asks("washer", 1800, 600, 80m, false, deadline: 20h)
 
 fn light_request(name: Str) -> Text { asks(name, 2000, 700, 5m, true, deadline: 15m) }
 
-fn stop_all() -> List<Text> { [stop("heat_trace"), stop("pump"), stop("saw")] }
+fn stop_all() -> List<Text> { usual.appliances.keys().map(name => stop(name)) }
 
 fn send(process: HostProcess, line: Str) {
   process.type_text("{line}\n")
   wait(100ms)
 }
 
-// The orders after the opening stops.
+// What a worker has written since its opening stops.
 fn orders(process: HostProcess) -> List<Text> {
-  lines = process.stdout().lines().map(line => "{line}")
-  expect lines[..3] == stop_all()
-  copy lines[3..]
+  (lines, opening) = (process.stdout().lines().map(line => "{line}"), stop_all())
+  expect process.stdout() == lines.join("\n") + "\n" and lines[..opening.size] == opening
+  copy lines[opening.size..]
 }
 
 // The kind of each event in the log.
@@ -54,33 +57,38 @@ fn ready_worker() -> HostProcess {
   process
 }
 
-fn with_cabin(scene: fn()) {
-  scenarios.run(main, autostart: false, files: [("cabin.json", cabin_json)], scene)
+fn with_cabin(config: Setup, scene: fn()) {
+  scenarios.run(main, autostart: false, files: [("cabin.json", config.file())], scene)
 }
 
-// Runs the worker with one piece of its config replaced, and returns its complaint.
-fn config_error(from: Str, to: Str) -> Text {
-  write_file("bad.json", cabin_json.replace(from, to))
+// Runs the worker with this config file, and returns its complaint.
+fn config_error(file: Str) -> Text {
+  write_file("bad.json", file)
   outcome = run_command("bad.json state")
   expect outcome.exit_code == 2 and outcome.stdout == ""
   outcome.stderr
 }
 
 test "a mistake in the config is named, and nothing runs" with scenarios {
-  with_cabin(() => {
+  with_cabin(usual, () => {
     expect run_command("cabin.json state").exit_code == 0
-    expect config_error("reserve_wh", "reserve").contains("reserve_wh")
-    expect config_error("8000", "2000").contains("charged_wh has to be above reserve_wh")
-    expect config_error("2000", "-1").contains("reserve_wh")
-    expect config_error("1200", `1200, "reserve_ml": 1000000001`).contains("reserve_ml")
-    expect config_error("optional", "urgent")
+    expect config_error(usual.file().replace("reserve_wh", "reserve")).contains("reserve_wh")
+    expect config_error(usual.file().replace("optional", "urgent"))
       .contains("must be freeze_protection, essential or optional")
-    expect config_error("2000", `2000, "timing": {"answer_seconds": 0}`).contains("above 0 seconds")
+
+    for (config, complaint) in [
+      (Setup { charged_wh: 2000 }, "charged_wh has to be above reserve_wh"),
+      (Setup { reserve_wh: -1 }, "reserve_wh"),
+      (Setup { generator: Engine { reserve_ml: 1_000_000_001 } }, "reserve_ml"),
+      (Setup { timing: Timing { answer_seconds: 0.0 } }, "above 0 seconds"),
+    ] {
+      expect config_error(config.file()).contains(complaint)
+    }
   })
 }
 
 test "the timers run while the input is silent" with scenarios {
-  with_cabin(() => {
+  with_cabin(usual, () => {
     process = ready_worker()
     send(process, light_request("pump"))
     expect orders(process) == [start("pump", 300)]
@@ -90,7 +98,7 @@ test "the timers run while the input is silent" with scenarios {
 }
 
 test "appliances that ask at the same time start one at a time" with scenarios {
-  with_cabin(() => {
+  with_cabin(usual, () => {
     process = ready_worker()
     _ = tasks.map(["saw", "pump", "heat_trace"], name => send(process, light_request(name)))
     expect orders(process).size == 1
@@ -99,7 +107,7 @@ test "appliances that ask at the same time start one at a time" with scenarios {
 }
 
 test "a line that can't be read is skipped" with scenarios {
-  with_cabin(() => {
+  with_cabin(usual, () => {
     process = ready_worker()
     for line in ["", "][", `{"type":"battery"}`, light_request("pump")] { send(process, line) }
     expect orders(process) == [start("pump", 300)]
@@ -109,7 +117,7 @@ test "a line that can't be read is skipped" with scenarios {
 
 test "everything is stopped when the input ends, or at a signal" with scenarios {
   is_signal = each(false, true)
-  with_cabin(() => {
+  with_cabin(usual, () => {
     process = ready_worker()
     send(process, light_request("pump"))
     if is_signal { process.signal(:term) } else { process.close_input() }
@@ -120,7 +128,7 @@ test "everything is stopped when the input ends, or at a signal" with scenarios 
 }
 
 test "the worker ends if its orders can't be sent" with scenarios {
-  with_cabin(() => {
+  with_cabin(usual, () => {
     process = ready_worker()
     process.close_output()
     send(process, light_request("pump"))
@@ -131,7 +139,7 @@ test "the worker ends if its orders can't be sent" with scenarios {
 
 test "a reading that piled up while the worker was suspended isn't taken for a fresh one"
     with scenarios {
-  with_cabin(() => {
+  with_cabin(usual, () => {
     process = ready_worker()
     process.signal(:stop)
     for line in [meter(0), light_request("saw")] { send(process, line) }
@@ -154,7 +162,7 @@ test "after any hold-up, a job is started if its supply's word is still fresh, a
     (meter(0), "saw")
   }
 
-  with_cabin(() => {
+  with_cabin(usual, () => {
     process = start_command("cabin.json state")
     wait(11s)
     send(process, off(name))
@@ -169,7 +177,7 @@ test "after any hold-up, a job is started if its supply's word is still fresh, a
 
 test "a postponed request is logged with the time and the reason, after earlier runs' lines"
     with scenarios {
-  with_cabin(() => {
+  with_cabin(usual, () => {
     for _ in 0..2 {
       expect run_command("cabin.json state", input: light_request("saw")).exit_code == 0
     }
@@ -183,7 +191,7 @@ test "a postponed request is logged with the time and the reason, after earlier 
 
 test "a full or hung disk holds up no order, and its lines go to standard error" with scenarios {
   is_hung = each(false, true)
-  with_cabin(() => {
+  with_cabin(usual, () => {
     process = ready_worker()
     set_disk_fault(if is_hung { :stalled("state") } else { :full })
     for line in [light_request("pump"), done("pump"), light_request("saw")] { send(process, line) }
@@ -196,7 +204,7 @@ test "a full or hung disk holds up no order, and its lines go to standard error"
 }
 
 test "a second worker refuses to start, and sends nothing" with scenarios {
-  with_cabin(() => {
+  with_cabin(usual, () => {
     _ = ready_worker()
     second = run_command("cabin.json state")
     expect second.exit_code == 2
@@ -205,59 +213,29 @@ test "a second worker refuses to start, and sends nothing" with scenarios {
   })
 }
 
-// The tests below cut some timings to less than the time between two lines. cabin.tests has them at
-// the defaults.
-const hasty_json = `
-  {
-    "appliances": {
-      "pump": "essential", "freezer": "essential", "washer": "optional", "saw": "optional"
-    },
-    "reserve_wh": 2000,
-    "charged_wh": 9000,
-    "generator": {"watts": 3000, "fuel_ml_per_hour": 1200},
-    "timing": {"answer_seconds": 0.05}
-  }
-  `
-
-// Expects just these orders between the opening stops and the closing ones.
-fn expect_orders(config: Str, lines: [Text], wanted: List<Text>) {
-  scenarios.run(main, autostart: false, files: [("cabin.json", config)], () => {
-    process = start_command("cabin.json data")
-    wait(100ms)
-    for line in lines { send(process, line) }
-    process.close_input()
-    expect process.wait_for_exit(1s) == 0
-
-    names = ["heat_trace", "pump", "freezer", "washer", "saw"].filter(name => config.contains(name))
-    stops = names.map(name => stop(name))
-    all_orders = stops + wanted + stops + [stop_generator]
-    expect process.stdout() == all_orders.map(order => order + "\n").join("")
-  })
-}
-
 test "the pump waits for a reading after the freezer's surge to show that there's room"
     with scenarios {
   (before, during) = each((1000, 1120), (0, 2200))
-  lines: List<Text> = [
-    meter(before),
-    freezer_asks,
-    running("freezer", 120),
-    meter(during),
-    done("freezer"),
-    pump_asks,
-  ]
-  if each(false, true) {
-    expect_orders(hasty_json, lines, [start("freezer", 900)])
-  } else {
-    expect_orders(hasty_json, lines + [meter(900)], [start("freezer", 900), start("pump", 300)])
-  }
+  with_cabin(hasty_but_for_surges, () => {
+    lines: List<Text> = [
+      meter(before),
+      freezer_asks,
+      running("freezer", 120),
+      meter(during),
+      done("freezer"),
+      pump_asks,
+    ]
+    if each(false, true) {
+      expect answers(lines) == [start("freezer", 900)]
+    } else {
+      expect answers(lines + [meter(900)]) == [start("freezer", 900), start("pump", 300)]
+    }
+  })
 }
 
 test "the generator stays on after a reading during the freezer's surge" with scenarios {
-  config = hasty_json.replace("1200", `1200, "min_run_seconds": 0.05`)
-  expect_orders(
-    config,
-    [
+  with_cabin(Setup { ..hasty_but_for_surges, generator: short_runs }, () => {
+    lines: List<Text> = [
       meter(1900, charge_wh: 9500, max_watts: 1500),
       generator_running,
       freezer_asks,
@@ -265,37 +243,38 @@ test "the generator stays on after a reading during the freezer's surge" with sc
       meter(2020, charge_wh: 9500, max_watts: 1500),
       no_sun,
       done("freezer"),
-    ],
-    [start("freezer", 900)],
-  )
-}
+    ]
 
-fn with_short_surges() -> Text {
-  hasty_json.replace(`"answer_seconds"`, `"surge_seconds": 0.05, "answer_seconds"`)
+    expect answers(lines) == [start("freezer", 900)]
+  })
 }
 
 test "the pump starts only if it fits beside the watts in the washer's first report"
     with scenarios {
-  washer_asks = asks("washer", 1800, 300, 20m, false, deadline: 50m)
   (watts, does_pump_fit) = each((1700, false), (900, true))
-  var wanted: List<Text> = [start("washer", 1200)]
-  if does_pump_fit { wanted.push(start("pump", 300)) }
-  lines: List<Text> = [meter(0), washer_asks, running("washer", watts), no_sun, pump_asks]
-  expect_orders(with_short_surges(), lines, wanted)
+  with_cabin(hasty, () => {
+    washer_asks = asks("washer", 1800, 300, 20m, false, deadline: 50m)
+    var wanted: List<Text> = [start("washer", 1200)]
+    if does_pump_fit { wanted.push(start("pump", 300)) }
+    lines: List<Text> = [meter(0), washer_asks, running("washer", watts), no_sun, pump_asks]
+    expect answers(lines) == wanted
+  })
 }
 
 test "a stall stops a saw whose first report was more than the battery can carry" with scenarios {
-  saw_asks = asks("saw", 4200, 1400, 10m, true)
-  lines: List<Text> = [
-    meter(0, charge_wh: 8000),
-    generator_running,
-    saw_asks,
-    running("saw", 3500),
-    no_sun,
-    generator_failed,
-  ]
+  with_cabin(hasty, () => {
+    saw_asks = asks("saw", 4200, 1400, 10m, true)
+    lines: List<Text> = [
+      meter(0, charge_wh: 8000),
+      generator_running,
+      saw_asks,
+      running("saw", 3500),
+      no_sun,
+      generator_failed,
+    ]
 
-  expect_orders(with_short_surges(), lines, [start("saw", 600), stop("saw")])
+    expect answers(lines) == [start("saw", 600), stop("saw")]
+  })
 }
 
 fn washing() -> List<Text> {
@@ -303,96 +282,105 @@ fn washing() -> List<Text> {
 }
 
 test "a wash whose rise is on the meter first goes on, and the freezer waits" with scenarios {
-  lines = washing()
-    + [meter(2000, charge_wh: 8000), running("washer", 2000), asks("freezer", 900, 120, 15m, true)]
-  expect_orders(with_short_surges(), lines, [start("washer", 1200)])
+  with_cabin(hasty, () => {
+    lines = washing() + [
+      meter(2000, charge_wh: 8000),
+      running("washer", 2000),
+      asks("freezer", 900, 120, 15m, true),
+    ]
+    expect answers(lines) == [start("washer", 1200)]
+  })
 }
 
 test "the saw is paused for a wash that draws more" with scenarios {
-  lines = washing()
-    + [asks("saw", 2000, 1400, 10m, true), running("saw", 1400), no_sun, running("washer", 2000)]
-  expect_orders(with_short_surges(), lines, [start("washer", 1200), start("saw", 600), stop("saw")])
+  with_cabin(hasty, () => {
+    lines = washing()
+      + [asks("saw", 2000, 1400, 10m, true), running("saw", 1400), no_sun, running("washer", 2000)]
+    expect answers(lines) == [start("washer", 1200), start("saw", 600), stop("saw")]
+  })
 }
 
 test "if two cycles don't fit, the one that reported more is stopped" with scenarios {
-  lines: List<Text> = [
-    meter(0, charge_wh: 8000),
-    asks("freezer", 900, 120, 15m, false),
-    running("freezer", 120),
-    no_sun,
-    asks("washer", 1800, 1200, 20m, false),
-    running("washer", 1200),
-    no_sun,
-    running("freezer", 2000),
-  ]
+  with_cabin(hasty, () => {
+    lines: List<Text> = [
+      meter(0, charge_wh: 8000),
+      asks("freezer", 900, 120, 15m, false),
+      running("freezer", 120),
+      no_sun,
+      asks("washer", 1800, 1200, 20m, false),
+      running("washer", 1200),
+      no_sun,
+      running("freezer", 2000),
+    ]
 
-  wanted: List<Text> = [start("freezer", 900), start("washer", 1200), stop("freezer")]
-  expect_orders(with_short_surges(), lines, wanted)
-}
-
-fn with_short_runs(config: Str) -> Text {
-  config.replace("1200", `1200, "min_run_seconds": 0.05, "max_charge_seconds": 0.05`)
+    wanted: List<Text> = [start("freezer", 900), start("washer", 1200), stop("freezer")]
+    expect answers(lines) == wanted
+  })
 }
 
 test "the generator is stopped once a reading shows that the battery takes no charge"
     with scenarios {
-  frozen = meter(40, charge_wh: 2000)
-  config = with_short_runs(hasty_json.replace("0.05", "10"))
-  lines: List<Text> = [frozen, generator_running, no_sun, frozen, no_sun]
-  expect_orders(config, lines, [start_generator, stop_generator])
+  with_cabin(Setup { generator: short_tries }, () => {
+    frozen = meter(40, charge_wh: 2000)
+    lines: List<Text> = [frozen, generator_running, no_sun, frozen, no_sun]
+    expect answers(lines) == [start_generator, stop_generator]
+  })
 }
 
 test "but not until the heat trace has had its turn" with scenarios {
-  config = with_short_runs(with_short_surges())
-    .replace(`"pump"`, `"heat_trace": "freeze_protection", "pump"`)
-  var lines: List<Text> = [
-    meter(40, charge_wh: 2000),
-    asks("heat_trace", 300, 300, 20m, true),
-    running("heat_trace", 300),
-    generator_running,
-    no_sun,
-    meter(340, charge_wh: 2000),
-    no_sun,
-  ]
+  with_cabin(Setup { ..hasty, generator: short_tries }, () => {
+    var lines: List<Text> = [
+      meter(40, charge_wh: 2000),
+      asks("heat_trace", 300, 300, 20m, true),
+      running("heat_trace", 300),
+      generator_running,
+      no_sun,
+      meter(340, charge_wh: 2000),
+      no_sun,
+    ]
 
-  var wanted: List<Text> = [start_generator, start("heat_trace", 1200)]
-  if each(false, true) {
-    lines.push(done("heat_trace"))
-    wanted.push(stop_generator)
-  }
+    var wanted: List<Text> = [start_generator, start("heat_trace", 1200)]
+    if each(false, true) {
+      lines.push(done("heat_trace"))
+      wanted.push(stop_generator)
+    }
 
-  expect_orders(config, lines, wanted)
+    expect answers(lines) == wanted
+  })
 }
 
 test "the pump waits for a saw that was started by hand, until that's off" with scenarios {
-  var lines: List<Text> = [meter(0, charge_wh: 8000), running("saw", 800), pump_asks]
-  var wanted: List<Text> = [stop("saw"), stop("saw")]
-  if each(false, true) {
-    lines.push(off("saw"))
-    wanted.push(start("pump", 300))
-  }
+  with_cabin(hasty_but_for_surges, () => {
+    var lines: List<Text> = [meter(0, charge_wh: 8000), running("saw", 800), pump_asks]
+    var wanted: List<Text> = [stop("saw"), stop("saw")]
+    if each(false, true) {
+      lines.push(off("saw"))
+      wanted.push(start("pump", 300))
+    }
 
-  expect_orders(hasty_json, lines, wanted)
+    expect answers(lines) == wanted
+  })
 }
 
 test "a saw that loses its turn with no time left is next started for a new job" with scenarios {
-  lines: List<Text> = [
-    meter(0, charge_wh: 8000),
-    asks("saw", 2000, 1400, 50ms, true),
-    running("saw", 1400),
-    no_sun,
-    meter(1400, charge_wh: 8000, max_watts: 1000),
-    off("saw"),
-    meter(0, charge_wh: 8000),
-    asks("saw", 2000, 1400, 10m, true),
-  ]
+  with_cabin(hasty, () => {
+    lines: List<Text> = [
+      meter(0, charge_wh: 8000),
+      asks("saw", 2000, 1400, 50ms, true),
+      running("saw", 1400),
+      no_sun,
+      meter(1400, charge_wh: 8000, max_watts: 1000),
+      off("saw"),
+      meter(0, charge_wh: 8000),
+      asks("saw", 2000, 1400, 10m, true),
+    ]
 
-  expect_orders(with_short_surges(), lines, [start("saw", 1), stop("saw"), start("saw", 600)])
+    expect answers(lines) == [start("saw", 1), stop("saw"), start("saw", 600)]
+  })
 }
 
 test "the log names a battery that takes no charge, and each lapse, once" with scenarios {
-  with_cabin(() => {
-    write_file("cabin.json", with_short_runs(cabin_json))
+  with_cabin(Setup { generator: short_tries }, () => {
     process = ready_worker()
     frozen = meter(40, charge_wh: 2000)
     for line in [frozen, generator_running, frozen, frozen, running("heat_trace", 30_000)] {
@@ -411,23 +399,6 @@ test "the log names a battery that takes no charge, and each lapse, once" with s
   })
 }
 
-// The cases below are the owner's, for the fuel tank.
-const fuel_json = `
-  {
-    "appliances": {
-      "heat_trace": "freeze_protection", "pump": "essential", "washer": "optional", "saw": "optional"
-    },
-    "reserve_wh": 2000,
-    "charged_wh": 9000,
-    "generator": {"watts": 3000, "fuel_ml_per_hour": 1200, "reserve_ml": 4000},
-    "timing": {"answer_seconds": 0.05, "surge_seconds": 0.05}
-  }
-  `
-
-fn with_fuel_cabin(config: Str, scene: fn()) {
-  scenarios.run(main, autostart: false, files: [("cabin.json", config)], scene)
-}
-
 // Runs a worker on these lines, and returns what it writes between its opening and closing stops.
 fn answers(lines: [Text]) -> List<Text> {
   process = start_command("cabin.json state")
@@ -436,17 +407,13 @@ fn answers(lines: [Text]) -> List<Text> {
   process.close_input()
   expect process.wait_for_exit(1s) == 0
 
-  config = read_file("cabin.json") else panic("there's no config")
-  names = ["heat_trace", "pump", "freezer", "washer", "saw"].filter(name => config.contains(name))
-  opening = names.map(name => stop(name))
-  closing = opening + [stop_generator]
-  written = process.stdout().lines().map(line => "{line}")
-  expect written[..opening.size] == opening and written.last_items(closing.size) == closing
-  copy written[opening.size..written.size - closing.size]
+  (written, closing) = (orders(process), stop_all() + [stop_generator])
+  expect written.last_items(closing.size) == closing
+  copy written[..written.size - closing.size]
 }
 
 test "the status has the last level that made sense, or null" with scenarios {
-  with_fuel_cabin(fuel_json, () => {
+  with_cabin(with_fuel_reserve, () => {
     expect answers([
       meter(0),
       status,
@@ -468,7 +435,7 @@ test "the status has the last level that made sense, or null" with scenarios {
 }
 
 test "an empty tank brings the alarm, and the heat trace still gets the generator" with scenarios {
-  with_fuel_cabin(fuel_json.replace(`, "reserve_ml": 4000`, ""), () => {
+  with_cabin(hasty, () => {
     lines: List<Text> = [
       tank(0),
       asks("heat_trace", 300, 300, 20m, true, deadline: 20m),
@@ -504,7 +471,7 @@ fn burn(process: HostProcess, minutes: Int) {
 }
 
 test "a restart keeps the level, and brings the alarm again" with scenarios {
-  with_fuel_cabin(fuel_json, () => {
+  with_cabin(with_fuel_reserve, () => {
     expect answers([tank(1_000_000_000), tank(3000)]) == [alarm(3000)]
     expect answers([
       meter(0, charge_wh: 8000),
@@ -521,7 +488,7 @@ test "a restart keeps the level, and brings the alarm again" with scenarios {
 
 test "an exit forgets no fuel" with scenarios {
   is_signal = each(false, true)
-  with_fuel_cabin(fuel_json, () => {
+  with_cabin(with_fuel_reserve, () => {
     process = start_command("cabin.json state")
     send(process, tank(12_000))
     burn(process, 12)
@@ -534,7 +501,7 @@ test "an exit forgets no fuel" with scenarios {
 
 test "a crash forgets a minute's fuel at most" with scenarios {
   (minutes, is_power_cut) = (each(0, 1, 9, 25), each(false, true))
-  with_fuel_cabin(fuel_json, () => {
+  with_cabin(with_fuel_reserve, () => {
     process = start_command("cabin.json state")
     send(process, tank(12_000))
     burn(process, minutes)
@@ -548,7 +515,7 @@ const level_files: List<Text> = ["state/tank.json", "state/tank-copy.json"]
 
 test "a crash or a failure during a save leaves the old level or the new one" with scenarios {
   torn_earlier = each(none, level_files[0], level_files[1])
-  with_fuel_cabin(fuel_json, () => {
+  with_cabin(with_fuel_reserve, () => {
     _ = answers([tank(987_654_321)])
     if torn_earlier is some(name) { write_file(name, `{"ml":98`) }
     simulate(() => { _ = run_command("cabin.json state", input: tank(12_345)) })
@@ -559,7 +526,7 @@ test "a crash or a failure during a save leaves the old level or the new one" wi
 test "a saved level that can't be read is logged, and is unknown until the next tank message"
     with scenarios {
   damaged = each("", "\{}", `{"ml":12`, `{"ml":12000,"crc32":1}`, "junk".repeat(99))
-  with_fuel_cabin(fuel_json, () => {
+  with_cabin(with_fuel_reserve, () => {
     _ = answers([tank(12_000)])
     for name in level_files { write_file(name, damaged) }
     expect answers([status, tank(5000)]) == [status_of()]
@@ -570,7 +537,7 @@ test "a saved level that can't be read is logged, and is unknown until the next 
 test "a level that can't be saved holds up no order, and is saved once the disk works"
     with scenarios {
   fault = each(0..3)
-  with_fuel_cabin(fuel_json, () => {
+  with_cabin(with_fuel_reserve, () => {
     _ = answers([tank(12_000)])
     process = ready_worker()
     set_disk_fault([DiskFault.error, :stalled("state"), :stalled("state/tank.json")][fault])
@@ -588,7 +555,7 @@ test "a level that can't be saved holds up no order, and is saved once the disk 
 }
 
 test "a hung disk doesn't keep the worker from ending" with scenarios {
-  with_fuel_cabin(fuel_json, () => {
+  with_cabin(with_fuel_reserve, () => {
     _ = answers([tank(12_000)])
     process = ready_worker()
     set_disk_fault(:stalled("state/tank.json"))
@@ -599,7 +566,7 @@ test "a hung disk doesn't keep the worker from ending" with scenarios {
 }
 
 test "the saw starts the generator only with spare fuel for a shortest run" with scenarios {
-  with_fuel_cabin(fuel_json, () => {
+  with_cabin(with_fuel_reserve, () => {
     saw_asks = asks("saw", 4200, 1400, 10m, true, deadline: 10m)
     expect answers([meter(0, charge_wh: 8000), tank(4299), saw_asks, status, tank(4300)])
       == [status_of(waiting: [("saw", :low_fuel)], fuel_ml: 4299), start_generator]
@@ -607,7 +574,7 @@ test "the saw starts the generator only with spare fuel for a shortest run" with
 }
 
 test "a wash joins a run only with spare fuel for all of it" with scenarios {
-  with_fuel_cabin(fuel_json, () => {
+  with_cabin(with_fuel_reserve, () => {
     expect answers([
       meter(0, charge_wh: 4000),
       tank(5599),
@@ -620,7 +587,7 @@ test "a wash joins a run only with spare fuel for all of it" with scenarios {
 }
 
 test "low fuel pauses the saw, and the wash and the pump go on" with scenarios {
-  with_fuel_cabin(fuel_json, () => {
+  with_cabin(with_fuel_reserve, () => {
     lines: List<Text> = [
       meter(0),
       tank(12_000),
@@ -651,7 +618,7 @@ test "low fuel pauses the saw, and the wash and the pump go on" with scenarios {
 }
 
 test "while fuel is low, the saw uses only the battery's upper half" with scenarios {
-  with_fuel_cabin(fuel_json, () => {
+  with_cabin(with_fuel_reserve, () => {
     lines: List<Text> = [
       meter(0, charge_wh: 5550),
       tank(3000),
@@ -679,7 +646,7 @@ test "while fuel is low, the saw uses only the battery's upper half" with scenar
 }
 
 test "while fuel is low, the generator fills the battery only halfway" with scenarios {
-  with_fuel_cabin(fuel_json.replace("4000", `4000, "min_run_seconds": 0.05`), () => {
+  with_cabin(Setup { ..hasty, generator: Engine { ..short_runs, reserve_ml: 4000 } }, () => {
     lines: List<Text> = [
       tank(3000),
       meter(0, charge_wh: 2000),
@@ -697,7 +664,7 @@ test "while fuel is low, the generator fills the battery only halfway" with scen
 }
 
 test "work that has piled up starts the generator only once the hush is ended" with scenarios {
-  with_fuel_cabin(fuel_json, () => {
+  with_cabin(hasty, () => {
     washer_asks = asks("washer", 1800, 1200, 2h, false, deadline: 20h)
     gathering = status_of(waiting: [("washer", :gathering)])
     expect answers([meter(0), hush(28_800), washer_asks, status, hush(0), status])
@@ -706,7 +673,7 @@ test "work that has piled up starts the generator only once the hush is ended" w
 }
 
 test "during a hush the saw waits although it's due, and the pump runs" with scenarios {
-  with_fuel_cabin(fuel_json, () => {
+  with_cabin(hasty, () => {
     lines: List<Text> = [
       meter(0, charge_wh: 8000),
       hush(28_800),
@@ -726,7 +693,7 @@ test "during a hush the saw waits although it's due, and the pump runs" with sce
 }
 
 test "during a hush the heat trace still gets the generator" with scenarios {
-  with_fuel_cabin(fuel_json, () => {
+  with_cabin(hasty, () => {
     lines: List<Text> = [
       hush(28_800),
       asks("heat_trace", 300, 300, 20m, true, deadline: 20m),
@@ -746,7 +713,7 @@ test "during a hush the heat trace still gets the generator" with scenarios {
 }
 
 test "each hush is logged with its seconds, and a restart forgets it" with scenarios {
-  with_fuel_cabin(fuel_json, () => {
+  with_cabin(hasty, () => {
     expect answers([hush(0), hush(86_400)]) == []
     lines = (read_file("state/log.jsonl") else "").lines()
     expect logged() == ["hush", "hush"]
@@ -757,7 +724,7 @@ test "each hush is logged with its seconds, and a restart forgets it" with scena
 }
 
 test "a hush runs out while the input is silent" with scenarios {
-  with_cabin(() => {
+  with_cabin(usual, () => {
     process = ready_worker()
     for line in [hush(30), asks("saw", 4200, 1400, 30m, true, deadline: 0s)] { send(process, line) }
     wait(29s)
@@ -768,7 +735,7 @@ test "a hush runs out while the input is silent" with scenarios {
 }
 
 test "a run from before the hush is stopped once the reserve is safe" with scenarios {
-  with_fuel_cabin(fuel_json, () => {
+  with_cabin(hasty, () => {
     lines: List<Text> = [
       meter(0, charge_wh: 2000),
       generator_running,
@@ -784,7 +751,7 @@ test "a run from before the hush is stopped once the reserve is safe" with scena
 }
 
 test "a run that's started during the hush isn't cut short by a second message" with scenarios {
-  with_fuel_cabin(fuel_json, () => {
+  with_cabin(hasty, () => {
     lines: List<Text> = [
       meter(0),
       hush(28_800),
@@ -801,7 +768,7 @@ test "a run that's started during the hush isn't cut short by a second message" 
 }
 
 test "after its shortest run, it doesn't stay on to fill the battery" with scenarios {
-  with_fuel_cabin(fuel_json.replace("4000", `4000, "min_run_seconds": 0.05`), () => {
+  with_cabin(Setup { ..hasty, generator: short_runs }, () => {
     lines: List<Text> = [
       hush(28_800),
       meter(0, charge_wh: 2000),
@@ -818,7 +785,7 @@ test "after its shortest run, it doesn't stay on to fill the battery" with scena
 }
 
 test "only a hush of 1 to 86,400 whole seconds stops the generator" with scenarios {
-  with_fuel_cabin(fuel_json, () => {
+  with_cabin(hasty, () => {
     lines: List<Text> = [
       meter(0),
       generator_running,
@@ -840,7 +807,7 @@ test "only a hush of 1 to 86,400 whole seconds stops the generator" with scenari
 }
 
 test "a generator that was told to start is stopped when it says that it's running" with scenarios {
-  with_fuel_cabin(fuel_json, () => {
+  with_cabin(hasty, () => {
     lines: List<Text> = [
       meter(0),
       asks("washer", 1800, 1200, 2h, false, deadline: 20h),
@@ -859,7 +826,7 @@ test "a generator that was told to start is stopped when it says that it's runni
 // The cases below are the owner's, for five faults.
 test "a washer that misses its opening stop after a crash is told again until it answers"
     with scenarios {
-  with_fuel_cabin(fuel_json, () => {
+  with_cabin(hasty, () => {
     crashed = ready_worker()
     for line in [asks("washer", 1800, 600, 2h, false, deadline: 2h), running("washer", 600)] {
       send(crashed, line)
@@ -869,7 +836,7 @@ test "a washer that misses its opening stop after a crash is told again until it
     _ = crashed.wait_for_exit(1s)
 
     process = start_command("cabin.json state")
-    for name in ["heat_trace", "pump", "saw"] { send(process, off(name)) }
+    for name in ["heat_trace", "pump", "freezer", "saw"] { send(process, off(name)) }
     send(process, meter(600, charge_wh: 2500))
     for stops in 1..=3 {
       wait(if stops == 1 { 59s } else { 1m })
@@ -878,17 +845,13 @@ test "a washer that misses its opening stop after a crash is told again until it
 
     send(process, off("washer"))
     wait(10m)
-    expect process.stdout().count(`"stop"`) == 6
+    expect process.stdout().count(`"stop"`) == 7
     expect logged().count(name => name == "not_stopping") == 1
   })
 }
 
-fn with_freezer() -> Text {
-  fuel_json.replace(`"washer"`, `"freezer": "essential", "washer"`)
-}
-
 test "the pump starts at once beside a week's run of a heat trace that can't pause" with scenarios {
-  with_fuel_cabin(with_freezer().replace("3000", "1000"), () => {
+  with_cabin(Setup { ..hasty, generator: Engine { watts: 1000 } }, () => {
     lines: List<Text> = [
       meter(0, charge_wh: 10_000),
       generator_running,
@@ -905,7 +868,7 @@ test "the pump starts at once beside a week's run of a heat trace that can't pau
 }
 
 test "sunshine that's still to come doesn't keep the generator from a wash" with scenarios {
-  with_fuel_cabin(with_freezer(), () => {
+  with_cabin(hasty, () => {
     lines: List<Text> = [
       meter(0, charge_wh: 3400),
       forecast([0, 2500, 2500]),
@@ -928,7 +891,7 @@ test "sunshine that's still to come doesn't keep the generator from a wash" with
 }
 
 test "a hush doesn't stop the generator under a wash that needs the sun" with scenarios {
-  with_fuel_cabin(with_freezer(), () => {
+  with_cabin(hasty, () => {
     lines: List<Text> = [
       meter(0, charge_wh: 2400),
       generator_running,
@@ -952,7 +915,7 @@ test "a hush doesn't stop the generator under a wash that needs the sun" with sc
 
 test "a saw that can't fit beside the freezer starts the generator only once that's done"
     with scenarios {
-  with_fuel_cabin(with_freezer(), () => {
+  with_cabin(hasty, () => {
     lines: List<Text> = [
       meter(0, charge_wh: 9500),
       asks("freezer", 300, 300, 20h, true, deadline: 20h),
@@ -974,7 +937,7 @@ test "a saw that can't fit beside the freezer starts the generator only once tha
 
 test "a week's run of the freezer doesn't keep the generator on once the battery is charged"
     with scenarios {
-  with_fuel_cabin(with_freezer().replace("4000", `4000, "min_run_seconds": 0.05`), () => {
+  with_cabin(Setup { ..hasty, generator: short_runs }, () => {
     lines: List<Text> = [
       meter(0),
       generator_running,
@@ -992,7 +955,7 @@ test "a week's run of the freezer doesn't keep the generator on once the battery
 }
 
 test "the saw waits behind a pump that's short of charge, if the pump is due" with scenarios {
-  with_fuel_cabin(with_freezer(), () => {
+  with_cabin(hasty, () => {
     waits: List<Text> = [meter(0, charge_wh: 2300), hush(32_400)]
     saw_asks = asks("saw", 600, 600, 5m, true, deadline: 15m)
     sawing: List<Text> = [running("saw", 600), status]
@@ -1010,7 +973,7 @@ test "the saw waits behind a pump that's short of charge, if the pump is due" wi
 }
 
 test "a saw that's on is paused for the charge that a due pump needs" with scenarios {
-  with_fuel_cabin(with_freezer(), () => {
+  with_cabin(hasty, () => {
     lines: List<Text> = [
       meter(0, charge_wh: 2600),
       hush(32_400),
