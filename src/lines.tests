@@ -5,7 +5,7 @@ import ./events { Delay }
 // Returns a JSON object with these members, which are written with single quotes.
 fn object(members: Str) -> Text { "\{{members}}".replace("'", `"`) }
 
-// What the devices and the owner say
+// ---- What the devices and the owner say ----
 
 pub fn meter(load_watts: Int, charge_wh: Int = 6000, max_watts: Int = 3000) -> Text {
   object(
@@ -52,7 +52,7 @@ pub const generator_off = `{"type":"generator","state":"off"}`
 pub const generator_failed = `{"type":"generator","state":"failed"}`
 pub const status = `{"type":"status"}`
 
-// What the worker answers
+// ---- What the worker answers ----
 
 pub fn start(name: Str, run_seconds: Int) -> Text {
   object("'type':'start','appliance':'{name}','run_seconds':{run_seconds}")

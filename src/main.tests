@@ -1,11 +1,11 @@
-// These tests run the real main on a simulated machine.
+// These tests run the real main on a simulated machine, and are grouped by subject. Most cut some
+// timings short, and the tests of Cabin.step have the same rules at the default timings.
 import json
 import tasks
 import server/scenarios {
   DiskFault, HostProcess, power_loss, read_file, run_command, set_disk_fault, start_command, wait,
   write_file,
 }
-
 import ./lines {
   alarm, asks, done, forecast, generator_failed, generator_off, generator_running, hush, meter,
   no_sun, off, running, start, start_generator, status, status_of, stop, stop_generator, tank,
@@ -29,24 +29,13 @@ const wash_asks: Text = asks("washer", 1800, 600, 80m, false, deadline: 20h)
 
 fn light_request(name: Str) -> Text { asks(name, 2000, 700, 5m, true, deadline: 15m) }
 
-fn stop_all() -> List<Text> { usual.appliances.keys().map(name => stop(name)) }
+fn with_cabin(config: Setup, scene: fn()) {
+  scenarios.run(main, autostart: false, files: [("cabin.json", config.file())], scene)
+}
 
 fn send(process: HostProcess, line: Str) {
   process.type_text("{line}\n")
   wait(100ms)
-}
-
-// What a worker has written since its opening stops.
-fn orders(process: HostProcess) -> List<Text> {
-  (lines, opening) = (process.stdout().lines().map(line => "{line}"), stop_all())
-  expect process.stdout() == lines.join("\n") + "\n" and lines[..opening.size] == opening
-  copy lines[opening.size..]
-}
-
-// The kind of each event in the log.
-fn logged() -> List<Text> {
-  log = read_file("state/log.jsonl") else panic("there's no log")
-  log.lines().map(line => "{json.parse(line).at("event").text()}")
 }
 
 // Returns a worker that has a fresh reading, and is ready to grant turns.
@@ -57,9 +46,39 @@ fn ready_worker() -> HostProcess {
   process
 }
 
-fn with_cabin(config: Setup, scene: fn()) {
-  scenarios.run(main, autostart: false, files: [("cabin.json", config.file())], scene)
+fn stop_all() -> List<Text> { usual.appliances.keys().map(name => stop(name)) }
+
+// What a worker has written since its opening stops.
+fn orders(process: HostProcess) -> List<Text> {
+  (lines, opening) = (process.stdout().lines().map(line => "{line}"), stop_all())
+  expect process.stdout() == lines.join("\n") + "\n" and lines[..opening.size] == opening
+  copy lines[opening.size..]
 }
+
+// Runs a worker on these lines, and returns what it writes between its opening and closing stops.
+fn answers(lines: [Text]) -> List<Text> {
+  process = start_command("cabin.json state")
+  wait(100ms)
+  for line in lines { send(process, line) }
+  process.close_input()
+  expect process.wait_for_exit(1s) == 0
+
+  (written, closing) = (orders(process), stop_all() + [stop_generator])
+  expect written.last_items(closing.size) == closing
+  copy written[..written.size - closing.size]
+}
+
+fn log_lines() -> List<Text> {
+  log = read_file("state/log.jsonl") else panic("there's no log")
+  log.lines().map(line => "{line}")
+}
+
+// The kind of each event in the log.
+fn logged() -> List<Text> {
+  log_lines().map(line => "{json.parse(line).at("event").text()}")
+}
+
+// ---- Starting and exiting ----
 
 // Runs the worker with this config file, and returns its complaint.
 fn config_error(file: Str) -> Text {
@@ -87,31 +106,39 @@ test "a mistake in the config is named, and nothing runs" with scenarios {
   })
 }
 
-test "the timers run while the input is silent" with scenarios {
+test "a second worker refuses to start, and sends nothing" with scenarios {
   with_cabin(usual, () => {
-    process = ready_worker()
-    send(process, light_request("pump"))
-    expect orders(process) == [start("pump", 300)]
-    wait(11s)
-    expect orders(process) == [start("pump", 300), stop("pump")]
+    _ = ready_worker()
+    second = run_command("cabin.json state")
+    expect second.exit_code == 2
+      and second.stdout == ""
+      and second.stderr.contains("another worker")
   })
 }
 
-test "appliances that ask at the same time start one at a time" with scenarios {
-  with_cabin(usual, () => {
-    process = ready_worker()
-    _ = tasks.map(["saw", "pump", "heat_trace"], name => send(process, light_request(name)))
-    expect orders(process).size == 1
-    expect logged() == ["granted", "postponed", "postponed"]
-  })
-}
+test "a washer that misses its opening stop after a crash is told again until it answers"
+    with scenarios {
+  with_cabin(hasty, () => {
+    crashed = ready_worker()
+    for line in [asks("washer", 1800, 600, 2h, false, deadline: 2h), running("washer", 600)] {
+      send(crashed, line)
+    }
 
-test "a line that can't be read is skipped" with scenarios {
-  with_cabin(usual, () => {
-    process = ready_worker()
-    for line in ["", "][", `{"type":"battery"}`, light_request("pump")] { send(process, line) }
-    expect orders(process) == [start("pump", 300)]
-    expect logged() == ["ignored", "ignored", "granted"]
+    crashed.signal(:kill)
+    _ = crashed.wait_for_exit(1s)
+
+    process = start_command("cabin.json state")
+    for name in ["heat_trace", "pump", "freezer", "saw"] { send(process, off(name)) }
+    send(process, meter(600, charge_wh: 2500))
+    for stops in 1..=3 {
+      wait(if stops == 1 { 59s } else { 1m })
+      expect process.stdout().count(stop("washer")) == stops
+    }
+
+    send(process, off("washer"))
+    wait(10m)
+    expect process.stdout().count(`"stop"`) == 7
+    expect logged().count(name => name == "not_stopping") == 1
   })
 }
 
@@ -134,6 +161,27 @@ test "the worker ends if its orders can't be sent" with scenarios {
     send(process, light_request("pump"))
     expect process.wait_for_exit(1s) == 3
     expect process.stderr().contains("lost the link to the devices")
+  })
+}
+
+// ---- Input and time ----
+
+test "a line that can't be read is skipped" with scenarios {
+  with_cabin(usual, () => {
+    process = ready_worker()
+    for line in ["", "][", `{"type":"battery"}`, light_request("pump")] { send(process, line) }
+    expect orders(process) == [start("pump", 300)]
+    expect logged() == ["ignored", "ignored", "granted"]
+  })
+}
+
+test "the timers run while the input is silent" with scenarios {
+  with_cabin(usual, () => {
+    process = ready_worker()
+    send(process, light_request("pump"))
+    expect orders(process) == [start("pump", 300)]
+    wait(11s)
+    expect orders(process) == [start("pump", 300), stop("pump")]
   })
 }
 
@@ -175,6 +223,8 @@ test "after any hold-up, a job is started if its supply's word is still fresh, a
   })
 }
 
+// ---- The log ----
+
 test "a postponed request is logged with the time and the reason, after earlier runs' lines"
     with scenarios {
   with_cabin(usual, () => {
@@ -183,9 +233,29 @@ test "a postponed request is logged with the time and the reason, after earlier 
     }
 
     expect logged() == ["postponed", "dropped", "postponed", "dropped"]
-    line = (read_file("state/log.jsonl") else "").lines()[0]
+    line = log_lines()[0]
     expect line.starts_with(`{"event":"postponed","at":"20`)
     expect line.ends_with(`Z","appliance":"saw","reason":"starting_up"}`)
+  })
+}
+
+test "the log names a battery that takes no charge, and each lapse, once" with scenarios {
+  with_cabin(Setup { generator: short_tries }, () => {
+    process = ready_worker()
+    frozen = meter(40, charge_wh: 2000)
+    for line in [frozen, generator_running, frozen, frozen, running("heat_trace", 30_000)] {
+      send(process, line)
+    }
+
+    send(process, off("heat_trace"))
+    send(process, asks("heat_trace", 300, 300, 20m, true))
+    wait(40m)
+    names: List<Text> = ["not_charging", "figure_lapsed", "allowance_lapsed"]
+    expect logged().filter(name => names.has(name)) == names
+    lines = log_lines()
+    expect lines.any(
+      line => line.contains("figure_lapsed") and line.contains(`"appliance":"heat_trace"`)
+    )
   })
 }
 
@@ -203,15 +273,31 @@ test "a full or hung disk holds up no order, and its lines go to standard error"
   })
 }
 
-test "a second worker refuses to start, and sends nothing" with scenarios {
+// ---- One motor at a time ----
+
+test "appliances that ask at the same time start one at a time" with scenarios {
   with_cabin(usual, () => {
-    _ = ready_worker()
-    second = run_command("cabin.json state")
-    expect second.exit_code == 2
-      and second.stdout == ""
-      and second.stderr.contains("another worker")
+    process = ready_worker()
+    _ = tasks.map(["saw", "pump", "heat_trace"], name => send(process, light_request(name)))
+    expect orders(process).size == 1
+    expect logged() == ["granted", "postponed", "postponed"]
   })
 }
+
+test "the pump waits for a saw that was started by hand, until that's off" with scenarios {
+  with_cabin(hasty_but_for_surges, () => {
+    var lines: List<Text> = [meter(0, charge_wh: 8000), running("saw", 800), pump_asks]
+    var wanted: List<Text> = [stop("saw"), stop("saw")]
+    if each(false, true) {
+      lines.push(off("saw"))
+      wanted.push(start("pump", 300))
+    }
+
+    expect answers(lines) == wanted
+  })
+}
+
+// ---- Draw that the worker didn't grant ----
 
 test "the pump waits for a reading after the freezer's surge to show that there's room"
     with scenarios {
@@ -249,6 +335,12 @@ test "the generator stays on after a reading during the freezer's surge" with sc
   })
 }
 
+// ---- Appliances that draw more than they asked for ----
+
+fn washing() -> List<Text> {
+  [meter(0, charge_wh: 8000), asks("washer", 1800, 600, 20m, false), running("washer", 600), no_sun]
+}
+
 test "the pump starts only if it fits beside the watts in the washer's first report"
     with scenarios {
   (watts, does_pump_fit) = each((1700, false), (900, true))
@@ -275,10 +367,6 @@ test "a stall stops a saw whose first report was more than the battery can carry
 
     expect answers(lines) == [start("saw", 600), stop("saw")]
   })
-}
-
-fn washing() -> List<Text> {
-  [meter(0, charge_wh: 8000), asks("washer", 1800, 600, 20m, false), running("washer", 600), no_sun]
 }
 
 test "a wash whose rise is on the meter first goes on, and the freezer waits" with scenarios {
@@ -318,6 +406,152 @@ test "if two cycles don't fit, the one that reported more is stopped" with scena
   })
 }
 
+// ---- A supply that falls ----
+
+test "a saw that loses its turn with no time left is next started for a new job" with scenarios {
+  with_cabin(hasty, () => {
+    lines: List<Text> = [
+      meter(0, charge_wh: 8000),
+      asks("saw", 2000, 1400, 50ms, true),
+      running("saw", 1400),
+      no_sun,
+      meter(1400, charge_wh: 8000, max_watts: 1000),
+      off("saw"),
+      meter(0, charge_wh: 8000),
+      asks("saw", 2000, 1400, 10m, true),
+    ]
+
+    expect answers(lines) == [start("saw", 1), stop("saw"), start("saw", 600)]
+  })
+}
+
+// ---- The charge for cycles and essential work ----
+
+test "sunshine that's still to come doesn't keep the generator from a wash" with scenarios {
+  with_cabin(hasty, () => {
+    lines: List<Text> = [
+      meter(0, charge_wh: 3400),
+      forecast([0, 2500, 2500]),
+      asks("washer", 1800, 600, 2h, false),
+      running("washer", 600),
+      status,
+      asks("heat_trace", 1000, 1000, 1h, true, deadline: 90m),
+      running("heat_trace", 1000),
+      status,
+    ]
+
+    expect answers(lines) == [
+      start("washer", 7200),
+      status_of(["washer"]),
+      start("heat_trace", 3600),
+      start_generator,
+      status_of(["heat_trace", "washer"]),
+    ]
+  })
+}
+
+test "the pump starts at once beside a week's run of a heat trace that can't pause" with scenarios {
+  with_cabin(Setup { ..hasty, generator: Engine { watts: 1000 } }, () => {
+    lines: List<Text> = [
+      meter(0, charge_wh: 10_000),
+      generator_running,
+      asks("heat_trace", 400, 400, 168h, false, deadline: 169h),
+      running("heat_trace", 400),
+      asks("pump", 2100, 700, 5m, true, deadline: 5m),
+      running("pump", 700),
+      status,
+    ]
+
+    expect answers(lines)
+      == [start("heat_trace", 604_800), start("pump", 300), status_of(["heat_trace", "pump"])]
+  })
+}
+
+test "the saw waits behind a pump that's short of charge, if the pump is due" with scenarios {
+  with_cabin(hasty, () => {
+    waits: List<Text> = [meter(0, charge_wh: 2300), hush(32_400)]
+    saw_asks = asks("saw", 600, 600, 5m, true, deadline: 15m)
+    sawing: List<Text> = [running("saw", 600), status]
+    due_pump = asks("pump", 2100, 700, 30m, true, deadline: 30m)
+    expect answers(waits + [due_pump, saw_asks, status, done("pump")] + sawing) == [
+      status_of(waiting: [("pump", :low_charge), ("saw", :urgent_job_first)]),
+      start("saw", 300),
+      status_of(["saw"]),
+    ]
+
+    later_pump = asks("pump", 2100, 700, 30m, true, deadline: 20h)
+    expect answers(waits + [later_pump, saw_asks] + sawing)
+      == [start("saw", 300), status_of(["saw"], [("pump", :low_charge)])]
+  })
+}
+
+test "a saw that's on is paused for the charge that a due pump needs" with scenarios {
+  with_cabin(hasty, () => {
+    lines: List<Text> = [
+      meter(0, charge_wh: 2600),
+      hush(32_400),
+      asks("saw", 1400, 1400, 20m, true, deadline: 20m),
+      running("saw", 1400),
+      asks("pump", 2100, 700, 30m, true, deadline: 30m),
+      off("saw"),
+      running("pump", 700),
+      status,
+    ]
+
+    expect answers(lines) == [
+      start("saw", 1200),
+      stop("saw"),
+      start("pump", 1800),
+      status_of(["pump"], [("saw", :low_charge)]),
+    ]
+  })
+}
+
+// ---- Long jobs ----
+
+test "a saw that can't fit beside the freezer starts the generator only once that's done"
+    with scenarios {
+  with_cabin(hasty, () => {
+    lines: List<Text> = [
+      meter(0, charge_wh: 9500),
+      asks("freezer", 300, 300, 20h, true, deadline: 20h),
+      running("freezer", 300),
+      asks("saw", 5800, 1400, 30m, true, deadline: 30m),
+      status,
+      done("freezer"),
+      status,
+    ]
+
+    expect answers(lines) == [
+      start("freezer", 72_000),
+      status_of(["freezer"], [("saw", :no_room)]),
+      start_generator,
+      status_of(waiting: [("saw", :no_room)]),
+    ]
+  })
+}
+
+test "a week's run of the freezer doesn't keep the generator on once the battery is charged"
+    with scenarios {
+  with_cabin(Setup { ..hasty, generator: short_runs }, () => {
+    lines: List<Text> = [
+      meter(0),
+      generator_running,
+      asks("freezer", 200, 200, 168h, true, deadline: 169h),
+      running("freezer", 200),
+      status,
+      meter(200, charge_wh: 9500),
+      generator_off,
+      status,
+    ]
+
+    freezing = status_of(["freezer"])
+    expect answers(lines) == [start("freezer", 604_800), freezing, stop_generator, freezing]
+  })
+}
+
+// ---- A battery that takes no charge ----
+
 test "the generator is stopped once a reading shows that the battery takes no charge"
     with scenarios {
   with_cabin(Setup { generator: short_tries }, () => {
@@ -327,7 +561,8 @@ test "the generator is stopped once a reading shows that the battery takes no ch
   })
 }
 
-test "but not until the heat trace has had its turn" with scenarios {
+test "the generator runs for a battery that takes no charge until the heat trace is done"
+    with scenarios {
   with_cabin(Setup { ..hasty, generator: short_tries }, () => {
     var lines: List<Text> = [
       meter(40, charge_wh: 2000),
@@ -349,68 +584,7 @@ test "but not until the heat trace has had its turn" with scenarios {
   })
 }
 
-test "the pump waits for a saw that was started by hand, until that's off" with scenarios {
-  with_cabin(hasty_but_for_surges, () => {
-    var lines: List<Text> = [meter(0, charge_wh: 8000), running("saw", 800), pump_asks]
-    var wanted: List<Text> = [stop("saw"), stop("saw")]
-    if each(false, true) {
-      lines.push(off("saw"))
-      wanted.push(start("pump", 300))
-    }
-
-    expect answers(lines) == wanted
-  })
-}
-
-test "a saw that loses its turn with no time left is next started for a new job" with scenarios {
-  with_cabin(hasty, () => {
-    lines: List<Text> = [
-      meter(0, charge_wh: 8000),
-      asks("saw", 2000, 1400, 50ms, true),
-      running("saw", 1400),
-      no_sun,
-      meter(1400, charge_wh: 8000, max_watts: 1000),
-      off("saw"),
-      meter(0, charge_wh: 8000),
-      asks("saw", 2000, 1400, 10m, true),
-    ]
-
-    expect answers(lines) == [start("saw", 1), stop("saw"), start("saw", 600)]
-  })
-}
-
-test "the log names a battery that takes no charge, and each lapse, once" with scenarios {
-  with_cabin(Setup { generator: short_tries }, () => {
-    process = ready_worker()
-    frozen = meter(40, charge_wh: 2000)
-    for line in [frozen, generator_running, frozen, frozen, running("heat_trace", 30_000)] {
-      send(process, line)
-    }
-
-    send(process, off("heat_trace"))
-    send(process, asks("heat_trace", 300, 300, 20m, true))
-    wait(40m)
-    names: List<Text> = ["not_charging", "figure_lapsed", "allowance_lapsed"]
-    expect logged().filter(name => names.has(name)) == names
-    lines = (read_file("state/log.jsonl") else "").lines()
-    expect lines.any(
-      line => line.contains("figure_lapsed") and line.contains(`"appliance":"heat_trace"`)
-    )
-  })
-}
-
-// Runs a worker on these lines, and returns what it writes between its opening and closing stops.
-fn answers(lines: [Text]) -> List<Text> {
-  process = start_command("cabin.json state")
-  wait(100ms)
-  for line in lines { send(process, line) }
-  process.close_input()
-  expect process.wait_for_exit(1s) == 0
-
-  (written, closing) = (orders(process), stop_all() + [stop_generator])
-  expect written.last_items(closing.size) == closing
-  copy written[..written.size - closing.size]
-}
+// ---- The fuel level and its alarm ----
 
 test "the status has the last level that made sense, or null" with scenarios {
   with_cabin(with_fuel_reserve, () => {
@@ -451,23 +625,9 @@ test "an empty tank brings the alarm, and the heat trace still gets the generato
       status_of(["heat_trace"], fuel_ml: 0),
     ]
 
-    line = (read_file("state/log.jsonl") else "").lines()[0]
+    line = log_lines()[0]
     expect line.starts_with(`{"event":"low_fuel","at":"20`) and line.ends_with(`Z","ml":0}`)
   })
-}
-
-// The level that a new worker begins with.
-fn saved_level() -> Int? {
-  line = answers([status]).last() else panic("the status is answered")
-  json.parse(line).at("fuel_ml").opt_int()
-}
-
-// Keeps the generator running for a battery that's never full. It burns 20 ml a minute.
-fn burn(process: HostProcess, minutes: Int) {
-  for _ in 0..minutes * 2 {
-    process.type_text("{meter(0, charge_wh: 3000)}\n{generator_running}\n")
-    wait(30s)
-  }
 }
 
 test "a restart keeps the level, and brings the alarm again" with scenarios {
@@ -484,6 +644,24 @@ test "a restart keeps the level, and brings the alarm again" with scenarios {
     ]) == [alarm(3000), status_of(fuel_ml: 3000), alarm(3950), status_of(fuel_ml: 3950)]
     expect answers([]) == [alarm(3950)]
   })
+}
+
+// ---- Saving the level ----
+
+const level_files: List<Text> = ["state/tank.json", "state/tank-copy.json"]
+
+// The level that a new worker begins with.
+fn saved_level() -> Int? {
+  line = answers([status]).last() else panic("the status is answered")
+  json.parse(line).at("fuel_ml").opt_int()
+}
+
+// Keeps the generator running for a battery that's never full. It burns 20 ml a minute.
+fn burn(process: HostProcess, minutes: Int) {
+  for _ in 0..minutes * 2 {
+    process.type_text("{meter(0, charge_wh: 3000)}\n{generator_running}\n")
+    wait(30s)
+  }
 }
 
 test "an exit forgets no fuel" with scenarios {
@@ -510,8 +688,6 @@ test "a crash forgets a minute's fuel at most" with scenarios {
     expect saved_level() is some(ml) and 0 <= ml - (12_000 - 20 * minutes) <= min(minutes, 1) * 20
   })
 }
-
-const level_files: List<Text> = ["state/tank.json", "state/tank-copy.json"]
 
 test "a crash or a failure during a save leaves the old level or the new one" with scenarios {
   torn_earlier = each(none, level_files[0], level_files[1])
@@ -564,6 +740,8 @@ test "a hung disk doesn't keep the worker from ending" with scenarios {
     expect process.wait_for_exit(31s) == 143 and logged() == ["level_not_saved"]
   })
 }
+
+// ---- Short and low fuel ----
 
 test "the saw starts the generator only with spare fuel for a shortest run" with scenarios {
   with_cabin(with_fuel_reserve, () => {
@@ -663,6 +841,52 @@ test "while fuel is low, the generator fills the battery only halfway" with scen
   })
 }
 
+// ---- The hush ----
+
+test "only a hush of 1 to 86,400 whole seconds stops the generator" with scenarios {
+  with_cabin(hasty, () => {
+    lines: List<Text> = [
+      meter(0),
+      generator_running,
+      hush(0),
+      hush(-1),
+      hush(86_401),
+      `{"type":"hush","seconds":1.5}`,
+      `{"type":"hush","seconds":"60"}`,
+      `{"type":"hush"}`,
+      status,
+      hush(86_400),
+      generator_off,
+      status,
+    ]
+
+    expect answers(lines) == [status_of(), stop_generator, status_of()]
+    expect logged().count(name => name == "ignored") == 5
+  })
+}
+
+test "each hush is logged with its seconds, and a restart forgets it" with scenarios {
+  with_cabin(hasty, () => {
+    expect answers([hush(0), hush(86_400)]) == []
+    lines = log_lines()
+    expect logged() == ["hush", "hush"]
+    expect lines[0].ends_with(`Z","seconds":0}`) and lines[1].ends_with(`Z","seconds":86400}`)
+    expect answers([meter(0), asks("saw", 4200, 1400, 30m, true, deadline: 0s)])
+      == [start_generator]
+  })
+}
+
+test "a hush runs out while the input is silent" with scenarios {
+  with_cabin(usual, () => {
+    process = ready_worker()
+    for line in [hush(30), asks("saw", 4200, 1400, 30m, true, deadline: 0s)] { send(process, line) }
+    wait(29s)
+    expect orders(process) == []
+    wait(2s)
+    expect orders(process) == [start_generator]
+  })
+}
+
 test "work that has piled up starts the generator only once the hush is ended" with scenarios {
   with_cabin(hasty, () => {
     washer_asks = asks("washer", 1800, 1200, 2h, false, deadline: 20h)
@@ -712,28 +936,6 @@ test "during a hush the heat trace still gets the generator" with scenarios {
   })
 }
 
-test "each hush is logged with its seconds, and a restart forgets it" with scenarios {
-  with_cabin(hasty, () => {
-    expect answers([hush(0), hush(86_400)]) == []
-    lines = (read_file("state/log.jsonl") else "").lines()
-    expect logged() == ["hush", "hush"]
-    expect lines[0].ends_with(`Z","seconds":0}`) and lines[1].ends_with(`Z","seconds":86400}`)
-    expect answers([meter(0), asks("saw", 4200, 1400, 30m, true, deadline: 0s)])
-      == [start_generator]
-  })
-}
-
-test "a hush runs out while the input is silent" with scenarios {
-  with_cabin(usual, () => {
-    process = ready_worker()
-    for line in [hush(30), asks("saw", 4200, 1400, 30m, true, deadline: 0s)] { send(process, line) }
-    wait(29s)
-    expect orders(process) == []
-    wait(2s)
-    expect orders(process) == [start_generator]
-  })
-}
-
 test "a run from before the hush is stopped once the reserve is safe" with scenarios {
   with_cabin(hasty, () => {
     lines: List<Text> = [
@@ -742,6 +944,24 @@ test "a run from before the hush is stopped once the reserve is safe" with scena
       hush(28_800),
       status,
       meter(0, charge_wh: 3000),
+      generator_off,
+      status,
+    ]
+
+    expect answers(lines) == [start_generator, status_of(), stop_generator, status_of()]
+  })
+}
+
+test "a generator that was told to start before a hush is stopped once it's running"
+    with scenarios {
+  with_cabin(hasty, () => {
+    lines: List<Text> = [
+      meter(0),
+      asks("washer", 1800, 1200, 2h, false, deadline: 20h),
+      done("washer"),
+      hush(28_800),
+      status,
+      generator_running,
       generator_off,
       status,
     ]
@@ -767,7 +987,8 @@ test "a run that's started during the hush isn't cut short by a second message" 
   })
 }
 
-test "after its shortest run, it doesn't stay on to fill the battery" with scenarios {
+test "during a hush, the generator doesn't stay on to fill the battery after its shortest run"
+    with scenarios {
   with_cabin(Setup { ..hasty, generator: short_runs }, () => {
     lines: List<Text> = [
       hush(28_800),
@@ -781,112 +1002,6 @@ test "after its shortest run, it doesn't stay on to fill the battery" with scena
     ]
 
     expect answers(lines) == [start_generator, status_of(), stop_generator, status_of()]
-  })
-}
-
-test "only a hush of 1 to 86,400 whole seconds stops the generator" with scenarios {
-  with_cabin(hasty, () => {
-    lines: List<Text> = [
-      meter(0),
-      generator_running,
-      hush(0),
-      hush(-1),
-      hush(86_401),
-      `{"type":"hush","seconds":1.5}`,
-      `{"type":"hush","seconds":"60"}`,
-      `{"type":"hush"}`,
-      status,
-      hush(86_400),
-      generator_off,
-      status,
-    ]
-
-    expect answers(lines) == [status_of(), stop_generator, status_of()]
-    expect logged().count(name => name == "ignored") == 5
-  })
-}
-
-test "a generator that was told to start is stopped when it says that it's running" with scenarios {
-  with_cabin(hasty, () => {
-    lines: List<Text> = [
-      meter(0),
-      asks("washer", 1800, 1200, 2h, false, deadline: 20h),
-      done("washer"),
-      hush(28_800),
-      status,
-      generator_running,
-      generator_off,
-      status,
-    ]
-
-    expect answers(lines) == [start_generator, status_of(), stop_generator, status_of()]
-  })
-}
-
-// The cases below are the owner's, for five faults.
-test "a washer that misses its opening stop after a crash is told again until it answers"
-    with scenarios {
-  with_cabin(hasty, () => {
-    crashed = ready_worker()
-    for line in [asks("washer", 1800, 600, 2h, false, deadline: 2h), running("washer", 600)] {
-      send(crashed, line)
-    }
-
-    crashed.signal(:kill)
-    _ = crashed.wait_for_exit(1s)
-
-    process = start_command("cabin.json state")
-    for name in ["heat_trace", "pump", "freezer", "saw"] { send(process, off(name)) }
-    send(process, meter(600, charge_wh: 2500))
-    for stops in 1..=3 {
-      wait(if stops == 1 { 59s } else { 1m })
-      expect process.stdout().count(stop("washer")) == stops
-    }
-
-    send(process, off("washer"))
-    wait(10m)
-    expect process.stdout().count(`"stop"`) == 7
-    expect logged().count(name => name == "not_stopping") == 1
-  })
-}
-
-test "the pump starts at once beside a week's run of a heat trace that can't pause" with scenarios {
-  with_cabin(Setup { ..hasty, generator: Engine { watts: 1000 } }, () => {
-    lines: List<Text> = [
-      meter(0, charge_wh: 10_000),
-      generator_running,
-      asks("heat_trace", 400, 400, 168h, false, deadline: 169h),
-      running("heat_trace", 400),
-      asks("pump", 2100, 700, 5m, true, deadline: 5m),
-      running("pump", 700),
-      status,
-    ]
-
-    expect answers(lines)
-      == [start("heat_trace", 604_800), start("pump", 300), status_of(["heat_trace", "pump"])]
-  })
-}
-
-test "sunshine that's still to come doesn't keep the generator from a wash" with scenarios {
-  with_cabin(hasty, () => {
-    lines: List<Text> = [
-      meter(0, charge_wh: 3400),
-      forecast([0, 2500, 2500]),
-      asks("washer", 1800, 600, 2h, false),
-      running("washer", 600),
-      status,
-      asks("heat_trace", 1000, 1000, 1h, true, deadline: 90m),
-      running("heat_trace", 1000),
-      status,
-    ]
-
-    expect answers(lines) == [
-      start("washer", 7200),
-      status_of(["washer"]),
-      start("heat_trace", 3600),
-      start_generator,
-      status_of(["heat_trace", "washer"]),
-    ]
   })
 }
 
@@ -910,86 +1025,5 @@ test "a hush doesn't stop the generator under a wash that needs the sun" with sc
     washing_only = status_of(["washer"])
     expect answers(lines)
       == [start("washer", 4800), washing_only, washing_only, stop_generator, washing_only]
-  })
-}
-
-test "a saw that can't fit beside the freezer starts the generator only once that's done"
-    with scenarios {
-  with_cabin(hasty, () => {
-    lines: List<Text> = [
-      meter(0, charge_wh: 9500),
-      asks("freezer", 300, 300, 20h, true, deadline: 20h),
-      running("freezer", 300),
-      asks("saw", 5800, 1400, 30m, true, deadline: 30m),
-      status,
-      done("freezer"),
-      status,
-    ]
-
-    expect answers(lines) == [
-      start("freezer", 72_000),
-      status_of(["freezer"], [("saw", :no_room)]),
-      start_generator,
-      status_of(waiting: [("saw", :no_room)]),
-    ]
-  })
-}
-
-test "a week's run of the freezer doesn't keep the generator on once the battery is charged"
-    with scenarios {
-  with_cabin(Setup { ..hasty, generator: short_runs }, () => {
-    lines: List<Text> = [
-      meter(0),
-      generator_running,
-      asks("freezer", 200, 200, 168h, true, deadline: 169h),
-      running("freezer", 200),
-      status,
-      meter(200, charge_wh: 9500),
-      generator_off,
-      status,
-    ]
-
-    freezing = status_of(["freezer"])
-    expect answers(lines) == [start("freezer", 604_800), freezing, stop_generator, freezing]
-  })
-}
-
-test "the saw waits behind a pump that's short of charge, if the pump is due" with scenarios {
-  with_cabin(hasty, () => {
-    waits: List<Text> = [meter(0, charge_wh: 2300), hush(32_400)]
-    saw_asks = asks("saw", 600, 600, 5m, true, deadline: 15m)
-    sawing: List<Text> = [running("saw", 600), status]
-    due_pump = asks("pump", 2100, 700, 30m, true, deadline: 30m)
-    expect answers(waits + [due_pump, saw_asks, status, done("pump")] + sawing) == [
-      status_of(waiting: [("pump", :low_charge), ("saw", :urgent_job_first)]),
-      start("saw", 300),
-      status_of(["saw"]),
-    ]
-
-    later_pump = asks("pump", 2100, 700, 30m, true, deadline: 20h)
-    expect answers(waits + [later_pump, saw_asks] + sawing)
-      == [start("saw", 300), status_of(["saw"], [("pump", :low_charge)])]
-  })
-}
-
-test "a saw that's on is paused for the charge that a due pump needs" with scenarios {
-  with_cabin(hasty, () => {
-    lines: List<Text> = [
-      meter(0, charge_wh: 2600),
-      hush(32_400),
-      asks("saw", 1400, 1400, 20m, true, deadline: 20m),
-      running("saw", 1400),
-      asks("pump", 2100, 700, 30m, true, deadline: 30m),
-      off("saw"),
-      running("pump", 700),
-      status,
-    ]
-
-    expect answers(lines) == [
-      start("saw", 1200),
-      stop("saw"),
-      start("pump", 1800),
-      status_of(["pump"], [("saw", :low_charge)]),
-    ]
   })
 }
