@@ -43,6 +43,8 @@ pub fn off(name: Str) -> Text { object("'type':'off','appliance':'{name}'") }
 
 pub fn done(name: Str) -> Text { object("'type':'done','appliance':'{name}'") }
 
+pub fn failed(name: Str) -> Text { object("'type':'failed','appliance':'{name}'") }
+
 pub fn tank(ml: Int) -> Text { object("'type':'tank','ml':{ml}") }
 
 pub fn hush(seconds: Int) -> Text { object("'type':'hush','seconds':{seconds}") }

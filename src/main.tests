@@ -7,8 +7,9 @@ import server/scenarios {
   write_file,
 }
 import ./lines {
-  alarm, asks, done, forecast, generator_failed, generator_off, generator_running, hush, meter,
-  no_sun, off, running, start, start_generator, status, status_of, stop, stop_generator, tank,
+  alarm, asks, done, failed, forecast, generator_failed, generator_off, generator_running, hush,
+  meter, no_sun, off, running, start, start_generator, status, status_of, stop, stop_generator,
+  tank,
 }
 import ./setup { Engine, Setup, Timing }
 
@@ -172,6 +173,27 @@ test "a line that can't be read is skipped" with scenarios {
     for line in ["", "][", `{"type":"battery"}`, light_request("pump")] { send(process, line) }
     expect orders(process) == [start("pump", 300)]
     expect logged() == ["ignored", "ignored", "granted"]
+  })
+}
+
+test "a request that makes no sense gets nothing, and a pump that fails has to rest"
+    with scenarios {
+  with_cabin(hasty, () => {
+    sound_request = asks("pump", 2100, 700, 5m, true, deadline: 15m)
+    lines: List<Text> = [
+      meter(0),
+      "][",
+      asks("sauna", 900, 300, 5m, true, deadline: 15m),
+      asks("pump", 699, 700, 5m, true, deadline: 15m),
+      status,
+      sound_request,
+      failed("pump"),
+      sound_request,
+      status,
+    ]
+
+    expect answers(lines)
+      == [status_of(), start("pump", 300), status_of(waiting: [("pump", :retry_delay)])]
   })
 }
 
@@ -408,6 +430,41 @@ test "if two cycles don't fit, the one that reported more is stopped" with scena
 
 // ---- A supply that falls ----
 
+test "as the supply falls, the saw goes before the pump, and the wash and the heat trace go on"
+    with scenarios {
+  with_cabin(hasty, () => {
+    lines: List<Text> = [
+      meter(0, charge_wh: 8000),
+      asks("washer", 1000, 500, 30m, false),
+      running("washer", 500),
+      asks("heat_trace", 200, 200, 20m, true, deadline: 30m),
+      running("heat_trace", 200),
+      asks("pump", 600, 300, 10m, true),
+      running("pump", 300),
+      asks("saw", 600, 300, 10m, true),
+      running("saw", 300),
+      meter(1300, charge_wh: 8000, max_watts: 1300),
+      status,
+      meter(1300, charge_wh: 8000, max_watts: 1299),
+      off("saw"),
+      meter(1000, charge_wh: 8000, max_watts: 999),
+      off("pump"),
+      status,
+    ]
+
+    expect answers(lines) == [
+      start("washer", 1800),
+      start("heat_trace", 1200),
+      start("pump", 600),
+      start("saw", 600),
+      status_of(["heat_trace", "pump", "washer", "saw"]),
+      stop("saw"),
+      stop("pump"),
+      status_of(["heat_trace", "washer"], [("pump", :no_room), ("saw", :no_room)]),
+    ]
+  })
+}
+
 test "a saw that loses its turn with no time left is next started for a new job" with scenarios {
   with_cabin(hasty, () => {
     lines: List<Text> = [
@@ -426,6 +483,40 @@ test "a saw that loses its turn with no time left is next started for a new job"
 }
 
 // ---- The charge for cycles and essential work ----
+
+// Other work stops 52 Wh above the reserve, which is 62 seconds at the battery's 3000 W.
+test "the reserve breaks a wash but not the heat trace, and the wash begins again" with scenarios {
+  with_cabin(hasty, () => {
+    lines: List<Text> = [
+      meter(0),
+      asks("washer", 1800, 600, 40m, false),
+      running("washer", 600),
+      asks("heat_trace", 300, 300, 20m, true, deadline: 30m),
+      running("heat_trace", 300),
+      meter(900, charge_wh: 2052),
+      status,
+      meter(900, charge_wh: 2051),
+      off("washer"),
+      generator_running,
+      status,
+      meter(300, charge_wh: 2100),
+      running("washer", 600),
+      status,
+    ]
+
+    both = status_of(["heat_trace", "washer"])
+    expect answers(lines) == [
+      start("washer", 2400),
+      start("heat_trace", 1200),
+      start_generator,
+      both,
+      stop("washer"),
+      status_of(["heat_trace"], [("washer", :reserve)]),
+      start("washer", 2400),
+      both,
+    ]
+  })
+}
 
 test "sunshine that's still to come doesn't keep the generator from a wash" with scenarios {
   with_cabin(hasty, () => {
@@ -507,6 +598,28 @@ test "a saw that's on is paused for the charge that a due pump needs" with scena
   })
 }
 
+test "beside a due pump that waits for room, the saw starts only if it leaves the pump's charge"
+    with scenarios {
+  with_cabin(hasty, () => {
+    lines: List<Text> = [
+      meter(0, charge_wh: 2600),
+      hush(32_400),
+      asks("pump", 3200, 1600, 1125s, true, deadline: 0s),
+      asks("saw", 1200, 600, 5m, true, deadline: 15m),
+      status,
+      asks("saw", 1000, 500, 5m, true, deadline: 15m),
+      running("saw", 500),
+      status,
+    ]
+
+    expect answers(lines) == [
+      status_of(waiting: [("pump", :no_room), ("saw", :urgent_job_first)]),
+      start("saw", 300),
+      status_of(["saw"], [("pump", :no_room)]),
+    ]
+  })
+}
+
 // ---- Long jobs ----
 
 test "a saw that can't fit beside the freezer starts the generator only once that's done"
@@ -527,6 +640,28 @@ test "a saw that can't fit beside the freezer starts the generator only once tha
       status_of(["freezer"], [("saw", :no_room)]),
       start_generator,
       status_of(waiting: [("saw", :no_room)]),
+    ]
+  })
+}
+
+test "while the generator runs, a saw that's crowded out doesn't hold up the washer"
+    with scenarios {
+  with_cabin(hasty, () => {
+    lines: List<Text> = [
+      meter(0, charge_wh: 9500),
+      generator_running,
+      asks("freezer", 300, 300, 20h, true, deadline: 20h),
+      running("freezer", 300),
+      asks("saw", 5800, 1400, 30m, true, deadline: 30m),
+      asks("washer", 200, 100, 5m, true, deadline: 9h),
+      running("washer", 100),
+      status,
+    ]
+
+    expect answers(lines) == [
+      start("freezer", 72_000),
+      start("washer", 300),
+      status_of(["freezer", "washer"], [("saw", :no_room)]),
     ]
   })
 }
@@ -696,6 +831,15 @@ test "a crash or a failure during a save leaves the old level or the new one" wi
     if torn_earlier is some(name) { write_file(name, `{"ml":98`) }
     simulate(() => { _ = run_command("cabin.json state", input: tank(12_345)) })
     expect saved_level() is some(987_654_321 | 12_345)
+  })
+}
+
+test "if the first copy of the level is torn, the second is read" with scenarios {
+  with_cabin(hasty, () => {
+    _ = answers([])
+    write_file(level_files[0], `{"ml":98`)
+    write_file(level_files[1], `{"ml":12000,"crc32":2320053320}` + "\n")
+    expect answers([status]) == [status_of(fuel_ml: 12_000)]
   })
 }
 
@@ -1002,6 +1146,24 @@ test "during a hush, the generator doesn't stay on to fill the battery after its
     ]
 
     expect answers(lines) == [start_generator, status_of(), stop_generator, status_of()]
+  })
+}
+
+test "a hush's stop waits for a saw that the battery can't carry" with scenarios {
+  with_cabin(hasty, () => {
+    lines: List<Text> = [
+      meter(0, charge_wh: 9000, max_watts: 1500),
+      generator_running,
+      asks("saw", 2400, 2000, 1h, true, deadline: 1h),
+      running("saw", 2000),
+      hush(28_800),
+      status,
+      done("saw"),
+      generator_off,
+      status,
+    ]
+
+    expect answers(lines) == [start("saw", 3600), status_of(["saw"]), stop_generator, status_of()]
   })
 }
 
