@@ -701,7 +701,7 @@ test "jobs that wait for a frozen battery's charge don't run the generator" {
   expect bench.engine(:running) + bench.wait(15m) == "stop generator"
 }
 
-test "but one that the generator's own watts can see through still does" {
+test "a job that the generator's own watts can see through starts it beside a frozen battery" {
   (watts, deadline, need) = each<(Int, Duration, Need?)>(
     (1400, 0s, :deadline),
     (1400, 24h, :work_piled_up),
@@ -972,7 +972,7 @@ test "a job that's short of fuel neither joins a run nor prolongs it" {
   expect bench.engine(:off) == "start saw"
 }
 
-test "nor does it keep the generator on for a retry" {
+test "a job that's short of fuel doesn't keep the generator on for a retry" {
   var bench = ready_bench()
   _ = bench.tank(12_000) + bench.engine(:running)
   expect bench.ask("saw", 2000, 1h) == "start saw" and bench.run("saw") == ""
@@ -998,7 +998,7 @@ test "a job that's short of fuel and doesn't fit holds up nothing, and starts wh
   expect bench.done("pump") == "start saw"
 }
 
-test "nor does it hold the line while another appliance stops" {
+test "a job that's short of fuel doesn't hold the line while another appliance stops" {
   var bench = ready_bench()
   _ = bench.tank(0) + bench.running("freezer", 1500) + bench.wait(5s)
   expect bench.ask("saw", 1000, 5m) == "" and bench.waiting() == "saw no_room"
@@ -1101,13 +1101,13 @@ test "while fuel is low, a saw that will be paused at halfway is no threat to th
   expect bench.wait(5s) == orders
 }
 
-test "nor does it leave the pump short of charge" {
+test "while fuel is low, a saw that will be paused at halfway doesn't leave the pump short" {
   (ml, orders) = each((4000, "start pump"), (4001, "stop saw, start pump"))
   var bench = small_bench(ml)
   expect bench.charge(2600) + bench.ask("pump", 400, 1h) == orders
 }
 
-test "nor does its turn end the generator's rest from a battery that takes no charge" {
+test "while fuel is low, the saw's turn doesn't end the generator's rest from a frozen battery" {
   var bench = ready_bench()
   bench.reading = Reading { charge_wh: 5500, max_watts: 6000, load_watts: 0 }
   _ = bench.engine(:running)
@@ -1116,7 +1116,7 @@ test "nor does its turn end the generator's rest from a battery that takes no ch
   expect bench.ask("saw", 500, 5m) + bench.run("saw") == "start saw"
 }
 
-test "but it does count against the next optional job" {
+test "while fuel is low, the saw's turn counts against the next optional job" {
   var bench = ready_bench()
   expect bench.tank(4000) + bench.ask("saw", 900, 1h) + bench.run("saw") == "start saw"
   expect bench.ask("washer", 200, 1h) == "" and bench.waiting() == "washer low_fuel"
@@ -1139,7 +1139,7 @@ test "no job starts the generator until exactly the end of a hush" {
   expect bench.wait(1us) == "start generator" and bench.needs() == [need]
 }
 
-test "another message moves the end of a hush, either way" {
+test "a second hush message moves the end of the hush, either way" {
   length = each(1s, 10m, 24h)
   var bench = ready_bench()
   expect bench.hush(2h) + bench.ask("saw", 2000, 10m) + bench.wait(1h) == ""
@@ -1197,7 +1197,7 @@ test "a run that's started during the hush, even in its first moment, has just i
   expect bench.wait(1s) == "stop generator"
 }
 
-test "so does one that follows a run from before the hush, however that ended" {
+test "a run that follows one from before the hush has its shortest run, however that one ended" {
   var bench = ready_bench()
   expect bench.meter(30, max_watts: 0) + bench.ask("heat_trace", 200, 1h) == "start generator"
   if each(false, true) { _ = bench.engine(:running) + bench.run("heat_trace") }
@@ -1244,7 +1244,7 @@ test "a threatened reserve holds up the hush's stop, and the jobs that wait for 
   expect bench.waiting() == "washer low_charge"
 }
 
-test "the generator stays on until the battery can see the wash through" {
+test "during a hush, the generator stays on until the battery can see the wash through" {
   var bench = ready_bench()
   _ = bench.engine(:running) + bench.charge(2500)
   expect bench.ask("washer", 1200, 1h, can_pause: false) + bench.run("washer") == "start washer"
@@ -1252,7 +1252,7 @@ test "the generator stays on until the battery can see the wash through" {
   expect bench.charge(2659) == "" and bench.charge(2660) == "stop generator"
 }
 
-test "no sunshine counts toward that, neither this hour's nor the dawn's" {
+test "a hush's stop doesn't count on sunshine to see a wash through, this hour's or the dawn's" {
   first_watts = each(0, 979, 980, 5000)
   var bench = ready_bench()
   _ = bench.engine(:running) + bench.charge(2500)
@@ -1278,7 +1278,7 @@ test "a hush doesn't keep the generator trying to charge a frozen battery" {
   expect bench.wait(15m - 5s) == "" and bench.wait(5s) == "stop generator"
 }
 
-test "freeze protection that needs the generator keeps it on until it's done" {
+test "during a hush, freeze protection that needs the generator keeps it on until it's done" {
   var bench = new_bench()
   bench.reading = none
   expect bench.engine(:running) + bench.ask("heat_trace", 200, 5m, deadline: each(0s, 9h)) == ""
@@ -1286,7 +1286,7 @@ test "freeze protection that needs the generator keeps it on until it's done" {
   expect bench.wait(5m) == "" and bench.done("heat_trace") == "stop generator"
 }
 
-test "freeze protection that waits for another motor holds up the stop only if it needs to" {
+test "freeze protection that waits for another motor holds up a hush's stop only if it needs to" {
   (watts, run, charge_wh, orders) = each(
     (1500, 5m, 6000, "stop generator"),
     (1501, 5m, 6000, ""),
@@ -1301,7 +1301,7 @@ test "freeze protection that waits for another motor holds up the stop only if i
   expect bench.hush(8h) == orders
 }
 
-test "two heat traces that fit on the battery only one at a time hold up the stop" {
+test "two heat traces that fit on the battery only one at a time hold up a hush's stop" {
   (watts, orders) = each((1000, "stop generator"), (1001, ""))
   var bench = new_bench(config_json.replace(`"optional"`, `"freeze_protection"`))
   _ = bench.wait(5s) + bench.engine(:running) + bench.ask("saw", 1000, 5m)
@@ -1326,13 +1326,13 @@ test "an opening stop is repeated each minute, until any report answers it" {
   }
 }
 
-test "a request doesn't answer it, but a turn ends it" {
+test "a request doesn't answer an opening stop, but a turn ends it" {
   var bench = new_bench(silent: "washer")
   expect bench.ask("washer", 600, 1h, deadline: 24h) + bench.wait(70s) == "stop washer"
   expect bench.ask("washer", 600, 1h) + bench.run("washer") + bench.wait(10m) == "start washer"
 }
 
-test "after a repeat, only its own appliance waits, until it has answered or had time to" {
+test "a repeated opening stop holds up only its own appliance, until it answers or has had time" {
   var bench = new_bench(silent: "pump")
   expect bench.wait(1m) + bench.ask("pump", 100, 5m) == "stop pump"
   expect bench.waiting() == "pump still_stopping"
@@ -1341,13 +1341,13 @@ test "after a repeat, only its own appliance waits, until it has answered or had
   expect orders == "start pump"
 }
 
-test "a repeat doesn't keep a reading from lowering the allowance" {
+test "a repeated opening stop doesn't keep a reading from lowering the allowance" {
   var bench = new_bench(silent: "washer")
   expect bench.wait(1m) + bench.meter(1000) + bench.ask_motor("pump", 2100, 700) == "stop washer"
   expect bench.meter(900) == "start pump"
 }
 
-test "nor does it end a run for which its appliance's job is waiting" {
+test "a repeated opening stop doesn't end a run for which its appliance's job is waiting" {
   var bench = new_bench(silent: "pump")
   bench.reading = Reading { charge_wh: 5000, max_watts: 6000, load_watts: 0 }
   expect bench.tank(0) + bench.wait(10s) + bench.engine(:running) + bench.ask("pump", 4000, 4h)
@@ -1362,7 +1362,7 @@ test "a long heat trace is no threat to a charged battery, even if it can't paus
   expect bench.charge(2159) == "start generator"
 }
 
-test "nor does it hold up a hush's stop, with a turn or waiting for one" {
+test "a long heat trace doesn't hold up a hush's stop, with a turn or waiting for one" {
   var bench = ready_bench()
   expect bench.engine(:running) + bench.ask("pump", 100, 5m) == "start pump"
   _ = bench.ask("heat_trace", 400, 168h, can_pause: false)
@@ -1425,7 +1425,7 @@ test "a job that can't fit beside a turn starts the generator 15 minutes before 
   expect bench.wait(1us) == "start generator" and bench.needs() == [need]
 }
 
-test "one that just fits starts it at once, unless there's ungranted draw too" {
+test "a job that just fits beside a turn starts the generator at once, but not beside a lamp too" {
   (load_watts, orders) = each((300, "start generator"), (301, ""))
   var bench = busy_bench("freezer", 2h)
   expect bench.wait(5s) + bench.meter(load_watts) + bench.ask("saw", 2850, 1h) == orders
@@ -1449,7 +1449,7 @@ test "a job that can't fit beside a turn doesn't keep the generator on" {
   expect bench.wait(1us) == "stop generator" and bench.waiting() == "saw no_room"
 }
 
-test "nor does it hold up a job that would, unless its own wait is short" {
+test "a job that can't fit beside a turn holds up no other, unless its own wait is short" {
   (run, orders) = each((20h, "start washer"), (15m, ""))
   var bench = busy_bench("freezer", run)
   expect bench.wait(5s) + bench.engine(:running) + bench.ask("saw", 2851, 1h) == ""
@@ -1487,7 +1487,7 @@ test "once the pump is due, the saw is paused for its charge, and the wash and t
   expect bench.charge(3200) == "start pump" and bench.run("pump") == "start saw"
 }
 
-test "no cycle begins behind it either, but the freezer and the heat trace do" {
+test "no cycle begins behind a pump that's short of charge, but the freezer and heat trace do" {
   var bench = lean_bench()
   expect bench.ask("pump", 900, 1h) + bench.ask("washer", 100, 5m, can_pause: false) == ""
   expect bench.ask("saw", 600, 1h) == ""

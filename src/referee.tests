@@ -482,13 +482,21 @@ test "the rules hold whatever the devices say" (level: Level, steps: List<(Step,
   play_all(Referee.new(), level, steps)
 }
 
-test "and whatever the tank holds" (gauge: Gauge, level: Level, steps: List<(Step, Bool)>) {
+test "the rules hold whatever the tank holds" (
+  gauge: Gauge,
+  level: Level,
+  steps: List<(Step, Bool)>,
+) {
   var referee = Referee.new()
   referee.play(:tank(gauge))
   play_all(referee, level, steps)
 }
 
-test "and through a long hush" (is_running: Bool, level: Level, steps: List<(Step, Bool)>) {
+test "the rules hold through a long hush" (
+  is_running: Bool,
+  level: Level,
+  steps: List<(Step, Bool)>,
+) {
   var referee = Referee.new()
   if is_running { referee.play(:engine(:running)) }
   referee.play(:battery(level))
@@ -496,7 +504,7 @@ test "and through a long hush" (is_running: Bool, level: Level, steps: List<(Ste
   play_all(referee, level, steps)
 }
 
-test "and while a due pump waits through one" (
+test "the rules hold while a due pump waits through a hush" (
   need: Need,
   level: Level,
   steps: List<(Step, Bool)>,

@@ -148,7 +148,7 @@ test "in any cabin, every job that can be done is done, and the generator is tur
   check_cabin(Plan.draw(seed), weather, if is_balky { :balky } else { :sound })
 }
 
-test "the same, in a hundred cabins that are tried every time" {
+test "in a hundred fixed cabins, every job that can be done is done, and the generator stops" {
   set_time_limit(120s)
   seed = each(0..100)
   check_cabin(
@@ -352,7 +352,7 @@ test "in any cabin, a long job doesn't leave the generator running for nothing" 
   check_long_run(seed)
 }
 
-test "the same, in fifty cabins that are tried every time" {
+test "in fifty fixed cabins, a long job doesn't leave the generator running for nothing" {
   set_time_limit(120s)
   check_long_run(u64(each(0..50)))
 }

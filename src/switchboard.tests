@@ -128,7 +128,7 @@ test "a small cycle isn't broken if a big one has to go anyway" {
   expect bench.turns() == "heat_trace washer"
 }
 
-test "nor is a small job paused" {
+test "a small job isn't paused if a big one has to go anyway" {
   var bench = bench_with(9000)
   bench.run(saw, 300)
   bench.run(heat_trace, 1500)

@@ -98,6 +98,6 @@ test "a hush at ten each night keeps the generator quiet, and costs no essential
   world.check_fuel()
 }
 
-test "without one, it runs in the night" {
+test "without a hush, the generator runs in the night" {
   expect live_seven_nights(:sunny, is_hushed: false).1 > 1h
 }
