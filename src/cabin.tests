@@ -1,4 +1,4 @@
-import json
+import ./config { Engine }
 import ./events { Delay, Finished, Fuel, HushLength, Level, Need, StopCause }
 import ./messages { GeneratorReport, Request, Running, Sunshine }
 import ./supply { Reading }
@@ -6,7 +6,7 @@ import ./units { Watts }
 
 // A cabin whose devices say only what a test has them say, apart from a steady battery reading and
 // a running generator's reports.
-type Bench {
+data Bench {
   cabin: Cabin,
   now: Duration = 0s,
   reading: Reading? = Reading { charge_wh: 6000, max_watts: 3000, load_watts: 0 },
@@ -15,24 +15,25 @@ type Bench {
   log: List<Event> = [],
 }
 
-const config_json = `
-  {
-    "appliances": {
-      "saw": "optional",
-      "washer": "optional",
-      "pump": "essential",
-      "freezer": "essential",
-      "heat_trace": "freeze_protection"
-    },
-    "reserve_wh": 2000,
-    "charged_wh": 8000,
-    "generator": {"watts": 3000, "fuel_ml_per_hour": 1200, "reserve_ml": 4000}
-  }
-  `
+// Halfway is 5000 Wh, and a shortest run takes 300 ml. At the bench's 3000 W, other work than
+// freeze protection stops at 2060 Wh.
+const usual = Config {
+  appliances: Map.of_pairs([
+    ("saw", :optional),
+    ("washer", :optional),
+    ("pump", :essential),
+    ("freezer", :essential),
+    ("heat_trace", :freeze_protection),
+  ]),
+  reserve_wh: 2000,
+  charged_wh: 8000,
+  generator: Engine { watts: 3000, fuel_ml_per_hour: 1200, reserve_ml: 4000 },
+}
+
+// ---- Cabins to begin with ----
 
 // Returns a new cabin in which every appliance has answered its opening stop, but the silent one.
-fn new_bench(config_text: Str = config_json, silent: Str? = none) -> Bench {
-  config = json.try_decode<Config>(config_text) else panic("the config is valid")
+fn new_bench(config: Config = usual, silent: Str? = none) -> Bench {
   var bench = Bench { cabin: Cabin.new(config) }
   for name in config.appliances.keys() {
     if silent != name { _ = bench.off(name) }
@@ -47,6 +48,30 @@ fn ready_bench() -> Bench {
   bench
 }
 
+// Returns a 3000 W cabin in which the washer draws 1500 W.
+fn washing_bench() -> Bench {
+  var bench = ready_bench()
+  expect bench.ask("washer", 1500, 1h, can_pause: false) + bench.run("washer") == "start washer"
+  bench
+}
+
+// Returns a cabin whose charge is stuck at the reserve, and whose generator has just started.
+fn frozen_bench() -> Bench {
+  var bench = ready_bench()
+  bench.reading = Reading { charge_wh: 2000, max_watts: 3000, load_watts: 40 }
+  expect bench.wait(5s) + bench.engine(:running) == "start generator"
+  bench
+}
+
+// Returns a cabin whose generator has given up on its frozen battery, and is off.
+fn resting_bench() -> Bench {
+  var bench = frozen_bench()
+  expect bench.wait(4h) + bench.engine(:off) == "stop generator" and bench.count(:not_charging) == 1
+  bench
+}
+
+// ---- Acting on a cabin ----
+
 fn Bench.step(edit self, message: Message?) {
   outcome = @cabin.step(message, @now)
   @log.extend(outcome.log)
@@ -60,7 +85,8 @@ fn Bench.step(edit self, message: Message?) {
   }
 }
 
-// This and the methods below return the orders that they lead to.
+// Each of these returns the orders that it leads to.
+
 fn Bench.send(edit self, message: Message) -> Text {
   @step(message)
   replace(edit @orders, []).join(", ")
@@ -75,6 +101,17 @@ fn Bench.wait(edit self, time: Duration) -> Text {
   }
 
   replace(edit @orders, []).join(", ")
+}
+
+// Waits for the next orders, but no longer than this.
+fn Bench.next_orders(edit self, limit: Duration) -> Text {
+  end = @now + limit
+  while @now < end {
+    orders = @wait(5s)
+    if orders != "" { return orders }
+  }
+
+  ""
 }
 
 // The surge is twice the steady draw.
@@ -96,6 +133,22 @@ fn Bench.ask(
   }))
 }
 
+// Asks for five minutes within the next half hour.
+fn Bench.ask_motor(edit self, name: Str, surge_watts: Watts, steady_watts: Watts) -> Text {
+  @send(:request(Request {
+    appliance: name,
+    surge_watts,
+    steady_watts,
+    run: 5m,
+    deadline: 30m,
+    can_pause: true,
+  }))
+}
+
+fn Bench.running(edit self, name: Str, watts: Watts) -> Text {
+  @send(:running(Running { appliance: name, watts }))
+}
+
 // Says that the appliance is running, and waits for its surge to pass.
 fn Bench.run(edit self, name: Str) -> Text {
   @step(:running(Running { appliance: name, watts: 0 }))
@@ -106,15 +159,19 @@ fn Bench.off(edit self, name: Str) -> Text { @send(:off(Named { appliance: name 
 
 fn Bench.done(edit self, name: Str) -> Text { @send(:done(Named { appliance: name })) }
 
-// Waits for the next orders, but no longer than this.
-fn Bench.next_orders(edit self, limit: Duration) -> Text {
-  end = @now + limit
-  while @now < end {
-    orders = @wait(5s)
-    if orders != "" { return orders }
-  }
+fn Bench.charge(edit self, charge_wh: Int) -> Text {
+  @reading = Reading { charge_wh, max_watts: 3000, load_watts: 0 }
+  @wait(5s)
+}
 
-  ""
+// Sends one reading of a full battery, and no more until the next call.
+fn Bench.meter(edit self, load_watts: Watts, max_watts: Watts = 3000) -> Text {
+  @reading = none
+  @send(:battery(Reading { charge_wh: 9500, max_watts, load_watts }))
+}
+
+fn Bench.forecast(edit self, hourly_watts: [Watts]) -> Text {
+  @send(:forecast(Sunshine { hourly_watts: copy hourly_watts }))
 }
 
 fn Bench.engine(edit self, state: generator.Report) -> Text {
@@ -122,14 +179,27 @@ fn Bench.engine(edit self, state: generator.Report) -> Text {
   @send(:generator(GeneratorReport { state }))
 }
 
-fn Bench.charge(edit self, charge_wh: Int) -> Text {
-  @reading = Reading { charge_wh, max_watts: 3000, load_watts: 0 }
-  @wait(5s)
+fn Bench.tank(edit self, ml: Int) -> Text { @send(:tank(Level { ml })) }
+
+fn Bench.hush(edit self, length: Duration) -> Text {
+  @send(:hush(HushLength { seconds: length.seconds() }))
 }
 
-fn Bench.forecast(edit self, hourly_watts: [Watts]) -> Text {
-  @send(:forecast(Sunshine { hourly_watts: copy hourly_watts }))
+// ---- Looking at a cabin ----
+
+fn Bench.status(edit self) -> Status {
+  some(:status(status)) = @cabin.step(:status, @now).notices.last() else panic("it's answered")
+  status
 }
+
+// The jobs that the status has as waiting, with their reasons.
+fn Bench.waiting(edit self) -> Text {
+  @status().waiting.map(job => "{job.appliance} {job.reason}").join(", ")
+}
+
+fn Bench.generator_state(self) -> generator.State { @cabin.generator.state }
+
+fn Bench.count(self, event: Event) -> Int { @log.count(logged => logged == event) }
 
 fn Bench.needs(self) -> List<Need> {
   @log.filter_map(event => if event is :generator_starting(entry) { entry.reason } else { none })
@@ -142,6 +212,20 @@ fn Bench.delays(self, name: Str) -> List<Delay> {
     none
   })
 }
+
+fn Bench.causes(self, name: Str) -> List<StopCause> {
+  @log.filter_map(event => if event is :stopped(entry) and entry.appliance == name {
+    entry.reason
+  } else {
+    none
+  })
+}
+
+fn Bench.alarms(self) -> List<Int> {
+  @log.filter_map(event => if event is :low_fuel(level) { Int(level.ml) } else { none })
+}
+
+// ---- Tests ----
 
 test "nothing starts until the appliances have had time to stop, and then one at a time" {
   var bench = new_bench()
@@ -355,28 +439,6 @@ test "after a stall, the saw isn't left to use up the charge that the wash needs
   expect bench.charge(2670) == "stop saw" and bench.off("saw") == ""
 }
 
-// Sends one reading of a full battery, and no more until the next call.
-fn Bench.meter(edit self, load_watts: Watts, max_watts: Watts = 3000) -> Text {
-  @reading = none
-  @send(:battery(Reading { charge_wh: 9500, max_watts, load_watts }))
-}
-
-// Asks for five minutes within the next half hour.
-fn Bench.ask_motor(edit self, name: Str, surge_watts: Watts, steady_watts: Watts) -> Text {
-  @send(:request(Request {
-    appliance: name,
-    surge_watts,
-    steady_watts,
-    run: 5m,
-    deadline: 30m,
-    can_pause: true,
-  }))
-}
-
-fn Bench.running(edit self, name: Str, watts: Watts) -> Text {
-  @send(:running(Running { appliance: name, watts }))
-}
-
 test "a reading during the freezer's start doesn't put the pump on top of the kettle" {
   var bench = ready_bench()
   expect bench.meter(1000) + bench.ask_motor("freezer", 1200, 120) == "start freezer"
@@ -441,13 +503,6 @@ test "freeze protection isn't started on top of the kettle when the readings end
   var bench = ready_bench()
   expect bench.meter(1900) + bench.engine(:running) + bench.wait(1m) == ""
   expect bench.ask_motor("heat_trace", surge_watts, 200) == orders
-}
-
-// Returns a 3000 W cabin in which the washer draws 1500 W.
-fn washing_bench() -> Bench {
-  var bench = ready_bench()
-  expect bench.ask("washer", 1500, 1h, can_pause: false) + bench.run("washer") == "start washer"
-  bench
 }
 
 test "a saw that drew too much waits for room at that figure, however it repeats its request" {
@@ -612,14 +667,6 @@ test "the saw gives way to a wash that draws more, and goes on afterwards" {
   expect bench.off("saw") == "" and bench.done("washer") == "start saw"
 }
 
-// Returns a cabin whose charge is stuck at the reserve, and whose generator has just started.
-fn frozen_bench() -> Bench {
-  var bench = ready_bench()
-  bench.reading = Reading { charge_wh: 2000, max_watts: 3000, load_watts: 40 }
-  expect bench.wait(5s) + bench.engine(:running) == "start generator"
-  bench
-}
-
 test "a battery that takes no charge gets one shortest run after each four hours off" {
   var bench = frozen_bench()
   expect bench.wait(4h - 5s) == "" and bench.wait(5s) == "stop generator"
@@ -628,15 +675,6 @@ test "a battery that takes no charge gets one shortest run after each four hours
     expect bench.engine(:running) + bench.wait(15m - 5s) == ""
       and bench.wait(5s) == "stop generator"
   }
-}
-
-fn Bench.count(self, event: Event) -> Int { @log.count(logged => logged == event) }
-
-// Returns the same cabin once the generator has given up, and is off.
-fn resting_bench() -> Bench {
-  var bench = frozen_bench()
-  expect bench.wait(4h) + bench.engine(:off) == "stop generator" and bench.count(:not_charging) == 1
-  bench
 }
 
 test "the generator gives up only on a gain of less than 100 Wh, under less than half its watts" {
@@ -848,18 +886,6 @@ test "a wild figure stays counted for an appliance that won't stop, until it's o
   expect bench.off("saw") == "start heat_trace"
 }
 
-fn Bench.tank(edit self, ml: Int) -> Text { @send(:tank(Level { ml })) }
-
-fn Bench.status(edit self) -> Status {
-  some(:status(status)) = @cabin.step(:status, @now).notices.last() else panic("it's answered")
-  status
-}
-
-// The jobs that the status has as waiting, with their reasons.
-fn Bench.waiting(edit self) -> Text {
-  @status().waiting.map(job => "{job.appliance} {job.reason}").join(", ")
-}
-
 test "the level falls by what's burned after the tank message, and not below 0" {
   var bench = ready_bench()
   _ = bench.charge(3000) + bench.engine(:running) + bench.wait(7m)
@@ -907,10 +933,6 @@ test "the status is in the config's order, and has the reason that each job wait
   expect bench.waiting() == "saw too_big, washer gathering"
 }
 
-fn Bench.alarms(self) -> List<Int> {
-  @log.filter_map(event => if event is :low_fuel(level) { Int(level.ml) } else { none })
-}
-
 test "burning down to the fuel reserve brings one alarm" {
   var bench = ready_bench()
   _ = bench.charge(3000) + bench.tank(4100) + bench.engine(:running) + bench.wait(299s)
@@ -928,12 +950,12 @@ test "the alarm comes again only after there was spare fuel for a shortest run" 
 }
 
 test "a generator that burns nothing doesn't make the alarm nag" {
-  var bench = new_bench(config_json.replace("1200", "0"))
+  var bench =
+    new_bench(Config { ..usual, generator: Engine { ..usual.generator, fuel_ml_per_hour: 0 } })
   for ml in [4000, 4000, 4001, 3999] { _ = bench.tank(ml) + bench.wait(1m) }
   expect bench.alarms() == [4000, 3999]
 }
 
-// Here the fuel reserve is 4000 ml, a shortest run takes 300 ml, and halfway is 5000 Wh.
 test "an optional job gets the generator only if the spare fuel would last" {
   (run, can_pause, enough_ml) =
     each((1h, true, 4300), (5m, false, 4300), (1h, false, 5200), (3601s, false, 5201))
@@ -1026,14 +1048,6 @@ test "low_fuel is the reason even at the reserve, but not for a job that's too b
   expect bench.waiting() == "saw too_big, washer low_fuel"
 }
 
-fn Bench.causes(self, name: Str) -> List<StopCause> {
-  @log.filter_map(event => if event is :stopped(entry) and entry.appliance == name {
-    entry.reason
-  } else {
-    none
-  })
-}
-
 test "burning down to the fuel reserve pauses the saw, and the wash and the pump go on" {
   var bench = ready_bench()
   _ = bench.tank(4600) + bench.engine(:running) + bench.charge(5500)
@@ -1088,7 +1102,7 @@ test "while fuel is low, a run goes past halfway for an essential job that needs
 
 // The saw is running when the level comes. Halfway is 2500 Wh, which is little above the reserve.
 fn small_bench(ml: Int) -> Bench {
-  var bench = new_bench(config_json.replace("8000", "3000"))
+  var bench = new_bench(Config { ..usual, charged_wh: 3000 })
   _ = bench.wait(10s)
   expect bench.ask("saw", 1400, 2h) + bench.run("saw") + bench.tank(ml) == "start saw"
   bench
@@ -1120,10 +1134,6 @@ test "while fuel is low, the saw's turn counts against the next optional job" {
   var bench = ready_bench()
   expect bench.tank(4000) + bench.ask("saw", 900, 1h) + bench.run("saw") == "start saw"
   expect bench.ask("washer", 200, 1h) == "" and bench.waiting() == "washer low_fuel"
-}
-
-fn Bench.hush(edit self, length: Duration) -> Text {
-  @send(:hush(HushLength { seconds: length.seconds() }))
 }
 
 test "no job starts the generator until exactly the end of a hush" {
@@ -1222,7 +1232,7 @@ test "a run that missed the hush's stop still has no shortest run" {
   var bench = ready_bench()
   expect bench.engine(:running) + bench.hush(8h) == "stop generator"
   expect bench.meter(1900, max_watts: 1500) + bench.wait(80s) == ""
-  expect bench.cabin.generator.state is :running(_) and bench.meter(0) == "stop generator"
+  expect bench.generator_state() is :running(_) and bench.meter(0) == "stop generator"
 }
 
 test "once the hush is over, a run has its shortest run and fills the battery" {
@@ -1303,7 +1313,9 @@ test "freeze protection that waits for another motor holds up a hush's stop only
 
 test "two heat traces that fit on the battery only one at a time hold up a hush's stop" {
   (watts, orders) = each((1000, "stop generator"), (1001, ""))
-  var bench = new_bench(config_json.replace(`"optional"`, `"freeze_protection"`))
+  var config = copy usual
+  for name in ["saw", "washer"] { config.appliances[name] = :freeze_protection }
+  var bench = new_bench(config)
   _ = bench.wait(5s) + bench.engine(:running) + bench.ask("saw", 1000, 5m)
   expect bench.ask("washer", watts, 5m) + bench.hush(8h) == orders
 }
@@ -1388,9 +1400,7 @@ test "whatever the forecast, the generator runs for a wash that the battery can'
   _ = bench.wait(30s)
 
   // The wash has 3587 Wh to go, and must stay above 2060.
-  if charge_wh < 5647 {
-    expect bench.cabin.generator.state is :starting(_) | :running(_)
-  }
+  if charge_wh < 5647 { expect bench.generator_state() is :starting(_) | :running(_) }
 }
 
 test "sunshine counts against a threat to the reserve only while no cycle has a turn" {
