@@ -1,12 +1,12 @@
 import ./config { Engine }
-import ./events { Delay, Finished, Fuel, HushLength, Level, Need, StopCause }
+import ./events { Delay, Fuel, HushLength, Level, Need, StopCause }
 import ./messages { GeneratorReport, Request, Running, Sunshine }
 import ./supply { Reading }
 import ./units { Watts }
 
 // A cabin whose devices say only what a test has them say, apart from a steady battery reading and
 // a running generator's reports.
-data Bench {
+pub data Bench {
   cabin: Cabin,
   now: Duration = 0s,
   reading: Reading? = Reading { charge_wh: 6000, max_watts: 3000, load_watts: 0 },
@@ -17,7 +17,7 @@ data Bench {
 
 // Halfway is 5000 Wh, and a shortest run takes 300 ml. At the bench's 3000 W, other work than
 // freeze protection stops at 2060 Wh.
-const usual = Config {
+pub const usual = Config {
   appliances: Map.of_pairs([
     ("saw", :optional),
     ("washer", :optional),
@@ -33,7 +33,7 @@ const usual = Config {
 // ---- Cabins to begin with ----
 
 // Returns a new cabin in which every appliance has answered its opening stop, but the silent one.
-fn new_bench(config: Config = usual, silent: Str? = none) -> Bench {
+pub fn new_bench(config: Config = usual, silent: Str? = none) -> Bench {
   var bench = Bench { cabin: Cabin.new(config) }
   for name in config.appliances.keys() {
     if silent != name { _ = bench.off(name) }
@@ -42,21 +42,21 @@ fn new_bench(config: Config = usual, silent: Str? = none) -> Bench {
   bench
 }
 
-fn ready_bench() -> Bench {
+pub fn ready_bench() -> Bench {
   var bench = new_bench()
   _ = bench.wait(10s)
   bench
 }
 
 // Returns a 3000 W cabin in which the washer draws 1500 W.
-fn washing_bench() -> Bench {
+pub fn washing_bench() -> Bench {
   var bench = ready_bench()
   expect bench.ask("washer", 1500, 1h, can_pause: false) + bench.run("washer") == "start washer"
   bench
 }
 
 // Returns a cabin whose charge is stuck at the reserve, and whose generator has just started.
-fn frozen_bench() -> Bench {
+pub fn frozen_bench() -> Bench {
   var bench = ready_bench()
   bench.reading = Reading { charge_wh: 2000, max_watts: 3000, load_watts: 40 }
   expect bench.wait(5s) + bench.engine(:running) == "start generator"
@@ -64,7 +64,7 @@ fn frozen_bench() -> Bench {
 }
 
 // Returns a cabin whose generator has given up on its frozen battery, and is off.
-fn resting_bench() -> Bench {
+pub fn resting_bench() -> Bench {
   var bench = frozen_bench()
   expect bench.wait(4h) + bench.engine(:off) == "stop generator" and bench.count(:not_charging) == 1
   bench
@@ -72,7 +72,7 @@ fn resting_bench() -> Bench {
 
 // ---- Acting on a cabin ----
 
-fn Bench.step(edit self, message: Message?) {
+pub fn Bench.step(edit self, message: Message?) {
   outcome = @cabin.step(message, @now)
   @log.extend(outcome.log)
   for order in outcome.orders {
@@ -87,12 +87,12 @@ fn Bench.step(edit self, message: Message?) {
 
 // Each of these returns the orders that it leads to.
 
-fn Bench.send(edit self, message: Message) -> Text {
+pub fn Bench.send(edit self, message: Message) -> Text {
   @step(message)
   replace(edit @orders, []).join(", ")
 }
 
-fn Bench.wait(edit self, time: Duration) -> Text {
+pub fn Bench.wait(edit self, time: Duration) -> Text {
   end = @now + time
   while @now < end {
     @now = min(@now + 5s, end)
@@ -104,7 +104,7 @@ fn Bench.wait(edit self, time: Duration) -> Text {
 }
 
 // Waits for the next orders, but no longer than this.
-fn Bench.next_orders(edit self, limit: Duration) -> Text {
+pub fn Bench.next_orders(edit self, limit: Duration) -> Text {
   end = @now + limit
   while @now < end {
     orders = @wait(5s)
@@ -115,7 +115,7 @@ fn Bench.next_orders(edit self, limit: Duration) -> Text {
 }
 
 // The surge is twice the steady draw.
-fn Bench.ask(
+pub fn Bench.ask(
   edit self,
   name: Str,
   watts: Int,
@@ -134,7 +134,7 @@ fn Bench.ask(
 }
 
 // Asks for five minutes within the next half hour.
-fn Bench.ask_motor(edit self, name: Str, surge_watts: Watts, steady_watts: Watts) -> Text {
+pub fn Bench.ask_motor(edit self, name: Str, surge_watts: Watts, steady_watts: Watts) -> Text {
   @send(:request(Request {
     appliance: name,
     surge_watts,
@@ -145,67 +145,67 @@ fn Bench.ask_motor(edit self, name: Str, surge_watts: Watts, steady_watts: Watts
   }))
 }
 
-fn Bench.running(edit self, name: Str, watts: Watts) -> Text {
+pub fn Bench.running(edit self, name: Str, watts: Watts) -> Text {
   @send(:running(Running { appliance: name, watts }))
 }
 
 // Says that the appliance is running, and waits for its surge to pass.
-fn Bench.run(edit self, name: Str) -> Text {
+pub fn Bench.run(edit self, name: Str) -> Text {
   @step(:running(Running { appliance: name, watts: 0 }))
   @wait(5s)
 }
 
-fn Bench.off(edit self, name: Str) -> Text { @send(:off(Named { appliance: name })) }
+pub fn Bench.off(edit self, name: Str) -> Text { @send(:off(Named { appliance: name })) }
 
-fn Bench.done(edit self, name: Str) -> Text { @send(:done(Named { appliance: name })) }
+pub fn Bench.done(edit self, name: Str) -> Text { @send(:done(Named { appliance: name })) }
 
-fn Bench.charge(edit self, charge_wh: Int) -> Text {
+pub fn Bench.charge(edit self, charge_wh: Int) -> Text {
   @reading = Reading { charge_wh, max_watts: 3000, load_watts: 0 }
   @wait(5s)
 }
 
 // Sends one reading of a full battery, and no more until the next call.
-fn Bench.meter(edit self, load_watts: Watts, max_watts: Watts = 3000) -> Text {
+pub fn Bench.meter(edit self, load_watts: Watts, max_watts: Watts = 3000) -> Text {
   @reading = none
   @send(:battery(Reading { charge_wh: 9500, max_watts, load_watts }))
 }
 
-fn Bench.forecast(edit self, hourly_watts: [Watts]) -> Text {
+pub fn Bench.forecast(edit self, hourly_watts: [Watts]) -> Text {
   @send(:forecast(Sunshine { hourly_watts: copy hourly_watts }))
 }
 
-fn Bench.engine(edit self, state: generator.Report) -> Text {
+pub fn Bench.engine(edit self, state: generator.Report) -> Text {
   @is_generating = state is :running
   @send(:generator(GeneratorReport { state }))
 }
 
-fn Bench.tank(edit self, ml: Int) -> Text { @send(:tank(Level { ml })) }
+pub fn Bench.tank(edit self, ml: Int) -> Text { @send(:tank(Level { ml })) }
 
-fn Bench.hush(edit self, length: Duration) -> Text {
+pub fn Bench.hush(edit self, length: Duration) -> Text {
   @send(:hush(HushLength { seconds: length.seconds() }))
 }
 
 // ---- Looking at a cabin ----
 
-fn Bench.status(edit self) -> Status {
+pub fn Bench.status(edit self) -> Status {
   some(:status(status)) = @cabin.step(:status, @now).notices.last() else panic("it's answered")
   status
 }
 
 // The jobs that the status has as waiting, with their reasons.
-fn Bench.waiting(edit self) -> Text {
+pub fn Bench.waiting(edit self) -> Text {
   @status().waiting.map(job => "{job.appliance} {job.reason}").join(", ")
 }
 
-fn Bench.generator_state(self) -> generator.State { @cabin.generator.state }
+pub fn Bench.generator_state(self) -> generator.State { @cabin.generator.state }
 
-fn Bench.count(self, event: Event) -> Int { @log.count(logged => logged == event) }
+pub fn Bench.count(self, event: Event) -> Int { @log.count(logged => logged == event) }
 
-fn Bench.needs(self) -> List<Need> {
+pub fn Bench.needs(self) -> List<Need> {
   @log.filter_map(event => if event is :generator_starting(entry) { entry.reason } else { none })
 }
 
-fn Bench.delays(self, name: Str) -> List<Delay> {
+pub fn Bench.delays(self, name: Str) -> List<Delay> {
   @log.filter_map(event => if event is :postponed(entry) and entry.appliance == name {
     entry.reason
   } else {
@@ -213,7 +213,7 @@ fn Bench.delays(self, name: Str) -> List<Delay> {
   })
 }
 
-fn Bench.causes(self, name: Str) -> List<StopCause> {
+pub fn Bench.causes(self, name: Str) -> List<StopCause> {
   @log.filter_map(event => if event is :stopped(entry) and entry.appliance == name {
     entry.reason
   } else {
@@ -221,76 +221,11 @@ fn Bench.causes(self, name: Str) -> List<StopCause> {
   })
 }
 
-fn Bench.alarms(self) -> List<Int> {
+pub fn Bench.alarms(self) -> List<Int> {
   @log.filter_map(event => if event is :low_fuel(level) { Int(level.ml) } else { none })
 }
 
 // ---- Tests ----
-
-test "nothing starts until the appliances have had time to stop, and then one at a time" {
-  var bench = new_bench()
-  expect bench.ask("saw", 500, 5m) == "" and bench.ask("washer", 500, 5m) == ""
-  expect bench.wait(10s) == "start saw"
-  expect bench.run("saw") == "start washer"
-  expect bench.delays("washer") == [:starting_up, :staggered]
-}
-
-test "a stop is repeated until it's answered, and then the start is tried again" {
-  var bench = ready_bench()
-  expect bench.ask("pump", 700, 5m) == "start pump"
-  expect bench.wait(20s) == "stop pump, stop pump"
-  expect bench.off("pump") == ""
-  expect bench.wait(20s) == "start pump"
-  expect bench.delays("pump") == [:still_stopping, :retry_delay]
-}
-
-test "when the readings end, so do the turns" {
-  var bench = ready_bench()
-  expect bench.ask("pump", 700, 5m) == "start pump"
-  expect bench.run("pump") == ""
-  bench.reading = none
-  expect bench.wait(59s) == "" and bench.wait(1s) == "stop pump"
-}
-
-test "an appliance that isn't in the config gets nothing" {
-  var bench = ready_bench()
-  expect bench.ask("sauna", 700, 5m) == ""
-  expect bench.log == [:ignored(Ignored { problem: "sauna isn't in the config" })]
-}
-
-test "the more important job goes first, and then the one with less time to spare" {
-  var bench = new_bench()
-  _ = bench.ask("saw", 100, 5m, deadline: 2h)
-  _ = bench.ask("washer", 100, 70m, deadline: 3h)
-  _ = bench.ask("pump", 100, 5m, deadline: 9h)
-  expect bench.wait(10s) == "start pump"
-  expect bench.run("pump") == "start washer" and bench.run("washer") == "start saw"
-}
-
-test "the pump pauses the saw once it's due, and the saw resumes after the pump's surge" {
-  var bench = ready_bench()
-  expect bench.ask("saw", 900, 20m) == "start saw" and bench.run("saw") == ""
-  expect bench.ask("pump", 1100, 5m, deadline: 10m) == "" and bench.wait(3m) == ""
-  expect bench.next_orders(1m) == "stop saw"
-  expect bench.off("saw") == "start pump" and bench.run("pump") == "start saw"
-}
-
-test "even freeze protection waits for an unbreakable cycle, and nothing jumps ahead of it" {
-  var bench = ready_bench()
-  expect bench.ask("washer", 900, 20m, can_pause: false) == "start washer"
-  expect bench.run("washer") == ""
-  expect bench.ask("heat_trace", 1100, 1h, deadline: 2h) == ""
-  expect bench.ask("saw", 100, 5m, deadline: 1h) == "" and bench.wait(15m) == ""
-  expect bench.delays("saw") == [:urgent_job_first]
-  expect bench.done("washer") == "start heat_trace"
-}
-
-test "nothing is paused if that wouldn't make enough room" {
-  var bench = ready_bench()
-  _ = bench.ask("washer", 900, 20m, can_pause: false) + bench.run("washer")
-  expect bench.ask("saw", 100, 5m) == "start saw" and bench.run("saw") == ""
-  expect bench.ask("heat_trace", 1100, 1h, deadline: 2h) == ""
-}
 
 test "a job starts only if the charge above the reserve will see it and the cycles through" {
   // That leaves 440 Wh to spare, and the washer takes 400.
@@ -541,29 +476,6 @@ test "giving up a job doesn't forget what the saw drew, but its saying that it's
   expect bench.done("saw") + bench.ask_motor("saw", 1200, 400) == "start saw"
 }
 
-test "a saw that's stopped as it starts holds up the next motor, whatever its figures" {
-  (surge_watts, reported_watts) = each((900, 400), (900, 900), (400, 400))
-  var bench = ready_bench()
-  expect bench.ask_motor("saw", surge_watts, 400) == "start saw"
-  expect bench.running("saw", reported_watts) == ""
-  bench.reading = Reading { charge_wh: 2000, max_watts: 3000, load_watts: 0 }
-  expect bench.wait(500ms) == "stop saw, start generator"
-  expect bench.ask_motor("heat_trace", 200, 200) == ""
-  expect bench.delays("heat_trace") == [:staggered]
-  if each(false, true) {
-    expect bench.off("saw") == "start heat_trace"
-  } else {
-    expect bench.wait(9s) == "" and bench.wait(1s) == "stop saw, start heat_trace"
-  }
-}
-
-test "a job that's paused for another is logged as waiting at once" {
-  var bench = ready_bench()
-  expect bench.ask("saw", 900, 20m) == "start saw" and bench.run("saw") == ""
-  expect bench.ask("pump", 1100, 5m) == "stop saw"
-  expect bench.delays("saw") == [:still_stopping]
-}
-
 test "a generator that goes quiet isn't stopped under the kettle" {
   var bench = ready_bench()
   expect bench.meter(1900, max_watts: 1500) + bench.engine(:running) == ""
@@ -616,35 +528,6 @@ test "a generator that missed its stop is used for the pipes, if the stop can't 
   expect bench.engine(:running) + bench.wait(20m) + bench.meter(30) == "stop generator"
   expect bench.meter(30, max_watts: 0) + bench.ask("heat_trace", 200, 1h) == ""
   expect bench.wait(65s) == "" and bench.wait(5s) == "start heat_trace"
-}
-
-// The pump is started and never answers, so it's stopped, and goes back to repeating its request.
-fn Bench.jam_pump(edit self) -> Text {
-  expect @wait(10s) == "stop pump"
-  @off("pump") + @ask("pump", 700, 5m)
-}
-
-test "a jammed pump rests for ten minutes after its third failure, although it asks again" {
-  var bench = ready_bench()
-  expect bench.ask("pump", 700, 5m) == "start pump"
-  for rest in [30s, 2m, 10m] {
-    expect bench.jam_pump() + bench.wait(rest - 1s) == "" and bench.wait(1s) == "start pump"
-  }
-}
-
-test "a jammed pump that keeps asking doesn't keep the generator on" {
-  var bench = ready_bench()
-  expect bench.engine(:running) + bench.ask("pump", 700, 5m) == "start pump"
-  for _ in 0..2 {
-    expect bench.jam_pump() + bench.next_orders(2m) == "start pump"
-  }
-
-  expect bench.jam_pump() + bench.next_orders(10m) == "start pump"
-  for _ in 0..2 {
-    expect bench.jam_pump() + bench.next_orders(2m) == "start pump"
-  }
-
-  expect bench.jam_pump() + bench.charge(9000) == "stop generator"
 }
 
 // Returns a 3000 W cabin in which the washer is on a cycle for which it asked for 600 W.
@@ -847,34 +730,6 @@ test "a lapse of the allowance is logged once, and the next reading sets it as u
   }
 }
 
-test "a saw that's started by hand holds up the pump for five seconds, or until it's off" {
-  var bench = ready_bench()
-  if each(false, true) { expect bench.ask("saw", 400, 2h, deadline: 24h) == "" }
-  expect bench.running("saw", 800) == "stop saw" and bench.ask_motor("pump", 2100, 700) == ""
-  expect bench.delays("pump") == [:staggered]
-  expect bench.wait(4s) + bench.running("saw", 800) == ""
-  orders = if each(false, true) { bench.off("saw") } else { bench.wait(1s) }
-  expect orders == "start pump"
-}
-
-test "a start by hand ends no turn, even in another motor's surge" {
-  var bench = ready_bench()
-  expect bench.ask_motor("pump", 2100, 700) + bench.running("pump", 700) == "start pump"
-  expect bench.wait(3s) + bench.running("saw", 2000) == "stop saw"
-  expect bench.ask_motor("freezer", 200, 100) + bench.wait(4s) == ""
-  expect bench.wait(1s) == "start freezer"
-}
-
-test "a saw that's paused after its time is up isn't resumed, and its next request is a new job" {
-  var bench = ready_bench()
-  expect bench.ask("saw", 900, 10s) + bench.run("saw") + bench.wait(13s) == "start saw"
-  expect bench.ask("pump", 1100, 5m) == "stop saw" and bench.off("saw") == "start pump"
-  expect bench.run("pump") + bench.done("pump") == "" and bench.delays("saw") == []
-  expect bench.ask("saw", 900, 5m, deadline: 1h) == "start saw"
-  expect bench.run("saw") + bench.done("saw") == ""
-  expect bench.log.last() == :finished(Finished { appliance: "saw", seconds_late: 0 })
-}
-
 test "a wild figure stays counted for an appliance that won't stop, until it's off" {
   var bench = ready_bench()
   expect bench.engine(:running) + bench.running("saw", 30_000) == "stop saw"
@@ -916,21 +771,6 @@ test "the level falls by just what the fuel lines add up to" (
   log = bench.log + bench.cabin.shut_down(bench.now).log
   expect level_ml
     == 1_000_000_000 - log.sum(event => if event is :fuel(fuel) { fuel.ml } else { 0 })
-}
-
-test "the status is in the config's order, and has the reason that each job waits for now" {
-  var bench = ready_bench()
-  _ = bench.ask("washer", 600, 1h, deadline: 24h) + bench.ask("saw", 4000, 5m)
-  _ = bench.ask("heat_trace", 100, 1h) + bench.ask("pump", 100, 1h)
-  expect bench.waiting() == "saw too_big, washer gathering, pump staggered"
-  expect bench.run("heat_trace") + bench.run("pump") == "start pump"
-  expect bench.status().turns == ["pump", "heat_trace"]
-
-  // The washer comes back to a reason that isn't logged again.
-  _ = bench.charge(2500)
-  expect bench.waiting() == "saw too_big, washer low_charge"
-  _ = bench.charge(6000)
-  expect bench.waiting() == "saw too_big, washer gathering"
 }
 
 test "burning down to the fuel reserve brings one alarm" {
@@ -1318,53 +1158,6 @@ test "two heat traces that fit on the battery only one at a time hold up a hush'
   var bench = new_bench(config)
   _ = bench.wait(5s) + bench.engine(:running) + bench.ask("saw", 1000, 5m)
   expect bench.ask("washer", watts, 5m) + bench.hush(8h) == orders
-}
-
-test "an opening stop is repeated each minute, until any report answers it" {
-  var bench = new_bench(silent: "washer")
-  for _ in 0..3 {
-    expect bench.wait(1m - 1us) == "" and bench.wait(1us) == "stop washer"
-  }
-
-  expect bench.log == [:not_stopping(About { appliance: "washer" })]
-
-  washer = Named { appliance: "washer" }
-  if each<Message?>(:off(washer), :done(washer), :failed(washer), none) is some(answer) {
-    expect bench.send(answer) + bench.wait(10m) == ""
-  } else {
-    // Now it's known to be on, and is stopped like any appliance that has no turn.
-    expect bench.running("washer", 600) == "stop washer"
-    expect bench.wait(50s).count("stop washer") == 5
-  }
-}
-
-test "a request doesn't answer an opening stop, but a turn ends it" {
-  var bench = new_bench(silent: "washer")
-  expect bench.ask("washer", 600, 1h, deadline: 24h) + bench.wait(70s) == "stop washer"
-  expect bench.ask("washer", 600, 1h) + bench.run("washer") + bench.wait(10m) == "start washer"
-}
-
-test "a repeated opening stop holds up only its own appliance, until it answers or has had time" {
-  var bench = new_bench(silent: "pump")
-  expect bench.wait(1m) + bench.ask("pump", 100, 5m) == "stop pump"
-  expect bench.waiting() == "pump still_stopping"
-  expect bench.ask("saw", 1500, 5m) + bench.run("saw") == "start saw"
-  orders = if each(false, true) { bench.off("pump") } else { bench.wait(5s) }
-  expect orders == "start pump"
-}
-
-test "a repeated opening stop doesn't keep a reading from lowering the allowance" {
-  var bench = new_bench(silent: "washer")
-  expect bench.wait(1m) + bench.meter(1000) + bench.ask_motor("pump", 2100, 700) == "stop washer"
-  expect bench.meter(900) == "start pump"
-}
-
-test "a repeated opening stop doesn't end a run for which its appliance's job is waiting" {
-  var bench = new_bench(silent: "pump")
-  bench.reading = Reading { charge_wh: 5000, max_watts: 6000, load_watts: 0 }
-  expect bench.tank(0) + bench.wait(10s) + bench.engine(:running) + bench.ask("pump", 4000, 4h)
-    == ""
-  expect bench.wait(1h) == List.filled(60, "stop pump").join(", ")
 }
 
 test "a long heat trace is no threat to a charged battery, even if it can't pause" {
