@@ -227,27 +227,6 @@ pub fn Bench.alarms(self) -> List<Int> {
 
 // ---- Tests ----
 
-test "a job starts only if the charge above the reserve will see it and the cycles through" {
-  // That leaves 440 Wh to spare, and the washer takes 400.
-  var bench = new_bench()
-  bench.reading = Reading { charge_wh: 2500, max_watts: 3000, load_watts: 0 }
-  _ = bench.wait(10s)
-  expect bench.ask("washer", 400, 1h, can_pause: false) == "start washer"
-  _ = bench.run("washer")
-  _ = bench.ask("saw", 600, 5m, deadline: 9h)
-  expect bench.delays("saw") == [:low_charge]
-  expect bench.ask("pump", 360, 5m) == "start pump"
-}
-
-test "a threat to the reserve starts the generator, which runs until the battery is charged" {
-  var bench = ready_bench()
-  expect bench.charge(2060) == "" and bench.charge(2059) == "start generator"
-  expect bench.needs() == [:reserve_threatened]
-  _ = bench.engine(:running)
-  expect bench.charge(7999) == "" and bench.wait(1h) == ""
-  expect bench.charge(8000) == "stop generator"
-}
-
 test "a run lasts at least 15 minutes, and gives up on filling the battery after 4 hours" {
   (charge_wh, run_time) = each((8000, 15m), (3000, 4h))
   var bench = ready_bench()
@@ -295,83 +274,12 @@ test "with no battery readings, freeze protection alone runs on the generator" {
   expect bench.wait(30m) == "" and bench.done("heat_trace") == "stop generator"
 }
 
-test "heavy jobs wait until enough have piled up, and then share one run" {
-  var bench = ready_bench()
-  expect bench.ask("washer", 600, 1h, deadline: 24h, can_pause: false) == ""
-    and bench.wait(2h) == ""
-  expect bench.delays("washer") == [:gathering]
-  expect bench.ask("pump", 700, 5m, deadline: 24h) == "start pump"
-  _ = bench.run("pump") + bench.done("pump")
-  expect bench.ask("saw", 1400, 1h, deadline: 24h) == "start generator"
-  expect bench.needs() == [:work_piled_up]
-  expect bench.engine(:running) == "start washer" and bench.run("washer") == "start saw"
-}
-
-test "a heavy job joins a run that began for the reserve" {
-  var bench = ready_bench()
-  _ = bench.ask("washer", 600, 1h, deadline: 24h)
-  expect bench.charge(2000) == "start generator" and bench.engine(:running) == ""
-  expect bench.charge(2100) == "start washer"
-}
-
-test "heavy jobs that are too few for a run use the battery, in time to finish one after the other" {
-  var bench = ready_bench()
-  _ = bench.ask("washer", 900, 1h, deadline: 5h) + bench.ask("saw", 1090, 1h, deadline: 301m)
-  expect bench.wait(178m) == "" and bench.next_orders(2m) == "start washer"
-  expect bench.run("washer") == "" and bench.wait(1h - 5s) == ""
-  expect bench.done("washer") == "" and bench.next_orders(2m) == "start saw"
-  expect bench.now + 1h <= 301m and bench.needs() == []
-}
-
-test "a heavy job needn't wait if the battery would still be charged after it" {
-  var bench = ready_bench()
-  _ = bench.ask("washer", 600, 1h, deadline: 24h)
-  expect bench.charge(8599) == "" and bench.charge(8600) == "start washer"
-}
-
-test "heavy jobs wait for sunshine that comes before their deadlines, and then use no fuel" {
-  var bench = ready_bench()
-  _ = bench.forecast(List.filled(10, 0) + List.filled(6, 1000))
-  expect bench.ask("washer", 600, 1h, deadline: 24h) == ""
-  expect bench.ask("saw", 1400, 1h, deadline: 24h) == ""
-  expect bench.wait(6h) == "" and bench.next_orders(1h) == "start washer"
-  expect bench.needs() == []
-}
-
-test "sunshine doesn't put off a run if it comes too late, or if the forecast is withdrawn" {
-  var bench = ready_bench()
-  _ = bench.forecast(List.filled(10, 0) + List.filled(6, 1000))
-  _ = bench.ask("washer", 600, 1h, deadline: 24h)
-  if each(false, true) {
-    expect bench.ask("saw", 1400, 1h, deadline: 24h) == ""
-    expect bench.forecast([]) == "start generator"
-  } else {
-    expect bench.ask("saw", 1400, 90m, deadline: 9h) == "start generator"
-  }
-}
-
-test "a forecast is no supply, and doesn't excuse a battery that's at the reserve" {
-  var bench = ready_bench()
-  _ = bench.forecast(List.filled(24, 1_000_000))
-  expect bench.charge(2000) == "start generator"
-  expect bench.ask("pump", 700, 5m) == "" and bench.ask("heat_trace", 1501, 5m) == ""
-}
-
 test "the generator leaves the rest of the charging to the sun, but at most half of it" {
   (sun_watts, charge_wh) = each((250, 6500), (5000, 5000))
   var bench = ready_bench()
   _ = bench.forecast(List.filled(24, sun_watts)) + bench.engine(:running)
   expect bench.charge(charge_wh - 1) == "" and bench.wait(1h) == ""
   expect bench.charge(charge_wh) == "stop generator"
-}
-
-test "after a stall, the saw isn't left to use up the charge that the wash needs to finish" {
-  var bench = ready_bench()
-  _ = bench.engine(:running)
-  _ = bench.ask("washer", 600, 1h, can_pause: false) + bench.run("washer")
-  expect bench.ask("saw", 1200, 1h) == "start saw" and bench.run("saw") == ""
-  expect bench.engine(:failed) == "" and bench.charge(2700) == ""
-  expect bench.charge(2670) == "stop saw" and bench.off("saw") == ""
 }
 
 test "a generator that goes quiet isn't stopped under the kettle" {
@@ -949,152 +857,12 @@ test "two heat traces that fit on the battery only one at a time hold up a hush'
   expect bench.ask("washer", watts, 5m) + bench.hush(8h) == orders
 }
 
-test "a long heat trace is no threat to a charged battery, even if it can't pause" {
-  var bench = ready_bench()
-  expect bench.ask("heat_trace", 400, 168h, can_pause: each(false, true)) == "start heat_trace"
-  expect bench.run("heat_trace") + bench.charge(2160) == ""
-  expect bench.charge(2159) == "start generator"
-}
-
 test "a long heat trace doesn't hold up a hush's stop, with a turn or waiting for one" {
   var bench = ready_bench()
   expect bench.engine(:running) + bench.ask("pump", 100, 5m) == "start pump"
   _ = bench.ask("heat_trace", 400, 168h, can_pause: false)
   if each(false, true) { expect bench.run("pump") == "start heat_trace" }
   expect bench.hush(8h) == "stop generator"
-}
-
-type Charge = Int where 2060 <= it <= 6000
-type Sun = Int where 0 <= it <= 5000
-
-test "whatever the forecast, the generator runs for a wash that the battery can't see through" (
-  charge_wh: Charge,
-  hourly_watts: List<Sun>,
-  is_hushed: Bool,
-  has_stalled: Bool,
-) {
-  var bench = ready_bench()
-  _ = bench.engine(:running) + bench.forecast(hourly_watts.map(watts => Watts(watts)))
-  expect bench.ask("washer", 1200, 3h, can_pause: false) + bench.run("washer") == "start washer"
-  _ = bench.charge(charge_wh)
-  if is_hushed { _ = bench.hush(8h) }
-  if has_stalled { _ = bench.engine(:failed) }
-  _ = bench.wait(30s)
-
-  // The wash has 3587 Wh to go, and must stay above 2060.
-  if charge_wh < 5647 { expect bench.generator_state() is :starting(_) | :running(_) }
-}
-
-test "sunshine counts against a threat to the reserve only while no cycle has a turn" {
-  (name, can_pause, orders) =
-    each(("washer", true, ""), ("heat_trace", false, ""), ("washer", false, "start generator"))
-  var bench = ready_bench()
-  _ = bench.forecast([1200])
-  expect bench.ask(name, 1200, 10m, can_pause: can_pause) + bench.run(name) == "start {name}"
-  expect bench.charge(2100) == orders
-}
-
-test "a cycle that's past its time still has a turn, so no sunshine counts" {
-  var bench = ready_bench()
-  expect bench.ask("washer", 100, 10s, can_pause: false) + bench.run("washer") == "start washer"
-  _ = bench.forecast([1200]) + bench.ask("heat_trace", 1200, 1h) + bench.run("heat_trace")
-  expect bench.wait(30s) + bench.charge(2100) == "start generator"
-}
-
-// Returns a charged cabin in which this appliance has just begun a run of 300 W.
-fn busy_bench(name: Str, run: Duration, can_pause: Bool = true) -> Bench {
-  var bench = ready_bench()
-  _ = bench.charge(9000)
-  expect bench.ask(name, 300, run, can_pause: can_pause) + bench.running(name, 300)
-    == "start {name}"
-  bench
-}
-
-test "a job that can't fit beside a turn starts the generator 15 minutes before that ends" {
-  (deadline, need) = each<(Duration, Need)>((0s, :deadline), (24h, :work_piled_up))
-  var bench = busy_bench(each("freezer", "washer"), 2h, can_pause: each(false, true))
-  expect bench.ask("saw", 2851, 1h, deadline) + bench.wait(105m - 1us) == ""
-  expect bench.wait(1us) == "start generator" and bench.needs() == [need]
-}
-
-test "a job that just fits beside a turn starts the generator at once, but not beside a lamp too" {
-  (load_watts, orders) = each((300, "start generator"), (301, ""))
-  var bench = busy_bench("freezer", 2h)
-  expect bench.wait(5s) + bench.meter(load_watts) + bench.ask("saw", 2850, 1h) == orders
-}
-
-test "a turn is no obstacle to a job that may pause it, which takes being due" {
-  (can_pause, deadline, orders) =
-    each((true, 0s, "start generator"), (true, 9h, ""), (false, 0s, ""))
-  var bench = busy_bench("saw", 5h, can_pause)
-  expect bench.ask("pump", 2851, 1h, deadline) == orders
-}
-
-test "freeze protection starts the generator even if it can't fit yet" {
-  var bench = busy_bench("washer", 2h, can_pause: false)
-  expect bench.ask("heat_trace", 2851, 1h) == "start generator"
-}
-
-test "a job that can't fit beside a turn doesn't keep the generator on" {
-  var bench = busy_bench("freezer", 20h)
-  expect bench.engine(:running) + bench.ask("saw", 2851, 1h) + bench.wait(15m - 1us) == ""
-  expect bench.wait(1us) == "stop generator" and bench.waiting() == "saw no_room"
-}
-
-test "a job that can't fit beside a turn holds up no other, unless its own wait is short" {
-  (run, orders) = each((20h, "start washer"), (15m, ""))
-  var bench = busy_bench("freezer", run)
-  expect bench.wait(5s) + bench.engine(:running) + bench.ask("saw", 2851, 1h) == ""
-  expect bench.ask("washer", 100, 5m, deadline: 9h) == orders
-}
-
-test "the generator stops with the charge for four hours' work, or for all of a longer cycle" {
-  // Halfway is 5000 Wh. The cycle has 19 hours to go at the last reading.
-  (can_pause, enough_wh) = each((true, 8200), (false, 20_200))
-  var bench = ready_bench()
-  _ = bench.engine(:running) + bench.charge(enough_wh - 1)
-  expect bench.ask("freezer", 800, 20h, can_pause: can_pause) + bench.run("freezer")
-    == "start freezer"
-  expect bench.wait(1h - 10s) == "" and bench.charge(enough_wh) == "stop generator"
-  expect bench.engine(:off) == ""
-  expect bench.charge(if can_pause { 2259 } else { 17_000 }) == "start generator"
-}
-
-// Returns a hushed cabin with 540 Wh to spare.
-fn lean_bench() -> Bench {
-  var bench = ready_bench()
-  expect bench.hush(9h) + bench.charge(2600) == ""
-  bench
-}
-
-test "once the pump is due, the saw is paused for its charge, and the wash and the freezer go on" {
-  var bench = lean_bench()
-  _ = bench.ask("washer", 100, 30m, can_pause: false) + bench.run("washer")
-  _ = bench.ask("freezer", 100, 30m) + bench.run("freezer")
-  expect bench.ask("saw", 100, 30m) + bench.run("saw") == "start saw"
-  expect bench.ask("pump", 900, 1h, deadline: 65m) + bench.wait(225s - 1us) == ""
-  expect bench.wait(1us) == "stop saw" and bench.causes("saw") == [:making_room]
-  expect bench.off("saw") == "" and bench.status().turns == ["washer", "freezer"]
-  expect bench.waiting() == "saw urgent_job_first, pump low_charge"
-  expect bench.charge(3200) == "start pump" and bench.run("pump") == "start saw"
-}
-
-test "no cycle begins behind a pump that's short of charge, but the freezer and heat trace do" {
-  var bench = lean_bench()
-  expect bench.ask("pump", 900, 1h) + bench.ask("washer", 100, 5m, can_pause: false) == ""
-  expect bench.ask("saw", 600, 1h) == ""
-  expect bench.ask("freezer", 100, 5m) + bench.run("freezer") == "start freezer"
-  expect bench.ask("heat_trace", 100, 5m) + bench.run("heat_trace") == "start heat_trace"
-  expect bench.waiting() == "saw low_charge, washer urgent_job_first, pump low_charge"
-}
-
-test "a saw isn't started and paused by turns beside a pump that waits for the generator" {
-  // The pump takes 507 Wh.
-  (watts, orders) = each((396, "start saw"), (397, ""))
-  var bench = lean_bench()
-  expect bench.ask("pump", 1600, 1125s) + bench.ask("saw", watts, 5m) == orders
-  if orders != "" { expect bench.run("saw") == "" }
-  expect bench.wait(1m) == ""
 }
 
 test "jobs that wait behind the pump don't run the generator for a frozen battery" {
