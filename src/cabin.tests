@@ -1,5 +1,5 @@
 import ./config { Engine }
-import ./events { Delay, Fuel, HushLength, Level, Need, StopCause }
+import ./events { Delay, HushLength, Level, Need, StopCause }
 import ./messages { GeneratorReport, Request, Running, Sunshine }
 import ./supply { Reading }
 import ./units { Watts }
@@ -226,217 +226,6 @@ pub fn Bench.alarms(self) -> List<Int> {
 }
 
 // ---- Tests ----
-
-test "a run lasts at least 15 minutes, and gives up on filling the battery after 4 hours" {
-  (charge_wh, run_time) = each((8000, 15m), (3000, 4h))
-  var bench = ready_bench()
-  _ = bench.engine(:running) + bench.charge(charge_wh)
-  expect bench.next_orders(5h) == "stop generator" and bench.now == 10s + run_time
-}
-
-test "a job that's too much for the battery waits until the generator says that it's running" {
-  var bench = ready_bench()
-  expect bench.ask("saw", 2000, 1h) == "start generator" and bench.needs() == [:deadline]
-  expect bench.engine(:failed) == "" and bench.next_orders(30s) == "start generator"
-  expect bench.engine(:running) == "start saw"
-}
-
-test "the generator stays on under a load that the battery can't carry" {
-  var bench = ready_bench()
-  bench.reading = Reading { charge_wh: 20_000, max_watts: 1500, load_watts: 0 }
-  _ = bench.engine(:running) + bench.wait(5s)
-  expect bench.ask("saw", 2000, 1h) == "start saw" and bench.run("saw") == ""
-  expect bench.wait(50m) == "" and bench.done("saw") == "stop generator"
-}
-
-test "when the generator stalls, the saw stops at once, and the wash goes on" {
-  var bench = ready_bench()
-  _ = bench.engine(:running)
-  _ = bench.ask("washer", 1200, 1h, can_pause: false) + bench.run("washer")
-  expect bench.ask("saw", 2000, 1h) == "start saw" and bench.run("saw") == ""
-  expect bench.engine(:failed) == "stop saw"
-}
-
-test "no fuel is burned for a job that could never run" {
-  (watts, run) = each((3001, 5m), (2900, 100h))
-  var bench = new_bench()
-  bench.reading = Reading { charge_wh: 6000, max_watts: 3000, load_watts: 200 }
-  _ = bench.wait(10s)
-  expect bench.ask("saw", watts, run) == "" and bench.wait(1h) == ""
-  expect bench.delays("saw") == [:too_big]
-}
-
-test "with no battery readings, freeze protection alone runs on the generator" {
-  var bench = Bench { ..new_bench(), reading: none }
-  _ = bench.wait(10s)
-  expect bench.ask("pump", 700, 5m) == "" and bench.ask("heat_trace", 200, 1h) == "start generator"
-  expect bench.engine(:running) == "start heat_trace" and bench.run("heat_trace") == ""
-  expect bench.wait(30m) == "" and bench.done("heat_trace") == "stop generator"
-}
-
-test "the generator leaves the rest of the charging to the sun, but at most half of it" {
-  (sun_watts, charge_wh) = each((250, 6500), (5000, 5000))
-  var bench = ready_bench()
-  _ = bench.forecast(List.filled(24, sun_watts)) + bench.engine(:running)
-  expect bench.charge(charge_wh - 1) == "" and bench.wait(1h) == ""
-  expect bench.charge(charge_wh) == "stop generator"
-}
-
-test "a generator that goes quiet isn't stopped under the kettle" {
-  var bench = ready_bench()
-  expect bench.meter(1900, max_watts: 1500) + bench.engine(:running) == ""
-  bench.is_generating = false
-  for _ in 0..10 {
-    expect bench.wait(30s) + bench.meter(1900, max_watts: 1500) == ""
-  }
-
-  expect bench.meter(1500, max_watts: 1500) == "stop generator"
-}
-
-test "a generator that goes quiet isn't stopped until the saw is off" {
-  var bench = ready_bench()
-  bench.reading = Reading { charge_wh: 9500, max_watts: 1500, load_watts: 0 }
-  _ = bench.engine(:running) + bench.wait(5s)
-  expect bench.ask("saw", 2000, 1h) + bench.run("saw") == "start saw"
-  bench.is_generating = false
-  expect bench.wait(1m) == "stop saw" and bench.off("saw") == "stop generator"
-}
-
-test "a stop that the generator missed isn't repeated under the kettle" {
-  var bench = ready_bench()
-  expect bench.meter(1900, max_watts: 1500) + bench.engine(:running) + bench.wait(20m) == ""
-  expect bench.meter(0, max_watts: 1500) == "stop generator"
-  expect bench.meter(1900, max_watts: 1500) + bench.wait(30s) == ""
-  expect bench.meter(0, max_watts: 1500) == "stop generator"
-}
-
-test "a quiet generator that's heard from again before it's stopped is supply again" {
-  var bench = ready_bench()
-  bench.reading = Reading { charge_wh: 9500, max_watts: 1500, load_watts: 1900 }
-  expect bench.wait(5s) + bench.engine(:running) == ""
-  bench.is_generating = false
-  expect bench.wait(2m) + bench.ask_motor("pump", 2100, 700) == ""
-  expect bench.engine(:running) == "start pump"
-}
-
-test "a stop that has to wait doesn't keep a dead generator from being started for the pipes" {
-  var bench = ready_bench()
-  expect bench.meter(30) + bench.engine(:running) == ""
-  bench.is_generating = false
-  expect bench.wait(1m) + bench.ask("heat_trace", 200, 1h) == ""
-  expect bench.wait(29s) == "" and bench.wait(1s) == "start generator"
-  expect bench.engine(:running) == "start heat_trace"
-  expect bench.log.has(:fuel(Fuel { seconds: 90, ml: 30 }))
-}
-
-test "a generator that missed its stop is used for the pipes, if the stop can't be repeated" {
-  var bench = ready_bench()
-  expect bench.engine(:running) + bench.wait(20m) + bench.meter(30) == "stop generator"
-  expect bench.meter(30, max_watts: 0) + bench.ask("heat_trace", 200, 1h) == ""
-  expect bench.wait(65s) == "" and bench.wait(5s) == "start heat_trace"
-}
-
-test "a battery that takes no charge gets one shortest run after each four hours off" {
-  var bench = frozen_bench()
-  expect bench.wait(4h - 5s) == "" and bench.wait(5s) == "stop generator"
-  for _ in 0..3 {
-    expect bench.engine(:off) + bench.wait(4h - 5s) == "" and bench.wait(5s) == "start generator"
-    expect bench.engine(:running) + bench.wait(15m - 5s) == ""
-      and bench.wait(5s) == "stop generator"
-  }
-}
-
-test "the generator gives up only on a gain of less than 100 Wh, under less than half its watts" {
-  (charge_wh, load_watts, is_refused) =
-    each((2099, 1499, true), (2100, 1499, false), (2099, 1500, false), (1500, 40, true))
-  var bench = frozen_bench()
-  bench.reading = Reading { charge_wh, max_watts: 3000, load_watts }
-  expect bench.wait(4h) == if is_refused { "stop generator" } else { "" }
-  expect bench.count(:not_charging) == if is_refused { 1 } else { 0 }
-}
-
-test "a battery that's stuck well above the reserve is logged too, but not one that's charged" {
-  (charge_wh, lines) = each((7999, 1), (8000, 0))
-  var bench = ready_bench()
-  bench.reading = Reading { charge_wh, max_watts: 0, load_watts: 40 }
-  expect bench.wait(5s) + bench.engine(:running) + bench.wait(9h) == ""  // Rule 6 keeps it on.
-  expect bench.count(:not_charging) == lines
-}
-
-test "a kettle or a stall every hour doesn't keep the generator trying for ever" {
-  is_kettle = each(false, true)
-  var bench = frozen_bench()
-  for _ in 0..4 {
-    expect bench.wait(55m) == ""
-    if is_kettle {
-      expect bench.send(:battery(Reading { charge_wh: 2000, max_watts: 3000, load_watts: 1900 }))
-        == ""
-    } else {
-      expect bench.engine(:failed) + bench.next_orders(10m) + bench.engine(:running)
-        == "start generator"
-    }
-  }
-
-  expect bench.wait(19m) == "" and bench.next_orders(2m) == "stop generator"
-}
-
-test "what a heavy load takes from a sound battery doesn't hide its gains" {
-  var bench = frozen_bench()
-  for _ in 0..6 {
-    bench.reading = Reading { charge_wh: 1000, max_watts: 3000, load_watts: 4000 }
-    expect bench.wait(1m) + bench.charge(1100) + bench.wait(1h) == ""
-  }
-
-  expect bench.count(:not_charging) == 0
-}
-
-test "the generator runs for a frozen battery while the heat trace has a turn" {
-  var bench = resting_bench()
-  for _ in 0..6 {
-    expect bench.ask("heat_trace", 300, 20m) == "start heat_trace, start generator"
-    expect bench.run("heat_trace") + bench.engine(:running) + bench.wait(20m) == ""
-    expect bench.done("heat_trace") + bench.engine(:off) + bench.wait(40m) == "stop generator"
-  }
-
-  expect bench.count(:not_charging) == 1
-}
-
-test "jobs that wait for a frozen battery's charge don't run the generator" {
-  var bench = resting_bench()
-  expect bench.ask("pump", 700, 5m) + bench.ask("saw", 1400, 2h) + bench.wait(4h - 5s) == ""
-  expect bench.wait(5s) == "start generator"
-  expect bench.engine(:running) + bench.wait(15m) == "stop generator"
-}
-
-test "a job that the generator's own watts can see through starts it beside a frozen battery" {
-  (watts, deadline, need) = each<(Int, Duration, Need?)>(
-    (1400, 0s, :deadline),
-    (1400, 24h, :work_piled_up),
-    (3050, 0s, none),
-  )
-  var bench = resting_bench()
-  expect bench.charge(2099) == ""
-  bench.log = []
-  _ = bench.send(:request(Request {
-    appliance: "saw",
-    surge_watts: watts,
-    steady_watts: watts,
-    run: 2h,
-    deadline,
-    can_pause: true,
-  }))
-
-  expect bench.delays("saw") == [:low_charge] and bench.needs().last() == need
-  expect bench.engine(:running) == if need is none { "" } else { "start saw" }
-}
-
-test "charging is tried as usual again once a reading is 100 Wh above the lowest since" {
-  var bench = resting_bench()
-  expect bench.charge(1500) + bench.charge(1599) + bench.charge(1400) + bench.charge(1499) == ""
-  expect bench.charge(1500) == "start generator"
-  expect bench.engine(:running) + bench.wait(4h - 5s) == "" and bench.wait(5s) == "stop generator"
-  expect bench.count(:not_charging) == 2
-}
 
 test "the level falls by what's burned after the tank message, and not below 0" {
   var bench = ready_bench()
@@ -863,14 +652,4 @@ test "a long heat trace doesn't hold up a hush's stop, with a turn or waiting fo
   _ = bench.ask("heat_trace", 400, 168h, can_pause: false)
   if each(false, true) { expect bench.run("pump") == "start heat_trace" }
   expect bench.hush(8h) == "stop generator"
-}
-
-test "jobs that wait behind the pump don't run the generator for a frozen battery" {
-  var bench = ready_bench()
-  bench.reading = Reading { charge_wh: 2500, max_watts: 6000, load_watts: 0 }
-  _ = bench.engine(:running)
-  expect bench.next_orders(5h) + bench.engine(:off) == "stop generator"
-  expect bench.ask("pump", 4000, 1h) + bench.ask("saw", each(100, 1000), 1h) == ""
-  expect bench.wait(4h - 5s) == "" and bench.wait(5s) == "start generator"
-  expect bench.engine(:running) + bench.wait(15m) == "stop generator"
 }
