@@ -34,29 +34,41 @@ def read_log(folder):
         return [json.loads(line) for line in file]
 
 
+def launch(arguments, stderr=None):
+    pipe = subprocess.PIPE
+    return subprocess.Popen(arguments, stdin=pipe, stdout=pipe, stderr=stderr, bufsize=0)
+
+
+def send(worker, *messages):
+    worker.stdin.write("".join(json.dumps(message) + "\n" for message in messages).encode())
+
+
+def receive(worker, within_seconds=None):
+    assert select.select([worker.stdout], [], [], within_seconds)[0], "no order came in time"
+    return json.loads(worker.stdout.readline())
+
+
+def expect(worker, *orders, within_seconds=None):
+    """Each order is its type and any appliance, as in "stop saw"."""
+    for wanted in orders:
+        order = receive(worker, within_seconds)
+        assert f"{order['type']} {order.get('appliance', '')}".strip() == wanted, order
+
+
 def a_generator_run_ended_by_sigterm():
     arguments = command({"pump": "essential", "saw": "optional"}, "live")
-    with subprocess.Popen(arguments, stdin=subprocess.PIPE, stdout=subprocess.PIPE, text=True) as worker:
-        def send(*messages):
-            for message in messages:
-                print(json.dumps(message), file=worker.stdin, flush=True)
-
-        def expect(*orders):
-            for wanted in orders:
-                order = json.loads(worker.stdout.readline())
-                assert f"{order['type']} {order.get('appliance', '')}".strip() == wanted, order
-
-        expect("stop pump", "stop saw")
+    with launch(arguments) as worker:
+        expect(worker, "stop pump", "stop saw")
         assert subprocess.run(arguments, input=b"", capture_output=True).returncode == 2
-        send(BATTERY, request("saw", 4200, 1400, 600, 600), request("pump", 2100, 700, 300, 900))
-        expect("start pump", "start_generator")
-        send({"type": "running", "appliance": "pump", "watts": 700})
-        send({"type": "generator", "state": "running"})
-        expect("start saw")
-        send({"type": "running", "appliance": "saw", "watts": 1400})
+        send(worker, BATTERY, request("saw", 4200, 1400, 600, 600), request("pump", 2100, 700, 300, 900))
+        expect(worker, "start pump", "start_generator")
+        send(worker, {"type": "running", "appliance": "pump", "watts": 700})
+        send(worker, {"type": "generator", "state": "running"})
+        expect(worker, "start saw")
+        send(worker, {"type": "running", "appliance": "saw", "watts": 1400})
         time.sleep(1)
         worker.terminate()
-        expect("stop pump", "stop saw", "stop_generator")
+        expect(worker, "stop pump", "stop saw", "stop_generator")
         assert worker.wait() == -signal.SIGTERM
 
     log = read_log("live")
@@ -66,34 +78,24 @@ def a_generator_run_ended_by_sigterm():
 
 def a_broken_log_and_nobody_reading_standard_error():
     os.makedirs("broken/log.jsonl")
-    arguments = command({"saw": "optional"}, "broken")
-    pipe = subprocess.PIPE
-    with subprocess.Popen(arguments, stdin=pipe, stdout=pipe, stderr=pipe, bufsize=0) as worker:
-        def send(*messages):
-            worker.stdin.write("".join(json.dumps(message) + "\n" for message in messages).encode())
-
-        def expect(wanted):
-            assert select.select([worker.stdout], [], [], 8)[0], f"no {wanted} was ordered"
-            assert json.loads(worker.stdout.readline())["type"] == wanted
-
-        expect("stop")
-        send(BATTERY, request("saw", 2000, 1400, 600, 600))
-        expect("start")
-        send({"type": "running", "appliance": "saw", "watts": 1400}, *[{}] * 2000)
+    with launch(command({"saw": "optional"}, "broken"), stderr=subprocess.PIPE) as worker:
+        expect(worker, "stop saw", within_seconds=8)
+        send(worker, BATTERY, request("saw", 2000, 1400, 600, 600))
+        expect(worker, "start saw", within_seconds=8)
+        send(worker, {"type": "running", "appliance": "saw", "watts": 1400}, *[{}] * 2000)
         time.sleep(1)  # The lines that it couldn't log are more than the pipe holds.
-        send({**BATTERY, "charge_wh": 2000})
-        expect("stop")
+        send(worker, {**BATTERY, "charge_wh": 2000})
+        expect(worker, "stop saw", within_seconds=8)
         worker.stdin.close()
         assert worker.wait(60) == 1
 
 
 def a_level_that_survives_sigkill():
     arguments = command({"saw": "optional"}, "tank")
-    with subprocess.Popen(arguments, stdin=subprocess.PIPE, stdout=subprocess.PIPE, text=True) as worker:
-        print(json.dumps({"type": "tank", "ml": 2}), file=worker.stdin)
-        print(json.dumps({"type": "generator", "state": "running"}), file=worker.stdin, flush=True)
-        assert json.loads(worker.stdout.readline())["type"] == "stop"
-        assert json.loads(worker.stdout.readline()) == {"type": "low_fuel", "ml": 0}
+    with launch(arguments) as worker:
+        send(worker, {"type": "tank", "ml": 2}, {"type": "generator", "state": "running"})
+        expect(worker, "stop saw")
+        assert receive(worker) == {"type": "low_fuel", "ml": 0}
         while not os.path.exists("tank/tank-copy.json"):  # It's begun once the first is saved.
             time.sleep(0.1)
         worker.kill()
@@ -104,21 +106,13 @@ def a_level_that_survives_sigkill():
 
 
 def a_hush_that_runs_out():
-    arguments = command({"saw": "optional"}, "hush")
-    with subprocess.Popen(arguments, stdin=subprocess.PIPE, stdout=subprocess.PIPE, text=True) as worker:
-        def send(*messages):
-            for message in messages:
-                print(json.dumps(message), file=worker.stdin, flush=True)
-
-        def expect(wanted):
-            assert json.loads(worker.stdout.readline())["type"] == wanted
-
-        expect("stop")
+    with launch(command({"saw": "optional"}, "hush")) as worker:
+        expect(worker, "stop saw")
         began = time.monotonic()
-        send(BATTERY, {"type": "generator", "state": "running"}, {"type": "hush", "seconds": 5})
-        expect("stop_generator")
-        send({"type": "generator", "state": "off"}, request("saw", 4200, 1400, 600, 600))
-        expect("start_generator")
+        send(worker, BATTERY, {"type": "generator", "state": "running"}, {"type": "hush", "seconds": 5})
+        expect(worker, "stop_generator")
+        send(worker, {"type": "generator", "state": "off"}, request("saw", 4200, 1400, 600, 600))
+        expect(worker, "start_generator")
         assert time.monotonic() - began >= 5
 
         worker.stdin.close()
@@ -130,10 +124,10 @@ def a_hush_that_runs_out():
 def an_opening_stop_that_is_missed():
     arguments = command({"pump": "essential", "washer": "optional"}, "missed", report_lifetime_seconds=5)
     began = time.monotonic()
-    with subprocess.Popen(arguments, stdin=subprocess.PIPE, stdout=subprocess.PIPE, text=True) as worker:
-        print(json.dumps({"type": "off", "appliance": "pump"}), file=worker.stdin, flush=True)
+    with launch(arguments) as worker:
+        send(worker, {"type": "off", "appliance": "pump"})
         for name in ["pump", "washer", "washer", "washer"]:
-            assert json.loads(worker.stdout.readline()) == {"type": "stop", "appliance": name}
+            assert receive(worker) == {"type": "stop", "appliance": name}
         assert time.monotonic() - began >= 10
 
         worker.stdin.close()
