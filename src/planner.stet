@@ -1,5 +1,6 @@
 // The policy: who goes next, and who waits. It only proposes, and the switchboard decides what's
-// safe.
+// safe. This file makes the proposals, and each part answers one kind of question for them or for
+// the cabin.
 part planner/line, planner/waits, planner/runs, planner/pauses, planner/sums, planner/terms
 
 import ./appliance { Appliance, Job, Turn, retry_delay }

@@ -220,6 +220,14 @@ test "while fuel is low, a run ends at halfway, but not before its shortest run"
   }
 }
 
+test "a halfway of 5000.5 Wh is rounded up for low fuel, and down for the sun's share" {
+  (ml, sun_watts, enough_wh) = each((4000, 0, 5001), (20_000, 5000, 5000))
+  var bench = new_bench(Config { ..usual, charged_wh: 8001 })
+  _ = bench.tank(ml) + bench.forecast(List.filled(24, sun_watts)) + bench.charge(enough_wh - 1)
+  expect bench.engine(:running) + bench.wait(1h) == ""
+  expect bench.charge(enough_wh) == "stop generator"
+}
+
 test "while fuel is low, a saw that will be paused at halfway is no threat to the reserve" {
   (ml, orders) = each((4000, ""), (4001, "start generator"))
   var bench = small_bench(ml)

@@ -75,7 +75,7 @@ pub fn Outlook.turns_out_of_fuel(self) -> List<Size> {
   }
 
   var indexes = List<Size>()
-  if not @is_burning and @is_at_least_halfway(@board.supply.charge_wh) { return indexes }
+  if not @is_burning and @board.supply.charge_wh >= @halfway_wh(:up) { return indexes }
   for index, unit in @board.appliances {
     if @is_rationed(unit) { indexes.push(index) }
   }

@@ -104,8 +104,8 @@ pub fn Outlook.is_generator_done(self, run_time: Duration) -> Bool {
   if run_time >= @config.generator.max_charge { return work_wh <= spare_wh }
 
   charge_wh = @board.supply.charge_wh
-  is_filled = @counts_as_charged(charge_wh) or (@is_fuel_low() and @is_at_least_halfway(charge_wh))
-  is_filled and work_wh <= min(spare_wh, charge_wh - @halfway_wh())
+  is_filled = @counts_as_charged(charge_wh) or (@is_fuel_low() and charge_wh >= @halfway_wh(:up))
+  is_filled and work_wh <= min(spare_wh, charge_wh - @halfway_wh(:down))
 }
 
 fn Outlook.can_share_run(self, place: Place) -> Bool {

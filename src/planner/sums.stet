@@ -95,15 +95,19 @@ fn Outlook.energy_with(self, turns: [Turn], span: Duration) -> Int {
 // expected, that takes at least half of the way from the reserve to `charged_wh`, since forecasts
 // can be wrong.
 fn Outlook.counts_as_charged(self, charge_wh: Int) -> Bool {
-  charge_wh >= @halfway_wh()
+  charge_wh >= @halfway_wh(:down)
     and charge_wh + @forecast.energy(@now, @now + sun_window) >= @config.charged_wh
 }
 
-fn Outlook.is_at_least_halfway(self, charge_wh: Int) -> Bool {
-  charge_wh * 2 >= @config.reserve_wh + @config.charged_wh
-}
+type Rounding = up | down
 
-fn Outlook.halfway_wh(self) -> Int { (@config.reserve_wh + @config.charged_wh) / 2 }
+// Halfway from the reserve to `charged_wh` may fall between two watt-hours. The fuel rules promise
+// the owner at least halfway, so they round it up. The rules for when the battery is full enough
+// promise only that halfway will do, so they can round it down.
+fn Outlook.halfway_wh(self, rounding: Rounding) -> Int {
+  sum_wh = @config.reserve_wh + @config.charged_wh
+  if rounding is :up { sum_wh.ceil_div(2) } else { sum_wh / 2 }
+}
 
 // The draw that the worker can't switch off.
 fn Outlook.background_watts(self) -> Int {

@@ -87,7 +87,7 @@ fn Outlook.can_do_without_fuel(self, job: Job) -> Bool {
   span = max(job.remaining, turns.map(turn => turn.remaining(@now)).max() else 0s)
   not @is_burning
     and @settled_watts() + job.surge_watts <= @board.supply.battery_watts
-    and @is_at_least_halfway(@board.supply.charge_wh - job.energy() - @energy_with(turns, span))
+    and @board.supply.charge_wh - job.energy() - @energy_with(turns, span) >= @halfway_wh(:up)
 }
 
 // ---- Essential work goes first ----
