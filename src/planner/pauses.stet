@@ -62,7 +62,7 @@ pub fn Outlook.turns_starving_essentials(self) -> List<Size> {
   }
 
   if yielding.is_empty() { return [] }
-  is_starved = @line().any(place => @is_due_essential(place) and @hold(place) is some(:low_charge))
+  is_starved = @line().any(place => @essential_want(place) is some(:charge))
   if is_starved { yielding } else { [] }
 }
 

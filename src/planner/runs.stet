@@ -188,11 +188,14 @@ fn Outlook.generator_line(self) -> List<Place> {
   line.filter(place => not @is_crowded_out(place) and not @must_leave_charge(place, favored))
 }
 
+// The reserve is threatened if it would be reached within this time.
+fn Outlook.threat_span(self) -> Duration { max(lookahead, @time_to_end_cycles()) }
+
 fn Outlook.is_reserve_threatened(self) -> Bool {
   claim if is_at_reserve(@board) or is_cycle_short(@config, @board, @tank, @now) { result }
   claim if is_reserve_clear(@board, @now) or is_fuel_wasted(@config, @board, @tank) { not result }
 
-  span = max(lookahead, @time_to_end_cycles())
+  span = @threat_span()
   prove if is_reserve_clear(@board, @now) and @board.supply.spare_wh is some(spare_wh) {
     0 <= used_wh(@board, @now, span) <= spare_wh
   }
@@ -217,7 +220,7 @@ fn Outlook.is_reserve_threatened(self) -> Bool {
 
 // Whether the reserve would be threatened once these jobs of freeze protection had started.
 fn Outlook.would_threaten_reserve(self, jobs: [Job]) -> Bool {
-  span = max(lookahead, @time_to_end_cycles())
+  span = @threat_span()
   @would_reach_reserve(span, jobs.sum(job => energy(job.steady_watts, min(job.remaining, span))))
 }
 

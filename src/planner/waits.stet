@@ -90,26 +90,25 @@ fn Outlook.can_do_without_fuel(self, job: Job) -> Bool {
     and @board.supply.charge_wh - job.energy() - @energy_with(turns, span) >= @halfway_wh(:up)
 }
 
-// ---- Essential work goes first ----
+type Want = charge | room
 
-// The demands of the essential jobs that are due and can't start, for want of charge or of room.
-// They go ahead of optional work for the charge.
+// What the job can't start for want of, if it's essential and due.
+fn Outlook.essential_want(self, place: Place) -> Want? {
+  if place.priority is not :essential or not @is_due(place) { return none }
+  match @hold(place) {
+    some(:low_charge) => :charge
+    none if @settled_watts() + place.job.surge_watts > @board.supply.watts() => :room
+    else => none
+  }
+}
+
+// The demands of the essential jobs that are due and can't start. They go ahead of optional work
+// for the charge.
 fn Outlook.favored_demands(self, line: [Place]) -> List<Demand> {
-  favored = line.filter(
-    place => @is_due_essential(place) and match @hold(place) {
-      none => @settled_watts() + place.job.surge_watts > @board.supply.watts()
-      some(reason) => reason is :low_charge
-    }
-  )
-
-  favored.map(place => @demand(place.job))
+  line.filter(place => @essential_want(place) is not none).map(place => @demand(place.job))
 }
 
-fn Outlook.is_due_essential(self, place: Place) -> Bool {
-  place.priority is :essential and @is_due(place)
-}
-
-// Whether it's optional, and one of those jobs is short of charge. Nor may it start if that would
+// Whether it's optional, and a favored job is short of charge. Nor may it start if that would
 // make one short, and so get it paused again at once. A rationed turn makes none short.
 fn Outlook.must_leave_charge(self, place: Place, favored: [Demand]) -> Bool {
   would_be_paused = place.job.can_pause and not @is_fuel_low()
