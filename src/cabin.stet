@@ -10,9 +10,10 @@ import ./messages { Message, Named, Notice, Order, Request, Start, Status }
 import ./planner { Outlook, Proposal, has_starved_job }
 import ./progress {
   counted_watts, has_fuel_for_run, have_essentials_charge, is_at_reserve, is_charging_futile,
-  is_clear, is_cycle_short, is_fuel_low, is_fuel_wasted, is_generator_idle, is_generator_spare,
-  is_generator_unwanted, is_generator_useless, is_halfway, is_protection_stranded, is_ready,
-  is_safe_to_hush, is_stalling, is_starved, is_stop_overdue, is_within_fuel,
+  is_clear, is_cycle_short, is_fuel_low, is_fuel_wasted, is_charged_with_no_work,
+  is_charged_for_all_work, are_all_jobs_crowded_out, could_only_try_charging, is_halfway,
+  is_protection_stranded, is_ready, is_safe_to_hush, is_stalling, is_starved, is_stop_overdue,
+  is_within_fuel,
 }
 import ./sunshine { Forecast }
 import ./supply { Battery, confirmed }
@@ -152,20 +153,24 @@ pub fn Cabin.step(edit self, message: Message?, now: Duration) -> Outcome {
   // It leaves no job waiting for nothing, and doesn't run the generator for nothing.
   claim not is_stalling(@config, @board, @tank, now)
   claim if @generator.state is :running(run) {
-    not is_generator_idle(@config, @board, now - run.since)
+    not is_charged_with_no_work(@config, @board, now - run.since)
   }
 
   // Nor for a job that couldn't use it, or for work that the battery can carry for hours.
-  claim if result.orders.has(:start_generator) { not is_generator_unwanted(@config, @board, now) }
-  claim @ends_spare_run(now)
+  claim if result.orders.has(:start_generator) {
+    not are_all_jobs_crowded_out(@config, @board, now)
+  }
 
-  claim @keeps_reserve_charged(now)
-  claim @spares_fuel(now) and if result.orders.has(:start_generator) { @may_start_generator(now) }
+  claim @ends_run_once_charged_for_work(now)
+
+  claim @starts_for_reserve(now)
+  claim @ends_try_at_charging(now)
+    and if result.orders.has(:start_generator) { @may_start_generator(now) }
   claim @generator.rests_fairly(old @generator, now)
 
   // While fuel is low, optional work doesn't start the generator or keep it on.
   claim if result.orders.has(:start_generator) { not is_fuel_wasted(@config, @board, @tank) }
-  claim @saves_last_fuel(now) and @keeps_ration()
+  claim @ends_low_fuel_run_at_halfway(now) and @keeps_ration()
 
   // A job that's short of fuel starts only on the battery's upper half.
   claim @starts_within_fuel(old @board.appliances)
@@ -190,13 +195,13 @@ pub fn Cabin.step(edit self, message: Message?, now: Duration) -> Outcome {
 
   // During a hush, the generator isn't started or kept on for other work, or to fill the battery.
   claim if result.orders.has(:start_generator) { not @is_quiet_owed(now) }
-  claim @keeps_hush(now)
+  claim @ends_run_in_hush(now)
 
   // Nor is freeze protection left without it, hush or no hush.
-  claim @backs_protection(now)
+  claim @starts_for_protection(now)
 
   // Nor is a cycle that needs its charge, whatever the forecast.
-  claim @backs_cycles(now)
+  claim @starts_for_cycle(now)
 
   (appliances_before, generator_before) = (copy @board.appliances, @generator.state)
   var log = List<Event>()
@@ -241,17 +246,18 @@ spec fn Cabin.has_confirmed_supply(self, now: Duration) -> Bool {
   @board.supply == confirmed(@config, @battery, @generator.confirmed_watts(now), now)
 }
 
-// A run that nothing needs goes on only under a load that the battery can't carry.
-spec fn Cabin.ends_spare_run(self, now: Duration) -> Bool {
+// Once the battery is charged for the work that's on, a run goes on only under a load that the
+// battery can't carry.
+spec fn Cabin.ends_run_once_charged_for_work(self, now: Duration) -> Bool {
   if @generator.state is :running(run)
-      and is_generator_spare(@config, @board, now - run.since, now) {
+      and is_charged_for_all_work(@config, @board, now - run.since, now) {
     counted_watts(@board) > @board.supply.battery_watts
   }
 }
 
 // At the reserve, the generator is off only while it rests after a failure, or between its tries at
 // a battery that takes no charge.
-spec fn Cabin.keeps_reserve_charged(self, now: Duration) -> Bool {
+spec fn Cabin.starts_for_reserve(self, now: Duration) -> Bool {
   if is_at_reserve(@board) and @generator.state is :off | :quiet(_) {
     now < @generator.retry_at
       or (is_charging_futile(@board, @charging)
@@ -259,22 +265,23 @@ spec fn Cabin.keeps_reserve_charged(self, now: Duration) -> Bool {
   }
 }
 
-// Such a try is one shortest run, unless the battery can't take over.
-spec fn Cabin.spares_fuel(self, now: Duration) -> Bool {
-  if is_generator_useless(@board, @charging, now) and @generator.state is :running(run) {
+// A try at a battery that takes no charge is one shortest run, unless the battery can't take over.
+spec fn Cabin.ends_try_at_charging(self, now: Duration) -> Bool {
+  if could_only_try_charging(@board, @charging, now) and @generator.state is :running(run) {
     now - run.since < @config.generator.min_run
       or counted_watts(@board) > @board.supply.battery_watts
   }
 }
 
-// It comes only after a longest run's time off.
+// A try at a battery that takes no charge comes only after `max_charge` off.
 spec fn Cabin.may_start_generator(self, now: Duration) -> Bool {
-  not is_generator_useless(@board, @charging, now)
+  not could_only_try_charging(@board, @charging, now)
     or @generator.time_off(now) >= @config.generator.max_charge
 }
 
-// Such a run ends at halfway, once it has had its shortest run and the battery can take over.
-spec fn Cabin.saves_last_fuel(self, now: Duration) -> Bool {
+// While fuel is low and only optional work wants it, a run ends at halfway, once it has had its
+// shortest run and the battery can take over.
+spec fn Cabin.ends_low_fuel_run_at_halfway(self, now: Duration) -> Bool {
   if is_fuel_wasted(@config, @board, @tank) and @generator.state is :running(run) {
     now - run.since < @config.generator.min_run
       or counted_watts(@board) > @board.supply.battery_watts
@@ -282,26 +289,31 @@ spec fn Cabin.saves_last_fuel(self, now: Duration) -> Bool {
   }
 }
 
+// A hush is on, the reserve is safe, and no freeze protection is waiting.
 spec fn Cabin.is_quiet_owed(self, now: Duration) -> Bool {
   now < @hush.until and is_safe_to_hush(@board, now)
 }
 
-// Then it runs only for the shortest run of one that began in the hush, or under a load that the
-// battery can't carry.
-spec fn Cabin.keeps_hush(self, now: Duration) -> Bool {
+// While quiet is owed, a run goes on only under a load that the battery can't carry, or for its
+// shortest run if it began in the hush.
+spec fn Cabin.ends_run_in_hush(self, now: Duration) -> Bool {
   if @is_quiet_owed(now) and @generator.state is :running(run) {
     (not @hush.is_run_older and now - run.since < @config.generator.min_run)
       or counted_watts(@board) > @board.supply.battery_watts
   }
 }
 
-spec fn Cabin.backs_protection(self, now: Duration) -> Bool {
+// When freeze protection is due and can't start without it, the generator is off only while it
+// rests after a failure, hush or no hush.
+spec fn Cabin.starts_for_protection(self, now: Duration) -> Bool {
   if is_protection_stranded(@config, @board, now) and @generator.state is :off | :quiet(_) {
     now < @generator.retry_at
   }
 }
 
-spec fn Cabin.backs_cycles(self, now: Duration) -> Bool {
+// When a cycle needs its charge, the generator is off only while it rests after a failure, whatever
+// the forecast.
+spec fn Cabin.starts_for_cycle(self, now: Duration) -> Bool {
   if is_cycle_short(@config, @board, @tank, now) and @generator.state is :off | :quiet(_) {
     now < @generator.retry_at
   }
@@ -342,7 +354,8 @@ spec fn Cabin.puts_essentials_first(self, before: [Appliance], now: Duration) ->
   }
 }
 
-// It comes again only once there has been spare fuel for a shortest run.
+// The alarm comes when fuel is first low, and is in the log too. It comes again only once there has
+// been spare fuel for a shortest run.
 spec fn Cabin.is_alarm_right(self, had_warned: Bool, notices: [Notice], log: [Event]) -> Bool {
   is_low = is_fuel_low(@config, @tank)
   @tank.has_warned == (is_low or (had_warned and not has_fuel_for_run(@config, @tank)))
@@ -709,18 +722,20 @@ fn Cabin.switch_generator(edit self, now: Duration, edit log: List<Event>) {
   }
 
   claim if @generator.state is :running(run) {
-    not is_generator_idle(@config, @board, now - run.since)
+    not is_charged_with_no_work(@config, @board, now - run.since)
   }
 
-  claim @keeps_reserve_charged(now) and @spares_fuel(now) and @ends_spare_run(now)
-  claim @keeps_hush(now) and @backs_protection(now) and @backs_cycles(now)
-  claim if (old self).keeps_ration() { @keeps_ration() and @saves_last_fuel(now) }
+  claim @starts_for_reserve(now)
+    and @ends_try_at_charging(now)
+    and @ends_run_once_charged_for_work(now)
+  claim @ends_run_in_hush(now) and @starts_for_protection(now) and @starts_for_cycle(now)
+  claim if (old self).keeps_ration() { @keeps_ration() and @ends_low_fuel_run_at_halfway(now) }
   claim if @generator.is_burning() { (old @generator).is_burning() }
   claim if @generator.state is :starting(_) and @generator.state != (old @generator).state {
     @may_start_generator(now)
       and not is_fuel_wasted(@config, @board, @tank)
       and not @is_quiet_owed(now)
-      and not is_generator_unwanted(@config, @board, now)
+      and not are_all_jobs_crowded_out(@config, @board, now)
   }
 
   claim if is_at_reserve(@board) and (old @generator).state is :running(_) {

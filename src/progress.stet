@@ -130,7 +130,8 @@ pub spec fn has_charge_for(config: Config, board: Switchboard, job: Job, now: Du
   }
 }
 
-// Its turn, if that's a cycle which the reserve would break. It never breaks freeze protection.
+// The appliance's turn, if that's a cycle which the reserve would break. The reserve never breaks
+// freeze protection.
 pub spec fn cycle_turn(unit: Appliance) -> Turn? {
   :granted(turn) = unit.state else return none
   if turn.job.can_pause or unit.priority is :freeze_protection { none } else { turn }
@@ -154,7 +155,11 @@ pub spec fn counted_watts(board: Switchboard) -> Int {
 
 // The generator has run for this long and has nothing left to do: no appliance wants anything, the
 // battery can carry the rest, and it's charged or has had its longest run.
-pub spec fn is_generator_idle(config: Config, board: Switchboard, run_time: Duration) -> Bool {
+pub spec fn is_charged_with_no_work(
+  config: Config,
+  board: Switchboard,
+  run_time: Duration,
+) -> Bool {
   spare_wh = board.supply.spare_wh else return false
   run_time >= config.generator.min_run
     and (board.supply.charge_wh >= config.charged_wh or run_time >= config.generator.max_charge)
@@ -164,7 +169,7 @@ pub spec fn is_generator_idle(config: Config, board: Switchboard, run_time: Dura
 }
 
 // The reserve is safe, and no waiting job could use the generator.
-pub spec fn is_generator_unwanted(config: Config, board: Switchboard, now: Duration) -> Bool {
+pub spec fn are_all_jobs_crowded_out(config: Config, board: Switchboard, now: Duration) -> Bool {
   opaque
   is_reserve_clear(board, now) and every unit in board.appliances {
     if unit.is_waiting() and unit.job() is some(job) {
@@ -194,9 +199,9 @@ spec fn watts_kept_from(priority: Priority, unit: Appliance, now: Duration) -> I
   if turn.remaining(now) > 15m and not can_yield { turn.job.steady_watts } else { 0 }
 }
 
-// It has had its shortest run, and the battery is charged. That could see each cycle through, and
-// four hours of any other work, and be left halfway.
-pub spec fn is_generator_spare(
+// The generator has had its shortest run, and no waiting job could use it. The battery is charged,
+// and could see each cycle through, and four hours of any other work, and be left halfway.
+pub spec fn is_charged_for_all_work(
   config: Config,
   board: Switchboard,
   run_time: Duration,
@@ -206,7 +211,7 @@ pub spec fn is_generator_spare(
   spare_wh = board.supply.spare_wh else return false
   run_time >= config.generator.min_run
     and board.supply.charge_wh >= config.charged_wh
-    and is_generator_unwanted(config, board, now)
+    and are_all_jobs_crowded_out(config, board, now)
     and every unit in board.appliances {
       if unit.state is :granted(turn) and unit.priority is not :freeze_protection {
         work_wh = used_wh(board, now, time_ahead(turn, now))
@@ -243,9 +248,9 @@ pub spec fn is_charging_futile(board: Switchboard, charging: Charging) -> Bool {
   charging.is_refused and every unit in board.appliances { not unit.has_turn() }
 }
 
-// The generator could do nothing but try to charge such a battery: any job that's waiting is kept
-// off the reserve, and isn't resting after a failure.
-pub spec fn is_generator_useless(board: Switchboard, charging: Charging, now: Duration) -> Bool {
+// The battery takes no charge, and the generator could do nothing but try again: no appliance is
+// on, and any job that's waiting is kept off the reserve, and isn't resting after a failure.
+pub spec fn could_only_try_charging(board: Switchboard, charging: Charging, now: Duration) -> Bool {
   charging.is_refused and every unit in board.appliances {
     unit.state is :idle
       or (unit.state is :waiting(_)

@@ -16,9 +16,9 @@ pub fn Outlook.generator_need(self, time_off: Duration) -> Need? {
     result == :reserve_threatened
   }
 
-  claim if is_generator_useless(@board, @charging, @now) and is_too_soon { result is none }
+  claim if could_only_try_charging(@board, @charging, @now) and is_too_soon { result is none }
   claim if is_fuel_wasted(@config, @board, @tank) { result is none }
-  claim if is_generator_unwanted(@config, @board, @now) { result is none }
+  claim if are_all_jobs_crowded_out(@config, @board, @now) { result is none }
   claim if @now < @hush.until and is_safe_to_hush(@board, @now) { result is none }
   claim if is_protection_stranded(@config, @board, @now) { result is not none }
   claim if is_cycle_short(@config, @board, @tank, @now) { result == :reserve_threatened }
@@ -30,12 +30,12 @@ pub fn Outlook.generator_need(self, time_off: Duration) -> Need? {
   if @hush.is_on(@now) { line.retain(place => place.priority is :freeze_protection) }
 
   // At the reserve every job needs charging, so any that's left is held for another reason.
-  prove if is_generator_useless(@board, @charging, @now) and is_too_soon {
+  prove if could_only_try_charging(@board, @charging, @now) and is_too_soon {
     every place in line { @hold(place) is some(:starting_up | :too_big) }
   }
 
   prove every place in line { @is_fair(place) }
-  prove if is_generator_unwanted(@config, @board, @now) { line.size == 0 }
+  prove if are_all_jobs_crowded_out(@config, @board, @now) { line.size == 0 }
   prove if @now < @hush.until and is_safe_to_hush(@board, @now) { line.size == 0 }
   if line.any(place => @is_due(place) and @needs_generator(place)) { return :deadline }
   piled_wh = @piled_up_work(line)
@@ -73,11 +73,11 @@ fn Outlook.piled_up_work(self, line: [Place]) -> Int {
 // Whether the generator, which has run for this long, has done all that it can to put off the next
 // run.
 pub fn Outlook.is_generator_done(self, run_time: Duration) -> Bool {
-  claim if is_generator_idle(@config, @board, run_time) { result }
-  claim if is_generator_spare(@config, @board, run_time, @now) { result }
+  claim if is_charged_with_no_work(@config, @board, run_time) { result }
+  claim if is_charged_for_all_work(@config, @board, run_time, @now) { result }
   claim if is_at_reserve(@board) and not is_charging_futile(@board, @charging) { not result }
   claim if is_cycle_short(@config, @board, @tank, @now) { not result }
-  claim if is_generator_useless(@board, @charging, @now) {
+  claim if could_only_try_charging(@board, @charging, @now) {
     result == (run_time >= @config.generator.min_run)
   }
 
@@ -89,7 +89,7 @@ pub fn Outlook.is_generator_done(self, run_time: Duration) -> Bool {
     result
   }
 
-  prove if is_generator_unwanted(@config, @board, @now) { @generator_line().size == 0 }
+  prove if are_all_jobs_crowded_out(@config, @board, @now) { @generator_line().size == 0 }
   if run_time < @config.generator.min_run { return false }
   if @has_given_up_charging() {
     return not @generator_line().any(place => @can_share_run(place) and not @needs_charging(place))

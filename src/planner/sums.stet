@@ -102,8 +102,8 @@ fn Outlook.counts_as_charged(self, charge_wh: Int) -> Bool {
 type Rounding = up | down
 
 // Halfway from the reserve to `charged_wh` may fall between two watt-hours. The fuel rules promise
-// the owner at least halfway, so they round it up. The rules for when the battery is full enough
-// promise only that halfway will do, so they can round it down.
+// the owner at least halfway, so they round it up. Where it's only a rule of thumb for a battery
+// that's full enough, no promise hangs on half a watt-hour, and it's rounded down.
 fn Outlook.halfway_wh(self, rounding: Rounding) -> Int {
   sum_wh = @config.reserve_wh + @config.charged_wh
   if rounding is :up { sum_wh.ceil_div(2) } else { sum_wh / 2 }
