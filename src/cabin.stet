@@ -1,5 +1,7 @@
 // The worker's whole state, and the step that changes it. It uses no ports: a message and the time
 // go in, and orders and log events come out.
+part promises
+
 import ./appliance { Appliance, Job, Report }
 import ./charging { Charging }
 import ./config { Config }
@@ -240,153 +242,6 @@ pub fn Cabin.step(edit self, message: Message?, now: Duration) -> Outcome {
     log,
     level_to_save: @tank.level_to_save(is_urgent: message is some(:tank(_))),
   }
-}
-
-spec fn Cabin.has_confirmed_supply(self, now: Duration) -> Bool {
-  @board.supply == confirmed(@config, @battery, @generator.confirmed_watts(now), now)
-}
-
-// Once the battery is charged for the work that's on, a run goes on only under a load that the
-// battery can't carry.
-spec fn Cabin.ends_run_once_charged_for_work(self, now: Duration) -> Bool {
-  if @generator.state is :running(run)
-      and is_charged_for_all_work(@config, @board, now - run.since, now) {
-    counted_watts(@board) > @board.supply.battery_watts
-  }
-}
-
-// At the reserve, the generator is off only while it rests after a failure, or between its tries at
-// a battery that takes no charge.
-spec fn Cabin.starts_for_reserve(self, now: Duration) -> Bool {
-  if is_at_reserve(@board) and @generator.state is :off | :quiet(_) {
-    now < @generator.retry_at
-      or (is_charging_futile(@board, @charging)
-        and @generator.time_off(now) < @config.generator.max_charge)
-  }
-}
-
-// A try at a battery that takes no charge is one shortest run, unless the battery can't take over.
-spec fn Cabin.ends_try_at_charging(self, now: Duration) -> Bool {
-  if could_only_try_charging(@board, @charging, now) and @generator.state is :running(run) {
-    now - run.since < @config.generator.min_run
-      or counted_watts(@board) > @board.supply.battery_watts
-  }
-}
-
-// A try at a battery that takes no charge comes only after `max_charge` off.
-spec fn Cabin.may_start_generator(self, now: Duration) -> Bool {
-  not could_only_try_charging(@board, @charging, now)
-    or @generator.time_off(now) >= @config.generator.max_charge
-}
-
-// While fuel is low and only optional work wants it, a run ends at halfway, once it has had its
-// shortest run and the battery can take over.
-spec fn Cabin.ends_low_fuel_run_at_halfway(self, now: Duration) -> Bool {
-  if is_fuel_wasted(@config, @board, @tank) and @generator.state is :running(run) {
-    now - run.since < @config.generator.min_run
-      or counted_watts(@board) > @board.supply.battery_watts
-      or (@board.supply.spare_wh is not none and not is_halfway(@config, @board.supply.charge_wh))
-  }
-}
-
-// A hush is on, the reserve is safe, and no freeze protection is waiting.
-spec fn Cabin.is_quiet_owed(self, now: Duration) -> Bool {
-  now < @hush.until and is_safe_to_hush(@board, now)
-}
-
-// While quiet is owed, a run goes on only under a load that the battery can't carry, or for its
-// shortest run if it began in the hush.
-spec fn Cabin.ends_run_in_hush(self, now: Duration) -> Bool {
-  if @is_quiet_owed(now) and @generator.state is :running(run) {
-    (not @hush.is_run_older and now - run.since < @config.generator.min_run)
-      or counted_watts(@board) > @board.supply.battery_watts
-  }
-}
-
-// When freeze protection is due and can't start without it, the generator is off only while it
-// rests after a failure, hush or no hush.
-spec fn Cabin.starts_for_protection(self, now: Duration) -> Bool {
-  if is_protection_stranded(@config, @board, now) and @generator.state is :off | :quiet(_) {
-    now < @generator.retry_at
-  }
-}
-
-// When a cycle needs its charge, the generator is off only while it rests after a failure, whatever
-// the forecast.
-spec fn Cabin.starts_for_cycle(self, now: Duration) -> Bool {
-  if is_cycle_short(@config, @board, @tank, now) and @generator.state is :off | :quiet(_) {
-    now < @generator.retry_at
-  }
-}
-
-// While fuel is low, optional work that can pause has neither the generator nor the lower half.
-spec fn Cabin.keeps_ration(self) -> Bool {
-  every unit in @board.appliances {
-    if is_fuel_low(@config, @tank)
-        and unit.priority is :optional
-        and unit.state is :granted(turn)
-        and turn.job.can_pause {
-      not @generator.is_burning() and is_halfway(@config, @board.supply.charge_wh)
-    }
-  }
-}
-
-spec fn Cabin.starts_within_fuel(self, before: [Appliance]) -> Bool {
-  before.size == @board.appliances.size and every i, unit in @board.appliances {
-    if unit.state is :granted(turn) and not before[i].has_turn() {
-      is_within_fuel(
-        @config,
-        @board.supply,
-        @tank,
-        @generator.is_burning(),
-        unit.priority,
-        turn.job,
-      )
-    }
-  }
-}
-
-spec fn Cabin.puts_essentials_first(self, before: [Appliance], now: Duration) -> Bool {
-  if any unit in @board.appliances { is_starved(@config, unit, now) } {
-    before.size == @board.appliances.size and every i, unit in @board.appliances {
-      if unit.priority is :optional and unit.has_turn() { before[i].has_turn() }
-    }
-  }
-}
-
-// The alarm comes when fuel is first low, and is in the log too. It comes again only once there has
-// been spare fuel for a shortest run.
-spec fn Cabin.is_alarm_right(self, had_warned: Bool, notices: [Notice], log: [Event]) -> Bool {
-  is_low = is_fuel_low(@config, @tank)
-  @tank.has_warned == (is_low or (had_warned and not has_fuel_for_run(@config, @tank)))
-    and if is_low and not had_warned {
-      notices.size > 0
-        and notices[0] is :low_fuel(level)
-        and @tank.level_ml == level.ml
-        and log.has(:low_fuel(level))
-    } else {
-      every notice in notices { notice is not :low_fuel(_) }
-    }
-}
-
-// Whether this message asks for a turn for the appliance, or leaves its earlier request standing.
-spec fn wants_turn(appliances: [Appliance], index: Int, message: Message?) -> Bool {
-  match message {
-    some(:request(request)) if index_of(appliances, request.appliance) == index => true
-    some(:done(from)) if from.appliance == appliances[index].name => false
-    else => appliances[index].is_waiting()
-  }
-}
-
-spec fn index_of(appliances: [Appliance], name: Str) -> Int? {
-  appliances.find_where(unit => unit.name == name)
-}
-
-spec fn is_counted_for(unit: Appliance, request: Request) -> Bool {
-  unit.job() is some(job)
-    and job.surge_watts >= request.surge_watts
-    and job.steady_watts >= request.steady_watts
-    and job.can_pause == request.can_pause
 }
 
 // Nobody will be watching the supply, so everything stops.
@@ -676,39 +531,6 @@ fn Cabin.offer_turns(edit self, now: Duration, edit log: List<Event>) {
   }
 }
 
-spec fn are_turns_offered(
-  before: [Appliance],
-  after: [Appliance],
-  line: [(Size, Proposal)],
-) -> Bool {
-  after.size == before.size and every i, unit in after {
-    if unit.has_turn() and not before[i].has_turn() {
-      any entry in line { entry.0 == i and entry.1 is :offer(_) }
-    }
-  }
-}
-
-spec fn are_starved_in_line(
-  config: Config,
-  appliances: [Appliance],
-  line: [(Size, Proposal)],
-  now: Duration,
-) -> Bool {
-  every i, unit in appliances {
-    if is_starved(config, unit, now) {
-      any entry in line { entry.0 == i }
-    }
-  }
-}
-
-spec fn is_logged_or_in_line(appliances: [Appliance], line: [(Size, Proposal)]) -> Bool {
-  every i, unit in appliances {
-    if unit.is_waiting() and not unit.is_marked_logged() {
-      any entry in line { entry.0 == i }
-    }
-  }
-}
-
 fn Cabin.switch_generator(edit self, now: Duration, edit log: List<Event>) {
   proved require @has_confirmed_supply(now)
 
@@ -818,16 +640,6 @@ fn Cabin.orders_since(self, appliances: [Appliance], was: generator.State) -> Li
   orders
 }
 
-// The generator is told to start or to stop when that's decided, and at no other time.
-spec fn are_generator_orders_for(
-  orders: [Order],
-  before: generator.State,
-  after: generator.State,
-) -> Bool {
-  orders.has(:start_generator) == (after is :starting(_) and after != before)
-    and orders.has(:stop_generator) == not after.has_no_new_stop(before)
-}
-
 fn generator_order(before: generator.State, after: generator.State) -> Order? {
   match after {
     :starting(_) if after != before => :start_generator
@@ -836,33 +648,6 @@ fn generator_order(before: generator.State, after: generator.State) -> Order? {
         :stop_generator
     else => none
   }
-}
-
-// An appliance is told to start just when it gets a turn, and to stop when one is taken from it.
-// None is told to stop while it has one.
-spec fn are_orders_for(orders: [Order], before: [Appliance], after: [Appliance]) -> Bool {
-  after.size == before.size
-    and every order in orders {
-      match order {
-        :start(start) => any i in 0..after.size {
-          after[i].name == start.appliance
-            and not before[i].has_turn()
-            and after[i].state is :granted(turn)
-            and start.run_seconds == turn.job.remaining.round_up(1s).seconds()
-        }
-        :stop(stop) => any unit in after { unit.name == stop.appliance and not unit.has_turn() }
-        :start_generator | :stop_generator => true
-      }
-    }
-    and every i in 0..after.size {
-      if after[i].has_turn() and not before[i].has_turn() {
-        any order in orders { order is :start(start) and start.appliance == after[i].name }
-      } else if before[i].has_turn() and after[i].state is :stopping(_) {
-        any order in orders { order is :stop(stop) and stop.appliance == after[i].name }
-      } else {
-        true
-      }
-    }
 }
 
 // Orders are worked out from the switchboard's change, so they can't disagree with it. The stops
