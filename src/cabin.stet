@@ -66,144 +66,43 @@ pub fn Cabin.stop_appliances(self) -> List<Order> {
 }
 
 // Call this for each message, and with none when a tick passes without one. `now` is the time since
-// the worker started.
+// the worker started. src/promises.stet spells out the claims, under the same headings.
 pub fn Cabin.step(edit self, message: Message?, now: Duration) -> Outcome {
-  // The switchboard's rules are about the supply that's confirmed at this moment.
+  spec before = old self
+
+  // The supply
   claim @has_confirmed_supply(now)
+  claim @has_last_reading(before, message, now)
+  claim @counts_generator_on_its_word(before, message, now)
+  claim @ages_allowance(before, message, now)
 
-  // That's the last reading, and the generator only for as long as its own last word counts.
-  claim @battery
-    == if message is some(:battery(reading)) {
-      Battery { reading, read_at: now }
-    } else {
-      old @battery
-    }
+  // The orders
+  claim are_orders_for(result.orders, before.board.appliances, @board.appliances)
+  claim are_generator_orders_for(result.orders, before.generator.state, @generator.state)
+  claim has_no_empty_start(result.orders)
 
-  claim @board.supply.generator_watts
-    == if @generator.state is :running(_) { @config.generator.watts } else { 0 }
-  claim if @generator.state is :running(run) {
-    now - run.heard_at < @config.timing.report_lifetime
-      and if message is some(:generator(report)) {
-        report.state is :running and run.heard_at == now
-      } else {
-        (old @generator).state is :running(earlier) and run.heard_at == earlier.heard_at
-      }
-  }
-
-  // Between readings the allowance stays as it was, until the last is thirty minutes old.
-  claim if message is not some(:battery(_)) {
-    @board.unmanaged_watts
-      == if @battery is some(last) and now - last.read_at >= 30m {
-        0
-      } else {
-        old @board.unmanaged_watts
-      }
-  }
-
-  // The orders say just what has been decided.
-  claim are_orders_for(result.orders, old @board.appliances, @board.appliances)
-  claim are_generator_orders_for(result.orders, (old @generator).state, @generator.state)
-
-  // No appliance is told to start for no time.
-  claim every order in result.orders {
-    if order is :start(start) { start.run_seconds > 0 }
-  }
-
-  // The generator is never told to stop under more than the battery can carry.
-  claim if result.orders.has(:stop_generator) {
-    counted_watts(@board) <= @board.supply.battery_watts
-  }
-
-  // Nothing else holds up the stop of one that has gone quiet, or that hasn't answered.
-  claim not is_stop_overdue(@config, @board, @generator.state, now)
-
-  // The generator's fuel is either in this log, or still to be logged.
-  claim @generator.fuel_account(result.log, now) == (old @generator).fuel_account([], now)
-
-  // The level is the last `tank` message's, less just that fuel. Nothing else raises it.
-  spec tank_before = old @tank
-  spec engine_before = old @generator
-  claim @tank.as_of == now
-    and if message is some(:tank(level)) {
-      @tank.level_ml == level.ml
-    } else if tank_before.level_ml is some(before) {
-      @tank.level_ml is some(ml)
-        and ml == max(
-          before - (engine_before.unlogged_ml(now) - engine_before.unlogged_ml(tank_before.as_of)),
-          0,
-        )
-        and (ml <= before or now < tank_before.as_of)
-    } else {
-      @tank.level_ml is none
-    }
-
-  // A job that has begun to wait, by a request or by losing its turn, is in this log as postponed.
-  claim @board.appliances.size == (old @board.appliances).size
-  claim every i, unit in @board.appliances {
-    if unit.is_waiting() and not (old @board.appliances)[i].is_waiting() {
-      has_postponed(result.log, unit.name)
-    }
-  }
-
-  // A request is taken, and its job is kept until it has had a turn or is withdrawn.
-  claim every i, unit in old @board.appliances {
-    if not unit.has_turn() and wants_turn(old @board.appliances, i, message) {
-      @board.appliances[i].job() is not none
-    }
-  }
-
-  // It leaves no job waiting for nothing, and doesn't run the generator for nothing.
+  // The jobs
+  claim @keeps_wanted_jobs(before.board.appliances, message)
+  claim @logs_new_waits(before.board.appliances, result.log)
   claim not is_stalling(@config, @board, @tank, now)
-  claim if @generator.state is :running(run) {
-    not is_charged_with_no_work(@config, @board, now - run.since)
-  }
+  claim @puts_essentials_first(before.board.appliances, now)
 
-  // Nor for a job that couldn't use it, or for work that the battery can carry for hours.
-  claim if result.orders.has(:start_generator) {
-    not are_all_jobs_crowded_out(@config, @board, now)
-  }
+  // Starting the generator
+  claim @starts_needed_generator(now) and @generator.rests_fairly(before.generator, now)
+  claim if result.orders.has(:start_generator) { @may_start_generator(now) }
 
-  claim @ends_run_once_charged_for_work(now)
+  // Stopping the generator
+  claim @stops_needless_generator(now)
+  claim if result.orders.has(:stop_generator) { @may_stop_generator() }
 
-  claim @starts_for_reserve(now)
-  claim @ends_try_at_charging(now)
-    and if result.orders.has(:start_generator) { @may_start_generator(now) }
-  claim @generator.rests_fairly(old @generator, now)
+  // Fuel
+  claim @generator.fuel_account(result.log, now) == before.generator.fuel_account([], now)
+  claim @is_level_right(before, message, now)
+  claim @is_alarm_right(before.tank.has_warned, result.notices, result.log)
+  claim @keeps_ration() and @starts_within_fuel(before.board.appliances)
 
-  // While fuel is low, optional work doesn't start the generator or keep it on.
-  claim if result.orders.has(:start_generator) { not is_fuel_wasted(@config, @board, @tank) }
-  claim @ends_low_fuel_run_at_halfway(now) and @keeps_ration()
-
-  // A job that's short of fuel starts only on the battery's upper half.
-  claim @starts_within_fuel(old @board.appliances)
-
-  // No optional job starts while essential work is due and waiting for charge.
-  claim @puts_essentials_first(old @board.appliances, now)
-
-  // The alarm comes when fuel is first low, and is in the log too.
-  claim @is_alarm_right(tank_before.has_warned, result.notices, result.log)
-
-  // Only a `hush` message sets the end of a hush.
-  spec hush_before = old @hush
-  claim @hush.until
-    == if message is some(:hush(length)) { now + 1s * length.seconds } else { hush_before.until }
-
-  // A run is older than the hush if the generator hasn't been off or started since that began.
-  spec begins_hush = message is some(:hush(_)) and now >= hush_before.until
-  claim @hush.is_run_older
-    == ((if begins_hush { engine_before.state is not :off } else { hush_before.is_run_older })
-      and @generator.state is not :off
-      and not result.orders.has(:start_generator))
-
-  // During a hush, the generator isn't started or kept on for other work, or to fill the battery.
-  claim if result.orders.has(:start_generator) { not @is_quiet_owed(now) }
-  claim @ends_run_in_hush(now)
-
-  // Nor is freeze protection left without it, hush or no hush.
-  claim @starts_for_protection(now)
-
-  // Nor is a cycle that needs its charge, whatever the forecast.
-  claim @starts_for_cycle(now)
+  // The hush
+  claim @is_hush_right(before, message, result.orders, now)
 
   (appliances_before, generator_before) = (copy @board.appliances, @generator.state)
   var log = List<Event>()
@@ -212,20 +111,13 @@ pub fn Cabin.step(edit self, message: Message?, now: Duration) -> Outcome {
   @board.pass_time(@config.timing, now, edit log)
   @generator.pass_time(now, edit log)
   @age_allowance(now, edit log)
-  prove if message is not some(:battery(_)) {
-    @board.unmanaged_watts
-      == if @battery is some(last) and now - last.read_at >= 30m {
-        0
-      } else {
-        old @board.unmanaged_watts
-      }
-  }
+  prove @ages_allowance(before, message, now)
 
   @update_supply(now, edit log)
   @hush_generator(now, edit log)
 
   // The proof of the fuel lines is slow without this.
-  prove @generator.fuel_account(log, now) == engine_before.fuel_account([], now)
+  prove @generator.fuel_account(log, now) == before.generator.fuel_account([], now)
 
   @age_figures(now, edit log)
   @pause_turns(now, edit log)
@@ -543,23 +435,15 @@ fn Cabin.switch_generator(edit self, now: Duration, edit log: List<Event>) {
     :starting(_) => false
   }
 
-  claim if @generator.state is :running(run) {
-    not is_charged_with_no_work(@config, @board, now - run.since)
-  }
-
-  claim @starts_for_reserve(now)
-    and @ends_try_at_charging(now)
-    and @ends_run_once_charged_for_work(now)
-  claim @ends_run_in_hush(now) and @starts_for_protection(now) and @starts_for_cycle(now)
-  claim if (old self).keeps_ration() { @keeps_ration() and @ends_low_fuel_run_at_halfway(now) }
-  claim if @generator.is_burning() { (old @generator).is_burning() }
+  claim @starts_needed_generator(now)
   claim if @generator.state is :starting(_) and @generator.state != (old @generator).state {
     @may_start_generator(now)
-      and not is_fuel_wasted(@config, @board, @tank)
-      and not @is_quiet_owed(now)
-      and not are_all_jobs_crowded_out(@config, @board, now)
   }
 
+  claim @ends_run_with_no_work(now) and @ends_run_once_charged_for_work(now)
+  claim @ends_try_at_charging(now) and @ends_run_in_hush(now)
+  claim if (old self).keeps_ration() { @keeps_ration() and @ends_low_fuel_run_at_halfway(now) }
+  claim if @generator.is_burning() { (old @generator).is_burning() }
   claim if is_at_reserve(@board) and (old @generator).state is :running(_) {
     @generator.state is :running(_) or is_charging_futile(@board, @charging)
   }

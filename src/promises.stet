@@ -1,11 +1,47 @@
 // The terms in the claims of Cabin.step and its helpers, by subject. This file has no code, and
-// src/progress.stet defines the cases that it speaks of.
+// src/progress.stet defines the cases that it speaks of. `before` is as the step found it.
 part of cabin
 
 // ---- The supply ----
 
+// The switchboard's rules are about the supply that's confirmed at this moment.
 spec fn Cabin.has_confirmed_supply(self, now: Duration) -> Bool {
   @board.supply == confirmed(@config, @battery, @generator.confirmed_watts(now), now)
+}
+
+// Only a `battery` message changes the reading.
+spec fn Cabin.has_last_reading(self, before: Cabin, message: Message?, now: Duration) -> Bool {
+  @battery
+    == if message is some(:battery(reading)) {
+      Battery { reading, read_at: now }
+    } else {
+      before.battery
+    }
+}
+
+// The generator is supply only for as long as its own last word counts, and that was `running`.
+spec fn Cabin.counts_generator_on_its_word(
+  self,
+  before: Cabin,
+  message: Message?,
+  now: Duration,
+) -> Bool {
+  :running(run) = @generator.state else return @board.supply.generator_watts == 0
+  @board.supply.generator_watts == @config.generator.watts
+    and now - run.heard_at < @config.timing.report_lifetime
+    and if message is some(:generator(report)) {
+      report.state is :running and run.heard_at == now
+    } else {
+      before.generator.state is :running(earlier) and run.heard_at == earlier.heard_at
+    }
+}
+
+// Between readings the allowance stays as it was, until the last is thirty minutes old.
+spec fn Cabin.ages_allowance(self, before: Cabin, message: Message?, now: Duration) -> Bool {
+  has_lapsed = @battery is some(last) and now - last.read_at >= 30m
+  if message is not some(:battery(_)) {
+    @board.unmanaged_watts == if has_lapsed { 0 } else { before.board.unmanaged_watts }
+  }
 }
 
 // ---- The orders ----
@@ -47,7 +83,23 @@ spec fn are_generator_orders_for(
     and orders.has(:stop_generator) == not after.has_no_new_stop(before)
 }
 
+// No appliance is told to start for no time.
+spec fn has_no_empty_start(orders: [Order]) -> Bool {
+  every order in orders {
+    if order is :start(start) { start.run_seconds > 0 }
+  }
+}
+
 // ---- The jobs ----
+
+// A request is taken, and its job is kept until it has had a turn or is withdrawn.
+spec fn Cabin.keeps_wanted_jobs(self, before: [Appliance], message: Message?) -> Bool {
+  before.size == @board.appliances.size and every i, unit in before {
+    if not unit.has_turn() and wants_turn(before, i, message) {
+      @board.appliances[i].job() is not none
+    }
+  }
+}
 
 // Whether this message asks for a turn for the appliance, or leaves its earlier request standing.
 spec fn wants_turn(appliances: [Appliance], index: Int, message: Message?) -> Bool {
@@ -69,6 +121,14 @@ spec fn is_counted_for(unit: Appliance, request: Request) -> Bool {
     and job.can_pause == request.can_pause
 }
 
+// A job that has begun to wait, by a request or by losing its turn, is in this log as postponed.
+spec fn Cabin.logs_new_waits(self, before: [Appliance], log: [Event]) -> Bool {
+  before.size == @board.appliances.size and every i, unit in @board.appliances {
+    if unit.is_waiting() and not before[i].is_waiting() { has_postponed(log, unit.name) }
+  }
+}
+
+// No optional job starts while essential work is due and waiting for charge.
 spec fn Cabin.puts_essentials_first(self, before: [Appliance], now: Duration) -> Bool {
   if any unit in @board.appliances { is_starved(@config, unit, now) } {
     before.size == @board.appliances.size and every i, unit in @board.appliances {
@@ -78,6 +138,10 @@ spec fn Cabin.puts_essentials_first(self, before: [Appliance], now: Duration) ->
 }
 
 // ---- Starting the generator ----
+
+spec fn Cabin.starts_needed_generator(self, now: Duration) -> Bool {
+  @starts_for_reserve(now) and @starts_for_protection(now) and @starts_for_cycle(now)
+}
 
 // At the reserve, the generator is off only while it rests after a failure, or between its tries at
 // a battery that takes no charge.
@@ -105,13 +169,40 @@ spec fn Cabin.starts_for_cycle(self, now: Duration) -> Bool {
   }
 }
 
-// A try at a battery that takes no charge comes only after `max_charge` off.
+// The generator isn't started for jobs that couldn't use it, for optional work while fuel is low,
+// or while quiet is owed. A try at a battery that takes no charge comes only after `max_charge`
+// off.
 spec fn Cabin.may_start_generator(self, now: Duration) -> Bool {
-  not could_only_try_charging(@board, @charging, now)
-    or @generator.time_off(now) >= @config.generator.max_charge
+  not are_all_jobs_crowded_out(@config, @board, now)
+    and not is_fuel_wasted(@config, @board, @tank)
+    and not @is_quiet_owed(now)
+    and (not could_only_try_charging(@board, @charging, now)
+      or @generator.time_off(now) >= @config.generator.max_charge)
 }
 
 // ---- Stopping the generator ----
+
+// The generator is never told to stop under more than the battery can carry.
+spec fn Cabin.may_stop_generator(self) -> Bool {
+  counted_watts(@board) <= @board.supply.battery_watts
+}
+
+// A run that nothing needs is ended, and so is one that has gone quiet or hasn't answered a stop.
+spec fn Cabin.stops_needless_generator(self, now: Duration) -> Bool {
+  @ends_run_with_no_work(now)
+    and @ends_run_once_charged_for_work(now)
+    and @ends_try_at_charging(now)
+    and @ends_low_fuel_run_at_halfway(now)
+    and @ends_run_in_hush(now)
+    and not is_stop_overdue(@config, @board, @generator.state, now)
+}
+
+// No run goes on once the battery is charged and no appliance wants anything.
+spec fn Cabin.ends_run_with_no_work(self, now: Duration) -> Bool {
+  if @generator.state is :running(run) {
+    not is_charged_with_no_work(@config, @board, now - run.since)
+  }
+}
 
 // Once the battery is charged for the work that's on, a run goes on only under a load that the
 // battery can't carry.
@@ -151,6 +242,22 @@ spec fn Cabin.ends_run_in_hush(self, now: Duration) -> Bool {
 
 // ---- Fuel ----
 
+// The level is the last `tank` message's, less just the fuel that's accounted for in the log.
+// Nothing else raises it.
+spec fn Cabin.is_level_right(self, before: Cabin, message: Message?, now: Duration) -> Bool {
+  burned_ml = before.generator.unlogged_ml(now) - before.generator.unlogged_ml(before.tank.as_of)
+  @tank.as_of == now
+    and if message is some(:tank(level)) {
+      @tank.level_ml == level.ml
+    } else if before.tank.level_ml is some(earlier_ml) {
+      @tank.level_ml is some(ml)
+        and ml == max(earlier_ml - burned_ml, 0)
+        and (ml <= earlier_ml or now < before.tank.as_of)
+    } else {
+      @tank.level_ml is none
+    }
+}
+
 // While fuel is low, optional work that can pause has neither the generator nor the lower half.
 spec fn Cabin.keeps_ration(self) -> Bool {
   every unit in @board.appliances {
@@ -163,6 +270,7 @@ spec fn Cabin.keeps_ration(self) -> Bool {
   }
 }
 
+// A job that's short of fuel starts only on the battery's upper half.
 spec fn Cabin.starts_within_fuel(self, before: [Appliance]) -> Bool {
   before.size == @board.appliances.size and every i, unit in @board.appliances {
     if unit.state is :granted(turn) and not before[i].has_turn() {
@@ -194,6 +302,28 @@ spec fn Cabin.is_alarm_right(self, had_warned: Bool, notices: [Notice], log: [Ev
 }
 
 // ---- The hush ----
+
+// Only a `hush` message sets the end of a hush. A run is older than the hush if the generator
+// hasn't been off or started since that began.
+spec fn Cabin.is_hush_right(
+  self,
+  before: Cabin,
+  message: Message?,
+  orders: [Order],
+  now: Duration,
+) -> Bool {
+  until = if message is some(:hush(length)) { now + 1s * length.seconds } else { before.hush.until }
+  begins_hush = message is some(:hush(_)) and now >= before.hush.until
+  was_older = if begins_hush {
+    before.generator.state is not :off
+  } else {
+    before.hush.is_run_older
+  }
+
+  @hush.until == until
+    and @hush.is_run_older
+      == (was_older and @generator.state is not :off and not orders.has(:start_generator))
+}
 
 // A hush is on, the reserve is safe, and no freeze protection is waiting.
 spec fn Cabin.is_quiet_owed(self, now: Duration) -> Bool {
