@@ -82,6 +82,13 @@ fn Stop.watts(self) -> Watts {
 
 pub type State = idle | waiting(Job) | granted(Turn) | stopping(Stop)
 
+// The stop that every appliance is given as the worker starts, at time 0. The appliance is most
+// likely off, so this counts for no watts, and isn't a State.
+pub type OpeningStop = first | repeat(ordered_at: Duration)
+
+// An order to stop that an appliance has yet to answer. Each repeat is a new one.
+pub type PendingStop = opening(OpeningStop) | counted(ordered_at: Duration)
+
 pub data Appliance {
   name: Text,
   priority: Priority,
@@ -92,10 +99,8 @@ pub data Appliance {
   overdraw_watts: Watts = 0,
   // When its rest after a failure ends. It's the motor that rests, so a new job has to wait too.
   retry_at: Duration = 0s,
-  delay: Delay = :starting_up,  // why it was last postponed
-  // When it was last given the stop that the worker begins with, until it answers or gets a turn.
-  // It's most likely off, so that counts for no watts.
-  opening_stop_at: Duration? = 0s,
+  delay: Delay = :starting_up,          // why it was last postponed
+  opening_stop: OpeningStop? = :first,  // This is none once it has answered or had a turn.
 }
 
 pub type Report = running(Watts) | off | done | failed
@@ -244,9 +249,17 @@ pub fn Appliance.stuck_watts(self) -> Watts {
   if @state is :stopping(stop) and stop.is_ignored { stop.watts() } else { 0 }
 }
 
+pub fn Appliance.pending_stop(self) -> PendingStop? {
+  match @state {
+    :idle | :waiting(_) => :opening(try @opening_stop)
+    :stopping(stop) => :counted(stop.ordered_at)
+    :granted(_) => none
+  }
+}
+
 // Whether it's within its time to answer a repeat of the opening stop.
 pub fn Appliance.owes_answer(self, timing: Timing, now: Duration) -> Bool {
-  @opening_stop_at is some(at) and at > 0s and now - at < timing.answer
+  @opening_stop is some(:repeat(at)) and now - at < timing.answer
 }
 
 // Appliances repeat a request until it's granted. So one that comes during a turn is an echo, and
@@ -313,7 +326,7 @@ pub fn Appliance.start(edit self, now: Duration, edit log: List<Event>) {
   :waiting(job) = @state else panic("only a waiting job is granted a turn")
   afresh = Job { ..job.with_too_big(Stopwatch()), logged_delays: [] }
   @state = :granted(Turn { job: afresh, stage: :starting, since: now })
-  @opening_stop_at = none
+  @opening_stop = none
   log.push(:granted(About { appliance: @name }))
 }
 
@@ -382,7 +395,7 @@ pub fn Appliance.hear(
   now: Duration,
   edit log: List<Event>,
 ) {
-  @opening_stop_at = none
+  @opening_stop = none
   if report is :running(watts) and watts > @job_watts() {
     @overdraw_watts = max(@overdraw_watts, watts)
   }
@@ -494,10 +507,7 @@ pub table retry_delay(failures: Int) -> Duration {
 
 pub fn Appliance.pass_time(edit self, timing: Timing, now: Duration, edit log: List<Event>) {
   match copy @state {
-    :idle | :waiting(_) => if @opening_stop_at is some(at) and now - at >= timing.report_lifetime {
-      if at == 0s { log.push(:not_stopping(About { appliance: @name })) }
-      @opening_stop_at = now
-    }
+    :idle | :waiting(_) => @repeat_opening_stop(timing, now, edit log)
     :granted(turn) => if turn.stage is :starting {
       // It may have started all the same, so it has to be told to stop.
       if now - turn.since >= timing.answer { @fail_turn(turn, :no_answer, now, edit log) }
@@ -521,4 +531,13 @@ pub fn Appliance.pass_time(edit self, timing: Timing, now: Duration, edit log: L
       @state = :stopping(stop)
     }
   }
+}
+
+// An unanswered opening stop is repeated after each report lifetime. The first repeat is logged.
+fn Appliance.repeat_opening_stop(edit self, timing: Timing, now: Duration, edit log: List<Event>) {
+  last = @opening_stop else return
+  ordered_at = if last is :repeat(at) { at } else { 0s }
+  if now - ordered_at < timing.report_lifetime { return }
+  if last is :first { log.push(:not_stopping(About { appliance: @name })) }
+  @opening_stop = :repeat(now)
 }

@@ -2,7 +2,7 @@
 // go in, and orders and log events come out.
 part promises
 
-import ./appliance { Appliance, Job, Report }
+import ./appliance { Appliance, Job, PendingStop, Report }
 import ./charging { Charging }
 import ./config { Config }
 import ./events { About, Event, Ignored, Postponed, has_postponed, logged_ml, logged_seconds }
@@ -60,9 +60,9 @@ pub fn Cabin.new(config: Config, saved_ml: Millilitres? = none) -> Cabin {
 }
 
 // An earlier worker may have left appliances running, so each run begins by stopping them all.
-// `step` repeats the stops that aren't answered.
-pub fn Cabin.stop_appliances(self) -> List<Order> {
-  @board.appliances.map(unit => :stop(Named { appliance: unit.name }))
+// Send these before the first `step`, which repeats the stops that aren't answered.
+pub fn Cabin.opening_orders(self) -> List<Order> {
+  @board.appliances.filter_map(unit => stop_order(unit, already_sent: none))
 }
 
 // Call this for each message, and with none when a tick passes without one. `now` is the time since
@@ -146,8 +146,9 @@ pub fn Cabin.shut_down(take self, now: Duration) -> Outcome {
   var log: List<Event> = unfinished.map(unit => :dropped(About { appliance: unit.name }))
   @tank.drain(@generator, now)
   @generator.log_fuel(now, edit log)
+  stops: List<Order> = @board.appliances.map(unit => :stop(Named { appliance: unit.name }))
   Outcome {
-    orders: @stop_appliances() + [:stop_generator],
+    orders: stops + [:stop_generator],
     log,
     level_to_save: @tank.level_to_save(is_urgent: true),
   }
@@ -564,11 +565,12 @@ fn order_for(before: Appliance, after: Appliance) -> Order? {
       appliance: after.name,
       run_seconds: turn.job.remaining.round_up(1s).seconds(),
     })
-    :stopping(stop)
-      if not (before.state is :stopping(earlier) and earlier.ordered_at == stop.ordered_at) =>
-        :stop(Named { appliance: after.name })
-    :idle | :waiting(_) if after.opening_stop_at is some(at) and before.opening_stop_at != at =>
-      :stop(Named { appliance: after.name })
-    else => none
+    else => stop_order(after, already_sent: before.pending_stop())
   }
+}
+
+// Each stop that an appliance has to answer is sent once, be it the opening one or a repeat.
+fn stop_order(unit: Appliance, already_sent: PendingStop?) -> Order? {
+  pending = try unit.pending_stop()
+  if already_sent == pending { none } else { :stop(Named { appliance: unit.name }) }
 }

@@ -39,7 +39,7 @@ pub spec fn is_ready(
   :waiting(job) = unit.state else return false
   now >= config.timing.answer
     and now >= unit.retry_at
-    and not (unit.opening_stop_at is some(at) and at > 0s and now - at < config.timing.answer)
+    and not (unit.opening_stop is some(:repeat(at)) and now - at < config.timing.answer)
     and not (unit.priority is :optional and lacks_fuel(config, tank, job))
     and (unit.priority is not :optional or have_essentials_charge(config, board, now))
     and (unit.priority is :freeze_protection

@@ -77,7 +77,7 @@ fn serve(
   record: fn([Event]),
   save_level: fn(Millilitres),
 ) {
-  carry_out(Outcome { orders: cabin.stop_appliances() }, timing.answer, record, save_level)
+  carry_out(Outcome { orders: cabin.opening_orders() }, timing.answer, record, save_level)
   var now = 0s
 
   // The saved level may be low already.
