@@ -89,11 +89,7 @@ pub fn Outlook.proposals(self) -> List<(Size, Proposal)> {
 }
 
 fn Outlook.propose(self, place: Place, favored: [Demand]) -> Proposal {
-  // This isn't part of `hold`, since so short a wait shouldn't change the plans for the generator.
-  is_stopping = @board.appliances[place.index].owes_answer(@config.timing, @now)
-  if is_stopping and @now >= @config.timing.answer { return :hold(:still_stopping) }
-
-  if @hold(place) is some(reason) { return :hold(reason) }
+  if @hold(place, :to_start) is some(reason) { return :hold(reason) }
   if @must_leave_charge(place, favored) { return :hold(:urgent_job_first) }
   is_urgent = @is_due(place) or place.priority is :freeze_protection
 

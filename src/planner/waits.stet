@@ -4,14 +4,21 @@ part of planner
 // The generator may run for a job that waits this long for a turn to end, but no longer.
 const short_wait = 15m
 
-fn Outlook.hold(self, place: Place) -> Delay? {
+// Whether a job is judged for a start at this moment, or for the plans about the generator and the
+// charge. The wait after a repeat of its opening stop is too short to change any plan.
+type Purpose = to_start | to_plan
+
+// Returns the job's own reason to wait, if it has one.
+fn Outlook.hold(self, place: Place, purpose: Purpose = :to_plan) -> Delay? {
   claim if @is_fair(place)
       and is_clear(@board)
       and is_ready(@config, @board, @tank, @board.appliances[place.index], @now) {
     result is none
   }
 
-  claim if @is_fair(place) and is_stranded(@config, @board, @board.appliances[place.index], @now) {
+  claim if purpose is :to_plan
+      and @is_fair(place)
+      and is_stranded(@config, @board, @board.appliances[place.index], @now) {
     result is none
   }
 
@@ -20,12 +27,15 @@ fn Outlook.hold(self, place: Place) -> Delay? {
   }
 
   if @now < @config.timing.answer { return :starting_up }
-  if @board.appliances[place.index].state is :stopping(_) { return :still_stopping }
+  unit = @board.appliances[place.index]
+  if unit.state is :stopping(_) { return :still_stopping }
+  if purpose is :to_start and unit.owes_answer(@config.timing, @now) { return :still_stopping }
+
   is_protection = place.priority is :freeze_protection
   if @board.supply.spare_wh is none and not is_protection { return :no_reading }
   if @is_too_big(place) { return :too_big }
   if @is_short_of_fuel(place) and not @can_do_without_fuel(place.job) { return :low_fuel }
-  if @now < @board.appliances[place.index].retry_at { return :retry_delay }
+  if @now < unit.retry_at { return :retry_delay }
   if is_protection { return none }
 
   spare_wh = @board.supply.spare_wh else return :no_reading
