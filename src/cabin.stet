@@ -11,7 +11,7 @@ import ./hush { Hush }
 import ./messages { Message, Named, Notice, Order, Request, Start, Status }
 import ./planner { Outlook, Proposal, has_starved_job }
 import ./progress {
-  counted_watts, has_fuel_for_run, have_essentials_charge, is_at_reserve, is_charging_futile,
+  counted_watts, has_fuel_for_run, can_essentials_share_charge, is_at_reserve, is_charging_futile,
   is_clear, is_cycle_short, is_fuel_low, is_fuel_wasted, is_charged_with_no_work,
   is_charged_for_all_work, are_all_jobs_crowded_out, could_only_try_charging, is_halfway,
   is_protection_stranded, is_ready, is_safe_to_hush, is_stalling, is_starved, is_stop_overdue,
@@ -393,8 +393,8 @@ fn Cabin.offer_turns(edit self, now: Duration, edit log: List<Event>) {
         prove is_charge_short or not is_starved(@config, @board.appliances[index], now)
         prove counted_watts(@board) == counted_watts(earlier)
         prove if is_clear(@board) { is_clear(earlier) }
-        prove if have_essentials_charge(@config, @board, now) {
-          have_essentials_charge(@config, earlier, now)
+        prove if can_essentials_share_charge(@config, @board, now) {
+          can_essentials_share_charge(@config, earlier, now)
         }
       }
       :offer(_) if is_line_held => @board.postpone(index, :urgent_job_first, edit log)

@@ -41,17 +41,40 @@ pub spec fn is_ready(
     and now >= unit.retry_at
     and not (unit.opening_stop is some(:repeat(at)) and now - at < config.timing.answer)
     and not (unit.priority is :optional and lacks_fuel(config, tank, job))
-    and (unit.priority is not :optional or have_essentials_charge(config, board, now))
+    and (unit.priority is not :optional or can_essentials_share_charge(config, board, now))
     and (unit.priority is :freeze_protection
       or (has_charge_for(config, board, job, now) and is_worth_starting(config, board, job, now)))
 }
 
-pub spec fn have_essentials_charge(config: Config, board: Switchboard, now: Duration) -> Bool {
+// Each waiting essential job has the charge that it needs, or the time to wait for it.
+pub spec fn can_essentials_share_charge(config: Config, board: Switchboard, now: Duration) -> Bool {
   every unit in board.appliances {
     if unit.priority is :essential and unit.state is :waiting(job) {
-      has_charge_for(config, board, job, now)
+      has_charge_for(config, board, job, now) or has_time_to_spare(config, board, job, now)
     }
   }
+}
+
+// The job would be early even if all the waiting jobs ran one after another, with it last. No plan
+// looks past `forever`, which is some thirty years from the worker's start.
+pub spec fn has_time_to_spare(config: Config, board: Switchboard, job: Job, now: Duration) -> Bool {
+  now.micros() + backlog_micros(config, board.appliances) < min(job.deadline, forever).micros()
+}
+
+pub spec fn backlog_micros(config: Config, appliances: [Appliance]) -> Int {
+  appliances.sum(unit => if unit.is_waiting() and unit.job() is some(job) {
+    slow_run_micros(config, job)
+  } else {
+    0
+  })
+}
+
+// How long the job takes if the generator starts only at its third try, after its two rests.
+pub spec fn slow_run_micros(config: Config, job: Job) -> Int {
+  claim result >= 0
+
+  time_to_start = config.generator.start * 3 + 30s + 2m + config.timing.answer + config.timing.surge
+  time_to_start.micros() + max(job.remaining, 0s).micros()
 }
 
 // It's essential work that's due, and the reason given for its wait is `low_charge`.

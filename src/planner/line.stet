@@ -13,10 +13,18 @@ fn Outlook.line(self) -> List<Place> {
   claim every place in result { @is_fair(place) }
   claim has_all_waiting(result, @board.appliances)
 
+  // No job is due sooner than it would have to be if every waiting job ran first.
+  spec backlog = backlog_micros(@config, @board.appliances)
+  claim every place in result { is_near_deadline(place.start_by, place.job, backlog) }
+
   var line = List<Place>()
   for index, unit in @board.appliances {
     invariant has_all_waiting(line, @board.appliances[..index])
     invariant every earlier in line { @is_fair(earlier) }
+    invariant line_micros(@config, line) == backlog_micros(@config, @board.appliances[..index])
+    invariant every earlier in line {
+      is_near_deadline(earlier.start_by, earlier.job, slow_run_micros(@config, earlier.job))
+    }
 
     job = unit.next_job() else continue
     var place = Place { index, priority: unit.priority, job, start_by: job.deadline }
@@ -27,8 +35,21 @@ fn Outlook.line(self) -> List<Place> {
   // Heavy jobs may not fit side by side, so each has to leave time for those that follow it. But
   // one that's short of fuel mustn't hurry a job that may start the generator.
   line.sort_by(place => place.job.deadline)
+  spec by_deadline = line
+  prove line_micros(@config, by_deadline) == backlog
   var next_start_by = forever, next_fueled_start_by = forever
   for index in reverse 0..line.size {
+    spec later = line_micros(@config, by_deadline[index..])
+
+    invariant line.size == by_deadline.size
+    invariant every i in 0..index { identical(line[i], by_deadline[i]) }
+    invariant every i in 0..index {
+      is_near_deadline(next_start_by, by_deadline[i].job, later)
+        and is_near_deadline(next_fueled_start_by, by_deadline[i].job, later)
+    }
+
+    invariant every i in index..line.size { is_near_deadline(line[i].start_by, line[i].job, later) }
+
     edit place = line[index]
     if @is_heavy(place) and not @is_too_big(place) {
       is_fueled = not @is_short_of_fuel(place)
@@ -46,6 +67,8 @@ fn Outlook.line(self) -> List<Place> {
 // The job's running time, and what it takes to start the generator and then the appliance. A job
 // that can't run without the generator allows for two failed starts.
 fn Outlook.time_needed(self, place: Place) -> Duration {
+  claim result.micros() <= slow_run_micros(@config, place.job)
+
   attempt = @config.generator.start
   retries = if @exceeds_battery(place) { attempt * 2 + retry_delay(1) + retry_delay(2) } else { 0s }
   retries + attempt + @config.timing.answer + @config.timing.surge + place.job.remaining

@@ -35,3 +35,12 @@ spec fn Outlook.is_fair(self, place: Place) -> Bool {
     and @board.appliances[place.index].is_waiting()
     and place.start_by <= place.job.deadline - (time_to_start + place.job.remaining)
 }
+
+// Whether `start_by` is at most this many microseconds before the job's deadline.
+spec fn is_near_deadline(start_by: Duration, job: Job, micros: Int) -> Bool {
+  min(job.deadline, forever).micros() - start_by.micros() <= micros
+}
+
+spec fn line_micros(config: Config, line: [Place]) -> Int {
+  line.sum(place => slow_run_micros(config, place.job))
+}
