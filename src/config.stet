@@ -27,6 +27,7 @@ pub data Engine {
   start: Period = 60s,
   min_run: Period = 15m,
   // It isn't kept running longer than this just to fill the battery, which may refuse a charge.
+  // After `not_charging`, this is also its time off between tries.
   max_charge: Period = 4h,
 }
 

@@ -19,7 +19,7 @@ import ./progress {
 import ./sunshine { Forecast }
 import ./switchboard { Switchboard }
 import ./tank { Tank }
-import ./units { Watts, covers, energy, less_is_covered }
+import ./units { Watts, covers, energy }
 
 pub data Outlook {
   config: read Config,

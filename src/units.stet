@@ -20,12 +20,6 @@ pub spec fn covers(charge_wh: Int, watts: Int, time: Duration) -> Bool {
   watts * max(time, 0s).round_up(1s).seconds() <= charge_wh * 3600
 }
 
-pub proof fn less_is_covered(charge_wh: Int, watts: Int, less_watts: Int, time: Duration) {
-  claim if covers(charge_wh, watts, time) and less_watts <= watts {
-    covers(charge_wh, less_watts, time)
-  }
-}
-
 expect energy(1500, 20m) == 500
 expect energy(1, 1s) == 1
 expect energy(1500, -1s) == 0
