@@ -62,8 +62,8 @@ data Machine {
   stopped_at: Duration? = none,  // when it was first told to stop
 }
 
-type World {
-  cabin: Cabin,
+type KettleCabin {
+  worker: Cabin,
   now: Duration = 10s,
   machines: Map<Device, Machine> = Map(),
   // What each has been seen to draw in its present job. It draws that again when it's restarted.
@@ -76,7 +76,7 @@ type World {
   is_generating: Bool = false,
 }
 
-fn World.new() -> World {
+fn KettleCabin.new() -> KettleCabin {
   config = Config {
     appliances: Map.of(
       Device.all,
@@ -91,23 +91,23 @@ fn World.new() -> World {
   }
 
   // They all answer their opening stops.
-  var world = World { cabin: Cabin.new(config) }
-  for device in Device.all { world.send(:off(Named { appliance: device.name })) }
-  world
+  var cabin = KettleCabin { worker: Cabin.new(config) }
+  for device in Device.all { cabin.send(:off(Named { appliance: device.name })) }
+  cabin
 }
 
-fn World.known_watts(self) -> Int {
+fn KettleCabin.known_watts(self) -> Int {
   @shown_watts + @machines.values().sum(machine => machine.watts)
 }
 
 // An old reading is no supply.
-fn World.battery_watts(self) -> Int {
+fn KettleCabin.battery_watts(self) -> Int {
   if @now - @read_at < 1m { @battery.watts } else { 0 }
 }
 
-fn World.send(edit self, message: Message?) {
+fn KettleCabin.send(edit self, message: Message?) {
   if @now - @read_at >= 30m { @shown_watts = 0 }  // The allowance has lapsed.
-  outcome = @cabin.step(message, @now)
+  outcome = @worker.step(message, @now)
   for event in outcome.log {
     // After ten minutes the worker may take a figure for a wild one, and here it's right.
     :figure_lapsed(entry) = event else continue
@@ -119,7 +119,7 @@ fn World.send(edit self, message: Message?) {
   for order in outcome.orders { @obey(order) }
 }
 
-fn World.obey(edit self, order: Order) {
+fn KettleCabin.obey(edit self, order: Order) {
   match order {
     :start(start) => {
       device = device_named(start.appliance)
@@ -154,7 +154,7 @@ fn Machine.is_changing(self, now: Duration) -> Bool {
   not (@running_since is some(since) and now - since >= 5s)
 }
 
-fn World.read_meter(edit self, is_at_peak: Bool) {
+fn KettleCabin.read_meter(edit self, is_at_peak: Bool) {
   var load_watts = @kettle_watts, is_kettle_hidden = false
   for _, machine in @machines {
     if not machine.is_changing(@now) {
@@ -171,7 +171,7 @@ fn World.read_meter(edit self, is_at_peak: Bool) {
   @send(:battery(Reading { charge_wh: 9500, max_watts: @battery.watts, load_watts }))
 }
 
-fn World.ask(edit self, device: Device) {
+fn KettleCabin.ask(edit self, device: Device) {
   @send(:request(Request {
     appliance: device.name,
     surge_watts: device.surge,
@@ -182,7 +182,7 @@ fn World.ask(edit self, device: Device) {
   }))
 }
 
-fn World.play(edit self, step: Step) {
+fn KettleCabin.play(edit self, step: Step) {
   match step {
     :ask(device) => @ask(device)
     :running(device, figure) => {
@@ -228,19 +228,19 @@ fn World.play(edit self, step: Step) {
 }
 
 fn check_steps(kettle: Kettle, figure: Figure, steps: List<Step>) {
-  var world = World.new()
-  for step in [Step.kettle(kettle), :meter(false)] + steps { world.play(step) }
+  var cabin = KettleCabin.new()
+  for step in [Step.kettle(kettle), :meter(false)] + steps { cabin.play(step) }
 
   // Whatever state that has led to, a start or the generator's stop has to be safe.
   for device in Device.all {
-    world.play(:ask(device))
-    world.play(:running(device, figure))
-    world.play(:wait(:surge))
+    cabin.play(:ask(device))
+    cabin.play(:running(device, figure))
+    cabin.play(:wait(:surge))
   }
 
   // So does a second try, by those that were stopped.
-  for device in Device.all { world.play(:obey_stop(device)) }
-  for step in [Step.wait(:minute), :meter(false)] { world.play(step) }
+  for device in Device.all { cabin.play(:obey_stop(device)) }
+  for step in [Step.wait(:minute), :meter(false)] { cabin.play(step) }
 }
 
 test "watts that were shown never overload the inverter" (

@@ -8,8 +8,8 @@ import ./units { Watts }
 
 const time_step = 10s
 
-type World {
-  cabin: Cabin,
+type HeatedCabin {
+  worker: Cabin,
   now: Duration = 0s,
   reading: Reading?,
   is_generating: Bool = false,
@@ -20,7 +20,7 @@ type World {
   mail: Deque<Message> = Deque(),
 }
 
-fn World.new(max_watts: Watts) -> World {
+fn HeatedCabin.new(max_watts: Watts) -> HeatedCabin {
   config = Config {
     appliances: Map.of_pairs([("heat_trace", :freeze_protection), ("saw", :optional)]),
     reserve_wh: 2000,
@@ -28,10 +28,13 @@ fn World.new(max_watts: Watts) -> World {
     generator: Engine { watts: 3000, fuel_ml_per_hour: 1200 },
   }
 
-  World { cabin: Cabin.new(config), reading: Reading { charge_wh: 9500, max_watts, load_watts: 0 } }
+  HeatedCabin {
+    worker: Cabin.new(config),
+    reading: Reading { charge_wh: 9500, max_watts, load_watts: 0 },
+  }
 }
 
-fn World.live(edit self, time: Duration) {
+fn HeatedCabin.live(edit self, time: Duration) {
   end = @now + time
   while @now < end {
     if @now % 1h == 0s { @heat_left = 20m }
@@ -39,13 +42,13 @@ fn World.live(edit self, time: Duration) {
     @now += time_step
     @report()
     loop {
-      for order in @cabin.step(@mail.pop_front(), @now).orders { @obey(order) }
+      for order in @worker.step(@mail.pop_front(), @now).orders { @obey(order) }
       if @mail.is_empty() { break }
     }
   }
 }
 
-fn World.report(edit self) {
+fn HeatedCabin.report(edit self) {
   if @reading is some(reading) { @mail.push_back(:battery(reading)) }
   if @is_generating {
     @mail.push_back(:generator(GeneratorReport { state: :running }))
@@ -69,7 +72,7 @@ fn World.report(edit self) {
   }
 }
 
-fn World.obey(edit self, order: Order) {
+fn HeatedCabin.obey(edit self, order: Order) {
   match order {
     :start(start) => {
       @is_heating = true
@@ -96,12 +99,12 @@ test "one wild report, of any size and at any time, costs the heat trace no run"
   watts: Watts,
   is_from_saw: Bool,
 ) {
-  var world = World.new(max_watts)
-  world.live(1m * minute)
+  var cabin = HeatedCabin.new(max_watts)
+  cabin.live(1m * minute)
   appliance = if is_from_saw { "saw" } else { "heat_trace" }
-  world.mail.push_back(:running(Running { appliance, watts }))
-  world.live(3h - world.now)
-  expect world.runs_done == 3
+  cabin.mail.push_back(:running(Running { appliance, watts }))
+  cabin.live(3h - cabin.now)
+  expect cabin.runs_done == 3
 }
 
 type Load = Int where 0 <= it <= 7000
@@ -112,18 +115,18 @@ test "whatever a dead meter last said, the generator goes on to run for the heat
   load_watts: Load,
   wild_watts: Watts?,
 ) {
-  var world = World.new(max_watts)
-  world.live(1m * minute)
-  world.mail.push_back(:battery(Reading { charge_wh: 9500, max_watts, load_watts }))
+  var cabin = HeatedCabin.new(max_watts)
+  cabin.live(1m * minute)
+  cabin.mail.push_back(:battery(Reading { charge_wh: 9500, max_watts, load_watts }))
   if wild_watts is some(watts) {
-    world.mail.push_back(:running(Running { appliance: "heat_trace", watts }))
+    cabin.mail.push_back(:running(Running { appliance: "heat_trace", watts }))
   }
 
-  world.reading = none
-  world.live(2h - world.now)
-  (world.runs_done, world.generator_time) = (0, 0s)
-  world.live(6h)
+  cabin.reading = none
+  cabin.live(2h - cabin.now)
+  (cabin.runs_done, cabin.generator_time) = (0, 0s)
+  cabin.live(6h)
 
   // The heat trace waits a step for the generator's first report.
-  expect world.runs_done == 6 and world.generator_time == (20m + time_step) * 6
+  expect cabin.runs_done == 6 and cabin.generator_time == (20m + time_step) * 6
 }
