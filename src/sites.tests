@@ -110,6 +110,8 @@ fn Plan.can_run(self, device: Device) -> Bool {
     and (device.steady - @room()) * device.run.seconds() <= @capacity_wh * 6 / 10 * 3600
 }
 
+fn Plan.runnable(self) -> List<Device> { @site().devices.filter(device => @can_run(device)) }
+
 // Whether the battery starts above the reserve, and no chore ever has to wait for another to end.
 fn Plan.is_roomy(self) -> Bool {
   total = @chores.sum(chore => chore.steady)
@@ -120,14 +122,15 @@ fn Plan.is_roomy(self) -> Bool {
     )
 }
 
-// Lives a day of requests, and then two more in which to catch up.
+fn ask_and_catch_up(edit world: World) {
+  world.end_day_of_requests()
+  world.catch_up()
+}
+
 fn check_cabin(plan: Plan, weather: Weather, health: Health) {
-  site = plan.site()
-  var world = World.new(site, weather, health)
-  world.live(24h)
-  world.stop_asking()
-  world.live(48h)
-  for device in site.devices.filter(device => plan.can_run(device)) {
+  var world = World.new(plan.site(), weather, health)
+  ask_and_catch_up(edit world)
+  for device in plan.runnable() {
     expect world.runs_done(device.name) > 0 and not world.has_work(device.name)
   }
 
@@ -174,24 +177,20 @@ test "no cabin keeps trying to charge a frozen battery, and each catches up afte
 ) {
   set_time_limit(120s)
   plan = Plan.draw(seed)
-  site = plan.site()
-  var world = World.new(site, :dark, if is_balky { :balky } else { :sound })
+  var world = World.new(plan.site(), :dark, if is_balky { :balky } else { :sound })
   world.freeze()
-  world.live(24h)
-  world.stop_asking()
+  world.end_day_of_requests()
 
   // It may take four hours to find out, and after that there's a shortest run every four hours.
   before = world.charging_time
-  world.live(48h)
+  world.catch_up()
   expect world.charging_time - before <= 4h + 15m * 12
   expect world.runs_done("heat_trace") == 24
     and world.log.count(event => event is :not_charging) <= 1
 
   world.thaw()
-  world.live(48h)
-  for device in site.devices.filter(device => plan.can_run(device)) {
-    expect not world.has_work(device.name)
-  }
+  world.catch_up()
+  for device in plan.runnable() { expect not world.has_work(device.name) }
 
   world.check_fuel()
 }
@@ -250,17 +249,12 @@ test "a gauge that wrongly says that the tank is empty costs only optional work"
 ) {
   set_time_limit(120s)
   plan = Plan.draw(seed)
-  site = plan.site()
-  var world = World.new(site, weather, :sound)
+  var world = World.new(plan.site(), weather, :sound)
   world.live(1m * Int(seed % 1440))
   world.read_gauge(0)
-  world.live(24h - 1m * Int(seed % 1440))
-  world.stop_asking()
-  world.live(48h)
+  ask_and_catch_up(edit world)
   expect world.runs_done("heat_trace") == 24
-  for device in site.devices.filter(
-    device => device.priority is :essential and plan.can_run(device)
-  ) {
+  for device in plan.runnable().filter(device => device.priority is :essential) {
     expect not world.has_work(device.name)
   }
 
@@ -285,15 +279,12 @@ test "in any cabin, a hush costs freeze protection no run, and the other jobs ca
 ) {
   set_time_limit(120s)
   plan = Plan.draw(seed)
-  site = plan.site()
-  var world = World.new(site, weather, :sound)
+  var world = World.new(plan.site(), weather, :sound)
   world.live(1m * Int(seed % 1440))
   world.hush(1h * Int(1 + seed / 1440 % 24))
-  world.live(24h - 1m * Int(seed % 1440))
-  world.stop_asking()
-  world.live(48h)
+  ask_and_catch_up(edit world)
   expect world.runs_done("heat_trace") == 24 and not world.late_jobs().has("heat_trace")
-  for device in site.devices.filter(device => plan.can_run(device)) {
+  for device in plan.runnable() {
     expect world.runs_done(device.name) > 0 and not world.has_work(device.name)
   }
 

@@ -107,7 +107,14 @@ pub fn World.live(edit self, time: Duration) {
   }
 }
 
-pub fn World.stop_asking(edit self) { @is_asking = false }
+// Lives what's left of the first day, after which the appliances make no new requests.
+pub fn World.end_day_of_requests(edit self) {
+  @live(24h - @now)
+  @is_asking = false
+}
+
+// Lives long enough for the work that's been asked for to be done.
+pub fn World.catch_up(edit self) { @live(48h) }
 
 // A frozen battery takes no charge, so the lights may drain it.
 pub fn World.freeze(edit self) { (@is_frozen, @was_frozen) = (true, true) }
