@@ -11,9 +11,9 @@ import ./hush { Hush }
 import ./messages { Message, Named, Notice, Order, Request, Start, Status }
 import ./planner { Outlook, Proposal, has_starved_job }
 import ./progress {
-  counted_watts, has_fuel_for_run, can_essentials_share_charge, is_at_reserve, is_charging_futile,
-  is_clear, is_cycle_short, is_fuel_low, is_fuel_wasted, is_charged_with_no_work,
-  is_charged_for_all_work, are_all_jobs_crowded_out, could_only_try_charging, is_halfway,
+  are_all_jobs_crowded_out, can_essentials_share_charge, could_only_try_charging, counted_watts,
+  has_fuel_for_run, is_at_reserve, is_charged_for_all_work, is_charged_with_no_work,
+  is_charging_futile, is_clear, is_cycle_short, is_fuel_low, is_fuel_wasted, is_halfway,
   is_protection_stranded, is_ready, is_safe_to_hush, is_stalling, is_starved, is_stop_overdue,
   is_within_fuel,
 }

@@ -9,12 +9,12 @@ import ./config { Config, Priority }
 import ./events { Delay, Need }
 import ./hush { Hush }
 import ./progress {
-  counted_watts, cycle_turn, has_charge_for, backlog_micros, slow_run_micros,
-  can_essentials_share_charge, is_at_reserve, is_charging_futile, is_clear, is_cycle_short, is_due,
-  is_fuel_wasted, is_charged_with_no_work, is_charged_for_all_work, are_all_jobs_crowded_out,
-  could_only_try_charging, is_halfway, is_protection_stranded, is_ready, is_reserve_clear,
-  is_safe_to_hush, is_shut_out, is_stranded, is_within_fuel, lacks_fuel, longer_uses_more, surge_wh,
-  time_ahead, turn_wh, unrationed_turn_wh, unrationed_wh, used_wh, watt_hours,
+  are_all_jobs_crowded_out, backlog_micros, can_essentials_share_charge, could_only_try_charging,
+  counted_watts, cycle_turn, has_charge_for, is_at_reserve, is_charged_for_all_work,
+  is_charged_with_no_work, is_charging_futile, is_clear, is_cycle_short, is_due, is_fuel_wasted,
+  is_halfway, is_protection_stranded, is_ready, is_reserve_clear, is_safe_to_hush, is_shut_out,
+  is_stranded, is_within_fuel, lacks_fuel, longer_uses_more, slow_run_micros, surge_wh, time_ahead,
+  turn_wh, unrationed_turn_wh, unrationed_wh, used_wh, watt_hours,
 }
 import ./sunshine { Forecast }
 import ./switchboard { Switchboard }

@@ -183,9 +183,10 @@ fn Outlook.generator_line(self) -> List<Place> {
     }
   }
 
-  line = @line()
+  var line = @line()
   favored = @favored_demands(line)
-  line.filter(place => not @is_crowded_out(place) and not @must_leave_charge(place, favored))
+  line.retain(place => not @is_crowded_out(place) and not @must_leave_charge(place, favored))
+  line
 }
 
 // The reserve is threatened if it would be reached within this time.
