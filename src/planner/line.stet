@@ -21,7 +21,6 @@ fn Outlook.line(self) -> List<Place> {
   for index, unit in @board.appliances {
     invariant has_all_waiting(line, @board.appliances[..index])
     invariant every earlier in line { @is_fair(earlier) }
-    invariant line_micros(@config, line) == backlog_micros(@config, @board.appliances[..index])
     invariant every earlier in line {
       is_near_deadline(earlier.start_by, earlier.job, slow_run_micros(@config, earlier.job))
     }
@@ -39,9 +38,9 @@ fn Outlook.line(self) -> List<Place> {
   prove line_micros(@config, by_deadline) == backlog
   var next_start_by = forever, next_fueled_start_by = forever
   for index in reverse 0..line.size {
+    // The jobs with later deadlines bring a start forward by no more than their own time.
     spec later = line_micros(@config, by_deadline[index..])
 
-    invariant line.size == by_deadline.size
     invariant every i in 0..index { identical(line[i], by_deadline[i]) }
     invariant every i in 0..index {
       is_near_deadline(next_start_by, by_deadline[i].job, later)

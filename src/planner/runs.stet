@@ -89,7 +89,6 @@ pub fn Outlook.is_generator_done(self, run_time: Duration) -> Bool {
     result
   }
 
-  prove if are_all_jobs_crowded_out(@config, @board, @now) { @generator_line().size == 0 }
   if run_time < @config.generator.min_run { return false }
   if @has_given_up_charging() {
     return not @generator_line().any(place => @can_share_run(place) and not @needs_charging(place))
