@@ -221,7 +221,7 @@ fn Referee.follow_answers(edit self, message: Message?, log: [Event]) {
   @unanswered.retain((name, _) => not log.has(:presumed_off(About { appliance: name })))
 }
 
-// Rule 16, for a stop of any kind.
+// Rule 14, for a stop of any kind.
 fn Referee.check_stops(edit self, outcome: Outcome) {
   for order in outcome.orders {
     if order is :start(start) and @unanswered.swap_remove(start.appliance) is some(last) {
@@ -244,7 +244,7 @@ fn Referee.check_stops(edit self, outcome: Outcome) {
   }
 }
 
-// Rule 11, and what optional work may use meanwhile. Halfway is 5000 Wh.
+// Rule 10, and what optional work may use meanwhile. Halfway is 5000 Wh.
 fn Referee.check_low_fuel(self, outcome: Outcome) {
   for name in ["washer", "saw"] {
     seen = @seen[name]
@@ -265,7 +265,7 @@ fn Referee.check_low_fuel(self, outcome: Outcome) {
   }
 }
 
-// Rule 14. Only a cycle, or a charge just above the reserve, can be a threat to it here.
+// Rule 13. Only a cycle, or a charge just above the reserve, can be a threat to it here.
 fn Referee.check_hushed_start(self, outcome: Outcome) {
   if outcome.log.has(:generator_starting(GeneratorStarting { reason: :reserve_threatened })) {
     expect @level.charge_wh <= 2100 or @seen.any((_, seen) => seen.is_unbreakable())
@@ -274,7 +274,7 @@ fn Referee.check_hushed_start(self, outcome: Outcome) {
   }
 }
 
-// Rule 18. Nor may optional work that can pause stay on, or be started only to be paused.
+// Rule 16. Nor may optional work that can pause stay on, or be started only to be paused.
 fn Referee.check_due_pump(self, outcome: Outcome) {
   var cabin = copy @cabin
   next = cabin.step(:status, @now)
@@ -295,7 +295,7 @@ fn is_started(name: Str, outcome: Outcome) -> Bool {
 
 fn Referee.check_status(edit self, status: Status) {
   expect (status.fuel_ml is none) == (@most_ml is none)
-  expect (status.fuel_ml else 0) <= (@most_ml else 0)  // Rule 13
+  expect (status.fuel_ml else 0) <= (@most_ml else 0)  // Rule 12
   @most_ml = status.fuel_ml.map(ml => Int(ml))
   expect status.turns == @seen.keys().filter(name => @seen[name].has_turn)
   expect status.waiting.map(job => job.appliance)
